@@ -1,0 +1,47 @@
+// splicer --listen HOST:PORT [--data DIR]
+//
+// Assembles each show from its encoders' damaged uploads. README.md describes the protocol.
+// PRODUCER_TOKENS and ENCODER_TOKENS say who may sign in, as `name:token,name:token`.
+
+import cli
+import net
+import system
+import tasks
+import server/config
+import server/listener
+import server/saved_state
+import ./state { database }
+import ./talk
+
+data Options is cli.Cli {
+  listen: net.Address,  // where encoders and producers connect
+  data: cli.File?,      // the folder that holds the shows (data by default)
+}
+
+// The exit code is 2 for a bad setting, 3 if the data is in use, 4 if it's damaged, and 1 for any
+// other failure.
+fn main() {
+  system.private_file_modes()  // so that this machine's other users can't read what it saves
+  options = cli.read<Options>("splicer")
+  data: Path = options.data?.path() else "data"
+  station = talk.Station {
+    producers: config.tokens_from_env("PRODUCER_TOKENS"),
+    encoders: config.tokens_from_env("ENCODER_TOKENS"),
+  }
+
+  with saved_state.Store = database.open_in(data) {
+    database.upkeep().run(() => serve(options.listen, station))
+  }
+}
+
+fn serve(address: net.Address, station: talk.Station) {
+  has_listened = listener.serve(
+    address.host,
+    address.port,
+    talk.options,
+    port => Console.line("listening on {address.line_with_port(port)}"),
+    connection => talk.handle_connection(edit connection, station),
+    talk.send_goodbye,
+  )
+  if not has_listened { tasks.quit(1) }
+}

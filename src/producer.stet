@@ -1,0 +1,40 @@
+// The commands of a producer, who opens shows and fetches them once they're published.
+import server/config
+import server/listener
+import server/rules
+import ./frames { FrameCount }
+import ./rejection { Rejection }
+import ./state { database }
+import ./wire { parse_name, parse_number, send_listing, send_ok }
+
+pub fn serve(edit connection: listener.Connection, encoders: config.Tokens) {
+  loop {
+    connection.mark_idle()  // A shutdown doesn't wait for a connection that is between requests.
+    line = connection.read_line(wire.max_line_size)
+    if not wire.answer(edit connection, client => run(edit client, line, encoders)) { return }
+  }
+}
+
+fn run(edit connection: listener.Connection, line: [u8], encoders: config.Tokens) {
+  words = wire.words(line)
+  match words {
+    ["OPEN", name, length, ..] => {
+      open(name, length, words[3..], encoders)
+      send_ok(edit connection)
+    }
+    ["SHOWS"] => send_listing(edit connection, list_shows())
+    else => fail Rejection.unknown
+  }
+}
+
+fn open(name_word: Str, length: Str, encoder_words: [Str], known: config.Tokens) {
+  name = parse_name(name_word)
+  frame_count = FrameCount.of(parse_number(length)) else fail Rejection.bad
+  encoders = encoder_words.map(word => parse_name(word))
+  if not encoders.all(encoder => known.has(encoder)) { fail Rejection.encoder }
+  database.change(rules.no_caller(), (state, _) => state.open_show(name, frame_count, encoders))
+}
+
+fn list_shows() -> List<Text> {
+  database.state().all_shows().map(((name, show)) => "{name} {show.frame_count}")
+}

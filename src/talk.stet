@@ -1,0 +1,47 @@
+// Signs a connection in, which decides the commands that it has from then on.
+import net
+import server/auth_throttle
+import server/config
+import server/listener
+import ./producer
+import ./wire
+
+// What every connection is given.
+pub data Station { producers: config.Tokens, encoders: config.Tokens }
+
+pub const options: listener.Options = listener.Options { idle_timeout: 5m, shutdown_timeout: 4s }
+
+pub fn handle_connection(edit connection: listener.Connection, station: Station) {
+  connection.mark_idle()
+  line = connection.read_line(wire.max_line_size).utf8_lossy()
+  match line.words().list() {
+    ["PRODUCER", token] => {
+      _ = sign_in(edit connection, token, station.producers) else return
+      producer.serve(edit connection, station.encoders)
+    }
+    else => connection.send("ERR unknown\n")
+  }
+}
+
+// Replies to the client, and returns the name of the token's owner if it has one.
+fn sign_in(edit connection: listener.Connection, token: Str, tokens: config.Tokens) -> Text? {
+  match auth_throttle.verify_token_text(connection.socket, token, tokens) {
+    :valid(name) => {
+      wire.send_ok(edit connection)
+      return name
+    }
+    :invalid => connection.send("ERR denied\n")
+    :try_later => connection.send("ERR busy\n")
+  }
+
+  none
+}
+
+// The listener calls this whenever a connection ends, unless handle_connection returned normally.
+pub fn send_goodbye(socket: net.Conn, reason: listener.EndReason) {
+  match reason {
+    :full => _ = Net.write(socket, "ERR busy\n")
+    :too_long => _ = Net.write(socket, "ERR long\n")
+    :draining | :idle | :stopped(_) | :closed | :aborted => {}
+  }
+}

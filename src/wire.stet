@@ -1,0 +1,48 @@
+// What the producers' and the encoders' commands share: their words, and the forms of a reply.
+import error
+import server/listener
+import ./rejection { Rejection }
+import ./show { Name }
+
+pub const max_line_size = 4_096
+
+pub fn words(line: [u8]) -> List<Str> { (line.utf8() else fail Rejection.unknown).words().list() }
+
+pub fn parse_name(word: Str) -> Name { Name.of(word) else fail Rejection.bad }
+
+pub fn parse_number(word: Str) -> Int { word.parse_digits(10) else fail Rejection.bad }
+
+pub fn send_ok(edit connection: listener.Connection) { connection.send("OK\n") }
+
+// Sends "OK", the number of lines, and then the lines.
+pub fn send_listing(edit connection: listener.Connection, lines: [Text]) {
+  var reply = "OK {lines.size}\n"
+  for line in lines { reply.add("{line}\n") }
+
+  connection.send(reply)
+}
+
+// Runs a command that sends its own reply, or sends "ERR" if it fails. Returns false if the
+// connection has to end.
+pub fn answer(
+  edit connection: listener.Connection,
+  command: fn(edit listener.Connection) fails Rejection | error.Error | listener.EndReason,
+) -> Bool {
+  command(edit connection) catch e {
+    match e {
+      listener.EndReason(reason) => fail reason
+      Rejection(reason) => {
+        connection.send("ERR {reason.name}\n")
+
+        // The client may be speaking another protocol, so its later lines mustn't run as commands.
+        return reason is not :unknown
+      }
+      error.Error(failure) => {
+        Log.line("a command failed: {failure}")
+        connection.send("ERR down\n")
+      }
+    }
+  }
+
+  true
+}
