@@ -1,0 +1,27 @@
+// What one encoder has delivered of a show, and which of it can be played.
+import ./frames { Frame, Span }
+
+// A piece's frames, and those of them where playback can begin afresh.
+pub data Label { span: Span, fresh: List<Frame> }
+  where every i, frame in fresh {
+    span.first <= frame < span.end and (i == 0 or fresh[i - 1] < frame)
+  }
+
+// A feed's verified pieces, which are in order and don't overlap.
+pub data Feed { pieces: List<Label> }
+  where every i in 1..pieces.size { pieces[i - 1].span.end <= pieces[i].span.first }
+
+// Returns the stretches that can be played, in order. Each goes from a fresh point to the next
+// hole, so it leaves out any frames that come after a hole and before a fresh point.
+pub fn Feed.playable(self) -> List<Span> {
+  var runs = List<Span>()
+  for piece in @pieces {
+    if runs.last() is some(run) and run.end == piece.span.first {
+      runs[runs.size - 1] = Span { first: run.first, end: piece.span.end }
+    } else if piece.fresh.first() is some(first) {
+      runs.push(Span { first, end: piece.span.end })
+    }
+  }
+
+  runs
+}

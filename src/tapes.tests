@@ -1,0 +1,75 @@
+// Feeds that are written a frame at a time, and a slow model of the spec that works on them.
+import sim
+import ./feed { Feed, Label }
+import ./frames { Frame, Span }
+
+// What a feed has at one frame. Playback can begin at a `fresh` one.
+pub type Cell = hole | plain | fresh
+
+pub type Tape = List<Cell>
+
+// In a drawing, `F` is a fresh point, `-` is any other frame, and `.` is a hole.
+pub fn tape_of(drawing: Str) -> Tape {
+  drawing.bytes.map(byte => match byte {
+    'F' => Cell.fresh
+    '-' => Cell.plain
+    else => Cell.hole
+  })
+}
+
+// Cuts a tape into pieces at its holes, and at each multiple of `piece_size`.
+pub fn feed_of(tape: Tape, piece_size: Int) -> Feed {
+  var pieces = List<Label>()
+  for frame, cell in tape {
+    if cell is :hole { continue }
+    var first = frame, fresh = List<Frame>()
+    if frame % piece_size != 0 and tape[frame - 1] is not :hole {
+      before = pieces.pop() else panic("the frame before is in a piece")
+      first = before.span.first
+      fresh = before.fresh
+    }
+
+    if cell is :fresh { fresh.push(frame) }
+    pieces.push(Label { span: Span { first, end: frame + 1 }, fresh })
+  }
+
+  Feed { pieces }
+}
+
+// The feeds' pieces have different boundaries.
+pub fn feeds_of(tapes: [Tape]) -> List<Feed> {
+  List.filled_by(tapes.size, i => feed_of(tapes[i], 2 + i))
+}
+
+// Returns the nth of the 3^length tapes of that length.
+pub fn nth_tape(n: Int, length: Size) -> Tape {
+  List.filled_by(length, frame => Cell.all[n / 3.pow(frame) % 3])
+}
+
+// Holes and fresh points are rare enough here that a path usually has a few long stretches.
+pub fn random_tape(length: Size) -> Tape {
+  var tape = Tape()
+  for frame in 0..length {
+    roll = Sim.below(if frame == 0 { 5 } else { 10 })
+    tape.push(if roll == 0 { :hole } else if roll <= 3 { :fresh } else { :plain })
+  }
+
+  tape
+}
+
+// Works out, frame by frame, the fewest switches with which each feed could be on the air.
+pub fn fewest_switches(tapes: [Tape]) -> Int? {
+  var costs: List<Int?> = tapes.map(tape => if tape[0] is :fresh { some(0) } else { none })
+  for frame in 1..tapes[0].size {
+    by_switching = costs.filter_map(cost => cost).min().map(cost => cost + 1)
+    for i, tape in tapes {
+      costs[i] = match tape[frame] {
+        :hole => none
+        :plain => costs[i]
+        :fresh => [costs[i], by_switching].filter_map(cost => cost).min()
+      }
+    }
+  }
+
+  costs.filter_map(cost => cost).min()
+}
