@@ -7,6 +7,13 @@ pub data Label { span: Span, fresh: List<Frame> }
     span.first <= frame < span.end and (i == 0 or fresh[i - 1] < frame)
   }
 
+// Returns the label for just some of its frames.
+pub fn Label.part(self, span: Span) -> Label {
+  from = @fresh.partition_point(frame => frame < span.first)
+  to = @fresh.partition_point(frame => frame < span.end)
+  Label { span, fresh: copy @fresh[from..to] }
+}
+
 // A feed's verified pieces, which are in order and don't overlap.
 pub data Feed { pieces: List<Label> }
   where every i in 1..pieces.size { pieces[i - 1].span.end <= pieces[i].span.first }

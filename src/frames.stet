@@ -11,3 +11,19 @@ pub type Frame = Int where 0 <= it <= max_frames
 pub data Span { first: Frame, end: Frame } where first < end
 
 pub fn Span.has(self, frame: Int) -> Bool { @first <= frame < @end }
+
+// Returns the frames that are in both spans, if there are any.
+pub fn Span.overlap(self, other: Span) -> Span? {
+  (first, end) = (max(@first, other.first), min(@end, other.end))
+  if first < end { Span { first, end } } else { none }
+}
+
+// In the protocol, a span is its first and last frames, as in `60-119`.
+pub fn Span.to_word(self) -> Text { "{@first}-{@end - 1}" }
+
+pub fn Span.from_word(word: [u8]) -> Span? {
+  (before, after) = word.cut('-')
+  first = try before.parse_digits(10)
+  last = try (try after).parse_digits(10)
+  if 0 <= first <= last < max_frames { Span { first, end: last + 1 } } else { none }
+}
