@@ -18,6 +18,9 @@ pub fn Label.part(self, span: Span) -> Label {
 pub data Feed { pieces: List<Label> }
   where every i in 1..pieces.size { pieces[i - 1].span.end <= pieces[i].span.first }
 
+// Returns the stretches of a span that this feed doesn't have.
+pub fn Feed.holes(self, span: Span) -> List<Span> { span.without(@pieces.map(piece => piece.span)) }
+
 // Returns the stretches that can be played, in order. Each goes from a fresh point to the next
 // hole, so it leaves out any frames that come after a hole and before a fresh point.
 pub fn Feed.playable(self) -> List<Span> {

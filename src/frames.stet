@@ -18,6 +18,20 @@ pub fn Span.overlap(self, other: Span) -> Span? {
   if first < end { Span { first, end } } else { none }
 }
 
+// Returns the stretches of this span that are in none of `others`, which have to be in the order of
+// their first frames.
+pub fn Span.without(self, others: [Span]) -> List<Span> {
+  var gaps = List<Span>(), at = @first
+  for other in others {
+    if other.first >= @end { break }
+    if at < other.first { gaps.push(Span { first: at, end: other.first }) }
+    at = max(at, other.end)
+  }
+
+  if at < @end { gaps.push(Span { first: at, end: @end }) }
+  gaps
+}
+
 // In the protocol, a span is its first and last frames, as in `60-119`.
 pub fn Span.to_word(self) -> Text { "{@first}-{@end - 1}" }
 

@@ -10,6 +10,7 @@ import tasks
 import server/config
 import server/listener
 import server/saved_state
+import ./media { Media }
 import ./state { database }
 import ./talk
 
@@ -25,6 +26,7 @@ fn main() {
   options = cli.read<Options>("splicer")
   data: Path = options.data?.path() else "data"
   station = talk.Station {
+    media: Media.inside(data),
     producers: config.tokens_from_env("PRODUCER_TOKENS"),
     encoders: config.tokens_from_env("ENCODER_TOKENS"),
   }

@@ -1,6 +1,8 @@
 // These tests run the real main on a simulated network, disk and clock.
+import codec
+import sha256
 import tasks
-import server/scenarios { checkpoint, power_loss, send_sigterm, start, write_bytes }
+import server/scenarios { checkpoint, power_loss, send_sigterm, set_disk_fault, start, write_bytes }
 
 with scenarios
 
@@ -29,6 +31,35 @@ fn send(connection: Str, line: Str) -> Text { exchange(connection, "{line}\n") }
 
 fn sign_in_producer(connection: Str) {
   expect send(connection, "PRODUCER {token_of("pat")}") == "OK"
+}
+
+fn sign_in_encoder(connection: Str, encoder: Str) {
+  expect send(connection, "ENCODER {token_of(encoder)}") == "OK"
+}
+
+// Signs everyone in on a connection of their own name, and opens the show "news" for a and b.
+fn open_news(frame_count: Int) {
+  sign_in_producer("pat")
+  for encoder in ["a", "b", "c"] { sign_in_encoder(encoder, encoder) }
+  expect send("pat", "OPEN news {frame_count} a b") == "OK"
+}
+
+// Returns a piece's bytes. Each word of `frames` is a frame.
+fn piece_of(label: Str, frames: Str) -> List<u8> {
+  var bytes = concat([label, "\n"])
+  for frame in frames.words() {
+    bytes.put_be32(u32(frame.size))
+    bytes.extend(frame)
+  }
+
+  bytes
+}
+
+fn header_for(bytes: [u8]) -> Text { "PIECE {bytes.size} {codec.hex(sha256.sha256(bytes))}\n" }
+
+fn upload(connection: Str, label: Str, frames: Str) -> Text {
+  bytes = piece_of(label, frames)
+  exchange(connection, concat([header_for(bytes), bytes]))
 }
 
 // Returns what a connection is told, and expects that the server then closes it.
@@ -100,5 +131,94 @@ test "a shutdown doesn't wait for an idle client" {
     send_sigterm()
     expect since.exit_codes() == [0]
     expect checkpoint().at - since.at < 1000
+  })
+}
+
+// ## Uploading
+
+test "pieces may come in any order, again, or across others, and each feed has its own" {
+  with_server(() => {
+    open_news(10)
+    expect upload("a", "news 6-7", "a6 a7") == "OK"
+    expect upload("a", "news 2-3 2", "a2 a3") == "OK"
+    expect upload("a", "news 2-3 2", "a2 a3") == "OK"
+    expect send("a", "HOLES news") == "OK 3\n0-1\n4-5\n8-9"
+    expect upload("a", "news 3-8 5", "a3 a4 a5 a6 a7 a8") == "OK"
+    expect send("a", "HOLES news") == "OK 2\n0-1\n9-9"
+    expect send("b", "HOLES news") == "OK 1\n0-9"
+  })
+}
+
+test "a piece that's damaged, or contradicts its feed, or isn't for this show, adds nothing" {
+  with_server(() => {
+    open_news(10)
+    expect upload("a", "news 2-3 2", "a2 a3") == "OK"
+
+    header = header_for(piece_of("news 4-5", "a4 a5"))
+    expect exchange("a", concat([header, piece_of("news 4-5", "a4 a?")])) == "ERR damaged"
+    expect exchange("a", concat([header, piece_of("news 5-6", "a4 a5")])) == "ERR damaged"
+    expect upload("a", "news 3-4", "other a4") == "ERR conflict"
+    expect upload("a", "news 1-2", "a1 a2") == "ERR conflict"
+    expect upload("a", "news 4-6", "a4 a5") == "ERR bad"
+    expect upload("a", "news 9-10", "a9 a10") == "ERR bad"
+    expect upload("a", "film 4-5", "a4 a5") == "ERR missing"
+    expect upload("c", "news 4-5", "c4 c5") == "ERR missing"
+    expect send("c", "HOLES news") == "ERR missing"
+    expect send("a", "HOLES news") == "OK 2\n0-1\n4-9"
+  })
+}
+
+test "a piece's bytes are never run as commands" {
+  with_server(() => {
+    open_news(10)
+    zeros = "0".repeat(64)
+    expect last_words("a", "PIECE -1 {zeros}\nHOLES news\n") == "ERR unknown"
+    expect last_words("b", "PIECE 11 00\nHOLES news\n") == "ERR unknown"
+    expect last_words("c", "PIECE {(64 << 20) + 1} {zeros}\nHOLES news\n") == "ERR long"
+  })
+}
+
+test "encoders and producers don't have each other's commands" {
+  with_server(() => {
+    open_news(10)
+    expect last_words("pretender", "ENCODER {token_of("pat")}\n") == "ERR denied"
+    expect last_words("a", "OPEN film 10 a b\n") == "ERR unknown"
+    expect upload("pat", "news 0-0 0", "p0") == "ERR unknown"
+  })
+}
+
+test "when overlapping pieces arrive at once, both are kept only if they agree" {
+  with_server(() => {
+    open_news(4)
+    sign_in_encoder("a-again", "a")
+    shared_frame = each("a1", "other")
+    (first, second) = simulate(
+      only: [],
+      () => tasks.all(
+        () => upload("a", "news 0-1 0", "a0 a1"),
+        () => upload("a-again", "news 1-2", "{shared_frame} a2"),
+      ),
+    )
+
+    outcome = (first[..], second[..], send("a", "HOLES news"))
+    if shared_frame == "a1" {
+      expect outcome == ("OK", "OK", "OK 1\n3-3")
+    } else {
+      expect outcome == ("OK", "ERR conflict", "OK 1\n2-3")
+        or outcome == ("ERR conflict", "OK", "OK 2\n0-0\n3-3")
+    }
+  })
+}
+
+test "a piece that can't be saved isn't confirmed, and can be sent again" {
+  with_server(() => {
+    open_news(2)
+    set_disk_fault(:full)
+    expect upload("a", "news 0-1 0", "a0 a1") == "ERR down"
+    expect send("a", "HOLES news") == "OK 1\n0-1"
+
+    set_disk_fault(:ok)
+    expect upload("a", "news 0-1 0", "a0 a1") == "OK"
+    expect send("a", "HOLES news") == "OK 0"
   })
 }

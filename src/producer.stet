@@ -4,6 +4,7 @@ import server/listener
 import server/rules
 import ./frames { FrameCount }
 import ./rejection { Rejection }
+import ./show { Show }
 import ./state { database }
 import ./wire { parse_name, parse_number, send_listing, send_ok }
 
@@ -32,7 +33,9 @@ fn open(name_word: Str, length: Str, encoder_words: [Str], known: config.Tokens)
   frame_count = FrameCount.of(parse_number(length)) else fail Rejection.bad
   encoders = encoder_words.map(word => parse_name(word))
   if not encoders.all(encoder => known.has(encoder)) { fail Rejection.encoder }
-  database.change(rules.no_caller(), (state, _) => state.open_show(name, frame_count, encoders))
+  database.change(rules.no_caller(), (state, tx) => {
+    state.open_show(name, Show(tx.new_id(), frame_count, encoders))
+  })
 }
 
 fn list_shows() -> List<Text> {

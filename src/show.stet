@@ -1,5 +1,5 @@
 // A show, and the encoders that record it.
-import ./frames { FrameCount }
+import ./frames { FrameCount, Span }
 import ./rejection { Rejection }
 
 const max_feeds = 16
@@ -8,13 +8,24 @@ const name_bytes = ascii_set_where(c => c is 'a'..='z' | 'A'..='Z' | '0'..='9' |
 // The name of a show or of an encoder.
 pub type Name = Text where 1 <= it.size <= 64 and it.bytes.all(byte => name_bytes.has(byte))
 
+// A show's pieces are kept under its id, since its name is chosen by a client.
+pub type ShowId = Text
+
 pub data Show {
+  id: ShowId,
   frame_count: FrameCount,
   encoders: List<Name>,  // A feed's number is its encoder's position here.
 }
 
-pub fn Show.new(frame_count: FrameCount, encoders: [Name]) -> Show {
+pub fn Show.new(id: ShowId, frame_count: FrameCount, encoders: [Name]) -> Show {
   has_repeats = Set.of(encoders).size < encoders.size
   if has_repeats or not 2 <= encoders.size <= max_feeds { fail Rejection.bad }
-  Show { frame_count, encoders: copy encoders }
+  Show { id, frame_count, encoders: copy encoders }
+}
+
+pub fn Show.span(self) -> Span { Span { first: 0, end: @frame_count } }
+
+// An encoder isn't told of a show that it doesn't record.
+pub fn Show.feed_number(self, encoder: Str) -> Size {
+  @encoders.find_where(name => name == encoder) else fail Rejection.missing
 }

@@ -3,13 +3,20 @@ import net
 import server/auth_throttle
 import server/config
 import server/listener
+import ./encoder
+import ./media { Media }
 import ./producer
 import ./wire
 
 // What every connection is given.
-pub data Station { producers: config.Tokens, encoders: config.Tokens }
+pub data Station { media: Media, producers: config.Tokens, encoders: config.Tokens }
 
-pub const options: listener.Options = listener.Options { idle_timeout: 5m, shutdown_timeout: 4s }
+pub const options: listener.Options = listener.Options {
+  idle_timeout: 5m,
+  read_timeout: 1m,
+  request_read_timeout: 10m,  // The largest piece can arrive at 1 Mbit/s.
+  shutdown_timeout: 4s,
+}
 
 pub fn handle_connection(edit connection: listener.Connection, station: Station) {
   connection.mark_idle()
@@ -18,6 +25,10 @@ pub fn handle_connection(edit connection: listener.Connection, station: Station)
     ["PRODUCER", token] => {
       _ = sign_in(edit connection, token, station.producers) else return
       producer.serve(edit connection, station.encoders)
+    }
+    ["ENCODER", token] => {
+      name = sign_in(edit connection, token, station.encoders) else return
+      encoder.serve(edit connection, name, station.media)
     }
     else => connection.send("ERR unknown\n")
   }

@@ -1,5 +1,6 @@
 // What the producers' and the encoders' commands share: their words, and the forms of a reply.
 import error
+import io
 import server/listener
 import ./rejection { Rejection }
 import ./show { Name }
@@ -26,7 +27,9 @@ pub fn send_listing(edit connection: listener.Connection, lines: [Text]) {
 // connection has to end.
 pub fn answer(
   edit connection: listener.Connection,
-  command: fn(edit listener.Connection) fails Rejection | error.Error | listener.EndReason,
+  command: fn(
+    edit listener.Connection,
+  ) fails Rejection | error.Error | io.Error | listener.EndReason,
 ) -> Bool {
   command(edit connection) catch e {
     match e {
@@ -37,8 +40,8 @@ pub fn answer(
         // The client may be speaking another protocol, so its later lines mustn't run as commands.
         return reason is not :unknown
       }
-      error.Error(failure) => {
-        Log.line("a command failed: {failure}")
+      error.Error(_) | io.Error(_) => {
+        Log.line("a command failed: {e}")
         connection.send("ERR down\n")
       }
     }

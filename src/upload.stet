@@ -1,0 +1,34 @@
+// Adds a verified piece to its encoder's feed.
+import server/rules
+import ./media { Media }
+import ./piece { Piece }
+import ./rejection { Rejection }
+import ./state { database, StoredPiece }
+
+// Keeps the frames that the feed doesn't have yet, and returns once they're on disk. The piece may
+// overlap earlier ones, as when an encoder sends it again or cuts a repair differently. But if it
+// contradicts them, it's from another encoding, and playback couldn't run from one into the other.
+pub fn add(piece: Piece, encoder: Str, media: Media) {
+  span = piece.label.span
+  loop {
+    place = database.state().place_for(piece.show, encoder, span)
+    for stored in place.overlapped {
+      if not piece.agrees_with(media.load(place.id, stored.checksum)) { fail Rejection.conflict }
+    }
+
+    // The files come first, so that a row never names one that a crash has lost.
+    added = span.without(place.overlapped.map(stored => stored.label.span)).map(part => {
+      checksum = media.save(place.id, piece.encode_part(part))
+      StoredPiece { label: piece.label.part(part), checksum }
+    })
+
+    was_added = database.change(rules.no_caller(), (state, _) => {
+      // If another connection has added some of these frames meanwhile, compare with those too.
+      if state.place_for(piece.show, encoder, span) != place { return false }
+      state.add_pieces(place, added)
+      true
+    })
+
+    if was_added { return }
+  }
+}
