@@ -2,6 +2,7 @@
 import arrays
 import codec
 import server/listener
+import server/rules
 import ./frames { Span }
 import ./media { Media }
 import ./piece { Checksum }
@@ -33,6 +34,11 @@ fn run(edit connection: listener.Connection, line: [u8], encoder: Str, media: Me
     ["HOLES", name] => {
       spans = holes(database.state(), parse_name(name), encoder)
       send_listing(edit connection, spans.map(span => span.to_word()))
+    }
+    ["DONE", name_word] => {
+      name = parse_name(name_word)
+      database.change(rules.no_caller(), (state, _) => state.finish_feed(name, encoder))
+      send_ok(edit connection)
     }
     else => fail Rejection.unknown
   }

@@ -2,7 +2,9 @@
 import codec
 import sha256
 import tasks
-import server/scenarios { checkpoint, power_loss, send_sigterm, set_disk_fault, start, write_bytes }
+import server/scenarios {
+  checkpoint, power_loss, send_sigterm, set_disk_fault, start, wait, write_bytes,
+}
 
 with scenarios
 
@@ -103,7 +105,7 @@ test "a show needs a free name, a length, and two or more different encoders" {
     power_loss()
     start([])
     sign_in_producer("again")
-    expect send("again", "SHOWS") == "OK 2\nfilm 10000000\nnews 10"
+    expect send("again", "SHOWS") == "OK 2\nfilm 10000000 recording a b c\nnews 10 recording a b"
   })
 }
 
@@ -220,5 +222,89 @@ test "a piece that can't be saved isn't confirmed, and can be sent again" {
     set_disk_fault(:ok)
     expect upload("a", "news 0-1 0", "a0 a1") == "OK"
     expect send("a", "HOLES news") == "OK 0"
+  })
+}
+
+// ## Publishing
+
+// Feed a has lost frames 4 and 5, and feed b has only frames 2 to 7.
+fn record_news() {
+  open_news(10)
+  expect upload("a", "news 0-3 0", "a0 a1 a2 a3") == "OK"
+  expect upload("a", "news 6-9 7", "a6 a7 a8 a9") == "OK"
+  expect upload("b", "news 2-4 3", "b2 b3 b4") == "OK"
+  expect upload("b", "news 5-7", "b5 b6 b7") == "OK"
+}
+
+test "a show is published once all of its encoders are done" {
+  with_server(() => {
+    record_news()
+    expect send("a", "DONE news") == "OK"
+    expect send("a", "DONE news") == "OK"
+    expect send("c", "DONE news") == "ERR missing"
+    expect send("pat", "STATUS news") == "OK recording b"
+    expect send("pat", "SPLICES news") == "ERR pending"
+
+    expect send("b", "DONE news") == "OK"
+    expect send("pat", "STATUS news") == "OK published"
+    expect send("pat", "SPLICES news") == "OK 3\n0-2 a\n3-6 b\n7-9 a"
+  })
+}
+
+test "a piece that comes before the end of the recording can save switches" {
+  with_server(() => {
+    record_news()
+    expect send("a", "DONE news") == "OK"
+    expect upload("a", "news 4-5", "a4 a5") == "OK"
+    expect send("b", "DONE news") == "OK"
+    expect send("pat", "SPLICES news") == "OK 1\n0-9 a"
+  })
+}
+
+test "a producer needn't wait for the encoders, and a published show doesn't change" {
+  with_server(() => {
+    record_news()
+    expect send("pat", "CLOSE film") == "ERR missing"
+    expect send("pat", "CLOSE news") == "OK"
+
+    expect upload("a", "news 4-5", "a4 a5") == "ERR published"
+    expect send("a", "DONE news") == "OK"
+    expect send("pat", "CLOSE news") == "OK"
+    expect send("pat", "SPLICES news") == "OK 3\n0-2 a\n3-6 b\n7-9 a"
+  })
+}
+
+test "a piece that races with the close is either refused or counted" {
+  with_server(() => {
+    record_news()
+    set_disk_fault(:slow(10ms))
+    delay = Duration.from_ms(20 * each(0..6))
+    (uploaded, closed) = simulate(
+      only: [],
+      () => tasks.all(
+        () => upload("a", "news 4-5", "a4 a5"),
+        () => {
+          wait(delay)
+          send("pat", "CLOSE news")
+        },
+      ),
+    )
+
+    expect closed == "OK"
+    if uploaded == "OK" {
+      expect send("pat", "SPLICES news") == "OK 1\n0-9 a"
+    } else {
+      expect uploaded == "ERR published"
+      expect send("pat", "SPLICES news") == "OK 3\n0-2 a\n3-6 b\n7-9 a"
+    }
+  })
+}
+
+test "when the encoders finish at once, neither is forgotten" {
+  with_server(() => {
+    record_news()
+    replies = simulate(only: [], () => tasks.map(["a", "b"], encoder => send(encoder, "DONE news")))
+    expect replies == ["OK", "OK"]
+    expect send("pat", "STATUS news") == "OK published"
   })
 }

@@ -4,7 +4,7 @@ import server/listener
 import server/rules
 import ./frames { FrameCount }
 import ./rejection { Rejection }
-import ./show { Show }
+import ./show { Name, Show }
 import ./state { database }
 import ./wire { parse_name, parse_number, send_listing, send_ok }
 
@@ -24,6 +24,13 @@ fn run(edit connection: listener.Connection, line: [u8], encoders: config.Tokens
       send_ok(edit connection)
     }
     ["SHOWS"] => send_listing(edit connection, list_shows())
+    ["CLOSE", name_word] => {
+      name = parse_name(name_word)
+      database.change(rules.no_caller(), (state, _) => state.close_show(name))
+      send_ok(edit connection)
+    }
+    ["STATUS", name] => connection.send("OK {status(database.state().show(parse_name(name)))}\n")
+    ["SPLICES", name] => send_listing(edit connection, list_splices(parse_name(name)))
     else => fail Rejection.unknown
   }
 }
@@ -39,5 +46,19 @@ fn open(name_word: Str, length: Str, encoder_words: [Str], known: config.Tokens)
 }
 
 fn list_shows() -> List<Text> {
-  database.state().all_shows().map(((name, show)) => "{name} {show.frame_count}")
+  database.state().all_shows().map(((name, show)) => "{name} {show.frame_count} {status(show)}")
+}
+
+fn status(show: Show) -> Text {
+  match show.stage {
+    :recording(awaited) => "recording {awaited.join(" ")}"
+    :repairing => "repairing"
+    :published => "published"
+  }
+}
+
+fn list_splices(name: Name) -> List<Text> {
+  state = database.state()
+  show = state.show(name)
+  state.splices(show.id).map(splice => "{splice.span.to_word()} {show.encoders[splice.feed]}")
 }

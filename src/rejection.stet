@@ -1,10 +1,12 @@
 // Why a request was rejected. The client gets "ERR" and the case's name.
 pub type Rejection =
-  | unknown   // This client has no such command, or not with those words.
-  | bad       // An argument or a piece is malformed or out of range.
-  | encoder   // No encoder has that name.
-  | exists    // A show already has that name.
-  | missing   // There's no such show, or this encoder doesn't record it.
-  | damaged   // The piece doesn't match its checksum.
-  | conflict  // The piece differs from one that this feed already has, where they overlap.
-  | full      // The server has as many shows as it may, or the feed as many pieces.
+  | unknown    // This client has no such command, or not with those words.
+  | bad        // An argument or a piece is malformed or out of range.
+  | encoder    // No encoder has that name.
+  | exists     // A show already has that name.
+  | missing    // There's no such show, or this encoder doesn't record it.
+  | damaged    // The piece doesn't match its checksum.
+  | conflict   // The piece differs from one that this feed already has, where they overlap.
+  | published  // The show is published, so it takes no more pieces.
+  | pending    // The show isn't published yet.
+  | full       // The server has as many shows as it may, or the feed as many pieces.

@@ -11,16 +11,22 @@ pub type Name = Text where 1 <= it.size <= 64 and it.bytes.all(byte => name_byte
 // A show's pieces are kept under its id, since its name is chosen by a client.
 pub type ShowId = Text
 
+pub type Stage =
+  | recording(awaited: List<Name>)  // These encoders haven't said that they're done.
+  | repairing  // The recording is over, and there's no complete path through its pieces.
+  | published
+
 pub data Show {
   id: ShowId,
   frame_count: FrameCount,
   encoders: List<Name>,  // A feed's number is its encoder's position here.
+  stage: Stage,
 }
 
 pub fn Show.new(id: ShowId, frame_count: FrameCount, encoders: [Name]) -> Show {
   has_repeats = Set.of(encoders).size < encoders.size
   if has_repeats or not 2 <= encoders.size <= max_feeds { fail Rejection.bad }
-  Show { id, frame_count, encoders: copy encoders }
+  Show { id, frame_count, encoders: copy encoders, stage: :recording(copy encoders) }
 }
 
 pub fn Show.span(self) -> Span { Span { first: 0, end: @frame_count } }

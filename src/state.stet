@@ -3,9 +3,10 @@ import server/saved_state
 import server/store
 import ./feed { Feed, Label }
 import ./frames { Span }
+import ./path { Splice }
 import ./piece { Checksum }
 import ./rejection { Rejection }
-import ./show { Name, Show, ShowId }
+import ./show { Name, Show, ShowId, Stage }
 
 const max_shows = 100_000
 const max_pieces_per_feed = 100_000  // This is 27 hours of one-second pieces.
@@ -16,9 +17,12 @@ pub data StoredPiece { label: Label, checksum: Checksum }
 // A show's id, a feed's number and the piece's first frame.
 type PieceKey = (ShowId, Int, Int)
 
+data SpliceList { splices: List<Splice> }
+
 pub type State {
   shows: store.Table<Name, Show> = store.Table(max_rows: max_shows),
   pieces: store.Table<PieceKey, StoredPiece> = store.Table(),
+  splice_lists: store.Table<ShowId, SpliceList> = store.Table(),
 }
 
 pub State is store.Tables
@@ -36,6 +40,16 @@ pub State is saved_state.Stored {
     })
 
     tx.guard_rule("a feed's pieces don't overlap", pieces_are_apart)
+
+    // A later piece might allow a path with fewer switches.
+    pieces_are_in_time = after.pieces.all_changes(before.pieces, ((id, _, _), _, added) => {
+      added is none or not before.splice_lists.has(id)
+    })
+
+    tx.guard_rule("a published show gets no more pieces", pieces_are_in_time)
+
+    splices_are_fixed = after.splice_lists.all_old_rows(before.splice_lists, _ => false)
+    tx.guard_rule("a splice list is never changed or removed", splices_are_fixed)
   }
 }
 
@@ -51,10 +65,45 @@ pub fn State.open_show(edit self, name: Name, take opened: Show) {
   @shows.insert(name, opened)
 }
 
+// Stops waiting for one encoder, and ends the recording if that was the last.
+pub fn State.finish_feed(edit self, name: Name, encoder: Str) {
+  found = @show(name)
+  _ = found.feed_number(encoder)
+  :recording(awaited) = found.stage else return
+
+  others = awaited.filter(other => other != encoder)
+  if others.is_empty() { @assemble(name) } else { @set_stage(name, :recording(others)) }
+}
+
+// Ends the recording without waiting for the encoders.
+pub fn State.close_show(edit self, name: Name) {
+  if @show(name).stage is :recording(_) { @assemble(name) }
+}
+
+// Publishes a show if there's a path through its pieces, and otherwise leaves it to be repaired.
+fn State.assemble(edit self, name: Name) {
+  found = @show(name)
+  splices = path.shortest(@feeds(found), found.frame_count) else return @set_stage(name, :repairing)
+  @splice_lists.insert(found.id, SpliceList { splices })
+  @set_stage(name, :published)
+}
+
+fn State.set_stage(edit self, name: Name, take stage: Stage) {
+  @shows.put(name, Show { ..@show(name), stage })
+}
+
+pub fn State.splices(self, id: ShowId) -> List<Splice> {
+  (@splice_lists.get(id) else fail Rejection.pending).splices
+}
+
 // ## Pieces
 
 pub fn State.feed(self, id: ShowId, feed: Int) -> Feed {
   Feed { pieces: @pieces.all().under((id, feed)).map(row => row.value().label) }
+}
+
+pub fn State.feeds(self, found: Show) -> List<Feed> {
+  List.filled_by(found.encoders.size, feed => @feed(found.id, feed))
 }
 
 // Returns a feed's pieces that have any of a span's frames, in order.
@@ -71,6 +120,7 @@ pub data Place { id: ShowId, feed: Size, overlapped: List<StoredPiece> }
 pub fn State.place_for(self, name: Name, encoder: Str, span: Span) -> Place {
   found = @show(name)
   feed = found.feed_number(encoder)
+  if found.stage is :published { fail Rejection.published }
   if span.end > found.frame_count { fail Rejection.bad }
 
   overlapped = @pieces_in(found.id, feed, span)
@@ -79,8 +129,11 @@ pub fn State.place_for(self, name: Name, encoder: Str, span: Span) -> Place {
   Place { id: found.id, feed, overlapped }
 }
 
-pub fn State.add_pieces(edit self, place: Place, added: [StoredPiece]) {
+// The pieces and any publication that they allow are saved together.
+pub fn State.add_pieces(edit self, name: Name, place: Place, added: [StoredPiece]) {
   for stored in added {
     @pieces.insert((place.id, place.feed, stored.label.span.first), stored)
   }
+
+  if @show(name).stage is :repairing { @assemble(name) }
 }

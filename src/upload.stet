@@ -25,7 +25,7 @@ pub fn add(piece: Piece, encoder: Str, media: Media) {
     was_added = database.change(rules.no_caller(), (state, _) => {
       // If another connection has added some of these frames meanwhile, compare with those too.
       if state.place_for(piece.show, encoder, span) != place { return false }
-      state.add_pieces(place, added)
+      state.add_pieces(piece.show, place, added)
       true
     })
 

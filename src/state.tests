@@ -1,0 +1,42 @@
+// These tests break each rule in `State.rules` on purpose, which the commands never do.
+
+fn stored(first: Int, end: Int) -> StoredPiece {
+  StoredPiece { label: Label { span: Span { first, end }, fresh: [first] }, checksum: [0; 32] }
+}
+
+// Returns whether the rules allow this edit. Before it, the shows "news" and "film" each have
+// frames 2 to 5 in their first feed, and the film has the rest too and is published.
+fn is_allowed(make_edit: fn(edit State) fails Rejection) -> Bool {
+  var before = State {}
+  for name in ["news", "film"] {
+    before.open_show(name, Show("{name}-id", 8, ["a", "b"]))
+    before.pieces.insert(("{name}-id", 0, 2), stored(2, 6))
+  }
+
+  before.pieces.insert(("film-id", 0, 0), stored(0, 2))
+  before.pieces.insert(("film-id", 0, 6), stored(6, 8))
+  before.close_show("film")
+
+  var after = copy before, tx = saved_state.fake_tx("", Moment.epoch())
+  make_edit(edit after)
+  saved_state.run_rules(before, after, edit tx)
+  tx.broken_rule is none
+}
+
+test "a piece can't be changed or removed" {
+  expect not is_allowed(state => state.pieces.put(("news-id", 0, 2), stored(2, 5)))
+  expect not is_allowed(state => state.pieces.remove(("news-id", 0, 2)))
+}
+
+test "a feed's pieces can't overlap" {
+  expect is_allowed(state => state.pieces.insert(("news-id", 0, 0), stored(0, 2)))
+  expect is_allowed(state => state.pieces.insert(("news-id", 1, 0), stored(0, 3)))
+  expect not is_allowed(state => state.pieces.insert(("news-id", 0, 0), stored(0, 3)))
+  expect not is_allowed(state => state.pieces.insert(("news-id", 0, 5), stored(5, 8)))
+}
+
+test "a published show can't get another piece, or another splice list" {
+  expect not is_allowed(state => state.pieces.insert(("film-id", 1, 0), stored(0, 8)))
+  expect not is_allowed(state => state.splice_lists.put("film-id", SpliceList { splices: [] }))
+  expect not is_allowed(state => state.splice_lists.remove("film-id"))
+}
