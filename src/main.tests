@@ -3,7 +3,8 @@ import codec
 import sha256
 import tasks
 import server/scenarios {
-  checkpoint, power_loss, send_sigterm, set_disk_fault, start, wait, write_bytes,
+  stored_rows, write_file, checkpoint, power_loss, send_sigterm, set_disk_fault, start, wait,
+  write_bytes,
 }
 
 with scenarios
@@ -306,5 +307,82 @@ test "when the encoders finish at once, neither is forgotten" {
     replies = simulate(only: [], () => tasks.map(["a", "b"], encoder => send(encoder, "DONE news")))
     expect replies == ["OK", "OK"]
     expect send("pat", "STATUS news") == "OK published"
+  })
+}
+
+// ## Playing
+
+// Returns the published show's frames, with spaces between them.
+fn play(connection: Str) -> Text {
+  reply = write_bytes(connection, "PLAY news\n", 5s).bytes()
+  (header, body) = reply.cut('\n')
+  var frames = List<Text>(), rest = body else panic("there was no reply")
+  while rest.be32(0) is some(size) {
+    frames.push(rest[4..4 + size].utf8_lossy())
+    rest = rest[4 + size..]
+  }
+
+  expect header == "OK {frames.size}" and rest.is_empty()
+  frames.join(" ")
+}
+
+test "a show plays each frame once, from the feed that its splice list names" {
+  with_server(() => {
+    record_news()
+    expect send("pat", "PLAY news") == "ERR pending"
+    expect send("pat", "CLOSE news") == "OK"
+    expect play("pat") == "a0 a1 a2 b3 b4 b5 b6 a7 a8 a9"
+    expect last_words("a", "PLAY news\n") == "ERR unknown"
+  })
+}
+
+test "frames that were uploaded twice are played once" {
+  with_server(() => {
+    record_news()
+    expect upload("a", "news 2-7 7", "a2 a3 a4 a5 a6 a7") == "OK"
+    expect send("pat", "CLOSE news") == "OK"
+    expect play("pat") == "a0 a1 a2 a3 a4 a5 a6 a7 a8 a9"
+  })
+}
+
+// Returns the folder that has the pieces of the only show.
+fn media_folder() -> Text {
+  [row] = stored_rows("shows") else panic("there isn't just one show")
+  id = row.value.split('"').first_where(word => word.size == 32) else panic("the show has no id")
+  "data/media/{id}"
+}
+
+fn file_of(label: Str, frames: Str) -> Text {
+  "{media_folder()}/{codec.hex(sha256.sha256(piece_of(label, frames)))}"
+}
+
+test "a piece that has been damaged on disk cuts the playback short" {
+  with_server(() => {
+    record_news()
+    expect send("pat", "CLOSE news") == "OK"
+    write_file(file_of("news 5-7", "b5 b6 b7"), piece_of("news 5-7", "b5 ?? b7"))
+    expect last_words("pat", "PLAY news\n") == piece_of("OK 10", "a0 a1 a2 b3 b4").utf8_lossy()
+  })
+}
+
+// This runs many times, each with a different fault inside `simulate`: a crash, a power loss, a
+// full disk or a failed sync, at each write and sync in turn.
+test "whatever fails, a confirmed piece is kept, and a show that's published can be played" {
+  with_server(() => {
+    open_news(4)
+    expect upload("b", "news 1-3 2", "b1 b2 b3") == "OK"
+    (uploaded, closed) =
+      simulate(() => (upload("a", "news 0-2 0", "a0 a1 a2"), send("pat", "CLOSE news")))
+
+    power_loss()
+    start([])
+    sign_in_producer("pat-again")
+    sign_in_encoder("a-again", "a")
+    if uploaded != "OK" {
+      expect upload("a-again", "news 0-2 0", "a0 a1 a2") is "OK" | "ERR published"
+    }
+
+    if closed != "OK" { expect send("pat-again", "CLOSE news") == "OK" }
+    expect play("pat-again") == "a0 a1 b2 b3"
   })
 }

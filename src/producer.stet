@@ -3,20 +3,24 @@ import server/config
 import server/listener
 import server/rules
 import ./frames { FrameCount }
+import ./media { Media }
+import ./playback
 import ./rejection { Rejection }
 import ./show { Name, Show }
 import ./state { database }
 import ./wire { parse_name, parse_number, send_listing, send_ok }
 
-pub fn serve(edit connection: listener.Connection, encoders: config.Tokens) {
+pub fn serve(edit connection: listener.Connection, encoders: config.Tokens, media: Media) {
   loop {
     connection.mark_idle()  // A shutdown doesn't wait for a connection that is between requests.
     line = connection.read_line(wire.max_line_size)
-    if not wire.answer(edit connection, client => run(edit client, line, encoders)) { return }
+    if not wire.answer(edit connection, client => run(edit client, line, encoders, media)) {
+      return
+    }
   }
 }
 
-fn run(edit connection: listener.Connection, line: [u8], encoders: config.Tokens) {
+fn run(edit connection: listener.Connection, line: [u8], encoders: config.Tokens, media: Media) {
   words = wire.words(line)
   match words {
     ["OPEN", name, length, ..] => {
@@ -31,6 +35,7 @@ fn run(edit connection: listener.Connection, line: [u8], encoders: config.Tokens
     }
     ["STATUS", name] => connection.send("OK {status(database.state().show(parse_name(name)))}\n")
     ["SPLICES", name] => send_listing(edit connection, list_splices(parse_name(name)))
+    ["PLAY", name] => playback.play(edit connection, parse_name(name), media)
     else => fail Rejection.unknown
   }
 }

@@ -12,7 +12,7 @@ const max_shows = 100_000
 const max_pieces_per_feed = 100_000  // This is 27 hours of one-second pieces.
 
 // A verified piece, whose bytes are in the file that its checksum names.
-pub data StoredPiece { label: Label, checksum: Checksum }
+pub data StoredPiece { label: Label, checksum: Checksum, size: Size }
 
 // A show's id, a feed's number and the piece's first frame.
 type PieceKey = (ShowId, Int, Int)

@@ -1,7 +1,11 @@
 // These tests break each rule in `State.rules` on purpose, which the commands never do.
 
 fn stored(first: Int, end: Int) -> StoredPiece {
-  StoredPiece { label: Label { span: Span { first, end }, fresh: [first] }, checksum: [0; 32] }
+  StoredPiece {
+    label: Label { span: Span { first, end }, fresh: [first] },
+    checksum: [0; 32],
+    size: 0,
+  }
 }
 
 // Returns whether the rules allow this edit. Before it, the shows "news" and "film" each have

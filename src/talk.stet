@@ -24,7 +24,7 @@ pub fn handle_connection(edit connection: listener.Connection, station: Station)
   match line.words().list() {
     ["PRODUCER", token] => {
       _ = sign_in(edit connection, token, station.producers) else return
-      producer.serve(edit connection, station.encoders)
+      producer.serve(edit connection, station.encoders, station.media)
     }
     ["ENCODER", token] => {
       name = sign_in(edit connection, token, station.encoders) else return

@@ -18,8 +18,9 @@ pub fn add(piece: Piece, encoder: Str, media: Media) {
 
     // The files come first, so that a row never names one that a crash has lost.
     added = span.without(place.overlapped.map(stored => stored.label.span)).map(part => {
-      checksum = media.save(place.id, piece.encode_part(part))
-      StoredPiece { label: piece.label.part(part), checksum }
+      bytes = piece.encode_part(part)
+      checksum = media.save(place.id, bytes)
+      StoredPiece { label: piece.label.part(part), checksum, size: bytes.size }
     })
 
     was_added = database.change(rules.no_caller(), (state, _) => {
