@@ -19,7 +19,11 @@ pub data Feed { pieces: List<Label> }
   where every i in 1..pieces.size { pieces[i - 1].span.end <= pieces[i].span.first }
 
 // Returns the stretches of a span that this feed doesn't have.
-pub fn Feed.holes(self, span: Span) -> List<Span> { span.without(@pieces.map(piece => piece.span)) }
+pub fn Feed.holes(self, span: Span) -> List<Span> {
+  from = @pieces.partition_point(piece => piece.span.end <= span.first)
+  to = @pieces.partition_point(piece => piece.span.first < span.end)
+  span.without(@pieces[from..to].map(piece => piece.span))
+}
 
 // Returns the stretches that can be played, in order. Each goes from a fresh point to the next
 // hole, so it leaves out any frames that come after a hole and before a fresh point.

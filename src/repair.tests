@@ -1,0 +1,79 @@
+import sim
+import ./tapes { Cell, feeds_of, fewest_switches, nth_tape, random_tape, Tape, tape_of }
+
+fn whole_of(tapes: [Tape]) -> Span { Span { first: 0, end: tapes[0].size } }
+
+fn all_needs(tapes: [Tape]) -> List<List<Span>> {
+  feeds = feeds_of(tapes)
+  feeds.map(feed => needs(feed, breaks(feeds, whole_of(tapes)), whole_of(tapes)))
+}
+
+fn asks(drawings: [Str]) -> List<Text> {
+  all_needs(drawings.map(drawing => tape_of(drawing)))
+    .map(spans => { spans.map(span => span.to_word()).join(" ") })
+}
+
+test "nothing is asked for if there's a path" { expect asks(["F--.-F--", "..F---.."]) == ["", ""] }
+
+test "each feed is asked for its own way across the break, and not for its other holes" {
+  expect asks(["F.F--..-F-", "F--..-..F."]) == ["5-6", "3-4 6-7"]
+}
+
+test "a feed that has only frames after its hole is asked for the hole" {
+  expect asks(["F-.--F", "F...-."]) == ["2-2", "1-3"]
+}
+
+test "a feed with no fresh point is asked for everything up to the last break" {
+  expect asks(["F.F-.F-", "......."]) == ["1-1 4-4", "0-4"]
+}
+
+test "a feed isn't asked for what wouldn't help" { expect asks(["--F-", ".-F-"]) == ["", "0-0"] }
+
+// A frame can be played if it's fresh, or if it's there and the one before it can be played.
+fn can_play(tape: Tape, frame: Int) -> Bool {
+  tape[frame] is :fresh or (tape[frame] is :plain and frame > 0 and can_play(tape, frame - 1))
+}
+
+fn frames_in(spans: [Span]) -> List<Int> {
+  spans.flat_map(span => List.filled_by(span.end - span.first, i => span.first + i))
+}
+
+// A frame is needed if it's missing, and a broken frame depends on it for all that we know.
+fn expect_same_as_model(tapes: [Tape]) {
+  all_frames = frames_in([whole_of(tapes)])
+  broken = all_frames.filter(frame => not tapes.any(tape => can_play(tape, frame)))
+  expect frames_in(breaks(feeds_of(tapes), whole_of(tapes))) == broken
+  expect broken.is_empty() == (fewest_switches(tapes) is not none)
+
+  for i, spans in all_needs(tapes) {
+    needed = all_frames.filter(frame => {
+      tapes[i][frame] is :hole
+        and broken.any(later => later >= frame and not tapes[i][frame..later + 1].has(:fresh))
+    })
+
+    expect frames_in(spans) == needed
+  }
+}
+
+test "every pair of four-frame feeds agrees with the model" {
+  tapes = List.filled_by(3.pow(4), n => nth_tape(n, 4))
+  for first in tapes {
+    for second in tapes { expect_same_as_model([first, second]) }
+  }
+}
+
+test "longer shows with more feeds agree with the model" (length: u8, extra_feeds: u8) {
+  expect_same_as_model(List.filled_by(2 + extra_feeds % 3, _ => random_tape(1 + length % 60)))
+}
+
+// The encoders' own copies have holes too, so each may be able to send only some of what's needed.
+test "if the encoders' own copies have a path, one round of repairs finds one" (length: u8) {
+  originals = List.filled_by(3, _ => random_tape(1 + length % 30))
+  var uploads =
+    originals.map(tape => tape.map(cell => if Sim.below(4) == 0 { Cell.hole } else { cell }))
+  for i, spans in all_needs(uploads) {
+    for frame in frames_in(spans) { uploads[i][frame] = originals[i][frame] }
+  }
+
+  expect (fewest_switches(uploads) is none) == (fewest_switches(originals) is none)
+}
