@@ -3,6 +3,7 @@ import arrays
 import codec
 import server/listener
 import server/rules
+import ./asks { Asks }
 import ./frames { Span }
 import ./media { Media }
 import ./piece { Checksum }
@@ -10,12 +11,22 @@ import ./rejection { Rejection }
 import ./show { Name }
 import ./state { database, State }
 import ./upload
-import ./wire { parse_name, send_listing, send_ok }
+import ./wire { parse_name, send_ok, send_spans }
 
 pub fn serve(edit connection: listener.Connection, encoder: Str, media: Media) {
+  connection.idle_timeout = forever  // It may be waiting for an ask. Keepalive drops a dead one.
+  var asks = Asks(encoder)
   loop {
+    news = asks.catch_up(database.state())
+    connection.send(news)
+    watch = database.watch(state => asks.is_behind(state)) catch e {
+      Log.line("can't watch for broken shows: {e}")
+      fail listener.EndReason.aborted
+    }
+
     connection.mark_idle()  // A shutdown doesn't wait for a connection that is between requests.
-    line = connection.read_line(wire.max_line_size)
+    line =
+      connection.read_line_or(wire.max_line_size, watch.key, () => watch.is_due()) else continue
     if not wire.answer(edit connection, client => run(edit client, line, encoder, media)) { return }
   }
 }
@@ -33,7 +44,11 @@ fn run(edit connection: listener.Connection, line: [u8], encoder: Str, media: Me
     }
     ["HOLES", name] => {
       spans = holes(database.state(), parse_name(name), encoder)
-      send_listing(edit connection, spans.map(span => span.to_word()))
+      send_spans(edit connection, spans)
+    }
+    ["BREAKS", name] => {
+      spans = breaks(database.state(), parse_name(name), encoder)
+      send_spans(edit connection, spans)
     }
     ["DONE", name_word] => {
       name = parse_name(name_word)
@@ -49,4 +64,10 @@ fn parse_checksum(word: Str) -> Checksum? { arrays.from_list(try codec.from_hex(
 fn holes(state: State, name: Name, encoder: Str) -> List<Span> {
   show = state.show(name)
   state.feed(show.id, show.feed_number(encoder)).holes(show.span())
+}
+
+fn breaks(state: State, name: Name, encoder: Str) -> List<Span> {
+  show = state.show(name)
+  _ = show.feed_number(encoder)
+  state.breaks(show)
 }

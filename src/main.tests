@@ -377,12 +377,105 @@ test "whatever fails, a confirmed piece is kept, and a show that's published can
     power_loss()
     start([])
     sign_in_producer("pat-again")
-    sign_in_encoder("a-again", "a")
-    if uploaded != "OK" {
+    greeting = send("a-again", "ENCODER {token_of("a")}")
+    if greeting == "OK\nNEED news 0-1" {
+      expect uploaded != "OK"
+      expect upload("a-again", "news 0-2 0", "a0 a1 a2") == "OK\nENOUGH news"
+    } else if uploaded != "OK" {
       expect upload("a-again", "news 0-2 0", "a0 a1 a2") is "OK" | "ERR published"
     }
 
     if closed != "OK" { expect send("pat-again", "CLOSE news") == "OK" }
     expect play("pat-again") == "a0 a1 b2 b3"
+  })
+}
+
+// ## Repairing
+
+fn receive(connection: Str) -> Text { exchange(connection, "") }
+
+// Neither feed can play frames 4 to 6.
+fn record_broken_news() {
+  open_news(10)
+  expect upload("a", "news 0-3 0", "a0 a1 a2 a3") == "OK"
+  expect upload("a", "news 6-9 7", "a6 a7 a8 a9") == "OK"
+  expect upload("b", "news 0-1 0", "b0 b1") == "OK"
+  expect upload("b", "news 4-5", "b4 b5") == "OK"
+}
+
+test "a broken show's encoders are asked for bridges, and the first bridge publishes it" {
+  with_server(() => {
+    record_broken_news()
+    expect send("a", "DONE news") == "OK"
+    wait(1h, jumps: 2)
+    expect send("b", "DONE news") == "OK\nNEED news 2-3\nNEED news 6-6"
+    expect receive("a") == "NEED news 4-5"
+    expect receive("c") == ""
+
+    sign_in_producer("pat-again")
+    expect send("pat-again", "STATUS news") == "OK repairing"
+    expect send("pat-again", "BREAKS news") == "OK 1\n4-6"
+    expect send("pat-again", "PLAY news") == "ERR pending"
+
+    expect upload("b", "news 2-3 3", "b2 b3") == "OK"
+    expect send("a", "BREAKS news") == "OK 1\n6-6"
+    expect send("c", "BREAKS news") == "ERR missing"
+    expect upload("b", "news 6-6", "b6") == "OK\nENOUGH news"
+    expect receive("a") == "ENOUGH news"
+    expect send("pat-again", "SPLICES news") == "OK 2\n0-6 b\n7-9 a"
+    expect play("pat-again") == "b0 b1 b2 b3 b4 b5 b6 a7 a8 a9"
+  })
+}
+
+test "an encoder that comes back after a restart is asked for what's still needed" {
+  with_server(() => {
+    record_broken_news()
+    expect send("pat", "CLOSE news") == "OK"
+    expect receive("a") == "NEED news 4-5"
+    expect upload("a", "news 4-4", "a4") == "OK"
+
+    power_loss()
+    start([])
+    expect send("a-again", "ENCODER {token_of("a")}") == "OK\nNEED news 5-5"
+    expect upload("a-again", "news 5-5", "a5") == "OK\nENOUGH news"
+  })
+}
+
+test "an ask doesn't disturb a piece that's on its way" {
+  with_server(() => {
+    record_broken_news()
+    bytes = piece_of("news 4-4", "a4")
+    request = concat([header_for(bytes), bytes])
+    cut = each(3, request.size - 3)
+    before = exchange("a", request[..cut])
+    expect send("pat", "CLOSE news") == "OK"
+
+    after = exchange("a", request[cut..])
+    expect before == ""
+    expect after == if cut == 3 { "NEED news 4-5\nOK" } else { "OK\nNEED news 5-5" }
+  })
+}
+
+test "when both encoders bridge a break at once, the show is published once" {
+  with_server(() => {
+    record_broken_news()
+    expect send("pat", "CLOSE news") == "OK"
+    for encoder in ["a", "b"] { expect receive(encoder).starts_with("NEED") }
+
+    replies = simulate(
+      only: [],
+      () => tasks.all(
+        () => upload("a", "news 4-5", "a4 a5"),
+        () => upload("b", "news 2-6", "b2 b3 b4 b5 b6"),
+      ),
+    )
+
+    if replies.0.lines().has("OK") {
+      expect replies.1.lines().sorted() == ["ENOUGH news", "ERR published"]
+      expect play("pat") == "a0 a1 a2 a3 a4 a5 a6 a7 a8 a9"
+    } else {
+      expect replies.0.lines().sorted() == ["ENOUGH news", "ERR published"]
+      expect play("pat") == "b0 b1 b2 b3 b4 b5 b6 a7 a8 a9"
+    }
   })
 }

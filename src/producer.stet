@@ -8,7 +8,7 @@ import ./playback
 import ./rejection { Rejection }
 import ./show { Name, Show }
 import ./state { database }
-import ./wire { parse_name, parse_number, send_listing, send_ok }
+import ./wire { parse_name, parse_number, send_listing, send_ok, send_spans }
 
 pub fn serve(edit connection: listener.Connection, encoders: config.Tokens, media: Media) {
   loop {
@@ -34,6 +34,11 @@ fn run(edit connection: listener.Connection, line: [u8], encoders: config.Tokens
       send_ok(edit connection)
     }
     ["STATUS", name] => connection.send("OK {status(database.state().show(parse_name(name)))}\n")
+    ["BREAKS", name] => {
+      state = database.state()
+      spans = state.breaks(state.show(parse_name(name)))
+      send_spans(edit connection, spans)
+    }
     ["SPLICES", name] => send_listing(edit connection, list_splices(parse_name(name)))
     ["PLAY", name] => playback.play(edit connection, parse_name(name), media)
     else => fail Rejection.unknown

@@ -6,6 +6,7 @@ import ./frames { Span }
 import ./path { Splice }
 import ./piece { Checksum }
 import ./rejection { Rejection }
+import ./repair
 import ./show { Name, Show, ShowId, Stage }
 
 const max_shows = 100_000
@@ -19,8 +20,19 @@ type PieceKey = (ShowId, Int, Int)
 
 data SpliceList { splices: List<Splice> }
 
+// Finds the shows that an encoder might help to repair.
+data ShowIndexes { repairer: store.Index<Text> }
+
+ShowIndexes is store.Indexes<Name, Show> {
+  fn add_keys(edit self, _name: Name, row: Show) {
+    if row.stage is :repairing {
+      for encoder in row.encoders { @repairer.add(encoder) }
+    }
+  }
+}
+
 pub type State {
-  shows: store.Table<Name, Show> = store.Table(max_rows: max_shows),
+  shows: store.Table<Name, Show, store.InMemory, ShowIndexes> = store.Table(max_rows: max_shows),
   pieces: store.Table<PieceKey, StoredPiece> = store.Table(),
   splice_lists: store.Table<ShowId, SpliceList> = store.Table(),
 }
@@ -58,6 +70,11 @@ pub State is saved_state.Stored {
 pub fn State.show(self, name: Name) -> Show { @shows.get(name) else fail Rejection.missing }
 
 pub fn State.all_shows(self) -> List<(Name, Show)> { @shows.all().to_list() }
+
+pub fn State.shows_to_repair(self, encoder: Str) -> Map<ShowId, Name> {
+  rows = @shows.all_with_key(it => it.repairer, encoder).to_list()
+  Map.of(rows, ((name, row)) => (row.id, name))
+}
 
 pub fn State.open_show(edit self, name: Name, take opened: Show) {
   if @shows.has(name) { fail Rejection.exists }
@@ -104,6 +121,13 @@ pub fn State.feed(self, id: ShowId, feed: Int) -> Feed {
 
 pub fn State.feeds(self, found: Show) -> List<Feed> {
   List.filled_by(found.encoders.size, feed => @feed(found.id, feed))
+}
+
+pub fn State.breaks(self, found: Show) -> List<Span> { repair.breaks(@feeds(found), found.span()) }
+
+pub fn State.needs(self, name: Name, encoder: Str) -> List<Span> {
+  found = @show(name)
+  repair.needs(@feed(found.id, found.feed_number(encoder)), @breaks(found), found.span())
 }
 
 // Returns a feed's pieces that have any of a span's frames, in order.

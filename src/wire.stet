@@ -2,6 +2,7 @@
 import error
 import io
 import server/listener
+import ./frames { Span }
 import ./rejection { Rejection }
 import ./show { Name }
 
@@ -21,6 +22,10 @@ pub fn send_listing(edit connection: listener.Connection, lines: [Text]) {
   for line in lines { reply.add("{line}\n") }
 
   connection.send(reply)
+}
+
+pub fn send_spans(edit connection: listener.Connection, spans: [Span]) {
+  send_listing(edit connection, spans.map(span => span.to_word()))
 }
 
 // Runs a command that sends its own reply, or sends "ERR" if it fails. Returns false if the
