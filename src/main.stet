@@ -10,6 +10,7 @@ import tasks
 import server/config
 import server/listener
 import server/saved_state
+import ./erase
 import ./media { Media }
 import ./state { database }
 import ./talk
@@ -44,6 +45,7 @@ fn serve(address: net.Address, station: talk.Station) {
     port => Console.line("listening on {address.line_with_port(port)}"),
     connection => talk.handle_connection(edit connection, station),
     talk.send_goodbye,
+    background: () => erase.sweep(station.media),
   )
   if not has_listened { tasks.quit(1) }
 }

@@ -3,8 +3,8 @@ import codec
 import sha256
 import tasks
 import server/scenarios {
-  stored_rows, write_file, checkpoint, power_loss, send_sigterm, set_disk_fault, start, wait,
-  write_bytes,
+  count_files_containing, stored_rows, write_file, checkpoint, power_loss, send_sigterm,
+  set_disk_fault, start, wait, write_bytes,
 }
 
 with scenarios
@@ -476,6 +476,70 @@ test "when both encoders bridge a break at once, the show is published once" {
     } else {
       expect replies.0.lines().sorted() == ["ENOUGH news", "ERR published"]
       expect play("pat") == "b0 b1 b2 b3 b4 b5 b6 a7 a8 a9"
+    }
+  })
+}
+
+// ## Deleting
+
+test "a deleted show leaves nothing to one that takes its name, and its encoders are told" {
+  with_server(() => {
+    record_broken_news()
+    expect send("pat", "CLOSE news") == "OK"
+    expect receive("a") == "NEED news 4-5"
+    expect count_files_containing("news 0-3 0") == 1
+
+    expect send("pat", "DELETE news") == "OK"
+    expect receive("a") == "ENOUGH news"
+    expect send("pat", "DELETE news") == "ERR missing"
+    expect count_files_containing("news 0-3 0") == 0
+    expect stored_rows("pieces").is_empty()
+
+    expect send("pat", "OPEN news 10 a b") == "OK"
+    expect send("a", "HOLES news") == "OK 1\n0-9"
+  })
+}
+
+test "a piece that races with its show's deletion is gone after the next start" {
+  with_server(() => {
+    open_news(4)
+    (_, deleted) = simulate(
+      only: [],
+      () => tasks.all(
+        () => upload("a", "news 0-3 0", "a0 a1 a2 a3"),
+        () => send("pat", "DELETE news"),
+      ),
+    )
+    expect deleted == "OK"
+
+    send_sigterm()
+    start([])
+    wait(1s)
+    expect count_files_containing("news 0-3 0") == 0
+    expect stored_rows("pieces").is_empty()
+  })
+}
+
+test "whatever fails, a show is deleted whole or not at all, and other shows are kept" {
+  with_server(() => {
+    open_news(2)
+    expect upload("a", "news 0-1 0", "a0 a1") == "OK"
+    expect send("pat", "CLOSE news") == "OK"
+    expect send("pat", "OPEN film 2 a b") == "OK"
+    expect upload("a", "film 0-1 0", "f0 f1") == "OK"
+    reply = simulate(() => send("pat", "DELETE news"))
+
+    power_loss()
+    start([])
+    wait(1s)
+    sign_in_producer("pat-again")
+    expect count_files_containing("film 0-1 0") == 1
+    if send("pat-again", "STATUS news") == "ERR missing" {
+      expect count_files_containing("news 0-1 0") == 0
+      expect stored_rows("pieces").size == 1
+    } else {
+      expect reply != "OK"
+      expect play("pat-again") == "a0 a1"
     }
   })
 }

@@ -31,3 +31,10 @@ pub fn Media.load(self, id: ShowId, checksum: Checksum) -> Piece {
     fail error.new(500, "a piece is damaged on disk")
   }
 }
+
+// Returns the ids of the shows that have a folder.
+pub fn Media.show_ids(self) -> List<ShowId> {
+  io.list_names(@folder) catch io.Error { reason: :missing, .. } { [] }
+}
+
+pub fn Media.remove(self, id: ShowId) { io.remove_tree("{@folder}/{id}") }

@@ -2,6 +2,7 @@
 import server/config
 import server/listener
 import server/rules
+import ./erase
 import ./frames { FrameCount }
 import ./media { Media }
 import ./playback
@@ -41,6 +42,10 @@ fn run(edit connection: listener.Connection, line: [u8], encoders: config.Tokens
     }
     ["SPLICES", name] => send_listing(edit connection, list_splices(parse_name(name)))
     ["PLAY", name] => playback.play(edit connection, parse_name(name), media)
+    ["DELETE", name] => {
+      erase.delete_show(parse_name(name), media)
+      send_ok(edit connection)
+    }
     else => fail Rejection.unknown
   }
 }

@@ -8,7 +8,7 @@ const name_bytes = ascii_set_where(c => c is 'a'..='z' | 'A'..='Z' | '0'..='9' |
 // The name of a show or of an encoder.
 pub type Name = Text where 1 <= it.size <= 64 and it.bytes.all(byte => name_bytes.has(byte))
 
-// A show's pieces are kept under its id, since its name is chosen by a client.
+// A show's pieces are kept under its id, since its name may be used again once it's deleted.
 pub type ShowId = Text
 
 pub type Stage =

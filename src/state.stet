@@ -20,11 +20,14 @@ type PieceKey = (ShowId, Int, Int)
 
 data SpliceList { splices: List<Splice> }
 
-// Finds the shows that an encoder might help to repair.
-data ShowIndexes { repairer: store.Index<Text> }
+data ShowIndexes {
+  id: store.Index<ShowId>,
+  repairer: store.Index<Text>,  // the encoders of each show that's being repaired
+}
 
 ShowIndexes is store.Indexes<Name, Show> {
   fn add_keys(edit self, _name: Name, row: Show) {
+    @id.add_unique(row.id)
     if row.stage is :repairing {
       for encoder in row.encoders { @repairer.add(encoder) }
     }
@@ -44,8 +47,11 @@ pub const database = saved_state.Database<State>.new()
 pub State is saved_state.Stored {
   // This runs after every change, and nothing is saved if a rule is broken.
   fn rules(before: State, after: State, edit tx: saved_state.Tx) {
-    pieces_are_fixed = after.pieces.all_old_rows(before.pieces, _ => false)
-    tx.guard_rule("a piece is never changed or removed", pieces_are_fixed)
+    pieces_are_fixed = after.pieces.all_changes(before.pieces, ((id, _, _), was, _) => {
+      was is none or not after.has_show_id(id)
+    })
+
+    tx.guard_rule("a piece stays as it is until its show is deleted", pieces_are_fixed)
 
     pieces_are_apart = after.pieces.all_changes(before.pieces, ((id, feed, _), _, added) => {
       added is not some(stored) or after.pieces_in(id, feed, stored.label.span).size == 1
@@ -60,14 +66,19 @@ pub State is saved_state.Stored {
 
     tx.guard_rule("a published show gets no more pieces", pieces_are_in_time)
 
-    splices_are_fixed = after.splice_lists.all_old_rows(before.splice_lists, _ => false)
-    tx.guard_rule("a splice list is never changed or removed", splices_are_fixed)
+    splices_are_fixed = after.splice_lists.all_changes(before.splice_lists, (id, was, _) => {
+      was is none or not after.has_show_id(id)
+    })
+
+    tx.guard_rule("a splice list stays as it is until its show is deleted", splices_are_fixed)
   }
 }
 
 // ## Shows
 
 pub fn State.show(self, name: Name) -> Show { @shows.get(name) else fail Rejection.missing }
+
+pub fn State.has_show_id(self, id: ShowId) -> Bool { @shows.count_by(it => it.id, id) > 0 }
 
 pub fn State.all_shows(self) -> List<(Name, Show)> { @shows.all().to_list() }
 
@@ -80,6 +91,14 @@ pub fn State.open_show(edit self, name: Name, take opened: Show) {
   if @shows.has(name) { fail Rejection.exists }
   if @shows.size() >= max_shows { fail Rejection.full }
   @shows.insert(name, opened)
+}
+
+// Returns the show's id. Its pieces may be too many for one change, so they're left.
+pub fn State.remove_show(edit self, name: Name) -> ShowId {
+  id = @show(name).id
+  @shows.remove(name)
+  @splice_lists.remove(id)
+  id
 }
 
 // Stops waiting for one encoder, and ends the recording if that was the last.
@@ -160,4 +179,9 @@ pub fn State.add_pieces(edit self, name: Name, place: Place, added: [StoredPiece
   }
 
   if @show(name).stage is :repairing { @assemble(name) }
+}
+
+// Removes up to `limit` of a deleted show's pieces, and returns how many.
+pub fn State.remove_pieces(edit self, id: ShowId, limit: Int) -> Size {
+  @pieces.remove_range(:under(id), limit).size
 }

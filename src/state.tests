@@ -44,3 +44,11 @@ test "a published show can't get another piece, or another splice list" {
   expect not is_allowed(state => state.splice_lists.put("film-id", SpliceList { splices: [] }))
   expect not is_allowed(state => state.splice_lists.remove("film-id"))
 }
+
+test "deleting one show doesn't free another's pieces" {
+  expect is_allowed(state => { _ = state.remove_pieces(state.remove_show("film"), 9) })
+  expect not is_allowed(state => {
+    _ = state.remove_show("film")
+    _ = state.remove_pieces("news-id", 9)
+  })
+}
