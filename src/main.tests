@@ -6,6 +6,7 @@ import server/scenarios {
   count_files_containing, stored_rows, write_file, checkpoint, power_loss, send_sigterm,
   set_disk_fault, start, wait, write_bytes,
 }
+import ./tapes { fewest_switches, tape_of }
 
 with scenarios
 
@@ -342,6 +343,39 @@ test "frames that were uploaded twice are played once" {
     expect upload("a", "news 2-7 7", "a2 a3 a4 a5 a6 a7") == "OK"
     expect send("pat", "CLOSE news") == "OK"
     expect play("pat") == "a0 a1 a2 a3 a4 a5 a6 a7 a8 a9"
+  })
+}
+
+// Each upload is an encoder, a first frame and a length. A feed has a fresh point at every second
+// or third frame.
+test "any overlapping uploads play as the model says" (uploads: List<(Bool, u8, u8)>) {
+  with_server(() => {
+    open_news(6)
+    var sent = [tape_of("......"), tape_of("......")]
+    for (is_a, start, length) in uploads.first_items(8) {
+      (feed, encoder) = if is_a { (0, "a") } else { (1, "b") }
+      first = Int(start % 6)
+      last = min(first + length % 5, 5)
+      var label = "news {first}-{last}", frames = ""
+      for frame in first..=last {
+        sent[feed][frame] = if frame % (2 + feed) == 0 { :fresh } else { :plain }
+        if sent[feed][frame] is :fresh { label.add(" {frame}") }
+        frames.add(" {encoder}{frame}")
+      }
+
+      expect upload(encoder, label, frames) == "OK"
+    }
+
+    expect send("pat", "CLOSE news") == "OK"
+    switches = fewest_switches(sent) else {
+      expect send("pat", "STATUS news") == "OK repairing"
+      return
+    }
+
+    played = play("pat")
+    frames = played.words().list()
+    expect frames.map(frame => frame[1..]).join(" ") == "0 1 2 3 4 5"
+    expect frames.chunks_by(frame => frame[0]).size == switches + 1
   })
 }
 

@@ -1,0 +1,66 @@
+#!/usr/bin/env python3
+"""Fills feeds to their quota of pieces, with a switch or a break at each, and times the commands.
+
+Run it in an empty folder, with the program's path in PROGRAM and a free port in PORT. The argument
+is the number of feeds, from 2 (the default) to 16.
+"""
+import os
+import sys
+import time
+from concurrent.futures import ThreadPoolExecutor
+
+sys.path.insert(0, os.path.join(os.path.dirname(os.path.abspath(__file__)), "..", "test"))
+from client import ENCODERS, Client, framed, piece, server
+
+PIECES = 100_000
+CONNECTIONS = 32
+FEEDS = ENCODERS[: int(sys.argv[1]) if sys.argv[1:] else 2]
+FRAMES = PIECES * len(FEEDS)
+
+
+def timed(name, work):
+    began = time.monotonic()
+    result = work()
+    print(f"{name}: {time.monotonic() - began:.2f} s", flush=True)
+    return result
+
+
+def one_frame(number):
+    return piece("news", number, [str(number).encode()], [number])
+
+
+def upload_all(feed, numbers):
+    def upload_share(share):
+        client = Client("ENCODER", feed)
+        for number in numbers[share::CONNECTIONS]:
+            assert client.upload(one_frame(number)) == "OK"
+
+    with ThreadPoolExecutor(CONNECTIONS) as pool:
+        list(pool.map(upload_share, range(CONNECTIONS)))
+
+
+with server():
+    # The feeds take turns at the frames, and the first feed has lost frame 0.
+    assert Client("PRODUCER", "pat").ask(f"OPEN news {FRAMES} {' '.join(FEEDS)}") == "OK"
+    for i, feed in enumerate(FEEDS):
+        numbers = range(i or len(FEEDS), FRAMES, len(FEEDS))
+        timed(f"uploading feed {feed}", lambda: upload_all(feed, numbers))
+
+    producer = Client("PRODUCER", "pat")
+    assert Client("ENCODER", "b").upload(one_frame(0)) == "ERR full"
+    assert timed("CLOSE", lambda: producer.ask("CLOSE news")) == "OK"
+    assert timed("BREAKS", lambda: producer.listing("BREAKS news")) == ["0-0"]
+
+restarted = time.monotonic()
+with server():
+    print(f"restarting: {time.monotonic() - restarted:.2f} s")
+    producer, encoder = Client("PRODUCER", "pat"), Client("ENCODER", "a")
+    assert timed("NEED", encoder.notice) == "NEED news 0-0"
+    assert len(timed("HOLES", lambda: encoder.listing("HOLES news"))) == PIECES
+    assert timed("repairing", lambda: encoder.upload(one_frame(0))) == "OK"
+    assert len(timed("SPLICES", lambda: producer.listing("SPLICES news"))) == FRAMES
+
+    frames = framed(str(number).encode() for number in range(FRAMES))
+    timed("PLAY", lambda: producer.expect_playback("news", FRAMES, [frames]))
+    assert timed("DELETE", lambda: producer.ask("DELETE news")) == "OK"
+    assert os.listdir("data/media") == []

@@ -1,0 +1,81 @@
+"""Starts the built server and speaks its protocol, for the scripts in test/ and slow/.
+
+A script runs in an empty folder, with the program's path in PROGRAM and a free port in PORT.
+"""
+import contextlib
+import hashlib
+import os
+import socket
+import struct
+import subprocess
+
+PORT = int(os.environ["PORT"])
+ENCODERS = "abcdefghijklmnop"
+
+
+def token(name):
+    return f"the-secret-token-of-{name}"
+
+
+@contextlib.contextmanager
+def server():
+    """Runs the server on ./data, and kills it at the end if it's still running."""
+    env = dict(
+        os.environ,
+        PRODUCER_TOKENS=f"pat:{token('pat')}",
+        ENCODER_TOKENS=",".join(f"{name}:{token(name)}" for name in ENCODERS),
+    )
+    command = [os.environ["PROGRAM"], "--listen", f"127.0.0.1:{PORT}", "--data", "data"]
+    process = subprocess.Popen(command, env=env, stdout=subprocess.PIPE)
+    try:
+        assert process.stdout.readline().startswith(b"listening on")
+        yield process
+    finally:
+        process.kill()
+        process.wait()
+
+
+def framed(frames):
+    return b"".join(struct.pack(">I", len(frame)) + frame for frame in frames)
+
+
+def piece(show, first, frames, fresh):
+    label = " ".join([show, f"{first}-{first + len(frames) - 1}", *map(str, fresh)])
+    return label.encode() + b"\n" + framed(frames)
+
+
+class Client:
+    def __init__(self, role, name):
+        self.socket = socket.create_connection(("127.0.0.1", PORT), timeout=120)
+        self.input = self.socket.makefile("rb")
+        self.notices = []
+        assert self.ask(f"{role} {token(name)}") == "OK"
+
+    def line(self):
+        line = self.input.readline()
+        assert line.endswith(b"\n"), "the server closed the connection"
+        return line[:-1].decode()
+
+    def ask(self, request, body=b""):
+        """Returns the reply, and keeps any notices that come before it."""
+        self.socket.sendall(request.encode() + b"\n" + body)
+        while (line := self.line()).startswith(("NEED ", "ENOUGH ")):
+            self.notices.append(line)
+        return line
+
+    def notice(self):
+        return self.notices.pop(0) if self.notices else self.line()
+
+    def listing(self, request):
+        status, count = self.ask(request).split()
+        assert status == "OK", count
+        return [self.line() for _ in range(int(count))]
+
+    def upload(self, data):
+        return self.ask(f"PIECE {len(data)} {hashlib.sha256(data).hexdigest()}", data)
+
+    def expect_playback(self, show, frame_count, chunks):
+        assert self.ask(f"PLAY {show}") == f"OK {frame_count}"
+        for chunk in chunks:
+            assert self.input.read(len(chunk)) == chunk
+        assert self.ask(f"STATUS {show}") == "OK published", "something followed the last frame"
