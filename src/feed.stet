@@ -28,8 +28,29 @@ pub fn Feed.holes(self, span: Span) -> List<Span> {
 // Returns the stretches that can be played, in order. Each goes from a fresh point to the next
 // hole, so it leaves out any frames that come after a hole and before a fresh point.
 pub fn Feed.playable(self) -> List<Span> {
+  claim every run in result { @can_play(run) and not @has(run.end) }
+  claim every frame: Frame {
+    if @is_fresh(frame) {
+      any run in result { run.first <= frame < run.end }
+    }
+  }
+
+  proof pieces_in_order(self)
   var runs = List<Span>()
-  for piece in @pieces {
+  for at, piece in @pieces {
+    invariant every run in runs { @can_play(run) }
+    invariant every run in runs { at > 0 and run.end <= @pieces[at - 1].span.end }
+    invariant every i in 0..runs.size - 1 { runs[i].end < runs[runs.size - 1].first }
+    invariant every run in runs {
+      every i in 0..at { not @pieces[i].span.first <= run.end < @pieces[i].span.end }
+    }
+
+    invariant every i in 0..at {
+      every frame in @pieces[i].fresh {
+        any run in runs { run.first <= frame < run.end }
+      }
+    }
+
     if runs.last() is some(run) and run.end == piece.span.first {
       runs[runs.size - 1] = Span { first: run.first, end: piece.span.end }
     } else if piece.fresh.first() is some(first) {
@@ -38,4 +59,25 @@ pub fn Feed.playable(self) -> List<Span> {
   }
 
   runs
+}
+
+// ## Terms for claims
+
+pub spec fn Feed.has(self, frame: Int) -> Bool {
+  any piece in @pieces { piece.span.first <= frame < piece.span.end }
+}
+
+pub spec fn Feed.is_fresh(self, frame: Frame) -> Bool {
+  any piece in @pieces { piece.fresh.has(frame) }
+}
+
+// Playback can enter the feed at the span's first frame, and has every frame from there to its end.
+pub spec fn Feed.can_play(self, span: Span) -> Bool {
+  @is_fresh(span.first) and every frame in span.first..span.end { @has(frame) }
+}
+
+proof fn pieces_in_order(feed: Feed) {
+  claim every i in 0..feed.pieces.size {
+    every j in i + 1..feed.pieces.size { feed.pieces[i].span.end <= feed.pieces[j].span.first }
+  }
 }
