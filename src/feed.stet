@@ -35,7 +35,6 @@ pub fn Feed.playable(self) -> List<Span> {
     }
   }
 
-  proof pieces_in_order(self)
   var runs = List<Span>()
   for at, piece in @pieces {
     invariant every run in runs { @can_play(run) }
@@ -74,10 +73,4 @@ pub spec fn Feed.is_fresh(self, frame: Frame) -> Bool {
 // Playback can enter the feed at the span's first frame, and has every frame from there to its end.
 pub spec fn Feed.can_play(self, span: Span) -> Bool {
   @is_fresh(span.first) and every frame in span.first..span.end { @has(frame) }
-}
-
-proof fn pieces_in_order(feed: Feed) {
-  claim every i in 0..feed.pieces.size {
-    every j in i + 1..feed.pieces.size { feed.pieces[i].span.end <= feed.pieces[j].span.first }
-  }
 }

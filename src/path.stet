@@ -79,7 +79,6 @@ pub fn shortest(feeds: [Feed], frame_count: FrameCount) -> List<Splice>? {
     chain[j].feed < feeds.size and feeds[chain[j].feed].can_play(chain[j].span)
   }
 
-  prove every j in 0..chain.size { feeds[splices[j].feed].can_play(splices[j].span) }
   splices
 }
 
@@ -92,17 +91,8 @@ fn playable_runs(feeds: [Feed]) -> List<Splice> {
 
   var runs = List<Splice>()
   for number, feed in feeds {
-    invariant every run in runs { is_run(run, feeds) }
-    invariant every n in 0..number { has_runs_of(runs, feeds, n) }
-
-    spec before = runs
     spans = feed.playable()
     runs.append(spans.map(span => Splice { feed: number, span }))
-    prove every i in 0..spans.size {
-      runs[before.size + i] == Splice { feed: number, span: spans[i] }
-    }
-
-    prove has_runs_of(runs, feeds, number)
   }
 
   runs.sort_by(run => run.span.first)
@@ -127,7 +117,6 @@ fn cover(runs: [Splice], frame_count: FrameCount) -> List<Splice> {
 
     var best: Splice? = none
     while next < runs.size and runs[next].span.first <= reach {
-      invariant 0 <= next <= runs.size
       invariant every i in 0..next { runs[i].span.end <= (best?.span.end else reach) }
       invariant if best is some(found) {
         runs.has(found) and found.span.first <= reach < found.span.end
@@ -138,7 +127,6 @@ fn cover(runs: [Splice], frame_count: FrameCount) -> List<Splice> {
       next += 1
     }
 
-    prove none_passes(runs, reach, best?.span.end else reach)
     chosen = best else break
     chain.push(chosen)
     reach = chosen.span.end

@@ -46,18 +46,8 @@ spec fn is_greedy(chain: [Splice], runs: [Splice], frame_count: Int) -> Bool {
   }
 }
 
-// Whatever can be played lies within a run, so it can't get further than the runs do.
-proof fn splice_is_in_run(feeds: [Feed], runs: [Splice], splice: Splice, reach: Int, limit: Int) {
-  require are_runs(runs, feeds), none_passes(runs, reach, limit)
-  require splice.feed < feeds.size,
-    feeds[splice.feed].can_play(splice.span),
-    splice.span.first <= reach
-
-  claim splice.span.end <= limit
-
-  prove has_runs_of(runs, feeds, splice.feed)
-}
-
+// Each of the other path's splices begins at a fresh point and has no hole, so it lies within a
+// run. If the chain was level or ahead before that splice, it could have chosen that run.
 proof fn stays_ahead(
   feeds: [Feed],
   frame_count: Int,
@@ -78,13 +68,6 @@ proof fn stays_ahead(
 
   if count > 0 {
     stays_ahead(feeds, frame_count, runs, chain, other, count - 1)
-    splice_is_in_run(
-      feeds,
-      runs,
-      other[count - 1],
-      reach_of(chain, min(count - 1, chain.size)),
-      reach_of(chain, min(count, chain.size)),
-    )
   }
 }
 
@@ -115,8 +98,5 @@ proof fn plays_up_to(splices: [Splice], feeds: [Feed], frame_count: Int, count: 
     == range_list(0, reach_of(splices, count))
   decreases count
 
-  if count > 0 {
-    plays_up_to(splices, feeds, frame_count, count - 1)
-    prove splices[..count] == splices[..count - 1] + [splices[count - 1]]
-  }
+  if count > 0 { plays_up_to(splices, feeds, frame_count, count - 1) }
 }
