@@ -1,5 +1,6 @@
-// Deletes shows. A show's row goes first, which is all that clients can see, then its pieces' rows,
-// and its folder last. So any folder that has no show marks work that's left to do.
+// Deletes shows. One change hides a show and marks it as deleted, and its pieces are erased after
+// that. A folder is never erased just because the store doesn't know it, or starting with a lost or
+// an older store would destroy recordings.
 import server/rules
 import ./media { Media }
 import ./show { Name, ShowId }
@@ -16,17 +17,17 @@ pub fn delete_show(name: Name, media: Media) {
   erase(id, media) catch e { Log.line("{name} will be erased at the next start: {e}") }
 }
 
-// Erases what was left by a deletion that was cut short, or by an upload that raced with one.
+// Runs at each start. It erases what was left by a deletion that was cut short, or by an upload
+// that raced with one, which is why a show's mark is kept until now.
 pub fn sweep(media: Media) {
-  {
-    // A show's row is saved before its folder is made, so this can't take a new show for an old
-    // one.
-    for id in media.show_ids() {
-      if not database.state().has_show_id(id) { erase(id, media) }
-    }
-  } catch e {
-    Log.line("can't erase the deleted shows: {e}")
+  for id in database.state().deleted_ids() {
+    erase_and_forget(id, media) catch e { Log.line("can't erase the deleted show {id}: {e}") }
   }
+}
+
+fn erase_and_forget(id: ShowId, media: Media) {
+  erase(id, media)
+  database.change(rules.no_caller(), (state, _) => state.forget_deleted(id))
 }
 
 fn erase(id: ShowId, media: Media) {

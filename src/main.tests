@@ -554,6 +554,20 @@ test "a piece that races with its show's deletion is gone after the next start" 
   })
 }
 
+test "a start erases no recording but those that were deleted" {
+  with_server(() => {
+    open_news(4)
+    expect send("pat", "DELETE news") == "OK"
+    write_file("data/media/unknown-to-this-store/piece", "a recording")
+
+    send_sigterm()
+    start([])
+    wait(1s)
+    expect count_files_containing("a recording") == 1
+    expect stored_rows("deleted").is_empty()
+  })
+}
+
 test "whatever fails, a show is deleted whole or not at all, and other shows are kept" {
   with_server(() => {
     open_news(2)

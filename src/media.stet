@@ -32,9 +32,4 @@ pub fn Media.load(self, id: ShowId, checksum: Checksum) -> Piece {
   }
 }
 
-// Returns the ids of the shows that have a folder.
-pub fn Media.show_ids(self) -> List<ShowId> {
-  io.list_names(@folder) catch io.Error { reason: :missing, .. } { [] }
-}
-
 pub fn Media.remove(self, id: ShowId) { io.remove_tree("{@folder}/{id}") }

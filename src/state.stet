@@ -20,14 +20,14 @@ type PieceKey = (ShowId, Int, Int)
 
 data SpliceList { splices: List<Splice> }
 
-data ShowIndexes {
-  id: store.Index<ShowId>,
-  repairer: store.Index<Text>,  // the encoders of each show that's being repaired
-}
+// Marks a show whose pieces may still have to be erased.
+data Deleted {}
+
+// Finds the shows that an encoder might help to repair.
+data ShowIndexes { repairer: store.Index<Text> }
 
 ShowIndexes is store.Indexes<Name, Show> {
   fn add_keys(edit self, _name: Name, row: Show) {
-    @id.add_unique(row.id)
     if row.stage is :repairing {
       for encoder in row.encoders { @repairer.add(encoder) }
     }
@@ -38,6 +38,7 @@ pub type State {
   shows: store.Table<Name, Show, store.InMemory, ShowIndexes> = store.Table(max_rows: max_shows),
   pieces: store.Table<PieceKey, StoredPiece> = store.Table(),
   splice_lists: store.Table<ShowId, SpliceList> = store.Table(),
+  deleted: store.Table<ShowId, Deleted> = store.Table(),
 }
 
 pub State is store.Tables
@@ -48,7 +49,7 @@ pub State is saved_state.Stored {
   // This runs after every change, and nothing is saved if a rule is broken.
   fn rules(before: State, after: State, edit tx: saved_state.Tx) {
     pieces_are_fixed = after.pieces.all_changes(before.pieces, ((id, _, _), was, _) => {
-      was is none or not after.has_show_id(id)
+      was is none or after.deleted.has(id)
     })
 
     tx.guard_rule("a piece stays as it is until its show is deleted", pieces_are_fixed)
@@ -67,7 +68,7 @@ pub State is saved_state.Stored {
     tx.guard_rule("a published show gets no more pieces", pieces_are_in_time)
 
     splices_are_fixed = after.splice_lists.all_changes(before.splice_lists, (id, was, _) => {
-      was is none or not after.has_show_id(id)
+      was is none or after.deleted.has(id)
     })
 
     tx.guard_rule("a splice list stays as it is until its show is deleted", splices_are_fixed)
@@ -77,8 +78,6 @@ pub State is saved_state.Stored {
 // ## Shows
 
 pub fn State.show(self, name: Name) -> Show { @shows.get(name) else fail Rejection.missing }
-
-pub fn State.has_show_id(self, id: ShowId) -> Bool { @shows.count_by(it => it.id, id) > 0 }
 
 pub fn State.all_shows(self) -> List<(Name, Show)> { @shows.all().to_list() }
 
@@ -98,8 +97,13 @@ pub fn State.remove_show(edit self, name: Name) -> ShowId {
   id = @show(name).id
   @shows.remove(name)
   @splice_lists.remove(id)
+  @deleted.insert(id, Deleted {})
   id
 }
+
+pub fn State.deleted_ids(self) -> List<ShowId> { @deleted.all().keys() }
+
+pub fn State.forget_deleted(edit self, id: ShowId) { @deleted.remove(id) }
 
 // Stops waiting for one encoder, and ends the recording if that was the last.
 pub fn State.finish_feed(edit self, name: Name, encoder: Str) {
