@@ -1,5 +1,4 @@
 // The commands of an encoder, which uploads its own feed of each show that it records.
-import arrays
 import codec
 import server/listener
 import server/rules
@@ -59,7 +58,14 @@ fn run(edit connection: listener.Connection, line: [u8], encoder: Str, media: Me
   }
 }
 
-fn parse_checksum(word: Str) -> Checksum? { arrays.from_list(try codec.from_hex(word)) }
+fn parse_checksum(word: Str) -> Checksum? {
+  bytes = try codec.from_hex(word)
+  var checksum: Checksum = [0; 32]
+  if bytes.size != checksum.size { return none }
+  for i, byte in bytes { checksum[i] = byte }
+
+  checksum
+}
 
 fn holes(state: State, name: Name, encoder: Str) -> List<Span> {
   show = state.show(name)
