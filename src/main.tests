@@ -496,10 +496,16 @@ test "when both encoders bridge a break at once, the show is published once" {
     expect send("pat", "CLOSE news") == "OK"
     for encoder in ["a", "b"] { expect receive(encoder).starts_with("NEED") }
 
+    // Feed b's piece fills two holes and takes longer to save, so it needs a head start to win.
+    set_disk_fault(:slow(10ms))
+    head_start = Duration.from_ms(30 * each(0..4))
     replies = simulate(
       only: [],
       () => tasks.all(
-        () => upload("a", "news 4-5", "a4 a5"),
+        () => {
+          wait(head_start)
+          upload("a", "news 4-5", "a4 a5")
+        },
         () => upload("b", "news 2-6", "b2 b3 b4 b5 b6"),
       ),
     )
