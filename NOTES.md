@@ -17,3 +17,15 @@ SPEC.md is a brief, so these were decided here. The owner may want them otherwis
 5. A show that can be completed isn't left waiting: it's published if there's a path, and otherwise the encoders are asked for frames that would make one.
 6. A piece that was confirmed isn't lost or replaced, and a published show doesn't change, until a producer deletes the show.
 7. Only a feed's own encoder adds to it, and only a producer opens, closes, plays or deletes a show.
+
+## Other rules
+- Where feeds would carry the show equally far, the one that's listed first in `OPEN` is used.
+- A switch is made at the first fresh point of the unbroken stretch that it enters, which may be well before the hole that it avoids.
+- A feed's frames are taken to be one stream, so playback runs on from one of its pieces into the next without a fresh point.
+- A piece that differs from its feed's earlier ones, in a shared frame or in whether that's fresh, is refused whole.
+- An encoder may go on uploading after its `DONE`, until the show is published. A second `DONE` or `CLOSE` does nothing.
+- An ask goes back to the feed's last known fresh point, or to frame 0. An encoder that has a later fresh point can read `BREAKS`, and send less.
+- An encoder is asked about a show once on each connection. If its feed lacks nothing that would help, it gets no `NEED`, but still gets `ENOUGH`.
+- A piece that fills several holes counts once for each against its feed's quota, and one that adds nothing doesn't count.
+- Every producer may use every show. An encoder is told that a show it doesn't record is missing.
+- A producer is disconnected after five minutes of silence, and an encoder that has signed in isn't. A request may pause for a minute, and has ten to arrive.

@@ -1,3 +1,95 @@
 # splicer
 
-A TCP server that assembles one complete show from the damaged uploads of two or more encoders.
+A TCP server that assembles one complete show from the damaged uploads of two or more encoders. It switches feeds only at fresh starting points, and as seldom as it can. If the uploads have no complete path, it asks the encoders for the stretches that would bridge each break. Then it publishes the show with a splice list.
+
+## Running it
+Build it with `stet build`, and then, in bash:
+
+```bash
+export PRODUCER_TOKENS=pat:producer-secret-0001
+export ENCODER_TOKENS=east:encoder-secret-0001,west:encoder-secret-0002
+tmp/main --listen 127.0.0.1:9000 --data data &
+sleep 1
+```
+
+Make real tokens from 16 random bytes. The connection isn't encrypted, so keep it on a private network or in a tunnel.
+
+This session plays a producer on descriptor 3, and the two encoders on 4 and 5. The show has eight frames.
+
+```bash
+exec 3<>/dev/tcp/127.0.0.1/9000 4<>/dev/tcp/127.0.0.1/9000 5<>/dev/tcp/127.0.0.1/9000
+hear() { read -r line <&"$1"; echo "$line"; }
+say() { echo "$2" >&"$1"; hear "$1"; }
+bytes() { echo "$1"; shift; printf '\0\0\0\2%s' "$@"; }  # a label, and frames of two bytes
+piece() {
+  to=$1; shift
+  echo "PIECE $(bytes "$@" | wc -c) $(bytes "$@" | sha256sum | cut -c1-64)" >&"$to"
+  bytes "$@" >&"$to"; hear "$to"
+}
+
+say 3 'PRODUCER producer-secret-0001'  # OK
+say 4 'ENCODER encoder-secret-0001'    # OK
+say 5 'ENCODER encoder-secret-0002'    # OK
+say 3 'OPEN news 8 east west'          # OK
+piece 4 'news 0-3 0' e0 e1 e2 e3       # OK
+piece 5 'news 2-3 2' w2 w3             # OK
+piece 5 'news 5-7' w5 w6 w7            # OK
+say 4 'DONE news'                      # OK
+say 5 'DONE news'                      # OK
+hear 4                                 # NEED news 4-7
+hear 5                                 # NEED news 4-4
+piece 5 'news 4-4' w4                  # OK
+hear 4                                 # ENOUGH news
+say 3 'SPLICES news'                   # OK 2
+hear 3                                 # 0-1 east
+hear 3                                 # 2-7 west
+say 3 'PLAY news'                      # OK 8
+head -c 48 <&3 | tr -d '\0\2'          # e0e1w2w3w4w5w6w7
+```
+
+## The protocol
+A request is a line of words, and its reply is `OK …` or `ERR word`. A listing is `OK n`, followed by n lines. Frames are numbered from 0, and a range such as `60-119` includes both ends. A name is 1 to 64 letters, digits, `-`, `_` or `.`.
+
+A connection begins with `PRODUCER token` or `ENCODER token`. An encoder's token decides which feed it writes to.
+
+| A producer sends | To |
+|-|-|
+| `OPEN show frames encoder encoder …` | Begin a show of that many frames |
+| `CLOSE show` | End the recording without waiting for each encoder's `DONE` |
+| `STATUS show` | Get `recording` and the encoders that aren't done, or `repairing`, or `published` |
+| `SHOWS` | List each show's name, length and status |
+| `BREAKS show` | List the ranges that no feed can play |
+| `SPLICES show` | List a published show's ranges, each with the encoder that it's taken from |
+| `PLAY show` | Get `OK frames`, and then the published show's frames, encoded as in a piece |
+| `DELETE show` | Remove a show and its pieces |
+
+| An encoder sends | To |
+|-|-|
+| `PIECE size sha256` | Upload the piece that follows, which has that many bytes and that checksum, in hex |
+| `DONE show` | Say that it has uploaded what it recorded |
+| `HOLES show` | List the ranges that its own feed lacks |
+| `BREAKS show` | List the ranges that no feed can play |
+
+**A piece** begins with the line `show first-last fresh fresh …`, which lists in rising order any of its frames where playback can begin afresh. Each frame follows, as its size in four bytes, big-endian, and then its contents. The checksum covers all of that. `OK` means that the piece is on disk. Pieces may come in any order, and may repeat or overlap.
+
+**Repairs.** If a recording ends with no complete path, each encoder is sent `NEED show first-last` for every stretch that its feed lacks to play through the breaks. It should upload what it has of those. `ENOUGH show` says that the show has been published or deleted. These lines can come before or after any reply, but never inside one. An encoder that signs in later is asked then.
+
+**Errors.** src/rejection.stet explains most of the words. The others are `denied` for a wrong token, `busy`, `long` for a line or a piece that's over its limit, and `down` for a fault of the server's, such as a full disk. After `down` or no reply, a write may or may not have happened, and it's safe to send again. The server closes the connection after `unknown`, `denied`, `busy` and `long`.
+
+**Limits.** There may be 100,000 shows. A show has up to 10,000,000 frames and 2 to 16 feeds, a feed has up to 100,000 pieces, a piece has up to 64 MiB, and a line has up to 4,096 bytes.
+
+## What's proved
+These hold for the search in src/path.stet, whatever pieces it's given:
+- Its splice list has every frame of the show exactly once and in order, and takes each from a feed that has it.
+- The show begins, and each switch enters a feed, at one of that feed's fresh points.
+- No complete path through the pieces has fewer switches.
+- If there's a complete path, it finds one.
+
+Handing the search all of a show's verified pieces, and sending the bytes that its splice list names, are only tested.
+
+**Checked at run time.** A piece's checksum is checked when it arrives, and whenever it's read from disk. A change to the store is refused if it would make a feed's pieces overlap, add a piece to a published show, or alter a piece or a splice list of a show that hasn't been deleted.
+
+**Only tested.** The breaks and the asks are compared with a frame-by-frame model, and one round of repairs is tested to be enough whenever the encoders' own copies have a path. Simulations cover clients that race, and crashes, power losses and disk faults during an upload, a publication and a deletion. Signing in and parsing have ordinary tests. test/run.py runs the built server with the largest piece and the longest show, and slow/most_pieces.py with the most pieces.
+
+## The data folder
+The store keeps the shows and the pieces' labels, and media/ has a file for each piece, named by its SHA-256. A backup of the store doesn't include media/, so copy that too, after the store. If a file is damaged, `PLAY` ends the connection when it gets there, and the log names the file to restore.
