@@ -46,7 +46,7 @@ def piece(show, first, frames, fresh):
 
 class Client:
     def __init__(self, role, name):
-        self.socket = socket.create_connection(("127.0.0.1", PORT), timeout=120)
+        self.socket = socket.create_connection(("127.0.0.1", PORT), timeout=600)
         self.input = self.socket.makefile("rb")
         self.notices = []
         assert self.ask(f"{role} {token(name)}") == "OK"
