@@ -520,6 +520,52 @@ test "when both encoders bridge a break at once, the show is published once" {
   })
 }
 
+test "an encoder with two broken shows is asked about each once, and told when each is over" {
+  with_server(() => {
+    record_broken_news()
+    expect send("pat", "OPEN film 4 c a") == "OK"
+    expect upload("a", "film 0-1 0", "f0 f1") == "OK"
+    expect send("pat", "CLOSE news") == "OK"
+    expect receive("a") == "NEED news 4-5"
+    expect send("pat", "CLOSE film") == "OK"
+    expect receive("a") == "NEED film 2-3"
+    expect receive("b") == "NEED news 2-3\nNEED news 6-6"
+    expect receive("c") == "NEED film 0-3"
+    expect send("a-again", "ENCODER {token_of("a")}") == "OK\nNEED film 2-3\nNEED news 4-5"
+
+    expect upload("a", "film 2-3", "f2 f3") == "OK\nENOUGH film"
+    expect receive("b") == ""
+    expect receive("c") == "ENOUGH film"
+    expect send("pat", "SHOWS") == "OK 2\nfilm 4 published\nnews 10 repairing"
+
+    expect upload("a", "news 4-5", "a4 a5") == "OK\nENOUGH news"
+    expect receive("a-again") == "ENOUGH film\nENOUGH news"
+    expect receive("b") == "ENOUGH news"
+    expect receive("c") == ""
+    expect play("pat") == "a0 a1 a2 a3 a4 a5 a6 a7 a8 a9"
+  })
+}
+
+test "when one show is mended as another breaks, their encoder hears of both" {
+  with_server(() => {
+    record_broken_news()
+    expect send("pat", "OPEN film 4 c a") == "OK"
+    expect send("pat", "CLOSE news") == "OK"
+    for encoder in ["a", "b"] { expect receive(encoder).starts_with("NEED") }
+
+    replies = simulate(
+      only: [],
+      () => tasks.all(
+        () => upload("b", "news 2-6", "b2 b3 b4 b5 b6"),
+        () => send("pat", "CLOSE film"),
+      ),
+    )
+
+    expect replies == ("OK\nENOUGH news", "OK")
+    expect receive("a").lines().sorted() == ["ENOUGH news", "NEED film 0-3"]
+  })
+}
+
 // ## Deleting
 
 test "a deleted show leaves nothing to one that takes its name, and its encoders are told" {
@@ -540,10 +586,66 @@ test "a deleted show leaves nothing to one that takes its name, and its encoders
   })
 }
 
+// An encoder isn't told anything in the middle of a piece. So a busy one never sees the name
+// unused, and has to tell the two shows apart.
+test "a broken show that takes a deleted one's name is asked about afresh" {
+  with_server(() => {
+    record_broken_news()
+    expect send("pat", "OPEN film 2 a b") == "OK"
+    expect send("pat", "CLOSE news") == "OK"
+    expect receive("a") == "NEED news 4-5"
+    expect receive("b").starts_with("NEED")
+
+    is_busy = each(false, true)
+    bytes = piece_of("film 0-1 0", "f0 f1")
+    if is_busy { expect exchange("a", header_for(bytes)) == "" }
+    for line in ["DELETE news", "OPEN news 3 c a", "CLOSE news"] {
+      expect send("pat", line) == "OK"
+    }
+
+    if is_busy {
+      expect exchange("a", bytes) == "OK\nENOUGH news\nNEED news 0-2"
+    } else {
+      expect receive("a") == "ENOUGH news\nNEED news 0-2"
+    }
+
+    expect receive("b") == "ENOUGH news"
+    expect upload("b", "news 2-2", "b2") == "ERR missing"
+    expect upload("a", "news 0-2 0", "x0 x1 x2") == "OK\nENOUGH news"
+    expect send("pat", "SPLICES news") == "OK 1\n0-2 a"
+    expect play("pat") == "x0 x1 x2"
+  })
+}
+
+// The encoders change places, so a piece that kept the old show's feed number would go to b.
+test "a piece that's being saved as its show's name is reused goes only to its own encoder's feed" {
+  with_server(() => {
+    open_news(4)
+    set_disk_fault(:slow(10ms))
+    delay = Duration.from_ms(20 * each(0..4))
+    (uploaded, reopened) = simulate(
+      only: [],
+      () => tasks.all(
+        () => {
+          wait(delay)
+          upload("a", "news 0-3 0", "a0 a1 a2 a3")
+        },
+        () => send("pat", "DELETE news\nOPEN news 4 b a"),
+      ),
+    )
+
+    expect reopened == "OK\nOK"
+    expect send("b", "HOLES news") == "OK 1\n0-3"
+    holes = send("a", "HOLES news")
+    expect uploaded is "OK" | "ERR missing"
+    expect holes == "OK 1\n0-3" or (holes == "OK 0" and uploaded == "OK")
+  })
+}
+
 test "a piece that races with its show's deletion is gone after the next start" {
   with_server(() => {
     open_news(4)
-    (_, deleted) = simulate(
+    (uploaded, deleted) = simulate(
       only: [],
       () => tasks.all(
         () => upload("a", "news 0-3 0", "a0 a1 a2 a3"),
@@ -551,6 +653,7 @@ test "a piece that races with its show's deletion is gone after the next start" 
       ),
     )
     expect deleted == "OK"
+    expect uploaded is "OK" | "ERR missing"
 
     send_sigterm()
     start([])

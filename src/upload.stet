@@ -3,7 +3,7 @@ import server/rules
 import ./media { Media }
 import ./piece { Piece }
 import ./rejection { Rejection }
-import ./state { database, StoredPiece }
+import ./state { database, Place, StoredPiece }
 
 // Keeps the frames that the feed doesn't have yet, and returns once they're on disk. The piece may
 // overlap earlier ones, as when an encoder sends it again or cuts a repair differently. But if it
@@ -12,16 +12,13 @@ pub fn add(piece: Piece, encoder: Str, media: Media) {
   span = piece.label.span
   loop {
     place = database.state().place_for(piece.show, encoder, span)
-    for stored in place.overlapped {
-      if not piece.agrees_with(media.load(place.id, stored.checksum)) { fail Rejection.conflict }
-    }
 
     // The files come first, so that a row never names one that a crash has lost.
-    added = span.without(place.overlapped.map(stored => stored.label.span)).map(part => {
-      bytes = piece.encode_part(part)
-      checksum = media.save(place.id, bytes)
-      StoredPiece { label: piece.label.part(part), checksum, size: bytes.size }
-    })
+    added = save_new_frames(piece, place, media) catch e {
+      // Deleting the show erases its files, which isn't a fault of the disk.
+      if database.state().place_for(piece.show, encoder, span).id != place.id { continue }
+      fail e
+    }
 
     was_added = database.change(rules.no_caller(), (state, _) => {
       // If another connection has added some of these frames meanwhile, compare with those too.
@@ -32,4 +29,16 @@ pub fn add(piece: Piece, encoder: Str, media: Media) {
 
     if was_added { return }
   }
+}
+
+fn save_new_frames(piece: Piece, place: Place, media: Media) -> List<StoredPiece> {
+  for stored in place.overlapped {
+    if not piece.agrees_with(media.load(place.id, stored.checksum)) { fail Rejection.conflict }
+  }
+
+  piece.label.span.without(place.overlapped.map(stored => stored.label.span)).map(part => {
+    bytes = piece.encode_part(part)
+    checksum = media.save(place.id, bytes)
+    StoredPiece { label: piece.label.part(part), checksum, size: bytes.size }
+  })
 }
