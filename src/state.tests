@@ -1,5 +1,3 @@
-// These tests break each rule in `State.rules` on purpose, which the commands never do.
-
 fn stored(first: Int, end: Int) -> StoredPiece {
   StoredPiece {
     label: Label { span: Span { first, end }, fresh: [first] },
@@ -7,6 +5,30 @@ fn stored(first: Int, end: Int) -> StoredPiece {
     size: 0,
   }
 }
+
+// ## Quotas
+
+test "a feed takes 100,000 pieces, and an upload counts once for each hole that it fills" {
+  var state = State {}
+  state.open_show("news", Show("news-id", 200_000, ["a", "b"]))
+  for n in 0..99_998 {
+    state.pieces.insert(("news-id", 0, 2 * n), stored(2 * n, 2 * n + 1))
+  }
+
+  expect state.place_for("news", "a", Span { first: 0, end: 5 }) succeeds
+  expect state.place_for("news", "a", Span { first: 0, end: 6 }) fails :full
+
+  for first in [1, 3] {
+    state.pieces.insert(("news-id", 0, first), stored(first, first + 1))
+  }
+
+  expect state.place_for("news", "a", Span { first: 0, end: 5 }) succeeds
+  expect state.place_for("news", "a", Span { first: 5, end: 6 }) fails :full
+  expect state.place_for("news", "b", Span { first: 5, end: 6 }) succeeds
+}
+
+// ## The rules
+// These tests break each rule in `State.rules` on purpose, which the commands never do.
 
 // Returns whether the rules allow this edit. Before it, the shows "news" and "film" each have
 // frames 2 to 5 in their first feed, and the film has the rest too and is published.
