@@ -1,16 +1,19 @@
 // These tests run the real main on a simulated network, disk and clock.
 import codec
 import sha256
+import sim
 import tasks
 import server/scenarios {
-  count_files_containing, stored_rows, write_file, checkpoint, power_loss, send_sigterm,
+  count_files_containing, stored_rows, write_file, checkpoint, close, power_loss, send_sigterm,
   set_disk_fault, start, wait, write_bytes,
 }
-import ./tapes { fewest_switches, tape_of }
+import ./tapes {
+  broken_frames, fewest_switches, frames_where, needed_frames, random_tape, Tape, tape_of,
+}
 
 with scenarios
 
-// Runs `scenario` against a server that has the producer pat, and the encoders a, b and c.
+// Runs `scenario` against a server that has the producer pat, and the encoders a to d.
 fn with_server(scenario: fn()) {
   scenarios.run(
     main,
@@ -18,7 +21,7 @@ fn with_server(scenario: fn()) {
       "--listen",
       "127.0.0.1:8090",
       "PRODUCER_TOKENS=pat:{token_of("pat")}",
-      "ENCODER_TOKENS=a:{token_of("a")},b:{token_of("b")},c:{token_of("c")}",
+      "ENCODER_TOKENS=a:{token_of("a")},b:{token_of("b")},c:{token_of("c")},d:{token_of("d")}",
     ],
     scenario,
   )
@@ -698,5 +701,214 @@ test "whatever fails, a show is deleted whole or not at all, and other shows are
       expect reply != "OK"
       expect play("pat-again") == "a0 a1"
     }
+  })
+}
+
+// ## Whole recordings, against a model
+
+type Encoder = a | b | c | d
+
+type Step =
+  | upload(Encoder, first: u8, length: u8)
+  | upload_damaged(Encoder, first: u8, length: u8)
+  | done(Encoder)
+  | answer_asks(Encoder)
+  | close
+  | restart
+  | reopen
+
+type Steps = List<Step> where it.size <= 16
+
+// What the server should know of the show "news". `originals` are the encoders' own copies.
+type Model {
+  originals: List<Tape>,
+  sent: List<Tape>,
+  awaited: List<Encoder> = copy Encoder.all,
+  edition: Int = 0,  // Each show that takes the name has its own frames.
+}
+
+fn Model.new(frame_count: Size, edition: Int) -> Model {
+  Model {
+    originals: Encoder.all.map(_ => random_tape(frame_count)),
+    sent: Encoder.all.map(_ => tape_of(".".repeat(frame_count))),
+    edition,
+  }
+}
+
+fn Model.frame_count(self) -> Size { @sent[0].size }
+
+fn Model.frame(self, encoder: Encoder, frame: Int) -> Text { "{encoder.name}{frame}/{@edition}" }
+
+fn Model.status(self) -> Text {
+  if not @awaited.is_empty() { return "recording {@awaited.map(it => it.name).join(" ")}" }
+  if fewest_switches(@sent) is none { "repairing" } else { "published" }
+}
+
+// Returns the first and last frames of each unbroken stretch.
+fn stretches(frames: [Int]) -> List<(Int, Int)> {
+  lasts = frames.filter(frame => not frames.has(frame + 1))
+  firsts = frames.filter(frame => not frames.has(frame - 1))
+  List.filled_by(firsts.size, i => (firsts[i], lasts[i]))
+}
+
+fn listing_of(frames: [Int]) -> Text {
+  lines = stretches(frames).map(((first, last)) => "\n{first}-{last}")
+  "OK {lines.size}{lines.join("")}"
+}
+
+// Returns the lines that an encoder is owed, if the show's status has changed from `was`.
+fn Model.notices(self, encoder: Encoder, was: Str) -> Text {
+  if was == @status() { return "" }
+  if was == "repairing" { return "\nENOUGH news" }
+  if @status() != "repairing" { return "" }
+  stretches(needed_frames(@sent, Int(encoder)))
+    .map(((first, last)) => "\nNEED news {first}-{last}")
+    .join("")
+}
+
+// Sends a request, and expects its reply and each encoder's notices. The model has already changed.
+fn Model.expect_reply(self, was: Str, client: Str, request: [u8], reply: Str) {
+  own_notices = Encoder.from_name(client).map(encoder => @notices(encoder, was)) else ""
+  expect exchange(client, request) == "{reply}{own_notices}"
+  for other in Encoder.all {
+    if other.name != client {
+      expect receive(other.name) == @notices(other, was).trim_start()
+    }
+  }
+}
+
+fn Model.sign_in(self) {
+  sign_in_producer("pat")
+  for encoder in Encoder.all {
+    greeting = send(encoder.name, "ENCODER {token_of(encoder.name)}")
+    expect greeting == "OK{@notices(encoder, "")}"
+  }
+}
+
+fn Model.open(self) {
+  expect send("pat", "OPEN news {@frame_count()} a b c d") == "OK"
+}
+
+// Sends a piece for each stretch of these frames that the encoder has.
+fn Model.upload(edit self, encoder: Encoder, frames: [Int], is_damaged: Bool) {
+  original = copy @originals[Int(encoder)]
+  for (first, last) in stretches(frames.filter(frame => original[frame] is not :hole)) {
+    was = @status()
+    var label = "news {first}-{last}", contents = ""
+    for frame in first..=last {
+      if original[frame] is :fresh { label.add(" {frame}") }
+      contents.add(" {@frame(encoder, frame)}")
+      if not is_damaged and was != "published" { @sent[Int(encoder)][frame] = original[frame] }
+    }
+
+    var bytes = piece_of(label, contents)
+    header = header_for(bytes)
+    if is_damaged { bytes[Sim.below(bytes.size)] ^= 1 }
+    reply = if is_damaged {
+      "ERR damaged"
+    } else if was == "published" {
+      "ERR published"
+    } else {
+      "OK"
+    }
+
+    @expect_reply(was, encoder.name, concat([header, bytes]), reply)
+  }
+}
+
+fn Model.frames_from(self, first: u8, length: u8) -> List<Int> {
+  from = first % @frame_count()
+  frames_where(@sent[0], frame => from <= frame <= from + length % 8)
+}
+
+fn Model.take_step(edit self, step: Step) {
+  was = @status()
+  match step {
+    :upload(encoder, first, length) => @upload(encoder, @frames_from(first, length), false)
+    :upload_damaged(encoder, first, length) => @upload(encoder, @frames_from(first, length), true)
+    :answer_asks(encoder) => if was == "repairing" {
+      @upload(encoder, needed_frames(@sent, Int(encoder)), false)
+    }
+    :done(encoder) => {
+      @awaited.retain(other => other != encoder)
+      @expect_reply(was, encoder.name, "DONE news\n", "OK")
+    }
+    :close => {
+      @awaited.clear()
+      @expect_reply(was, "pat", "CLOSE news\n", "OK")
+    }
+    :restart => {
+      power_loss()
+      for connection in ["pat", "a", "b", "c", "d"] { close(connection) }
+      start([])
+      @sign_in()
+    }
+    :reopen => {
+      self = Model(@frame_count(), @edition + 1)
+      @expect_reply(was, "pat", "DELETE news\n", "OK")
+      @open()
+    }
+  }
+
+  @expect_same_as_server()
+}
+
+fn Model.expect_same_as_server(self) {
+  expect send("pat", "STATUS news") == "OK {@status()}"
+  expect send("pat", "BREAKS news") == listing_of(broken_frames(@sent))
+  for encoder in Encoder.all {
+    tape = @sent[Int(encoder)]
+    holes = frames_where(tape, frame => tape[frame] is :hole)
+    expect send(encoder.name, "HOLES news") == listing_of(holes)
+  }
+
+  if @status() == "published" {
+    @expect_best_path()
+  } else {
+    expect send("pat", "PLAY news") == "ERR pending"
+  }
+}
+
+// The splice list keeps the brief's three rules, and the frames come from the feeds that it names.
+fn Model.expect_best_path(self) {
+  listing = send("pat", "SPLICES news")
+  splices = listing.lines()[1..]
+  expect some(splices.size - 1) == fewest_switches(@sent)
+
+  var frames = List<Text>()
+  for splice in splices {
+    [first, last, name] = splice.split_in(ascii_set("- ")).list() else panic("that isn't a splice")
+    encoder = Encoder.from_name(name) else panic("that isn't an encoder")
+    tape = @sent[Int(encoder)]
+    expect first.to_int() == frames.size and tape[frames.size] is :fresh
+    for frame in frames.size..=(last.to_int() else panic("that isn't a frame")) {
+      expect tape[frame] is not :hole
+      frames.push(@frame(encoder, frame))
+    }
+  }
+
+  expect frames.size == @frame_count()
+  expect play("pat") == frames.join(" ")
+}
+
+test "the server agrees with a model, through repairs and restarts" (length: u8, steps: Steps) {
+  with_server(() => {
+    var model = Model(24 - length % 24, 0)
+    model.sign_in()
+    model.open()
+
+    // Each feed begins with about half of its frames, so that few steps are needed to reach a path.
+    for encoder in Encoder.all {
+      pattern = Sim.below(256)
+      kept = frames_where(model.sent[0], frame => (pattern >> (frame / 3)) % 2 == 1)
+      model.upload(encoder, kept, false)
+    }
+
+    for step in steps { model.take_step(step) }
+
+    // One round of repairs is enough, if the encoders' own copies have a path.
+    model.take_step(:close)
+    for encoder in Encoder.all { model.take_step(:answer_asks(encoder)) }
+    expect (model.status() == "published") == (fewest_switches(model.originals) is not none)
   })
 }

@@ -1,5 +1,8 @@
 import sim
-import ./tapes { Cell, feeds_of, fewest_switches, nth_tape, random_tape, Tape, tape_of }
+import ./tapes {
+  broken_frames, Cell, feeds_of, fewest_switches, needed_frames, nth_tape, random_tape, Tape,
+  tape_of,
+}
 
 fn whole_of(tapes: [Tape]) -> Span { Span { first: 0, end: tapes[0].size } }
 
@@ -29,30 +32,15 @@ test "a feed with no fresh point is asked for everything up to the last break" {
 
 test "a feed isn't asked for what wouldn't help" { expect asks(["--F-", ".-F-"]) == ["", "0-0"] }
 
-// A frame can be played if it's fresh, or if it's there and the one before it can be played.
-fn can_play(tape: Tape, frame: Int) -> Bool {
-  tape[frame] is :fresh or (tape[frame] is :plain and frame > 0 and can_play(tape, frame - 1))
-}
-
 fn frames_in(spans: [Span]) -> List<Int> {
   spans.flat_map(span => List.filled_by(span.end - span.first, i => span.first + i))
 }
 
-// A frame is needed if it's missing, and a broken frame depends on it for all that we know.
 fn expect_same_as_model(tapes: [Tape]) {
-  all_frames = frames_in([whole_of(tapes)])
-  broken = all_frames.filter(frame => not tapes.any(tape => can_play(tape, frame)))
+  broken = broken_frames(tapes)
   expect frames_in(breaks(feeds_of(tapes), whole_of(tapes))) == broken
   expect broken.is_empty() == (fewest_switches(tapes) is not none)
-
-  for i, spans in all_needs(tapes) {
-    needed = all_frames.filter(frame => {
-      tapes[i][frame] is :hole
-        and broken.any(later => later >= frame and not tapes[i][frame..later + 1].has(:fresh))
-    })
-
-    expect frames_in(spans) == needed
-  }
+  for i, spans in all_needs(tapes) { expect frames_in(spans) == needed_frames(tapes, i) }
 }
 
 test "every pair of four-frame feeds agrees with the model" {

@@ -73,3 +73,25 @@ pub fn fewest_switches(tapes: [Tape]) -> Int? {
 
   costs.filter_map(cost => cost).min()
 }
+
+// A frame can be played if it's fresh, or if it's there and the one before it can be played.
+fn can_play(tape: Tape, frame: Int) -> Bool {
+  tape[frame] is :fresh or (tape[frame] is :plain and frame > 0 and can_play(tape, frame - 1))
+}
+
+pub fn frames_where(tape: Tape, is_wanted: fn(Int) -> Bool) -> List<Int> {
+  List.filled_by(tape.size, frame => frame).filter(is_wanted)
+}
+
+pub fn broken_frames(tapes: [Tape]) -> List<Int> {
+  frames_where(tapes[0], frame => not tapes.any(tape => can_play(tape, frame)))
+}
+
+// A frame is needed if it's missing, and a broken frame depends on it for all that we know.
+pub fn needed_frames(tapes: [Tape], feed: Int) -> List<Int> {
+  (tape, broken) = (tapes[feed], broken_frames(tapes))
+  frames_where(tape, frame => {
+    tape[frame] is :hole
+      and broken.any(later => later >= frame and not tape[frame..later + 1].has(:fresh))
+  })
+}
