@@ -1,5 +1,5 @@
 // What one encoder has delivered of a show, and which of it can be played.
-import ./frames { Frame, Span }
+import ./frames { are_separate, covers, Frame, Span }
 
 // A piece's frames, and those of them where playback can begin afresh.
 pub data Label { span: Span, fresh: List<Frame> }
@@ -9,6 +9,11 @@ pub data Label { span: Span, fresh: List<Frame> }
 
 // Returns the label for just some of its frames.
 pub fn Label.part(self, span: Span) -> Label {
+  claim result.span == span
+  claim every frame: Frame {
+    result.fresh.has(frame) == (@fresh.has(frame) and span.first <= frame < span.end)
+  }
+
   from = @fresh.partition_point(frame => frame < span.first)
   to = @fresh.partition_point(frame => frame < span.end)
   Label { span, fresh: copy @fresh[from..to] }
@@ -20,6 +25,13 @@ pub data Feed { pieces: List<Label> }
 
 // Returns the stretches of a span that this feed doesn't have.
 pub fn Feed.holes(self, span: Span) -> List<Span> {
+  claim every frame: Int {
+    covers(result, frame) == (span.first <= frame < span.end and not @has(frame))
+  }
+
+  claim are_separate(result)
+
+  proof @is_in_order()
   from = @pieces.partition_point(piece => piece.span.end <= span.first)
   to = @pieces.partition_point(piece => piece.span.first < span.end)
   span.without(@pieces[from..to].map(piece => piece.span))
@@ -73,4 +85,10 @@ pub spec fn Feed.is_fresh(self, frame: Frame) -> Bool {
 // Playback can enter the feed at the span's first frame, and has every frame from there to its end.
 pub spec fn Feed.can_play(self, span: Span) -> Bool {
   @is_fresh(span.first) and every frame in span.first..span.end { @has(frame) }
+}
+
+proof fn Feed.is_in_order(self) {
+  claim every j in 0..@pieces.size {
+    every i in 0..j { @pieces[i].span.end <= @pieces[j].span.first }
+  }
 }

@@ -21,8 +21,26 @@ pub fn Span.overlap(self, other: Span) -> Span? {
 // Returns the stretches of this span that are in none of `others`, which have to be in the order of
 // their first frames.
 pub fn Span.without(self, others: [Span]) -> List<Span> {
+  claim if begin_in_order(others) {
+    every frame: Int {
+      covers(result, frame) == (@first <= frame < @end and not covers(others, frame))
+    }
+  }
+
+  claim are_separate(result)
+
   var gaps = List<Span>(), at = @first
-  for other in others {
+  for done, other in others {
+    invariant at >= @first
+      and are_separate(gaps)
+      and every gap in gaps { gap.end < at and gap.end < @end }
+    invariant every i in 0..done { others[i].end <= at }
+    invariant if begin_in_order(others) {
+      every frame: Int {
+        covers(gaps, frame) == (@first <= frame < min(at, @end) and not covers(others, frame))
+      }
+    }
+
     if other.first >= @end { break }
     if at < other.first { gaps.push(Span { first: at, end: other.first }) }
     at = max(at, other.end)
@@ -40,4 +58,23 @@ pub fn Span.from_word(word: [u8]) -> Span? {
   first = try before.parse_digits(10)
   last = try (try after).parse_digits(10)
   if 0 <= first <= last < max_frames { Span { first, end: last + 1 } } else { none }
+}
+
+// ## Terms for claims
+
+pub spec fn covers(spans: [Span], frame: Int) -> Bool {
+  any span in spans { span.first <= frame < span.end }
+}
+
+pub spec fn begin_in_order(spans: [Span]) -> Bool {
+  every i in 0..spans.size {
+    every j in i..spans.size { spans[i].first <= spans[j].first }
+  }
+}
+
+// The spans are in order, and no two of them overlap or touch.
+pub spec fn are_separate(spans: [Span]) -> Bool {
+  every j in 0..spans.size {
+    every i in 0..j { spans[i].end < spans[j].first }
+  }
 }
