@@ -47,11 +47,14 @@ pub fn Feed.playable(self) -> List<Span> {
     }
   }
 
+  claim every frame: Int { covers(result, frame) == @can_reach(frame) }
+  claim are_separate(result)
+
   var runs = List<Span>()
   for at, piece in @pieces {
     invariant every run in runs { @can_play(run) }
     invariant every run in runs { at > 0 and run.end <= @pieces[at - 1].span.end }
-    invariant every i in 0..runs.size - 1 { runs[i].end < runs[runs.size - 1].first }
+    invariant are_separate(runs)
     invariant every run in runs {
       every i in 0..at { not @pieces[i].span.first <= run.end < @pieces[i].span.end }
     }
@@ -85,6 +88,18 @@ pub spec fn Feed.is_fresh(self, frame: Frame) -> Bool {
 // Playback can enter the feed at the span's first frame, and has every frame from there to its end.
 pub spec fn Feed.can_play(self, span: Span) -> Bool {
   @is_fresh(span.first) and every frame in span.first..span.end { @has(frame) }
+}
+
+// Playback can get to this frame in this feed, from a fresh point at it or before it.
+pub spec fn Feed.can_reach(self, frame: Int) -> Bool {
+  any first: Frame {
+    first <= frame and @is_fresh(first) and every between in first..frame + 1 { @has(between) }
+  }
+}
+
+// No feed can play this frame.
+pub spec fn is_broken(feeds: [Feed], frame: Int) -> Bool {
+  every feed in feeds { not feed.can_reach(frame) }
 }
 
 proof fn Feed.is_in_order(self) {

@@ -1,7 +1,7 @@
 // Finds the path through a show's feeds that has the fewest switches.
 part proofs/path
 
-import ./feed { Feed }
+import ./feed { Feed, is_broken }
 import ./frames { Frame, FrameCount, Span }
 
 // A stretch of one feed, by its position in the show's list of feeds.
@@ -44,6 +44,9 @@ pub fn shortest(feeds: [Feed], frame_count: FrameCount) -> List<Splice>? {
     if is_path(other, feeds, frame_count) { result is some(splices) and splices.size <= other.size }
   }
 
+  // One is found exactly if each frame can be played in some feed.
+  claim (result is none) == any frame in 0..frame_count { is_broken(feeds, frame) }
+
   runs = playable_runs(feeds)
   chain = cover(runs, frame_count)
   prove every other: List<Splice> {
@@ -54,7 +57,10 @@ pub fn shortest(feeds: [Feed], frame_count: FrameCount) -> List<Splice>? {
     no_path_is_shorter(feeds, frame_count, runs, chain, other)
   }
 
-  if chain.last() is not some(last) or last.span.end < frame_count { return none }
+  if chain.last() is not some(last) or last.span.end < frame_count {
+    prove is_broken(feeds, reach_of(chain, chain.size))
+    return none
+  }
 
   // Each run is entered where it begins, and is left where the next one does.
   var splices = List<Splice>()
@@ -79,6 +85,7 @@ pub fn shortest(feeds: [Feed], frame_count: FrameCount) -> List<Splice>? {
     chain[j].feed < feeds.size and feeds[chain[j].feed].can_play(chain[j].span)
   }
 
+  proof has_no_broken_frame(splices, feeds, frame_count, splices.size)
   splices
 }
 

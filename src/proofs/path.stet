@@ -100,3 +100,12 @@ proof fn plays_up_to(splices: [Splice], feeds: [Feed], frame_count: Int, count: 
 
   if count > 0 { plays_up_to(splices, feeds, frame_count, count - 1) }
 }
+
+proof fn has_no_broken_frame(splices: [Splice], feeds: [Feed], frame_count: Int, count: Int) {
+  require is_path(splices, feeds, frame_count), 0 <= count <= splices.size
+
+  claim every frame in 0..reach_of(splices, count) { not is_broken(feeds, frame) }
+  decreases count
+
+  if count > 0 { has_no_broken_frame(splices, feeds, frame_count, count - 1) }
+}
