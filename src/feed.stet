@@ -97,6 +97,18 @@ pub spec fn Feed.can_reach(self, frame: Int) -> Bool {
   }
 }
 
+// Both ends are included.
+pub spec fn Feed.has_no_fresh_point(self, first: Int, last: Int) -> Bool {
+  every frame: Frame {
+    if first <= frame <= last { not @is_fresh(frame) }
+  }
+}
+
+// Both feeds have this frame, and it's fresh in both or in neither.
+pub spec fn Feed.agrees_at(self, other: Feed, frame: Frame) -> Bool {
+  @has(frame) and other.has(frame) and @is_fresh(frame) == other.is_fresh(frame)
+}
+
 // No feed can play this frame.
 pub spec fn is_broken(feeds: [Feed], frame: Int) -> Bool {
   every feed in feeds { not feed.can_reach(frame) }

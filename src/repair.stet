@@ -1,6 +1,8 @@
 // Works out where a show is broken, and what each encoder could send to bridge the breaks.
+part proofs/repair
+
 import ./feed { Feed, is_broken }
-import ./frames { are_separate, covers, FrameCount, Span }
+import ./frames { are_separate, covers, Frame, FrameCount, Span }
 import ./path
 
 // Returns the stretches of a show that no feed can play.
@@ -27,15 +29,134 @@ pub proof fn has_path_unless_broken(feeds: [Feed], frame_count: FrameCount) {
   }
 }
 
-// Returns the frames that a feed lacks to play through the breaks. Those go back to its last fresh
-// point before each break, since nobody but its encoder knows whether it has a later one.
-pub fn needs(feed: Feed, breaks: [Span], whole: Span) -> List<Span> {
-  whole.without(feed.playable()).flat_map(unplayable => {
-    begun = breaks[..breaks.partition_point(gap => gap.first < unplayable.end)]
-    if begun.last() is some(gap) and gap.end > unplayable.first {
-      feed.holes(Span { first: unplayable.first, end: gap.end })
-    } else {
-      []
+// A feed lacks this frame, and would have to play through it to get to a broken one. That goes back
+// to its last fresh point, since nobody but its encoder knows whether it has a later one.
+pub spec fn is_needed(feed: Feed, frame: Int, feeds: [Feed], whole: Span) -> Bool {
+  whole.first <= frame and not feed.has(frame) and any broken in frame..whole.end {
+    is_broken(feeds, broken) and feed.has_no_fresh_point(frame, broken)
+  }
+}
+
+// Returns the frames that one of the feeds lacks to play through the breaks.
+pub fn needs(feeds: [Feed], number: Size, whole: Span) -> List<Span> {
+  require number < feeds.size
+
+  claim every frame: Int {
+    covers(result, frame) == is_needed(feeds[number], frame, feeds, whole)
+  }
+
+  feed = feeds[number]
+  gaps = breaks(feeds, whole)
+  stretches = whole.without(feed.playable())
+  prove every stretch in stretches {
+    not covers(stretches, stretch.end) and covers(stretches, stretch.end - 1)
+  }
+
+  prove every stretch in stretches {
+    every frame in stretch.first..stretch.end { covers(stretches, frame) }
+  }
+
+  prove every stretch in stretches { is_unplayable(feed, stretch, whole) }
+  prove every stretch in stretches { not covers(gaps, stretch.end) }
+
+  var needed = List<Span>()
+  for done, stretch in stretches {
+    invariant every frame: Int {
+      covers(needed, frame)
+        == (covers(stretches[..done], frame) and is_needed(feed, frame, feeds, whole))
     }
-  })
+
+    needed.append(needs_in(feeds, number, whole, gaps, stretch))
+  }
+
+  prove every frame: Int {
+    if is_needed(feed, frame, feeds, whole) { covers(stretches, frame) }
+  }
+
+  needed
+}
+
+// Returns a feed's holes in a stretch that it can't play, up to the end of the last break there.
+fn needs_in(feeds: [Feed], number: Size, whole: Span, gaps: [Span], stretch: Span) -> List<Span> {
+  require number < feeds.size
+  proved require is_unplayable(feeds[number], stretch, whole), are_separate(gaps)
+  proved require every frame: Int {
+    covers(gaps, frame) == (whole.first <= frame < whole.end and is_broken(feeds, frame))
+  }
+
+  claim every frame: Int {
+    covers(result, frame)
+      == (stretch.first <= frame < stretch.end and is_needed(feeds[number], frame, feeds, whole))
+  }
+
+  proof has_fresh_point_only_after(feeds[number], stretch, whole)
+  begun = gaps[..gaps.partition_point(gap => gap.first < stretch.end)]
+  prove not covers(gaps, stretch.end)
+  prove every gap in begun { gap.end <= stretch.end }
+  prove every frame in stretch.first..stretch.end {
+    if is_broken(feeds, frame) { begun.last() is some(gap) and frame < gap.end }
+  }
+
+  if begun.last() is some(gap) and gap.end > stretch.first {
+    prove covers(gaps, gap.end - 1) and is_broken(feeds, gap.end - 1)
+    prove every frame in stretch.first..gap.end {
+      feeds[number].has_no_fresh_point(frame, gap.end - 1)
+    }
+
+    feeds[number].holes(Span { first: stretch.first, end: gap.end })
+  } else {
+    []
+  }
+}
+
+// `feed` was uploaded from an encoder's `original`. `repaired` has its frames, and those of the
+// needed ones that the original has. It may have others too.
+pub spec fn is_answer(
+  feed: Feed,
+  original: Feed,
+  repaired: Feed,
+  feeds: [Feed],
+  whole: Span,
+) -> Bool {
+  every frame: Frame {
+    if feed.has(frame) {
+      feed.agrees_at(original, frame) and repaired.agrees_at(original, frame)
+    } else if original.has(frame) and is_needed(feed, frame, feeds, whole) {
+      repaired.agrees_at(original, frame)
+    }
+  }
+}
+
+// One round of asks is enough. If the encoders' own copies have a path, then so do the feeds, once
+// each encoder has sent what it has of the frames that it was asked for.
+pub proof fn asks_bridge_the_breaks(
+  feeds: [Feed],
+  originals: [Feed],
+  repaired: [Feed],
+  whole: Span,
+) {
+  require whole.first == 0, originals.size == feeds.size, repaired.size == feeds.size
+  require every i in 0..feeds.size { is_answer(feeds[i], originals[i], repaired[i], feeds, whole) }
+
+  claim every frame in 0..whole.end {
+    if is_broken(repaired, frame) { is_broken(originals, frame) }
+  } by {
+    if originals.find_where(original => original.can_reach(frame)) is some(i) {
+      if not is_broken(feeds, frame) {
+        prove every k in 0..feeds.size {
+          if feeds[k].can_reach(frame) { repaired[k].can_reach(frame) }
+        }
+      } else {
+        prove every first: Frame {
+          if first <= frame
+              and originals[i].is_fresh(first)
+              and every f in first..frame + 1 { originals[i].has(f) } {
+            repaired[i].can_reach(frame)
+          }
+        } by {
+          is_bridged(feeds, feeds[i], originals[i], repaired[i], whole, first, frame)
+        }
+      }
+    }
+  }
 }

@@ -8,7 +8,7 @@ fn whole_of(tapes: [Tape]) -> Span { Span { first: 0, end: tapes[0].size } }
 
 fn all_needs(tapes: [Tape]) -> List<List<Span>> {
   feeds = feeds_of(tapes)
-  feeds.map(feed => needs(feed, breaks(feeds, whole_of(tapes)), whole_of(tapes)))
+  List.filled_by(feeds.size, number => needs(feeds, number, whole_of(tapes)))
 }
 
 fn asks(drawings: [Str]) -> List<Text> {

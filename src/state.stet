@@ -150,7 +150,7 @@ pub fn State.breaks(self, found: Show) -> List<Span> { repair.breaks(@feeds(foun
 
 pub fn State.needs(self, name: Name, encoder: Str) -> List<Span> {
   found = @show(name)
-  repair.needs(@feed(found.id, found.feed_number(encoder)), @breaks(found), found.span())
+  repair.needs(@feeds(found), found.feed_number(encoder), found.span())
 }
 
 // Returns a feed's pieces that have any of a span's frames, in order.

@@ -1,0 +1,53 @@
+// Why the asks are the frames that are needed, and why those are enough.
+part of repair
+
+// The feed can play none of this stretch, and can play the frame after it, if the show goes on.
+spec fn is_unplayable(feed: Feed, stretch: Span, whole: Span) -> Bool {
+  whole.first <= stretch.first
+    and stretch.end <= whole.end
+    and every frame in stretch.first..stretch.end { not feed.can_reach(frame) }
+    and (stretch.end == whole.end or feed.can_reach(stretch.end))
+}
+
+proof fn has_fresh_point_only_after(feed: Feed, stretch: Span, whole: Span) {
+  require is_unplayable(feed, stretch, whole)
+
+  claim feed.has_no_fresh_point(stretch.first, stretch.end - 1)
+  claim stretch.end == whole.end or feed.is_fresh(stretch.end)
+
+  prove not feed.can_reach(stretch.end - 1)
+}
+
+// The original plays from `first` to a broken frame. If the feed has a later fresh point on the
+// way, begin there instead. Otherwise it was asked for every frame on the way that it lacks.
+proof fn is_bridged(
+  feeds: [Feed],
+  feed: Feed,
+  original: Feed,
+  repaired: Feed,
+  whole: Span,
+  first: Frame,
+  broken: Int,
+) {
+  require is_answer(feed, original, repaired, feeds, whole)
+  require whole.first <= first <= broken < whole.end, is_broken(feeds, broken)
+  require original.is_fresh(first), every frame in first..broken + 1 { original.has(frame) }
+
+  claim repaired.can_reach(broken)
+  decreases broken - first
+
+  if feed.has_no_fresh_point(first + 1, broken) {
+    prove every frame in first..broken + 1 {
+      feed.has(frame) or feed.has_no_fresh_point(frame, broken)
+    }
+
+    prove every frame in first..broken + 1 { repaired.agrees_at(original, frame) }
+    prove repaired.is_fresh(first)
+  } else {
+    prove every later: Frame {
+      if first < later <= broken and feed.is_fresh(later) { repaired.can_reach(broken) }
+    } by {
+      is_bridged(feeds, feed, original, repaired, whole, later, broken)
+    }
+  }
+}
