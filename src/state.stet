@@ -4,7 +4,7 @@ part terms, proofs/state
 import server/saved_state
 import server/store
 import ./feed { Feed, Label }
-import ./frames { Frame, Span }
+import ./frames { are_separate, begin_in_order, covers, Frame, Span }
 import ./path { Splice }
 import ./piece { Checksum }
 import ./rejection { Rejection }
@@ -74,6 +74,11 @@ pub State is saved_state.Stored {
     })
 
     tx.guard_rule("a splice list stays as it is until its show is deleted", splices_are_fixed)
+
+    // These never run. They're proved for every change, including any that's added later.
+    if not tx.skips_proof {
+      proved require if are_well_filed(before.pieces) { are_well_filed(after.pieces) }
+    }
   }
 }
 
@@ -248,29 +253,110 @@ fn State.pieces_beginning_in(self, id: ShowId, feed: Int, span: Span) -> List<St
   rows.map(((_, stored)) => stored)
 }
 
-// Where a new piece would go, and the pieces that already have some of its frames.
-pub data Place { id: ShowId, feed: Size, overlapped: List<StoredPiece> }
+// Where a new piece would go, the pieces that already have some of its frames, and the stretches
+// that none of them has.
+pub data Place {
+  id: ShowId,
+  feed: Size,
+  span: Span,
+  overlapped: List<StoredPiece>,
+  gaps: List<Span>,
+}
 
 // Fails unless this encoder may add those frames to the show.
 pub fn State.place_for(self, name: Name, encoder: Str, span: Span) -> Place {
+  claim if succeeds {
+    @shows.row(name) is some(found)
+      and found.id == result.id
+      and found.stage is not :published
+      and result.feed < found.encoders.size
+      and found.encoders[result.feed] == encoder
+      and result.span == span
+  }
+
+  claim if succeeds and are_well_filed(@pieces) {
+    are_gaps(result.gaps, @pieces, result.id, result.feed) and every frame: Int {
+      covers(result.gaps, frame)
+        == (span.first <= frame < span.end
+          and not has_frame(@pieces, result.id, result.feed, frame))
+    }
+  }
+
   found = @show(name)
   feed = found.feed_number(encoder)
   if found.stage is :published { fail Rejection.published }
   if span.end > found.frame_count { fail Rejection.bad }
 
   overlapped = @pieces_in(found.id, feed, span)
-  new_count = span.without(overlapped.map(stored => stored.label.span)).size
-  if @pieces.count_under((found.id, feed)) + new_count > max_pieces_per_feed { fail Rejection.full }
-  Place { id: found.id, feed, overlapped }
-}
-
-// The pieces and any publication that they allow are saved together.
-pub fn State.add_pieces(edit self, name: Name, place: Place, added: [StoredPiece]) {
-  for stored in added {
-    @pieces.insert((place.id, place.feed, stored.label.span.first), stored)
+  kept = overlapped.map(stored => stored.label.span)
+  prove if are_well_filed(@pieces) { begin_in_order(kept) }
+  prove if are_well_filed(@pieces) {
+    every frame in span.first..span.end {
+      covers(kept, frame) == has_frame(@pieces, found.id, feed, frame)
+    }
   }
 
+  gaps = span.without(kept)
+  prove if are_well_filed(@pieces) {
+    every gap in gaps {
+      every first: Int {
+        if @pieces.row((found.id, feed, first)) is some(stored) and overlaps(stored, gap) {
+          covers(gaps, max(first, gap.first))
+            and has_frame(@pieces, found.id, feed, max(first, gap.first))
+        }
+      }
+    }
+  }
+
+  if @pieces.count_under((found.id, feed)) + gaps.size > max_pieces_per_feed { fail Rejection.full }
+  Place { id: found.id, feed, span, overlapped, gaps }
+}
+
+// Saves a piece for each of the place's gaps, together with any publication that they allow.
+// Returns false, and saves nothing, if the place is out of date.
+pub fn State.add_pieces(
+  edit self,
+  name: Name,
+  encoder: Str,
+  place: Place,
+  added: [StoredPiece],
+) -> Bool {
+  require added.map(stored => stored.label.span) == place.gaps
+
+  if @place_for(name, encoder, place.span) != place { return false }
+  fill_gaps(edit @pieces, place, added)
   if @show(name).stage is :repairing { @assemble(name) }
+  true
+}
+
+fn fill_gaps(edit pieces: Pieces, place: Place, added: [StoredPiece]) {
+  proved require added.map(stored => stored.label.span) == place.gaps
+
+  claim pieces.has_same_origin(old pieces)
+  claim only_adds_to(pieces, old pieces, place.id, place.feed)
+  claim every stored in added {
+    pieces.row((place.id, place.feed, stored.label.span.first)) == stored
+  }
+
+  claim if are_well_filed(old pieces) and are_gaps(place.gaps, old pieces, place.id, place.feed) {
+    are_well_filed(pieces)
+  }
+
+  for done, stored in added {
+    invariant pieces.has_same_origin(old pieces)
+    invariant only_adds_to(pieces, old pieces, place.id, place.feed)
+    invariant every i in 0..done {
+      pieces.row((place.id, place.feed, added[i].label.span.first)) == added[i]
+    }
+
+    invariant if are_well_filed(old pieces)
+        and are_gaps(place.gaps, old pieces, place.id, place.feed) {
+      are_well_filed(pieces)
+        and every i in done..added.size { is_gap(place.gaps[i], pieces, place.id, place.feed) }
+    }
+
+    pieces.insert((place.id, place.feed, stored.label.span.first), stored)
+  }
 }
 
 // Removes up to `limit` of a deleted show's pieces, and returns how many.

@@ -64,3 +64,22 @@ spec fn are_in_order(found: [StoredPiece]) -> Bool {
     every i in 0..j { found[i].label.span.end <= found[j].label.span.first }
   }
 }
+
+// None of a feed's pieces has any of these frames.
+spec fn is_gap(span: Span, pieces: Pieces, id: ShowId, feed: Int) -> Bool {
+  every first: Int {
+    if pieces.row((id, feed, first)) is some(stored) { not overlaps(stored, span) }
+  }
+}
+
+spec fn are_gaps(spans: [Span], pieces: Pieces, id: ShowId, feed: Int) -> Bool {
+  are_separate(spans) and every span in spans { is_gap(span, pieces, id, feed) }
+}
+
+// Every piece that was there still is, and any new ones are in this feed.
+spec fn only_adds_to(pieces: Pieces, was: Pieces, id: ShowId, feed: Int) -> Bool {
+  every key: PieceKey {
+    identical(pieces.row(key), was.row(key))
+      or (was.row(key) is none and key.0 == id and key.1 == feed)
+  }
+}

@@ -20,11 +20,9 @@ pub fn add(piece: Piece, encoder: Str, media: Media) {
       fail e
     }
 
+    // If another connection has added some of these frames meanwhile, compare with those too.
     was_added = database.change(rules.no_caller(), (state, _) => {
-      // If another connection has added some of these frames meanwhile, compare with those too.
-      if state.place_for(piece.show, encoder, span) != place { return false }
-      state.add_pieces(piece.show, place, added)
-      true
+      state.add_pieces(piece.show, encoder, place, added)
     })
 
     if was_added { return }
@@ -36,7 +34,7 @@ fn save_new_frames(piece: Piece, place: Place, media: Media) -> List<StoredPiece
     if not piece.agrees_with(media.load(place.id, stored.checksum)) { fail Rejection.conflict }
   }
 
-  piece.label.span.without(place.overlapped.map(stored => stored.label.span)).map(part => {
+  place.gaps.map(part => {
     bytes = piece.encode_part(part)
     checksum = media.save(place.id, bytes)
     StoredPiece { label: piece.label.part(part), checksum, size: bytes.size }
