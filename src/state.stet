@@ -25,11 +25,19 @@ data SpliceList { splices: List<Splice> }
 // Marks a show whose pieces may still have to be erased.
 data Deleted {}
 
-// Finds the shows that an encoder might help to repair.
-data ShowIndexes { repairer: store.Index<Text> }
+// `repairer` finds the shows that an encoder might help to repair.
+data ShowIndexes { id: store.Index<ShowId>, repairer: store.Index<Text> }
 
 ShowIndexes is store.Indexes<Name, Show> {
   fn add_keys(edit self, _name: Name, row: Show) {
+    claim every id: ShowId { @id.has(id) == ((old @id).has(id) or id == row.id) }
+    claim every encoder: Text {
+      @repairer.has(encoder)
+        == ((old @repairer).has(encoder)
+          or (row.stage is :repairing and any name in row.encoders { name == encoder }))
+    }
+
+    @id.add(row.id)
     if row.stage is :repairing {
       for encoder in row.encoders { @repairer.add(encoder) }
     }
@@ -77,7 +85,7 @@ pub State is saved_state.Stored {
 
     // These never run. They're proved for every change, including any that's added later.
     if not tx.skips_proof {
-      proved require if are_well_filed(before.pieces) { are_well_filed(after.pieces) }
+      proved require if before.is_valid() { after.is_valid() }
     }
   }
 }
@@ -94,13 +102,30 @@ pub fn State.shows_to_repair(self, encoder: Str) -> Map<ShowId, Name> {
 }
 
 pub fn State.open_show(edit self, name: Name, take opened: Show) {
+  require opened.stage is :recording(awaited) and not awaited.is_empty()
+  require not @has_used(opened.id)
+
+  claim if succeeds and (old self).is_valid() { @is_valid() }
+
   if @shows.has(name) { fail Rejection.exists }
   if @shows.size() >= max_shows { fail Rejection.full }
   @shows.insert(name, opened)
 }
 
+fn State.has_used(self, id: ShowId) -> Bool {
+  claim if not result {
+    every name: Name { @shows.row(name)?.id != id }
+  }
+
+  claim if not result { @splice_lists.row(id) is none and @deleted.row(id) is none }
+
+  @shows.count_by(it => it.id, id) > 0 or @splice_lists.has(id) or @deleted.has(id)
+}
+
 // Returns the show's id. Its pieces may be too many for one change, so they're left.
 pub fn State.remove_show(edit self, name: Name) -> ShowId {
+  claim if succeeds and (old self).is_valid() { @is_valid() }
+
   id = @show(name).id
   @shows.remove(name)
   @splice_lists.remove(id)
@@ -114,6 +139,8 @@ pub fn State.forget_deleted(edit self, id: ShowId) { @deleted.remove(id) }
 
 // Stops waiting for one encoder, and ends the recording if that was the last.
 pub fn State.finish_feed(edit self, name: Name, encoder: Str) {
+  claim if succeeds and (old self).is_valid() { @is_valid() }
+
   found = @show(name)
   _ = found.feed_number(encoder)
   :recording(awaited) = found.stage else return
@@ -124,15 +151,34 @@ pub fn State.finish_feed(edit self, name: Name, encoder: Str) {
 
 // Ends the recording without waiting for the encoders.
 pub fn State.close_show(edit self, name: Name) {
+  claim if succeeds and (old self).is_valid() { @is_valid() }
+
   if @show(name).stage is :recording(_) { @assemble(name) }
 }
 
 // Publishes a show if there's a path through its pieces, and otherwise leaves it to be repaired.
 fn State.assemble(edit self, name: Name) {
+  claim if succeeds and (old self).is_valid_but_for(name) { @is_valid() }
+
   found = @show(name)
-  splices = path.shortest(@feeds(found), found.frame_count) else return @set_stage(name, :repairing)
+  splices = @best_path(found) else return @set_stage(name, :repairing)
   @splice_lists.insert(found.id, SpliceList { splices })
   @set_stage(name, :published)
+}
+
+fn State.best_path(self, found: Show) -> List<Splice>? {
+  claim if result is some(splices) {
+    is_best_path(splices, @pieces, found)
+  } else {
+    has_no_path(@pieces, found)
+  }
+
+  feeds = @feeds(found)
+  prove every splices: List<Splice> {
+    is_saved_path(splices, @pieces, found) == path.is_path(splices, feeds, found.frame_count)
+  }
+
+  path.shortest(feeds, found.frame_count)
 }
 
 fn State.set_stage(edit self, name: Name, take stage: Stage) {
@@ -323,8 +369,12 @@ pub fn State.add_pieces(
 ) -> Bool {
   require added.map(stored => stored.label.span) == place.gaps
 
+  claim if succeeds and (old self).is_valid() { @is_valid() }
+
   if @place_for(name, encoder, place.span) != place { return false }
   fill_gaps(edit @pieces, place, added)
+  proof keeps_other_shows(self, old @pieces, place.id)
+  prove if (old self).is_valid() { @is_valid_but_for(name) }
   if @show(name).stage is :repairing { @assemble(name) }
   true
 }
@@ -361,5 +411,11 @@ fn fill_gaps(edit pieces: Pieces, place: Place, added: [StoredPiece]) {
 
 // Removes up to `limit` of a deleted show's pieces, and returns how many.
 pub fn State.remove_pieces(edit self, id: ShowId, limit: Int) -> Size {
-  @pieces.remove_range(:under(id), limit).size
+  require @deleted.has(id)
+
+  claim if (old self).is_valid() { @is_valid() }
+
+  removed = @pieces.remove_range(:under(id), limit)
+  proof keeps_other_shows(self, old @pieces, id)
+  removed.size
 }

@@ -71,6 +71,6 @@ test "deleting one show doesn't free another's pieces" {
   expect is_allowed(state => { _ = state.remove_pieces(state.remove_show("film"), 9) })
   expect not is_allowed(state => {
     _ = state.remove_show("film")
-    _ = state.remove_pieces("news-id", 9)
+    _ = state.pieces.remove_range(:under("news-id"))
   })
 }

@@ -83,3 +83,74 @@ spec fn only_adds_to(pieces: Pieces, was: Pieces, id: ShowId, feed: Int) -> Bool
       or (was.row(key) is none and key.0 == id and key.1 == feed)
   }
 }
+
+// ## Shows
+
+// The splices go from the show's first frame to its last, with no gap and no overlap. Each enters
+// its feed at a saved fresh point, and has only saved frames.
+spec fn is_saved_path(splices: [Splice], pieces: Pieces, found: Show) -> Bool {
+  splices.size > 0
+    and splices[0].span.first == 0
+    and splices[splices.size - 1].span.end == found.frame_count
+    and every i in 1..splices.size { splices[i - 1].span.end == splices[i].span.first }
+    and every splice in splices {
+      splice.feed < found.encoders.size
+        and is_fresh(pieces, found.id, splice.feed, splice.span.first)
+        and every frame in splice.span.first..splice.span.end {
+          has_frame(pieces, found.id, splice.feed, frame)
+        }
+    }
+}
+
+spec fn is_best_path(splices: [Splice], pieces: Pieces, found: Show) -> Bool {
+  opaque
+  is_saved_path(splices, pieces, found) and every other: List<Splice> {
+    if is_saved_path(other, pieces, found) { splices.size <= other.size }
+  }
+}
+
+spec fn has_no_path(pieces: Pieces, found: Show) -> Bool {
+  opaque
+  every splices: List<Splice> { not is_saved_path(splices, pieces, found) }
+}
+
+// A show's stage and splice list are the ones that its pieces call for.
+spec fn is_up_to_date(found: Show, list: SpliceList?, pieces: Pieces) -> Bool {
+  match found.stage {
+    :recording(awaited) => list is none and awaited.size > 0
+    :repairing => list is none and has_no_path(pieces, found)
+    :published => list is some(saved) and is_best_path(saved.splices, pieces, found)
+  }
+}
+
+spec fn State.has_own_ids(self) -> Bool {
+  every name: Name {
+    if @shows.row(name) is some(found) {
+      @deleted.row(found.id) is none and every other: Name {
+        if @shows.row(other) is some(another) and another.id == found.id { other == name }
+      }
+    }
+  }
+}
+
+spec fn State.is_valid(self) -> Bool {
+  are_well_filed(@pieces) and @has_own_ids() and every name: Name {
+    if @shows.row(name) is some(found) {
+      is_up_to_date(found, @splice_lists.row(found.id), @pieces)
+    }
+  }
+}
+
+spec fn State.is_valid_but_for(self, stale: Name) -> Bool {
+  are_well_filed(@pieces) and @has_own_ids() and every name: Name {
+    if @shows.row(name) is some(found) {
+      if name == stale {
+        @splice_lists.row(found.id) is none
+      } else {
+        is_up_to_date(found, @splice_lists.row(found.id), @pieces)
+      }
+    }
+  }
+}
+
+pub proof fn new_state_is_valid() { claim State {}.is_valid() }

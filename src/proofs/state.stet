@@ -7,3 +7,47 @@ spec fn follows(bound: store.Prefix<PieceKey>, key: PieceKey) -> Bool { bound.fo
 proof fn keys_go_by_frame(id: ShowId, feed: Int, bound: Int, first: Int) {
   claim follows((id, feed, bound), (id, feed, first)) == (first < bound)
 }
+
+// A show's paths depend only on its own pieces.
+proof fn ignores_other_shows(found: Show, list: SpliceList?, pieces: Pieces, was: Pieces) {
+  require every key: PieceKey {
+    if key.0 == found.id { identical(pieces.row(key), was.row(key)) }
+  }
+
+  claim is_up_to_date(found, list, pieces) == is_up_to_date(found, list, was)
+
+  prove every feed: Int {
+    every frame: Int {
+      has_frame(pieces, found.id, feed, frame) == has_frame(was, found.id, feed, frame)
+    }
+  }
+
+  prove every feed: Int {
+    every frame: Frame {
+      is_fresh(pieces, found.id, feed, frame) == is_fresh(was, found.id, feed, frame)
+    }
+  }
+
+  prove every splices: List<Splice> {
+    is_saved_path(splices, pieces, found) == is_saved_path(splices, was, found)
+  }
+}
+
+// An edit of one id's pieces leaves the shows with other ids as up to date as they were.
+proof fn keeps_other_shows(state: State, was: Pieces, id: ShowId) {
+  require every key: PieceKey {
+    if key.0 != id { identical(state.pieces.row(key), was.row(key)) }
+  }
+
+  claim every name: Name {
+    if state.shows.row(name) is some(found)
+        and found.id != id
+        and is_up_to_date(found, state.splice_lists.row(found.id), was) {
+      is_up_to_date(found, state.splice_lists.row(found.id), state.pieces)
+    }
+  } by {
+    if state.shows.row(name) is some(found) {
+      ignores_other_shows(found, state.splice_lists.row(found.id), state.pieces, was)
+    }
+  }
+}
