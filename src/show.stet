@@ -31,6 +31,14 @@ pub fn Show.new(id: ShowId, frame_count: FrameCount, encoders: [Name]) -> Show {
 
 pub fn Show.span(self) -> Span { Span { first: 0, end: @frame_count } }
 
+// Returns whether this is the same show as `earlier`, and its stage hasn't gone back.
+pub fn Show.can_follow(self, earlier: Show) -> Bool {
+  self == Show { ..earlier, stage: @stage } and match (earlier.stage, @stage) {
+    (:recording(_), _) | (:repairing, :repairing | :published) | (:published, :published) => true
+    else => false
+  }
+}
+
 // An encoder isn't told of a show that it doesn't record.
 pub fn Show.feed_number(self, encoder: Str) -> Size {
   @encoders.find_where(name => name == encoder) else fail Rejection.missing

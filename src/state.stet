@@ -83,9 +83,21 @@ pub State is saved_state.Stored {
 
     tx.guard_rule("a splice list stays as it is until its show is deleted", splices_are_fixed)
 
+    shows_move_on = after.shows.all_changes(before.shows, (_, was, now) => match (was, now) {
+      (some(earlier), some(later)) => later.can_follow(earlier)
+      (some(earlier), none) => after.deleted.has(earlier.id)
+      (none, _) => true
+    })
+
+    tx.guard_rule("only a show's stage changes, and it never goes back", shows_move_on)
+
     // These never run. They're proved for every change, including any that's added later.
     if not tx.skips_proof {
       proved require if before.is_valid() { after.is_valid() }
+      proved require if before.is_valid() { pieces_are_fixed }
+      proved require if before.is_valid() { pieces_are_in_time }
+      proved require if before.is_valid() { splices_are_fixed }
+      proved require if before.is_valid() { shows_move_on }
     }
   }
 }
@@ -139,6 +151,14 @@ pub fn State.forget_deleted(edit self, id: ShowId) { @deleted.remove(id) }
 
 // Stops waiting for one encoder, and ends the recording if that was the last.
 pub fn State.finish_feed(edit self, name: Name, encoder: Str) {
+  // The recording goes on exactly if another encoder is still awaited.
+  claim if succeeds and (old @shows).row(name)?.stage is some(:recording(awaited)) {
+    match @shows.row(name)?.stage {
+      some(:recording(left)) => left.size > 0 and left == awaited.filter(other => other != encoder)
+      else => every other in awaited { other == encoder }
+    }
+  }
+
   claim if succeeds and (old self).is_valid() { @is_valid() }
 
   found = @show(name)
@@ -151,6 +171,8 @@ pub fn State.finish_feed(edit self, name: Name, encoder: Str) {
 
 // Ends the recording without waiting for the encoders.
 pub fn State.close_show(edit self, name: Name) {
+  claim succeeds == ((old @shows).row(name) is not none)
+  claim if succeeds { @shows.row(name)?.stage is some(:repairing | :published) }
   claim if succeeds and (old self).is_valid() { @is_valid() }
 
   if @show(name).stage is :recording(_) { @assemble(name) }
@@ -159,6 +181,7 @@ pub fn State.close_show(edit self, name: Name) {
 // Publishes a show if there's a path through its pieces, and otherwise leaves it to be repaired.
 fn State.assemble(edit self, name: Name) {
   claim if succeeds and (old self).is_valid_but_for(name) { @is_valid() }
+  claim if succeeds { @shows.row(name)?.stage is some(:repairing | :published) }
 
   found = @show(name)
   splices = @best_path(found) else return @set_stage(name, :repairing)
@@ -368,6 +391,16 @@ pub fn State.add_pieces(
   added: [StoredPiece],
 ) -> Bool {
   require added.map(stored => stored.label.span) == place.gaps
+
+  // Only this encoder's feed of this show gets pieces, and it gets all of them.
+  claim if succeeds and result {
+    (old @shows).row(name) is some(found)
+      and found.encoders.get(place.feed) == encoder
+      and only_adds_to(@pieces, old @pieces, found.id, place.feed)
+      and every stored in added {
+        @pieces.row((found.id, place.feed, stored.label.span.first)) == stored
+      }
+  }
 
   claim if succeeds and (old self).is_valid() { @is_valid() }
 

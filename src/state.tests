@@ -67,6 +67,18 @@ test "a published show can't get another piece, or another splice list" {
   expect not is_allowed(state => state.splice_lists.remove("film-id"))
 }
 
+test "a show can't go back a stage, change its length or its encoders, or vanish" {
+  expect is_allowed(state => state.set_stage("news", :repairing))
+  expect not is_allowed(state => state.set_stage("film", :repairing))
+  expect not is_allowed(state => state.set_stage("film", :recording(["a"])))
+  expect not is_allowed(state => { _ = state.shows.update("film", row => row.frame_count = 7) })
+  expect not is_allowed(state => {
+    _ = state.shows.update("film", row => row.encoders.reverse())
+  })
+
+  expect not is_allowed(state => state.shows.remove("film"))
+}
+
 test "deleting one show doesn't free another's pieces" {
   expect is_allowed(state => { _ = state.remove_pieces(state.remove_show("film"), 9) })
   expect not is_allowed(state => {
