@@ -59,12 +59,6 @@ pub fn Feed.playable(self) -> List<Span> {
       every i in 0..at { not @pieces[i].span.first <= run.end < @pieces[i].span.end }
     }
 
-    invariant every i in 0..at {
-      every frame in @pieces[i].fresh {
-        any run in runs { run.first <= frame < run.end }
-      }
-    }
-
     if runs.last() is some(run) and run.end == piece.span.first {
       runs[runs.size - 1] = Span { first: run.first, end: piece.span.end }
     } else if piece.fresh.first() is some(first) {

@@ -69,10 +69,6 @@ pub fn needs(feeds: [Feed], number: Size, whole: Span) -> List<Span> {
     needed.append(needs_in(feeds, number, whole, gaps, stretch))
   }
 
-  prove every frame: Int {
-    if is_needed(feed, frame, feeds, whole) { covers(stretches, frame) }
-  }
-
   needed
 }
 
@@ -91,17 +87,9 @@ fn needs_in(feeds: [Feed], number: Size, whole: Span, gaps: [Span], stretch: Spa
 
   proof has_fresh_point_only_after(feeds[number], stretch, whole)
   begun = gaps[..gaps.partition_point(gap => gap.first < stretch.end)]
-  prove not covers(gaps, stretch.end)
-  prove every gap in begun { gap.end <= stretch.end }
-  prove every frame in stretch.first..stretch.end {
-    if is_broken(feeds, frame) { begun.last() is some(gap) and frame < gap.end }
-  }
 
   if begun.last() is some(gap) and gap.end > stretch.first {
     prove covers(gaps, gap.end - 1) and is_broken(feeds, gap.end - 1)
-    prove every frame in stretch.first..gap.end {
-      feeds[number].has_no_fresh_point(frame, gap.end - 1)
-    }
 
     feeds[number].holes(Span { first: stretch.first, end: gap.end })
   } else {

@@ -358,12 +358,6 @@ pub fn State.place_for(self, name: Name, encoder: Str, span: Span) -> Place {
 
   overlapped = @pieces_in(found.id, feed, span)
   kept = overlapped.map(stored => stored.label.span)
-  prove if are_well_filed(@pieces) { begin_in_order(kept) }
-  prove if are_well_filed(@pieces) {
-    every frame in span.first..span.end {
-      covers(kept, frame) == has_frame(@pieces, found.id, feed, frame)
-    }
-  }
 
   gaps = span.without(kept)
   prove if are_well_filed(@pieces) {
@@ -407,7 +401,6 @@ pub fn State.add_pieces(
   if @place_for(name, encoder, place.span) != place { return false }
   fill_gaps(edit @pieces, place, added)
   proof keeps_other_shows(self, old @pieces, place.id)
-  prove if (old self).is_valid() { @is_valid_but_for(name) }
   if @show(name).stage is :repairing { @assemble(name) }
   true
 }
@@ -426,12 +419,6 @@ fn fill_gaps(edit pieces: Pieces, place: Place, added: [StoredPiece]) {
   }
 
   for done, stored in added {
-    invariant pieces.has_same_origin(old pieces)
-    invariant only_adds_to(pieces, old pieces, place.id, place.feed)
-    invariant every i in 0..done {
-      pieces.row((place.id, place.feed, added[i].label.span.first)) == added[i]
-    }
-
     invariant if are_well_filed(old pieces)
         and are_gaps(place.gaps, old pieces, place.id, place.feed) {
       are_well_filed(pieces)

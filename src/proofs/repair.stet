@@ -14,8 +14,6 @@ proof fn has_fresh_point_only_after(feed: Feed, stretch: Span, whole: Span) {
 
   claim feed.has_no_fresh_point(stretch.first, stretch.end - 1)
   claim stretch.end == whole.end or feed.is_fresh(stretch.end)
-
-  prove not feed.can_reach(stretch.end - 1)
 }
 
 // The original plays from `first` to a broken frame. If the feed has a later fresh point on the

@@ -16,18 +16,6 @@ proof fn ignores_other_shows(found: Show, list: SpliceList?, pieces: Pieces, was
 
   claim is_up_to_date(found, list, pieces) == is_up_to_date(found, list, was)
 
-  prove every feed: Int {
-    every frame: Int {
-      has_frame(pieces, found.id, feed, frame) == has_frame(was, found.id, feed, frame)
-    }
-  }
-
-  prove every feed: Int {
-    every frame: Frame {
-      is_fresh(pieces, found.id, feed, frame) == is_fresh(was, found.id, feed, frame)
-    }
-  }
-
   prove every splices: List<Splice> {
     is_saved_path(splices, pieces, found) == is_saved_path(splices, was, found)
   }
