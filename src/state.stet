@@ -95,6 +95,7 @@ pub State is saved_state.Stored {
     if not tx.skips_proof {
       proved require if before.is_valid() { after.is_valid() }
       proved require if before.is_valid() { pieces_are_fixed }
+      proved require if before.is_valid() { pieces_are_apart }
       proved require if before.is_valid() { pieces_are_in_time }
       proved require if before.is_valid() { splices_are_fixed }
       proved require if before.is_valid() { shows_move_on }
