@@ -1,5 +1,5 @@
 // The stored data, and the rules that every change to it has to follow.
-part terms, proofs/state
+part state/reading, state/editing, state/terms, proofs/state
 
 import server/saved_state
 import server/store
@@ -211,232 +211,4 @@ fn State.set_stage(edit self, name: Name, take stage: Stage) {
 
 pub fn State.splices(self, id: ShowId) -> List<Splice> {
   (@splice_lists.get(id) else fail Rejection.pending).splices
-}
-
-// ## Pieces
-
-pub fn State.feed(self, id: ShowId, feed: Int) -> Feed {
-  claim is_feed(result, @pieces, id, feed)
-
-  rows = @pieces.all().under((id, feed)).to_list()
-  prove every (key, stored) in rows { @pieces.row((id, feed, key.2)) == stored }
-  prove every first: Int {
-    if @pieces.row((id, feed, first)) is some(stored) { rows.has(((id, feed, first), stored)) }
-  }
-
-  Feed { pieces: rows.map(((_, stored)) => stored.label) }
-}
-
-pub fn State.feeds(self, found: Show) -> List<Feed> {
-  claim result.size == found.encoders.size
-  claim every number, feed in result { is_feed(feed, @pieces, found.id, number) }
-
-  List.filled_by(found.encoders.size, feed => @feed(found.id, feed))
-}
-
-pub fn State.breaks(self, found: Show) -> List<Span> { repair.breaks(@feeds(found), found.span()) }
-
-pub fn State.needs(self, name: Name, encoder: Str) -> List<Span> {
-  found = @show(name)
-  repair.needs(@feeds(found), found.feed_number(encoder), found.span())
-}
-
-// Returns a feed's pieces that have any of a span's frames, in order.
-pub fn State.pieces_in(self, id: ShowId, feed: Int, span: Span) -> List<StoredPiece> {
-  claim if are_well_filed(@pieces) { are_pieces_in(result, @pieces, id, feed, span) }
-
-  earlier = @last_piece_before(id, feed, span.first)
-  earlier.filter(stored => stored.label.span.end > span.first)
-    + @pieces_beginning_in(id, feed, span)
-}
-
-// Returns the last of a feed's pieces to begin before a frame, if any does.
-fn State.last_piece_before(self, id: ShowId, feed: Int, frame: Int) -> List<StoredPiece> {
-  claim result.size <= 1
-  claim if are_well_filed(@pieces) {
-    every stored in result {
-      @pieces.row((id, feed, stored.label.span.first)) == stored and stored.label.span.first < frame
-    }
-  }
-
-  claim if are_well_filed(@pieces) {
-    every first: Int {
-      if @pieces.row((id, feed, first)) is some(stored) and first < frame < stored.label.span.end {
-        result.has(stored)
-      }
-    }
-  }
-
-  rows = @pieces.all().under((id, feed)).before((id, feed, frame)).reversed().limit(1).to_list()
-  prove every (key, stored) in rows {
-    key.0 == id and key.1 == feed and @pieces.row(key) == stored and follows((id, feed, frame), key)
-  }
-
-  prove every (key, _) in rows { key.2 < frame } by { keys_go_by_frame(id, feed, frame, key.2) }
-  prove every first: Int {
-    if first < frame and @pieces.row((id, feed, first)) is not none {
-      rows.size == 1 and first <= rows[0].0.2
-    }
-  } by {
-    keys_go_by_frame(id, feed, frame, first)
-  }
-
-  rows.map(((_, stored)) => stored)
-}
-
-fn State.pieces_beginning_in(self, id: ShowId, feed: Int, span: Span) -> List<StoredPiece> {
-  claim if are_well_filed(@pieces) {
-    every stored in result {
-      @pieces.row((id, feed, stored.label.span.first)) == stored
-        and span.first <= stored.label.span.first < span.end
-    }
-  }
-
-  claim every first in span.first..span.end {
-    if @pieces.row((id, feed, first)) is some(stored) { result.has(stored) }
-  }
-
-  claim if are_well_filed(@pieces) { are_in_order(result) }
-
-  rows = @pieces.all()
-    .under((id, feed))
-    .from((id, feed, span.first))
-    .before((id, feed, span.end))
-    .to_list()
-  prove every (key, stored) in rows { key.0 == id and key.1 == feed and @pieces.row(key) == stored }
-  prove every (key, _) in rows { span.first <= key.2 < span.end } by {
-    keys_go_by_frame(id, feed, span.first, key.2)
-    keys_go_by_frame(id, feed, span.end, key.2)
-  }
-
-  prove every first in span.first..span.end {
-    if @pieces.row((id, feed, first)) is some(stored) { rows.has(((id, feed, first), stored)) }
-  } by {
-    keys_go_by_frame(id, feed, span.first, first)
-    keys_go_by_frame(id, feed, span.end, first)
-  }
-
-  prove every j in 0..rows.size {
-    every i in 0..j { rows[i].0.2 < rows[j].0.2 }
-  }
-
-  rows.map(((_, stored)) => stored)
-}
-
-// Where a new piece would go, the pieces that already have some of its frames, and the stretches
-// that none of them has.
-pub data Place {
-  id: ShowId,
-  feed: Size,
-  span: Span,
-  overlapped: List<StoredPiece>,
-  gaps: List<Span>,
-}
-
-// Fails unless this encoder may add those frames to the show.
-pub fn State.place_for(self, name: Name, encoder: Str, span: Span) -> Place {
-  claim if succeeds {
-    @shows.row(name) is some(found)
-      and found.id == result.id
-      and found.stage is not :published
-      and result.feed < found.encoders.size
-      and found.encoders[result.feed] == encoder
-      and result.span == span
-  }
-
-  claim if succeeds and are_well_filed(@pieces) {
-    are_gaps(result.gaps, @pieces, result.id, result.feed) and every frame: Int {
-      covers(result.gaps, frame)
-        == (span.first <= frame < span.end
-          and not has_frame(@pieces, result.id, result.feed, frame))
-    }
-  }
-
-  found = @show(name)
-  feed = found.feed_number(encoder)
-  if found.stage is :published { fail Rejection.published }
-  if span.end > found.frame_count { fail Rejection.bad }
-
-  overlapped = @pieces_in(found.id, feed, span)
-  kept = overlapped.map(stored => stored.label.span)
-
-  gaps = span.without(kept)
-  prove if are_well_filed(@pieces) {
-    every gap in gaps {
-      every first: Int {
-        if @pieces.row((found.id, feed, first)) is some(stored) and overlaps(stored, gap) {
-          covers(gaps, max(first, gap.first))
-            and has_frame(@pieces, found.id, feed, max(first, gap.first))
-        }
-      }
-    }
-  }
-
-  if @pieces.count_under((found.id, feed)) + gaps.size > max_pieces_per_feed { fail Rejection.full }
-  Place { id: found.id, feed, span, overlapped, gaps }
-}
-
-// Saves a piece for each of the place's gaps, together with any publication that they allow.
-// Returns false, and saves nothing, if the place is out of date.
-pub fn State.add_pieces(
-  edit self,
-  name: Name,
-  encoder: Str,
-  place: Place,
-  added: [StoredPiece],
-) -> Bool {
-  require added.map(stored => stored.label.span) == place.gaps
-
-  // Only this encoder's feed of this show gets pieces, and it gets all of them.
-  claim if succeeds and result {
-    (old @shows).row(name) is some(found)
-      and found.encoders.get(place.feed) == encoder
-      and only_adds_to(@pieces, old @pieces, found.id, place.feed)
-      and every stored in added {
-        @pieces.row((found.id, place.feed, stored.label.span.first)) == stored
-      }
-  }
-
-  claim if succeeds and (old self).is_valid() { @is_valid() }
-
-  if @place_for(name, encoder, place.span) != place { return false }
-  fill_gaps(edit @pieces, place, added)
-  proof keeps_other_shows(self, old @pieces, place.id)
-  if @show(name).stage is :repairing { @assemble(name) }
-  true
-}
-
-fn fill_gaps(edit pieces: Pieces, place: Place, added: [StoredPiece]) {
-  proved require added.map(stored => stored.label.span) == place.gaps
-
-  claim pieces.has_same_origin(old pieces)
-  claim only_adds_to(pieces, old pieces, place.id, place.feed)
-  claim every stored in added {
-    pieces.row((place.id, place.feed, stored.label.span.first)) == stored
-  }
-
-  claim if are_well_filed(old pieces) and are_gaps(place.gaps, old pieces, place.id, place.feed) {
-    are_well_filed(pieces)
-  }
-
-  for done, stored in added {
-    invariant if are_well_filed(old pieces)
-        and are_gaps(place.gaps, old pieces, place.id, place.feed) {
-      are_well_filed(pieces)
-        and every i in done..added.size { is_gap(place.gaps[i], pieces, place.id, place.feed) }
-    }
-
-    pieces.insert((place.id, place.feed, stored.label.span.first), stored)
-  }
-}
-
-// Removes up to `limit` of a deleted show's pieces, and returns how many.
-pub fn State.remove_pieces(edit self, id: ShowId, limit: Int) -> Size {
-  require @deleted.has(id)
-
-  claim if (old self).is_valid() { @is_valid() }
-
-  removed = @pieces.remove_range(:under(id), limit)
-  proof keeps_other_shows(self, old @pieces, id)
-  removed.size
 }

@@ -1,0 +1,119 @@
+// Adds pieces to a feed, and removes those of a deleted show.
+part of state
+
+// Where a new piece would go, the pieces that already have some of its frames, and the stretches
+// that none of them has.
+pub data Place {
+  id: ShowId,
+  feed: Size,
+  span: Span,
+  overlapped: List<StoredPiece>,
+  gaps: List<Span>,
+}
+
+// Fails unless this encoder may add those frames to the show.
+pub fn State.place_for(self, name: Name, encoder: Str, span: Span) -> Place {
+  claim if succeeds {
+    @shows.row(name) is some(found)
+      and found.id == result.id
+      and found.stage is not :published
+      and result.feed < found.encoders.size
+      and found.encoders[result.feed] == encoder
+      and result.span == span
+  }
+
+  claim if succeeds and are_well_filed(@pieces) {
+    are_gaps(result.gaps, @pieces, result.id, result.feed) and every frame: Int {
+      covers(result.gaps, frame)
+        == (span.first <= frame < span.end
+          and not has_frame(@pieces, result.id, result.feed, frame))
+    }
+  }
+
+  found = @show(name)
+  feed = found.feed_number(encoder)
+  if found.stage is :published { fail Rejection.published }
+  if span.end > found.frame_count { fail Rejection.bad }
+
+  overlapped = @pieces_in(found.id, feed, span)
+  kept = overlapped.map(stored => stored.label.span)
+  gaps = span.without(kept)
+  prove if are_well_filed(@pieces) {
+    every gap in gaps {
+      every first: Int {
+        if @pieces.row((found.id, feed, first)) is some(stored) and overlaps(stored, gap) {
+          covers(gaps, max(first, gap.first))
+            and has_frame(@pieces, found.id, feed, max(first, gap.first))
+        }
+      }
+    }
+  }
+
+  if @pieces.count_under((found.id, feed)) + gaps.size > max_pieces_per_feed { fail Rejection.full }
+  Place { id: found.id, feed, span, overlapped, gaps }
+}
+
+// Saves a piece for each of the place's gaps, together with any publication that they allow.
+// Returns false, and saves nothing, if the place is out of date.
+pub fn State.add_pieces(
+  edit self,
+  name: Name,
+  encoder: Str,
+  place: Place,
+  added: [StoredPiece],
+) -> Bool {
+  require added.map(stored => stored.label.span) == place.gaps
+
+  // Only this encoder's feed of this show gets pieces, and it gets all of them.
+  claim if succeeds and result {
+    (old @shows).row(name) is some(found)
+      and found.encoders.get(place.feed) == encoder
+      and only_adds_to(@pieces, old @pieces, found.id, place.feed)
+      and every stored in added {
+        @pieces.row((found.id, place.feed, stored.label.span.first)) == stored
+      }
+  }
+
+  claim if succeeds and (old self).is_valid() { @is_valid() }
+
+  if @place_for(name, encoder, place.span) != place { return false }
+  fill_gaps(edit @pieces, place, added)
+  proof keeps_other_shows(self, old @pieces, place.id)
+  if @show(name).stage is :repairing { @assemble(name) }
+  true
+}
+
+fn fill_gaps(edit pieces: Pieces, place: Place, added: [StoredPiece]) {
+  proved require added.map(stored => stored.label.span) == place.gaps
+
+  claim pieces.has_same_origin(old pieces)
+  claim only_adds_to(pieces, old pieces, place.id, place.feed)
+  claim every stored in added {
+    pieces.row((place.id, place.feed, stored.label.span.first)) == stored
+  }
+
+  claim if are_well_filed(old pieces) and are_gaps(place.gaps, old pieces, place.id, place.feed) {
+    are_well_filed(pieces)
+  }
+
+  for done, stored in added {
+    invariant if are_well_filed(old pieces)
+        and are_gaps(place.gaps, old pieces, place.id, place.feed) {
+      are_well_filed(pieces)
+        and every i in done..added.size { is_gap(place.gaps[i], pieces, place.id, place.feed) }
+    }
+
+    pieces.insert((place.id, place.feed, stored.label.span.first), stored)
+  }
+}
+
+// Removes up to `limit` of a deleted show's pieces, and returns how many.
+pub fn State.remove_pieces(edit self, id: ShowId, limit: Int) -> Size {
+  require @deleted.has(id)
+
+  claim if (old self).is_valid() { @is_valid() }
+
+  removed = @pieces.remove_range(:under(id), limit)
+  proof keeps_other_shows(self, old @pieces, id)
+  removed.size
+}
