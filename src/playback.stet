@@ -1,20 +1,37 @@
 // Sends a published show, one piece at a time.
 import server/listener
-import ./frames { Span }
 import ./media { Media }
-import ./show { Name, Show }
-import ./state { database, State, StoredPiece }
-
-// Some frames of one stored piece.
-data Clip { piece: StoredPiece, span: Span }
+import ./show { Name }
+import ./state { database, State }
 
 // Sends "OK" and the number of frames, and then the frames.
 pub fn play(edit connection: listener.Connection, name: Name, media: Media) {
-  (show, clips) = find_clips(database.state(), name)
-  connection.send("OK {show.frame_count}\n")
-  for clip in clips {
+  // It sends the header, and then each clip in turn, from the file that has that clip's checksum.
+  claim before listener.Connection.send(_, bytes) {
+    sent = listener.Connection.send.calls.size
+    last State.playlist(_, asked) returned list
+      and asked == name
+      and if sent == 0 {
+        bytes == "OK {list.frame_count}\n"
+      } else {
+        list.clips.get(sent - 1) is some(clip)
+          and last Media.load(_, id, checksum) returned piece
+          and id == list.id
+          and checksum == clip.piece.checksum
+          and bytes == piece.frames(clip.span)
+      }
+  }
+
+  // No clip is left out.
+  claim if succeeds {
+    last State.playlist returned list and listener.Connection.send.calls.size == 1 + list.clips.size
+  }
+
+  playlist = database.state().playlist(name)
+  connection.send("OK {playlist.frame_count}\n")
+  for clip in playlist.clips {
     connection.reserve_memory(clip.piece.size)
-    piece = media.load(show.id, clip.piece.checksum) catch e {
+    piece = media.load(playlist.id, clip.piece.checksum) catch e {
       // It's too late for an ERR, which the client would take for a frame.
       Log.line("can't play {name}: {e}")
       fail listener.EndReason.aborted
@@ -22,17 +39,4 @@ pub fn play(edit connection: listener.Connection, name: Name, media: Media) {
 
     connection.send(piece.frames(clip.span))
   }
-}
-
-fn find_clips(state: State, name: Name) -> (Show, List<Clip>) {
-  show = state.show(name)
-  var clips = List<Clip>()
-  for splice in state.splices(show.id) {
-    for piece in state.pieces_in(show.id, splice.feed, splice.span) {
-      span = piece.label.span.overlap(splice.span) else panic("pieces_in finds only overlaps")
-      clips.push(Clip { piece, span })
-    }
-  }
-
-  (show, clips)
 }

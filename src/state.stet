@@ -1,10 +1,10 @@
 // The stored data, and the rules that every change to it has to follow.
-part state/reading, state/editing, state/terms, proofs/state
+part state/reading, state/editing, state/clips, state/terms, proofs/state
 
 import server/saved_state
 import server/store
 import ./feed { Feed, Label }
-import ./frames { are_separate, begin_in_order, covers, Frame, Span }
+import ./frames { are_separate, begin_in_order, covers, Frame, FrameCount, Span }
 import ./path { Splice }
 import ./piece { Checksum }
 import ./rejection { Rejection }

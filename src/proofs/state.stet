@@ -39,3 +39,20 @@ proof fn keeps_other_shows(state: State, was: Pieces, id: ShowId) {
     }
   }
 }
+
+// If a feed has all of a span's frames, the frame after each of its pieces there is in the next.
+proof fn leave_no_gap(found: [StoredPiece], pieces: Pieces, id: ShowId, feed: Int, span: Span) {
+  claim if are_pieces_in(found, pieces, id, feed, span)
+      and every frame in span.first..span.end { has_frame(pieces, id, feed, frame) } {
+    found.size > 0
+      and found[0].label.span.first <= span.first
+      and found[found.size - 1].label.span.end >= span.end
+      and every i in 1..found.size { found[i - 1].label.span.end == found[i].label.span.first }
+  }
+
+  if are_pieces_in(found, pieces, id, feed, span)
+      and every frame in span.first..span.end { has_frame(pieces, id, feed, frame) } {
+    prove has_frame(pieces, id, feed, span.first) and has_frame(pieces, id, feed, span.end - 1)
+    prove every i in 1..found.size { has_frame(pieces, id, feed, found[i - 1].label.span.end) }
+  }
+}

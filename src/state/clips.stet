@@ -1,0 +1,80 @@
+// Turns a published show's splice list into the parts of saved pieces that have its frames.
+part of state
+
+// Some frames of one stored piece.
+pub data Clip { piece: StoredPiece, span: Span }
+
+pub data Playlist { id: ShowId, frame_count: FrameCount, clips: List<Clip> }
+
+pub fn State.playlist(self, name: Name) -> Playlist {
+  // A show can be played exactly if it's published.
+  claim if @is_valid() { succeeds == (@shows.row(name)?.stage == :published) }
+
+  // The clips have each frame once and in order, from the feed that the splice list names for it.
+  claim if succeeds and @is_valid() {
+    @shows.row(name) is some(found)
+      and @splice_lists.row(found.id) is some(saved)
+      and result.id == found.id
+      and result.frame_count == found.frame_count
+      and follow_on(result.clips, 0, found.frame_count)
+      and every clip in result.clips {
+        any splice in saved.splices { is_clip_of(clip, splice, @pieces, found.id) }
+      }
+  }
+
+  found = @show(name)
+  splices = @splices(found.id)
+  prove if @is_valid() { is_saved_path(splices, @pieces, found) }
+
+  var clips = List<Clip>()
+  for done, splice in splices {
+    invariant if @is_valid() {
+      follow_on(clips, 0, if done == 0 { 0 } else { splices[done - 1].span.end })
+    }
+
+    invariant if @is_valid() {
+      every clip in clips {
+        any earlier in splices { is_clip_of(clip, earlier, @pieces, found.id) }
+      }
+    }
+
+    clips.append(@clips_of(found.id, splice))
+  }
+
+  Playlist { id: found.id, frame_count: found.frame_count, clips }
+}
+
+fn State.clips_of(self, id: ShowId, splice: Splice) -> List<Clip> {
+  claim if are_well_filed(@pieces) {
+    every clip in result { is_clip_of(clip, splice, @pieces, id) }
+  }
+
+  claim if are_well_filed(@pieces) and every frame in splice.span.first..splice.span.end {
+    has_frame(@pieces, id, splice.feed, frame)
+  } {
+    follow_on(result, splice.span.first, splice.span.end)
+  }
+
+  found = @pieces_in(id, splice.feed, splice.span)
+  proof leave_no_gap(found, @pieces, id, splice.feed, splice.span)
+  found.map(stored => {
+    span = stored.label.span.overlap(splice.span) else panic("pieces_in finds only overlaps")
+    Clip { piece: stored, span }
+  })
+}
+
+// Each clip begins where the one before it ends, and together they go from `first` to `end`.
+spec fn follow_on(clips: [Clip], first: Int, end: Int) -> Bool {
+  if clips.size == 0 { return first == end }
+  clips[0].span.first == first
+    and clips[clips.size - 1].span.end == end
+    and every i in 1..clips.size { clips[i - 1].span.end == clips[i].span.first }
+}
+
+// The clip's piece is saved in the splice's feed, and its frames are in both.
+spec fn is_clip_of(clip: Clip, splice: Splice, pieces: Pieces, id: ShowId) -> Bool {
+  whole = clip.piece.label.span
+  pieces.row((id, splice.feed, whole.first)) == clip.piece
+    and max(whole.first, splice.span.first) <= clip.span.first
+    and clip.span.end <= min(whole.end, splice.span.end)
+}
