@@ -24,6 +24,8 @@ pub fn Media.save(self, id: ShowId, bytes: [u8]) -> Checksum {
 }
 
 pub fn Media.load(self, id: ShowId, checksum: Checksum) -> Piece {
+  claim if succeeds { result.matches(checksum) }
+
   file = @file(id, checksum)
   bytes = io.read(file)
   piece.verify(bytes, checksum) catch _ {

@@ -21,8 +21,23 @@ pub type Piece {
   bytes: List<u8>,
   offsets: List<Size>,  // where each frame begins in `bytes`, and where the last one ends
 }
+  claim @offsets.size == @label.span.end - @label.span.first + 1
+  claim every n, offset in @offsets { offset == frame_start(@bytes, n) }
+
+// Whether the piece is made of bytes that have this checksum.
+pub spec fn Piece.matches(self, checksum: Checksum) -> Bool { sha256.sha256(@bytes) == checksum }
+
+// Where a piece's nth frame begins, counting from 0: after its label, and then n sizes and
+// contents.
+spec fn frame_start(bytes: [u8], n: Int) -> Int {
+  if n <= 0 { return (bytes.find_where(byte => byte == '\n') else 0) + 1 }
+  at = frame_start(bytes, n - 1)
+  if 0 <= at <= bytes.size - 4 { at + 4 + big_endian(bytes[at..at + 4]) } else { bytes.size }
+}
 
 pub fn verify(take bytes: List<u8>, checksum: Checksum) -> Piece fails Rejection {
+  claim if succeeds { result.matches(checksum) }
+
   if sha256.sha256(bytes) != checksum { fail Rejection.damaged }
   line_end = bytes.find('\n') else fail Rejection.bad
   (show, label) = parse_label(bytes[..line_end]) else fail Rejection.bad
@@ -47,8 +62,18 @@ fn parse_label(line: [u8]) -> (Name, Label)? {
 
 // Returns none unless the bytes from `start` on are exactly as many frames as the span has.
 fn find_frames(bytes: [u8], start: Size, span: Span) -> List<Size>? {
+  proved require start == frame_start(bytes, 0)
+
+  claim if result is some(offsets) {
+    offsets.size == span.end - span.first + 1
+      and every n, offset in offsets { offset == frame_start(bytes, n) }
+  }
+
   var offsets: List<Size> = [start], at = start
-  for _ in span.first..span.end {
+  for frame in span.first..span.end {
+    invariant offsets.size == frame - span.first + 1 and at == offsets[offsets.size - 1]
+    invariant every n, offset in offsets { offset == frame_start(bytes, n) }
+
     size = try bytes.be32(at)
     if size > bytes.size - at - 4 { return none }
     at += 4 + size
@@ -60,6 +85,15 @@ fn find_frames(bytes: [u8], start: Size, span: Span) -> List<Size>? {
 
 // Returns some of the piece's frames, each with its size before it.
 pub fn Piece.frames(self, span: Span) -> [u8] {
+  claim @label.span.first <= span.first and span.end <= @label.span.end
+  claim result
+    == @bytes[
+      frame_start(@bytes, span.first - @label.span.first)..frame_start(
+        @bytes,
+        span.end - @label.span.first,
+      )
+    ]
+
   first = @label.span.first
   @bytes[@offsets[span.first - first]..@offsets[span.end - first]]
 }
