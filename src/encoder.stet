@@ -13,6 +13,10 @@ import ./upload
 import ./wire { parse_name, send_ok, send_spans }
 
 pub fn serve(edit connection: listener.Connection, encoder: Str, media: Media) {
+  // An encoder acts only in its own name.
+  claim before State.add_pieces(_, _, uploader, _, _) { uploader == encoder }
+  claim before State.finish_feed(_, _, finisher) { finisher == encoder }
+
   connection.idle_timeout = forever  // It may be waiting for an ask. Keepalive drops a dead one.
   var asks = Asks(encoder)
   loop {

@@ -10,10 +10,24 @@ import tasks
 import server/config
 import server/listener
 import server/saved_state
+import ./encoder
 import ./erase
 import ./media { Media }
-import ./state { database }
+import ./producer
+import ./state { database, State }
 import ./talk
+
+// There's no way to either role's commands but by signing in, which talk.stet has claims about.
+claim never uses producer.serve except [talk.handle_connection]
+claim never uses encoder.serve except [talk.handle_connection]
+
+// Only a producer opens, closes, plays or deletes a show, and only an encoder adds to a feed.
+claim never uses State.open_show except [producer.serve]
+claim never uses State.close_show except [producer.serve]
+claim never uses State.playlist except [producer.serve]
+claim never uses State.remove_show except [producer.serve]
+claim never uses State.add_pieces except [encoder.serve]
+claim never uses State.finish_feed except [encoder.serve]
 
 data Options is cli.Cli {
   listen: net.Address,  // where encoders and producers connect

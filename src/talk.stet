@@ -19,6 +19,19 @@ pub const options: listener.Options = listener.Options {
 }
 
 pub fn handle_connection(edit connection: listener.Connection, station: Station) {
+  // A connection gets a role only for one of that role's tokens, and an encoder is its token's
+  // owner.
+  claim before producer.serve(_, _, _) {
+    last auth_throttle.verify_token_text(_, _, tokens) returned :valid(_)
+      and identical(tokens, station.producers)
+  }
+
+  claim before encoder.serve(_, name, _) {
+    last auth_throttle.verify_token_text(_, _, tokens) returned :valid(owner)
+      and identical(tokens, station.encoders)
+      and name == owner
+  }
+
   connection.mark_idle()
   line = connection.read_line(wire.max_line_size).utf8_lossy()
   match line.words().list() {
