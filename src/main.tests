@@ -645,6 +645,35 @@ test "a piece that's being saved as its show's name is reused goes only to its o
   })
 }
 
+// The piece fills eight holes, so it's still being saved when the old show's folder is erased.
+test "an upload that's overtaken by the reuse of its show's name goes whole to the new show" {
+  with_server(() => {
+    open_news(16)
+    sign_in_producer("pat-again")
+    for n in 1..16 by 2 { expect upload("a", "news {n}-{n}", "a{n}") == "OK" }
+
+    frames = List.filled_by(16, n => "a{n}").join(" ")
+    set_disk_fault(:slow(50ms))
+    delay = Duration.from_ms(10 + 25 * each(0..4))
+    replies = tasks.all(
+      () => upload("a", "news 0-15 0", frames),
+      () => {
+        wait(delay)
+        send("pat", "DELETE news")
+      },
+      () => {
+        wait(delay + 5ms)
+        send("pat-again", "OPEN news 16 b a")
+      },
+    )
+
+    expect replies == ("OK", "OK", "OK")
+    expect send("pat", "CLOSE news") == "OK"
+    expect send("pat", "SPLICES news") == "OK 1\n0-15 a"
+    expect play("pat") == frames
+  })
+}
+
 test "a piece that races with its show's deletion is gone after the next start" {
   with_server(() => {
     open_news(4)
