@@ -43,3 +43,7 @@ pub fn Show.can_follow(self, earlier: Show) -> Bool {
 pub fn Show.feed_number(self, encoder: Str) -> Size {
   @encoders.find_where(name => name == encoder) else fail Rejection.missing
 }
+
+pub spec fn Show.awaits_repair_by(self, encoder: Str) -> Bool {
+  @stage is :repairing and any name in @encoders { name == encoder }
+}

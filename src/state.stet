@@ -32,9 +32,7 @@ ShowIndexes is store.Indexes<Name, Show> {
   fn add_keys(edit self, _name: Name, row: Show) {
     claim every id: ShowId { @id.has(id) == ((old @id).has(id) or id == row.id) }
     claim every encoder: Text {
-      @repairer.has(encoder)
-        == ((old @repairer).has(encoder)
-          or (row.stage is :repairing and any name in row.encoders { name == encoder }))
+      @repairer.has(encoder) == ((old @repairer).has(encoder) or row.awaits_repair_by(encoder))
     }
 
     @id.add(row.id)
@@ -110,6 +108,15 @@ pub fn State.show(self, name: Name) -> Show { @shows.get(name) else fail Rejecti
 pub fn State.all_shows(self) -> List<(Name, Show)> { @shows.all().to_list() }
 
 pub fn State.shows_to_repair(self, encoder: Str) -> Map<ShowId, Name> {
+  // It has each broken show that the encoder records, and no other.
+  claim every name: Name {
+    if @shows.row(name) is some(found) and found.awaits_repair_by(encoder) { result.has(found.id) }
+  }
+
+  claim every id, name in result {
+    @shows.row(name) is some(found) and found.id == id and found.awaits_repair_by(encoder)
+  }
+
   rows = @shows.all_with_key(it => it.repairer, encoder).to_list()
   Map.of(rows, ((name, row)) => (row.id, name))
 }
