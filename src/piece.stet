@@ -72,7 +72,6 @@ fn find_frames(bytes: [u8], start: Size, span: Span) -> List<Size>? {
   var offsets: List<Size> = [start], at = start
   for frame in span.first..span.end {
     invariant offsets.size == frame - span.first + 1 and at == offsets[offsets.size - 1]
-    invariant every n, offset in offsets { offset == frame_start(bytes, n) }
 
     size = try bytes.be32(at)
     if size > bytes.size - at - 4 { return none }

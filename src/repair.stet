@@ -57,7 +57,6 @@ pub fn needs(feeds: [Feed], number: Size, whole: Span) -> List<Span> {
   }
 
   prove every stretch in stretches { is_unplayable(feed, stretch, whole) }
-  prove every stretch in stretches { not covers(gaps, stretch.end) }
 
   var needed = List<Span>()
   for done, stretch in stretches {

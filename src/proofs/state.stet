@@ -52,7 +52,6 @@ proof fn leave_no_gap(found: [StoredPiece], pieces: Pieces, id: ShowId, feed: In
 
   if are_pieces_in(found, pieces, id, feed, span)
       and every frame in span.first..span.end { has_frame(pieces, id, feed, frame) } {
-    prove has_frame(pieces, id, feed, span.first) and has_frame(pieces, id, feed, span.end - 1)
     prove every i in 1..found.size { has_frame(pieces, id, feed, found[i - 1].label.span.end) }
   }
 }

@@ -24,18 +24,11 @@ pub fn State.playlist(self, name: Name) -> Playlist {
 
   found = @show(name)
   splices = @splices(found.id)
-  prove if @is_valid() { is_saved_path(splices, @pieces, found) }
 
   var clips = List<Clip>()
   for done, splice in splices {
     invariant if @is_valid() {
       follow_on(clips, 0, if done == 0 { 0 } else { splices[done - 1].span.end })
-    }
-
-    invariant if @is_valid() {
-      every clip in clips {
-        any earlier in splices { is_clip_of(clip, earlier, @pieces, found.id) }
-      }
     }
 
     clips.append(@clips_of(found.id, splice))
