@@ -123,10 +123,10 @@ pub fn State.shows_to_repair(self, encoder: Str) -> Map<ShowId, Name> {
 
 pub fn State.open_show(edit self, name: Name, take opened: Show) {
   require opened.stage is :recording(awaited) and not awaited.is_empty()
-  require not @has_used(opened.id)
 
   claim if succeeds and (old self).is_valid() { @is_valid() }
 
+  if @has_used(opened.id) { panic("each show gets a new id") }
   if @shows.has(name) { fail Rejection.exists }
   if @shows.size() >= max_shows { fail Rejection.full }
   @shows.insert(name, opened)

@@ -62,8 +62,6 @@ pub fn State.add_pieces(
   place: Place,
   added: [StoredPiece],
 ) -> Bool {
-  require added.map(stored => stored.label.span) == place.gaps
-
   // Only this encoder's feed of this show gets pieces, and it gets all of them.
   claim if succeeds and result {
     (old @shows).row(name) is some(found)
@@ -76,6 +74,7 @@ pub fn State.add_pieces(
 
   claim if succeeds and (old self).is_valid() { @is_valid() }
 
+  if added.map(stored => stored.label.span) != place.gaps { panic("each gap gets one piece") }
   if @place_for(name, encoder, place.span) != place { return false }
   fill_gaps(edit @pieces, place, added)
   proof keeps_other_shows(self, old @pieces, place.id)
@@ -109,10 +108,9 @@ fn fill_gaps(edit pieces: Pieces, place: Place, added: [StoredPiece]) {
 
 // Removes up to `limit` of a deleted show's pieces, and returns how many.
 pub fn State.remove_pieces(edit self, id: ShowId, limit: Int) -> Size {
-  require @deleted.has(id)
-
   claim if (old self).is_valid() { @is_valid() }
 
+  if not @deleted.has(id) { panic("only a deleted show's pieces are removed") }
   removed = @pieces.remove_range(:under(id), limit)
   proof keeps_other_shows(self, old @pieces, id)
   removed.size

@@ -123,6 +123,7 @@ spec fn is_up_to_date(found: Show, list: SpliceList?, pieces: Pieces) -> Bool {
   }
 }
 
+// No two shows have the same id, and none has a deleted show's.
 spec fn State.has_own_ids(self) -> Bool {
   every name: Name {
     if @shows.row(name) is some(found) {
@@ -133,6 +134,7 @@ spec fn State.has_own_ids(self) -> Bool {
   }
 }
 
+// A new store is valid, and `State.rules` claims that every change keeps it so.
 spec fn State.is_valid(self) -> Bool {
   are_well_filed(@pieces) and @has_own_ids() and every name: Name {
     if @shows.row(name) is some(found) {
@@ -141,6 +143,7 @@ spec fn State.is_valid(self) -> Bool {
   }
 }
 
+// The same, except that one unpublished show may still have to be assembled.
 spec fn State.is_valid_but_for(self, stale: Name) -> Bool {
   are_well_filed(@pieces) and @has_own_ids() and every name: Name {
     if @shows.row(name) is some(found) {
