@@ -79,17 +79,35 @@ A connection begins with `PRODUCER token` or `ENCODER token`. An encoder's token
 **Limits.** There may be 100,000 shows. A show has up to 10,000,000 frames and 2 to 16 feeds, a feed has up to 100,000 pieces, a piece has up to 64 MiB, and a line has up to 4,096 bytes.
 
 ## What's proved
-These hold for the search in src/path.stet, whatever pieces it's given:
-- Its splice list has every frame of the show exactly once and in order, and takes each from a feed that has it.
-- The show begins, and each switch enters a feed, at one of that feed's fresh points.
-- No complete path through the pieces has fewer switches.
-- If there's a complete path, it finds one.
+**Saved shows.** These are true of a new store, and every change that the server can make keeps them true (`State.rules` in src/state.stet, in the terms of src/state/terms.stet):
+- A published show's splice list has every frame exactly once and in order, and takes each from a feed whose saved pieces have it.
+- The show begins, and each switch enters a feed, at one of that feed's saved fresh points.
+- No complete path through that show's saved pieces has fewer switches.
+- A show that's `repairing` has no complete path through its saved pieces. A `CLOSE`, or the last `DONE`, leaves a show either repairing or published.
+- Until a show is deleted, its saved pieces, its length, its encoders and its splice list aren't altered or removed. Once it's published, it stays so and gets no more pieces.
+- A feed's saved pieces never overlap.
 
-Handing the search all of a show's verified pieces, and sending the bytes that its splice list names, are only tested.
+Here a saved piece is its label and checksum in the store. That the piece's file has the frames and the label that were uploaded is only tested. The proofs take the store's own code on trust, and nothing checks the first four rules of a store that was damaged or edited by hand.
 
-**Checked at run time.** A piece's checksum is checked when it arrives, and whenever it's read from disk. A change to the store is refused if it would make a feed's pieces overlap, add a piece to a published show, or alter a piece or a splice list of a show that hasn't been deleted.
+**Uploads.** A piece is accepted, or read back from disk, only if it matches its checksum, which is checked each time. Of a range of frames, the stretches that are picked to be saved are exactly those that the feed lacks. Reading a piece's label, refusing one that contradicts its feed, and replying `OK` only once it's saved, are only tested.
 
-**Only tested.** The breaks and the asks are compared with a frame-by-frame model, and one round of repairs is tested to be enough whenever the encoders' own copies have a path. Simulations cover clients that race, and crashes, power losses and disk faults during an upload, a publication and a deletion. Signing in and parsing have ordinary tests. test/run.py runs the built server with the largest piece and the longest show, and slow/most_pieces.py with the most pieces.
+**Playing.** `PLAY` picks parts of saved pieces that have each frame once and in order, each from the feed that the splice list names for it. It sends its header and then those parts in turn, each from the file with that piece's checksum, and cut between frames. It leaves none out unless it ends the connection.
+
+**Breaks and asks.** These hold in src/repair.stet and src/feed.stet, for any feeds:
+- The holes are exactly the frames that a feed lacks, and the breaks are exactly those that no feed can play.
+- The search finds a path exactly if there's no break.
+- The asks are exactly the frames that a feed lacks to get to a broken frame from its last fresh point before that, or from frame 0 if it has none.
+- If the encoders' own copies have a path, so do the feeds once each encoder has added what it has of its asks. A feed that's at its quota can't add them.
+
+The feeds that are read from the store have just a show's saved frames and fresh points, and the list of an encoder's broken shows misses none. Choosing the show and the feed for `HOLES`, `BREAKS` and `NEED`, wording those lines and `SPLICES`, and sending `NEED` and `ENOUGH` at the right times are only tested.
+
+**Who may do what.** A show is opened, closed, played or deleted only on a connection that has given a producer's token. A piece is added only on one that has given an encoder's, and only to the feed of that token's owner. Checking a token is the library's work, and reading the two lists of tokens from the settings is only tested.
+
+None of the proofs says that a valid request is accepted, that a command never panics, or what a crash leaves on disk.
+
+**Also checked at run time.** A change to the store is refused if it would break either of the last two rules about saved shows.
+
+**Only tested.** Drawn recordings on four feeds, with damaged pieces, repairs, power losses and reused names, compare the server's replies, asks and playback with a frame-by-frame model. Simulations cover clients that race, and crashes, power losses and disk faults during an upload, a publication and a deletion. Signing in, parsing and what each command calls have ordinary tests. test/run.py runs the built server with the largest piece and the longest show, test/quotas.py until it says `ERR full` of shows and of pieces, and slow/most_pieces.py with the most pieces.
 
 ## The data folder
 The store keeps the shows and the pieces' labels, and media/ has a file for each piece, named by its SHA-256. A backup of the store doesn't include media/, so copy that too, after the store. If a file is damaged, `PLAY` ends the connection when it gets there, and the log names the file to restore.
