@@ -8,9 +8,11 @@ import os
 import socket
 import struct
 import subprocess
+from concurrent.futures import ThreadPoolExecutor
 
 PORT = int(os.environ["PORT"])
 ENCODERS = "abcdefghijklmnop"
+CONNECTIONS = 32
 
 
 def token(name):
@@ -45,8 +47,14 @@ def piece(show, first, frames, fresh):
 
 
 class Client:
-    def __init__(self, role, name):
-        self.socket = socket.create_connection(("127.0.0.1", PORT), timeout=600)
+    def __init__(self, role, name, is_remote=False):
+        """A remote client has a network's small packets and buffers, and not loopback's."""
+        self.socket = socket.socket()
+        if is_remote:
+            self.socket.setsockopt(socket.IPPROTO_TCP, socket.TCP_MAXSEG, 1_400)
+            self.socket.setsockopt(socket.SOL_SOCKET, socket.SO_RCVBUF, 64 << 10)
+        self.socket.settimeout(600)
+        self.socket.connect(("127.0.0.1", PORT))
         self.input = self.socket.makefile("rb")
         self.notices = []
         assert self.ask(f"{role} {token(name)}") == "OK"
@@ -79,3 +87,14 @@ class Client:
         for chunk in chunks:
             assert self.input.read(len(chunk)) == chunk
         assert self.ask(f"STATUS {show}") == "OK published", "something followed the last frame"
+
+
+def ask_together(role, name, items, request):
+    """Makes a request for each item, on many connections at once, and returns all the replies."""
+
+    def ask_share(share):
+        client = Client(role, name)
+        return [request(client, item) for item in items[share::CONNECTIONS]]
+
+    with ThreadPoolExecutor(CONNECTIONS) as pool:
+        return [reply for replies in pool.map(ask_share, range(CONNECTIONS)) for reply in replies]

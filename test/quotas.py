@@ -1,23 +1,9 @@
 #!/usr/bin/env python3
 """Takes the built server up to its real quotas, of shows and of a feed's pieces."""
-from concurrent.futures import ThreadPoolExecutor
-
-from client import Client, framed, piece, server
+from client import CONNECTIONS, Client, ask_together, framed, piece, server
 
 SHOWS = 100_000
 PIECES = 100_000
-CONNECTIONS = 32
-
-
-def ask_together(role, name, items, request):
-    """Makes a request for each item, on many connections at once, and returns all the replies."""
-
-    def ask_share(share):
-        client = Client(role, name)
-        return [request(client, item) for item in items[share::CONNECTIONS]]
-
-    with ThreadPoolExecutor(CONNECTIONS) as pool:
-        return [reply for replies in pool.map(ask_share, range(CONNECTIONS)) for reply in replies]
 
 
 def frames(first, count):
