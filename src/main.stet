@@ -13,6 +13,7 @@ import server/saved_state
 import ./encoder
 import ./erase
 import ./media { Media }
+import ./playback
 import ./producer
 import ./state { database, State }
 import ./talk
@@ -28,6 +29,10 @@ claim never uses State.playlist except [producer.serve]
 claim never uses State.remove_show except [producer.serve]
 claim never uses State.add_pieces except [encoder.serve]
 claim never uses State.finish_feed except [encoder.serve]
+
+// A client may write a whole piece before it reads, so the server reads while it sends, or each
+// could wait for the other. Only a producer plays a show, and a producer sends no pieces.
+claim never uses listener.Connection.send except [playback.play]
 
 data Options is cli.Cli {
   listen: net.Address,  // where encoders and producers connect
