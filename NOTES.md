@@ -30,5 +30,5 @@ SPEC.md is a brief, so these were decided here. The owner may want them otherwis
 - A piece that fills several holes counts once for each against its feed's quota, and one that adds nothing doesn't count.
 - An upload that's overtaken by its show's deletion gets `ERR missing`, unless another show has taken the name.
 - Every producer may use every show. An encoder is told that a show it doesn't record is missing.
-- A producer is disconnected after five minutes of silence, and an encoder that has signed in isn't. A request may pause for a minute, and has ten to arrive.
+- A producer is disconnected after five minutes of silence, and an encoder that has signed in isn't. A request may pause for a minute, and has ten to arrive. A producer may stop reading what it's sent for a minute, and an encoder for ten.
 - `DELETE` hides a show at once, but replies only when its files are erased, which takes minutes for a million pieces.

@@ -72,7 +72,7 @@ A connection begins with `PRODUCER token` or `ENCODER token`. An encoder's token
 
 **A piece** begins with the line `show first-last fresh fresh …`, which lists in rising order any of its frames where playback can begin afresh. Each frame follows, as its size in four bytes, big-endian, and then its contents. The checksum covers all of that. `OK` means that the piece is on disk. Pieces may come in any order, and may repeat or overlap.
 
-**Repairs.** If a recording ends with no complete path, each encoder is sent `NEED show first-last` for every stretch that its feed lacks to play through the breaks. It should upload what it has of those. `ENOUGH show` says that the show has been published or deleted. These lines can come before or after any reply, but never inside one. An encoder that signs in later is asked then.
+**Repairs.** If a recording ends with no complete path, each encoder is sent `NEED show first-last` for every stretch that its feed lacks to play through the breaks. It should upload what it has of those. `ENOUGH show` says that the show has been published or deleted. These lines can come before or after any reply, but never inside one. An encoder needn't read them while it sends a piece, but should before it sends the next. One that signs in later is asked then.
 
 **Errors.** src/rejection.stet explains most of the words. The others are `denied` for a wrong token, `busy`, `long` for a line or a piece that's over its limit, and `down` for a fault of the server's, such as a full disk. After `down` or no reply, a write may or may not have happened, and it's safe to send again. The server closes the connection after `unknown`, `denied`, `busy` and `long`.
 

@@ -18,10 +18,11 @@ pub fn serve(edit connection: listener.Connection, encoder: Str, media: Media) {
   claim before State.finish_feed(_, _, finisher) { finisher == encoder }
 
   connection.idle_timeout = forever  // It may be waiting for an ask. Keepalive drops a dead one.
+  connection.write_timeout = wire.max_request_time  // It may read nothing while it sends a piece.
   var asks = Asks(encoder)
   loop {
     news = asks.catch_up(database.state())
-    connection.send(news)
+    wire.send(edit connection, news)
     watch = database.watch(state => asks.is_behind(state)) catch e {
       Log.line("can't watch for broken shows: {e}")
       fail listener.EndReason.aborted

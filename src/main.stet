@@ -32,7 +32,10 @@ claim never uses State.finish_feed except [encoder.serve]
 
 // A client may write a whole piece before it reads, so the server reads while it sends, or each
 // could wait for the other. Only a producer plays a show, and a producer sends no pieces.
-claim never uses listener.Connection.send except [playback.play]
+claim never uses listener.Connection.send except [
+  listener.Connection.send_while_reading,
+  playback.play,
+]
 
 data Options is cli.Cli {
   listen: net.Address,  // where encoders and producers connect

@@ -34,7 +34,8 @@ fn run(edit connection: listener.Connection, line: [u8], encoders: config.Tokens
       database.change(rules.no_caller(), (state, _) => state.close_show(name))
       send_ok(edit connection)
     }
-    ["STATUS", name] => connection.send("OK {status(database.state().show(parse_name(name)))}\n")
+    ["STATUS", name] =>
+      wire.send(edit connection, "OK {status(database.state().show(parse_name(name)))}\n")
     ["BREAKS", name] => {
       state = database.state()
       spans = state.breaks(state.show(parse_name(name)))

@@ -14,7 +14,7 @@ pub data Station { media: Media, producers: config.Tokens, encoders: config.Toke
 pub const options: listener.Options = listener.Options {
   idle_timeout: 5m,
   read_timeout: 1m,
-  request_read_timeout: 10m,  // The largest piece can arrive at 1 Mbit/s.
+  request_read_timeout: wire.max_request_time,
   shutdown_timeout: 4s,
 }
 
@@ -43,7 +43,7 @@ pub fn handle_connection(edit connection: listener.Connection, station: Station)
       name = sign_in(edit connection, token, station.encoders) else return
       encoder.serve(edit connection, name, station.media)
     }
-    else => connection.send("ERR unknown\n")
+    else => wire.send(edit connection, "ERR unknown\n")
   }
 }
 
@@ -54,8 +54,8 @@ fn sign_in(edit connection: listener.Connection, token: Str, tokens: config.Toke
       wire.send_ok(edit connection)
       return name
     }
-    :invalid => connection.send("ERR denied\n")
-    :try_later => connection.send("ERR busy\n")
+    :invalid => wire.send(edit connection, "ERR denied\n")
+    :try_later => wire.send(edit connection, "ERR busy\n")
   }
 
   none
