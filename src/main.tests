@@ -620,6 +620,20 @@ test "a broken show that takes a deleted one's name is asked about afresh" {
   })
 }
 
+test "a piece that had begun to arrive for a deleted show isn't played in one that takes its name" {
+  with_server(() => {
+    open_news(2)
+    bytes = piece_of("news 0-1 0", "old0 old1")
+    expect exchange("a", concat([header_for(bytes), bytes[..bytes.size - 1]])) == ""
+    expect send("pat", "DELETE news\nOPEN news 2 a b") == "OK\nOK"
+    expect exchange("a", bytes[bytes.size - 1..]) == "ERR missing"
+
+    expect upload("a", "news 0-1 0", "new0 new1") == "OK"
+    expect send("pat", "CLOSE news") == "OK"
+    expect play("pat") == "new0 new1"
+  })
+}
+
 // The encoders change places, so a piece that kept the old show's feed number would go to b.
 test "a piece that's being saved as its show's name is reused goes only to its own encoder's feed" {
   with_server(() => {
