@@ -634,6 +634,26 @@ test "a piece that had begun to arrive for a deleted show isn't played in one th
   })
 }
 
+// The piece may be cut off anywhere after its first line. The new show may have the encoder in
+// another place, or be too short for the piece, or be broken so that the piece would publish it.
+test "a show gets nothing from a piece that began to arrive before it was opened" (cut: u8) {
+  with_server(() => {
+    open_news(4)
+    if each(false, true) { expect send("pat", "DELETE news") == "OK" }
+
+    bytes = piece_of("news 0-3 0", "a0 a1 a2 a3")
+    at = cut % bytes.size
+    expect exchange("a", concat([header_for(bytes), bytes[..at]])) == ""
+
+    (length, encoders) = (each(2, 4), each("a b", "b a"))
+    expect send("pat", "DELETE news\nOPEN news {length} {encoders}").ends_with("\nOK")
+    if each(false, true) { expect send("pat", "CLOSE news") == "OK" }
+
+    expect exchange("a", bytes[at..]).lines()[0] == "ERR missing"
+    expect stored_rows("pieces").is_empty()
+  })
+}
+
 // The encoders change places, so a piece that kept the old show's feed number would go to b.
 test "a piece that's being saved as its show's name is reused goes only to its own encoder's feed" {
   with_server(() => {
@@ -660,7 +680,7 @@ test "a piece that's being saved as its show's name is reused goes only to its o
 }
 
 // The piece fills eight holes, so it's still being saved when the old show's folder is erased.
-test "an upload that's overtaken by the reuse of its show's name goes whole to the new show" {
+test "an upload that's overtaken by the reuse of its show's name is refused" {
   with_server(() => {
     open_news(16)
     sign_in_producer("pat-again")
@@ -668,7 +688,7 @@ test "an upload that's overtaken by the reuse of its show's name goes whole to t
 
     frames = List.filled_by(16, n => "a{n}").join(" ")
     set_disk_fault(:slow(50ms))
-    delay = Duration.from_ms(10 + 25 * each(0..4))
+    delay = Duration.from_ms(10 + 25 * each(0..12))
     replies = tasks.all(
       () => upload("a", "news 0-15 0", frames),
       () => {
@@ -681,7 +701,10 @@ test "an upload that's overtaken by the reuse of its show's name goes whole to t
       },
     )
 
-    expect replies == ("OK", "OK", "OK")
+    expect replies == ("ERR missing", "OK", "OK")
+    for encoder in ["a", "b"] { expect send(encoder, "HOLES news") == "OK 1\n0-15" }
+
+    expect upload("a", "news 0-15 0", frames) == "OK"
     expect send("pat", "CLOSE news") == "OK"
     expect send("pat", "SPLICES news") == "OK 1\n0-15 a"
     expect play("pat") == frames
