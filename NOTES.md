@@ -8,7 +8,7 @@ SPEC.md is a brief, so these were decided here. The owner may want them otherwis
 - **Does the show's first frame have to be a fresh point?** Yes, in the feed that it's taken from, since nobody could play it otherwise.
 - **What if no encoder can bridge a break?** The show stays unpublished. It's never published with a hole.
 - **Who says how long a show is?** The producer, in advance. All of its encoders number its frames alike, from 0.
-- **Can a late piece of a deleted show get into one that takes its name?** Yes. A piece names its show only by name, so one that's still on its way goes to the new show, if the same encoder records that and the frames fit. A producer can avoid it by not reusing a name at once. Ruling it out would take a change to the protocol.
+- **Should a deleted show's name be usable again?** It is. A piece that the server had begun to read never goes to the new show. But a request names its show only by name, so a piece that's sent or sent again after the new `OPEN` does, if the same encoder records that and the frames fit, and a late `DONE` counts for it too. A producer can avoid that by not reusing a name. Ruling it out would take an id in each request, or never freeing a name.
 
 ## Rules that must always hold
 1. Every frame of a published show appears exactly once, and in order.
@@ -28,7 +28,7 @@ SPEC.md is a brief, so these were decided here. The owner may want them otherwis
 - An ask goes back to the feed's last known fresh point, or to frame 0. An encoder that has a later fresh point can read `BREAKS`, and send less.
 - An encoder is asked about a show once on each connection. If its feed lacks nothing that would help, it gets no `NEED`, but still gets `ENOUGH`.
 - A piece that fills several holes counts once for each against its feed's quota, and one that adds nothing doesn't count.
-- An upload that's overtaken by its show's deletion gets `ERR missing`, unless another show has taken the name.
+- An upload that's overtaken by its show's deletion gets `ERR missing`, even if another show has taken the name. So does one whose `PIECE` line was read before its show was opened.
 - Every producer may use every show. An encoder is told that a show it doesn't record is missing.
 - A producer is disconnected after five minutes of silence, and an encoder that has signed in isn't. A request may pause for a minute, and has ten to arrive. A producer may stop reading what it's sent for a minute, and an encoder for ten.
 - `DELETE` hides a show at once, but replies only when its files are erased, which takes minutes for a million pieces.

@@ -43,7 +43,8 @@ fn run(edit connection: listener.Connection, line: [u8], encoder: Str, media: Me
       checksum = parse_checksum(checksum_word) else fail Rejection.unknown
       if size > piece.max_size { fail listener.EndReason.too_long }
 
-      upload.add(piece.verify(connection.read_exact(size), checksum), encoder, media)
+      newest = database.state().newest_id()  // The piece may take minutes to arrive.
+      upload.add(piece.verify(connection.read_exact(size), checksum), newest, encoder, media)
       send_ok(edit connection)
     }
     ["HOLES", name] => {

@@ -107,6 +107,11 @@ pub fn State.show(self, name: Name) -> Show { @shows.get(name) else fail Rejecti
 
 pub fn State.all_shows(self) -> List<(Name, Show)> { @shows.all().to_list() }
 
+// Ids rise, so any show that's opened later has a greater one than this.
+pub fn State.newest_id(self) -> ShowId {
+  @shows.all_by(it => it.id).reversed().limit(1).values().first()?.id else ""
+}
+
 pub fn State.shows_to_repair(self, encoder: Str) -> Map<ShowId, Name> {
   // It has each broken show that the encoder records, and no other.
   claim every name: Name {

@@ -15,16 +15,16 @@ test "a feed takes 100,000 pieces, and an upload counts once for each hole that 
     state.pieces.insert(("news-id", 0, 2 * n), stored(2 * n, 2 * n + 1))
   }
 
-  expect state.place_for("news", "a", Span { first: 0, end: 5 }) succeeds
-  expect state.place_for("news", "a", Span { first: 0, end: 6 }) fails :full
+  expect state.place_for("news", "news-id", "a", Span { first: 0, end: 5 }) succeeds
+  expect state.place_for("news", "news-id", "a", Span { first: 0, end: 6 }) fails :full
 
   for first in [1, 3] {
     state.pieces.insert(("news-id", 0, first), stored(first, first + 1))
   }
 
-  expect state.place_for("news", "a", Span { first: 0, end: 5 }) succeeds
-  expect state.place_for("news", "a", Span { first: 5, end: 6 }) fails :full
-  expect state.place_for("news", "b", Span { first: 5, end: 6 }) succeeds
+  expect state.place_for("news", "news-id", "a", Span { first: 0, end: 5 }) succeeds
+  expect state.place_for("news", "news-id", "a", Span { first: 5, end: 6 }) fails :full
+  expect state.place_for("news", "news-id", "b", Span { first: 5, end: 6 }) succeeds
 }
 
 // ## The rules

@@ -3,20 +3,28 @@ import server/rules
 import ./media { Media }
 import ./piece { Piece }
 import ./rejection { Rejection }
-import ./state { database, Place, StoredPiece }
+import ./show { ShowId }
+import ./state { database, Place, State, StoredPiece }
 
 // Keeps the frames that the feed doesn't have yet, and returns once they're on disk. The piece may
 // overlap earlier ones, as when an encoder sends it again or cuts a repair differently. But if it
 // contradicts them, it's from another encoding, and playback couldn't run from one into the other.
-pub fn add(piece: Piece, encoder: Str, media: Media) {
+//
+// `newest` is the id of the newest show when the piece began to arrive.
+pub fn add(piece: Piece, newest: ShowId, encoder: Str, media: Media) {
+  // The piece goes to its own encoder's feed, and never in a later show that has taken the name.
+  claim before State.add_pieces(_, _, uploader, place, _) {
+    uploader == encoder and place.id <= newest
+  }
+
   span = piece.label.span
   loop {
-    place = database.state().place_for(piece.show, encoder, span)
+    place = database.state().place_for(piece.show, newest, encoder, span)
 
     // The files come first, so that a row never names one that a crash has lost.
     added = save_new_frames(piece, place, media) catch e {
-      // Deleting the show erases its files, which isn't a fault of the disk.
-      if database.state().place_for(piece.show, encoder, span).id != place.id { continue }
+      // Deleting the show erases its files, which isn't a fault of the disk, so look for it again.
+      _ = database.state().place_for(piece.show, newest, encoder, span)
       fail e
     }
 

@@ -11,11 +11,13 @@ pub data Place {
   gaps: List<Span>,
 }
 
-// Fails unless this encoder may add those frames to the show.
-pub fn State.place_for(self, name: Name, encoder: Str, span: Span) -> Place {
+// Fails unless this encoder may add those frames to the show. A show whose id is after `newest` was
+// opened too late to be the one that's meant, so it counts as missing.
+pub fn State.place_for(self, name: Name, newest: ShowId, encoder: Str, span: Span) -> Place {
   claim if succeeds {
     @shows.row(name) is some(found)
       and found.id == result.id
+      and found.id <= newest
       and found.stage is not :published
       and result.feed < found.encoders.size
       and found.encoders[result.feed] == encoder
@@ -31,6 +33,7 @@ pub fn State.place_for(self, name: Name, encoder: Str, span: Span) -> Place {
   }
 
   found = @show(name)
+  if found.id > newest { fail Rejection.missing }
   feed = found.feed_number(encoder)
   if found.stage is :published { fail Rejection.published }
   if span.end > found.frame_count { fail Rejection.bad }
@@ -65,6 +68,7 @@ pub fn State.add_pieces(
   // Only this encoder's feed of this show gets pieces, and it gets all of them.
   claim if succeeds and result {
     (old @shows).row(name) is some(found)
+      and found.id == place.id
       and found.encoders.get(place.feed) == encoder
       and only_adds_to(@pieces, old @pieces, found.id, place.feed)
       and every stored in added {
@@ -75,7 +79,7 @@ pub fn State.add_pieces(
   claim if succeeds and (old self).is_valid() { @is_valid() }
 
   if added.map(stored => stored.label.span) != place.gaps { panic("each gap gets one piece") }
-  if @place_for(name, encoder, place.span) != place { return false }
+  if @place_for(name, place.id, encoder, place.span) != place { return false }
   fill_gaps(edit @pieces, place, added)
   proof keeps_other_shows(self, old @pieces, place.id)
   if @show(name).stage is :repairing { @assemble(name) }
