@@ -27,6 +27,17 @@ test "a feed takes 100,000 pieces, and an upload counts once for each hole that 
   expect state.place_for("news", "news-id", "b", Span { first: 5, end: 6 }) succeeds
 }
 
+test "a feed that's at its quota can send the frame that it's asked for" {
+  var state = State {}
+  state.open_show("news", Show("news-id", 100_001, ["a", "b"]))
+  for n in 0..100_000 { state.pieces.insert(("news-id", 0, n), stored(n, n + 1)) }
+  state.close_show("news")
+
+  last = Span { first: 100_000, end: 100_001 }
+  expect state.needs("news", "a") == [last]
+  expect state.place_for("news", "news-id", "a", last) succeeds
+}
+
 // ## The rules
 // These tests break each rule in `State.rules` on purpose, which the commands never do.
 
