@@ -38,6 +38,26 @@ test "a feed that's at its quota can send the frame that it's asked for" {
   expect state.place_for("news", "news-id", "a", last) succeeds
 }
 
+// The feed has 100,000 one-frame pieces, with holes of some size before, between and after them.
+test "however a full feed's pieces lie, there's room for a piece for each ask, which publishes it" {
+  set_time_limit(120s)
+  (before, between, after) = (each(0, 3), each(0, 1), each(1, 5))
+  frame_count = before + 100_000 + 99_999 * between + after
+
+  var state = State {}
+  state.open_show("news", Show("news-id", frame_count, ["a", "b"]))
+  for n in 0..100_000 {
+    first = before + n * (1 + between)
+    state.pieces.insert(("news-id", 0, first), stored(first, first + 1))
+  }
+
+  state.close_show("news")
+  place = state.place_for("news", "news-id", "a", state.show("news").span())
+  expect place.gaps == state.needs("news", "a")
+  expect state.add_pieces("news", "a", place, place.gaps.map(gap => stored(gap.first, gap.end)))
+  expect state.show("news").stage is :published
+}
+
 // ## The rules
 // These tests break each rule in `State.rules` on purpose, which the commands never do.
 
