@@ -76,7 +76,7 @@ A connection begins with `PRODUCER token` or `ENCODER token`. An encoder's token
 
 **Errors.** src/rejection.stet explains most of the words. The others are `denied` for a wrong token, `busy`, `long` for a line or a piece that's over its limit, and `down` for a fault of the server's, such as a full disk. After `down` or no reply, a write may or may not have happened, and it's safe to send again. The server closes the connection after `unknown`, `denied`, `busy` and `long`.
 
-**Limits.** There may be 100,000 shows. A show has up to 10,000,000 frames and 2 to 16 feeds, a feed has up to 100,000 pieces, a piece has up to 64 MiB, and a line has up to 4,096 bytes.
+**Limits.** There may be 100,000 shows. A show has up to 10,000,000 frames and 2 to 16 feeds, a piece has up to 64 MiB, and a line has up to 4,096 bytes. A feed takes 100,000 pieces while its show is recording, and 200,001 in all once it's repairing, which leaves room for one for each ask.
 
 ## What's proved
 **Saved shows.** These are true of a new store, and every change that the server can make keeps them true (`State.rules` in src/state.stet, in the terms of src/state/terms.stet):
@@ -97,7 +97,7 @@ Here a saved piece is its label and checksum in the store. That the piece's file
 - The holes are exactly the frames that a feed lacks, and the breaks are exactly those that no feed can play.
 - The search finds a path exactly if there's no break.
 - The asks are exactly the frames that a feed lacks to get to a broken frame from its last fresh point before that, or from frame 0 if it has none.
-- If the encoders' own copies have a path, so do the feeds once each encoder has added what it has of its asks. A feed that's at its quota can't add them.
+- If the encoders' own copies have a path, so do the feeds once each encoder has added what it has of its asks. That the quota leaves room for a piece for each ask is only tested, and an encoder that sends many more can still run out.
 
 The feeds that are read from the store have just a show's saved frames and fresh points, and the list of an encoder's broken shows misses none. Choosing the show and the feed for `HOLES`, `BREAKS` and `NEED`, wording those lines and `SPLICES`, and sending `NEED` and `ENOUGH` at the right times are only tested.
 

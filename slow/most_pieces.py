@@ -57,8 +57,10 @@ with server():
     producer, encoder = Client("PRODUCER", "pat"), Client("ENCODER", "a")
     assert timed("NEED", encoder.notice) == "NEED news 0-0"
     assert len(timed("HOLES", lambda: encoder.listing("HOLES news"))) == PIECES
-    assert timed("repairing", lambda: encoder.upload(one_frame(0))) == "OK"
-    assert len(timed("SPLICES", lambda: producer.listing("SPLICES news"))) == FRAMES
+
+    # Feed b has room for the frame now that it's a repair, and runs on from it into frame 1.
+    assert timed("repairing", lambda: Client("ENCODER", "b").upload(one_frame(0))) == "OK"
+    assert len(timed("SPLICES", lambda: producer.listing("SPLICES news"))) == FRAMES - 1
 
     frames = framed(str(number).encode() for number in range(FRAMES))
     timed("PLAY", lambda: producer.expect_playback("news", FRAMES, [frames]))

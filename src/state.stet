@@ -14,6 +14,9 @@ import ./show { Name, Show, ShowId, Stage }
 const max_shows = 100_000
 const max_pieces_per_feed = 100_000  // This is 27 hours of one-second pieces.
 
+// A feed that was filled as it recorded still has room to repair each hole, including the ends.
+const max_pieces_with_repairs = 2 * max_pieces_per_feed + 1
+
 // A verified piece, whose bytes are in the file that its checksum names.
 pub data StoredPiece { label: Label, checksum: Checksum, size: Size }
 

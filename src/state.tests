@@ -38,6 +38,19 @@ test "a feed that's at its quota can send the frame that it's asked for" {
   expect state.place_for("news", "news-id", "a", last) succeeds
 }
 
+test "a feed takes 200,001 pieces with its repairs" {
+  var state = State {}
+  state.open_show("news", Show("news-id", 300_000, ["a", "b"]))
+  for n in 0..200_000 {
+    state.pieces.insert(("news-id", 0, n + 1), stored(n + 1, n + 2))
+  }
+
+  state.close_show("news")
+
+  expect state.place_for("news", "news-id", "a", Span { first: 0, end: 200_001 }) succeeds
+  expect state.place_for("news", "news-id", "a", Span { first: 0, end: 200_002 }) fails :full
+}
+
 // The feed has 100,000 one-frame pieces, with holes of some size before, between and after them.
 test "however a full feed's pieces lie, there's room for a piece for each ask, which publishes it" {
   set_time_limit(120s)

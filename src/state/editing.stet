@@ -52,7 +52,8 @@ pub fn State.place_for(self, name: Name, newest: ShowId, encoder: Str, span: Spa
     }
   }
 
-  if @pieces.count_under((found.id, feed)) + gaps.size > max_pieces_per_feed { fail Rejection.full }
+  quota = if found.stage is :repairing { max_pieces_with_repairs } else { max_pieces_per_feed }
+  if @pieces.count_under((found.id, feed)) + gaps.size > quota { fail Rejection.full }
   Place { id: found.id, feed, span, overlapped, gaps }
 }
 
