@@ -1,5 +1,8 @@
 #!/usr/bin/env python3
 """Checks that an encoder can go on recording while it's asked about many broken shows."""
+import statistics
+import time
+
 from client import Client, ask_together, piece, server
 
 BROKEN = [f"{n:064}" for n in range(10_000)]
@@ -21,7 +24,24 @@ def upload_before_reading():
     assert [encoder.notice() for _ in ASKS] == ASKS
 
 
+def usual_time(encoder, request):
+    times = []
+    for _ in range(101):
+        began = time.monotonic()
+        request(encoder)
+        times.append(time.monotonic() - began)
+    return statistics.median(times)
+
+
+def ask_at_usual_speed():
+    """Encoder a has all the broken shows, and c has none."""
+    asked, other = Client("ENCODER", "a"), Client("ENCODER", "c")
+    request = lambda client: client.listing("HOLES live")
+    assert usual_time(asked, request) < 5 * usual_time(other, request) + 0.002
+
+
 with server():
     assert Client("PRODUCER", "pat").ask("OPEN live 1 a c") == "OK"
     break_shows()
     upload_before_reading()
+    ask_at_usual_speed()
