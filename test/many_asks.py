@@ -1,6 +1,5 @@
 #!/usr/bin/env python3
 """Checks that an encoder can go on recording while it's asked about many broken shows."""
-import statistics
 import time
 
 from client import Client, ask_together, piece, server
@@ -24,20 +23,30 @@ def upload_before_reading():
     assert [encoder.notice() for _ in ASKS] == ASKS
 
 
-def usual_time(encoder, request):
-    times = []
-    for _ in range(101):
-        began = time.monotonic()
-        request(encoder)
-        times.append(time.monotonic() - began)
-    return statistics.median(times)
+def mean_time(request, encoder, numbers):
+    began = time.monotonic()
+    for n in numbers:
+        request(encoder, n)
+    return (time.monotonic() - began) / len(numbers)
 
 
 def ask_at_usual_speed():
     """Encoder a has all the broken shows, and c has none."""
     asked, other = Client("ENCODER", "a"), Client("ENCODER", "c")
-    request = lambda client: client.listing("HOLES live")
-    assert usual_time(asked, request) < 5 * usual_time(other, request) + 0.002
+    assert Client("PRODUCER", "pat").ask("OPEN film 100 a b c") == "OK"
+    requests = {
+        "PIECE": lambda encoder, n: encoder.upload(piece("film", n, [b"x"], [n])),
+        "HOLES": lambda encoder, _: encoder.listing("HOLES film"),
+        "BREAKS": lambda encoder, _: encoder.listing("BREAKS film"),
+        "DONE": lambda encoder, _: encoder.ask("DONE film"),
+    }
+
+    # They take turns at batches, and only the best of each counts, since the machine may be busy.
+    batches = [range(first, first + 10) for first in range(0, 100, 10)]
+    for name, request in requests.items():
+        times = [[mean_time(request, who, batch) for who in (asked, other)] for batch in batches]
+        with_asks, without = map(min, zip(*times))
+        assert with_asks < 2 * without + 0.002, (name, with_asks, without)
 
 
 with server():
