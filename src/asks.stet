@@ -1,17 +1,25 @@
 // Asks an encoder for the stretches that would bridge its shows' breaks. It's asked about a show
 // just once on each connection, since more pieces can only shrink what's needed.
+import tasks
+import server/listener
 import ./show { Name, ShowId }
 import ./state { State }
 
 // The shows that one connection has been asked about, and hasn't been told are over.
-pub type Asks { encoder: Text, open: Map<ShowId, Name> = Map() }
+pub type Asks {
+  encoder: Text,
+  open: Map<ShowId, Name> = Map(),
+  seen_changes: Int? = none,  // the state's `repair_changes` when it last caught up
+}
 
 pub fn Asks.new(encoder: Str) -> Asks { Asks { encoder } }
 
-pub fn Asks.is_behind(self, state: State) -> Bool { state.shows_to_repair(@encoder) != @open }
+pub fn Asks.is_behind(self, state: State) -> Bool { @seen_changes != state.repair_changes }
 
 // Returns the lines that the encoder hasn't been sent yet.
 pub fn Asks.catch_up(edit self, state: State) -> Text {
+  if not @is_behind(state) { return "" }
+
   broken = state.shows_to_repair(@encoder)
   var lines = ""
   for id, name in @open {
@@ -19,10 +27,15 @@ pub fn Asks.catch_up(edit self, state: State) -> Text {
   }
 
   for id, name in broken {
-    if not @open.has(id) { lines.add(ask(state, name, @encoder)) }
+    if @open.has(id) { continue }
+    lines.add(ask(state, name, @encoder))
+
+    // Each ask reads all of a show's pieces, so other clients get a turn between them.
+    if not tasks.yield_now() { fail listener.EndReason.aborted }
   }
 
   @open = broken
+  @seen_changes = state.repair_changes
   lines
 }
 

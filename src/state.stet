@@ -50,6 +50,9 @@ pub type State {
   pieces: store.Table<PieceKey, StoredPiece> = store.Table(),
   splice_lists: store.Table<ShowId, SpliceList> = store.Table(),
   deleted: store.Table<ShowId, Deleted> = store.Table(),
+
+  // Rises whenever a show begins or ceases to be repairing, so that nobody has to list them to see.
+  pub readonly repair_changes: Int = 0,
 }
 
 pub State is store.Tables
@@ -92,6 +95,13 @@ pub State is saved_state.Stored {
 
     tx.guard_rule("only a show's stage changes, and it never goes back", shows_move_on)
 
+    repairs_are_counted = after.repair_changes > before.repair_changes
+      or after.shows.all_changes(before.shows, (_, was, now) => {
+        (was?.stage == :repairing) == (now?.stage == :repairing)
+      })
+
+    tx.guard_rule("a change to the repairing shows is counted", repairs_are_counted)
+
     // These never run. They're proved for every change, including any that's added later.
     if not tx.skips_proof {
       proved require if before.is_valid() { after.is_valid() }
@@ -100,6 +110,7 @@ pub State is saved_state.Stored {
       proved require if before.is_valid() { pieces_are_in_time }
       proved require if before.is_valid() { splices_are_fixed }
       proved require if before.is_valid() { shows_move_on }
+      proved require if before.is_valid() { repairs_are_counted }
     }
   }
 }
@@ -154,7 +165,9 @@ fn State.has_used(self, id: ShowId) -> Bool {
 pub fn State.remove_show(edit self, name: Name) -> ShowId {
   claim if succeeds and (old self).is_valid() { @is_valid() }
 
-  id = @show(name).id
+  found = @show(name)
+  id = found.id
+  if found.stage is :repairing { @repair_changes += 1 }
   @shows.remove(name)
   @splice_lists.remove(id)
   @deleted.insert(id, Deleted {})
@@ -221,7 +234,9 @@ fn State.best_path(self, found: Show) -> List<Splice>? {
 }
 
 fn State.set_stage(edit self, name: Name, take stage: Stage) {
-  @shows.put(name, Show { ..@show(name), stage })
+  found = @show(name)
+  if (found.stage is :repairing) != (stage is :repairing) { @repair_changes += 1 }
+  @shows.put(name, Show { ..found, stage })
 }
 
 pub fn State.splices(self, id: ShowId) -> List<Splice> {

@@ -123,6 +123,12 @@ test "a show can't go back a stage, change its length or its encoders, or vanish
   expect not is_allowed(state => state.shows.remove("film"))
 }
 
+test "a show can't begin repairing uncounted, or its encoders wouldn't be asked" {
+  expect not is_allowed(state => {
+    _ = state.shows.update("news", row => row.stage = :repairing)
+  })
+}
+
 test "deleting one show doesn't free another's pieces" {
   expect is_allowed(state => { _ = state.remove_pieces(state.remove_show("film"), 9) })
   expect not is_allowed(state => {

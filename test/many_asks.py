@@ -4,7 +4,7 @@ import time
 
 from client import Client, ask_together, piece, server
 
-BROKEN = [f"{n:064}" for n in range(10_000)]
+BROKEN = [f"{n:064}" for n in range(99_000)]
 ASKS = [f"NEED {name} 0-0" for name in BROKEN]
 
 
