@@ -4,7 +4,7 @@
 import server/rules
 import ./media { Media }
 import ./show { Name, ShowId }
-import ./state { database }
+import ./state { database, State }
 
 const rows_per_change = 10_000  // Other writers wait for each change.
 
@@ -31,6 +31,9 @@ fn erase_and_forget(id: ShowId, media: Media) {
 }
 
 fn erase(id: ShowId, media: Media) {
+  // A folder goes only after `remove_pieces`, which panics unless that show is marked as deleted.
+  claim before Media.remove(_, erased) { State.remove_pieces(id: erased) returned _ }
+
   loop {
     removed = database.change(rules.no_caller(), (state, tx) => {
       tx.allow_when_full()

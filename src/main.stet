@@ -30,6 +30,9 @@ claim never uses State.remove_show except [producer.serve]
 claim never uses State.add_pieces except [encoder.serve]
 claim never uses State.finish_feed except [encoder.serve]
 
+// A recording's files are erased in just one place, which has a claim about when.
+claim never uses Media.remove except [erase.erase]
+
 // A client may write a whole piece before it reads, so the server reads while it sends, or each
 // could wait for the other. Only a producer plays a show, and a producer sends no pieces.
 claim never uses listener.Connection.send except [

@@ -163,6 +163,15 @@ fn State.has_used(self, id: ShowId) -> Bool {
 
 // Returns the show's id. Its pieces may be too many for one change, so they're left.
 pub fn State.remove_show(edit self, name: Name) -> ShowId {
+  // It removes this show, and no other.
+  claim if succeeds {
+    (old @shows).row(name)?.id == result and @shows.row(name) is none
+  }
+
+  claim every other: Name {
+    if other != name { identical(@shows.row(other), (old @shows).row(other)) }
+  }
+
   claim if succeeds and (old self).is_valid() { @is_valid() }
 
   found = @show(name)
