@@ -175,6 +175,20 @@ test "a piece that's damaged, or contradicts its feed, or isn't for this show, a
   })
 }
 
+test "a piece that lies across several is refused if it contradicts any one of them" {
+  with_server(() => {
+    open_news(5)
+    for n in [0, 2, 4] { expect upload("a", "news {n}-{n}", "a{n}") == "OK" }
+
+    changed = each(0, 2, 4)
+    frames = List.filled_by(5, n => "a{n}").join(" ")
+    expect upload("a", "news 0-4", frames.replace("a{changed}", "other")) == "ERR conflict"
+    expect upload("a", "news 0-4 {changed}", frames) == "ERR conflict"
+    expect send("a", "HOLES news") == "OK 2\n1-1\n3-3"
+    expect upload("a", "news 0-4", frames) == "OK"
+  })
+}
+
 test "a piece's bytes are never run as commands" {
   with_server(() => {
     open_news(10)

@@ -8,6 +8,12 @@ fn stored(first: Int, end: Int) -> StoredPiece {
 
 // ## Quotas
 
+test "a show has up to 16 feeds" {
+  encoders = List<Name>.filled_by(17, n => "encoder-{n}")
+  expect Show("news-id", 8, encoders[..16]) succeeds
+  expect Show("news-id", 8, encoders) fails :bad
+}
+
 test "a feed takes 100,000 pieces, and an upload counts once for each hole that it fills" {
   var state = State {}
   state.open_show("news", Show("news-id", 200_000, ["a", "b"]))
