@@ -9,6 +9,9 @@ SPEC.md is a brief, so these were decided here. The owner may want them otherwis
 - **What if no encoder can bridge a break?** The show stays unpublished. It's never published with a hole.
 - **Who says how long a show is?** The producer, in advance. All of its encoders number its frames alike, from 0.
 - **Should a deleted show's name be usable again?** It is. A piece that the server had begun to read never goes to the new show. But a request names its show only by name, so a piece that's sent or sent again after the new `OPEN` does, if the same encoder records that and the frames fit, and a late `DONE` counts for it too. A producer can avoid that by not reusing a name. Ruling it out would take an id in each request, or never freeing a name.
+- **Should the server mend or avoid a piece that's damaged on its own disk?** It does neither, and the file has to be restored from a backup. The show can be published with that piece though another feed is whole, and `PLAY` then stops there. The encoder's good copy gets `ERR down`, or `ERR published`. It could be allowed to replace the file, or each file could be read again before publishing.
+- **Is the quota of pieces high enough?** An encoder that sends one frame at a time, at 30 a second, gets `ERR full` after 55 minutes. It can send the rest as repairs if the show is broken, but has room for only 100,001 more pieces. A higher quota would cost memory, and slow each repair.
+- **May one token be both a producer's and an encoder's?** Yes, if it's put in both lists. The server could refuse to start instead.
 
 ## Rules that must always hold
 1. Every frame of a published show appears exactly once, and in order.
@@ -31,4 +34,4 @@ SPEC.md is a brief, so these were decided here. The owner may want them otherwis
 - An upload that's overtaken by its show's deletion gets `ERR missing`, even if another show has taken the name. So does one whose `PIECE` line was read before its show was opened.
 - Every producer may use every show. An encoder is told that a show it doesn't record is missing.
 - A producer is disconnected after five minutes of silence, and an encoder that has signed in isn't. A request may pause for a minute, and has ten to arrive. A producer may stop reading what it's sent for a minute, and an encoder for ten.
-- `DELETE` hides a show at once, but replies only when its files are erased, which takes minutes for a million pieces.
+- `DELETE` hides a show at once, but replies only when its files are erased, which takes minutes for a million pieces. If they can't be, it still replies `OK`, and they're erased at the next start.

@@ -78,6 +78,8 @@ A connection begins with `PRODUCER token` or `ENCODER token`. An encoder's token
 
 **Limits.** There may be 100,000 shows. A show has up to 10,000,000 frames and 2 to 16 feeds, a piece has up to 64 MiB, and a line has up to 4,096 bytes. A feed takes 100,000 pieces while its show is recording, and 200,001 in all once it's repairing, which leaves room for one for each ask.
 
+**Speed.** Each piece for a repairing show searches all of that show's pieces again, as `BREAKS` does, and other clients wait meanwhile. That takes about 0.05 s for 200,000 pieces, and 0.5 s for 1,600,000, so send a long repair in large pieces. Every show's labels stay in memory until it's deleted.
+
 ## What's proved
 **Saved shows.** These are true of a new store, and every change that the server can make keeps them true (`State.rules` in src/state.stet, in the terms of src/state/terms.stet):
 - A published show's splice list has every frame exactly once and in order, and takes each from a feed whose saved pieces have it.
@@ -89,7 +91,7 @@ A connection begins with `PRODUCER token` or `ENCODER token`. An encoder's token
 
 Here a saved piece is its label and checksum in the store. That the piece's file has the frames and the label that were uploaded is only tested. The proofs take the store's own code on trust, and nothing checks the first four rules of a store that was damaged or edited by hand.
 
-**Uploads.** A piece is accepted, or read back from disk, only if it matches its checksum, which is checked each time. Of a range of frames, the stretches that are picked to be saved are exactly those that the feed lacks. Reading a piece's label, refusing one that contradicts its feed, and replying `OK` only once it's saved, are only tested.
+**Uploads.** A piece is accepted, or read back from disk, only if it matches its checksum, which is checked each time. Of a range of frames, the stretches that are picked to be saved are exactly those that the feed lacks. A piece is never added to a show whose id is later than the newest that its upload noted. Noting that id as the piece begins to arrive, reading its `PIECE` line and its label, refusing one that contradicts its feed, and replying `OK` only once it's saved, are only tested.
 
 **Playing.** `PLAY` picks parts of saved pieces that have each frame once and in order, each from the feed that the splice list names for it. It sends its header and then those parts in turn, each from the file with that piece's checksum, and cut between frames. It leaves none out unless it ends the connection.
 
@@ -99,15 +101,17 @@ Here a saved piece is its label and checksum in the store. That the piece's file
 - The asks are exactly the frames that a feed lacks to get to a broken frame from its last fresh point before that, or from frame 0 if it has none.
 - If the encoders' own copies have a path, so do the feeds once each encoder has added what it has of its asks. That the quota leaves room for a piece for each ask is only tested, and an encoder that sends many more can still run out.
 
-The feeds that are read from the store have just a show's saved frames and fresh points, and the list of an encoder's broken shows misses none. Choosing the show and the feed for `HOLES`, `BREAKS` and `NEED`, wording those lines and `SPLICES`, and sending `NEED` and `ENOUGH` at the right times are only tested.
+The feeds that are read from the store have just a show's saved frames and fresh points, and the list of an encoder's broken shows misses none. Whenever a show begins or ceases to be repairing, the count that encoders' connections watch goes up. Choosing the show and the feed for `HOLES`, `BREAKS` and `NEED`, wording those lines and `SPLICES`, and sending `NEED` and `ENOUGH` at the right times are only tested.
+
+**Deleting.** Removing a show by its name removes no other. A show's folder is erased only once that show has been marked as deleted, which is checked each time. Naming that folder, and that `DELETE` passes on the name that it was given, are only tested.
 
 **Who may do what.** A show is opened, closed, played or deleted only on a connection that has given a producer's token. A piece is added only on one that has given an encoder's, and only to the feed of that token's owner. Checking a token is the library's work, and reading the two lists of tokens from the settings is only tested.
 
 None of the proofs says that a valid request is accepted, that a command never panics, or what a crash leaves on disk.
 
-**Also checked at run time.** A change to the store is refused if it would break either of the last two rules about saved shows.
+**Also checked at run time.** A change to the store is refused if it would break either of the last two rules about saved shows, or leave the count of changes to repairing shows behind.
 
-**Only tested.** Drawn recordings on four feeds, with damaged pieces, repairs, power losses and reused names, compare the server's replies, asks and playback with a frame-by-frame model. Simulations cover clients that race, and crashes, power losses and disk faults during an upload, a publication and a deletion. Signing in, parsing and what each command calls have ordinary tests. test/run.py runs the built server with the largest piece and the longest show, test/quotas.py until it says `ERR full` of shows and of pieces, and slow/most_pieces.py with the most pieces.
+**Only tested.** Drawn recordings on four feeds, with damaged pieces, repairs, power losses and reused names, compare the server's replies, asks and playback with a frame-by-frame model. Simulations cover clients that race, and crashes, power losses and disk faults during an upload, a publication and a deletion. Signing in, parsing and what each command calls have ordinary tests. test/run.py runs the built server with the largest piece and the longest show, test/quotas.py until it says `ERR full` of shows and of pieces, and test/many_asks.py with an encoder that has 99,000 broken shows. In slow/, most_pieces.py fills the feeds to their quota, large_asks.py times other clients while an encoder is asked about large shows, and slow_link.py uploads slowly while asks are waiting.
 
 ## The data folder
-The store keeps the shows and the pieces' labels, and media/ has a file for each piece, named by its SHA-256. A backup of the store doesn't include media/, so copy that too, after the store. If a file is damaged, `PLAY` ends the connection when it gets there, and the log names the file to restore.
+The store keeps the shows and the pieces' labels, and media/ has a file for each piece, named by its SHA-256. A backup of the store doesn't include media/, so copy that too, after the store. If a file is damaged, `PLAY` ends the connection when it gets there, and the log names the file to restore. An upload that overlaps it gets `ERR down`.
