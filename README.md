@@ -12,7 +12,7 @@ tmp/main --listen 127.0.0.1:9000 --data data &
 sleep 1
 ```
 
-Make real tokens from 16 random bytes. The connection isn't encrypted, so keep it on a private network or in a tunnel.
+Make real tokens from 16 random bytes. The server exits with 2 if a token is in both lists. The connection isn't encrypted, so keep it on a private network or in a tunnel.
 
 This session plays a producer on descriptor 3, and the two encoders on 4 and 5. The show has eight frames.
 
@@ -73,6 +73,8 @@ A connection begins with `PRODUCER token` or `ENCODER token`. An encoder's token
 **A piece** begins with the line `show first-last fresh fresh …`, which lists in rising order any of its frames where playback can begin afresh. Each frame follows, as its size in four bytes, big-endian, and then its contents. The checksum covers all of that. `OK` means that the piece is on disk. Pieces may come in any order, and may repeat or overlap.
 
 **Repairs.** If a recording ends with no complete path, each encoder is sent `NEED show first-last` for every stretch that its feed lacks to play through the breaks. It should upload what it has of those. `ENOUGH show` says that the show has been published or deleted. These lines can come before or after any reply, but never inside one. An encoder needn't read them while it sends a piece, but should before it sends the next. One that signs in later is asked then.
+
+**Names.** A deleted show's name can be used again, but a request names its show only by name. So a late piece or `DONE`, sent after the new `OPEN`, counts for the new show. Give each airing a name of its own, such as `news-2027-01-09`.
 
 **Errors.** src/rejection.stet explains most of the words. The others are `denied` for a wrong token, `busy`, `long` for a line or a piece that's over its limit, and `down` for a fault of the server's, such as a full disk. After `down` or no reply, a write may or may not have happened, and it's safe to send again. The server closes the connection after `unknown`, `denied`, `busy` and `long`.
 

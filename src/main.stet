@@ -5,6 +5,7 @@
 
 import cli
 import net
+import settings
 import system
 import tasks
 import server/config
@@ -55,6 +56,13 @@ fn main() {
     media: Media.inside(data),
     producers: config.tokens_from_env("PRODUCER_TOKENS"),
     encoders: config.tokens_from_env("ENCODER_TOKENS"),
+  }
+
+  if station.encoders.overlaps(station.producers) {
+    fail settings.invalid(
+      "ENCODER_TOKENS",
+      "a token is in PRODUCER_TOKENS too, which would let an encoder delete shows",
+    )
   }
 
   with saved_state.Store = database.open_in(data) {

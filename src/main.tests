@@ -89,6 +89,19 @@ test "a client that hasn't signed in as a producer can't open a show" {
   })
 }
 
+test "a token that's in both roles' lists is a bad setting, and isn't printed" {
+  with_server(() => {
+    send_sigterm()
+    since = checkpoint()
+    encoders = each("a:{token_of("pat")}", "a:{token_of("a")},b:{token_of("pat")}")
+    start(["ENCODER_TOKENS={encoders}"])
+    expect since.exit_codes() == [2]
+    expect since.was_logged("ENCODER_TOKENS") and since.was_logged("PRODUCER_TOKENS")
+    expect not since.was_logged(token_of("pat"))
+    expect since.output() == ""
+  })
+}
+
 test "a show needs a free name, a length, and two or more different encoders" {
   with_server(() => {
     sign_in_producer("pat")
