@@ -34,6 +34,11 @@ fn erase(id: ShowId, media: Media) {
   // A folder goes only after `remove_pieces`, which panics unless that show is marked as deleted.
   claim before Media.remove(_, erased) { State.remove_pieces(id: erased) returned _ }
 
+  // It goes on until the store has none of the show's pieces, which a short batch shows.
+  claim if succeeds {
+    any State.remove_pieces(_, erased, limit) returned count { erased == id and count < limit }
+  }
+
   loop {
     removed = database.change(rules.no_caller(), (state, tx) => {
       tx.allow_when_full()

@@ -114,6 +114,12 @@ fn fill_gaps(edit pieces: Pieces, place: Place, added: [StoredPiece]) {
 // Removes up to `limit` of a deleted show's pieces, and returns how many.
 pub fn State.remove_pieces(edit self, id: ShowId, limit: Int) -> Size {
   claim (old @deleted).row(id) is not none
+  claim if result < limit {
+    every key: PieceKey {
+      if key.0 == id { @pieces.row(key) is none }
+    }
+  }
+
   claim if (old self).is_valid() { @is_valid() }
 
   if not @deleted.has(id) { panic("only a deleted show's pieces are removed") }
