@@ -4,8 +4,8 @@ import sha256
 import sim
 import tasks
 import server/scenarios {
-  count_files_containing, stored_rows, write_file, checkpoint, close, power_loss, send_sigterm,
-  set_disk_fault, start, wait, write_bytes,
+  count_files_containing, remove_file, stored_rows, write_file, checkpoint, close, power_loss,
+  send_sigterm, set_disk_fault, start, wait, write_bytes,
 }
 import ./tapes {
   broken_frames, fewest_switches, frames_where, needed_frames, random_tape, Tape, tape_of,
@@ -593,6 +593,39 @@ test "when one show is mended as another breaks, their encoder hears of both" {
 
     expect replies == ("OK\nENOUGH news", "OK")
     expect receive("a").lines().sorted() == ["ENOUGH news", "NEED film 0-3"]
+  })
+}
+
+// ## Lost pieces
+
+// The ways to lose a piece. To spoil it is to change the last byte of its file.
+type Loss = spoiled | removed | cut_short | grown
+
+fn lose(label: Str, frames: Str, loss: Loss = :spoiled) {
+  var bytes = piece_of(label, frames)
+  match loss {
+    :spoiled => bytes[bytes.size - 1] ^= 1
+    :removed => return remove_file(file_of(label, frames))
+    :cut_short => _ = bytes.pop()
+    :grown => bytes.push(0)
+  }
+
+  write_file(file_of(label, frames), bytes)
+}
+
+fn record_two_whole_feeds() {
+  open_news(4)
+  expect upload("a", "news 0-3 0", "a0 a1 a2 a3") == "OK"
+  expect upload("b", "news 0-3 0", "b0 b1 b2 b3") == "OK"
+}
+
+test "a show whose first feed has a lost piece is published from the other" {
+  with_server(() => {
+    record_two_whole_feeds()
+    lose("news 0-3 0", "a0 a1 a2 a3", each(Loss.all))
+    expect send("pat", "CLOSE news") == "OK"
+    expect send("pat", "SPLICES news") == "OK 1\n0-3 b"
+    expect play("pat") == "b0 b1 b2 b3"
   })
 }
 
