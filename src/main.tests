@@ -8,7 +8,8 @@ import server/scenarios {
   send_sigterm, set_disk_fault, start, wait, write_bytes,
 }
 import ./tapes {
-  broken_frames, fewest_switches, frames_where, needed_frames, random_tape, Tape, tape_of,
+  broken_frames, feeds_on_air, fewest_switches, frames_where, needed_frames, random_tape, Tape,
+  tape_of,
 }
 
 with scenarios
@@ -837,6 +838,7 @@ type Encoder = a | b | c | d
 type Step =
   | upload(Encoder, first: u8, length: u8)
   | upload_damaged(Encoder, first: u8, length: u8)
+  | lose(piece: u8, Loss)
   | done(Encoder)
   | answer_asks(Encoder)
   | close
@@ -845,10 +847,14 @@ type Step =
 
 type Steps = List<Step> where it.size <= 16
 
+data SavedPiece { encoder: Encoder, frames: List<Int>, is_lost: Bool = false }
+
 // What the server should know of the show "news". `originals` are the encoders' own copies.
 type Model {
   originals: List<Tape>,
-  sent: List<Tape>,
+  sent: List<Tape>,  // the frames of the pieces in `saved`
+  saved: List<SavedPiece> = [],
+  has_dropped: Bool = false,  // whether the latest request dropped any
   awaited: List<Encoder> = copy Encoder.all,
   edition: Int = 0,  // Each show that takes the name has its own frames.
 }
@@ -882,18 +888,20 @@ fn listing_of(frames: [Int]) -> Text {
   "OK {lines.size}{lines.join("")}"
 }
 
-// Returns the lines that an encoder is owed, if the show's status has changed from `was`.
+// Returns the lines that an encoder is owed, after a request that found the status `was`.
 fn Model.notices(self, encoder: Encoder, was: Str) -> Text {
-  if was == @status() { return "" }
-  if was == "repairing" { return "\nENOUGH news" }
-  if @status() != "repairing" { return "" }
+  if @status() != "repairing" {
+    return if was == "repairing" { "\nENOUGH news" } else { "" }
+  }
+
+  if was == "repairing" and not @has_dropped { return "" }
   stretches(needed_frames(@sent, Int(encoder)))
     .map(((first, last)) => "\nNEED news {first}-{last}")
     .join("")
 }
 
 // Sends a request, and expects its reply and each encoder's notices. The model has already changed.
-fn Model.expect_reply(self, was: Str, client: Str, request: [u8], reply: Str) {
+fn Model.expect_reply(edit self, was: Str, client: Str, request: [u8], reply: Str) {
   own_notices = Encoder.from_name(client).map(encoder => @notices(encoder, was)) else ""
   expect exchange(client, request) == "{reply}{own_notices}"
   for other in Encoder.all {
@@ -901,6 +909,8 @@ fn Model.expect_reply(self, was: Str, client: Str, request: [u8], reply: Str) {
       expect receive(other.name) == @notices(other, was).trim_start()
     }
   }
+
+  @has_dropped = false
 }
 
 fn Model.sign_in(self) {
@@ -915,31 +925,72 @@ fn Model.open(self) {
   expect send("pat", "OPEN news {@frame_count()} a b c d") == "OK"
 }
 
+// Returns the label and the contents of an encoder's piece of these frames.
+fn Model.words_for(self, encoder: Encoder, frames: [Int]) -> (Text, Text) {
+  fresh = frames.filter(frame => @originals[Int(encoder)][frame] is :fresh)
+  label = "news {frames[0]}-{frames[frames.size - 1]}{fresh.map(frame => " {frame}").join("")}"
+  (label, frames.map(frame => @frame(encoder, frame)).join(" "))
+}
+
+fn runs_of(frames: [Int]) -> List<List<Int>> {
+  stretches(frames).map(((first, last)) => frames.filter(frame => first <= frame <= last))
+}
+
 // Sends a piece for each stretch of these frames that the encoder has.
 fn Model.upload(edit self, encoder: Encoder, frames: [Int], is_damaged: Bool) {
-  original = copy @originals[Int(encoder)]
-  for (first, last) in stretches(frames.filter(frame => original[frame] is not :hole)) {
+  for run in runs_of(frames.filter(frame => @originals[Int(encoder)][frame] is not :hole)) {
     was = @status()
-    var label = "news {first}-{last}", contents = ""
-    for frame in first..=last {
-      if original[frame] is :fresh { label.add(" {frame}") }
-      contents.add(" {@frame(encoder, frame)}")
-      if not is_damaged and was != "published" { @sent[Int(encoder)][frame] = original[frame] }
-    }
-
+    (label, contents) = @words_for(encoder, run)
     var bytes = piece_of(label, contents)
     header = header_for(bytes)
     if is_damaged { bytes[Sim.below(bytes.size)] ^= 1 }
-    reply = if is_damaged {
-      "ERR damaged"
-    } else if was == "published" {
-      "ERR published"
-    } else {
-      "OK"
-    }
-
+    reply = if is_damaged { "ERR damaged" } else { @receive_piece(encoder, run) }
     @expect_reply(was, encoder.name, concat([header, bytes]), reply)
   }
+}
+
+fn Model.receive_piece(edit self, encoder: Encoder, frames: [Int]) -> Text {
+  if @status() == "published" { return "ERR published" }
+
+  overlapped = @saved.filter(it => it.encoder == encoder and it.frames.any(n => frames.has(n)))
+  if overlapped.any(piece => piece.is_lost) { return "ERR down" }
+
+  feed = Int(encoder)
+  for gap in runs_of(frames.filter(frame => @sent[feed][frame] is :hole)) {
+    for frame in gap { @sent[feed][frame] = @originals[feed][frame] }
+    @saved.push(SavedPiece { encoder, frames: gap })
+  }
+
+  @assemble()
+  "OK"
+}
+
+fn Model.lose(edit self, n: Int, loss: Loss) {
+  if @saved.is_empty() { return }
+
+  at = n % @saved.size
+  @saved[at].is_lost = true
+  (label, contents) = @words_for(@saved[at].encoder, @saved[at].frames)
+  lose(label, contents, loss)
+}
+
+fn Model.drop_pieces(edit self, dropped: [SavedPiece]) {
+  @saved.retain(piece => not dropped.has(piece))
+  for piece in dropped {
+    @has_dropped = true
+    for frame in piece.frames { @sent[Int(piece.encoder)][frame] = :hole }
+  }
+}
+
+// Returns the lost pieces that the best path would use.
+fn Model.lost_on_air(self) -> List<SavedPiece> {
+  on_air = feeds_on_air(@sent) else return []
+  @saved.filter(it => it.is_lost and it.frames.any(frame => on_air[frame] == Int(it.encoder)))
+}
+
+// This follows each request that might publish the show.
+fn Model.assemble(edit self) {
+  while @awaited.is_empty() and not @lost_on_air().is_empty() { @drop_pieces(@lost_on_air()) }
 }
 
 fn Model.frames_from(self, first: u8, length: u8) -> List<Int> {
@@ -955,12 +1006,15 @@ fn Model.take_step(edit self, step: Step) {
     :answer_asks(encoder) => if was == "repairing" {
       @upload(encoder, needed_frames(@sent, Int(encoder)), false)
     }
+    :lose(piece, loss) => @lose(piece, loss)
     :done(encoder) => {
       @awaited.retain(other => other != encoder)
+      if was != "published" { @assemble() }
       @expect_reply(was, encoder.name, "DONE news\n", "OK")
     }
     :close => {
       @awaited.clear()
+      if was != "published" { @assemble() }
       @expect_reply(was, "pat", "CLOSE news\n", "OK")
     }
     :restart => {
@@ -1014,10 +1068,21 @@ fn Model.expect_best_path(self) {
   }
 
   expect frames.size == @frame_count()
-  expect play("pat") == frames.join(" ")
+
+  // Only a piece that was lost after the show was published can cut it short.
+  if @lost_on_air().is_empty() {
+    expect play("pat") == frames.join(" ")
+  } else {
+    _ = last_words("pat", "PLAY news\n")
+    close("pat")
+    sign_in_producer("pat")
+  }
 }
 
-test "the server agrees with a model, through repairs and restarts" (length: u8, steps: Steps) {
+test "the server agrees with a model, through repairs, losses and restarts" (
+  length: u8,
+  steps: Steps,
+) {
   with_server(() => {
     var model = Model(24 - length % 24, 0)
     model.sign_in()
@@ -1030,11 +1095,16 @@ test "the server agrees with a model, through repairs and restarts" (length: u8,
       model.upload(encoder, kept, false)
     }
 
+    for _ in 0..Sim.below(4) { model.lose(Sim.below(256), :spoiled) }
     for step in steps { model.take_step(step) }
 
-    // One round of repairs is enough, if the encoders' own copies have a path.
+    // If the encoders' own copies have a path, one round of repairs is enough, and one more for
+    // each lost piece that may yet be found.
     model.take_step(:close)
-    for encoder in Encoder.all { model.take_step(:answer_asks(encoder)) }
+    for _ in 0..=model.saved.count(piece => piece.is_lost) {
+      for encoder in Encoder.all { model.take_step(:answer_asks(encoder)) }
+    }
+
     expect (model.status() == "published") == (fewest_switches(model.originals) is not none)
   })
 }

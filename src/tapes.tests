@@ -79,6 +79,25 @@ fn can_play(tape: Tape, frame: Int) -> Bool {
   tape[frame] is :fresh or (tape[frame] is :plain and frame > 0 and can_play(tape, frame - 1))
 }
 
+// Returns the feed that each frame is taken from, if there's a path. The show goes on in the feed
+// that carries it furthest, or the first of those, which it enters as early as it can.
+pub fn feeds_on_air(tapes: [Tape]) -> List<Int>? {
+  var on_air = List<Int>()
+  while on_air.size < tapes[0].size {
+    at = on_air.size
+    ends = tapes.map(tape => {
+      frames_where(tape, frame => frame >= at and not can_play(tape, frame)).first() else tape.size
+    })
+
+    feed = try ends.find(try ends.max())
+    if ends[feed] == at { return none }
+    while not on_air.is_empty() and can_play(tapes[feed], on_air.size - 1) { _ = on_air.pop() }
+    on_air.grow_to(ends[feed], feed)
+  }
+
+  on_air
+}
+
 pub fn frames_where(tape: Tape, is_wanted: fn(Int) -> Bool) -> List<Int> {
   List.filled_by(tape.size, frame => frame).filter(is_wanted)
 }
