@@ -1,5 +1,6 @@
 // Asks an encoder for the stretches that would bridge its shows' breaks. It's asked about a show
-// just once on each connection, since more pieces can only shrink what's needed.
+// once on each connection, since more pieces can only shrink what's needed, and afresh whenever the
+// show has pieces dropped.
 import tasks
 import server/listener
 import ./show { Name, ShowId }
@@ -27,7 +28,10 @@ pub fn Asks.catch_up(edit self, state: State) -> Text {
   }
 
   for id, name in broken {
-    if @open.has(id) { continue }
+    if @open.has(id) and @seen_changes is some(seen) and not state.has_dropped_since(id, seen) {
+      continue
+    }
+
     lines.add(ask(state, name, @encoder))
 
     // Each ask reads all of a show's pieces, so other clients get a turn between them.

@@ -1,5 +1,5 @@
 // The stored data, and the rules that every change to it has to follow.
-part state/reading, state/editing, state/clips, state/terms, proofs/state
+part state/reading, state/editing, state/dropping, state/clips, state/terms, proofs/state
 
 import server/saved_state
 import server/store
@@ -28,6 +28,9 @@ data SpliceList { splices: List<Splice> }
 // Marks a show whose pieces may still have to be erased.
 data Deleted {}
 
+// What `repair_changes` rose to when a show last had pieces dropped.
+data LastDrop { change: Int }
+
 // `repairer` finds the shows that an encoder might help to repair.
 data ShowIndexes { id: store.Index<ShowId>, repairer: store.Index<Text> }
 
@@ -50,8 +53,10 @@ pub type State {
   pieces: store.Table<PieceKey, StoredPiece> = store.Table(),
   splice_lists: store.Table<ShowId, SpliceList> = store.Table(),
   deleted: store.Table<ShowId, Deleted> = store.Table(),
+  last_drops: store.Table<ShowId, LastDrop> = store.Table(),
 
-  // Rises whenever a show begins or ceases to be repairing, so that nobody has to list them to see.
+  // Rises whenever a show begins or ceases to be repairing, or has pieces dropped, so that nobody
+  // has to list the shows to see.
   pub readonly repair_changes: Int = 0,
 }
 
@@ -63,10 +68,16 @@ pub State is saved_state.Stored {
   // This runs after every change, and nothing is saved if a rule is broken.
   fn rules(before: State, after: State, edit tx: saved_state.Tx) {
     pieces_are_fixed = after.pieces.all_changes(before.pieces, ((id, _, _), was, _) => {
-      was is none or after.deleted.has(id)
+      is_counted_drop = not before.splice_lists.has(id)
+        and after.has_dropped_since(id, before.repair_changes)
+        and after.repair_changes > before.repair_changes
+      was is none or after.deleted.has(id) or is_counted_drop
     })
 
-    tx.guard_rule("a piece stays as it is until its show is deleted", pieces_are_fixed)
+    tx.guard_rule(
+      "a piece stays as it is until its show is deleted, or it's dropped from an unpublished one",
+      pieces_are_fixed,
+    )
 
     pieces_are_apart = after.pieces.all_changes(before.pieces, ((id, feed, _), _, added) => {
       added is not some(stored) or after.pieces_in(id, feed, stored.label.span).size == 1
@@ -179,6 +190,7 @@ pub fn State.remove_show(edit self, name: Name) -> ShowId {
   if found.stage is :repairing { @repair_changes += 1 }
   @shows.remove(name)
   @splice_lists.remove(id)
+  @last_drops.remove(id)
   @deleted.insert(id, Deleted {})
   id
 }

@@ -104,6 +104,35 @@ test "a piece can't be changed or removed" {
   expect not is_allowed(state => state.pieces.remove(("news-id", 0, 2)))
 }
 
+fn file_of(piece: StoredPiece) -> PieceFile {
+  PieceFile { feed: 0, span: piece.label.span, checksum: piece.checksum }
+}
+
+test "a piece can be dropped from an unpublished show, if that's counted" {
+  expect is_allowed(state => {
+    expect state.drop_pieces("news", "news-id", [file_of(stored(2, 6))]).size == 1
+  })
+
+  for (id, counted_for) in [("film-id", "film-id"), ("news-id", "film-id")] {
+    expect not is_allowed(state => {
+      state.pieces.remove((id, 0, 2))
+      state.repair_changes += 1
+      state.last_drops.put(counted_for, LastDrop { change: state.repair_changes })
+    })
+  }
+}
+
+test "a drop leaves a piece that has taken the lost one's place, and a show that has taken the name" {
+  var state = State {}
+  state.open_show("news", Show("news-id", 8, ["a", "b"]))
+  state.pieces.insert(("news-id", 0, 2), stored(2, 6))
+
+  lost = file_of(stored(2, 6))
+  expect state.drop_pieces("news", "news-id", [PieceFile { ..lost, checksum: [1; 32] }]) == []
+  expect state.drop_pieces("news", "earlier-id", [lost]) fails :missing
+  expect state.pieces.size() == 1 and state.repair_changes == 0
+}
+
 test "a feed's pieces can't overlap" {
   expect is_allowed(state => state.pieces.insert(("news-id", 0, 0), stored(0, 2)))
   expect is_allowed(state => state.pieces.insert(("news-id", 1, 0), stored(0, 3)))

@@ -1,0 +1,36 @@
+// Drops the pieces whose files are lost.
+part of state
+
+// Says which saved piece is meant, and which file has its bytes.
+pub data PieceFile { feed: Size, span: Span, checksum: Checksum }
+
+// Removes those of these pieces that the show still has, unless it's published, and returns them.
+// Fails if the show with this id has been deleted.
+pub fn State.drop_pieces(edit self, name: Name, id: ShowId, lost: [PieceFile]) -> List<PieceFile> {
+  claim if succeeds and (old self).is_valid() { @is_valid() }
+
+  found = @show(name)
+  if found.id != id { fail Rejection.missing }
+  if found.stage is :published { return [] }
+
+  var dropped = List<PieceFile>()
+  for file in lost {
+    key = (id, file.feed, file.span.first)
+    if @pieces.get(key)?.checksum == file.checksum {
+      @pieces.remove(key)
+      dropped.push(file)
+    }
+  }
+
+  if not dropped.is_empty() {
+    @repair_changes += 1
+    @last_drops.put(id, LastDrop { change: @repair_changes })
+  }
+
+  dropped
+}
+
+// Returns whether a show has had pieces dropped since `repair_changes` had this value.
+pub fn State.has_dropped_since(self, id: ShowId, changes: Int) -> Bool {
+  @last_drops.get(id) is some(latest) and latest.change > changes
+}
