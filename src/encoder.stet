@@ -1,8 +1,8 @@
 // The commands of an encoder, which uploads its own feed of each show that it records.
 import codec
 import server/listener
-import server/rules
 import ./asks { Asks }
+import ./check { Check }
 import ./frames { Span }
 import ./media { Media }
 import ./piece { Checksum }
@@ -14,8 +14,8 @@ import ./wire { parse_name, send_ok, send_spans }
 
 pub fn serve(edit connection: listener.Connection, encoder: Str, media: Media) {
   // An encoder acts only in its own name.
-  claim before State.add_pieces(_, _, uploader, _, _) { uploader == encoder }
-  claim before State.finish_feed(_, _, finisher) { finisher == encoder }
+  claim before State.add_pieces(_, _, uploader, _, _, _) { uploader == encoder }
+  claim before State.finish_feed(_, _, finisher, _) { finisher == encoder }
 
   connection.idle_timeout = forever  // It may be waiting for an ask. Keepalive drops a dead one.
   connection.write_timeout = wire.max_request_time  // It may read nothing while it sends a piece.
@@ -57,7 +57,8 @@ fn run(edit connection: listener.Connection, line: [u8], encoder: Str, media: Me
     }
     ["DONE", name_word] => {
       name = parse_name(name_word)
-      database.change(rules.no_caller(), (state, _) => state.finish_feed(name, encoder))
+      var check = Check(name, database.state().show(name).id, media)
+      check.change((state, sound) => state.finish_feed(name, encoder, sound))
       send_ok(edit connection)
     }
     else => fail Rejection.unknown

@@ -16,7 +16,7 @@ fn record(name: Name, frame_count: Int) -> ShowId {
     for n in 0..frame_count {
       span = Span { first: n, end: n + 1 }
       stored = StoredPiece { label: Label { span, fresh: [] }, checksum: [0; 32], size: 0 }
-      _ = state.add_pieces(name, "a", state.place_for(name, id, "a", span), [stored])
+      _ = state.add_pieces(name, "a", state.place_for(name, id, "a", span), [stored], Set())
     }
 
     id

@@ -4,8 +4,8 @@ import sha256
 import sim
 import tasks
 import server/scenarios {
-  count_files_containing, remove_file, stored_rows, write_file, checkpoint, close, power_loss,
-  send_sigterm, set_disk_fault, start, wait, write_bytes,
+  count_files_containing, main_host, read_file_bytes, remove_file, stored_rows, write_file,
+  checkpoint, close, power_loss, send_sigterm, set_disk_fault, start, wait, write_bytes,
 }
 import ./tapes {
   broken_frames, feeds_on_air, fewest_switches, frames_where, needed_frames, random_tape, Tape,
@@ -627,6 +627,135 @@ test "a show whose first feed has a lost piece is published from the other" {
     expect send("pat", "CLOSE news") == "OK"
     expect send("pat", "SPLICES news") == "OK 1\n0-3 b"
     expect play("pat") == "b0 b1 b2 b3"
+  })
+}
+
+test "a repair that finds a lost piece leaves the show repairing, and everyone is asked afresh" {
+  with_server(() => {
+    open_news(6)
+    expect upload("a", "news 0-1 0", "a0 a1") == "OK"
+    expect upload("a", "news 2-3", "a2 a3") == "OK"
+    expect send("pat", "CLOSE news") == "OK"
+    expect (receive("a"), receive("b")) == ("NEED news 4-5", "NEED news 0-5")
+
+    lose("news 2-3", "a2 a3")
+    since = checkpoint()
+    expect upload("a", "news 4-5", "a4 a5") == "OK\nNEED news 2-3"
+    expect since.was_logged("dropped a lost piece of news, from a: 2-3")
+    expect (receive("b"), receive("c")) == ("NEED news 0-5", "")
+    expect send("pat", "STATUS news") == "OK repairing"
+    expect send("pat", "BREAKS news") == "OK 1\n2-5"
+
+    power_loss()
+    start([])
+    expect send("a-again", "ENCODER {token_of("a")}") == "OK\nNEED news 2-3"
+    expect send("a-again", "HOLES news") == "OK 1\n2-3"
+    expect upload("a-again", "news 2-3", "a2 a3") == "OK\nENOUGH news"
+    sign_in_producer("pat-again")
+    expect play("pat-again") == "a0 a1 a2 a3 a4 a5"
+  })
+}
+
+// Puts a folder in a file's place while `steps` run, so that it can't be read.
+fn while_unreadable(label: Str, frames: Str, steps: fn()) {
+  file = file_of(label, frames)
+  bytes = read_file_bytes(file) else panic("there's no such file")
+  remove_file(file)
+  main_host().edit_disk(disk => disk.folders[file] = true)
+  steps()
+  main_host().edit_disk(disk => { _ = disk.folders.swap_remove(file) })
+  write_file(file, bytes)
+}
+
+test "a file that can't be read isn't lost, and the show isn't published until it can be" {
+  with_server(() => {
+    record_two_whole_feeds()
+    expect send("a", "DONE news") == "OK"
+    (client, request) = each(("pat", "CLOSE news"), ("b", "DONE news"))
+    while_unreadable("news 0-3 0", "a0 a1 a2 a3", () => {
+      expect send(client, request) == "ERR down"
+      expect send("pat", "SPLICES news") == "ERR pending"
+      expect send("pat", "STATUS news") == "OK recording b"
+      expect send("a", "HOLES news") == "OK 0"
+    })
+
+    expect send(client, request) == "OK"
+    expect send("pat", "SPLICES news") == "OK 1\n0-3 a"
+  })
+}
+
+test "a repair that meets a file that can't be read isn't kept, and can be sent again" {
+  with_server(() => {
+    record_broken_news()
+    expect send("pat", "CLOSE news") == "OK"
+    expect receive("a") == "NEED news 4-5"
+    while_unreadable("news 6-9 7", "a6 a7 a8 a9", () => {
+      expect upload("a", "news 4-5", "a4 a5") == "ERR down"
+      expect send("a", "HOLES news") == "OK 1\n4-5"
+    })
+
+    expect upload("a", "news 4-5", "a4 a5") == "OK\nENOUGH news"
+  })
+}
+
+// Sends a request, and holds up its check at this piece's file while `steps` run. Returns the
+// reply.
+fn during_check(client: Str, request: [u8], file: Str, steps: fn()) -> Text {
+  set_disk_fault(:stalled(file))
+  expect exchange(client, request) == ""
+  steps()
+  set_disk_fault(:ok)
+  receive(client)
+}
+
+test "others are served while a show is checked, and a piece that comes meanwhile is checked too" {
+  with_server(() => {
+    record_news()
+    sign_in_producer("pat-again")
+    is_lost = each(false, true)
+    reply = during_check("pat", "CLOSE news\n", file_of("news 5-7", "b5 b6 b7"), () => {
+      expect send("pat-again", "STATUS news") == "OK recording a b"
+      expect upload("a", "news 4-5", "a4 a5") == "OK"
+      if is_lost { lose("news 4-5", "a4 a5") }
+    })
+
+    expect reply == "OK"
+    expect play("pat")
+      == if is_lost { "a0 a1 a2 b3 b4 b5 b6 a7 a8 a9" } else { "a0 a1 a2 a3 a4 a5 a6 a7 a8 a9" }
+  })
+}
+
+test "a check that's overtaken by its show's deletion does nothing to a show that takes the name" {
+  with_server(() => {
+    record_news()
+    sign_in_producer("pat-again")
+    lose("news 0-3 0", "a0 a1 a2 a3")
+    reply = during_check("pat", "CLOSE news\n", file_of("news 5-7", "b5 b6 b7"), () => {
+      _ = send("pat-again", "DELETE news")
+      sign_in_producer("pat-third")
+      expect send("pat-third", "OPEN news 4 a b") == "OK"
+      expect upload("a", "news 0-3 0", "a0 a1 a2 a3") == "OK"
+    })
+
+    expect reply == "ERR missing"
+    expect send("pat", "STATUS news") == "OK recording a b"
+    expect send("a", "HOLES news") == "OK 0"
+  })
+}
+
+test "a repair whose own file is lost before it's read back isn't confirmed" {
+  with_server(() => {
+    record_broken_news()
+    expect send("pat", "CLOSE news") == "OK"
+    expect receive("a") == "NEED news 4-5"
+    bytes = piece_of("news 4-5", "a4 a5")
+    first_file = file_of("news 0-3 0", "a0 a1 a2 a3")
+    reply = during_check("a", concat([header_for(bytes), bytes]), first_file, () => {
+      lose("news 4-5", "a4 a5")
+    })
+
+    expect reply == "ERR down"
+    expect upload("a", "news 4-5", "a4 a5") == "OK\nENOUGH news"
   })
 }
 

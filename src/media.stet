@@ -1,11 +1,14 @@
 // The pieces' bytes. Each show has a folder, in which a piece's file is named by its checksum. So
 // two uploads can't overwrite each other with different bytes, and damage on disk is noticed.
 import codec
+import cores
 import error
 import io
 import sha256
 import ./piece { Checksum, Piece }
 import ./show { ShowId }
+
+const max_chunk_size = 256 << 10
 
 pub type Media { folder: Path }
 
@@ -31,6 +34,34 @@ pub fn Media.load(self, id: ShowId, checksum: Checksum) -> Piece {
   piece.verify(bytes, checksum) catch _ {
     Log.line("{file} is damaged")
     fail error.new(500, "a piece is damaged on disk")
+  }
+}
+
+// Returns false if the file is missing or doesn't match its checksum, and fails if it can't tell.
+// Other clients are served as it reads, however slow the disk is.
+pub fn Media.is_sound(self, id: ShowId, checksum: Checksum) -> Bool {
+  file = @file(id, checksum)
+  found = cores.without_blocking(() => checksum_of(file)) catch e {
+    match e {
+      io.Error { reason: :missing, .. } => return false
+      io.Error(failure) => fail failure
+      cores.Interrupted(_) => fail io.error(file, :canceled)
+    }
+  }
+
+  found == checksum
+}
+
+fn checksum_of(path: Path) -> Checksum {
+  file = io.open(path)
+
+  // A short read means the end, so a small file needs one byte to spare.
+  var chunk = List.filled(min(file.size() + 1, max_chunk_size), u8(0))
+  var hash = sha256.Sha256.new()
+  loop {
+    size = file.read_at(hash.size(), edit chunk)
+    hash.add(chunk[..size])
+    if size < chunk.size { return hash.digest() }
   }
 }
 

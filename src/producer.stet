@@ -2,6 +2,7 @@
 import server/config
 import server/listener
 import server/rules
+import ./check { Check }
 import ./erase
 import ./frames { FrameCount }
 import ./media { Media }
@@ -31,7 +32,8 @@ fn run(edit connection: listener.Connection, line: [u8], encoders: config.Tokens
     ["SHOWS"] => send_listing(edit connection, list_shows())
     ["CLOSE", name_word] => {
       name = parse_name(name_word)
-      database.change(rules.no_caller(), (state, _) => state.close_show(name))
+      var check = Check(name, database.state().show(name).id, media)
+      check.change((state, sound) => state.close_show(name, sound))
       send_ok(edit connection)
     }
     ["STATUS", name] =>

@@ -200,7 +200,7 @@ pub fn State.deleted_ids(self) -> List<ShowId> { @deleted.all().keys() }
 pub fn State.forget_deleted(edit self, id: ShowId) { @deleted.remove(id) }
 
 // Stops waiting for one encoder, and ends the recording if that was the last.
-pub fn State.finish_feed(edit self, name: Name, encoder: Str) {
+pub fn State.finish_feed(edit self, name: Name, encoder: Str, sound: Set<Checksum>) {
   // The recording goes on exactly if another encoder is still awaited.
   claim if succeeds and (old @shows).row(name)?.stage is some(:recording(awaited)) {
     match @shows.row(name)?.stage {
@@ -216,25 +216,28 @@ pub fn State.finish_feed(edit self, name: Name, encoder: Str) {
   :recording(awaited) = found.stage else return
 
   others = awaited.filter(other => other != encoder)
-  if others.is_empty() { @assemble(name) } else { @set_stage(name, :recording(others)) }
+  if others.is_empty() { @assemble(name, sound) } else { @set_stage(name, :recording(others)) }
 }
 
 // Ends the recording without waiting for the encoders.
-pub fn State.close_show(edit self, name: Name) {
+pub fn State.close_show(edit self, name: Name, sound: Set<Checksum>) {
   claim succeeds == ((old @shows).row(name) is not none)
   claim if succeeds { @shows.row(name)?.stage is some(:repairing | :published) }
   claim if succeeds and (old self).is_valid() { @is_valid() }
 
-  if @show(name).stage is :recording(_) { @assemble(name) }
+  if @show(name).stage is :recording(_) { @assemble(name, sound) }
 }
 
 // Publishes a show if there's a path through its pieces, and otherwise leaves it to be repaired.
-fn State.assemble(edit self, name: Name) {
+// `sound` has the checksums of the files that have been read back.
+fn State.assemble(edit self, name: Name, sound: Set<Checksum>) {
   claim if succeeds and (old self).is_valid_but_for(name) { @is_valid() }
   claim if succeeds { @shows.row(name)?.stage is some(:repairing | :published) }
 
   found = @show(name)
   splices = @best_path(found) else return @set_stage(name, :repairing)
+  files = @unchecked_files(found.id, splices, sound)
+  if not files.is_empty() { fail Unchecked { files } }
   @splice_lists.insert(found.id, SpliceList { splices })
   @set_stage(name, :published)
 }

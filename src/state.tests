@@ -6,6 +6,8 @@ fn stored(first: Int, end: Int) -> StoredPiece {
   }
 }
 
+fn all_sound() -> Set<Checksum> { Set.of([stored(0, 1).checksum]) }
+
 // ## Quotas
 
 test "a show has up to 16 feeds" {
@@ -37,7 +39,7 @@ test "a feed that's at its quota can send the frame that it's asked for" {
   var state = State {}
   state.open_show("news", Show("news-id", 100_001, ["a", "b"]))
   for n in 0..100_000 { state.pieces.insert(("news-id", 0, n), stored(n, n + 1)) }
-  state.close_show("news")
+  state.close_show("news", all_sound())
 
   last = Span { first: 100_000, end: 100_001 }
   expect state.needs("news", "a") == [last]
@@ -51,7 +53,7 @@ test "a feed takes 200,001 pieces with its repairs" {
     state.pieces.insert(("news-id", 0, n + 1), stored(n + 1, n + 2))
   }
 
-  state.close_show("news")
+  state.close_show("news", all_sound())
 
   expect state.place_for("news", "news-id", "a", Span { first: 0, end: 200_001 }) succeeds
   expect state.place_for("news", "news-id", "a", Span { first: 0, end: 200_002 }) fails :full
@@ -70,10 +72,16 @@ test "however a full feed's pieces lie, there's room for a piece for each ask, w
     state.pieces.insert(("news-id", 0, first), stored(first, first + 1))
   }
 
-  state.close_show("news")
+  state.close_show("news", all_sound())
   place = state.place_for("news", "news-id", "a", state.show("news").span())
   expect place.gaps == state.needs("news", "a")
-  expect state.add_pieces("news", "a", place, place.gaps.map(gap => stored(gap.first, gap.end)))
+  expect state.add_pieces(
+    "news",
+    "a",
+    place,
+    place.gaps.map(gap => stored(gap.first, gap.end)),
+    all_sound(),
+  )
   expect state.show("news").stage is :published
 }
 
@@ -91,7 +99,7 @@ fn is_allowed(make_edit: fn(edit State) fails Rejection) -> Bool {
 
   before.pieces.insert(("film-id", 0, 0), stored(0, 2))
   before.pieces.insert(("film-id", 0, 6), stored(6, 8))
-  before.close_show("film")
+  before.close_show("film", all_sound())
 
   var after = copy before, tx = saved_state.fake_tx("", Moment.epoch())
   make_edit(edit after)
@@ -104,13 +112,9 @@ test "a piece can't be changed or removed" {
   expect not is_allowed(state => state.pieces.remove(("news-id", 0, 2)))
 }
 
-fn file_of(piece: StoredPiece) -> PieceFile {
-  PieceFile { feed: 0, span: piece.label.span, checksum: piece.checksum }
-}
-
 test "a piece can be dropped from an unpublished show, if that's counted" {
   expect is_allowed(state => {
-    expect state.drop_pieces("news", "news-id", [file_of(stored(2, 6))]).size == 1
+    expect state.drop_pieces("news", "news-id", [stored(2, 6).file(0)]).size == 1
   })
 
   for (id, counted_for) in [("film-id", "film-id"), ("news-id", "film-id")] {
@@ -127,7 +131,7 @@ test "a drop leaves a piece that has taken the lost one's place, and a show that
   state.open_show("news", Show("news-id", 8, ["a", "b"]))
   state.pieces.insert(("news-id", 0, 2), stored(2, 6))
 
-  lost = file_of(stored(2, 6))
+  lost = stored(2, 6).file(0)
   expect state.drop_pieces("news", "news-id", [PieceFile { ..lost, checksum: [1; 32] }]) == []
   expect state.drop_pieces("news", "earlier-id", [lost]) fails :missing
   expect state.pieces.size() == 1 and state.repair_changes == 0

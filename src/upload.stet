@@ -1,10 +1,13 @@
 // Adds a verified piece to its encoder's feed.
-import server/rules
+import ./check { Check }
 import ./media { Media }
 import ./piece { Piece }
 import ./rejection { Rejection }
 import ./show { ShowId }
 import ./state { database, Place, State, StoredPiece }
+
+// The feed changed while a piece's files were being saved.
+data Overtaken {}
 
 // Keeps the frames that the feed doesn't have yet, and returns once they're on disk. The piece may
 // overlap earlier ones, as when an encoder sends it again or cuts a repair differently. But if it
@@ -13,7 +16,7 @@ import ./state { database, Place, State, StoredPiece }
 // `newest` is the id of the newest show when the piece began to arrive.
 pub fn add(piece: Piece, newest: ShowId, encoder: Str, media: Media) {
   // The piece goes to its own encoder's feed, and never in a later show that has taken the name.
-  claim before State.add_pieces(_, _, uploader, place, _) {
+  claim before State.add_pieces(_, _, uploader, place, _, _) {
     uploader == encoder and place.id <= newest
   }
 
@@ -29,11 +32,12 @@ pub fn add(piece: Piece, newest: ShowId, encoder: Str, media: Media) {
     }
 
     // If another connection has added some of these frames meanwhile, compare with those too.
-    was_added = database.change(rules.no_caller(), (state, _) => {
-      state.add_pieces(piece.show, encoder, place, added)
-    })
-
-    if was_added { return }
+    var check = Check(piece.show, place.id, media)
+    return check.change((state, sound) => {
+      if not state.add_pieces(piece.show, encoder, place, added, sound) { fail Overtaken {} }
+    }) catch Overtaken {} {
+      continue
+    }
   }
 }
 

@@ -1,8 +1,32 @@
-// Drops the pieces whose files are lost.
+// Finds the pieces whose files have to be read back, and drops those that are lost.
 part of state
 
 // Says which saved piece is meant, and which file has its bytes.
 pub data PieceFile { feed: Size, span: Span, checksum: Checksum }
+
+// A change would have published a show with these pieces, whose files haven't been read back.
+pub data Unchecked { files: List<PieceFile> }
+
+pub fn StoredPiece.file(self, feed: Size) -> PieceFile {
+  PieceFile { feed, span: @label.span, checksum: @checksum }
+}
+
+// Returns the pieces that a splice list would use, apart from those whose files are sound.
+fn State.unchecked_files(
+  self,
+  id: ShowId,
+  splices: [Splice],
+  sound: Set<Checksum>,
+) -> List<PieceFile> {
+  var files = List<PieceFile>()
+  for splice in splices {
+    for stored in @pieces_in(id, splice.feed, splice.span) {
+      if not sound.has(stored.checksum) { files.push(stored.file(splice.feed)) }
+    }
+  }
+
+  files
+}
 
 // Removes those of these pieces that the show still has, unless it's published, and returns them.
 // Fails if the show with this id has been deleted.

@@ -65,6 +65,7 @@ pub fn State.add_pieces(
   encoder: Str,
   place: Place,
   added: [StoredPiece],
+  sound: Set<Checksum>,
 ) -> Bool {
   // Only this encoder's feed of this show gets pieces, and it gets all of them.
   claim if succeeds and result {
@@ -83,7 +84,7 @@ pub fn State.add_pieces(
   if @place_for(name, place.id, encoder, place.span) != place { return false }
   fill_gaps(edit @pieces, place, added)
   proof keeps_other_shows(self, old @pieces, place.id)
-  if @show(name).stage is :repairing { @assemble(name) }
+  if @show(name).stage is :repairing { @assemble(name, sound) }
   true
 }
 
