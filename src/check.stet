@@ -3,6 +3,7 @@
 // without the pieces that are lost. Other requests may change the show meanwhile.
 import error
 import server/rules
+import ./holds { Hold }
 import ./media { Media }
 import ./piece { Checksum }
 import ./show { Name, ShowId }
@@ -34,6 +35,11 @@ pub fn Check.change<E: Copy + Owned>(edit self, step: Step<E>) {
 }
 
 fn Check.try_change<E: Copy + Owned>(edit self, step: Step<E>) {
+  // A file may have been mended since it was found lost. So it's read again, and can't be saved
+  // from then until its piece is gone.
+  _hold = Hold(@lost.map(file => file.checksum))
+  for file in replace(edit @lost, Set()) { @read_back(file) }
+
   (encoders, dropped) = database.change(rules.no_caller(), (state, _) => {
     pieces = state.drop_pieces(@name, @id, @lost.keys())
     step(edit state, @sound)

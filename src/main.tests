@@ -743,6 +743,48 @@ test "a check that's overtaken by its show's deletion does nothing to a show tha
   })
 }
 
+// Two feeds that have the very same piece share its file, so either encoder's upload mends it.
+test "a piece whose file is mended after it was found lost isn't dropped" {
+  with_server(() => {
+    open_news(4)
+    expect upload("a", "news 0-1 0", "a0 a1") == "OK"
+    expect upload("a", "news 2-3", "a2 a3") == "OK"
+    lose("news 0-1 0", "a0 a1")
+    since = checkpoint()
+    reply = during_check("pat", "CLOSE news\n", file_of("news 2-3", "a2 a3"), () => {
+      if each(false, true) {
+        expect upload("b", "news 0-1 0", "a0 a1") == "OK"
+      } else {
+        write_file(file_of("news 0-1 0", "a0 a1"), piece_of("news 0-1 0", "a0 a1"))
+      }
+    })
+
+    expect reply == "OK" and not since.was_logged("dropped")
+    expect send("pat", "SPLICES news") == "OK 1\n0-3 a"
+    expect play("pat") == "a0 a1 a2 a3"
+  })
+}
+
+// The check is held up at the last piece, and then at the second as it reads the lost ones again.
+test "an upload of a file waits while its piece is being dropped, and other uploads don't" {
+  with_server(() => {
+    open_news(3)
+    for n in 0..3 { expect upload("a", "news {n}-{n} {n}", "a{n}") == "OK" }
+    for n in 0..2 { lose("news {n}-{n} {n}", "a{n}") }
+    reply = during_check("pat", "CLOSE news\n", file_of("news 2-2 2", "a2"), () => {
+      set_disk_fault(:stalled(file_of("news 1-1 1", "a1")))
+      wait(1s)
+      expect upload("b", "news 1-1 1", "b1") == "OK"
+      expect upload("b", "news 0-0 0", "a0") == ""
+    })
+
+    expect reply == "OK"
+    expect receive("b").lines().has("OK")
+    expect send("pat", "SPLICES news") == "OK 2\n0-1 b\n2-2 a"
+    expect play("pat") == "a0 b1 a2"
+  })
+}
+
 test "a repair whose own file is lost before it's read back isn't confirmed" {
   with_server(() => {
     record_broken_news()

@@ -5,6 +5,7 @@ import cores
 import error
 import io
 import sha256
+import ./holds { Hold }
 import ./piece { Checksum, Piece }
 import ./show { ShowId }
 
@@ -21,6 +22,7 @@ fn Media.file(self, id: ShowId, checksum: Checksum) -> Path {
 // Returns once the piece is safely on disk.
 pub fn Media.save(self, id: ShowId, bytes: [u8]) -> Checksum {
   checksum = sha256.sha256(bytes)
+  _hold = Hold([checksum])
   io.make_folders("{@folder}/{id}")
   io.save(@file(id, checksum), bytes)
   checksum
