@@ -801,6 +801,19 @@ test "a repair whose own file is lost before it's read back isn't confirmed" {
   })
 }
 
+test "an upload drops a lost piece that it overlaps" {
+  with_server(() => {
+    open_news(4)
+    expect upload("a", "news 0-3 0", "a0 a1 a2 a3") == "OK"
+    lose("news 0-3 0", "a0 a1 a2 a3", each(Loss.all))
+    expect upload("a", "news 0-1 0", "a0 a1") == "OK"
+    expect send("a", "HOLES news") == "OK 1\n2-3"
+    expect upload("a", "news 0-3 0", "a0 a1 a2 a3") == "OK"
+    expect send("pat", "CLOSE news") == "OK"
+    expect play("pat") == "a0 a1 a2 a3"
+  })
+}
+
 // ## Deleting
 
 test "a deleted show leaves nothing to one that takes its name, and its encoders are told" {
