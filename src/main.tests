@@ -1137,7 +1137,7 @@ fn Model.receive_piece(edit self, encoder: Encoder, frames: [Int]) -> Text {
   if @status() == "published" { return "ERR published" }
 
   overlapped = @saved.filter(it => it.encoder == encoder and it.frames.any(n => frames.has(n)))
-  if overlapped.any(piece => piece.is_lost) { return "ERR down" }
+  @drop_pieces(overlapped.filter(piece => piece.is_lost))
 
   feed = Int(encoder)
   for gap in runs_of(frames.filter(frame => @sent[feed][frame] is :hole)) {
@@ -1156,6 +1156,20 @@ fn Model.lose(edit self, n: Int, loss: Loss) {
   @saved[at].is_lost = true
   (label, contents) = @words_for(@saved[at].encoder, @saved[at].frames)
   lose(label, contents, loss)
+}
+
+// Loses a piece, and has its encoder send about the same frames again. Drawn steps seldom do both.
+fn Model.lose_and_resend(edit self) {
+  if @saved.is_empty() { return }
+
+  at = Sim.below(@saved.size)
+  @lose(at, Loss.all[Sim.below(Loss.all.size)])
+  SavedPiece { encoder, frames, .. } = copy @saved[at]
+  margins = [0, 0, -1, 1, 5]
+  first = frames[0] - margins[Sim.below(margins.size)]
+  last = frames[frames.size - 1] + margins[Sim.below(margins.size)]
+  @upload(encoder, frames_where(@sent[0], frame => first <= frame <= last), false)
+  @expect_same_as_server()
 }
 
 fn Model.drop_pieces(edit self, dropped: [SavedPiece]) {
@@ -1280,11 +1294,13 @@ test "the server agrees with a model, through repairs, losses and restarts" (
     }
 
     for _ in 0..Sim.below(4) { model.lose(Sim.below(256), :spoiled) }
+    model.lose_and_resend()
     for step in steps { model.take_step(step) }
 
     // If the encoders' own copies have a path, one round of repairs is enough, and one more for
     // each lost piece that may yet be found.
     model.take_step(:close)
+    model.lose_and_resend()
     for _ in 0..=model.saved.count(piece => piece.is_lost) {
       for encoder in Encoder.all { model.take_step(:answer_asks(encoder)) }
     }
