@@ -4,8 +4,8 @@
 import error
 import server/rules
 import ./holds { Hold }
-import ./media { Media }
-import ./piece { Checksum }
+import ./media { Lost, Media }
+import ./piece { Checksum, Piece }
 import ./show { Name, ShowId }
 import ./state { database, PieceFile, State, Unchecked }
 
@@ -21,24 +21,49 @@ pub type Check {
   lost: Set<PieceFile> = Set(),
 }
 
-pub fn Check.new(name: Name, id: ShowId, media: Media) -> Check { Check { name, id, media } }
+pub fn Check.new(name: Name, media: Media) -> Check {
+  Check { name, id: database.state().show(name).id, media }
+}
+
+// Returns the state as it will be once the lost pieces are dropped.
+pub fn Check.state(self) -> State {
+  var draft = copy database.state().value
+  _ = draft.drop_pieces(@name, @id, @lost.keys())
+  draft
+}
+
+// Returns none if the piece is lost, and it's then dropped by the next change.
+pub fn Check.load(edit self, file: PieceFile) -> Piece? {
+  @media.load(@id, file.checksum) catch Lost(_) {
+    @lost.add(file)
+    return none
+  }
+}
+
+pub fn Check.drop_lost(edit self) {
+  if not @lost.is_empty() {
+    @change((_, _) => {})
+  }
+}
 
 // Drops the lost pieces and takes the step, in one change, so nobody is asked about a state between
-// the two. If it fails, nothing is dropped.
-pub fn Check.change<E: Copy + Owned>(edit self, step: Step<E>) {
+// the two. If it fails, nothing is dropped. `saved` has the pieces that the step adds.
+pub fn Check.change<E: Copy + Owned>(edit self, saved: Set<PieceFile> = Set(), step: Step<E>) {
   loop {
-    return @try_change(step) catch Unchecked { files } {
+    return @try_change(saved, step) catch Unchecked { files } {
       for file in files { @read_back(file) }
       continue
     }
   }
 }
 
-fn Check.try_change<E: Copy + Owned>(edit self, step: Step<E>) {
+fn Check.try_change<E: Copy + Owned>(edit self, saved: Set<PieceFile>, step: Step<E>) {
   // A file may have been mended since it was found lost. So it's read again, and can't be saved
-  // from then until its piece is gone.
-  _hold = Hold(@lost.map(file => file.checksum))
-  for file in replace(edit @lost, Set()) { @read_back(file) }
+  // from then until its piece is gone. One that this request has saved anew is put straight back.
+  doubtful = @lost.difference(saved)
+  @lost = @lost.intersection(saved)
+  _hold = Hold(doubtful.map(file => file.checksum))
+  for file in doubtful { @read_back(file) }
 
   (encoders, dropped) = database.change(rules.no_caller(), (state, _) => {
     pieces = state.drop_pieces(@name, @id, @lost.keys())

@@ -57,7 +57,7 @@ fn run(edit connection: listener.Connection, line: [u8], encoder: Str, media: Me
     }
     ["DONE", name_word] => {
       name = parse_name(name_word)
-      var check = Check(name, database.state().show(name).id, media)
+      var check = Check(name, media)
       check.change((state, sound) => state.finish_feed(name, encoder, sound))
       send_ok(edit connection)
     }

@@ -814,6 +814,45 @@ test "an upload drops a lost piece that it overlaps" {
   })
 }
 
+test "a lost piece causes no conflict, and is dropped even by an upload that has one" {
+  with_server(() => {
+    open_news(3)
+    for n in 0..3 { expect upload("a", "news {n}-{n}", "a{n}") == "OK" }
+    lost = each(0..3)
+    lose("news {lost}-{lost}", "a{lost}")
+    expect upload("a", "news 0-2", "x0 x1 x2") == "ERR conflict"
+    expect send("a", "HOLES news") == "OK 1\n{lost}-{lost}"
+
+    expect upload("a", "news {lost}-{lost}", "a{lost}") == "OK"
+    lose("news {lost}-{lost}", "a{lost}")
+    expect upload("a", "news {lost}-{lost} {lost}", "other") == "OK"
+    expect send("a", "HOLES news") == "OK 0"
+  })
+}
+
+test "an upload that overlaps a file that can't be read drops nothing" {
+  with_server(() => {
+    record_two_whole_feeds()
+    while_unreadable("news 0-3 0", "a0 a1 a2 a3", () => {
+      expect upload("a", "news 0-1 0", "a0 a1") == "ERR down"
+      expect send("a", "HOLES news") == "OK 0"
+    })
+  })
+}
+
+test "a piece that's sent again after the check has found it lost is kept" {
+  with_server(() => {
+    record_news()
+    lose("news 0-3 0", "a0 a1 a2 a3")
+    reply = during_check("pat", "CLOSE news\n", file_of("news 5-7", "b5 b6 b7"), () => {
+      expect upload("a", "news 0-3 0", "a0 a1 a2 a3") == "OK"
+    })
+
+    expect reply == "OK"
+    expect play("pat") == "a0 a1 a2 b3 b4 b5 b6 a7 a8 a9"
+  })
+}
+
 // ## Deleting
 
 test "a deleted show leaves nothing to one that takes its name, and its encoders are told" {

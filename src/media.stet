@@ -13,6 +13,13 @@ const max_chunk_size = 256 << 10
 
 pub type Media { folder: Path }
 
+// A piece's file is missing, or doesn't match its checksum. Any other fault may pass.
+pub data Lost { file: Path }
+
+pub Lost is Shown {
+  fn text(self) -> LogLine { "{@file} is missing or damaged" }
+}
+
 pub fn Media.inside(data: Path) -> Media { Media { folder: "{data}/media" } }
 
 fn Media.file(self, id: ShowId, checksum: Checksum) -> Path {
@@ -32,10 +39,10 @@ pub fn Media.load(self, id: ShowId, checksum: Checksum) -> Piece {
   claim if succeeds { result.matches(checksum) }
 
   file = @file(id, checksum)
-  bytes = io.read(file)
-  piece.verify(bytes, checksum) catch _ {
-    Log.line("{file} is damaged")
-    fail error.new(500, "a piece is damaged on disk")
+  bytes = io.read(file) catch io.Error { reason: :missing, .. } { fail Lost { file } }
+  piece.verify(bytes, checksum) catch e {
+    if e is :damaged { fail Lost { file } }
+    fail error.new(500, "a saved piece is malformed")
   }
 }
 

@@ -32,7 +32,7 @@ fn run(edit connection: listener.Connection, line: [u8], encoders: config.Tokens
     ["SHOWS"] => send_listing(edit connection, list_shows())
     ["CLOSE", name_word] => {
       name = parse_name(name_word)
-      var check = Check(name, database.state().show(name).id, media)
+      var check = Check(name, media)
       check.change((state, sound) => state.close_show(name, sound))
       send_ok(edit connection)
     }

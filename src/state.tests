@@ -23,16 +23,19 @@ test "a feed takes 100,000 pieces, and an upload counts once for each hole that 
     state.pieces.insert(("news-id", 0, 2 * n), stored(2 * n, 2 * n + 1))
   }
 
-  expect state.place_for("news", "news-id", "a", Span { first: 0, end: 5 }) succeeds
-  expect state.place_for("news", "news-id", "a", Span { first: 0, end: 6 }) fails :full
+  expect state.place_for("news", "news-id", "a", Span { first: 0, end: 5 }).has_room
+  expect not state.place_for("news", "news-id", "a", Span { first: 0, end: 6 }).has_room
 
   for first in [1, 3] {
     state.pieces.insert(("news-id", 0, first), stored(first, first + 1))
   }
 
-  expect state.place_for("news", "news-id", "a", Span { first: 0, end: 5 }) succeeds
-  expect state.place_for("news", "news-id", "a", Span { first: 5, end: 6 }) fails :full
-  expect state.place_for("news", "news-id", "b", Span { first: 5, end: 6 }) succeeds
+  expect state.place_for("news", "news-id", "a", Span { first: 0, end: 5 }).has_room
+  expect not state.place_for("news", "news-id", "a", Span { first: 5, end: 6 }).has_room
+  expect state.place_for("news", "news-id", "b", Span { first: 5, end: 6 }).has_room
+
+  place = state.place_for("news", "news-id", "a", Span { first: 5, end: 6 })
+  expect state.add_pieces("news", "a", place, [stored(5, 6)], all_sound()) fails :full
 }
 
 test "a feed that's at its quota can send the frame that it's asked for" {
@@ -43,7 +46,7 @@ test "a feed that's at its quota can send the frame that it's asked for" {
 
   last = Span { first: 100_000, end: 100_001 }
   expect state.needs("news", "a") == [last]
-  expect state.place_for("news", "news-id", "a", last) succeeds
+  expect state.place_for("news", "news-id", "a", last).has_room
 }
 
 test "a feed takes 200,001 pieces with its repairs" {
@@ -55,8 +58,8 @@ test "a feed takes 200,001 pieces with its repairs" {
 
   state.close_show("news", all_sound())
 
-  expect state.place_for("news", "news-id", "a", Span { first: 0, end: 200_001 }) succeeds
-  expect state.place_for("news", "news-id", "a", Span { first: 0, end: 200_002 }) fails :full
+  expect state.place_for("news", "news-id", "a", Span { first: 0, end: 200_001 }).has_room
+  expect not state.place_for("news", "news-id", "a", Span { first: 0, end: 200_002 }).has_room
 }
 
 // The feed has 100,000 one-frame pieces, with holes of some size before, between and after them.

@@ -6,12 +6,13 @@ import ./rejection { Rejection }
 import ./show { ShowId }
 import ./state { database, Place, State, StoredPiece }
 
-// The feed changed while a piece's files were being saved.
-data Overtaken {}
+// The feed has changed, or has turned out to have lost pieces, since the piece's place was found.
+data OutOfDate {}
 
 // Keeps the frames that the feed doesn't have yet, and returns once they're on disk. The piece may
 // overlap earlier ones, as when an encoder sends it again or cuts a repair differently. But if it
 // contradicts them, it's from another encoding, and playback couldn't run from one into the other.
+// Any of them that are lost are dropped, and don't count.
 //
 // `newest` is the id of the newest show when the piece began to arrive.
 pub fn add(piece: Piece, newest: ShowId, encoder: Str, media: Media) {
@@ -20,32 +21,50 @@ pub fn add(piece: Piece, newest: ShowId, encoder: Str, media: Media) {
     uploader == encoder and place.id <= newest
   }
 
-  span = piece.label.span
+  var check = Check(piece.show, media)
   loop {
-    place = database.state().place_for(piece.show, newest, encoder, span)
-
-    // The files come first, so that a row never names one that a crash has lost.
-    added = save_new_frames(piece, place, media) catch e {
-      // Deleting the show erases its files, which isn't a fault of the disk, so look for it again.
-      _ = database.state().place_for(piece.show, newest, encoder, span)
-      fail e
-    }
-
-    // If another connection has added some of these frames meanwhile, compare with those too.
-    var check = Check(piece.show, place.id, media)
-    return check.change((state, sound) => {
-      if not state.add_pieces(piece.show, encoder, place, added, sound) { fail Overtaken {} }
-    }) catch Overtaken {} {
-      continue
-    }
+    place = check.state().place_for(piece.show, newest, encoder, piece.label.span)
+    return add_at(place, piece, encoder, edit check, media) catch OutOfDate {} { continue }
   }
 }
 
-fn save_new_frames(piece: Piece, place: Place, media: Media) -> List<StoredPiece> {
-  for stored in place.overlapped {
-    if not piece.agrees_with(media.load(place.id, stored.checksum)) { fail Rejection.conflict }
+fn add_at(place: Place, piece: Piece, encoder: Str, edit check: Check, media: Media) {
+  // The files come first, so that a row never names one that a crash has lost.
+  added = {
+    refuse_misfit(place, piece, edit check)
+    save_new_frames(place, piece, media)
+  } catch e {
+    // Deleting the show erases its files, which isn't a fault of the disk, so look for it again.
+    _ = database.state().place_for(piece.show, place.id, encoder, place.span)
+    fail e
   }
 
+  saved = Set.of(added.map(stored => stored.file(place.feed)))
+
+  // If another connection has added some of these frames meanwhile, compare with those too.
+  check.change(saved, (state, sound) => {
+    if not state.add_pieces(piece.show, encoder, place, added, sound) { fail OutOfDate {} }
+  })
+}
+
+// Reads every piece that's overlapped, since the lost ones are dropped even if this one is refused.
+fn refuse_misfit(place: Place, piece: Piece, edit check: Check) {
+  var agrees = true, has_lost_any = false
+  for stored in place.overlapped {
+    match check.load(stored.file(place.feed)) {
+      some(other) => agrees = agrees and piece.agrees_with(other)
+      none => has_lost_any = true
+    }
+  }
+
+  if has_lost_any { fail OutOfDate {} }
+  if place.has_room and agrees { return }
+
+  check.drop_lost()
+  fail if place.has_room { Rejection.conflict } else { Rejection.full }
+}
+
+fn save_new_frames(place: Place, piece: Piece, media: Media) -> List<StoredPiece> {
   place.gaps.map(part => {
     bytes = piece.encode_part(part)
     checksum = media.save(place.id, bytes)

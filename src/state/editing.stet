@@ -9,6 +9,7 @@ pub data Place {
   span: Span,
   overlapped: List<StoredPiece>,
   gaps: List<Span>,
+  has_room: Bool,  // whether the feed's quota allows a piece for each gap
 }
 
 // Fails unless this encoder may add those frames to the show. A show whose id is after `newest` was
@@ -53,8 +54,8 @@ pub fn State.place_for(self, name: Name, newest: ShowId, encoder: Str, span: Spa
   }
 
   quota = if found.stage is :repairing { max_pieces_with_repairs } else { max_pieces_per_feed }
-  if @pieces.count_under((found.id, feed)) + gaps.size > quota { fail Rejection.full }
-  Place { id: found.id, feed, span, overlapped, gaps }
+  has_room = @pieces.count_under((found.id, feed)) + gaps.size <= quota
+  Place { id: found.id, feed, span, overlapped, gaps, has_room }
 }
 
 // Saves a piece for each of the place's gaps, together with any publication that they allow.
@@ -82,6 +83,7 @@ pub fn State.add_pieces(
 
   if added.map(stored => stored.label.span) != place.gaps { panic("each gap gets one piece") }
   if @place_for(name, place.id, encoder, place.span) != place { return false }
+  if not place.has_room { fail Rejection.full }
   fill_gaps(edit @pieces, place, added)
   proof keeps_other_shows(self, old @pieces, place.id)
   if @show(name).stage is :repairing { @assemble(name, sound) }
