@@ -853,6 +853,24 @@ test "a piece that's sent again after the check has found it lost is kept" {
   })
 }
 
+test "a published show's lost piece is restored by its own encoder's exact copy, and nothing else" {
+  with_server(() => {
+    open_news(4)
+    expect upload("a", "news 0-3 0", "a0 a1 a2 a3") == "OK"
+    expect send("pat", "CLOSE news") == "OK"
+    lose("news 0-3 0", "a0 a1 a2 a3", each(Loss.all))
+    expect upload("a", "news 0-1 0", "a0 a1") == "ERR published"
+    expect upload("a", "news 0-3 0", "x0 x1 x2 x3") == "ERR published"
+    expect upload("a", "news 0-3 0 2", "a0 a1 a2 a3") == "ERR published"
+    expect upload("b", "news 0-3 0", "a0 a1 a2 a3") == "ERR published"
+    expect send("a", "HOLES news") == "OK 0"
+
+    expect upload("a", "news 0-3 0", "a0 a1 a2 a3") == "OK"
+    expect play("pat") == "a0 a1 a2 a3"
+    expect upload("a", "news 0-3 0", "a0 a1 a2 a3") == "ERR published"
+  })
+}
+
 // ## Deleting
 
 test "a deleted show leaves nothing to one that takes its name, and its encoders are told" {
