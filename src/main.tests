@@ -1191,7 +1191,7 @@ fn Model.upload(edit self, encoder: Encoder, frames: [Int], is_damaged: Bool) {
 }
 
 fn Model.receive_piece(edit self, encoder: Encoder, frames: [Int]) -> Text {
-  if @status() == "published" { return "ERR published" }
+  if @status() == "published" { return @restore(encoder, frames) }
 
   overlapped = @saved.filter(it => it.encoder == encoder and it.frames.any(n => frames.has(n)))
   @drop_pieces(overlapped.filter(piece => piece.is_lost))
@@ -1204,6 +1204,18 @@ fn Model.receive_piece(edit self, encoder: Encoder, frames: [Int]) -> Text {
 
   @assemble()
   "OK"
+}
+
+fn Model.restore(edit self, encoder: Encoder, frames: [Int]) -> Text {
+  var reply = "ERR published"
+  for edit piece in @saved {
+    if piece.is_lost and piece.encoder == encoder and piece.frames.all(n => frames.has(n)) {
+      piece.is_lost = false
+      reply = "OK"
+    }
+  }
+
+  reply
 }
 
 fn Model.lose(edit self, n: Int, loss: Loss) {
@@ -1363,5 +1375,14 @@ test "the server agrees with a model, through repairs, losses and restarts" (
     }
 
     expect (model.status() == "published") == (fewest_switches(model.originals) is not none)
+
+    // However much of a published show is lost, its encoders can put it all back.
+    if model.status() == "published" {
+      model.lose_and_resend()
+      every_frame = frames_where(model.sent[0], _ => true)
+      for encoder in Encoder.all { model.upload(encoder, every_frame, false) }
+      expect not model.saved.any(piece => piece.is_lost)
+      model.expect_same_as_server()
+    }
   })
 }
