@@ -6,6 +6,7 @@ import server/rules
 import ./holds { Hold }
 import ./media { Lost, Media }
 import ./piece { Checksum, Piece }
+import ./rejection { Rejection }
 import ./show { Name, ShowId }
 import ./state { database, PieceFile, State, Unchecked }
 
@@ -15,7 +16,7 @@ type Step<E> = pure fn(edit State, Set<Checksum>) fails E | Unchecked
 // What one request has found out about a show's files.
 pub type Check {
   name: Name,
-  id: ShowId,
+  pub readonly id: ShowId,
   media: Media,
   sound: Set<Checksum> = Set(),
   lost: Set<PieceFile> = Set(),
@@ -38,6 +39,16 @@ pub fn Check.load(edit self, file: PieceFile) -> Piece? {
     @lost.add(file)
     return none
   }
+}
+
+// A piece that this request found lost still counts, since it may have mended the file itself.
+pub fn Check.was_lost(self, file: PieceFile) -> Bool {
+  @lost.has(file) or not @media.is_sound(@id, file.checksum)
+}
+
+// Fails if the show has been deleted. That erases its files, which isn't a fault of the disk.
+pub fn Check.require_show(self) {
+  if database.state().show(@name).id != @id { fail Rejection.missing }
 }
 
 pub fn Check.drop_lost(edit self) {

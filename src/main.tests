@@ -871,6 +871,66 @@ test "a published show's lost piece is restored by its own encoder's exact copy,
   })
 }
 
+test "a lost piece that's sent again as its show is closed is either kept or refused" {
+  with_server(() => {
+    record_two_whole_feeds()
+    lose("news 0-3 0", "a0 a1 a2 a3")
+    set_disk_fault(:slow(10ms))
+    delay = Duration.from_ms(10 * each(-2..6))
+    (uploaded, closed) = simulate(
+      only: [],
+      () => tasks.all(
+        () => {
+          wait(max(0s - delay, 0s))
+          upload("a", "news 0-3 0", "a0 a1 a2 a3")
+        },
+        () => {
+          wait(max(delay, 0s))
+          send("pat", "CLOSE news")
+        },
+      ),
+    )
+
+    expect closed == "OK"
+    outcome = (uploaded, send("a", "HOLES news"), play("pat"))
+    expect outcome == ("OK", "OK 0", "a0 a1 a2 a3")
+      or outcome == ("ERR published", "OK 1\n0-3", "b0 b1 b2 b3")
+  })
+}
+
+test "a piece that would restore a show that's deleted meanwhile is refused" {
+  with_server(() => {
+    record_two_whole_feeds()
+    expect send("pat", "CLOSE news") == "OK"
+    lose("news 0-3 0", "a0 a1 a2 a3")
+    bytes = piece_of("news 0-3 0", "a0 a1 a2 a3")
+    file = file_of("news 0-3 0", "a0 a1 a2 a3")
+    reply = during_check("a", concat([header_for(bytes), bytes]), file, () => {
+      _ = send("pat", "DELETE news")
+    })
+
+    expect reply == "ERR missing"
+  })
+}
+
+test "whatever fails, only a lost piece is dropped, and the show is published without it" {
+  with_server(() => {
+    record_two_whole_feeds()
+    lose("news 0-3 0", "a0 a1 a2 a3")
+    (uploaded, closed) =
+      simulate(() => (upload("a", "news 0-1 0", "a0 a1"), send("pat", "CLOSE news")))
+
+    power_loss()
+    start([])
+    sign_in_producer("pat-again")
+    sign_in_encoder("a-again", "a")
+    if closed != "OK" { expect send("pat-again", "CLOSE news") == "OK" }
+    holes = send("a-again", "HOLES news")
+    expect holes == "OK 1\n2-3" or (holes == "OK 1\n0-3" and uploaded != "OK")
+    expect play("pat-again") == "b0 b1 b2 b3"
+  })
+}
+
 // ## Deleting
 
 test "a deleted show leaves nothing to one that takes its name, and its encoders are told" {

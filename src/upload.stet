@@ -1,10 +1,11 @@
-// Adds a verified piece to its encoder's feed.
+// Adds a verified piece to its encoder's feed, or uses it to restore a published show's files.
 import ./check { Check }
 import ./media { Media }
 import ./piece { Piece }
 import ./rejection { Rejection }
+import ./restore { restore }
 import ./show { ShowId }
-import ./state { database, Place, State, StoredPiece }
+import ./state { Place, State, StoredPiece }
 
 // The feed has changed, or has turned out to have lost pieces, since the piece's place was found.
 data OutOfDate {}
@@ -22,23 +23,30 @@ pub fn add(piece: Piece, newest: ShowId, encoder: Str, media: Media) {
   }
 
   var check = Check(piece.show, media)
-  loop {
-    place = check.state().place_for(piece.show, newest, encoder, piece.label.span)
-    return add_at(place, piece, encoder, edit check, media) catch OutOfDate {} { continue }
+  add_or_restore(piece, newest, encoder, edit check, media) catch e {
+    check.require_show()
+    fail e
   }
 }
 
-fn add_at(place: Place, piece: Piece, encoder: Str, edit check: Check, media: Media) {
-  // The files come first, so that a row never names one that a crash has lost.
-  added = {
-    refuse_misfit(place, piece, edit check)
-    save_new_frames(place, piece, media)
-  } catch e {
-    // Deleting the show erases its files, which isn't a fault of the disk, so look for it again.
-    _ = database.state().place_for(piece.show, place.id, encoder, place.span)
-    fail e
+fn add_or_restore(piece: Piece, newest: ShowId, encoder: Str, edit check: Check, media: Media) {
+  loop {
+    return try_to_add(piece, newest, encoder, edit check, media) catch e {
+      match e {
+        OutOfDate(_) => continue
+        Rejection(:published) => return restore(piece, encoder, check, media)
+        else => fail e
+      }
+    }
   }
+}
 
+fn try_to_add(piece: Piece, newest: ShowId, encoder: Str, edit check: Check, media: Media) {
+  place = check.state().place_for(piece.show, newest, encoder, piece.label.span)
+  refuse_misfit(place, piece, edit check)
+
+  // The files come first, so that a row never names one that a crash has lost.
+  added = save_new_frames(place, piece, media)
   saved = Set.of(added.map(stored => stored.file(place.feed)))
 
   // If another connection has added some of these frames meanwhile, compare with those too.
