@@ -69,6 +69,16 @@ pub fn Check.change<E: Copy + Owned>(edit self, saved: Set<PieceFile> = Set(), s
 }
 
 fn Check.try_change<E: Copy + Owned>(edit self, saved: Set<PieceFile>, step: Step<E>) {
+  // A piece is dropped only if its file has just been found lost, or the step puts it back.
+  claim before State.drop_pieces(_, _, id, lost) {
+    every file in lost {
+      saved.has(file)
+        or any Media.is_sound(_, read_id, checksum) returned false {
+          read_id == id and checksum == file.checksum
+        }
+    }
+  }
+
   // A file may have been mended since it was found lost. So it's read again, and can't be saved
   // from then until its piece is gone. One that this request has saved anew is put straight back.
   doubtful = @lost.difference(saved)
@@ -88,6 +98,11 @@ fn Check.try_change<E: Copy + Owned>(edit self, saved: Set<PieceFile>, step: Ste
 }
 
 fn Check.read_back(edit self, file: PieceFile) {
+  claim every checksum in @sound {
+    (old @sound).has(checksum)
+      or any Media.is_sound(_, id, read) returned true { id == @id and read == checksum }
+  }
+
   if @media.is_sound(@id, file.checksum) {
     @sound.add(file.checksum)
   } else if not @lost.add(file) {

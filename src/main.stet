@@ -11,6 +11,7 @@ import tasks
 import server/config
 import server/listener
 import server/saved_state
+import ./check { Check }
 import ./encoder
 import ./erase
 import ./media { Media }
@@ -30,6 +31,10 @@ claim never uses State.playlist except [producer.serve]
 claim never uses State.remove_show except [producer.serve]
 claim never uses State.add_pieces except [encoder.serve]
 claim never uses State.finish_feed except [encoder.serve]
+claim never uses Media.save except [encoder.serve]
+
+// Pieces are dropped in one place, which has a claim about when. `Check.state` edits only a copy.
+claim never uses State.drop_pieces except [Check.try_change, Check.state]
 
 // A recording's files are erased in just one place, which has a claim about when.
 claim never uses Media.remove except [erase.erase]

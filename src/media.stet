@@ -28,6 +28,9 @@ fn Media.file(self, id: ShowId, checksum: Checksum) -> Path {
 
 // Returns once the piece is safely on disk.
 pub fn Media.save(self, id: ShowId, bytes: [u8]) -> Checksum {
+  // So a file that's saved again, as when it's restored, gets the same bytes.
+  claim before io.save(file, saved, _) { file == @file(id, sha256.sha256(saved)) }
+
   checksum = sha256.sha256(bytes)
   _hold = Hold([checksum])
   io.make_folders("{@folder}/{id}")

@@ -211,6 +211,10 @@ pub fn State.finish_feed(edit self, name: Name, encoder: Str, sound: Set<Checksu
 
   claim if succeeds and (old self).is_valid() { @is_valid() }
 
+  claim if succeeds and (old self).is_valid() and (old @shows).row(name)?.stage != :published {
+    @plays_only_from(name, sound)
+  }
+
   found = @show(name)
   _ = found.feed_number(encoder)
   :recording(awaited) = found.stage else return
@@ -221,9 +225,13 @@ pub fn State.finish_feed(edit self, name: Name, encoder: Str, sound: Set<Checksu
 
 // Ends the recording without waiting for the encoders.
 pub fn State.close_show(edit self, name: Name, sound: Set<Checksum>) {
-  claim succeeds == ((old @shows).row(name) is not none)
+  claim (succeeds or fails Unchecked) == ((old @shows).row(name) is not none)
   claim if succeeds { @shows.row(name)?.stage is some(:repairing | :published) }
   claim if succeeds and (old self).is_valid() { @is_valid() }
+
+  claim if succeeds and (old self).is_valid() and (old @shows).row(name)?.stage != :published {
+    @plays_only_from(name, sound)
+  }
 
   if @show(name).stage is :recording(_) { @assemble(name, sound) }
 }
@@ -233,6 +241,12 @@ pub fn State.close_show(edit self, name: Name, sound: Set<Checksum>) {
 fn State.assemble(edit self, name: Name, sound: Set<Checksum>) {
   claim if succeeds and (old self).is_valid_but_for(name) { @is_valid() }
   claim if succeeds { @shows.row(name)?.stage is some(:repairing | :published) }
+  claim if succeeds and (old self).is_valid_but_for(name) { @plays_only_from(name, sound) }
+
+  // It's put off only for files that are still to be read.
+  claim if fails Unchecked { files } {
+    files.size > 0 and every file in files { not sound.has(file.checksum) }
+  }
 
   found = @show(name)
   splices = @best_path(found) else return @set_stage(name, :repairing)

@@ -18,11 +18,20 @@ fn State.unchecked_files(
   splices: [Splice],
   sound: Set<Checksum>,
 ) -> List<PieceFile> {
+  claim every file in result { not sound.has(file.checksum) }
+  claim if result.is_empty() and are_well_filed(@pieces) {
+    every splice in splices { uses_only(splice, @pieces, id, sound) }
+  }
+
   var files = List<PieceFile>()
-  for splice in splices {
-    for stored in @pieces_in(id, splice.feed, splice.span) {
-      if not sound.has(stored.checksum) { files.push(stored.file(splice.feed)) }
+  for done, splice in splices {
+    invariant if files.is_empty() and are_well_filed(@pieces) {
+      every i in 0..done { uses_only(splices[i], @pieces, id, sound) }
     }
+
+    used = @pieces_in(id, splice.feed, splice.span)
+    unchecked = used.filter(stored => not sound.has(stored.checksum))
+    files.append(unchecked.map(stored => stored.file(splice.feed)))
   }
 
   files
@@ -31,6 +40,15 @@ fn State.unchecked_files(
 // Removes those of these pieces that the show still has, unless it's published, and returns them.
 // Fails if the show with this id has been deleted.
 pub fn State.drop_pieces(edit self, name: Name, id: ShowId, lost: [PieceFile]) -> List<PieceFile> {
+  // No other piece is touched.
+  claim every key: PieceKey {
+    identical(@pieces.row(key), (old @pieces).row(key)) or any file in lost {
+      key == (id, file.feed, file.span.first)
+        and (old @pieces).row(key)?.checksum == file.checksum
+        and @pieces.row(key) is none
+    }
+  }
+
   claim if succeeds and (old self).is_valid() { @is_valid() }
 
   found = @show(name)

@@ -80,6 +80,7 @@ pub fn State.add_pieces(
   }
 
   claim if succeeds and (old self).is_valid() { @is_valid() }
+  claim if succeeds and result and (old self).is_valid() { @plays_only_from(name, sound) }
 
   if added.map(stored => stored.label.span) != place.gaps { panic("each gap gets one piece") }
   if @place_for(name, place.id, encoder, place.span) != place { return false }

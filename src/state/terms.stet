@@ -123,6 +123,22 @@ spec fn is_up_to_date(found: Show, list: SpliceList?, pieces: Pieces) -> Bool {
   }
 }
 
+// Each piece that has any of the splice's frames has one of these checksums.
+spec fn uses_only(splice: Splice, pieces: Pieces, id: ShowId, checksums: Set<Checksum>) -> Bool {
+  every first: Int {
+    if pieces.row((id, splice.feed, first)) is some(stored) and overlaps(stored, splice.span) {
+      checksums.has(stored.checksum)
+    }
+  }
+}
+
+// If the show is published, it's played from files that have these checksums.
+spec fn State.plays_only_from(self, name: Name, checksums: Set<Checksum>) -> Bool {
+  if @shows.row(name) is some(found) and @splice_lists.row(found.id) is some(saved) {
+    every splice in saved.splices { uses_only(splice, @pieces, found.id, checksums) }
+  }
+}
+
 // No two shows have the same id, and none has a deleted show's.
 spec fn State.has_own_ids(self) -> Bool {
   every name: Name {
