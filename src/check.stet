@@ -2,6 +2,7 @@
 // has read back. So the change is tried, any files that it asks for are read, and it's tried again
 // without the pieces that are lost. Other requests may change the show meanwhile.
 import error
+import tasks
 import server/rules
 import ./holds { Hold }
 import ./media { Lost, Media }
@@ -94,6 +95,7 @@ fn Check.try_change<E: Copy + Owned>(edit self, saved: Set<PieceFile>, step: Ste
 
   for file in dropped {
     Log.line("dropped a lost piece of {@name}, from {encoders[file.feed]}: {file.span.to_word()}")
+    _ = tasks.yield_now()  // There may be millions.
   }
 }
 

@@ -70,7 +70,9 @@ fn main() {
     )
   }
 
-  with saved_state.Store = database.open_in(data) {
+  // One change may drop all of a show's pieces, so only the quotas limit its size.
+  store_options = saved_state.Options { max_change_bytes: system.no_limit }
+  with saved_state.Store = database.open_in(data, store_options) {
     database.upkeep().run(() => serve(options.listen, station))
   }
 }
