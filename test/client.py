@@ -3,6 +3,7 @@
 A script runs in an empty folder, with the program's path in PROGRAM and a free port in PORT.
 """
 import contextlib
+import glob
 import hashlib
 import os
 import socket
@@ -44,6 +45,18 @@ def framed(frames):
 def piece(show, first, frames, fresh):
     label = " ".join([show, f"{first}-{first + len(frames) - 1}", *map(str, fresh)])
     return label.encode() + b"\n" + framed(frames)
+
+
+def file_of(data):
+    [file] = glob.glob(f"data/media/*/{hashlib.sha256(data).hexdigest()}")
+    return file
+
+
+def spoil(data):
+    """Changes the last byte of a piece's file."""
+    with open(file_of(data), "r+b") as file:
+        file.seek(-1, os.SEEK_END)
+        file.write(bytes([data[-1] ^ 1]))
 
 
 class Client:

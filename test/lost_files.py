@@ -1,0 +1,51 @@
+#!/usr/bin/env python3
+"""Loses real files, of the largest size, and makes one that can't be read."""
+import os
+
+from client import Client, file_of, framed, piece, server, spoil
+
+
+def largest(show, filling):
+    frame = filling * ((64 << 20) - len(piece(show, 0, [b""], [0])))
+    return piece(show, 0, [frame], [0]), frame
+
+
+def lose_and_restore(producer, a, b):
+    (from_a, _), (from_b, frame) = largest("news", b"a"), largest("news", b"b")
+    assert producer.ask("OPEN news 1 a b") == "OK"
+    assert (a.upload(from_a), b.upload(from_b)) == ("OK", "OK")
+
+    spoil(from_a)
+    assert a.upload(from_a) == "OK"
+    spoil(from_a)
+    assert producer.ask("CLOSE news") == "OK"
+    assert producer.listing("SPLICES news") == ["0-0 b"]
+
+    os.remove(file_of(from_b))
+    assert a.upload(from_a) == "ERR published"
+    assert [b.upload(from_b), b.upload(from_b)] == ["OK", "ERR published"]
+    producer.expect_playback("news", 1, [framed([frame])])
+
+
+def cannot_read(producer, a, b):
+    from_a, from_b = piece("film", 0, [b"a"], [0]), piece("film", 0, [b"b"], [0])
+    assert producer.ask("OPEN film 1 a b") == "OK"
+    assert (a.upload(from_a), b.upload(from_b)) == ("OK", "OK")
+
+    file = file_of(from_a)
+    os.rename(file, "aside")
+    os.mkdir(file)
+    assert (producer.ask("CLOSE film"), a.upload(from_a)) == ("ERR down", "ERR down")
+    assert producer.ask("SPLICES film") == "ERR pending"
+    assert a.listing("HOLES film") == []
+
+    os.rmdir(file)
+    os.rename("aside", file)
+    assert producer.ask("CLOSE film") == "OK"
+    assert producer.listing("SPLICES film") == ["0-0 a"]
+
+
+with server():
+    clients = Client("PRODUCER", "pat"), Client("ENCODER", "a"), Client("ENCODER", "b")
+    lose_and_restore(*clients)
+    cannot_read(*clients)
