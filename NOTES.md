@@ -24,13 +24,16 @@ None.
 - A piece that differs from its feed's earlier ones, in a shared frame or in whether that's fresh, is refused whole.
 - An encoder may go on uploading after its `DONE`, until the show is published. A second `DONE` or `CLOSE` does nothing.
 - An ask goes back to the feed's last known fresh point, or to frame 0. An encoder that has a later fresh point can read `BREAKS`, and send less.
-- An encoder is asked about a show once on each connection, and afresh whenever the show has pieces dropped and stays repairing. If its feed lacks nothing that would help, it gets no `NEED`, but still gets `ENOUGH`.
+- An encoder is asked about a show once on each connection, unless the show has pieces dropped. If its feed lacks nothing that would help, it gets no `NEED`, but still gets `ENOUGH`.
 - A piece that fills several holes counts once for each against its feed's quota, and one that adds nothing doesn't count. An encoder that sends one frame at a time, at 30 a second, gets `ERR full` after 55 minutes.
 - An upload that's overtaken by its show's deletion gets `ERR missing`, even if another show has taken the name. So does one whose `PIECE` line was read before its show was opened.
 - Every producer may use every show. An encoder is told that a show it doesn't record is missing.
 - A producer is disconnected after five minutes of silence, and an encoder that has signed in isn't. A request may pause for a minute, and has ten to arrive. A producer may stop reading what it's sent for a minute, and an encoder for ten.
 - `DELETE` hides a show at once, but replies only when its files are erased, which takes minutes for a million pieces. If they can't be, it still replies `OK`, and they're erased at the next start.
-- Before a show is published, the pieces that its splice list would use are read back. Those that are lost are dropped, and the next choice is checked likewise.
-- In an unpublished show, an upload drops the lost pieces of its feed that it overlaps. A dropped piece is as if it had never been uploaded.
-- A published show drops nothing. An upload that has all of a lost piece's frames and fresh points, exactly as they were, restores its file and gets `OK`.
-- A file that can't be read for another reason isn't lost. The request gets `ERR down`, and the piece stays.
+- A request that meets a file that can't be read changes nothing. A `CLOSE` or the last `DONE` leaves the show recording, a repair isn't kept, and any lost pieces that it had found stay until the next request finds them.
+- A lost piece that no splice list would use, and no upload overlaps, isn't looked for. It still counts for `HOLES` and `BREAKS`.
+- An upload that gets `ERR conflict` or `ERR full` still drops the lost pieces that it overlaps. One that gets `ERR bad` or `ERR damaged` doesn't.
+- A request's drops, its own piece and any publication take effect together, so encoders are asked afresh at most once for it, and not at all if it publishes the show.
+- Uploads are taken while their show is being checked, and count for it. A request whose show is deleted during its check gets `ERR missing`.
+- Feeds that have the very same piece share its file, so it's lost or mended for all of them.
+- One upload restores every lost piece of its feed that it has whole, whether or not the splice list uses it, and whatever its other frames hold.

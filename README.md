@@ -74,6 +74,13 @@ A connection begins with `PRODUCER token` or `ENCODER token`. An encoder's token
 
 **Repairs.** If a recording ends with no complete path, each encoder is sent `NEED show first-last` for every stretch that its feed lacks to play through the breaks. It should upload what it has of those. `ENOUGH show` says that the show has been published or deleted. These lines can come before or after any reply, but never inside one. An encoder needn't read them while it sends a piece, but should before it sends the next. One that signs in later is asked then.
 
+**Lost pieces.** A saved piece is lost if its file is missing, or doesn't match its checksum.
+- Before `CLOSE`, the last `DONE` or a repair publishes a show, the server reads back every piece that the splice list would use. It drops those that are lost, and checks its next choice likewise. The reply waits for this.
+- In an unpublished show, an upload drops any lost piece of its feed that it overlaps.
+- A dropped piece is as if it had never been uploaded, and the log names its show, encoder and frames. If the show stays repairing, its encoders are sent their `NEED` lines afresh, with no `ENOUGH` between.
+- A published show drops nothing, and `PLAY` ends the connection at a lost piece. If that feed's encoder uploads a piece that has all of its frames and fresh points, exactly as they were, the file is restored and the reply is `OK`.
+- A file that can't be read for another reason isn't lost. The request gets `ERR down`, and drops and publishes nothing.
+
 **Names.** A deleted show's name can be used again, but a request names its show only by name. So a late piece or `DONE`, sent after the new `OPEN`, counts for the new show. Give each airing a name of its own, such as `news-2027-01-09`.
 
 **Errors.** src/rejection.stet explains most of the words. The others are `denied` for a wrong token, `busy`, `long` for a line or a piece that's over its limit, and `down` for a fault of the server's, such as a full disk. After `down` or no reply, a write may or may not have happened, and it's safe to send again. The server closes the connection after `unknown`, `denied`, `busy` and `long`.
@@ -82,18 +89,22 @@ A connection begins with `PRODUCER token` or `ENCODER token`. An encoder's token
 
 **Speed.** Each piece for a repairing show searches all of that show's pieces again, as `BREAKS` does, and other clients wait meanwhile. That takes about 0.05 s for 200,000 pieces, and 0.5 s for 1,600,000, so send a long repair in large pieces. Every show's labels stay in memory until it's deleted.
 
+The check before publishing reads and hashes each piece that would be played, so allow for that in a client's timeout. On a fast disk it took about 0.9 s a gigabyte, plus 40 to 80 µs a piece: 9 s for 200,000 small pieces, and about two minutes for 1,600,000. Each round that finds a lost piece adds a search, a read of the pieces that take its place, and another read of the lost ones. Other clients are served during the reads, but their writes wait for each search, which takes a second or two at 1,600,000 pieces.
+
 ## What's proved
 **Saved shows.** These are true of a new store, and every change that the server can make keeps them true (`State.rules` in src/state.stet, in the terms of src/state/terms.stet):
 - A published show's splice list has every frame exactly once and in order, and takes each from a feed whose saved pieces have it.
 - The show begins, and each switch enters a feed, at one of that feed's saved fresh points.
 - No complete path through that show's saved pieces has fewer switches.
-- A show that's `repairing` has no complete path through its saved pieces. A `CLOSE`, or the last `DONE`, leaves a show either repairing or published.
-- Until a show is deleted, its saved pieces, its length, its encoders and its splice list aren't altered or removed. Once it's published, it stays so and gets no more pieces.
+- A show that's `repairing` has no complete path through its saved pieces. A `CLOSE` or a last `DONE` that succeeds leaves a show either repairing or published.
+- Until a show is deleted, its length, its encoders and its splice list aren't altered or removed. Nor are its saved pieces, except by a change that's counted as a drop, while it's unpublished. Once it's published, it stays so and gets no more pieces.
 - A feed's saved pieces never overlap.
 
 Here a saved piece is its label and checksum in the store. That the piece's file has the frames and the label that were uploaded is only tested. The proofs take the store's own code on trust, and nothing checks the first four rules of a store that was damaged or edited by hand.
 
 **Uploads.** A piece is accepted, or read back from disk, only if it matches its checksum, which is checked each time. Of a range of frames, the stretches that are picked to be saved are exactly those that the feed lacks. A piece is never added to a show whose id is later than the newest that its upload noted. Noting that id as the piece begins to arrive, reading its `PIECE` line and its label, refusing one that contradicts its feed, and replying `OK` only once it's saved, are only tested.
+
+**Lost pieces.** `CLOSE`, `DONE` and a repair publish a show only if each piece that its splice list uses is in the set of sound files that they're given. Reading a piece back adds it to that set only if its file was found sound. A drop removes only the pieces that it names, and each of those has a file that was found lost just before that change, or that the same request has saved anew. A file is always saved under the checksum of its bytes, so restoring can't give a piece other bytes. These are only tested: telling sound, lost and unreadable files apart, giving each request an empty set and passing that on, keeping uploads from a file between its last reading and the drop, putting back a piece that was saved anew, and which uploads drop or restore a piece.
 
 **Playing.** `PLAY` picks parts of saved pieces that have each frame once and in order, each from the feed that the splice list names for it. It sends its header and then those parts in turn, each from the file with that piece's checksum, and cut between frames. It leaves none out unless it ends the connection.
 
@@ -103,9 +114,9 @@ Here a saved piece is its label and checksum in the store. That the piece's file
 - The asks are exactly the frames that a feed lacks to get to a broken frame from its last fresh point before that, or from frame 0 if it has none.
 - If the encoders' own copies have a path, so do the feeds once each encoder has added what it has of its asks. That the quota leaves room for a piece for each ask is only tested, and an encoder that sends many more can still run out.
 
-The feeds that are read from the store have just a show's saved frames and fresh points, and the list of an encoder's broken shows misses none. Whenever a show begins or ceases to be repairing, the count that encoders' connections watch goes up. Choosing the show and the feed for `HOLES`, `BREAKS` and `NEED`, wording those lines and `SPLICES`, and sending `NEED` and `ENOUGH` at the right times are only tested.
+The feeds that are read from the store have just a show's saved frames and fresh points, and the list of an encoder's broken shows misses none. Whenever a show begins or ceases to be repairing, or has pieces dropped, the count that encoders' connections watch goes up. Choosing the show and the feed for `HOLES`, `BREAKS` and `NEED`, wording those lines and `SPLICES`, and sending `NEED` and `ENOUGH` at the right times are only tested.
 
-**Deleting.** Removing a show by its name removes no other. A show's folder is erased only once that show has been marked as deleted, which is checked each time. Naming that folder, and that `DELETE` passes on the name that it was given, are only tested.
+**Deleting.** Removing a show by its name removes no other. A show's folder is erased only once that show has been marked as deleted, which is checked each time. Erasing a show succeeds only after a change that has left none of its pieces in the store. Naming that folder, and that `DELETE` passes on the name that it was given, are only tested.
 
 **Who may do what.** A show is opened, closed, played or deleted only on a connection that has given a producer's token. A piece is added only on one that has given an encoder's, and only to the feed of that token's owner. Checking a token is the library's work, and reading the two lists of tokens from the settings is only tested.
 
@@ -113,7 +124,9 @@ None of the proofs says that a valid request is accepted, that a command never p
 
 **Also checked at run time.** A change to the store is refused if it would break either of the last two rules about saved shows, or leave the count of changes to repairing shows behind.
 
-**Only tested.** Drawn recordings on four feeds, with damaged pieces, repairs, power losses and reused names, compare the server's replies, asks and playback with a frame-by-frame model. Simulations cover clients that race, and crashes, power losses and disk faults during an upload, a publication and a deletion. Signing in, parsing and what each command calls have ordinary tests. test/run.py runs the built server with the largest piece and the longest show, test/quotas.py until it says `ERR full` of shows and of pieces, and test/many_asks.py with an encoder that has 99,000 broken shows. In slow/, most_pieces.py fills the feeds to their quota, large_asks.py times other clients while an encoder is asked about large shows, and slow_link.py uploads slowly while asks are waiting.
+**Only tested.** Drawn recordings on four feeds, with damaged pieces, lost files, repairs, power losses and reused names, compare the server's replies, asks and playback with a frame-by-frame model. Simulations cover clients that race, and crashes, power losses and disk faults during an upload, a drop, a publication and a deletion. Other tests hold a check up at one file, while pieces arrive or are mended, or the show is deleted. Signing in, parsing and what each command calls have ordinary tests. test/run.py runs the built server with the largest piece and the longest show, test/lost_files.py with real files that are lost or can't be read, test/quotas.py until it says `ERR full` of shows and of pieces, and test/many_asks.py with an encoder that has 99,000 broken shows. In slow/, most_pieces.py fills the feeds to their quota, large_asks.py times other clients while an encoder is asked about large shows, large_check.py while a show of 3 GiB is read back, and slow_link.py uploads slowly while asks are waiting.
 
 ## The data folder
-The store keeps the shows and the pieces' labels, and media/ has a file for each piece, named by its SHA-256. A backup of the store doesn't include media/, so copy that too, after the store. If a file is damaged, `PLAY` ends the connection when it gets there, and the log names the file to restore. An upload that overlaps it gets `ERR down`.
+The store keeps the shows and the pieces' labels, and media/ has a file for each piece, named by its SHA-256. A backup of the store doesn't include media/, so copy that too, after the store. **When you restore a backup, put media/ back in place before you start the server.** Otherwise its pieces count as lost, and an unpublished show's are dropped for good as they're checked or overlapped.
+
+If `PLAY` meets a lost piece, the log names its file. Have the encoder send that piece again, or copy the file from a backup.

@@ -7,6 +7,6 @@ pub type Rejection =
   | missing    // There's no such show, or this encoder doesn't record it.
   | damaged    // The piece doesn't match its checksum.
   | conflict   // The piece differs from one that this feed already has, where they overlap.
-  | published  // The show is published, so it takes no more pieces.
+  | published  // The show is published, and the piece restores none of its files.
   | pending    // The show isn't published yet.
   | full       // The server has as many shows as it may, or the feed as many pieces.
