@@ -10,6 +10,8 @@ pub type Frame = Int where 0 <= it <= max_frames
 // The frames from `first` up to `end`, which isn't included.
 pub data Span { first: Frame, end: Frame } where first < end
 
+pub const all_frames = Span { first: 0, end: max_frames }
+
 pub fn Span.has(self, frame: Int) -> Bool { @first <= frame < @end }
 
 // Returns the frames that are in both spans, if there are any.
@@ -48,6 +50,15 @@ pub fn Span.without(self, others: [Span]) -> List<Span> {
 
   if at < @end { gaps.push(Span { first: at, end: @end }) }
   gaps
+}
+
+// Returns the same frames in order, with any spans that overlap or touch made into one.
+pub fn joined(take spans: List<Span>) -> List<Span> {
+  claim every frame: Int { covers(result, frame) == covers(old spans, frame) }
+  claim are_separate(result)
+
+  spans.sort_by(span => span.first)
+  all_frames.without(all_frames.without(spans))
 }
 
 // In the protocol, a span is its first and last frames, as in `60-119`.

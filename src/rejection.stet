@@ -9,4 +9,4 @@ pub type Rejection =
   | conflict   // The piece differs from one that this feed already has, where they overlap.
   | published  // The show is published, and the piece restores none of its files.
   | pending    // The show isn't published yet.
-  | full       // The server has as many shows as it may, or the feed as many pieces.
+  | full       // There would be too many shows, or pieces in a feed, or cuts in a show.
