@@ -49,3 +49,8 @@ pub fn Cuts.kept(self, span: Span) -> List<Span> {
 // ## Terms for claims
 
 pub spec fn Cuts.has(self, frame: Int) -> Bool { covers(@spans, frame) }
+
+// Both ends are included.
+pub spec fn Cuts.has_none(self, first: Int, last: Int) -> Bool {
+  every frame in first..last + 1 { not @has(frame) }
+}

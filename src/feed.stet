@@ -1,5 +1,6 @@
 // What one encoder has delivered of a show, and which of it can be played.
-import ./frames { are_separate, covers, Frame, Span }
+import ./cuts { Cuts }
+import ./frames { all_frames, are_separate, covers, Frame, joined, Span }
 
 // A piece's frames, and those of them where playback can begin afresh.
 pub data Label { span: Span, fresh: List<Frame> }
@@ -17,6 +18,16 @@ pub fn Label.part(self, span: Span) -> Label {
   from = @fresh.partition_point(frame => frame < span.first)
   to = @fresh.partition_point(frame => frame < span.end)
   Label { span, fresh: copy @fresh[from..to] }
+}
+
+fn Label.first_fresh_in(self, span: Span) -> Frame? {
+  claim if result is some(first) { @fresh.has(first) and span.first <= first < span.end }
+  claim every frame in @fresh {
+    if span.first <= frame < span.end { result is some(first) and first <= frame }
+  }
+
+  first = try @fresh.get(@fresh.partition_point(frame => frame < span.first))
+  if first < span.end { first } else { none }
 }
 
 // A feed's verified pieces, which are in order and don't overlap.
@@ -37,36 +48,36 @@ pub fn Feed.holes(self, span: Span) -> List<Span> {
   span.without(@pieces[from..to].map(piece => piece.span))
 }
 
-// Returns the stretches that can be played, in order. Each goes from a fresh point to the next
-// hole, so it leaves out any frames that come after a hole and before a fresh point.
-pub fn Feed.playable(self) -> List<Span> {
-  claim every run in result { @can_play(run) and not @has(run.end) }
-  claim every frame: Frame {
-    if @is_fresh(frame) {
-      any run in result { run.first <= frame < run.end }
-    }
-  }
-
-  claim every frame: Int { covers(result, frame) == @can_reach(frame) }
+// Returns the stretches through which this feed can carry the show, in order. A cut asks nothing of
+// a feed, so every cut is in one of them, which goes on if the feed can resume after it.
+pub fn Feed.runs(self, cuts: Cuts) -> List<Span> {
+  claim every frame: Int { covers(result, frame) == @carries(frame, cuts) }
   claim are_separate(result)
 
-  var runs = List<Span>()
-  for at, piece in @pieces {
-    invariant every run in runs { @can_play(run) }
-    invariant every run in runs { at > 0 and run.end <= @pieces[at - 1].span.end }
-    invariant are_separate(runs)
-    invariant every run in runs {
-      every i in 0..at { not @pieces[i].span.first <= run.end < @pieces[i].span.end }
-    }
+  joined(cuts.kept(all_frames).flat_map(stretch => @playable(stretch)) + cuts.spans)
+}
 
-    if runs.last() is some(run) and run.end == piece.span.first {
-      runs[runs.size - 1] = Span { first: run.first, end: piece.span.end }
-    } else if piece.fresh.first() is some(first) {
-      runs.push(Span { first, end: piece.span.end })
+// Returns the parts of a kept stretch that can be played. Each goes from a fresh point to the next
+// hole, so it leaves out any frames that come after a hole or a cut, and before a fresh point.
+fn Feed.playable(self, stretch: Span) -> List<Span> {
+  claim every frame: Int {
+    covers(result, frame) == (frame < stretch.end and @can_reach_from(stretch.first, frame))
+  }
+
+  from = @pieces.partition_point(piece => piece.span.end <= stretch.first)
+  to = @pieces.partition_point(piece => piece.span.first < stretch.end)
+
+  var parts = List<Span>()
+  for piece in @pieces[from..to] {
+    end = min(piece.span.end, stretch.end)
+    if parts.last() is some(part) and part.end == piece.span.first {
+      parts[parts.size - 1] = Span { first: part.first, end }
+    } else if piece.first_fresh_in(stretch) is some(first) {
+      parts.push(Span { first, end })
     }
   }
 
-  runs
+  parts
 }
 
 // ## Terms for claims
@@ -84,11 +95,27 @@ pub spec fn Feed.can_play(self, span: Span) -> Bool {
   @is_fresh(span.first) and every frame in span.first..span.end { @has(frame) }
 }
 
-// Playback can get to this frame in this feed, from a fresh point at it or before it.
-pub spec fn Feed.can_reach(self, frame: Int) -> Bool {
+// Playback can get to this frame in this feed, from a fresh point at it or before it, with no cut
+// on the way.
+pub spec fn Feed.can_reach(self, frame: Int, cuts: Cuts) -> Bool {
   any first: Frame {
-    first <= frame and @is_fresh(first) and every between in first..frame + 1 { @has(between) }
+    first <= frame
+      and @is_fresh(first)
+      and every between in first..frame + 1 { @has(between) and not cuts.has(between) }
   }
+}
+
+spec fn Feed.can_reach_from(self, earliest: Int, frame: Int) -> Bool {
+  any first: Frame {
+    earliest <= first <= frame
+      and @is_fresh(first)
+      and every between in first..frame + 1 { @has(between) }
+  }
+}
+
+// The show needs no other feed for this frame.
+pub spec fn Feed.carries(self, frame: Int, cuts: Cuts) -> Bool {
+  cuts.has(frame) or @can_reach(frame, cuts)
 }
 
 // Both ends are included.
@@ -103,9 +130,9 @@ pub spec fn Feed.agrees_at(self, other: Feed, frame: Frame) -> Bool {
   @has(frame) and other.has(frame) and @is_fresh(frame) == other.is_fresh(frame)
 }
 
-// No feed can play this frame.
-pub spec fn is_broken(feeds: [Feed], frame: Int) -> Bool {
-  every feed in feeds { not feed.can_reach(frame) }
+// This frame is kept, and no feed can play it.
+pub spec fn is_broken(feeds: [Feed], frame: Int, cuts: Cuts) -> Bool {
+  not cuts.has(frame) and every feed in feeds { not feed.can_reach(frame, cuts) }
 }
 
 proof fn Feed.is_in_order(self) {

@@ -8,8 +8,8 @@ import server/scenarios {
   checkpoint, close, power_loss, send_sigterm, set_disk_fault, start, wait, write_bytes,
 }
 import ./tapes {
-  broken_frames, feeds_on_air, fewest_switches, frames_where, needed_frames, random_tape, Tape,
-  tape_of,
+  broken_frames, feeds_on_air, fewest_switches, frames_where, needed_frames, random_tape, stretches,
+  Tape, tape_of,
 }
 
 with scenarios
@@ -398,7 +398,7 @@ test "any overlapping uploads play as the model says" (uploads: List<(Bool, u8, 
     }
 
     expect send("pat", "CLOSE news") == "OK"
-    switches = fewest_switches(sent) else {
+    switches = fewest_switches(sent, []) else {
       expect send("pat", "STATUS news") == "OK repairing"
       return
     }
@@ -1174,14 +1174,7 @@ fn Model.frame(self, encoder: Encoder, frame: Int) -> Text { "{encoder.name}{fra
 
 fn Model.status(self) -> Text {
   if not @awaited.is_empty() { return "recording {@awaited.map(it => it.name).join(" ")}" }
-  if fewest_switches(@sent) is none { "repairing" } else { "published" }
-}
-
-// Returns the first and last frames of each unbroken stretch.
-fn stretches(frames: [Int]) -> List<(Int, Int)> {
-  lasts = frames.filter(frame => not frames.has(frame + 1))
-  firsts = frames.filter(frame => not frames.has(frame - 1))
-  List.filled_by(firsts.size, i => (firsts[i], lasts[i]))
+  if fewest_switches(@sent, []) is none { "repairing" } else { "published" }
 }
 
 fn listing_of(frames: [Int]) -> Text {
@@ -1196,7 +1189,7 @@ fn Model.notices(self, encoder: Encoder, was: Str) -> Text {
   }
 
   if was == "repairing" and not @has_dropped { return "" }
-  stretches(needed_frames(@sent, Int(encoder)))
+  stretches(needed_frames(@sent, Int(encoder), []))
     .map(((first, last)) => "\nNEED news {first}-{last}")
     .join("")
 }
@@ -1311,8 +1304,8 @@ fn Model.drop_pieces(edit self, dropped: [SavedPiece]) {
 
 // Returns the lost pieces that the best path would use.
 fn Model.lost_on_air(self) -> List<SavedPiece> {
-  on_air = feeds_on_air(@sent) else return []
-  @saved.filter(it => it.is_lost and it.frames.any(frame => on_air[frame] == Int(it.encoder)))
+  on_air = feeds_on_air(@sent, []) else return []
+  @saved.filter(it => it.is_lost and it.frames.any(frame => on_air.has((frame, Int(it.encoder)))))
 }
 
 // This follows each request that might publish the show.
@@ -1331,7 +1324,7 @@ fn Model.take_step(edit self, step: Step) {
     :upload(encoder, first, length) => @upload(encoder, @frames_from(first, length), false)
     :upload_damaged(encoder, first, length) => @upload(encoder, @frames_from(first, length), true)
     :answer_asks(encoder) => if was == "repairing" {
-      @upload(encoder, needed_frames(@sent, Int(encoder)), false)
+      @upload(encoder, needed_frames(@sent, Int(encoder), []), false)
     }
     :lose(piece, loss) => @lose(piece, loss)
     :done(encoder) => {
@@ -1362,7 +1355,7 @@ fn Model.take_step(edit self, step: Step) {
 
 fn Model.expect_same_as_server(self) {
   expect send("pat", "STATUS news") == "OK {@status()}"
-  expect send("pat", "BREAKS news") == listing_of(broken_frames(@sent))
+  expect send("pat", "BREAKS news") == listing_of(broken_frames(@sent, []))
   for encoder in Encoder.all {
     tape = @sent[Int(encoder)]
     holes = frames_where(tape, frame => tape[frame] is :hole)
@@ -1380,7 +1373,7 @@ fn Model.expect_same_as_server(self) {
 fn Model.expect_best_path(self) {
   listing = send("pat", "SPLICES news")
   splices = listing.lines()[1..]
-  expect some(splices.size - 1) == fewest_switches(@sent)
+  expect some(splices.size - 1) == fewest_switches(@sent, [])
 
   var frames = List<Text>()
   for splice in splices {
@@ -1434,7 +1427,7 @@ test "the server agrees with a model, through repairs, losses and restarts" (
       for encoder in Encoder.all { model.take_step(:answer_asks(encoder)) }
     }
 
-    expect (model.status() == "published") == (fewest_switches(model.originals) is not none)
+    expect (model.status() == "published") == (fewest_switches(model.originals, []) is not none)
 
     // However much of a published show is lost, its encoders can put it all back.
     if model.status() == "published" {

@@ -1,104 +1,113 @@
 // Finds the path through a show's feeds that has the fewest switches.
 part proofs/path
 
+import ./cuts { Cuts }
 import ./feed { Feed, is_broken }
-import ./frames { Frame, FrameCount, Span }
+import ./frames { are_separate, covers, Frame, FrameCount, Span }
 
 // A stretch of one feed, by its position in the show's list of feeds.
 pub data Splice { feed: Size, span: Span }
 
-// A complete path goes from the show's first frame to its last, with no gap and no overlap. It
-// enters each feed at a fresh point, and takes only frames that the feed has.
-pub spec fn is_path(splices: [Splice], feeds: [Feed], frame_count: Int) -> Bool {
-  splices.size > 0
-    and splices[0].span.first == 0
-    and splices[splices.size - 1].span.end == frame_count
-    and every i in 1..splices.size { splices[i - 1].span.end == splices[i].span.first }
-    and every splice in splices {
-      splice.feed < feeds.size and feeds[splice.feed].can_play(splice.span)
+pub spec fn is_on_air(splices: [Splice], frame: Int) -> Bool {
+  any splice in splices { splice.span.first <= frame < splice.span.end }
+}
+
+// The splices have each of the show's kept frames once, in order, and no other frame.
+pub spec fn have_kept_frames(splices: [Splice], frame_count: Int, cuts: Cuts) -> Bool {
+  every j in 0..splices.size {
+    every i in 0..j { splices[i].span.end <= splices[j].span.first }
+  }
+    and every frame: Int {
+      is_on_air(splices, frame) == (0 <= frame < frame_count and not cuts.has(frame))
     }
 }
 
-// Played one after another, a path's splices give each of the show's frames once, in order.
-pub proof fn plays_each_frame_once(splices: [Splice], feeds: [Feed], frame_count: Int) {
-  require is_path(splices, feeds, frame_count)
+// Each splice of a complete path enters its feed at a fresh point, and takes only frames that the
+// feed has. No splice spans a cut, so that goes for each place where the show resumes.
+pub spec fn is_path(splices: [Splice], feeds: [Feed], frame_count: Int, cuts: Cuts) -> Bool {
+  have_kept_frames(splices, frame_count, cuts) and every splice in splices {
+    splice.feed < feeds.size and feeds[splice.feed].can_play(splice.span)
+  }
+}
+
+// How many splices are from another feed than the one before them.
+pub spec fn switches(splices: [Splice]) -> Int {
+  claim result >= 0
+
+  last = splices.size - 1
+  if last < 1 { return 0 }
+  switches(splices[..last]) + if splices[last - 1].feed == splices[last].feed { 0 } else { 1 }
+}
+
+// Played one after another, a path's splices give each of the show's kept frames once, in order.
+pub proof fn plays_each_frame_once(splices: [Splice], feeds: [Feed], frame_count: Int, cuts: Cuts) {
+  require is_path(splices, feeds, frame_count, cuts)
 
   claim splices.flat_map(splice => range_list(splice.span.first, splice.span.end))
-    == range_list(0, frame_count)
+    == range_list(0, frame_count).filter(frame => not cuts.has(frame))
 
-  plays_up_to(splices, feeds, frame_count, splices.size)
+  plays_up_to(splices, frame_count, cuts, splices.size)
 }
 
 // Returns the splice list, or none if there's no complete path. Where paths tie, it takes the feed
 // that's listed first.
-pub fn shortest(feeds: [Feed], frame_count: FrameCount) -> List<Splice>? {
-  claim if result is some(splices) { is_path(splices, feeds, frame_count) }
+pub fn shortest(feeds: [Feed], frame_count: FrameCount, cuts: Cuts) -> List<Splice>? {
+  claim if result is some(splices) { is_path(splices, feeds, frame_count, cuts) }
 
-  // Each splice after the first is a real switch.
+  // Each splice after the first is a real switch, or comes after a cut.
   claim if result is some(splices) {
-    every i in 1..splices.size { splices[i - 1].feed != splices[i].feed }
+    every i in 1..splices.size {
+      splices[i - 1].feed != splices[i].feed or splices[i - 1].span.end < splices[i].span.first
+    }
   }
 
-  // If there's any path then one is found, and it's no longer.
+  // If there's any path then one is found, and it has no more switches.
   claim every other: List<Splice> {
-    if is_path(other, feeds, frame_count) { result is some(splices) and splices.size <= other.size }
+    if is_path(other, feeds, frame_count, cuts) {
+      result is some(splices) and switches(splices) <= switches(other)
+    }
   }
 
-  // One is found exactly if each frame can be played in some feed.
-  claim (result is none) == any frame in 0..frame_count { is_broken(feeds, frame) }
+  // One is found exactly if each kept frame can be played in some feed.
+  claim (result is none) == any frame in 0..frame_count { is_broken(feeds, frame, cuts) }
 
-  runs = playable_runs(feeds)
+  runs = all_runs(feeds, cuts)
   chain = cover(runs, frame_count)
   prove every other: List<Splice> {
-    if is_path(other, feeds, frame_count) {
-      reach_of(chain, chain.size) >= frame_count and chain.size <= other.size
+    if is_path(other, feeds, frame_count, cuts) {
+      reach_of(chain, chain.size) >= frame_count and chain.size <= switches(other) + 1
     }
   } by {
-    no_path_is_shorter(feeds, frame_count, runs, chain, other)
+    no_path_is_shorter(feeds, frame_count, cuts, runs, chain, other)
   }
 
   if chain.last() is not some(last) or last.span.end < frame_count {
-    prove is_broken(feeds, reach_of(chain, chain.size))
+    prove is_broken(feeds, reach_of(chain, chain.size), cuts)
     return none
   }
 
   // Each run is entered where it begins, and is left where the next one does.
   var splices = List<Splice>()
   for i, run in chain {
-    invariant splices.size == i
-    invariant every j in 0..i {
-      splices[j].feed == chain[j].feed
-        and splices[j].span.first == chain[j].span.first
-        and splices[j].span.end
-          == if j + 1 < chain.size { chain[j + 1].span.first } else { frame_count }
-    }
-
     end = if i + 1 < chain.size { chain[i + 1].span.first } else { frame_count }
-    splices.push(Splice { feed: run.feed, span: Span { first: run.span.first, end } })
+    for span in cuts.kept(Span { first: run.span.first, end }) {
+      splices.push(Splice { feed: run.feed, span })
+    }
   }
 
-  prove every j in 0..chain.size {
-    runs.has(chain[j]) and splices[j].span.end <= chain[j].span.end
-  }
-
-  prove every j in 0..chain.size {
-    chain[j].feed < feeds.size and feeds[chain[j].feed].can_play(chain[j].span)
-  }
-
-  proof has_no_broken_frame(splices, feeds, frame_count, splices.size)
   splices
 }
 
-// Returns all the feeds' playable stretches, in the order of their first frames.
-fn playable_runs(feeds: [Feed]) -> List<Splice> {
-  claim are_runs(result, feeds)
+// Returns all the feeds' runs, in the order of their first frames.
+fn all_runs(feeds: [Feed], cuts: Cuts) -> List<Splice> {
+  claim are_runs(result, feeds, cuts)
   claim every i in 0..result.size {
     every j in i..result.size { result[i].span.first <= result[j].span.first }
   }
 
   var runs = List<Splice>()
   for number, feed in feeds {
-    spans = feed.playable()
+    spans = feed.runs(cuts)
     runs.append(spans.map(span => Splice { feed: number, span }))
   }
 

@@ -1,53 +1,57 @@
 // Works out where a show is broken, and what each encoder could send to bridge the breaks.
 part proofs/repair
 
+import ./cuts { Cuts }
 import ./feed { Feed, is_broken }
 import ./frames { are_separate, covers, Frame, FrameCount, Span }
 import ./path
 
-// Returns the stretches of a show that no feed can play.
-pub fn breaks(feeds: [Feed], whole: Span) -> List<Span> {
+// Returns the kept stretches of a show that no feed can play.
+pub fn breaks(feeds: [Feed], whole: Span, cuts: Cuts) -> List<Span> {
   claim every frame: Int {
-    covers(result, frame) == (whole.first <= frame < whole.end and is_broken(feeds, frame))
+    covers(result, frame) == (whole.first <= frame < whole.end and is_broken(feeds, frame, cuts))
   }
 
   claim are_separate(result)
 
-  whole.without(feeds.flat_map(feed => feed.playable()).sorted_by(run => run.first))
+  whole.without((feeds.flat_map(feed => feed.runs(cuts)) + cuts.spans).sorted_by(run => run.first))
 }
 
 // The search finds a path exactly if there's no break.
-pub proof fn has_path_unless_broken(feeds: [Feed], frame_count: FrameCount) {
-  claim if path.shortest(feeds, frame_count) returns found {
-    if breaks(feeds, Span { first: 0, end: frame_count }) returns gaps {
+pub proof fn has_path_unless_broken(feeds: [Feed], frame_count: FrameCount, cuts: Cuts) {
+  claim if path.shortest(feeds, frame_count, cuts) returns found {
+    if breaks(feeds, Span { first: 0, end: frame_count }, cuts) returns gaps {
       (found is not none) == gaps.is_empty()
     }
   }
 
-  if breaks(feeds, Span { first: 0, end: frame_count }) returns gaps {
+  if breaks(feeds, Span { first: 0, end: frame_count }, cuts) returns gaps {
     prove gaps.is_empty() or covers(gaps, gaps[0].first)
   }
 }
 
 // A feed lacks this frame, and would have to play through it to get to a broken one. That goes back
-// to its last fresh point, since nobody but its encoder knows whether it has a later one.
-pub spec fn is_needed(feed: Feed, frame: Int, feeds: [Feed], whole: Span) -> Bool {
+// to its last fresh point, since nobody but its encoder knows whether it has a later one, and never
+// past a cut.
+pub spec fn is_needed(feed: Feed, frame: Int, feeds: [Feed], whole: Span, cuts: Cuts) -> Bool {
   whole.first <= frame and not feed.has(frame) and any broken in frame..whole.end {
-    is_broken(feeds, broken) and feed.has_no_fresh_point(frame, broken)
+    is_broken(feeds, broken, cuts)
+      and feed.has_no_fresh_point(frame, broken)
+      and cuts.has_none(frame, broken)
   }
 }
 
 // Returns the frames that one of the feeds lacks to play through the breaks.
-pub fn needs(feeds: [Feed], number: Size, whole: Span) -> List<Span> {
+pub fn needs(feeds: [Feed], number: Size, whole: Span, cuts: Cuts) -> List<Span> {
   require number < feeds.size
 
   claim every frame: Int {
-    covers(result, frame) == is_needed(feeds[number], frame, feeds, whole)
+    covers(result, frame) == is_needed(feeds[number], frame, feeds, whole, cuts)
   }
 
   feed = feeds[number]
-  gaps = breaks(feeds, whole)
-  stretches = whole.without(feed.playable())
+  gaps = breaks(feeds, whole, cuts)
+  stretches = whole.without(feed.runs(cuts))
   prove every stretch in stretches {
     not covers(stretches, stretch.end) and covers(stretches, stretch.end - 1)
   }
@@ -56,39 +60,47 @@ pub fn needs(feeds: [Feed], number: Size, whole: Span) -> List<Span> {
     every frame in stretch.first..stretch.end { covers(stretches, frame) }
   }
 
-  prove every stretch in stretches { is_unplayable(feed, stretch, whole) }
+  prove every stretch in stretches { is_unplayable(feed, stretch, whole, cuts) }
 
   var needed = List<Span>()
   for done, stretch in stretches {
     invariant every frame: Int {
       covers(needed, frame)
-        == (covers(stretches[..done], frame) and is_needed(feed, frame, feeds, whole))
+        == (covers(stretches[..done], frame) and is_needed(feed, frame, feeds, whole, cuts))
     }
 
-    needed.append(needs_in(feeds, number, whole, gaps, stretch))
+    needed.append(needs_in(feeds, number, whole, cuts, gaps, stretch))
   }
 
   needed
 }
 
 // Returns a feed's holes in a stretch that it can't play, up to the end of the last break there.
-fn needs_in(feeds: [Feed], number: Size, whole: Span, gaps: [Span], stretch: Span) -> List<Span> {
+fn needs_in(
+  feeds: [Feed],
+  number: Size,
+  whole: Span,
+  cuts: Cuts,
+  gaps: [Span],
+  stretch: Span,
+) -> List<Span> {
   require number < feeds.size
-  proved require is_unplayable(feeds[number], stretch, whole), are_separate(gaps)
+  proved require is_unplayable(feeds[number], stretch, whole, cuts), are_separate(gaps)
   proved require every frame: Int {
-    covers(gaps, frame) == (whole.first <= frame < whole.end and is_broken(feeds, frame))
+    covers(gaps, frame) == (whole.first <= frame < whole.end and is_broken(feeds, frame, cuts))
   }
 
   claim every frame: Int {
     covers(result, frame)
-      == (stretch.first <= frame < stretch.end and is_needed(feeds[number], frame, feeds, whole))
+      == (stretch.first <= frame < stretch.end
+        and is_needed(feeds[number], frame, feeds, whole, cuts))
   }
 
-  proof has_fresh_point_only_after(feeds[number], stretch, whole)
+  proof has_fresh_point_only_after(feeds[number], stretch, whole, cuts)
   begun = gaps[..gaps.partition_point(gap => gap.first < stretch.end)]
 
   if begun.last() is some(gap) and gap.end > stretch.first {
-    prove covers(gaps, gap.end - 1) and is_broken(feeds, gap.end - 1)
+    prove covers(gaps, gap.end - 1) and is_broken(feeds, gap.end - 1, cuts)
 
     feeds[number].holes(Span { first: stretch.first, end: gap.end })
   } else {
@@ -104,11 +116,12 @@ pub spec fn is_answer(
   repaired: Feed,
   feeds: [Feed],
   whole: Span,
+  cuts: Cuts,
 ) -> Bool {
   every frame: Frame {
     if feed.has(frame) {
       feed.agrees_at(original, frame) and repaired.agrees_at(original, frame)
-    } else if original.has(frame) and is_needed(feed, frame, feeds, whole) {
+    } else if original.has(frame) and is_needed(feed, frame, feeds, whole, cuts) {
       repaired.agrees_at(original, frame)
     }
   }
@@ -121,27 +134,30 @@ pub proof fn asks_bridge_the_breaks(
   originals: [Feed],
   repaired: [Feed],
   whole: Span,
+  cuts: Cuts,
 ) {
   require whole.first == 0, originals.size == feeds.size, repaired.size == feeds.size
-  require every i in 0..feeds.size { is_answer(feeds[i], originals[i], repaired[i], feeds, whole) }
+  require every i in 0..feeds.size {
+    is_answer(feeds[i], originals[i], repaired[i], feeds, whole, cuts)
+  }
 
   claim every frame in 0..whole.end {
-    if is_broken(repaired, frame) { is_broken(originals, frame) }
+    if is_broken(repaired, frame, cuts) { is_broken(originals, frame, cuts) }
   } by {
-    if originals.find_where(original => original.can_reach(frame)) is some(i) {
-      if not is_broken(feeds, frame) {
+    if originals.find_where(original => original.can_reach(frame, cuts)) is some(i) {
+      if not is_broken(feeds, frame, cuts) {
         prove every k in 0..feeds.size {
-          if feeds[k].can_reach(frame) { repaired[k].can_reach(frame) }
+          if feeds[k].can_reach(frame, cuts) { repaired[k].can_reach(frame, cuts) }
         }
       } else {
         prove every first: Frame {
           if first <= frame
               and originals[i].is_fresh(first)
-              and every f in first..frame + 1 { originals[i].has(f) } {
-            repaired[i].can_reach(frame)
+              and every f in first..frame + 1 { originals[i].has(f) and not cuts.has(f) } {
+            repaired[i].can_reach(frame, cuts)
           }
         } by {
-          is_bridged(feeds, feeds[i], originals[i], repaired[i], whole, first, frame)
+          is_bridged(feeds, feeds[i], originals[i], repaired[i], whole, cuts, first, frame)
         }
       }
     }

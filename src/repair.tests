@@ -1,18 +1,18 @@
 import sim
 import ./tapes {
-  broken_frames, Cell, feeds_of, fewest_switches, needed_frames, nth_tape, random_tape, Tape,
-  tape_of,
+  broken_frames, Cell, cut_in, cuts_of, nth_cut, random_cut, feeds_of, fewest_switches,
+  needed_frames, nth_tape, random_tape, Tape, tape_of,
 }
 
 fn whole_of(tapes: [Tape]) -> Span { Span { first: 0, end: tapes[0].size } }
 
-fn all_needs(tapes: [Tape]) -> List<List<Span>> {
+fn all_needs(tapes: [Tape], cut: [Int]) -> List<List<Span>> {
   feeds = feeds_of(tapes)
-  List.filled_by(feeds.size, number => needs(feeds, number, whole_of(tapes)))
+  List.filled_by(feeds.size, number => needs(feeds, number, whole_of(tapes), cuts_of(cut)))
 }
 
-fn asks(drawings: [Str]) -> List<Text> {
-  all_needs(drawings.map(drawing => tape_of(drawing)))
+fn asks(drawings: [Str], cut: Str = "") -> List<Text> {
+  all_needs(drawings.map(drawing => tape_of(drawing)), cut_in(cut))
     .map(spans => { spans.map(span => span.to_word()).join(" ") })
 }
 
@@ -32,36 +32,45 @@ test "a feed with no fresh point is asked for everything up to the last break" {
 
 test "a feed isn't asked for what wouldn't help" { expect asks(["--F-", ".-F-"]) == ["", "0-0"] }
 
+test "an ask has no cut frame, and goes back no further than a cut" {
+  expect asks(["F--.....", "........"], "-----x--") == ["3-4 6-7", "0-4 6-7"]
+  expect asks(["F-------", "........"], "-----x--") == ["", "6-7"]
+}
+
 fn frames_in(spans: [Span]) -> List<Int> {
   spans.flat_map(span => List.filled_by(span.end - span.first, i => span.first + i))
 }
 
-fn expect_same_as_model(tapes: [Tape]) {
-  broken = broken_frames(tapes)
-  expect frames_in(breaks(feeds_of(tapes), whole_of(tapes))) == broken
-  expect broken.is_empty() == (fewest_switches(tapes) is not none)
-  for i, spans in all_needs(tapes) { expect frames_in(spans) == needed_frames(tapes, i) }
+fn expect_same_as_model(tapes: [Tape], cut: [Int]) {
+  broken = broken_frames(tapes, cut)
+  expect frames_in(breaks(feeds_of(tapes), whole_of(tapes), cuts_of(cut))) == broken
+  expect broken.is_empty() == (fewest_switches(tapes, cut) is not none)
+  for i, spans in all_needs(tapes, cut) { expect frames_in(spans) == needed_frames(tapes, i, cut) }
 }
 
-test "every pair of four-frame feeds agrees with the model" {
+test "every pair of four-frame feeds agrees with the model, with any cuts or none" {
   tapes = List.filled_by(3.pow(4), n => nth_tape(n, 4))
+  cut = nth_cut(each(0..15), tapes[0])
   for first in tapes {
-    for second in tapes { expect_same_as_model([first, second]) }
+    for second in tapes { expect_same_as_model([first, second], cut) }
   }
 }
 
 test "longer shows with more feeds agree with the model" (length: u8, extra_feeds: u8) {
-  expect_same_as_model(List.filled_by(2 + extra_feeds % 3, _ => random_tape(1 + length % 60)))
+  tapes = List.filled_by(2 + extra_feeds % 3, _ => random_tape(1 + length % 60))
+  expect_same_as_model(tapes, [])
+  expect_same_as_model(tapes, random_cut(tapes))
 }
 
 // The encoders' own copies have holes too, so each may be able to send only some of what's needed.
 test "if the encoders' own copies have a path, one round of repairs finds one" (length: u8) {
   originals = List.filled_by(3, _ => random_tape(1 + length % 30))
+  cut: List<Int> = if each(false, true) { random_cut(originals) } else { [] }
   var uploads =
     originals.map(tape => tape.map(cell => if Sim.below(4) == 0 { Cell.hole } else { cell }))
-  for i, spans in all_needs(uploads) {
+  for i, spans in all_needs(uploads, cut) {
     for frame in frames_in(spans) { uploads[i][frame] = originals[i][frame] }
   }
 
-  expect (fewest_switches(uploads) is none) == (fewest_switches(originals) is none)
+  expect (fewest_switches(uploads, cut) is none) == (fewest_switches(originals, cut) is none)
 }

@@ -3,6 +3,7 @@ part state/reading, state/editing, state/dropping, state/clips, state/terms, pro
 
 import server/saved_state
 import server/store
+import ./cuts { Cuts }
 import ./feed { Feed, Label }
 import ./frames { are_separate, begin_in_order, covers, Frame, FrameCount, Span }
 import ./path { Splice }
@@ -265,10 +266,11 @@ fn State.best_path(self, found: Show) -> List<Splice>? {
 
   feeds = @feeds(found)
   prove every splices: List<Splice> {
-    is_saved_path(splices, @pieces, found) == path.is_path(splices, feeds, found.frame_count)
+    is_saved_path(splices, @pieces, found)
+      == path.is_path(splices, feeds, found.frame_count, Cuts {})
   }
 
-  path.shortest(feeds, found.frame_count)
+  path.shortest(feeds, found.frame_count, Cuts {})
 }
 
 fn State.set_stage(edit self, name: Name, take stage: Stage) {

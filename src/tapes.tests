@@ -1,5 +1,6 @@
 // Feeds that are written a frame at a time, and a slow model of the spec that works on them.
 import sim
+import ./cuts { Cuts }
 import ./feed { Feed, Label }
 import ./frames { Frame, Span }
 
@@ -57,15 +58,57 @@ pub fn random_tape(length: Size) -> Tape {
   tape
 }
 
+// ## Cuts
+// The model takes a list of the frames that are cut.
+
+// In a drawing, `x` is a cut frame.
+pub fn cut_in(drawing: Str) -> List<Int> {
+  frames_where(tape_of(drawing), frame => drawing[frame] == 'x')
+}
+
+// Returns the nth of the 2^length - 1 ways to cut a tape. Each keeps a frame.
+pub fn nth_cut(n: Int, tape: Tape) -> List<Int> {
+  frames_where(tape, frame => (n >> frame) % 2 == 1)
+}
+
+// Most of these cuts end just before a fresh point of one of the tapes, so that there's often a
+// path.
+pub fn random_cut(tapes: [Tape]) -> List<Int> {
+  var cut = frames_where(tapes[0], frame => {
+    can_resume = tapes.any(tape => tape.get(frame + 1) == :fresh)
+    Sim.below(if can_resume { 3 } else { 12 }) == 0
+  })
+
+  cut.truncate(tapes[0].size - 1)
+  cut
+}
+
+// Returns the first and last frames of each unbroken stretch.
+pub fn stretches(frames: [Int]) -> List<(Int, Int)> {
+  lasts = frames.filter(frame => not frames.has(frame + 1))
+  firsts = frames.filter(frame => not frames.has(frame - 1))
+  List.filled_by(firsts.size, i => (firsts[i], lasts[i]))
+}
+
+pub fn cuts_of(cut: [Int]) -> Cuts {
+  Cuts { spans: stretches(cut).map(((first, last)) => Span { first, end: last + 1 }) }
+}
+
+// ## The model
+
+pub fn kept_frames(tapes: [Tape], cut: [Int]) -> List<Int> {
+  frames_where(tapes[0], frame => not cut.has(frame))
+}
+
 // Works out, frame by frame, the fewest switches with which each feed could be on the air.
-pub fn fewest_switches(tapes: [Tape]) -> Int? {
-  var costs: List<Int?> = tapes.map(tape => if tape[0] is :fresh { some(0) } else { none })
-  for frame in 1..tapes[0].size {
+pub fn fewest_switches(tapes: [Tape], cut: [Int]) -> Int? {
+  var costs: List<Int?> = tapes.map(_ => some(0))
+  for frame in kept_frames(tapes, cut) {
     by_switching = costs.filter_map(cost => cost).min().map(cost => cost + 1)
     for i, tape in tapes {
       costs[i] = match tape[frame] {
         :hole => none
-        :plain => costs[i]
+        :plain => if frame == 0 or cut.has(frame - 1) { none } else { costs[i] }
         :fresh => [costs[i], by_switching].filter_map(cost => cost).min()
       }
     }
@@ -74,43 +117,51 @@ pub fn fewest_switches(tapes: [Tape]) -> Int? {
   costs.filter_map(cost => cost).min()
 }
 
-// A frame can be played if it's fresh, or if it's there and the one before it can be played.
-fn can_play(tape: Tape, frame: Int) -> Bool {
-  tape[frame] is :fresh or (tape[frame] is :plain and frame > 0 and can_play(tape, frame - 1))
+// A kept frame can be played if it's fresh, or if it's there and the one before it can be played.
+fn can_play(tape: Tape, frame: Int, cut: [Int]) -> Bool {
+  if frame < 0 or cut.has(frame) { return false }
+  tape[frame] is :fresh or (tape[frame] is :plain and can_play(tape, frame - 1, cut))
 }
 
-// Returns the feed that each frame is taken from, if there's a path. The show goes on in the feed
-// that carries it furthest, or the first of those, which it enters as early as it can.
-pub fn feeds_on_air(tapes: [Tape]) -> List<Int>? {
+// Returns each kept frame and the feed that it's taken from, if there's a path. The show goes on in
+// the feed that carries it furthest, or the first of those, which it enters as early as it can.
+pub fn feeds_on_air(tapes: [Tape], cut: [Int]) -> List<(Int, Int)>? {
+  kept = kept_frames(tapes, cut)
   var on_air = List<Int>()
-  while on_air.size < tapes[0].size {
+  while on_air.size < kept.size {
     at = on_air.size
     ends = tapes.map(tape => {
-      frames_where(tape, frame => frame >= at and not can_play(tape, frame)).first() else tape.size
+      at + (kept[at..].find_where(frame => not can_play(tape, frame, cut)) else kept.size - at)
     })
 
     feed = try ends.find(try ends.max())
     if ends[feed] == at { return none }
-    while not on_air.is_empty() and can_play(tapes[feed], on_air.size - 1) { _ = on_air.pop() }
+    while not on_air.is_empty() and can_play(tapes[feed], kept[on_air.size - 1], cut) {
+      _ = on_air.pop()
+    }
+
     on_air.grow_to(ends[feed], feed)
   }
 
-  on_air
+  List.filled_by(kept.size, n => (kept[n], on_air[n]))
 }
 
 pub fn frames_where(tape: Tape, is_wanted: fn(Int) -> Bool) -> List<Int> {
   List.filled_by(tape.size, frame => frame).filter(is_wanted)
 }
 
-pub fn broken_frames(tapes: [Tape]) -> List<Int> {
-  frames_where(tapes[0], frame => not tapes.any(tape => can_play(tape, frame)))
+pub fn broken_frames(tapes: [Tape], cut: [Int]) -> List<Int> {
+  kept_frames(tapes, cut).filter(frame => not tapes.any(tape => can_play(tape, frame, cut)))
 }
 
 // A frame is needed if it's missing, and a broken frame depends on it for all that we know.
-pub fn needed_frames(tapes: [Tape], feed: Int) -> List<Int> {
-  (tape, broken) = (tapes[feed], broken_frames(tapes))
+pub fn needed_frames(tapes: [Tape], feed: Int, cut: [Int]) -> List<Int> {
+  (tape, broken) = (tapes[feed], broken_frames(tapes, cut))
   frames_where(tape, frame => {
-    tape[frame] is :hole
-      and broken.any(later => later >= frame and not tape[frame..later + 1].has(:fresh))
+    tape[frame] is :hole and broken.any(later => {
+      later >= frame
+        and not tape[frame..later + 1].has(:fresh)
+        and not cut.any(between => frame <= between <= later)
+    })
   })
 }

@@ -1,17 +1,18 @@
-// Why the greedy choice is the best: after any number of splices, no path has got further.
+// Why the greedy choice is the best: after any number of switches, no path has got further.
 part of path
 
-// A run can be played, and ends at a hole in its feed.
-spec fn is_run(run: Splice, feeds: [Feed]) -> Bool {
+// A run's feed carries the show through all of it, and no further either way.
+spec fn is_run(run: Splice, feeds: [Feed], cuts: Cuts) -> Bool {
   run.feed < feeds.size
-    and feeds[run.feed].can_play(run.span)
-    and not feeds[run.feed].has(run.span.end)
+    and every frame in run.span.first..run.span.end { feeds[run.feed].carries(frame, cuts) }
+    and not feeds[run.feed].carries(run.span.first - 1, cuts)
+    and not feeds[run.feed].carries(run.span.end, cuts)
 }
 
-// Each of a feed's fresh points is in one of that feed's runs.
-spec fn has_runs_of(runs: [Splice], feeds: [Feed], number: Int) -> Bool {
-  0 <= number < feeds.size and every frame: Frame {
-    if feeds[number].is_fresh(frame) {
+// Each frame that a feed carries is in one of that feed's runs.
+spec fn has_runs_of(runs: [Splice], feeds: [Feed], cuts: Cuts, number: Int) -> Bool {
+  0 <= number < feeds.size and every frame: Int {
+    if feeds[number].carries(frame, cuts) {
       any run in runs {
         run.feed == number and run.span.first <= frame < run.span.end
       }
@@ -19,9 +20,9 @@ spec fn has_runs_of(runs: [Splice], feeds: [Feed], number: Int) -> Bool {
   }
 }
 
-spec fn are_runs(runs: [Splice], feeds: [Feed]) -> Bool {
-  every run in runs { is_run(run, feeds) }
-    and every number in 0..feeds.size { has_runs_of(runs, feeds, number) }
+spec fn are_runs(runs: [Splice], feeds: [Feed], cuts: Cuts) -> Bool {
+  every run in runs { is_run(run, feeds, cuts) }
+    and every number in 0..feeds.size { has_runs_of(runs, feeds, cuts, number) }
 }
 
 // Returns where the first `count` splices end.
@@ -46,66 +47,64 @@ spec fn is_greedy(chain: [Splice], runs: [Splice], frame_count: Int) -> Bool {
   }
 }
 
-// Each of the other path's splices begins at a fresh point and has no hole, so it lies within a
-// run. If the chain was level or ahead before that splice, it could have chosen that run.
+// Each of the other path's splices lies within a run, as do any that follow it on the same feed.
+// If the chain was level or ahead before that splice, it could have chosen that run.
 proof fn stays_ahead(
   feeds: [Feed],
   frame_count: Int,
+  cuts: Cuts,
   runs: [Splice],
   chain: [Splice],
   other: [Splice],
   count: Int,
 ) {
-  require are_runs(runs, feeds),
+  require are_runs(runs, feeds, cuts),
     is_greedy(chain, runs, frame_count),
-    is_path(other, feeds, frame_count)
-  require 0 <= count <= other.size
-  require count <= chain.size
+    is_path(other, feeds, frame_count, cuts)
+  require 0 < count <= other.size
+  require switches(other[..count]) < chain.size
     or none_passes(runs, reach_of(chain, chain.size), reach_of(chain, chain.size))
 
-  claim reach_of(other, count) <= reach_of(chain, min(count, chain.size))
+  claim any run in runs {
+    run.feed == other[count - 1].feed
+      and run.span.first <= reach_of(chain, min(switches(other[..count]), chain.size))
+      and run.span.first < other[count - 1].span.end <= run.span.end
+  }
+
   decreases count
 
-  if count > 0 {
-    stays_ahead(feeds, frame_count, runs, chain, other, count - 1)
+  if count > 1 {
+    stays_ahead(feeds, frame_count, cuts, runs, chain, other, count - 1)
   }
 }
 
 proof fn no_path_is_shorter(
   feeds: [Feed],
   frame_count: Int,
+  cuts: Cuts,
   runs: [Splice],
   chain: [Splice],
   other: [Splice],
 ) {
-  require are_runs(runs, feeds),
+  require are_runs(runs, feeds, cuts),
     is_greedy(chain, runs, frame_count),
-    is_path(other, feeds, frame_count)
+    is_path(other, feeds, frame_count, cuts)
   require reach_of(chain, chain.size) >= frame_count
     or none_passes(runs, reach_of(chain, chain.size), reach_of(chain, chain.size))
 
-  claim reach_of(chain, chain.size) >= frame_count and chain.size <= other.size
+  claim reach_of(chain, chain.size) >= frame_count and chain.size <= switches(other) + 1
 
-  if other.size < chain.size or reach_of(chain, chain.size) < frame_count {
-    stays_ahead(feeds, frame_count, runs, chain, other, other.size)
+  if switches(other) + 1 < chain.size or reach_of(chain, chain.size) < frame_count {
+    stays_ahead(feeds, frame_count, cuts, runs, chain, other, other.size)
   }
 }
 
-proof fn plays_up_to(splices: [Splice], feeds: [Feed], frame_count: Int, count: Int) {
-  require is_path(splices, feeds, frame_count), 0 <= count <= splices.size
+proof fn plays_up_to(splices: [Splice], frame_count: Int, cuts: Cuts, count: Int) {
+  require have_kept_frames(splices, frame_count, cuts), 0 <= count <= splices.size
 
   claim splices[..count].flat_map(splice => range_list(splice.span.first, splice.span.end))
-    == range_list(0, reach_of(splices, count))
+    == range_list(0, reach_of(splices, count)).filter(frame => not cuts.has(frame))
   decreases count
 
-  if count > 0 { plays_up_to(splices, feeds, frame_count, count - 1) }
-}
-
-proof fn has_no_broken_frame(splices: [Splice], feeds: [Feed], frame_count: Int, count: Int) {
-  require is_path(splices, feeds, frame_count), 0 <= count <= splices.size
-
-  claim every frame in 0..reach_of(splices, count) { not is_broken(feeds, frame) }
-  decreases count
-
-  if count > 0 { has_no_broken_frame(splices, feeds, frame_count, count - 1) }
+  if count > 0 { plays_up_to(splices, frame_count, cuts, count - 1) }
 }

@@ -20,11 +20,13 @@ pub fn State.feeds(self, found: Show) -> List<Feed> {
   List.filled_by(found.encoders.size, feed => @feed(found.id, feed))
 }
 
-pub fn State.breaks(self, found: Show) -> List<Span> { repair.breaks(@feeds(found), found.span()) }
+pub fn State.breaks(self, found: Show) -> List<Span> {
+  repair.breaks(@feeds(found), found.span(), Cuts {})
+}
 
 pub fn State.needs(self, name: Name, encoder: Str) -> List<Span> {
   found = @show(name)
-  repair.needs(@feeds(found), found.feed_number(encoder), found.span())
+  repair.needs(@feeds(found), found.feed_number(encoder), found.span(), Cuts {})
 }
 
 // Returns a feed's pieces that have any of a span's frames, in order.
