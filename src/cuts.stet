@@ -23,7 +23,7 @@ pub fn Cuts.after(self, action: Action, ranges: [Span], whole: Span) -> Cuts {
     result.spans.size <= max_cuts and any frame in whole.first..whole.end { not result.has(frame) }
   }
 
-  if ranges.is_empty() or ranges.any(range => range.end > whole.end) { fail Rejection.bad }
+  if ranges.any(range => range.end > whole.end) { fail Rejection.bad }
   spans = match action {
     :cut => joined(@spans + ranges)
     :uncut => whole.without(joined(@kept(whole) + ranges))

@@ -21,8 +21,8 @@ test "frames can be kept again, whether or not they were cut" {
   expect after("0-1 8-9", :uncut, "0-9") == ""
 }
 
-test "a request needs a range, has none past the end, and leaves a frame" {
-  expect after("1-1", each(Action.all), each("", "0-0 9-10")) fails :bad
+test "a request has no range past the end, and leaves a frame" {
+  expect after("1-1", each(Action.all), "0-0 9-10") fails :bad
   expect after("3-4", :cut, "5-9 0-2") fails :bad
 }
 

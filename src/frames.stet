@@ -12,6 +12,8 @@ pub data Span { first: Frame, end: Frame } where first < end
 
 pub const all_frames = Span { first: 0, end: max_frames }
 
+pub fn Span.size(self) -> Int { @end - @first }
+
 pub fn Span.has(self, frame: Int) -> Bool { @first <= frame < @end }
 
 // Returns the frames that are in both spans, if there are any.

@@ -24,8 +24,9 @@ import ./talk
 claim never uses producer.serve except [talk.handle_connection]
 claim never uses encoder.serve except [talk.handle_connection]
 
-// Only a producer opens, closes, plays or deletes a show, and only an encoder adds to a feed.
+// Only a producer opens, cuts, closes, plays or deletes a show, and only an encoder adds to a feed.
 claim never uses State.open_show except [producer.serve]
+claim never uses State.change_cuts except [producer.serve]
 claim never uses State.close_show except [producer.serve]
 claim never uses State.playlist except [producer.serve]
 claim never uses State.remove_show except [producer.serve]

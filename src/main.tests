@@ -7,6 +7,7 @@ import server/scenarios {
   count_files_containing, main_host, read_file_bytes, remove_file, stored_rows, write_file,
   checkpoint, close, power_loss, send_sigterm, set_disk_fault, start, wait, write_bytes,
 }
+import ./frames { Span }
 import ./tapes {
   broken_frames, feeds_on_air, fewest_switches, frames_where, needed_frames, random_tape, stretches,
   Tape, tape_of,
@@ -928,6 +929,146 @@ test "whatever fails, only a lost piece is dropped, and the show is published wi
     holes = send("a-again", "HOLES news")
     expect holes == "OK 1\n2-3" or (holes == "OK 1\n0-3" and uploaded != "OK")
     expect play("pat-again") == "b0 b1 b2 b3"
+  })
+}
+
+// ## Cutting
+
+// Uploads the piece with a label such as `2-3 2`, whose frames from a are `a2` and `a3`.
+fn sends(encoder: Str, label: Str) -> Text {
+  upload(encoder, "news {label}", frames_for(encoder, label))
+}
+
+fn frames_for(encoder: Str, label: Str) -> Text {
+  span = Span.from_word(label.cut(' ').0) else panic("that isn't a label")
+  List.filled_by(span.size(), n => "{encoder}{span.first + n}").join(" ")
+}
+
+fn record(encoder: Str, labels: [Str]) {
+  for label in labels { expect sends(encoder, label) == "OK" }
+}
+
+test "in and out points survive a restart, and are fixed once the show is published" {
+  with_server(() => {
+    open_news(10)
+    record("a", ["0-7 0 2"])
+    record("b", ["0-7 0 4"])
+    expect send("pat", "CUT news 8-9 0-1") == "OK"
+    expect send("pat", "STATUS news") == "OK recording a b"
+
+    power_loss()
+    start([])
+    sign_in_producer("again")
+    expect send("again", "CUTS news") == "OK 2\n0-1\n8-9"
+    expect send("again", "CLOSE news") == "OK"
+    expect send("again", "SPLICES news") == "OK 1\n2-7 a"
+    expect play("again") == "a2 a3 a4 a5 a6 a7"
+    expect send("again", "SHOWS") == "OK 1\nnews 10 published"
+
+    for request in ["CUT news 2-2", "UNCUT news 0-1", "CUT news 0-1"] {
+      expect send("again", request) == "ERR published"
+    }
+
+    expect send("again", "CUTS news") == "OK 2\n0-1\n8-9"
+  })
+}
+
+test "a show resumes only at fresh points, and staying on its feed isn't a switch" {
+  with_server(() => {
+    (label, splices, frames) = each(
+      ("0-11 0 4 8", "0-1 b\n4-5 b\n8-11 b", "b0 b1 b4 b5 b8 b9 b10 b11"),
+      ("0-11 8", "0-1 a\n4-5 a\n8-11 b", "a0 a1 a4 a5 b8 b9 b10 b11"),
+    )
+
+    open_news(12)
+    record("a", ["0-11 0 4"])
+    record("b", [label])
+    expect send("pat", "CUT news 2-3 6-7\nCLOSE news") == "OK\nOK"
+    expect send("pat", "SPLICES news") == "OK 3\n{splices}"
+    expect play("pat") == frames
+  })
+}
+
+test "a cut that ends before a fresh point breaks the show, and moving its end publishes it" {
+  with_server(() => {
+    open_news(8)
+    record("a", ["0-7 0 3 5"])
+    expect send("pat", "CUT news 2-3\nCLOSE news") == "OK\nOK"
+    expect send("pat", "STATUS news") == "OK repairing"
+    expect send("pat", "BREAKS news") == "OK 1\n4-4"
+    expect (receive("a"), receive("b")) == ("", "NEED news 4-4")
+
+    expect send("pat", "UNCUT news 3-3") == "OK"
+    expect (receive("a"), receive("b")) == ("ENOUGH news", "ENOUGH news")
+    expect send("pat", "SPLICES news") == "OK 2\n0-1 a\n3-7 a"
+  })
+}
+
+test "a file that can't be read stops a cut that would publish it, but not one that leaves it out" {
+  with_server(() => {
+    open_news(6)
+    record("a", ["0-1 0", "4-5 4"])
+    expect send("pat", "CLOSE news") == "OK"
+    while_unreadable("news 4-5 4", "a4 a5", () => {
+      expect send("pat", "CUT news 2-3") == "ERR down"
+      expect send("pat", "CUTS news") == "OK 0"
+      expect send("pat", "CUT news 2-5") == "OK"
+      expect play("pat") == "a0 a1"
+    })
+  })
+}
+
+test "a lost piece that cuts have split into several splices is dropped like any other" {
+  with_server(() => {
+    open_news(5)
+    for encoder in ["a", "b"] { record(encoder, ["0-4 0 2 4"]) }
+    lose("news 0-4 0 2 4", "a0 a1 a2 a3 a4")
+    expect send("pat", "CUT news 1-1 3-3\nCLOSE news") == "OK\nOK"
+    expect play("pat") == "b0 b2 b4"
+  })
+}
+
+test "cuts are joined and split, and a request that's refused changes none" {
+  with_server(() => {
+    open_news(8)
+    expect send("pat", "CUT news 1-2\nCUT news 3-4\nUNCUT news 2-2 7-7") == "OK\nOK\nOK"
+    for request in [
+      "CUT news", "UNCUT news", "CUT news 5-4", "CUT news 0-0 x", "CUT news 0-0 7-8",
+      "UNCUT news 1-8", "CUT news 0-2 5-7",
+    ] {
+      expect send("pat", request) == "ERR bad"
+    }
+
+    expect send("pat", "CUT film 0-0\nCUTS film") == "ERR missing\nERR missing"
+    request = each("CUT news 0-0", "UNCUT news 1-1", "CUTS news")
+    expect last_words("a", "{request}\n") == "ERR unknown"
+    expect send("pat", "CUTS news") == "OK 2\n1-1\n3-4"
+  })
+}
+
+// Cuts each even frame from 0 to 19,998.
+fn make_most_cuts() {
+  for ranges in List.filled_by(10_000, n => "{2 * n}-{2 * n}").chunks(300) {
+    expect send("pat", "CUT news {ranges.join(" ")}") == "OK"
+  }
+}
+
+test "a show has up to 10,000 cuts, whichever command would add one" {
+  with_server(() => {
+    open_news(20_002)
+    make_most_cuts()
+    expect send("pat", "CUT news 20000-20000") == "ERR full"
+    expect send("pat", "CUT news 19999-20000") == "OK"
+    expect send("pat", "UNCUT news 19999-19999") == "ERR full"
+  })
+}
+
+test "a deleted show's cuts go with it" {
+  with_server(() => {
+    open_news(4)
+    expect send("pat", "CUT news 1-2\nDELETE news\nOPEN news 4 a b") == "OK\nOK\nOK"
+    expect send("pat", "CUTS news") == "OK 0"
+    expect stored_rows("cut_lists").is_empty()
   })
 }
 

@@ -1,8 +1,9 @@
-// The commands of a producer, who opens shows and fetches them once they're published.
+// The commands of a producer, who opens and cuts shows, and fetches them once they're published.
 import server/config
 import server/listener
 import server/rules
 import ./check { Check }
+import ./cuts { Action }
 import ./erase
 import ./frames { FrameCount }
 import ./media { Media }
@@ -10,7 +11,7 @@ import ./playback
 import ./rejection { Rejection }
 import ./show { Name, Show }
 import ./state { database }
-import ./wire { parse_name, parse_number, send_listing, send_ok, send_spans }
+import ./wire { parse_name, parse_number, parse_span, send_listing, send_ok, send_spans }
 
 pub fn serve(edit connection: listener.Connection, encoders: config.Tokens, media: Media) {
   loop {
@@ -35,6 +36,19 @@ fn run(edit connection: listener.Connection, line: [u8], encoders: config.Tokens
       var check = Check(name, media)
       check.change((state, sound) => state.close_show(name, sound))
       send_ok(edit connection)
+    }
+    ["CUT", name, ..] => {
+      change_cuts(name, :cut, words[2..], media)
+      send_ok(edit connection)
+    }
+    ["UNCUT", name, ..] => {
+      change_cuts(name, :uncut, words[2..], media)
+      send_ok(edit connection)
+    }
+    ["CUTS", name] => {
+      state = database.state()
+      cuts = state.cuts(state.show(parse_name(name)).id)
+      send_spans(edit connection, cuts.spans)
     }
     ["STATUS", name] =>
       wire.send(edit connection, "OK {status(database.state().show(parse_name(name)))}\n")
@@ -61,6 +75,15 @@ fn open(name_word: Str, length: Str, encoder_words: [Str], known: config.Tokens)
   database.change(rules.no_caller(), (state, tx) => {
     state.open_show(name, Show(tx.new_id(), frame_count, encoders))
   })
+}
+
+fn change_cuts(name_word: Str, action: Action, range_words: [Str], media: Media) {
+  name = parse_name(name_word)
+  ranges = range_words.map(word => parse_span(word))
+  if ranges.is_empty() { fail Rejection.bad }
+
+  var check = Check(name, media)
+  check.change((state, sound) => state.change_cuts(name, action, ranges, sound))
 }
 
 fn list_shows() -> List<Text> {

@@ -1,9 +1,15 @@
 // The stored data, and the rules that every change to it has to follow.
-part state/reading, state/editing, state/dropping, state/clips, state/terms, proofs/state
+part state/reading
+part state/editing
+part state/dropping
+part state/cutting
+part state/clips
+part state/terms
+part proofs/state
 
 import server/saved_state
 import server/store
-import ./cuts { Cuts }
+import ./cuts { Action, Cuts }
 import ./feed { Feed, Label }
 import ./frames { are_separate, begin_in_order, covers, Frame, FrameCount, Span }
 import ./path { Splice }
@@ -25,6 +31,9 @@ pub data StoredPiece { label: Label, checksum: Checksum, size: Size }
 type PieceKey = (ShowId, Int, Int)
 
 data SpliceList { splices: List<Splice> }
+
+// A show that has never been cut has none of these.
+data CutList { cuts: Cuts }
 
 // Marks a show whose pieces may still have to be erased.
 data Deleted {}
@@ -55,6 +64,7 @@ pub type State {
   splice_lists: store.Table<ShowId, SpliceList> = store.Table(),
   deleted: store.Table<ShowId, Deleted> = store.Table(),
   last_drops: store.Table<ShowId, LastDrop> = store.Table(),
+  cut_lists: store.Table<ShowId, CutList> = store.Table(),
 
   // Rises whenever a show begins or ceases to be repairing, or has pieces dropped, so that nobody
   // has to list the shows to see.
@@ -99,6 +109,12 @@ pub State is saved_state.Stored {
 
     tx.guard_rule("a splice list stays as it is until its show is deleted", splices_are_fixed)
 
+    cuts_are_fixed = after.cut_lists.all_changes(before.cut_lists, (id, _, _) => {
+      not before.splice_lists.has(id) or after.deleted.has(id)
+    })
+
+    tx.guard_rule("a published show's cuts stay as they are until it's deleted", cuts_are_fixed)
+
     shows_move_on = after.shows.all_changes(before.shows, (_, was, now) => match (was, now) {
       (some(earlier), some(later)) => later.can_follow(earlier)
       (some(earlier), none) => after.deleted.has(earlier.id)
@@ -121,6 +137,7 @@ pub State is saved_state.Stored {
       proved require if before.is_valid() { pieces_are_apart }
       proved require if before.is_valid() { pieces_are_in_time }
       proved require if before.is_valid() { splices_are_fixed }
+      proved require if before.is_valid() { cuts_are_fixed }
       proved require if before.is_valid() { shows_move_on }
       proved require if before.is_valid() { repairs_are_counted }
     }
@@ -169,8 +186,12 @@ fn State.has_used(self, id: ShowId) -> Bool {
   }
 
   claim if not result { @splice_lists.row(id) is none and @deleted.row(id) is none }
+  claim if not result { @cut_lists.row(id) is none }
 
-  @shows.count_by(it => it.id, id) > 0 or @splice_lists.has(id) or @deleted.has(id)
+  @shows.count_by(it => it.id, id) > 0
+    or @splice_lists.has(id)
+    or @deleted.has(id)
+    or @cut_lists.has(id)
 }
 
 // Returns the show's id. Its pieces may be too many for one change, so they're left.
@@ -192,6 +213,7 @@ pub fn State.remove_show(edit self, name: Name) -> ShowId {
   @shows.remove(name)
   @splice_lists.remove(id)
   @last_drops.remove(id)
+  @cut_lists.remove(id)
   @deleted.insert(id, Deleted {})
   id
 }
@@ -259,18 +281,18 @@ fn State.assemble(edit self, name: Name, sound: Set<Checksum>) {
 
 fn State.best_path(self, found: Show) -> List<Splice>? {
   claim if result is some(splices) {
-    is_best_path(splices, @pieces, found)
+    is_best_path(splices, @pieces, found, @cuts_of(found.id))
   } else {
-    has_no_path(@pieces, found)
+    has_no_path(@pieces, found, @cuts_of(found.id))
   }
 
-  feeds = @feeds(found)
+  (feeds, cuts) = (@feeds(found), @cuts(found.id))
   prove every splices: List<Splice> {
-    is_saved_path(splices, @pieces, found)
-      == path.is_path(splices, feeds, found.frame_count, Cuts {})
+    is_saved_path(splices, @pieces, found, cuts)
+      == path.is_path(splices, feeds, found.frame_count, cuts)
   }
 
-  path.shortest(feeds, found.frame_count, Cuts {})
+  path.shortest(feeds, found.frame_count, cuts)
 }
 
 fn State.set_stage(edit self, name: Name, take stage: Stage) {

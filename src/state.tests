@@ -153,6 +153,12 @@ test "a published show can't get another piece, or another splice list" {
   expect not is_allowed(state => state.splice_lists.remove("film-id"))
 }
 
+test "a published show's cuts can't change" {
+  list = CutList { cuts: Cuts { spans: [Span { first: 0, end: 2 }] } }
+  expect is_allowed(state => state.cut_lists.put("news-id", list))
+  expect not is_allowed(state => state.cut_lists.put("film-id", list))
+}
+
 test "a show can't go back a stage, change its length or its encoders, or vanish" {
   expect is_allowed(state => state.set_stage("news", :repairing))
   expect not is_allowed(state => state.set_stage("film", :repairing))

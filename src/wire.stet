@@ -16,6 +16,8 @@ pub fn parse_name(word: Str) -> Name { Name.of(word) else fail Rejection.bad }
 
 pub fn parse_number(word: Str) -> Int { word.parse_digits(10) else fail Rejection.bad }
 
+pub fn parse_span(word: Str) -> Span { Span.from_word(word) else fail Rejection.bad }
+
 // Takes in up to one whole request while it waits, since the client may not read until that's sent.
 pub fn send(edit connection: listener.Connection, text: Str) {
   connection.send_while_reading(text, max_line_size + piece.max_size)

@@ -9,15 +9,21 @@ proof fn keys_go_by_frame(id: ShowId, feed: Int, bound: Int, first: Int) {
 }
 
 // A show's paths depend only on its own pieces.
-proof fn ignores_other_shows(found: Show, list: SpliceList?, pieces: Pieces, was: Pieces) {
+proof fn ignores_other_shows(
+  found: Show,
+  list: SpliceList?,
+  cuts: Cuts,
+  pieces: Pieces,
+  was: Pieces,
+) {
   require every key: PieceKey {
     if key.0 == found.id { identical(pieces.row(key), was.row(key)) }
   }
 
-  claim is_up_to_date(found, list, pieces) == is_up_to_date(found, list, was)
+  claim is_up_to_date(found, list, pieces, cuts) == is_up_to_date(found, list, was, cuts)
 
   prove every splices: List<Splice> {
-    is_saved_path(splices, pieces, found) == is_saved_path(splices, was, found)
+    is_saved_path(splices, pieces, found, cuts) == is_saved_path(splices, was, found, cuts)
   }
 }
 
@@ -30,12 +36,18 @@ proof fn keeps_other_shows(state: State, was: Pieces, id: ShowId) {
   claim every name: Name {
     if state.shows.row(name) is some(found)
         and found.id != id
-        and is_up_to_date(found, state.splice_lists.row(found.id), was) {
-      is_up_to_date(found, state.splice_lists.row(found.id), state.pieces)
+        and is_up_to_date(found, state.splice_lists.row(found.id), was, state.cuts_of(found.id)) {
+      is_up_to_date(found, state.splice_lists.row(found.id), state.pieces, state.cuts_of(found.id))
     }
   } by {
     if state.shows.row(name) is some(found) {
-      ignores_other_shows(found, state.splice_lists.row(found.id), state.pieces, was)
+      ignores_other_shows(
+        found,
+        state.splice_lists.row(found.id),
+        state.cuts_of(found.id),
+        state.pieces,
+        was,
+      )
     }
   }
 }

@@ -4,19 +4,21 @@ part of state
 // Some frames of one stored piece.
 pub data Clip { piece: StoredPiece, span: Span }
 
-pub data Playlist { id: ShowId, frame_count: FrameCount, clips: List<Clip> }
+pub data Playlist { id: ShowId, frame_count: Int, clips: List<Clip> }
 
 pub fn State.playlist(self, name: Name) -> Playlist {
   // A show can be played exactly if it's published.
   claim if @is_valid() { succeeds == (@shows.row(name)?.stage == :published) }
 
-  // The clips have each frame once and in order, from the feed that the splice list names for it.
+  // The clips have each kept frame once and in order, from the feed that the splice list names for
+  // it.
   claim if succeeds and @is_valid() {
     @shows.row(name) is some(found)
       and @splice_lists.row(found.id) is some(saved)
       and result.id == found.id
-      and result.frame_count == found.frame_count
-      and follow_on(result.clips, 0, found.frame_count)
+      and result.frame_count == frames_in(result.clips).size
+      and frames_in(result.clips)
+        == range_list(0, found.frame_count).filter(frame => not @cuts_of(found.id).has(frame))
       and every clip in result.clips {
         any splice in saved.splices { is_clip_of(clip, splice, @pieces, found.id) }
       }
@@ -26,15 +28,10 @@ pub fn State.playlist(self, name: Name) -> Playlist {
   splices = @splices(found.id)
 
   var clips = List<Clip>()
-  for done, splice in splices {
-    invariant if @is_valid() {
-      follow_on(clips, 0, if done == 0 { 0 } else { splices[done - 1].span.end })
-    }
+  for splice in splices { clips.append(@clips_of(found.id, splice)) }
 
-    clips.append(@clips_of(found.id, splice))
-  }
-
-  Playlist { id: found.id, frame_count: found.frame_count, clips }
+  frame_count = clips.sum(clip => clip.span.size())
+  Playlist { id: found.id, frame_count, clips }
 }
 
 fn State.clips_of(self, id: ShowId, splice: Splice) -> List<Clip> {
@@ -54,6 +51,11 @@ fn State.clips_of(self, id: ShowId, splice: Splice) -> List<Clip> {
     span = stored.label.span.overlap(splice.span) else panic("pieces_in finds only overlaps")
     Clip { piece: stored, span }
   })
+}
+
+// The numbers of the frames that the clips play, in turn.
+spec fn frames_in(clips: [Clip]) -> [Int] {
+  clips.flat_map(clip => range_list(clip.span.first, clip.span.end))
 }
 
 // Each clip begins where the one before it ends, and together they go from `first` to `end`.

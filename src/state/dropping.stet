@@ -4,8 +4,9 @@ part of state
 // Says which saved piece is meant, and which file has its bytes.
 pub data PieceFile { feed: Size, span: Span, checksum: Checksum }
 
-// A change would have published a show with these pieces, whose files haven't been read back.
-pub data Unchecked { files: List<PieceFile> }
+// A change would have published a show with these pieces, whose files haven't been read back. Each
+// is there once, though cuts may split it into many splices.
+pub data Unchecked { files: Set<PieceFile> }
 
 pub fn StoredPiece.file(self, feed: Size) -> PieceFile {
   PieceFile { feed, span: @label.span, checksum: @checksum }
@@ -17,13 +18,13 @@ fn State.unchecked_files(
   id: ShowId,
   splices: [Splice],
   sound: Set<Checksum>,
-) -> List<PieceFile> {
+) -> Set<PieceFile> {
   claim every file in result { not sound.has(file.checksum) }
   claim if result.is_empty() and are_well_filed(@pieces) {
     every splice in splices { uses_only(splice, @pieces, id, sound) }
   }
 
-  var files = List<PieceFile>()
+  var files = Set<PieceFile>()
   for done, splice in splices {
     invariant if files.is_empty() and are_well_filed(@pieces) {
       every i in 0..done { uses_only(splices[i], @pieces, id, sound) }
@@ -31,7 +32,7 @@ fn State.unchecked_files(
 
     used = @pieces_in(id, splice.feed, splice.span)
     unchecked = used.filter(stored => not sound.has(stored.checksum))
-    files.append(unchecked.map(stored => stored.file(splice.feed)))
+    files.extend(unchecked.map(stored => stored.file(splice.feed)))
   }
 
   files

@@ -21,12 +21,12 @@ pub fn State.feeds(self, found: Show) -> List<Feed> {
 }
 
 pub fn State.breaks(self, found: Show) -> List<Span> {
-  repair.breaks(@feeds(found), found.span(), Cuts {})
+  repair.breaks(@feeds(found), found.span(), @cuts(found.id))
 }
 
 pub fn State.needs(self, name: Name, encoder: Str) -> List<Span> {
   found = @show(name)
-  repair.needs(@feeds(found), found.feed_number(encoder), found.span(), Cuts {})
+  repair.needs(@feeds(found), found.feed_number(encoder), found.span(), @cuts(found.id))
 }
 
 // Returns a feed's pieces that have any of a span's frames, in order.

@@ -86,40 +86,38 @@ spec fn only_adds_to(pieces: Pieces, was: Pieces, id: ShowId, feed: Int) -> Bool
 
 // ## Shows
 
-// The splices go from the show's first frame to its last, with no gap and no overlap. Each enters
-// its feed at a saved fresh point, and has only saved frames.
-spec fn is_saved_path(splices: [Splice], pieces: Pieces, found: Show) -> Bool {
-  splices.size > 0
-    and splices[0].span.first == 0
-    and splices[splices.size - 1].span.end == found.frame_count
-    and every i in 1..splices.size { splices[i - 1].span.end == splices[i].span.first }
-    and every splice in splices {
-      splice.feed < found.encoders.size
-        and is_fresh(pieces, found.id, splice.feed, splice.span.first)
-        and every frame in splice.span.first..splice.span.end {
-          has_frame(pieces, found.id, splice.feed, frame)
-        }
-    }
-}
+spec fn State.cuts_of(self, id: ShowId) -> Cuts { @cut_lists.row(id)?.cuts else Cuts {} }
 
-spec fn is_best_path(splices: [Splice], pieces: Pieces, found: Show) -> Bool {
-  opaque
-  is_saved_path(splices, pieces, found) and every other: List<Splice> {
-    if is_saved_path(other, pieces, found) { splices.size <= other.size }
+// The splices have each of the show's kept frames once, in order, and no other frame. Each enters
+// its feed at a saved fresh point, and has only saved frames.
+spec fn is_saved_path(splices: [Splice], pieces: Pieces, found: Show, cuts: Cuts) -> Bool {
+  path.have_kept_frames(splices, found.frame_count, cuts) and every splice in splices {
+    splice.feed < found.encoders.size
+      and is_fresh(pieces, found.id, splice.feed, splice.span.first)
+      and every frame in splice.span.first..splice.span.end {
+        has_frame(pieces, found.id, splice.feed, frame)
+      }
   }
 }
 
-spec fn has_no_path(pieces: Pieces, found: Show) -> Bool {
+spec fn is_best_path(splices: [Splice], pieces: Pieces, found: Show, cuts: Cuts) -> Bool {
   opaque
-  every splices: List<Splice> { not is_saved_path(splices, pieces, found) }
+  is_saved_path(splices, pieces, found, cuts) and every other: List<Splice> {
+    if is_saved_path(other, pieces, found, cuts) { path.switches(splices) <= path.switches(other) }
+  }
 }
 
-// A show's stage and splice list are the ones that its pieces call for.
-spec fn is_up_to_date(found: Show, list: SpliceList?, pieces: Pieces) -> Bool {
+spec fn has_no_path(pieces: Pieces, found: Show, cuts: Cuts) -> Bool {
+  opaque
+  every splices: List<Splice> { not is_saved_path(splices, pieces, found, cuts) }
+}
+
+// A show's stage and splice list are the ones that its pieces and its cuts call for.
+spec fn is_up_to_date(found: Show, list: SpliceList?, pieces: Pieces, cuts: Cuts) -> Bool {
   match found.stage {
     :recording(awaited) => list is none and awaited.size > 0
-    :repairing => list is none and has_no_path(pieces, found)
-    :published => list is some(saved) and is_best_path(saved.splices, pieces, found)
+    :repairing => list is none and has_no_path(pieces, found, cuts)
+    :published => list is some(saved) and is_best_path(saved.splices, pieces, found, cuts)
   }
 }
 
@@ -154,7 +152,7 @@ spec fn State.has_own_ids(self) -> Bool {
 spec fn State.is_valid(self) -> Bool {
   are_well_filed(@pieces) and @has_own_ids() and every name: Name {
     if @shows.row(name) is some(found) {
-      is_up_to_date(found, @splice_lists.row(found.id), @pieces)
+      is_up_to_date(found, @splice_lists.row(found.id), @pieces, @cuts_of(found.id))
     }
   }
 }
@@ -166,7 +164,7 @@ spec fn State.is_valid_but_for(self, stale: Name) -> Bool {
       if name == stale {
         @splice_lists.row(found.id) is none
       } else {
-        is_up_to_date(found, @splice_lists.row(found.id), @pieces)
+        is_up_to_date(found, @splice_lists.row(found.id), @pieces, @cuts_of(found.id))
       }
     }
   }
