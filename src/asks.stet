@@ -1,6 +1,6 @@
 // Asks an encoder for the stretches that would bridge its shows' breaks. It's asked about a show
 // once on each connection, since more pieces can only shrink what's needed, and afresh whenever the
-// show has pieces dropped.
+// show has pieces dropped or its cuts changed.
 import tasks
 import server/listener
 import ./show { Name, ShowId }
@@ -28,9 +28,7 @@ pub fn Asks.catch_up(edit self, state: State) -> Text {
   }
 
   for id, name in broken {
-    if @open.has(id) and @seen_changes is some(seen) and not state.has_dropped_since(id, seen) {
-      continue
-    }
+    if @is_up_to_date(id, state) { continue }
 
     lines.add(ask(state, name, @encoder))
 
@@ -41,6 +39,13 @@ pub fn Asks.catch_up(edit self, state: State) -> Text {
   @open = broken
   @seen_changes = state.repair_changes
   lines
+}
+
+fn Asks.is_up_to_date(self, id: ShowId, state: State) -> Bool {
+  @open.has(id)
+    and @seen_changes is some(seen)
+    and not state.has_dropped_since(id, seen)
+    and not state.was_recut_since(id, seen)
 }
 
 fn ask(state: State, name: Name, encoder: Str) -> Text {

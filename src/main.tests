@@ -1004,6 +1004,43 @@ test "a cut that ends before a fresh point breaks the show, and moving its end p
   })
 }
 
+test "a broken show's encoders are asked afresh when its cuts change, and only then" {
+  with_server(() => {
+    open_news(12)
+    record("a", ["0-3 0"])
+    expect send("pat", "CLOSE news") == "OK"
+    expect (receive("a"), receive("b")) == ("NEED news 4-11", "NEED news 0-11")
+
+    expect send("pat", "CUT news 6-7") == "OK"
+    expect receive("a") == "NEED news 4-5\nNEED news 8-11"
+    expect receive("b") == "NEED news 0-5\nNEED news 8-11"
+
+    expect send("pat", "CUT news 6-7\nUNCUT news 0-5") == "OK\nOK"
+    expect send("pat", "OPEN film 2 c d\nCLOSE film\nCUT film 0-0") == "OK\nOK\nOK"
+    expect (receive("a"), receive("b")) == ("", "")
+    expect send("a", "HOLES news") == "OK 1\n4-11"
+
+    record("a", ["4-5"])
+    expect sends("b", "6-11 6 8") == "OK\nENOUGH news"
+    expect send("pat", "SPLICES news") == "OK 2\n0-5 a\n8-11 b"
+  })
+}
+
+test "a cut whose check finds a lost piece stands, and everyone is asked afresh once" {
+  with_server(() => {
+    open_news(6)
+    record("a", ["0-1 0", "4-5 4"])
+    expect send("pat", "CLOSE news") == "OK"
+    expect (receive("a"), receive("b")) == ("NEED news 2-3", "NEED news 0-3")
+
+    lose("news 4-5 4", "a4 a5")
+    expect send("pat", "CUT news 2-3\nCUTS news") == "OK\nOK 1\n2-3"
+    expect (receive("a"), receive("b")) == ("NEED news 4-5", "NEED news 4-5")
+    expect send("pat", "UNCUT news 2-3") == "OK"
+    expect (receive("a"), receive("b")) == ("NEED news 2-5", "NEED news 0-5")
+  })
+}
+
 test "a file that can't be read stops a cut that would publish it, but not one that leaves it out" {
   with_server(() => {
     open_news(6)

@@ -9,7 +9,7 @@ part proofs/state
 
 import server/saved_state
 import server/store
-import ./cuts { Action, Cuts }
+import ./cuts { Action, Cuts, max_cuts }
 import ./feed { Feed, Label }
 import ./frames { are_separate, begin_in_order, covers, Frame, FrameCount, Span }
 import ./path { Splice }
@@ -21,8 +21,9 @@ import ./show { Name, Show, ShowId, Stage }
 const max_shows = 100_000
 const max_pieces_per_feed = 100_000  // This is 27 hours of one-second pieces.
 
-// A feed that was filled as it recorded still has room to repair each hole, including the ends.
-const max_pieces_with_repairs = 2 * max_pieces_per_feed + 1
+// A feed that was filled as it recorded still has room to repair each hole, including the ends,
+// though each cut may split one in two.
+const max_pieces_with_repairs = 2 * max_pieces_per_feed + 1 + max_cuts
 
 // A verified piece, whose bytes are in the file that its checksum names.
 pub data StoredPiece { label: Label, checksum: Checksum, size: Size }
@@ -32,8 +33,8 @@ type PieceKey = (ShowId, Int, Int)
 
 data SpliceList { splices: List<Splice> }
 
-// A show that has never been cut has none of these.
-data CutList { cuts: Cuts }
+// A show's cuts, and what `repair_changes` was once they were made. It has none until it's cut.
+data CutList { cuts: Cuts, change: Int }
 
 // Marks a show whose pieces may still have to be erased.
 data Deleted {}
@@ -66,8 +67,8 @@ pub type State {
   last_drops: store.Table<ShowId, LastDrop> = store.Table(),
   cut_lists: store.Table<ShowId, CutList> = store.Table(),
 
-  // Rises whenever a show begins or ceases to be repairing, or has pieces dropped, so that nobody
-  // has to list the shows to see.
+  // Rises whenever a show begins or ceases to be repairing, or has pieces dropped, or has its
+  // cuts changed while it's repairing, so that nobody has to list the shows to see.
   pub readonly repair_changes: Int = 0,
 }
 

@@ -49,17 +49,17 @@ test "a feed that's at its quota can send the frame that it's asked for" {
   expect state.place_for("news", "news-id", "a", last).has_room
 }
 
-test "a feed takes 200,001 pieces with its repairs" {
+test "a feed takes 210,001 pieces with its repairs" {
   var state = State {}
   state.open_show("news", Show("news-id", 300_000, ["a", "b"]))
-  for n in 0..200_000 {
+  for n in 0..210_000 {
     state.pieces.insert(("news-id", 0, n + 1), stored(n + 1, n + 2))
   }
 
   state.close_show("news", all_sound())
 
-  expect state.place_for("news", "news-id", "a", Span { first: 0, end: 200_001 }).has_room
-  expect not state.place_for("news", "news-id", "a", Span { first: 0, end: 200_002 }).has_room
+  expect state.place_for("news", "news-id", "a", Span { first: 0, end: 210_001 }).has_room
+  expect not state.place_for("news", "news-id", "a", Span { first: 0, end: 210_002 }).has_room
 }
 
 // The feed has 100,000 one-frame pieces, with holes of some size before, between and after them.
@@ -85,6 +85,30 @@ test "however a full feed's pieces lie, there's room for a piece for each ask, w
     place.gaps.map(gap => stored(gap.first, gap.end)),
     all_sound(),
   )
+  expect state.show("news").stage is :published
+}
+
+test "a full feed has room for a piece for each ask, when the most cuts split them" {
+  set_time_limit(120s)
+  var state = State {}
+  state.open_show("news", Show("news-id", 400_003, ["a", "b"]))
+  for first in 3..400_003 by 4 {
+    state.pieces.insert(("news-id", 0, first), stored(first, first + 1))
+  }
+
+  ranges = List.filled_by(10_000, n => Span { first: 4 * n + 1, end: 4 * n + 2 })
+  state.change_cuts("news", :cut, ranges, all_sound())
+  state.close_show("news", all_sound())
+  asks = state.needs("news", "a")
+  expect asks.size == 110_001
+
+  // Each repair would search the show, so only the last is added in the usual way.
+  for span in asks[1..] {
+    state.pieces.insert(("news-id", 0, span.first), stored(span.first, span.end))
+  }
+
+  place = state.place_for("news", "news-id", "a", asks[0])
+  expect state.add_pieces("news", "a", place, [stored(0, 1)], all_sound())
   expect state.show("news").stage is :published
 }
 
@@ -154,7 +178,7 @@ test "a published show can't get another piece, or another splice list" {
 }
 
 test "a published show's cuts can't change" {
-  list = CutList { cuts: Cuts { spans: [Span { first: 0, end: 2 }] } }
+  list = CutList { cuts: Cuts { spans: [Span { first: 0, end: 2 }] }, change: 0 }
   expect is_allowed(state => state.cut_lists.put("news-id", list))
   expect not is_allowed(state => state.cut_lists.put("film-id", list))
 }

@@ -27,6 +27,17 @@ pub fn State.change_cuts(
     }
   }
 
+  // A repairing show's encoders will be asked afresh exactly if its cuts have changed.
+  claim if succeeds and (old @shows).row(name) is some(found) and found.stage is :repairing {
+    if @cuts_of(found.id) == (old self).cuts_of(found.id) {
+      identical(self, old self)
+    } else {
+      @repair_changes > old @repair_changes
+        and @cut_lists.row(found.id) is some(list)
+        and list.change > old @repair_changes
+    }
+  }
+
   claim if succeeds and (old self).is_valid() { @is_valid() and @plays_only_from(name, sound) }
 
   found = @show(name)
@@ -38,6 +49,12 @@ pub fn State.change_cuts(
 
 fn State.set_cuts(edit self, name: Name, take cuts: Cuts, sound: Set<Checksum>) {
   found = @show(name)
-  @cut_lists.put(found.id, CutList { cuts })
+  if found.stage is :repairing { @repair_changes += 1 }
+  @cut_lists.put(found.id, CutList { cuts, change: @repair_changes })
   if found.stage is :repairing { @assemble(name, sound) }
+}
+
+// Returns whether a show has had its cuts changed since `repair_changes` had this value.
+pub fn State.was_recut_since(self, id: ShowId, changes: Int) -> Bool {
+  @cut_lists.read(id, list => list.change > changes) else false
 }
