@@ -12,7 +12,7 @@ import ./show { Name, ShowId }
 import ./state { database, PieceFile, State, Unchecked }
 
 // A change to the state, which is given the checksums of the files that are known to be sound.
-type Step<E> = pure fn(edit State, Set<Checksum>) fails E | Unchecked
+type Step<T, E> = pure fn(edit State, Set<Checksum>) -> T fails E | Unchecked
 
 // What one request has found out about a show's files.
 pub type Check {
@@ -60,7 +60,11 @@ pub fn Check.drop_lost(edit self) {
 
 // Drops the lost pieces and takes the step, in one change, so nobody is asked about a state between
 // the two. If it fails, nothing is dropped. `saved` has the pieces that the step adds.
-pub fn Check.change<E: Copy + Owned>(edit self, saved: Set<PieceFile> = Set(), step: Step<E>) {
+pub fn Check.change<T: Copy + Owned, E: Copy + Owned>(
+  edit self,
+  saved: Set<PieceFile> = Set(),
+  step: Step<T, E>,
+) -> T {
   loop {
     return @try_change(saved, step) catch Unchecked { files } {
       for file in files { @read_back(file) }
@@ -69,7 +73,11 @@ pub fn Check.change<E: Copy + Owned>(edit self, saved: Set<PieceFile> = Set(), s
   }
 }
 
-fn Check.try_change<E: Copy + Owned>(edit self, saved: Set<PieceFile>, step: Step<E>) {
+fn Check.try_change<T: Copy + Owned, E: Copy + Owned>(
+  edit self,
+  saved: Set<PieceFile>,
+  step: Step<T, E>,
+) -> T {
   // A piece is dropped only if its file has just been found lost, or the step puts it back.
   claim before State.drop_pieces(_, _, id, lost) {
     every file in lost {
@@ -87,16 +95,18 @@ fn Check.try_change<E: Copy + Owned>(edit self, saved: Set<PieceFile>, step: Ste
   _hold = Hold(doubtful.map(file => file.checksum))
   for file in doubtful { @read_back(file) }
 
-  (encoders, dropped) = database.change(rules.no_caller(), (state, _) => {
+  (outcome, encoders, dropped) = database.change(rules.no_caller(), (state, _) => {
     pieces = state.drop_pieces(@name, @id, @lost.keys())
-    step(edit state, @sound)
-    (copy state.show(@name).encoders, pieces)
+    answer = step(edit state, @sound)
+    (answer, copy state.show(@name).encoders, pieces)
   })
 
   for file in dropped {
     Log.line("dropped a lost piece of {@name}, from {encoders[file.feed]}: {file.span.to_word()}")
     _ = tasks.yield_now()  // There may be millions.
   }
+
+  outcome
 }
 
 fn Check.read_back(edit self, file: PieceFile) {

@@ -27,6 +27,7 @@ claim never uses encoder.serve except [talk.handle_connection]
 // Only a producer opens, cuts, closes, plays or deletes a show, and only an encoder adds to a feed.
 claim never uses State.open_show except [producer.serve]
 claim never uses State.change_cuts except [producer.serve]
+claim never uses State.salvage except [producer.serve]
 claim never uses State.close_show except [producer.serve]
 claim never uses State.playlist except [producer.serve]
 claim never uses State.remove_show except [producer.serve]

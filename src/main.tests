@@ -965,7 +965,7 @@ test "in and out points survive a restart, and are fixed once the show is publis
     expect play("again") == "a2 a3 a4 a5 a6 a7"
     expect send("again", "SHOWS") == "OK 1\nnews 10 published"
 
-    for request in ["CUT news 2-2", "UNCUT news 0-1", "CUT news 0-1"] {
+    for request in ["CUT news 2-2", "UNCUT news 0-1", "CUT news 0-1", "SALVAGE news 5"] {
       expect send("again", request) == "ERR published"
     }
 
@@ -1048,6 +1048,7 @@ test "a file that can't be read stops a cut that would publish it, but not one t
     expect send("pat", "CLOSE news") == "OK"
     while_unreadable("news 4-5 4", "a4 a5", () => {
       expect send("pat", "CUT news 2-3") == "ERR down"
+      expect send("pat", "SALVAGE news 2") == "ERR down"
       expect send("pat", "CUTS news") == "OK 0"
       expect send("pat", "CUT news 2-5") == "OK"
       expect play("pat") == "a0 a1"
@@ -1077,7 +1078,7 @@ test "cuts are joined and split, and a request that's refused changes none" {
     }
 
     expect send("pat", "CUT film 0-0\nCUTS film") == "ERR missing\nERR missing"
-    request = each("CUT news 0-0", "UNCUT news 1-1", "CUTS news")
+    request = each("CUT news 0-0", "UNCUT news 1-1", "CUTS news", "SALVAGE news 8")
     expect last_words("a", "{request}\n") == "ERR unknown"
     expect send("pat", "CUTS news") == "OK 2\n1-1\n3-4"
   })
@@ -1106,6 +1107,121 @@ test "a deleted show's cuts go with it" {
     expect send("pat", "CUT news 1-2\nDELETE news\nOPEN news 4 a b") == "OK\nOK\nOK"
     expect send("pat", "CUTS news") == "OK 0"
     expect stored_rows("cut_lists").is_empty()
+  })
+}
+
+// ## Salvaging
+
+test "a show's breaks are cut and it's published, only if they're no more than the producer allows" {
+  with_server(() => {
+    open_news(14)
+    record("a", ["0-3 0", "6-11 9"])
+    record("b", ["0-4 0", "7-11 8"])
+    expect send("pat", "CUT news 12-13\nSALVAGE news 9") == "OK\nERR pending"
+    expect send("pat", "CLOSE news\nBREAKS news") == "OK\nOK 1\n5-7"
+    expect (receive("a"), receive("b")) == ("NEED news 4-5", "NEED news 5-6")
+    expect send("pat", "SALVAGE news 2\nCUTS news") == "ERR broken\nOK 1\n12-13"
+
+    expect send("pat", "SALVAGE news {each("3", "9".repeat(30))}") == "OK 1\n5-7"
+    expect (receive("a"), receive("b")) == ("ENOUGH news", "ENOUGH news")
+    expect send("pat", "CUTS news") == "OK 2\n5-7\n12-13"
+    expect send("pat", "SPLICES news") == "OK 2\n0-4 b\n8-11 b"
+    expect play("pat") == "b0 b1 b2 b3 b4 b8 b9 b10 b11"
+  })
+}
+
+test "salvaging needs a whole number, and a frame to keep" {
+  with_server(() => {
+    open_news(8)
+    expect send("pat", "CUT news 1-1 3-4\nCLOSE news") == "OK\nOK"
+    for most in ["-1", "+8", "1.5", "all"] {
+      expect send("pat", "SALVAGE news {most}") == "ERR bad"
+    }
+
+    expect send("pat", "SALVAGE news 8\nSALVAGE film 8") == "ERR broken\nERR missing"
+    expect send("pat", "CUTS news") == "OK 2\n1-1\n3-4"
+  })
+}
+
+// Frames 4 and 5 are broken.
+fn close_with_a_break() {
+  open_news(8)
+  record("a", ["0-1 0", "2-3 2", "6-7 6"])
+  expect send("pat", "CLOSE news") == "OK"
+  expect (receive("a"), receive("b")) == ("NEED news 4-5", "NEED news 0-5")
+}
+
+test "a lost piece counts toward what's salvaged, and stays dropped if that's too much" {
+  with_server(() => {
+    close_with_a_break()
+    lose("news 2-3 2", "a2 a3")
+    if each(false, true) {
+      expect send("pat", "SALVAGE news 2") == "ERR broken"
+      expect send("pat", "CUTS news\nBREAKS news") == "OK 0\nOK 1\n2-5"
+      expect receive("a") == "NEED news 2-5"
+    }
+
+    expect send("pat", "SALVAGE news 4") == "OK 1\n2-5"
+    expect receive("a") == "ENOUGH news"
+    expect play("pat") == "a0 a1 a6 a7"
+  })
+}
+
+test "salvaging can't leave more than 10,000 cuts, though its drops stand" {
+  with_server(() => {
+    open_news(20_004)
+    make_most_cuts()
+    record("a", ["20000-20000 20000", "20001-20001 20001", "20002-20002 20002"])
+    frames = List.filled_by(10_000, n => " {2 * n + 1}").join("")
+    record("b", ["0-19999{frames}"])
+    expect send("pat", "CLOSE news\nSALVAGE news 0") == "OK\nERR broken"
+    expect send("pat", "SALVAGE news 9") == "ERR full"
+
+    expect send("pat", "CUT news 1-1") == "OK"
+    lose("news 20001-20001 20001", "a20001")
+    expect send("pat", "SALVAGE news 9\nBREAKS news") == "ERR full\nOK 2\n20001-20001\n20003-20003"
+    expect send("pat", "CUT news 3-3\nSALVAGE news 9") == "OK\nOK 2\n20001-20001\n20003-20003"
+  })
+}
+
+test "a repair or a mended file that comes during the check isn't cut" {
+  with_server(() => {
+    close_with_a_break()
+    lose("news 2-3 2", "a2 a3")
+    reply = during_check("pat", "SALVAGE news 2\n", file_of("news 6-7 6", "a6 a7"), () => {
+      expect sends("a", "2-4 2") == "OK\nNEED news 5-5"
+    })
+
+    expect reply == "OK 1\n5-5"
+    expect play("pat") == "a0 a1 a2 a3 a4 a6 a7"
+  })
+}
+
+test "a show that's published during another request's check keeps the cuts that it had" {
+  with_server(() => {
+    close_with_a_break()
+    request = each("SALVAGE news 2\n", "CUT news 4-5\n")
+    reply = during_check("pat", request, file_of("news 6-7 6", "a6 a7"), () => {
+      expect sends("b", "0-7 0") == "OK\nENOUGH news"
+    })
+
+    expect reply == "ERR published"
+    expect send("pat", "CUTS news") == "OK 0"
+    expect play("pat") == "b0 b1 b2 b3 b4 b5 b6 b7"
+  })
+}
+
+test "cuts that another producer makes during the check count for it" {
+  with_server(() => {
+    close_with_a_break()
+    sign_in_producer("pat-again")
+    most = each(2, 3)
+    reply = during_check("pat", "SALVAGE news {most}\n", file_of("news 6-7 6", "a6 a7"), () => {
+      expect send("pat-again", "CUT news 0-0") == "OK"
+    })
+
+    expect reply == if most == 2 { "ERR broken" } else { "OK 2\n1-1\n4-5" }
+    expect send("pat", "CUTS news") == if most == 2 { "OK 1\n0-0" } else { "OK 2\n0-1\n4-5" }
   })
 }
 

@@ -5,7 +5,7 @@ import server/rules
 import ./check { Check }
 import ./cuts { Action }
 import ./erase
-import ./frames { FrameCount }
+import ./frames { FrameCount, max_frames, Span }
 import ./media { Media }
 import ./playback
 import ./rejection { Rejection }
@@ -50,6 +50,10 @@ fn run(edit connection: listener.Connection, line: [u8], encoders: config.Tokens
       cuts = state.cuts(state.show(parse_name(name)).id)
       send_spans(edit connection, cuts.spans)
     }
+    ["SALVAGE", name, most] => {
+      spans = salvage(parse_name(name), parse_most(most), media)
+      send_spans(edit connection, spans)
+    }
     ["STATUS", name] =>
       wire.send(edit connection, "OK {status(database.state().show(parse_name(name)))}\n")
     ["BREAKS", name] => {
@@ -84,6 +88,21 @@ fn change_cuts(name_word: Str, action: Action, range_words: [Str], media: Media)
 
   var check = Check(name, media)
   check.change((state, sound) => state.change_cuts(name, action, ranges, sound))
+}
+
+// Returns the ranges that it cut.
+fn salvage(name: Name, most: Int, media: Media) -> List<Span> {
+  var check = Check(name, media)
+  match check.change((state, sound) => state.salvage(name, most, sound)) {
+    :cut(spans) => spans
+    :refused(reason) => fail reason
+  }
+}
+
+// Any whole number will do. One that's too large for an Int is more than any show has.
+fn parse_most(word: Str) -> Int {
+  if not word.bytes.all(byte => byte.is_digit()) { fail Rejection.bad }
+  word.parse_digits(10) else max_frames
 }
 
 fn list_shows() -> List<Text> {

@@ -8,5 +8,6 @@ pub type Rejection =
   | damaged    // The piece doesn't match its checksum.
   | conflict   // The piece differs from one that this feed already has, where they overlap.
   | published  // The show is published, so it can't be cut, and the piece restores no file.
-  | pending    // The show isn't published yet.
+  | pending    // The show isn't published yet, or is to be salvaged while it's recording.
+  | broken     // Salvaging would cut more frames than the producer allows, or all of them.
   | full       // There would be too many shows, or pieces in a feed, or cuts in a show.

@@ -88,6 +88,20 @@ spec fn only_adds_to(pieces: Pieces, was: Pieces, id: ShowId, feed: Int) -> Bool
 
 spec fn State.cuts_of(self, id: ShowId) -> Cuts { @cut_lists.row(id)?.cuts else Cuts {} }
 
+// Some feed has saved this frame, and all the others back to a fresh point, and none of them is
+// cut.
+spec fn is_playable(pieces: Pieces, found: Show, cuts: Cuts, frame: Int) -> Bool {
+  any feed in 0..found.encoders.size {
+    any first: Frame {
+      first <= frame
+        and is_fresh(pieces, found.id, feed, first)
+        and every between in first..frame + 1 {
+          has_frame(pieces, found.id, feed, between) and not cuts.has(between)
+        }
+    }
+  }
+}
+
 // The splices have each of the show's kept frames once, in order, and no other frame. Each enters
 // its feed at a saved fresh point, and has only saved frames.
 spec fn is_saved_path(splices: [Splice], pieces: Pieces, found: Show, cuts: Cuts) -> Bool {
