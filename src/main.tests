@@ -7,10 +7,11 @@ import server/scenarios {
   count_files_containing, main_host, read_file_bytes, remove_file, stored_rows, write_file,
   checkpoint, close, power_loss, send_sigterm, set_disk_fault, start, wait, write_bytes,
 }
+import ./cuts { Action }
 import ./frames { Span }
 import ./tapes {
-  broken_frames, feeds_on_air, fewest_switches, frames_where, needed_frames, random_tape, stretches,
-  Tape, tape_of,
+  broken_frames, feeds_on_air, fewest_switches, frames_where, kept_frames, needed_frames,
+  random_cut, random_tape, stretches, Tape, tape_of,
 }
 
 with scenarios
@@ -1225,6 +1226,58 @@ test "cuts that another producer makes during the check count for it" {
   })
 }
 
+test "when producers cut a show at once, no cut is forgotten, and a frame is still kept" {
+  with_server(() => {
+    open_news(3)
+    for i in 0..3 { sign_in_producer("pat-{i}") }
+    replies = simulate(only: [], () => tasks.map_index(3, i => send("pat-{i}", "CUT news {i}-{i}")))
+
+    expect replies.sorted() == ["ERR bad", "OK", "OK"]
+    expect send("pat", "CUTS news") == listing_of([0, 1, 2].filter(i => replies[i] == "OK"))
+  })
+}
+
+test "when a repair races with salvaging, the reply says which frames were left out" {
+  with_server(() => {
+    close_with_a_break()
+    set_disk_fault(:slow(10ms))
+    delay = Duration.from_ms(20 * each(0..6))
+    (uploaded, salvaged) = simulate(
+      only: [],
+      () => tasks.all(
+        () => sends("a", "4-5"),
+        () => {
+          wait(delay)
+          send("pat", "SALVAGE news 2")
+        },
+      ),
+    )
+
+    outcome = (uploaded, salvaged, send("pat", "CUTS news"), play("pat"))
+    expect outcome == ("OK\nENOUGH news", "ERR published", "OK 0", "a0 a1 a2 a3 a4 a5 a6 a7")
+      or outcome == ("ERR published\nENOUGH news", "OK 1\n4-5", "OK 1\n4-5", "a0 a1 a2 a3 a6 a7")
+  })
+}
+
+test "whatever fails, a show is salvaged whole or not at all" {
+  with_server(() => {
+    close_with_a_break()
+    lose("news 2-3 2", "a2 a3")
+    reply = simulate(() => send("pat", "SALVAGE news 4"))
+
+    power_loss()
+    start([])
+    sign_in_producer("again")
+    if send("again", "STATUS news") == "OK repairing" {
+      expect not reply.starts_with("OK")
+      expect send("again", "CUTS news\nSALVAGE news 4") == "OK 0\nOK 1\n2-5"
+    }
+
+    expect send("again", "CUTS news") == "OK 1\n2-5"
+    expect play("again") == "a0 a1 a6 a7"
+  })
+}
+
 // ## Deleting
 
 test "a deleted show leaves nothing to one that takes its name, and its encoders are told" {
@@ -1436,6 +1489,8 @@ type Step =
   | lose(piece: u8, Loss)
   | done(Encoder)
   | answer_asks(Encoder)
+  | cut(Action, first: u8, length: u8)
+  | salvage(most: u8)
   | close
   | restart
   | reopen
@@ -1449,7 +1504,8 @@ type Model {
   originals: List<Tape>,
   sent: List<Tape>,  // the frames of the pieces in `saved`
   saved: List<SavedPiece> = [],
-  has_dropped: Bool = false,  // whether the latest request dropped any
+  cut: List<Int> = [],        // the frames that are left out
+  asks_afresh: Bool = false,  // whether the latest request dropped a piece or changed the cuts
   awaited: List<Encoder> = copy Encoder.all,
   edition: Int = 0,  // Each show that takes the name has its own frames.
 }
@@ -1468,7 +1524,7 @@ fn Model.frame(self, encoder: Encoder, frame: Int) -> Text { "{encoder.name}{fra
 
 fn Model.status(self) -> Text {
   if not @awaited.is_empty() { return "recording {@awaited.map(it => it.name).join(" ")}" }
-  if fewest_switches(@sent, []) is none { "repairing" } else { "published" }
+  if fewest_switches(@sent, @cut) is none { "repairing" } else { "published" }
 }
 
 fn listing_of(frames: [Int]) -> Text {
@@ -1482,8 +1538,8 @@ fn Model.notices(self, encoder: Encoder, was: Str) -> Text {
     return if was == "repairing" { "\nENOUGH news" } else { "" }
   }
 
-  if was == "repairing" and not @has_dropped { return "" }
-  stretches(needed_frames(@sent, Int(encoder), []))
+  if was == "repairing" and not @asks_afresh { return "" }
+  stretches(needed_frames(@sent, Int(encoder), @cut))
     .map(((first, last)) => "\nNEED news {first}-{last}")
     .join("")
 }
@@ -1498,7 +1554,7 @@ fn Model.expect_reply(edit self, was: Str, client: Str, request: [u8], reply: St
     }
   }
 
-  @has_dropped = false
+  @asks_afresh = false
 }
 
 fn Model.sign_in(self) {
@@ -1591,20 +1647,59 @@ fn Model.lose_and_resend(edit self) {
 fn Model.drop_pieces(edit self, dropped: [SavedPiece]) {
   @saved.retain(piece => not dropped.has(piece))
   for piece in dropped {
-    @has_dropped = true
+    @asks_afresh = true
     for frame in piece.frames { @sent[Int(piece.encoder)][frame] = :hole }
   }
 }
 
 // Returns the lost pieces that the best path would use.
 fn Model.lost_on_air(self) -> List<SavedPiece> {
-  on_air = feeds_on_air(@sent, []) else return []
+  on_air = feeds_on_air(@sent, @cut) else return []
   @saved.filter(it => it.is_lost and it.frames.any(frame => on_air.has((frame, Int(it.encoder)))))
 }
 
 // This follows each request that might publish the show.
 fn Model.assemble(edit self) {
   while @awaited.is_empty() and not @lost_on_air().is_empty() { @drop_pieces(@lost_on_air()) }
+}
+
+fn Model.change_cuts(edit self, action: Action, frames: [Int]) {
+  was = @status()
+  ranges = stretches(frames).reversed().map(((first, last)) => " {first}-{last}").join("")
+  reply = @receive_cuts(action, frames)
+  @expect_reply(was, "pat", "{action.name.upper_ascii()} news{ranges}\n", reply)
+}
+
+fn Model.receive_cuts(edit self, action: Action, frames: [Int]) -> Text {
+  if frames.is_empty() { return "ERR bad" }
+  if @status() == "published" { return "ERR published" }
+
+  cut = frames_where(@sent[0], n => if frames.has(n) { action is :cut } else { @cut.has(n) })
+  if cut.size == @frame_count() { return "ERR bad" }
+  if cut != @cut {
+    @cut = cut
+    @asks_afresh = true
+    @assemble()
+  }
+
+  "OK"
+}
+
+fn Model.receive_salvage(edit self, most: Int) -> Text {
+  if not @awaited.is_empty() { return "ERR pending" }
+  if @status() == "published" { return "ERR published" }
+
+  earlier = copy @cut
+  loop {
+    broken = broken_frames(@sent, earlier)
+    if broken.size > most or broken == kept_frames(@sent, earlier) { return "ERR broken" }
+
+    @cut = (earlier + broken).sorted()
+    lost = @lost_on_air()
+    if lost.is_empty() { return listing_of(broken) }
+    @cut = earlier
+    @drop_pieces(lost)
+  }
 }
 
 fn Model.frames_from(self, first: u8, length: u8) -> List<Int> {
@@ -1618,7 +1713,7 @@ fn Model.take_step(edit self, step: Step) {
     :upload(encoder, first, length) => @upload(encoder, @frames_from(first, length), false)
     :upload_damaged(encoder, first, length) => @upload(encoder, @frames_from(first, length), true)
     :answer_asks(encoder) => if was == "repairing" {
-      @upload(encoder, needed_frames(@sent, Int(encoder), []), false)
+      @upload(encoder, needed_frames(@sent, Int(encoder), @cut), false)
     }
     :lose(piece, loss) => @lose(piece, loss)
     :done(encoder) => {
@@ -1630,6 +1725,11 @@ fn Model.take_step(edit self, step: Step) {
       @awaited.clear()
       if was != "published" { @assemble() }
       @expect_reply(was, "pat", "CLOSE news\n", "OK")
+    }
+    :cut(action, first, length) => @change_cuts(action, @frames_from(first, length))
+    :salvage(most) => {
+      reply = @receive_salvage(most % 24)
+      @expect_reply(was, "pat", "SALVAGE news {most % 24}\n", reply)
     }
     :restart => {
       power_loss()
@@ -1649,7 +1749,8 @@ fn Model.take_step(edit self, step: Step) {
 
 fn Model.expect_same_as_server(self) {
   expect send("pat", "STATUS news") == "OK {@status()}"
-  expect send("pat", "BREAKS news") == listing_of(broken_frames(@sent, []))
+  expect send("pat", "CUTS news") == listing_of(@cut)
+  expect send("pat", "BREAKS news") == listing_of(broken_frames(@sent, @cut))
   for encoder in Encoder.all {
     tape = @sent[Int(encoder)]
     holes = frames_where(tape, frame => tape[frame] is :hole)
@@ -1667,21 +1768,23 @@ fn Model.expect_same_as_server(self) {
 fn Model.expect_best_path(self) {
   listing = send("pat", "SPLICES news")
   splices = listing.lines()[1..]
-  expect some(splices.size - 1) == fewest_switches(@sent, [])
 
-  var frames = List<Text>()
+  var on_air = List<(Int, Int)>()
   for splice in splices {
     [first, last, name] = splice.split_in(ascii_set("- ")).list() else panic("that isn't a splice")
-    encoder = Encoder.from_name(name) else panic("that isn't an encoder")
-    tape = @sent[Int(encoder)]
-    expect first.to_int() == frames.size and tape[frames.size] is :fresh
-    for frame in frames.size..=(last.to_int() else panic("that isn't a frame")) {
-      expect tape[frame] is not :hole
-      frames.push(@frame(encoder, frame))
+    feed = Int(Encoder.from_name(name) else panic("that isn't an encoder"))
+    span = Span.from_word("{first}-{last}") else panic("that isn't a range")
+    expect @sent[feed][span.first] is :fresh
+    expect not on_air.has((span.first - 1, feed))
+    for frame in span.first..span.end {
+      expect @sent[feed][frame] is not :hole
+      on_air.push((frame, feed))
     }
   }
 
-  expect frames.size == @frame_count()
+  expect on_air.map(((frame, _)) => frame) == kept_frames(@sent, @cut)
+  expect some(on_air.chunks_by(((_, feed)) => feed).size - 1) == fewest_switches(@sent, @cut)
+  frames = on_air.map(((frame, feed)) => @frame(Encoder.all[feed], frame))
 
   // Only a piece that was lost after the show was published can cut it short.
   if @lost_on_air().is_empty() {
@@ -1693,23 +1796,46 @@ fn Model.expect_best_path(self) {
   }
 }
 
-test "the server agrees with a model, through repairs, losses and restarts" (
+// Opens a show, which is cut half of the time, and has lost a few pieces. Each feed begins with
+// about half of its frames, so that few steps are needed to reach a path.
+fn record_drawn_show(length: u8) -> Model {
+  var model = Model(24 - length % 24, 0)
+  model.sign_in()
+  model.open()
+  for encoder in Encoder.all {
+    pattern = Sim.below(256)
+    kept = frames_where(model.sent[0], frame => (pattern >> (frame / 3)) % 2 == 1)
+    model.upload(encoder, kept, false)
+  }
+
+  for _ in 0..Sim.below(4) { model.lose(Sim.below(256), :spoiled) }
+  if Sim.below(2) == 0 { model.change_cuts(:cut, random_cut(model.originals)) }
+  model
+}
+
+test "the server agrees with a model, as a closed show is cut and salvaged" (length: u8, most: u8) {
+  with_server(() => {
+    var model = record_drawn_show(length)
+    model.take_step(:close)
+    for action in [Action.cut, Action.uncut, Action.cut] {
+      model.lose(Sim.below(256), :spoiled)
+      model.change_cuts(action, random_cut(model.sent))
+      model.expect_same_as_server()
+    }
+
+    model.take_step(:salvage(most))
+    model.take_step(:salvage(23))
+    expect model.status() == "published"
+      or broken_frames(model.sent, model.cut) == kept_frames(model.sent, model.cut)
+  })
+}
+
+test "the server agrees with a model, through repairs, cuts, losses and restarts" (
   length: u8,
   steps: Steps,
 ) {
   with_server(() => {
-    var model = Model(24 - length % 24, 0)
-    model.sign_in()
-    model.open()
-
-    // Each feed begins with about half of its frames, so that few steps are needed to reach a path.
-    for encoder in Encoder.all {
-      pattern = Sim.below(256)
-      kept = frames_where(model.sent[0], frame => (pattern >> (frame / 3)) % 2 == 1)
-      model.upload(encoder, kept, false)
-    }
-
-    for _ in 0..Sim.below(4) { model.lose(Sim.below(256), :spoiled) }
+    var model = record_drawn_show(length)
     model.lose_and_resend()
     for step in steps { model.take_step(step) }
 
@@ -1721,7 +1847,8 @@ test "the server agrees with a model, through repairs, losses and restarts" (
       for encoder in Encoder.all { model.take_step(:answer_asks(encoder)) }
     }
 
-    expect (model.status() == "published") == (fewest_switches(model.originals, []) is not none)
+    expect (model.status() == "published")
+      == (fewest_switches(model.originals, model.cut) is not none)
 
     // However much of a published show is lost, its encoders can put it all back.
     if model.status() == "published" {
