@@ -54,6 +54,7 @@ pub fn Feed.runs(self, cuts: Cuts) -> List<Span> {
   claim every frame: Int { covers(result, frame) == @carries(frame, cuts) }
   claim are_separate(result)
 
+  if cuts.spans.is_empty() { return @playable(all_frames) }  // This saves a sort.
   joined(cuts.kept(all_frames).flat_map(stretch => @playable(stretch)) + cuts.spans)
 }
 
@@ -63,6 +64,8 @@ fn Feed.playable(self, stretch: Span) -> List<Span> {
   claim every frame: Int {
     covers(result, frame) == (frame < stretch.end and @can_reach_from(stretch.first, frame))
   }
+
+  claim are_separate(result)
 
   from = @pieces.partition_point(piece => piece.span.end <= stretch.first)
   to = @pieces.partition_point(piece => piece.span.first < stretch.end)

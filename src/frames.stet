@@ -16,6 +16,8 @@ pub fn Span.size(self) -> Int { @end - @first }
 
 pub fn Span.has(self, frame: Int) -> Bool { @first <= frame < @end }
 
+pub fn Span.has_all(self, other: Span) -> Bool { @first <= other.first and other.end <= @end }
+
 // Returns the frames that are in both spans, if there are any.
 pub fn Span.overlap(self, other: Span) -> Span? {
   (first, end) = (max(@first, other.first), min(@end, other.end))

@@ -1,6 +1,7 @@
 // Sends a published show, one piece at a time.
 import server/listener
 import ./media { Media }
+import ./piece { Checksum, Piece }
 import ./show { Name }
 import ./state { database, State }
 
@@ -15,10 +16,9 @@ pub fn play(edit connection: listener.Connection, name: Name, media: Media) {
         bytes == "OK {list.frame_count}\n"
       } else {
         list.clips.get(sent - 1) is some(clip)
-          and last Media.load(_, id, checksum) returned piece
-          and id == list.id
-          and checksum == clip.piece.checksum
-          and bytes == piece.frames(clip.span)
+          and any Media.load(_, id, checksum) returned piece {
+            id == list.id and checksum == clip.file.checksum and bytes == piece.frames(clip.span)
+          }
       }
   }
 
@@ -29,14 +29,23 @@ pub fn play(edit connection: listener.Connection, name: Name, media: Media) {
 
   playlist = database.state().playlist(name)
   connection.send("OK {playlist.frame_count}\n")
-  for clip in playlist.clips {
-    connection.reserve_memory(clip.piece.size)
-    piece = media.load(playlist.id, clip.piece.checksum) catch e {
-      // It's too late for an ERR, which the client would take for a frame.
-      Log.line("can't play {name}: {e}")
-      fail listener.EndReason.aborted
+
+  // Cuts may split a piece into thousands of clips, so it stays in memory until the last of them.
+  // That's at most one piece for each feed.
+  var last_clips = Map<Checksum, Int>(), unfinished = Map<Checksum, Piece>()
+  for n, clip in playlist.clips { last_clips[clip.file.checksum] = n }
+  for n, clip in playlist.clips {
+    checksum = clip.file.checksum
+    piece = unfinished.swap_remove(checksum) else {
+      connection.reserve_memory(clip.file_size)
+      media.load(playlist.id, checksum) catch e {
+        // It's too late for an ERR, which the client would take for a frame.
+        Log.line("can't play {name}: {e}")
+        fail listener.EndReason.aborted
+      }
     }
 
     connection.send(piece.frames(clip.span))
+    if last_clips.get(checksum) != n { unfinished[checksum] = piece }
   }
 }

@@ -1,8 +1,8 @@
-// Turns a published show's splice list into the parts of saved pieces that have its frames.
+// Turns a show's splice list into the parts of saved pieces that have its frames.
 part of state
 
 // Some frames of one stored piece.
-pub data Clip { piece: StoredPiece, span: Span }
+pub data Clip { file: PieceFile, file_size: Size, span: Span }
 
 pub data Playlist { id: ShowId, frame_count: Int, clips: List<Clip> }
 
@@ -25,13 +25,25 @@ pub fn State.playlist(self, name: Name) -> Playlist {
   }
 
   found = @show(name)
-  splices = @splices(found.id)
+  clips = @clips(found.id, @splices(found.id))
+  Playlist { id: found.id, frame_count: clips.sum(clip => clip.span.size()), clips }
+}
 
-  var clips = List<Clip>()
-  for splice in splices { clips.append(@clips_of(found.id, splice)) }
+fn State.clips(self, id: ShowId, splices: [Splice]) -> List<Clip> {
+  // Looking a piece up copies its label, which may have millions of fresh points, and cuts may put
+  // it in thousands of splices. So a splice that's all in its feed's latest piece needs no lookup.
+  var clips = List<Clip>(), latest = Map<Size, Clip>()
+  for splice in splices {
+    if latest.get(splice.feed) is some(clip) and clip.file.span.has_all(splice.span) {
+      clips.push(Clip { ..clip, span: splice.span })
+    } else {
+      found = @clips_of(id, splice)
+      if found.last() is some(last) { latest[splice.feed] = last }
+      clips.append(found)
+    }
+  }
 
-  frame_count = clips.sum(clip => clip.span.size())
-  Playlist { id: found.id, frame_count, clips }
+  clips
 }
 
 fn State.clips_of(self, id: ShowId, splice: Splice) -> List<Clip> {
@@ -49,7 +61,7 @@ fn State.clips_of(self, id: ShowId, splice: Splice) -> List<Clip> {
   proof leave_no_gap(found, @pieces, id, splice.feed, splice.span)
   found.map(stored => {
     span = stored.label.span.overlap(splice.span) else panic("pieces_in finds only overlaps")
-    Clip { piece: stored, span }
+    Clip { file: stored.file(splice.feed), file_size: stored.size, span }
   })
 }
 
@@ -68,8 +80,10 @@ spec fn follow_on(clips: [Clip], first: Int, end: Int) -> Bool {
 
 // The clip's piece is saved in the splice's feed, and its frames are in both.
 spec fn is_clip_of(clip: Clip, splice: Splice, pieces: Pieces, id: ShowId) -> Bool {
-  whole = clip.piece.label.span
-  pieces.row((id, splice.feed, whole.first)) == clip.piece
+  whole = clip.file.span
+  pieces.row((id, splice.feed, whole.first)) is some(stored)
+    and stored.label.span == whole
+    and stored.checksum == clip.file.checksum
     and max(whole.first, splice.span.first) <= clip.span.first
     and clip.span.end <= min(whole.end, splice.span.end)
 }

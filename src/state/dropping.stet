@@ -24,18 +24,7 @@ fn State.unchecked_files(
     every splice in splices { uses_only(splice, @pieces, id, sound) }
   }
 
-  var files = Set<PieceFile>()
-  for done, splice in splices {
-    invariant if files.is_empty() and are_well_filed(@pieces) {
-      every i in 0..done { uses_only(splices[i], @pieces, id, sound) }
-    }
-
-    used = @pieces_in(id, splice.feed, splice.span)
-    unchecked = used.filter(stored => not sound.has(stored.checksum))
-    files.extend(unchecked.map(stored => stored.file(splice.feed)))
-  }
-
-  files
+  Set.of(@clips(id, splices).map(clip => clip.file).filter(file => not sound.has(file.checksum)))
 }
 
 // Removes those of these pieces that the show still has, unless it's published, and returns them.
