@@ -30,7 +30,9 @@ pub fn Cuts.after(self, action: Action, ranges: [Span], whole: Span) -> Cuts {
   }
 
   cuts = Cuts { spans }
-  if cuts.kept(whole).is_empty() { fail Rejection.bad }
+  kept = cuts.kept(whole)
+  if kept.is_empty() { fail Rejection.bad }
+  prove covers(kept, kept[0].first)
   if spans.size > max_cuts { fail Rejection.full }
   cuts
 }
@@ -43,7 +45,30 @@ pub fn Cuts.kept(self, span: Span) -> List<Span> {
 
   claim are_separate(result)
 
-  span.without(@spans[@spans.partition_point(cut => cut.end <= span.first)..])
+  // Each stretch begins where the span does, or just after a cut.
+  claim every stretch in result {
+    span.first <= stretch.first
+      and stretch.end <= span.end
+      and @has_none(stretch.first, stretch.end - 1)
+      and (stretch.first == span.first or @has(stretch.first - 1))
+  }
+
+  stretches = span.without(@spans[@spans.partition_point(cut => cut.end <= span.first)..])
+  prove every frame: Int {
+    covers(stretches, frame) == (span.first <= frame < span.end and not @has(frame))
+  }
+
+  prove every stretch in stretches {
+    not covers(stretches, stretch.first - 1)
+      and covers(stretches, stretch.first)
+      and covers(stretches, stretch.end - 1)
+  }
+
+  prove every stretch in stretches {
+    every frame in stretch.first..stretch.end { covers(stretches, frame) }
+  }
+
+  stretches
 }
 
 // ## Terms for claims
@@ -53,4 +78,19 @@ pub spec fn Cuts.has(self, frame: Int) -> Bool { covers(@spans, frame) }
 // Both ends are included.
 pub spec fn Cuts.has_none(self, first: Int, last: Int) -> Bool {
   every frame in first..last + 1 { not @has(frame) }
+}
+
+// The numbers of the kept frames from `first` up to `end`, in order.
+pub spec fn Cuts.kept_frames(self, first: Int, end: Int) -> [Int] {
+  range_list(first, end).filter(frame => not @has(frame))
+}
+
+pub proof fn Cuts.split_frames(self, first: Int, middle: Int, end: Int) {
+  require first <= middle <= end
+
+  claim @kept_frames(first, end) == @kept_frames(first, middle) + @kept_frames(middle, end)
+  claim if @has_none(middle, end - 1) { @kept_frames(middle, end) == range_list(middle, end) }
+  claim if every frame in middle..end { @has(frame) } { @kept_frames(middle, end) == [] }
+
+  prove range_list(first, end) == range_list(first, middle) + range_list(middle, end)
 }

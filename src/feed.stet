@@ -55,7 +55,20 @@ pub fn Feed.runs(self, cuts: Cuts) -> List<Span> {
   claim are_separate(result)
 
   if cuts.spans.is_empty() { return @playable(all_frames) }  // This saves a sort.
-  joined(cuts.kept(all_frames).flat_map(stretch => @playable(stretch)) + cuts.spans)
+
+  stretches = cuts.kept(all_frames)
+  var parts = copy cuts.spans
+  for done, stretch in stretches {
+    invariant every frame: Int {
+      covers(parts, frame)
+        == (cuts.has(frame) or (covers(stretches[..done], frame) and @can_reach(frame, cuts)))
+    }
+
+    proof @begins_afresh(stretch, cuts)
+    parts.append(@playable(stretch))
+  }
+
+  joined(parts)
 }
 
 // Returns the parts of a kept stretch that can be played. Each goes from a fresh point to the next
@@ -67,17 +80,41 @@ fn Feed.playable(self, stretch: Span) -> List<Span> {
 
   claim are_separate(result)
 
+  proof @is_in_order()
   from = @pieces.partition_point(piece => piece.span.end <= stretch.first)
   to = @pieces.partition_point(piece => piece.span.first < stretch.end)
 
   var parts = List<Span>()
-  for piece in @pieces[from..to] {
+  for at in from..to {
+    invariant every part in parts {
+      @can_play(part) and stretch.first <= part.first and part.end <= stretch.end
+    }
+
+    invariant every part in parts { at > 0 and part.end <= @pieces[at - 1].span.end }
+    invariant are_separate(parts)
+    invariant every part in parts {
+      part.end == stretch.end
+        or every i in 0..at { not @pieces[i].span.first <= part.end < @pieces[i].span.end }
+    }
+
+    invariant every i in 0..at {
+      every frame in @pieces[i].fresh {
+        if stretch.first <= frame < stretch.end { covers(parts, frame) }
+      }
+    }
+
+    piece = @pieces[at]
     end = min(piece.span.end, stretch.end)
     if parts.last() is some(part) and part.end == piece.span.first {
       parts[parts.size - 1] = Span { first: part.first, end }
     } else if piece.first_fresh_in(stretch) is some(first) {
       parts.push(Span { first, end })
     }
+  }
+
+  prove every part in parts { part.end == stretch.end or not @has(part.end) }
+  prove every frame: Frame {
+    if @is_fresh(frame) and stretch.first <= frame < stretch.end { covers(parts, frame) }
   }
 
   parts
@@ -141,5 +178,15 @@ pub spec fn is_broken(feeds: [Feed], frame: Int, cuts: Cuts) -> Bool {
 proof fn Feed.is_in_order(self) {
   claim every j in 0..@pieces.size {
     every i in 0..j { @pieces[i].span.end <= @pieces[j].span.first }
+  }
+}
+
+// Playback can't run into a kept stretch from before it.
+proof fn Feed.begins_afresh(self, stretch: Span, cuts: Cuts) {
+  require cuts.has_none(stretch.first, stretch.end - 1)
+  require stretch.first == 0 or cuts.has(stretch.first - 1)
+
+  claim every frame in stretch.first..stretch.end {
+    @can_reach(frame, cuts) == @can_reach_from(stretch.first, frame)
   }
 }

@@ -30,6 +30,13 @@ pub spec fn is_path(splices: [Splice], feeds: [Feed], frame_count: Int, cuts: Cu
   }
 }
 
+// Each splice after the first is a real switch, or comes after a cut.
+spec fn are_apart(splices: [Splice]) -> Bool {
+  every i in 1..splices.size {
+    splices[i - 1].feed != splices[i].feed or splices[i - 1].span.end < splices[i].span.first
+  }
+}
+
 // How many splices are from another feed than the one before them.
 pub spec fn switches(splices: [Splice]) -> Int {
   claim result >= 0
@@ -39,27 +46,28 @@ pub spec fn switches(splices: [Splice]) -> Int {
   switches(splices[..last]) + if splices[last - 1].feed == splices[last].feed { 0 } else { 1 }
 }
 
-// Played one after another, a path's splices give each of the show's kept frames once, in order.
-pub proof fn plays_each_frame_once(splices: [Splice], feeds: [Feed], frame_count: Int, cuts: Cuts) {
-  require is_path(splices, feeds, frame_count, cuts)
+pub spec fn frames_of(splices: [Splice]) -> [Int] {
+  splices.flat_map(splice => range_list(splice.span.first, splice.span.end))
+}
 
-  claim splices.flat_map(splice => range_list(splice.span.first, splice.span.end))
-    == range_list(0, frame_count).filter(frame => not cuts.has(frame))
+// Played one after another, a path's splices give each of the show's kept frames once, in order.
+pub proof fn plays_each_frame_once(splices: [Splice], frame_count: Int, cuts: Cuts) {
+  require have_kept_frames(splices, frame_count, cuts), frame_count >= 0
+
+  claim frames_of(splices) == cuts.kept_frames(0, frame_count)
 
   plays_up_to(splices, frame_count, cuts, splices.size)
+  skips_only_cuts(splices, frame_count, cuts, splices.size)
+  cuts.split_frames(0, reach_of(splices, splices.size), frame_count)
 }
 
 // Returns the splice list, or none if there's no complete path. Where paths tie, it takes the feed
 // that's listed first.
 pub fn shortest(feeds: [Feed], frame_count: FrameCount, cuts: Cuts) -> List<Splice>? {
-  claim if result is some(splices) { is_path(splices, feeds, frame_count, cuts) }
+  require not feeds.is_empty()
 
-  // Each splice after the first is a real switch, or comes after a cut.
-  claim if result is some(splices) {
-    every i in 1..splices.size {
-      splices[i - 1].feed != splices[i].feed or splices[i - 1].span.end < splices[i].span.first
-    }
-  }
+  claim if result is some(splices) { is_path(splices, feeds, frame_count, cuts) }
+  claim if result is some(splices) { are_apart(splices) }
 
   // If there's any path then one is found, and it has no more switches.
   claim every other: List<Splice> {
@@ -86,13 +94,51 @@ pub fn shortest(feeds: [Feed], frame_count: FrameCount, cuts: Cuts) -> List<Spli
     return none
   }
 
-  // Each run is entered where it begins, and is left where the next one does.
+  prove every run in chain { is_run(run, feeds, cuts) }
+  prove every i in 1..chain.size { chain[i - 1].feed != chain[i].feed }
+
+  splices = follow(chain, frame_count, cuts)
+  prove every splice in splices {
+    splice.feed < feeds.size and feeds[splice.feed].can_play(splice.span)
+  } by {
+    can_play_part(splice, chain, feeds, cuts)
+  }
+
+  proof has_no_broken_frame(splices, feeds, frame_count, cuts)
+  splices
+}
+
+// Enters each run where it begins, leaves it where the next one does, and leaves out the cuts.
+fn follow(chain: [Splice], frame_count: FrameCount, cuts: Cuts) -> List<Splice> {
+  proved require chain.size > 0 and chain[0].span.first == 0
+  proved require every i in 0..chain.size { entry(chain, i + 1, frame_count) <= chain[i].span.end }
+  proved require every i in 0..chain.size { chain[i].span.first <= frame_count }
+  proved require every i in 1..chain.size { chain[i - 1].feed != chain[i].feed }
+
+  claim have_kept_frames(result, frame_count, cuts)
+  claim switches(result) < chain.size and are_apart(result)
+  claim every splice in result {
+    any run in chain { is_part_of(splice, run, cuts) }
+  }
+
   var splices = List<Splice>()
   for i, run in chain {
-    end = if i + 1 < chain.size { chain[i + 1].span.first } else { frame_count }
-    for span in cuts.kept(Span { first: run.span.first, end }) {
-      splices.push(Splice { feed: run.feed, span })
+    invariant have_kept_frames(splices, entry(chain, i, frame_count), cuts)
+    invariant (splices.size == 0 or switches(splices) < i) and are_apart(splices)
+    invariant every splice in splices {
+      any link in chain { is_part_of(splice, link, cuts) }
     }
+
+    invariant if splices.last() is some(last) {
+      i > 0 and (last.span.end < entry(chain, i, frame_count) or last.feed == chain[i - 1].feed)
+    }
+
+    end = if i + 1 < chain.size { chain[i + 1].span.first } else { frame_count }
+    spans = cuts.kept(Span { first: run.span.first, end })
+    added = spans.map(span => Splice { feed: run.feed, span })
+    proof adds_one_switch(splices, added, run.feed)
+    proof adds_kept_frames(splices, spans, added, run.span.first, end, cuts)
+    splices.append(added)
   }
 
   splices

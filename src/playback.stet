@@ -35,6 +35,12 @@ pub fn play(edit connection: listener.Connection, name: Name, media: Media) {
   var last_clips = Map<Checksum, Int>(), unfinished = Map<Checksum, Piece>()
   for n, clip in playlist.clips { last_clips[clip.file.checksum] = n }
   for n, clip in playlist.clips {
+    invariant every wanted, waiting in unfinished {
+      any Media.load(_, id, read) returned loaded {
+        id == playlist.id and read == wanted and identical(loaded, waiting)
+      }
+    }
+
     checksum = clip.file.checksum
     piece = unfinished.swap_remove(checksum) else {
       connection.reserve_memory(clip.file_size)

@@ -8,17 +8,21 @@ import ./path
 
 // Returns the kept stretches of a show that no feed can play.
 pub fn breaks(feeds: [Feed], whole: Span, cuts: Cuts) -> List<Span> {
+  require not feeds.is_empty()
+
   claim every frame: Int {
     covers(result, frame) == (whole.first <= frame < whole.end and is_broken(feeds, frame, cuts))
   }
 
   claim are_separate(result)
 
-  whole.without((feeds.flat_map(feed => feed.runs(cuts)) + cuts.spans).sorted_by(run => run.first))
+  whole.without(feeds.flat_map(feed => feed.runs(cuts)).sorted_by(run => run.first))
 }
 
 // The search finds a path exactly if there's no break.
 pub proof fn has_path_unless_broken(feeds: [Feed], frame_count: FrameCount, cuts: Cuts) {
+  require feeds.size > 0
+
   claim if path.shortest(feeds, frame_count, cuts) returns found {
     if breaks(feeds, Span { first: 0, end: frame_count }, cuts) returns gaps {
       (found is not none) == gaps.is_empty()

@@ -10,7 +10,7 @@ part proofs/state
 import server/saved_state
 import server/store
 import ./cuts { Action, Cuts, max_cuts }
-import ./feed { Feed, Label }
+import ./feed { Feed, is_broken, Label }
 import ./frames { are_separate, begin_in_order, covers, Frame, FrameCount, Span }
 import ./path { Splice }
 import ./piece { Checksum }
@@ -233,6 +233,7 @@ pub fn State.finish_feed(edit self, name: Name, encoder: Str, sound: Set<Checksu
     }
   }
 
+  claim identical(@cut_lists, old @cut_lists)  // An encoder leaves no frames out.
   claim if succeeds and (old self).is_valid() { @is_valid() }
 
   claim if succeeds and (old self).is_valid() and (old @shows).row(name)?.stage != :published {
@@ -267,6 +268,10 @@ fn State.assemble(edit self, name: Name, sound: Set<Checksum>) {
   claim if succeeds { @shows.row(name)?.stage is some(:repairing | :published) }
   claim if succeeds and (old self).is_valid_but_for(name) { @plays_only_from(name, sound) }
 
+  claim if succeeds and (old @shows).row(name) is some(found) {
+    (@shows.row(name)?.stage == :repairing) == (old self).has_break(found)
+  }
+
   // It's put off only for files that are still to be read.
   claim if fails Unchecked { files } {
     files.size > 0 and every file in files { not sound.has(file.checksum) }
@@ -287,7 +292,10 @@ fn State.best_path(self, found: Show) -> List<Splice>? {
     has_no_path(@pieces, found, @cuts_of(found.id))
   }
 
+  claim (result is none) == @has_break(found)
+
   (feeds, cuts) = (@feeds(found), @cuts(found.id))
+  proof have_same_breaks(feeds, @pieces, found, cuts)
   prove every splices: List<Splice> {
     is_saved_path(splices, @pieces, found, cuts)
       == path.is_path(splices, feeds, found.frame_count, cuts)

@@ -73,8 +73,22 @@ proof fn stays_ahead(
 
   decreases count
 
+  splice = other[count - 1]
+  from = reach_of(other, count - 1)
+  skips_only_cuts(other, frame_count, cuts, count - 1)
+  prove every frame in from..splice.span.end { feeds[splice.feed].carries(frame, cuts) }
+  prove has_runs_of(runs, feeds, cuts, splice.feed) and feeds[splice.feed].carries(from, cuts)
+  prove any run in runs {
+    run.feed == splice.feed and run.span.first <= from and splice.span.end <= run.span.end
+  }
+
   if count > 1 {
+    prove other[..count][..count - 1] == other[..count - 1]
+    earlier = switches(other[..count - 1])
+    prove switches(other[..count])
+      == earlier + if other[count - 2].feed == splice.feed { 0 } else { 1 }
     stays_ahead(feeds, frame_count, cuts, runs, chain, other, count - 1)
+    prove from <= reach_of(chain, min(earlier + 1, chain.size))
   }
 }
 
@@ -89,22 +103,141 @@ proof fn no_path_is_shorter(
   require are_runs(runs, feeds, cuts),
     is_greedy(chain, runs, frame_count),
     is_path(other, feeds, frame_count, cuts)
+  require feeds.size > 0
   require reach_of(chain, chain.size) >= frame_count
     or none_passes(runs, reach_of(chain, chain.size), reach_of(chain, chain.size))
 
   claim reach_of(chain, chain.size) >= frame_count and chain.size <= switches(other) + 1
 
   if switches(other) + 1 < chain.size or reach_of(chain, chain.size) < frame_count {
-    stays_ahead(feeds, frame_count, cuts, runs, chain, other, other.size)
+    skips_only_cuts(other, frame_count, cuts, other.size)
+    if other.size > 0 {
+      prove other[..other.size] == other
+      stays_ahead(feeds, frame_count, cuts, runs, chain, other, other.size)
+    } else if frame_count > 0 {
+      prove has_runs_of(runs, feeds, cuts, 0) and feeds[0].carries(0, cuts)
+    }
+  }
+}
+
+// Returns where the nth splice begins, or the show's end if there are no more.
+spec fn entry(splices: [Splice], n: Int, frame_count: Int) -> Int {
+  if 0 <= n < splices.size { splices[n].span.first } else { frame_count }
+}
+
+// The frames that are just before a splice, or after the last, are all cut.
+proof fn skips_only_cuts(splices: [Splice], frame_count: Int, cuts: Cuts, n: Int) {
+  require have_kept_frames(splices, frame_count, cuts), 0 <= n <= splices.size
+
+  claim every frame in reach_of(splices, n)..entry(splices, n, frame_count) { cuts.has(frame) }
+  claim frame_count < 0 or reach_of(splices, n) <= entry(splices, n, frame_count) <= frame_count
+  claim if n < splices.size {
+    cuts.has_none(splices[n].span.first, splices[n].span.end - 1)
+  }
+
+  prove every splice in splices { is_on_air(splices, splice.span.end - 1) }
+  prove every frame in reach_of(splices, n)..entry(splices, n, frame_count) {
+    not is_on_air(splices, frame)
+  }
+
+  prove if n < splices.size {
+    every frame in splices[n].span.first..splices[n].span.end { is_on_air(splices, frame) }
+  }
+}
+
+// The splice has only kept frames of the run, and begins where that does or just after a cut.
+spec fn is_part_of(splice: Splice, run: Splice, cuts: Cuts) -> Bool {
+  splice.feed == run.feed
+    and run.span.first <= splice.span.first
+    and splice.span.end <= run.span.end
+    and cuts.has_none(splice.span.first, splice.span.end - 1)
+    and (splice.span.first == run.span.first or cuts.has(splice.span.first - 1))
+}
+
+proof fn can_play_part(splice: Splice, chain: [Splice], feeds: [Feed], cuts: Cuts) {
+  require every run in chain { is_run(run, feeds, cuts) }
+  require any run in chain { is_part_of(splice, run, cuts) }
+
+  claim splice.feed < feeds.size and feeds[splice.feed].can_play(splice.span)
+
+  prove splice.feed < feeds.size
+  prove every frame in splice.span.first..splice.span.end {
+    feeds[splice.feed].can_reach(frame, cuts)
+  }
+
+  prove not feeds[splice.feed].can_reach(splice.span.first - 1, cuts)
+  prove feeds[splice.feed].can_reach(splice.span.first, cuts)
+}
+
+proof fn adds_one_switch(splices: [Splice], added: [Splice], feed: Int) {
+  require every splice in added { splice.feed == feed }
+
+  claim switches(splices + added) <= if splices.size == 0 { 0 } else { switches(splices) + 1 }
+  decreases added.size
+
+  if added.size > 0 {
+    rest = added[..added.size - 1]
+    prove (splices + added)[..splices.size + rest.size] == splices + rest
+    prove rest.size > 0 or splices + rest == splices
+    adds_one_switch(splices, rest, feed)
+  } else {
+    prove splices + added == splices
+  }
+}
+
+proof fn adds_kept_frames(
+  splices: [Splice],
+  spans: [Span],
+  added: [Splice],
+  first: Int,
+  end: Int,
+  cuts: Cuts,
+) {
+  require have_kept_frames(splices, first, cuts), 0 <= first <= end
+  require added.size == spans.size, every i in 0..spans.size { added[i].span == spans[i] }
+  require are_separate(spans)
+  require every frame: Int {
+    covers(spans, frame) == (first <= frame < end and not cuts.has(frame))
+  }
+
+  claim have_kept_frames(splices + added, end, cuts)
+  claim every splice in splices { splice.span.end <= first }
+
+  prove every splice in splices { is_on_air(splices, splice.span.end - 1) }
+  prove every span in spans { covers(spans, span.first) }
+  prove every frame: Int { is_on_air(added, frame) == covers(spans, frame) }
+  prove every frame: Int {
+    is_on_air(splices + added, frame) == (is_on_air(splices, frame) or is_on_air(added, frame))
   }
 }
 
 proof fn plays_up_to(splices: [Splice], frame_count: Int, cuts: Cuts, count: Int) {
   require have_kept_frames(splices, frame_count, cuts), 0 <= count <= splices.size
 
-  claim splices[..count].flat_map(splice => range_list(splice.span.first, splice.span.end))
-    == range_list(0, reach_of(splices, count)).filter(frame => not cuts.has(frame))
+  claim frames_of(splices[..count]) == cuts.kept_frames(0, reach_of(splices, count))
   decreases count
 
-  if count > 0 { plays_up_to(splices, frame_count, cuts, count - 1) }
+  if count > 0 {
+    span = splices[count - 1].span
+    plays_up_to(splices, frame_count, cuts, count - 1)
+    skips_only_cuts(splices, frame_count, cuts, count - 1)
+    cuts.split_frames(0, reach_of(splices, count - 1), span.first)
+    cuts.split_frames(0, span.first, span.end)
+    prove frames_of(splices[..count])
+      == frames_of(splices[..count - 1]) + range_list(span.first, span.end)
+  }
+}
+
+proof fn has_no_broken_frame(splices: [Splice], feeds: [Feed], frame_count: Int, cuts: Cuts) {
+  require is_path(splices, feeds, frame_count, cuts)
+
+  claim every frame in 0..frame_count { not is_broken(feeds, frame, cuts) }
+
+  prove every n, splice in splices {
+    every frame in splice.span.first..splice.span.end { feeds[splice.feed].can_reach(frame, cuts) }
+  } by {
+    skips_only_cuts(splices, frame_count, cuts, n)
+  }
+
+  prove every frame in 0..frame_count { cuts.has(frame) or is_on_air(splices, frame) }
 }

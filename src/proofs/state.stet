@@ -67,3 +67,83 @@ proof fn leave_no_gap(found: [StoredPiece], pieces: Pieces, id: ShowId, feed: In
     prove every i in 1..found.size { has_frame(pieces, id, feed, found[i - 1].label.span.end) }
   }
 }
+
+proof fn play_in_turn(clips: [Clip], first: Int, end: Int) {
+  require follow_on(clips, first, end)
+
+  claim first <= end and frames_in(clips) == range_list(first, end)
+  decreases clips.size
+
+  if clips.last() is some(last) {
+    play_in_turn(clips[..clips.size - 1], first, last.span.first)
+    prove range_list(first, end)
+      == range_list(first, last.span.first) + range_list(last.span.first, end)
+  }
+}
+
+proof fn count_frames(clips: [Clip]) {
+  claim frames_in(clips).size == clips.sum(clip => clip.span.size())
+}
+
+proof fn adds_clips(
+  clips: [Clip],
+  added: [Clip],
+  splices: [Splice],
+  done: Int,
+  pieces: Pieces,
+  id: ShowId,
+) {
+  require 0 <= done < splices.size
+
+  claim if are_clips_of(clips, splices[..done], pieces, id)
+      and make_up(added, splices[done], pieces, id) {
+    are_clips_of(clips + added, splices[..done + 1], pieces, id)
+  }
+
+  span = splices[done].span
+  if follow_on(added, span.first, span.end) { play_in_turn(added, span.first, span.end) }
+  prove frames_in(clips + added) == frames_in(clips) + frames_in(added)
+  prove path.frames_of(splices[..done + 1])
+    == path.frames_of(splices[..done]) + range_list(span.first, span.end)
+}
+
+// The feeds that were read have the breaks that the saved pieces do.
+proof fn have_same_breaks(feeds: [Feed], pieces: Pieces, found: Show, cuts: Cuts) {
+  require feeds.size == found.encoders.size
+  require every number, feed in feeds { is_feed(feed, pieces, found.id, number) }
+
+  claim every frame: Int {
+    is_broken(feeds, frame, cuts) == is_break(pieces, found, cuts, frame)
+  } by {
+    prove every number, feed in feeds {
+      feed.can_reach(frame, cuts) == can_play(pieces, found.id, number, cuts, frame)
+    }
+  }
+}
+
+// Playback never ran through a break, so cutting the breaks stops none.
+proof fn leaves_no_break(pieces: Pieces, found: Show, was: Cuts, cuts: Cuts) {
+  require every frame in 0..found.frame_count {
+    cuts.has(frame) == (was.has(frame) or is_break(pieces, found, was, frame))
+  }
+
+  claim every frame in 0..found.frame_count { not is_break(pieces, found, cuts, frame) } by {
+    prove every feed in 0..found.encoders.size {
+      if can_play(pieces, found.id, feed, was, frame) {
+        can_play(pieces, found.id, feed, cuts, frame)
+      }
+    } by {
+      prove every first: Frame {
+        if plays_from(pieces, found.id, feed, was, first, frame) {
+          plays_from(pieces, found.id, feed, cuts, first, frame)
+        }
+      } by {
+        prove every between in first..frame + 1 {
+          plays_from(pieces, found.id, feed, was, first, between)
+            and can_play(pieces, found.id, feed, was, between)
+            and not is_break(pieces, found, was, between)
+        }
+      }
+    }
+  }
+}

@@ -59,8 +59,7 @@ pub fn State.salvage(edit self, name: Name, most: Int, sound: Set<Checksum>) -> 
       and every frame in 0..found.frame_count {
         was = (old self).cuts_of(found.id)
         @cuts_of(found.id).has(frame) == (was.has(frame) or covers(spans, frame))
-          and covers(spans, frame)
-            == (not was.has(frame) and not is_playable(@pieces, found, was, frame))
+          and covers(spans, frame) == is_break(@pieces, found, was, frame)
       }
   }
 
@@ -82,6 +81,7 @@ pub fn State.salvage(edit self, name: Name, most: Int, sound: Set<Checksum>) -> 
     return :refused(if reason is :bad { :broken } else { reason })
   }
 
+  proof leaves_no_break(@pieces, found, @cuts_of(found.id), cuts)
   @set_cuts(name, cuts, sound)
   :cut(breaks)
 }

@@ -39,6 +39,7 @@ pub fn State.drop_pieces(edit self, name: Name, id: ShowId, lost: [PieceFile]) -
     }
   }
 
+  claim identical(@cut_lists, old @cut_lists)  // A lost piece is a break, and never a cut.
   claim if succeeds and (old self).is_valid() { @is_valid() }
 
   found = @show(name)

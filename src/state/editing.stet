@@ -79,6 +79,7 @@ pub fn State.add_pieces(
       }
   }
 
+  claim identical(@cut_lists, old @cut_lists)  // An encoder leaves no frames out.
   claim if succeeds and (old self).is_valid() { @is_valid() }
   claim if succeeds and result and (old self).is_valid() { @plays_only_from(name, sound) }
 

@@ -21,7 +21,14 @@ pub fn State.feeds(self, found: Show) -> List<Feed> {
 }
 
 pub fn State.breaks(self, found: Show) -> List<Span> {
-  repair.breaks(@feeds(found), found.span(), @cuts(found.id))
+  claim every frame: Int {
+    covers(result, frame)
+      == (0 <= frame < found.frame_count and is_break(@pieces, found, @cuts_of(found.id), frame))
+  }
+
+  (feeds, cuts) = (@feeds(found), @cuts(found.id))
+  proof have_same_breaks(feeds, @pieces, found, cuts)
+  repair.breaks(feeds, found.span(), cuts)
 }
 
 pub fn State.needs(self, name: Name, encoder: Str) -> List<Span> {

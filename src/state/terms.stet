@@ -88,18 +88,32 @@ spec fn only_adds_to(pieces: Pieces, was: Pieces, id: ShowId, feed: Int) -> Bool
 
 spec fn State.cuts_of(self, id: ShowId) -> Cuts { @cut_lists.row(id)?.cuts else Cuts {} }
 
-// Some feed has saved this frame, and all the others back to a fresh point, and none of them is
-// cut.
-spec fn is_playable(pieces: Pieces, found: Show, cuts: Cuts, frame: Int) -> Bool {
-  any feed in 0..found.encoders.size {
-    any first: Frame {
-      first <= frame
-        and is_fresh(pieces, found.id, feed, first)
-        and every between in first..frame + 1 {
-          has_frame(pieces, found.id, feed, between) and not cuts.has(between)
-        }
-    }
+// The feed has a saved fresh point at `first`, and every frame from there to `last`. None is cut.
+spec fn plays_from(
+  pieces: Pieces,
+  id: ShowId,
+  feed: Int,
+  cuts: Cuts,
+  first: Frame,
+  last: Int,
+) -> Bool {
+  first <= last and is_fresh(pieces, id, feed, first) and every frame in first..last + 1 {
+    has_frame(pieces, id, feed, frame) and not cuts.has(frame)
   }
+}
+
+spec fn can_play(pieces: Pieces, id: ShowId, feed: Int, cuts: Cuts, frame: Int) -> Bool {
+  any first: Frame { plays_from(pieces, id, feed, cuts, first, frame) }
+}
+
+// This frame is kept, and none of the show's feeds can play it.
+spec fn is_break(pieces: Pieces, found: Show, cuts: Cuts, frame: Int) -> Bool {
+  not cuts.has(frame)
+    and every feed in 0..found.encoders.size { not can_play(pieces, found.id, feed, cuts, frame) }
+}
+
+spec fn State.has_break(self, found: Show) -> Bool {
+  any frame in 0..found.frame_count { is_break(@pieces, found, @cuts_of(found.id), frame) }
 }
 
 // The splices have each of the show's kept frames once, in order, and no other frame. Each enters
