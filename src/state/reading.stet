@@ -40,6 +40,11 @@ pub fn State.needs(self, name: Name, encoder: Str) -> List<Span> {
 pub fn State.pieces_in(self, id: ShowId, feed: Int, span: Span) -> List<StoredPiece> {
   claim if are_well_filed(@pieces) { are_pieces_in(result, @pieces, id, feed, span) }
 
+  // A saved piece overlaps only itself, which is how `State.rules` tests that they're apart.
+  claim if are_well_filed(@pieces) and @pieces.row((id, feed, span.first))?.label.span == span {
+    result.size == 1
+  }
+
   earlier = @last_piece_before(id, feed, span.first)
   earlier.filter(stored => stored.label.span.end > span.first)
     + @pieces_beginning_in(id, feed, span)
