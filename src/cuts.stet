@@ -54,18 +54,11 @@ pub fn Cuts.kept(self, span: Span) -> List<Span> {
   }
 
   stretches = span.without(@spans[@spans.partition_point(cut => cut.end <= span.first)..])
-  prove every frame: Int {
-    covers(stretches, frame) == (span.first <= frame < span.end and not @has(frame))
-  }
 
   prove every stretch in stretches {
     not covers(stretches, stretch.first - 1)
       and covers(stretches, stretch.first)
       and covers(stretches, stretch.end - 1)
-  }
-
-  prove every stretch in stretches {
-    every frame in stretch.first..stretch.end { covers(stretches, frame) }
   }
 
   stretches

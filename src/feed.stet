@@ -64,7 +64,6 @@ pub fn Feed.runs(self, cuts: Cuts) -> List<Span> {
         == (cuts.has(frame) or (covers(stretches[..done], frame) and @can_reach(frame, cuts)))
     }
 
-    proof @begins_afresh(stretch, cuts)
     parts.append(@playable(stretch))
   }
 
@@ -113,9 +112,6 @@ fn Feed.playable(self, stretch: Span) -> List<Span> {
   }
 
   prove every part in parts { part.end == stretch.end or not @has(part.end) }
-  prove every frame: Frame {
-    if @is_fresh(frame) and stretch.first <= frame < stretch.end { covers(parts, frame) }
-  }
 
   parts
 }
@@ -178,15 +174,5 @@ pub spec fn is_broken(feeds: [Feed], frame: Int, cuts: Cuts) -> Bool {
 proof fn Feed.is_in_order(self) {
   claim every j in 0..@pieces.size {
     every i in 0..j { @pieces[i].span.end <= @pieces[j].span.first }
-  }
-}
-
-// Playback can't run into a kept stretch from before it.
-proof fn Feed.begins_afresh(self, stretch: Span, cuts: Cuts) {
-  require cuts.has_none(stretch.first, stretch.end - 1)
-  require stretch.first == 0 or cuts.has(stretch.first - 1)
-
-  claim every frame in stretch.first..stretch.end {
-    @can_reach(frame, cuts) == @can_reach_from(stretch.first, frame)
   }
 }

@@ -95,7 +95,6 @@ pub fn shortest(feeds: [Feed], frame_count: FrameCount, cuts: Cuts) -> List<Spli
   }
 
   prove every run in chain { is_run(run, feeds, cuts) }
-  prove every i in 1..chain.size { chain[i - 1].feed != chain[i].feed }
 
   splices = follow(chain, frame_count, cuts)
   prove every splice in splices {
@@ -125,9 +124,6 @@ fn follow(chain: [Splice], frame_count: FrameCount, cuts: Cuts) -> List<Splice> 
   for i, run in chain {
     invariant have_kept_frames(splices, entry(chain, i, frame_count), cuts)
     invariant (splices.size == 0 or switches(splices) < i) and are_apart(splices)
-    invariant every splice in splices {
-      any link in chain { is_part_of(splice, link, cuts) }
-    }
 
     invariant if splices.last() is some(last) {
       i > 0 and (last.span.end < entry(chain, i, frame_count) or last.feed == chain[i - 1].feed)

@@ -64,6 +64,7 @@ pub fn needs(feeds: [Feed], number: Size, whole: Span, cuts: Cuts) -> List<Span>
     every frame in stretch.first..stretch.end { covers(stretches, frame) }
   }
 
+  // This is what `needs_in` relies on.
   prove every stretch in stretches { is_unplayable(feed, stretch, whole, cuts) }
 
   var needed = List<Span>()

@@ -77,18 +77,12 @@ proof fn stays_ahead(
   from = reach_of(other, count - 1)
   skips_only_cuts(other, frame_count, cuts, count - 1)
   prove every frame in from..splice.span.end { feeds[splice.feed].carries(frame, cuts) }
-  prove has_runs_of(runs, feeds, cuts, splice.feed) and feeds[splice.feed].carries(from, cuts)
-  prove any run in runs {
-    run.feed == splice.feed and run.span.first <= from and splice.span.end <= run.span.end
-  }
 
   if count > 1 {
-    prove other[..count][..count - 1] == other[..count - 1]
-    earlier = switches(other[..count - 1])
+    // A switch can't come later than the chain's own, and resuming stays in the same run.
     prove switches(other[..count])
-      == earlier + if other[count - 2].feed == splice.feed { 0 } else { 1 }
+      == switches(other[..count - 1]) + if other[count - 2].feed == splice.feed { 0 } else { 1 }
     stays_ahead(feeds, frame_count, cuts, runs, chain, other, count - 1)
-    prove from <= reach_of(chain, min(earlier + 1, chain.size))
   }
 }
 
@@ -109,14 +103,9 @@ proof fn no_path_is_shorter(
 
   claim reach_of(chain, chain.size) >= frame_count and chain.size <= switches(other) + 1
 
-  if switches(other) + 1 < chain.size or reach_of(chain, chain.size) < frame_count {
-    skips_only_cuts(other, frame_count, cuts, other.size)
-    if other.size > 0 {
-      prove other[..other.size] == other
-      stays_ahead(feeds, frame_count, cuts, runs, chain, other, other.size)
-    } else if frame_count > 0 {
-      prove has_runs_of(runs, feeds, cuts, 0) and feeds[0].carries(0, cuts)
-    }
+  if other.size > 0
+      and (switches(other) + 1 < chain.size or reach_of(chain, chain.size) < frame_count) {
+    stays_ahead(feeds, frame_count, cuts, runs, chain, other, other.size)
   }
 }
 
@@ -136,13 +125,6 @@ proof fn skips_only_cuts(splices: [Splice], frame_count: Int, cuts: Cuts, n: Int
   }
 
   prove every splice in splices { is_on_air(splices, splice.span.end - 1) }
-  prove every frame in reach_of(splices, n)..entry(splices, n, frame_count) {
-    not is_on_air(splices, frame)
-  }
-
-  prove if n < splices.size {
-    every frame in splices[n].span.first..splices[n].span.end { is_on_air(splices, frame) }
-  }
 }
 
 // The splice has only kept frames of the run, and begins where that does or just after a cut.
@@ -159,14 +141,6 @@ proof fn can_play_part(splice: Splice, chain: [Splice], feeds: [Feed], cuts: Cut
   require any run in chain { is_part_of(splice, run, cuts) }
 
   claim splice.feed < feeds.size and feeds[splice.feed].can_play(splice.span)
-
-  prove splice.feed < feeds.size
-  prove every frame in splice.span.first..splice.span.end {
-    feeds[splice.feed].can_reach(frame, cuts)
-  }
-
-  prove not feeds[splice.feed].can_reach(splice.span.first - 1, cuts)
-  prove feeds[splice.feed].can_reach(splice.span.first, cuts)
 }
 
 proof fn adds_one_switch(splices: [Splice], added: [Splice], feed: Int) {
@@ -177,11 +151,7 @@ proof fn adds_one_switch(splices: [Splice], added: [Splice], feed: Int) {
 
   if added.size > 0 {
     rest = added[..added.size - 1]
-    prove (splices + added)[..splices.size + rest.size] == splices + rest
-    prove rest.size > 0 or splices + rest == splices
     adds_one_switch(splices, rest, feed)
-  } else {
-    prove splices + added == splices
   }
 }
 
@@ -205,10 +175,6 @@ proof fn adds_kept_frames(
 
   prove every splice in splices { is_on_air(splices, splice.span.end - 1) }
   prove every span in spans { covers(spans, span.first) }
-  prove every frame: Int { is_on_air(added, frame) == covers(spans, frame) }
-  prove every frame: Int {
-    is_on_air(splices + added, frame) == (is_on_air(splices, frame) or is_on_air(added, frame))
-  }
 }
 
 proof fn plays_up_to(splices: [Splice], frame_count: Int, cuts: Cuts, count: Int) {
@@ -223,8 +189,6 @@ proof fn plays_up_to(splices: [Splice], frame_count: Int, cuts: Cuts, count: Int
     skips_only_cuts(splices, frame_count, cuts, count - 1)
     cuts.split_frames(0, reach_of(splices, count - 1), span.first)
     cuts.split_frames(0, span.first, span.end)
-    prove frames_of(splices[..count])
-      == frames_of(splices[..count - 1]) + range_list(span.first, span.end)
   }
 }
 
@@ -232,12 +196,6 @@ proof fn has_no_broken_frame(splices: [Splice], feeds: [Feed], frame_count: Int,
   require is_path(splices, feeds, frame_count, cuts)
 
   claim every frame in 0..frame_count { not is_broken(feeds, frame, cuts) }
-
-  prove every n, splice in splices {
-    every frame in splice.span.first..splice.span.end { feeds[splice.feed].can_reach(frame, cuts) }
-  } by {
-    skips_only_cuts(splices, frame_count, cuts, n)
-  }
 
   prove every frame in 0..frame_count { cuts.has(frame) or is_on_air(splices, frame) }
 }

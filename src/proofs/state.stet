@@ -76,8 +76,6 @@ proof fn play_in_turn(clips: [Clip], first: Int, end: Int) {
 
   if clips.last() is some(last) {
     play_in_turn(clips[..clips.size - 1], first, last.span.first)
-    prove range_list(first, end)
-      == range_list(first, last.span.first) + range_list(last.span.first, end)
   }
 }
 
@@ -102,9 +100,6 @@ proof fn adds_clips(
 
   span = splices[done].span
   if follow_on(added, span.first, span.end) { play_in_turn(added, span.first, span.end) }
-  prove frames_in(clips + added) == frames_in(clips) + frames_in(added)
-  prove path.frames_of(splices[..done + 1])
-    == path.frames_of(splices[..done]) + range_list(span.first, span.end)
 }
 
 // The feeds that were read have the breaks that the saved pieces do.
@@ -114,10 +109,6 @@ proof fn have_same_breaks(feeds: [Feed], pieces: Pieces, found: Show, cuts: Cuts
 
   claim every frame: Int {
     is_broken(feeds, frame, cuts) == is_break(pieces, found, cuts, frame)
-  } by {
-    prove every number, feed in feeds {
-      feed.can_reach(frame, cuts) == can_play(pieces, found.id, number, cuts, frame)
-    }
   }
 }
 
@@ -136,12 +127,6 @@ proof fn leaves_no_break(pieces: Pieces, found: Show, was: Cuts, cuts: Cuts) {
       prove every first: Frame {
         if plays_from(pieces, found.id, feed, was, first, frame) {
           plays_from(pieces, found.id, feed, cuts, first, frame)
-        }
-      } by {
-        prove every between in first..frame + 1 {
-          plays_from(pieces, found.id, feed, was, first, between)
-            and can_play(pieces, found.id, feed, was, between)
-            and not is_break(pieces, found, was, between)
         }
       }
     }

@@ -42,6 +42,7 @@ fn State.clips(self, id: ShowId, splices: [Splice]) -> List<Clip> {
 
   var clips = List<Clip>(), latest = Map<Size, Clip>()
   for done, splice in splices {
+    // The clips make up the splices so far, and each feed's latest is of one of its saved pieces.
     invariant if are_well_filed(@pieces) { are_clips_of(clips, splices[..done], @pieces, id) }
     invariant if are_well_filed(@pieces) {
       every feed, clip in latest { is_saved(clip.file, @pieces, id, feed) }

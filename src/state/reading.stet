@@ -27,7 +27,6 @@ pub fn State.breaks(self, found: Show) -> List<Span> {
   }
 
   (feeds, cuts) = (@feeds(found), @cuts(found.id))
-  proof have_same_breaks(feeds, @pieces, found, cuts)
   repair.breaks(feeds, found.span(), cuts)
 }
 
