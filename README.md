@@ -1,6 +1,6 @@
 # splicer
 
-A TCP server that assembles one complete show from the damaged uploads of two or more encoders. It switches feeds only at fresh starting points, and as seldom as it can. If the uploads have no complete path, it asks the encoders for the stretches that would bridge each break. Then it publishes the show with a splice list.
+A TCP server that assembles one complete show from the damaged uploads of two or more encoders. It switches feeds only at fresh starting points, and as seldom as it can. If the uploads have no complete path, it asks the encoders for the stretches that would bridge each break. Then it publishes the show with a splice list. A producer can cut frames out of a show, including any breaks that are left at air time.
 
 ## Running it
 Build it with `stet build`, and then, in bash:
@@ -47,6 +47,19 @@ say 3 'PLAY news'                      # OK 8
 head -c 48 <&3 | tr -d '\0\2'          # e0e1w2w3w4w5w6w7
 ```
 
+**A live show's** length isn't known in advance. Open it too long, and cut its tail once it ends. This one runs for four frames:
+
+```bash
+say 3 'OPEN match 1000000 east west'   # OK
+piece 4 'match 0-3 0' e0 e1 e2 e3      # OK
+say 3 'CUT match 4-999999'             # OK
+say 3 'CLOSE match'                    # OK
+say 3 'PLAY match'                     # OK 4
+head -c 24 <&3 | tr -d '\0\2'          # e0e1e2e3
+```
+
+Cutting the tail after the recording has ended works too, but until then the show is `repairing`, and its encoders are asked for the tail.
+
 ## The protocol
 A request is a line of words, and its reply is `OK …` or `ERR word`. A listing is `OK n`, followed by n lines. Frames are numbered from 0, and a range such as `60-119` includes both ends. A name is 1 to 64 letters, digits, `-`, `_` or `.`.
 
@@ -56,75 +69,88 @@ A connection begins with `PRODUCER token` or `ENCODER token`. An encoder's token
 |-|-|
 | `OPEN show frames encoder encoder …` | Begin a show of that many frames |
 | `CLOSE show` | End the recording without waiting for each encoder's `DONE` |
+| `CUT show range range …` | Leave those frames out |
+| `UNCUT show range range …` | Keep those frames again |
+| `CUTS show` | List the cuts in order, with those that touch joined |
+| `SALVAGE show most` | Cut a repairing show's breaks and publish it, if they total at most `most` frames, and list what it cut |
 | `STATUS show` | Get `recording` and the encoders that aren't done, or `repairing`, or `published` |
-| `SHOWS` | List each show's name, length and status |
-| `BREAKS show` | List the ranges that no feed can play |
+| `SHOWS` | List each show's name, the length that it was opened with, and its status |
+| `BREAKS show` | List the kept ranges that no feed can play |
 | `SPLICES show` | List a published show's ranges, each with the encoder that it's taken from |
-| `PLAY show` | Get `OK frames`, and then the published show's frames, encoded as in a piece |
+| `PLAY show` | Get `OK frames`, and then the published show's kept frames, encoded as in a piece |
 | `DELETE show` | Remove a show and its pieces |
 
 | An encoder sends | To |
 |-|-|
 | `PIECE size sha256` | Upload the piece that follows, which has that many bytes and that checksum, in hex |
 | `DONE show` | Say that it has uploaded what it recorded |
-| `HOLES show` | List the ranges that its own feed lacks |
-| `BREAKS show` | List the ranges that no feed can play |
+| `HOLES show` | List the ranges that its own feed lacks, whether or not they're cut |
+| `BREAKS show` | List the kept ranges that no feed can play |
 
 **A piece** begins with the line `show first-last fresh fresh …`, which lists in rising order any of its frames where playback can begin afresh. Each frame follows, as its size in four bytes, big-endian, and then its contents. The checksum covers all of that. `OK` means that the piece is on disk. Pieces may come in any order, and may repeat or overlap.
 
 **Repairs.** If a recording ends with no complete path, each encoder is sent `NEED show first-last` for every stretch that its feed lacks to play through the breaks. It should upload what it has of those. `ENOUGH show` says that the show has been published or deleted. These lines can come before or after any reply, but never inside one. An encoder needn't read them while it sends a piece, but should before it sends the next. One that signs in later is asked then.
 
+**Cuts.** A cut is a range of frames that's left out. The other frames are *kept*, and they are the show that's published. Frames keep their numbers everywhere, and cut ones are still uploaded and stored.
+- A request's ranges may be in any order, and may overlap each other or earlier cuts. They take effect together, or not at all. No range, a malformed one, one past the end, or leaving no frame kept gets `ERR bad`. A published show's cuts can't change.
+- Playback can't run through a cut, so **end a cut just before a fresh point.** Each kept stretch has to begin at a fresh point of the feed that plays it, even if that feed played the stretch before. Any frames before the first such point are a break.
+- Resuming on the same feed isn't a switch. No line of `SPLICES` spans a cut, and no ask goes back past one.
+- When its cuts change, a recording show stays recording. A repairing one is published if it now has a path, and otherwise its encoders are sent their `NEED` lines afresh, with no `ENOUGH` between.
+- `SALVAGE` goes by the breaks that are left after its check, counting the lost pieces that it finds and the repairs that arrive meanwhile. If those total more than `most`, or no frame would be kept, it gets `ERR broken` and cuts nothing, though its drops stand. A recording show gets `ERR pending`.
+
 **Lost pieces.** A saved piece is lost if its file is missing, or doesn't match its checksum.
-- Before `CLOSE`, the last `DONE` or a repair publishes a show, the server reads back every piece that the splice list would use. It drops those that are lost, and checks its next choice likewise. The reply waits for this.
+- Before `CLOSE`, the last `DONE`, a repair, `CUT`, `UNCUT` or `SALVAGE` publishes a show, the server reads back every piece that the splice list would use. It drops those that are lost, and checks its next choice likewise. The reply waits for this.
 - In an unpublished show, an upload drops any lost piece of its feed that it overlaps.
 - A dropped piece is as if it had never been uploaded, and the log names its show, encoder and frames. If the show stays repairing, its encoders are sent their `NEED` lines afresh, with no `ENOUGH` between.
 - A published show drops nothing, and `PLAY` ends the connection at a lost piece. If that feed's encoder uploads a piece that has all of its frames and fresh points, exactly as they were, the file is restored and the reply is `OK`.
-- A file that can't be read for another reason isn't lost. The request gets `ERR down`, and drops and publishes nothing.
+- A file that can't be read for another reason isn't lost. The request gets `ERR down`, and drops, cuts and publishes nothing.
 
 **Names.** A deleted show's name can be used again, but a request names its show only by name. So a late piece or `DONE`, sent after the new `OPEN`, counts for the new show. Give each airing a name of its own, such as `news-2027-01-09`.
 
 **Errors.** src/rejection.stet explains most of the words. The others are `denied` for a wrong token, `busy`, `long` for a line or a piece that's over its limit, and `down` for a fault of the server's, such as a full disk. After `down` or no reply, a write may or may not have happened, and it's safe to send again. The server closes the connection after `unknown`, `denied`, `busy` and `long`.
 
-**Limits.** There may be 100,000 shows. A show has up to 10,000,000 frames and 2 to 16 feeds, a piece has up to 64 MiB, and a line has up to 4,096 bytes. A feed takes 100,000 pieces while its show is recording, and 200,001 in all once it's repairing, which leaves room for one for each ask.
+**Limits.** There may be 100,000 shows. A show has up to 10,000,000 frames, 10,000 separate cuts and 2 to 16 feeds, a piece has up to 64 MiB, and a line has up to 4,096 bytes. A feed takes 100,000 pieces while its show is recording, and 210,001 in all once it's repairing, which leaves room for one for each ask.
 
-**Speed.** Each piece for a repairing show searches all of that show's pieces again, as `BREAKS` does, and other clients wait meanwhile. That takes about 0.05 s for 200,000 pieces, and 0.5 s for 1,600,000, so send a long repair in large pieces. Every show's labels stay in memory until it's deleted.
+**Speed.** Each piece or change of cuts for a repairing show searches all of that show's pieces again, as `BREAKS` does, and other clients wait meanwhile. That takes about 0.05 s for 200,000 pieces, and 0.5 s for 1,600,000, so send a long repair in large pieces. Every show's labels stay in memory until it's deleted. `PLAY` reads each piece once, so where cuts have it go back and forth between feeds, it may hold a piece of each in memory: 1.7 GB for 16 pieces of 64 MiB.
 
-The check before publishing reads and hashes each piece that would be played, so allow for that in a client's timeout. On a fast disk it took about 0.9 s a gigabyte, plus 40 to 80 µs a piece: 9 s for 200,000 small pieces, and about two minutes for 1,600,000. Each round that finds a lost piece adds a search, a read of the pieces that take its place, and another read of the lost ones. Other clients are served during the reads, but their writes wait for each search, which takes a second or two at 1,600,000 pieces.
+The check before publishing reads and hashes each piece that would be played, so allow for that in a client's timeout. On a fast disk it took about 0.9 s a gigabyte, plus 40 to 80 µs a piece: 9 s for 200,000 small pieces, and about two minutes for 1,600,000. Each round that finds a lost piece adds a search, a read of the pieces that take its place, and another read of the lost ones. Other clients are served during the reads, but their writes wait for each search, which takes a second or two at 1,600,000 pieces. `SALVAGE` searches twice in each round.
 
 ## What's proved
 **Saved shows.** These are true of a new store, and every change that the server can make keeps them true (`State.rules` in src/state.stet, in the terms of src/state/terms.stet):
-- A published show's splice list has every frame exactly once and in order, and takes each from a feed whose saved pieces have it.
-- The show begins, and each switch enters a feed, at one of that feed's saved fresh points.
+- A published show's splice list has every kept frame exactly once and in order, and no cut frame. It takes each from a feed whose saved pieces have it.
+- The show begins, switches to a feed, and resumes after a cut only at one of that feed's saved fresh points.
 - No complete path through that show's saved pieces has fewer switches.
 - A show that's `repairing` has no complete path through its saved pieces. A `CLOSE` or a last `DONE` that succeeds leaves a show either repairing or published.
-- Until a show is deleted, its length, its encoders and its splice list aren't altered or removed. Nor are its saved pieces, except by a change that's counted as a drop, while it's unpublished. Once it's published, it stays so and gets no more pieces.
+- Until a show is deleted, its length, its encoders and its splice list aren't altered or removed. Nor are its saved pieces, except by a change that's counted as a drop, while it's unpublished. Once it's published, it stays so, gets no more pieces, and its cuts don't change.
 - A feed's saved pieces never overlap.
 
 Here a saved piece is its label and checksum in the store. That the piece's file has the frames and the label that were uploaded is only tested. The proofs take the store's own code on trust, and nothing checks the first four rules of a store that was damaged or edited by hand.
 
 **Uploads.** A piece is accepted, or read back from disk, only if it matches its checksum, which is checked each time. Of a range of frames, the stretches that are picked to be saved are exactly those that the feed lacks. A piece is never added to a show whose id is later than the newest that its upload noted. Noting that id as the piece begins to arrive, reading its `PIECE` line and its label, refusing one that contradicts its feed, and replying `OK` only once it's saved, are only tested.
 
-**Lost pieces.** `CLOSE`, `DONE` and a repair publish a show only if each piece that its splice list uses is in the set of sound files that they're given. Reading a piece back adds it to that set only if its file was found sound. A drop removes only the pieces that it names, and each of those has a file that was found lost just before that change, or that the same request has saved anew. A file is always saved under the checksum of its bytes, so restoring can't give a piece other bytes. These are only tested: telling sound, lost and unreadable files apart, giving each request an empty set and passing that on, keeping uploads from a file between its last reading and the drop, putting back a piece that was saved anew, and which uploads drop or restore a piece.
+**Lost pieces.** `CLOSE`, `DONE`, a repair, `CUT`, `UNCUT` and `SALVAGE` publish a show only if each piece that its splice list uses is in the set of sound files that they're given. Reading a piece back adds it to that set only if its file was found sound. A drop removes only the pieces that it names, and each of those has a file that was found lost just before that change, or that the same request has saved anew. A file is always saved under the checksum of its bytes, so restoring can't give a piece other bytes. These are only tested: telling sound, lost and unreadable files apart, giving each request an empty set and passing that on, keeping uploads from a file between its last reading and the drop, putting back a piece that was saved anew, and which uploads drop or restore a piece.
 
-**Playing.** `PLAY` picks parts of saved pieces that have each frame once and in order, each from the feed that the splice list names for it. It sends its header and then those parts in turn, each from the file with that piece's checksum, and cut between frames. It leaves none out unless it ends the connection.
+**Cutting.** A `CUT` or an `UNCUT` that succeeds changes just the frames of its show that it names, keeps at least one, and leaves at most 10,000 cuts. A `SALVAGE` that succeeds publishes the show. It cuts exactly the frames that it lists, which are the kept ones that no feed's saved pieces could play once its lost pieces were dropped, and they total at most `most`. One that's refused for its breaks changes nothing but those drops. Reading the ranges and `most`, wording the listings, and which error a request gets are only tested.
 
-**Breaks and asks.** These hold in src/repair.stet and src/feed.stet, for any feeds:
-- The holes are exactly the frames that a feed lacks, and the breaks are exactly those that no feed can play.
+**Playing.** `PLAY` picks parts of saved pieces that have each kept frame once and in order, and no other, each from the feed that the splice list names for it. It sends the number of those frames, and then those parts in turn, each from the file with that piece's checksum, and split between frames. It leaves none out unless it ends the connection.
+
+**Breaks and asks.** These hold in src/repair.stet and src/feed.stet, for any feeds and any cuts:
+- The holes are exactly the frames that a feed lacks, and the breaks are exactly the kept frames that no feed can play from a fresh point in the same kept stretch.
 - The search finds a path exactly if there's no break.
-- The asks are exactly the frames that a feed lacks to get to a broken frame from its last fresh point before that, or from frame 0 if it has none.
+- The asks are exactly the frames that a feed lacks to get to a broken frame from its last fresh point before that, or from the first frame of that kept stretch if it has none there.
 - If the encoders' own copies have a path, so do the feeds once each encoder has added what it has of its asks. That the quota leaves room for a piece for each ask is only tested, and an encoder that sends many more can still run out.
 
-The feeds that are read from the store have just a show's saved frames and fresh points, and the list of an encoder's broken shows misses none. Whenever a show begins or ceases to be repairing, or has pieces dropped, the count that encoders' connections watch goes up. Choosing the show and the feed for `HOLES`, `BREAKS` and `NEED`, wording those lines and `SPLICES`, and sending `NEED` and `ENOUGH` at the right times are only tested.
+The feeds that are read from the store have just a show's saved frames and fresh points, and the list of an encoder's broken shows misses none. Whenever a show begins or ceases to be repairing, or has pieces dropped, or has its cuts changed while it's repairing, the count that encoders' connections watch goes up. Choosing the show and the feed for `HOLES`, `BREAKS` and `NEED`, wording those lines and `SPLICES`, and sending `NEED` and `ENOUGH` at the right times are only tested.
 
 **Deleting.** Removing a show by its name removes no other. A show's folder is erased only once that show has been marked as deleted, which is checked each time. Erasing a show succeeds only after a change that has left none of its pieces in the store. Naming that folder, and that `DELETE` passes on the name that it was given, are only tested.
 
-**Who may do what.** A show is opened, closed, played or deleted only on a connection that has given a producer's token. A piece is added only on one that has given an encoder's, and only to the feed of that token's owner. Checking a token is the library's work, and reading the two lists of tokens from the settings is only tested.
+**Who may do what.** A show is opened, cut, salvaged, closed, played or deleted only on a connection that has given a producer's token. Adding a piece, dropping one and `DONE` change no cuts. A piece is added only on one that has given an encoder's, and only to the feed of that token's owner. Checking a token is the library's work, and reading the two lists of tokens from the settings is only tested.
 
 None of the proofs says that a valid request is accepted, that a command never panics, or what a crash leaves on disk.
 
 **Also checked at run time.** A change to the store is refused if it would break either of the last two rules about saved shows, or leave the count of changes to repairing shows behind.
 
-**Only tested.** Drawn recordings on four feeds, with damaged pieces, lost files, repairs, power losses and reused names, compare the server's replies, asks and playback with a frame-by-frame model. Simulations cover clients that race, and crashes, power losses and disk faults during an upload, a drop, a publication and a deletion. Other tests hold a check up at one file, while pieces arrive or are mended, or the show is deleted. Signing in, parsing and what each command calls have ordinary tests. test/run.py runs the built server with the largest piece and the longest show, test/lost_files.py with real files that are lost or can't be read, test/quotas.py until it says `ERR full` of shows and of pieces, and test/many_asks.py with an encoder that has 99,000 broken shows. In slow/, most_pieces.py fills the feeds to their quota, large_asks.py times other clients while an encoder is asked about large shows, large_check.py while a show of 3 GiB is read back, and slow_link.py uploads slowly while asks are waiting.
+**Only tested.** Drawn recordings on four feeds, with damaged pieces, lost files, repairs, cuts, salvaging, power losses and reused names, compare the server's replies, asks and playback with a frame-by-frame model. Simulations cover clients that race, and crashes, power losses and disk faults during an upload, a drop, a publication, a salvage and a deletion. Other tests hold a check up at one file, while pieces arrive or are mended, or the show is cut, published or deleted. Signing in, parsing and what each command calls have ordinary tests. test/run.py runs the built server with the largest piece and the longest show, test/lost_files.py with real files that are lost or can't be read, test/most_cuts.py with 10,000 cuts in the largest pieces, test/quotas.py until it says `ERR full` of shows and of pieces, and test/many_asks.py with an encoder that has 99,000 broken shows. In slow/, most_pieces.py fills the feeds to their quota, large_salvage.py cuts and salvages such a show, large_asks.py times other clients while an encoder is asked about large shows, large_check.py while a show of 3 GiB is read back, and slow_link.py uploads slowly while asks are waiting.
 
 ## The data folder
 The store keeps the shows and the pieces' labels, and media/ has a file for each piece, named by its SHA-256. A backup of the store doesn't include media/, so copy that too, after the store. **When you restore a backup, put media/ back in place before you start the server.** Otherwise its pieces count as lost, and an unpublished show's are dropped for good as they're checked or overlapped.
