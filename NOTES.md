@@ -1,18 +1,22 @@
 # Notes
 
 ## Open questions
-None.
+The ticket that shortened the asks doesn't name rule 5, and would break it in two cases. The rule is kept in both. Are these the ways that the owner wants?
+- **The 300 frames have no fresh point.** Asked only once, the encoder would send them, and the show would wait though its copy could complete it. So it's then asked for the 300 before those, and so on. Asking for all the rest at once would take fewer rounds, but might be gigabytes.
+- **The feed is near its quota.** Shorter asks can split one hole into thousands of pieces, and get `ERR full` where one long ask wouldn't. The quota of 210,001 is the owner's, so it stays, and such a feed is asked for all that it needs. A quota of about 277,000 would make that unnecessary.
 
 ## Rules that must always hold
 1. A published show has every kept frame exactly once and in order, and no cut frame. A *cut* is a range of frames that a producer has left out, and the other frames are *kept*.
 2. A show begins, switches to a feed, and resumes after a cut only at one of that feed's fresh starting points.
 3. No complete path through the verified pieces that remain has fewer switches than the published one. Resuming on the same feed isn't a switch.
 4. A damaged piece never gets into a show, whether the damage is to its frames or to its label. A show is never published with a piece that was already lost when the request that publishes it arrived. A saved piece is *lost* if its file is missing, or doesn't match its checksum.
-5. A show that can be completed isn't left waiting: it's published if there's a path, and otherwise the encoders are asked for frames that would make one.
+5. A show that can be completed isn't left waiting: it's published if there's a path, and otherwise the encoders are asked for frames that would make one, in as many rounds as that takes.
 6. Until a producer deletes its show, a piece that was confirmed is kept as it is, unless it's lost and the show is unpublished. A piece whose file is sound is never dropped, even if it's uploaded again while the show is being checked.
 7. A published show's cuts, splice list and frames never change. Restoring a file brings back the same bytes.
 8. Only a feed's own encoder adds to it or restores its files, and only a producer opens, cuts, closes, plays or deletes a show. No token is in both roles' lists.
 9. `SALVAGE` never cuts a frame that some feed could play, or more than `most` frames.
+10. A feed is asked for every frame of a break that it lacks, however long the break is.
+11. No feed is asked for a frame that it has, or for a cut frame.
 
 ## Other rules
 - The producer says in advance how long a show is. All of its encoders number its frames alike, from 0.
@@ -24,8 +28,9 @@ None.
 - A feed's frames are taken to be one stream, so playback runs on from one of its pieces into the next without a fresh point.
 - A piece that differs from its feed's earlier ones, in a shared frame or in whether that's fresh, is refused whole.
 - An encoder may go on uploading after its `DONE`, until the show is published. A second `DONE` or `CLOSE` does nothing.
-- An ask goes back to the feed's last known fresh point, or to the first frame of the break's kept stretch. An encoder that has a later fresh point can read `BREAKS`, and send less.
-- An encoder is asked about a show once on each connection, unless the show has pieces dropped or its cuts changed. If its feed lacks nothing that would help, it gets no `NEED`, but still gets `ENOUGH`.
+- Of the frames that a feed lacks before a break, back to its last known fresh point or to the first frame of the kept stretch, an ask takes the last 300. Those are the break's *lead-in*. An encoder that has a later fresh point can read `BREAKS`, and send less.
+- An encoder is asked for more only once its feed has a break's first frame and all that it was asked for before that, and still can't play it. Each of its connections then hears what a new one would, less the frames that it has already been asked for.
+- Otherwise an encoder is asked about a show once on each connection, unless the show has pieces dropped or its cuts changed. If its feed lacks nothing that would help, it gets no `NEED`, but still gets `ENOUGH`.
 - A piece that fills several holes counts once for each against its feed's quota, and one that adds nothing doesn't count. An encoder that sends one frame at a time, at 30 a second, gets `ERR full` after 55 minutes.
 - An upload that's overtaken by its show's deletion gets `ERR missing`, even if another show has taken the name. So does one whose `PIECE` line was read before its show was opened.
 - Every producer may use every show. An encoder is told that a show it doesn't record is missing.
