@@ -122,6 +122,11 @@ pub spec fn Feed.has(self, frame: Int) -> Bool {
   any piece in @pieces { piece.span.first <= frame < piece.span.end }
 }
 
+// How many frames this feed lacks, from `first` up to `end`, which isn't included.
+pub spec fn Feed.count_lacking(self, first: Int, end: Int) -> Int {
+  range_list(first, end).count(frame => not @has(frame))
+}
+
 pub spec fn Feed.is_fresh(self, frame: Frame) -> Bool {
   any piece in @pieces { piece.fresh.has(frame) }
 }

@@ -65,6 +65,21 @@ pub fn joined(take spans: List<Span>) -> List<Span> {
   all_frames.without(all_frames.without(spans))
 }
 
+// Returns the frames of `spans` that are in none of `others`.
+pub fn difference(spans: [Span], others: [Span]) -> List<Span> {
+  proved require are_separate(spans)
+
+  claim every frame: Int {
+    covers(result, frame) == (covers(spans, frame) and not covers(others, frame))
+  }
+
+  claim are_separate(result)
+
+  if spans.is_empty() or others.is_empty() { return copy spans }  // This saves a sort.
+
+  all_frames.without(joined(all_frames.without(spans) + others))
+}
+
 // In the protocol, a span is its first and last frames, as in `60-119`.
 pub fn Span.to_word(self) -> Text { "{@first}-{@end - 1}" }
 

@@ -3,8 +3,11 @@ part proofs/repair
 
 import ./cuts { Cuts }
 import ./feed { Feed, is_broken }
-import ./frames { are_separate, covers, Frame, FrameCount, Span }
+import ./frames { are_separate, covers, difference, Frame, FrameCount, Span }
 import ./path
+
+// Of the frames that a feed lacks before a break, an ask takes at most this many.
+pub const max_lead_in = 300
 
 // Returns the kept stretches of a show that no feed can play.
 pub fn breaks(feeds: [Feed], whole: Span, cuts: Cuts) -> List<Span> {
@@ -45,16 +48,104 @@ pub spec fn is_needed(feed: Feed, frame: Int, feeds: [Feed], whole: Span, cuts: 
   }
 }
 
-// Returns the frames that one of the feeds lacks to play through the breaks.
-pub fn needs(feeds: [Feed], number: Size, whole: Span, cuts: Cuts) -> List<Span> {
+// This frame is broken, or the feed lacks at most `lead_in` frames from it up to a broken one.
+pub spec fn is_near(
+  feed: Feed,
+  frame: Int,
+  feeds: [Feed],
+  whole: Span,
+  cuts: Cuts,
+  lead_in: Int,
+) -> Bool {
+  any broken in frame..whole.end {
+    is_broken(feeds, broken, cuts) and feed.count_lacking(frame, broken) <= lead_in
+  }
+}
+
+// The frames that a feed lacks to play through a show's breaks.
+pub data Needs {
+  near: List<Span>,  // those in a break or in its lead-in, which the encoder is asked for
+  far: List<Span>,   // the rest, which only matter if a lead-in has no fresh point
+}
+
+pub fn needs(feeds: [Feed], number: Size, whole: Span, cuts: Cuts, lead_in: Size) -> Needs {
   require number < feeds.size
+
+  claim every frame: Int {
+    (covers(result.near, frame) or covers(result.far, frame))
+      == is_needed(feeds[number], frame, feeds, whole, cuts)
+  }
+
+  claim every frame: Int {
+    if is_needed(feeds[number], frame, feeds, whole, cuts) {
+      covers(result.near, frame) == is_near(feeds[number], frame, feeds, whole, cuts, lead_in)
+        and covers(result.far, frame) != covers(result.near, frame)
+    }
+  }
+
+  claim are_separate(result.near) and are_separate(result.far)
+
+  // A feed is asked for all that it lacks of a break, and for no frame that it has or that's cut.
+  claim every frame in whole.first..whole.end {
+    if is_broken(feeds, frame, cuts) and not feeds[number].has(frame) { covers(result.near, frame) }
+  }
+
+  claim every frame: Int {
+    if covers(result.near, frame) { not feeds[number].has(frame) and not cuts.has(frame) }
+  }
+
+  gaps = breaks(feeds, whole, cuts)
+  needed = all_needed(feeds, number, whole, cuts, gaps)
+  far = before_lead_ins(needed, gaps, lead_in)
+  Needs { near: difference(needed, far), far }
+}
+
+// Returns the needed frames between breaks, apart from the last `lead_in` before each break. A
+// lead-in that went back past the previous break would take nothing that its lead-in doesn't.
+fn before_lead_ins(needed: [Span], gaps: [Span], lead_in: Size) -> List<Span> {
+  var far = List<Span>()
+  for i, gap in gaps {
+    first = if i == 0 { 0 } else { gaps[i - 1].end }
+    if gap.first - first <= lead_in { continue }
+
+    far.append(without_last(within(needed, Span { first, end: gap.first }), lead_in))
+  }
+
+  far
+}
+
+// Returns the parts of `spans` that are in `window`.
+fn within(spans: [Span], window: Span) -> List<Span> {
+  from = spans.partition_point(span => span.end <= window.first)
+  to = spans.partition_point(span => span.first < window.end)
+  window.without(window.without(spans[from..to]))
+}
+
+// Returns all but the last `count` frames of `spans`.
+fn without_last(spans: [Span], count: Size) -> List<Span> {
+  var left = count
+  for i, span in reverse spans {
+    if span.size() > left {
+      return spans[..i] + [Span { first: span.first, end: span.end - left }]
+    }
+
+    left -= span.size()
+  }
+
+  []
+}
+
+fn all_needed(feeds: [Feed], number: Size, whole: Span, cuts: Cuts, gaps: [Span]) -> List<Span> {
+  require number < feeds.size
+  proved require are_breaks(gaps, feeds, whole, cuts)
 
   claim every frame: Int {
     covers(result, frame) == is_needed(feeds[number], frame, feeds, whole, cuts)
   }
 
+  claim are_separate(result)
+
   feed = feeds[number]
-  gaps = breaks(feeds, whole, cuts)
   stretches = whole.without(feed.runs(cuts))
   prove every stretch in stretches {
     not covers(stretches, stretch.end) and covers(stretches, stretch.end - 1)
@@ -90,10 +181,8 @@ fn needs_in(
   stretch: Span,
 ) -> List<Span> {
   require number < feeds.size
-  proved require is_unplayable(feeds[number], stretch, whole, cuts), are_separate(gaps)
-  proved require every frame: Int {
-    covers(gaps, frame) == (whole.first <= frame < whole.end and is_broken(feeds, frame, cuts))
-  }
+  proved require is_unplayable(feeds[number], stretch, whole, cuts)
+  proved require are_breaks(gaps, feeds, whole, cuts)
 
   claim every frame: Int {
     covers(result, frame)

@@ -1,19 +1,21 @@
 import sim
 import ./tapes {
-  broken_frames, Cell, cut_in, cuts_of, nth_cut, random_cut, feeds_of, fewest_switches,
-  needed_frames, nth_tape, random_tape, Tape, tape_of,
+  asked_frames, broken_frames, Cell, cut_in, cuts_of, nth_cut, random_cut, feeds_of,
+  fewest_switches, needed_frames, nth_tape, random_tape, Tape, tape_of,
 }
 
 fn whole_of(tapes: [Tape]) -> Span { Span { first: 0, end: tapes[0].size } }
 
-fn all_needs(tapes: [Tape], cut: [Int]) -> List<List<Span>> {
+fn all_needs(tapes: [Tape], cut: [Int], lead_in: Size = max_lead_in) -> List<Needs> {
   feeds = feeds_of(tapes)
-  List.filled_by(feeds.size, number => needs(feeds, number, whole_of(tapes), cuts_of(cut)))
+  List.filled_by(feeds.size, number => needs(feeds, number, whole_of(tapes), cuts_of(cut), lead_in))
 }
 
-fn asks(drawings: [Str], cut: Str = "") -> List<Text> {
-  all_needs(drawings.map(drawing => tape_of(drawing)), cut_in(cut))
-    .map(spans => { spans.map(span => span.to_word()).join(" ") })
+fn words_for(spans: [Span]) -> Text { spans.map(span => span.to_word()).join(" ") }
+
+fn asks(drawings: [Str], cut: Str = "", lead_in: Size = max_lead_in) -> List<Text> {
+  all_needs(drawings.map(drawing => tape_of(drawing)), cut_in(cut), lead_in)
+    .map(found => words_for(found.near))
 }
 
 test "nothing is asked for if there's a path" { expect asks(["F--.-F--", "..F---.."]) == ["", ""] }
@@ -37,29 +39,59 @@ test "an ask has no cut frame, and goes back no further than a cut" {
   expect asks(["F-------", "........"], "-----x--") == ["", "6-7"]
 }
 
+test "an ask takes all of a break, and only the last few frames that the feed lacks before it" {
+  expect asks(["F-----....F", "F.........."], lead_in: 2) == ["6-9", "4-9"]
+  expect asks(["F-----....F", "F...-......"], lead_in: 2) == ["6-9", "3-3 5-9"]
+  expect asks(["F-----....F", "F...F......"], lead_in: 2) == ["6-9", "5-9"]
+}
+
+test "each break has its own lead-in, and those that touch are joined" {
+  expect asks(["F---.F-.F--.", "............"], lead_in: 2) == ["4-4 7-7 11-11", "2-7 9-11"]
+}
+
 fn frames_in(spans: [Span]) -> List<Int> {
   spans.flat_map(span => List.filled_by(span.end - span.first, i => span.first + i))
 }
 
-fn expect_same_as_model(tapes: [Tape], cut: [Int]) {
+fn expect_same_as_model(tapes: [Tape], cut: [Int], lead_in: Size) {
   broken = broken_frames(tapes, cut)
   expect frames_in(breaks(feeds_of(tapes), whole_of(tapes), cuts_of(cut))) == broken
   expect broken.is_empty() == (fewest_switches(tapes, cut) is not none)
-  for i, spans in all_needs(tapes, cut) { expect frames_in(spans) == needed_frames(tapes, i, cut) }
+  for i, found in all_needs(tapes, cut, lead_in) {
+    expect frames_in(found.near + found.far).sorted() == needed_frames(tapes, i, cut)
+    expect frames_in(found.near) == asked_frames(tapes, i, cut, lead_in)
+  }
 }
 
 test "every pair of four-frame feeds agrees with the model, with any cuts or none" {
   tapes = List.filled_by(3.pow(4), n => nth_tape(n, 4))
   cut = nth_cut(each(0..15), tapes[0])
   for first in tapes {
-    for second in tapes { expect_same_as_model([first, second], cut) }
+    for second in tapes { expect_same_as_model([first, second], cut, 1) }
   }
 }
 
 test "longer shows with more feeds agree with the model" (length: u8, extra_feeds: u8) {
   tapes = List.filled_by(2 + extra_feeds % 3, _ => random_tape(1 + length % 60))
-  expect_same_as_model(tapes, [])
-  expect_same_as_model(tapes, random_cut(tapes))
+  expect_same_as_model(tapes, [], max_lead_in)
+  expect_same_as_model(tapes, random_cut(tapes), max_lead_in)
+}
+
+// Returns what's been uploaded of a tape by an encoder that keeps dropping out.
+fn with_dropouts(tape: Tape) -> Tape {
+  var is_out = false
+  tape.map(cell => {
+    if Sim.below(if is_out { 8 } else { 3 }) == 0 { is_out = not is_out }
+    if is_out { Cell.hole } else { cell }
+  })
+}
+
+test "a feed that dropped out agrees with the model, whatever the lead-in" (length: u8) {
+  tapes = [random_tape(1 + length % 60), with_dropouts(random_tape(1 + length % 60))]
+  for lead_in in 1..5 {
+    expect_same_as_model(tapes, [], lead_in)
+    expect_same_as_model(tapes, random_cut(tapes), lead_in)
+  }
 }
 
 // The encoders' own copies have holes too, so each may be able to send only some of what's needed.
@@ -68,8 +100,8 @@ test "if the encoders' own copies have a path, one round of repairs finds one" (
   cut: List<Int> = if each(false, true) { random_cut(originals) } else { [] }
   var uploads =
     originals.map(tape => tape.map(cell => if Sim.below(4) == 0 { Cell.hole } else { cell }))
-  for i, spans in all_needs(uploads, cut) {
-    for frame in frames_in(spans) { uploads[i][frame] = originals[i][frame] }
+  for i, found in all_needs(uploads, cut) {
+    for frame in frames_in(found.near) { uploads[i][frame] = originals[i][frame] }
   }
 
   expect (fewest_switches(uploads, cut) is none) == (fewest_switches(originals, cut) is none)

@@ -1,6 +1,12 @@
 // Why the asks are the frames that are needed, and why those are enough.
 part of repair
 
+spec fn are_breaks(gaps: [Span], feeds: [Feed], whole: Span, cuts: Cuts) -> Bool {
+  are_separate(gaps) and every frame: Int {
+    covers(gaps, frame) == (whole.first <= frame < whole.end and is_broken(feeds, frame, cuts))
+  }
+}
+
 // This stretch is kept, and the feed can play none of it. If the show goes on, the frame after it
 // is cut or can be played.
 spec fn is_unplayable(feed: Feed, stretch: Span, whole: Span, cuts: Cuts) -> Bool {

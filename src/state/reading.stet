@@ -32,7 +32,9 @@ pub fn State.breaks(self, found: Show) -> List<Span> {
 
 pub fn State.needs(self, name: Name, encoder: Str) -> List<Span> {
   found = @show(name)
-  repair.needs(@feeds(found), found.feed_number(encoder), found.span(), @cuts(found.id))
+  (feeds, number) = (@feeds(found), found.feed_number(encoder))
+  needs = repair.needs(feeds, number, found.span(), @cuts(found.id), repair.max_lead_in)
+  joined(needs.near + needs.far)
 }
 
 // Returns a feed's pieces that have any of a span's frames, in order.
