@@ -18,6 +18,11 @@ pub fn Span.has(self, frame: Int) -> Bool { @first <= frame < @end }
 
 pub fn Span.has_all(self, other: Span) -> Bool { @first <= other.first and other.end <= @end }
 
+// Adds `margin` frames at each end, as far as a show's frames can go.
+pub fn Span.widened(self, margin: Size) -> Span {
+  Span { first: max(@first - margin, 0), end: min(@end + margin, max_frames) }
+}
+
 // Returns the frames that are in both spans, if there are any.
 pub fn Span.overlap(self, other: Span) -> Span? {
   (first, end) = (max(@first, other.first), min(@end, other.end))

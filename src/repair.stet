@@ -3,7 +3,7 @@ part proofs/repair
 
 import ./cuts { Cuts }
 import ./feed { Feed, is_broken }
-import ./frames { are_separate, covers, difference, Frame, FrameCount, Span }
+import ./frames { are_separate, covers, difference, Frame, FrameCount, joined, Span }
 import ./path
 
 // Of the frames that a feed lacks before a break, an ask takes at most this many.
@@ -66,6 +66,7 @@ pub spec fn is_near(
 pub data Needs {
   near: List<Span>,  // those in a break or in its lead-in, which the encoder is asked for
   far: List<Span>,   // the rest, which only matter if a lead-in has no fresh point
+  breaks: List<Span>,
 }
 
 pub fn needs(feeds: [Feed], number: Size, whole: Span, cuts: Cuts, lead_in: Size) -> Needs {
@@ -84,6 +85,7 @@ pub fn needs(feeds: [Feed], number: Size, whole: Span, cuts: Cuts, lead_in: Size
   }
 
   claim are_separate(result.near) and are_separate(result.far)
+  claim are_breaks(result.breaks, feeds, whole, cuts)
 
   // A feed is asked for all that it lacks of a break, and for no frame that it has or that's cut.
   claim every frame in whole.first..whole.end {
@@ -97,7 +99,7 @@ pub fn needs(feeds: [Feed], number: Size, whole: Span, cuts: Cuts, lead_in: Size
   gaps = breaks(feeds, whole, cuts)
   needed = all_needed(feeds, number, whole, cuts, gaps)
   far = before_lead_ins(needed, gaps, lead_in)
-  Needs { near: difference(needed, far), far }
+  Needs { near: difference(needed, far), far, breaks: gaps }
 }
 
 // Returns the needed frames between breaks, apart from the last `lead_in` before each break. A
@@ -200,6 +202,34 @@ fn needs_in(
   } else {
     []
   }
+}
+
+// ## Asking for more
+
+// Returns more to ask of an encoder whose lead-in has turned out to have no fresh point, and takes
+// that out of `withheld`, the frames that its earlier asks left out. It returns nothing while every
+// break is still waiting for a frame that has been asked for.
+pub fn Needs.follow_up(self, edit withheld: List<Span>) -> List<Span> {
+  if not @breaks.any(gap => @waits_for(gap, withheld)) { return [] }
+
+  still_withheld = difference(withheld, @near)
+  difference(replace(edit withheld, still_withheld), withheld)
+}
+
+// Returns whether the last frame that's needed to get to a break's first is a withheld one.
+fn Needs.waits_for(self, gap: Span, withheld: [Span]) -> Bool {
+  span = @near[..@near.partition_point(it => it.first <= gap.first)].last() else return false
+  frame = min(span.end - 1, gap.first)
+  withheld.get(withheld.partition_point(it => it.end <= frame)) is some(it) and it.has(frame)
+}
+
+// Returns false if the frames that were just added can't have called for a follow-up. That takes
+// more than `lead_in` frames in a row that the feed has and can't play, so `nearby` needs only its
+// pieces that are within `lead_in` of them.
+pub fn may_need_follow_up(nearby: Feed, added: Span, lead_in: Size) -> Bool {
+  window = added.widened(lead_in)
+  unplayable = window.without(joined(nearby.holes(window) + nearby.runs(Cuts {})))
+  unplayable.any(stretch => stretch.size() > lead_in)
 }
 
 // `feed` was uploaded from an encoder's `original`. `repaired` has its frames, and those of the

@@ -1,7 +1,7 @@
 import sim
 import ./tapes {
   asked_frames, broken_frames, Cell, cut_in, cuts_of, nth_cut, random_cut, feeds_of,
-  fewest_switches, needed_frames, nth_tape, random_tape, Tape, tape_of,
+  fewest_switches, needed_frames, nth_tape, random_tape, Tape, tape_of, waits_unasked,
 }
 
 fn whole_of(tapes: [Tape]) -> Span { Span { first: 0, end: tapes[0].size } }
@@ -105,4 +105,61 @@ test "if the encoders' own copies have a path, one round of repairs finds one" (
   }
 
   expect (fewest_switches(uploads, cut) is none) == (fewest_switches(originals, cut) is none)
+}
+
+// ## Asking for more
+
+// The second feed had one frame, and was asked for 4-8. This is what it's asked for once it has
+// become `drawing`.
+fn follow_up_for(drawing: Str) -> Text {
+  main = tape_of("F-----...F")
+  var withheld = copy all_needs([main, tape_of("F.........")], [], 2)[1].far
+  words_for(all_needs([main, tape_of(drawing)], [], 2)[1].follow_up(edit withheld))
+}
+
+test "a feed is asked for more once it has got to a break with no fresh point" {
+  expect follow_up_for(each("F...-----.", "F...---...", "F...---F-.", "F...---.-.")) == "2-3"
+  expect follow_up_for("F.-------.") == "1-1"
+}
+
+test "a feed isn't asked for more while what it has been asked for may be enough" {
+  drawing = each("F.........", "F...-.....", "F...--....", "F....----.", "F...--.--.", "F...-F-...")
+  expect follow_up_for(drawing) == ""
+}
+
+// The feeds answer their asks a frame at a time, in any order, as far as their own copies allow.
+test "follow-ups agree with the model, and end in a path if the encoders' copies have one" (
+  length: u8,
+) {
+  lead_in = 1 + Sim.below(3)
+  originals = List.filled_by(2, _ => random_tape(1 + length % 30))
+  cut: List<Int> = if each(false, true) { random_cut(originals) } else { [] }
+  var tapes = originals.map(tape => with_dropouts(tape))
+  var asked = all_needs(tapes, cut, lead_in).map(found => frames_in(found.near))
+  var withheld = all_needs(tapes, cut, lead_in).map(found => found.far)
+
+  loop {
+    owed = [0, 1].flat_map(i => {
+      asked[i].filter(frame => tapes[i][frame] != originals[i][frame]).map(frame => (i, frame))
+    })
+
+    if owed.is_empty() { break }
+    (sender, frame) = owed[Sim.below(owed.size)]
+    tapes[sender][frame] = originals[sender][frame]
+
+    for i, found in all_needs(tapes, cut, lead_in) {
+      more = frames_in(found.follow_up(edit withheld[i]))
+      if waits_unasked(tapes, i, cut, asked[i]) {
+        expect more == asked_frames(tapes, i, cut, lead_in).filter(n => not asked[i].has(n))
+        added = Span { first: frame, end: frame + 1 }
+        expect i == sender and may_need_follow_up(feeds_of(tapes)[i], added, lead_in)
+      } else {
+        expect more == []
+      }
+
+      asked[i].append(more)
+    }
+  }
+
+  expect (fewest_switches(tapes, cut) is none) == (fewest_switches(originals, cut) is none)
 }

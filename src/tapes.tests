@@ -178,3 +178,12 @@ pub fn asked_frames(tapes: [Tape], feed: Int, cut: [Int], lead_in: Size) -> List
 
   frames_where(tape, frame => taken.has(frame))
 }
+
+// Returns whether the last frame that the feed lacks on its way to some broken frame is one that it
+// hasn't been asked for.
+pub fn waits_unasked(tapes: [Tape], feed: Int, cut: [Int], asked: [Int]) -> Bool {
+  broken_frames(tapes, cut).any(broken => {
+    stops = frames_where(tapes[feed], n => n <= broken and (tapes[feed][n] != :plain or cut.has(n)))
+    stops.last() is some(stop) and not cut.has(stop) and not asked.has(stop)
+  })
+}
