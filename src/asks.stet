@@ -1,16 +1,23 @@
 // Asks an encoder for the stretches that would bridge its shows' breaks. It's asked about a show
-// once on each connection, since more pieces can only shrink what's needed, and afresh whenever the
-// show has pieces dropped or its cuts changed.
+// once on each connection, and afresh whenever the show has pieces dropped or its cuts changed.
+// More pieces can only shrink what's needed, but an ask withholds what's far from a break. That's
+// asked for in follow-ups, if the nearer frames turn out to have no fresh point.
 import tasks
 import server/listener
-import ./show { Name, ShowId }
+import ./frames { Span }
+import ./repair { Needs }
+import ./show { Name, Show, ShowId }
 import ./state { State }
+
+// The needed frames that haven't been asked for, and how many pieces the feed had at the last look.
+data Withheld { spans: List<Span>, feed: Size, piece_count: Int }
 
 // The shows that one connection has been asked about, and hasn't been told are over.
 pub type Asks {
   encoder: Text,
   open: Map<ShowId, Name> = Map(),
-  seen_changes: Int? = none,  // the state's `repair_changes` when it last caught up
+  withheld: Map<ShowId, Withheld> = Map(),  // for those shows that have any
+  seen_changes: Int? = none,                // the state's `repair_changes` when it last caught up
 }
 
 pub fn Asks.new(encoder: Str) -> Asks { Asks { encoder } }
@@ -28,14 +35,21 @@ pub fn Asks.catch_up(edit self, state: State) -> Text {
   }
 
   for id, name in broken {
-    if @is_up_to_date(id, state) { continue }
+    spans = if not @is_up_to_date(id, state) {
+      @ask_afresh(state, name)
+    } else if @has_new_pieces(id, state) {
+      @follow_up(state, name)
+    } else {
+      continue
+    }
 
-    lines.add(ask(state, name, @encoder))
+    for span in spans { lines.add("NEED {name} {span.to_word()}\n") }
 
     // Each ask reads all of a show's pieces, so other clients get a turn between them.
     if not tasks.yield_now() { fail listener.EndReason.aborted }
   }
 
+  @withheld.retain((id, _) => broken.has(id))
   @open = broken
   @seen_changes = state.repair_changes
   lines
@@ -48,7 +62,39 @@ fn Asks.is_up_to_date(self, id: ShowId, state: State) -> Bool {
     and not state.was_recut_since(id, seen)
 }
 
-fn ask(state: State, name: Name, encoder: Str) -> Text {
-  spans = state.needs(name, encoder) catch _ { panic("the index lists only this encoder's shows") }
-  spans.map(span => "NEED {name} {span.to_word()}\n").join("")
+// Returns false for a show that has nothing withheld, since its pieces then don't matter.
+fn Asks.has_new_pieces(self, id: ShowId, state: State) -> Bool {
+  @withheld.get(id) is some(it) and state.count_pieces(id, it.feed) != it.piece_count
+}
+
+fn Asks.ask_afresh(edit self, state: State, name: Name) -> List<Span> {
+  (show, feed) = @feed_of(state, name)
+  Needs { near, far, .. } = take state.needs(show, feed)
+  @withhold(state, show.id, feed, far)
+  near
+}
+
+fn Asks.follow_up(edit self, state: State, name: Name) -> List<Span> {
+  (show, feed) = @feed_of(state, name)
+  var withheld = (@withheld.swap_remove(show.id) else panic("something was withheld")).spans
+  spans = state.needs(show, feed).follow_up(edit withheld)
+  @withhold(state, show.id, feed, withheld)
+  spans
+}
+
+fn Asks.withhold(edit self, state: State, id: ShowId, feed: Size, take spans: List<Span>) {
+  if spans.is_empty() {
+    _ = @withheld.swap_remove(id)
+  } else {
+    @withheld[id] = Withheld { spans, feed, piece_count: state.count_pieces(id, feed) }
+  }
+}
+
+fn Asks.feed_of(self, state: State, name: Name) -> (Show, Size) {
+  {
+    show = state.show(name)
+    (show, show.feed_number(@encoder))
+  } catch _ {
+    panic("the index lists only this encoder's shows")
+  }
 }

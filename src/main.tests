@@ -1479,6 +1479,156 @@ test "whatever fails, a show is deleted whole or not at all, and other shows are
   })
 }
 
+// ## Shorter asks
+
+// Only a could play frames 1000 to 1059, and it has lost them.
+fn close_with_backup(labels: [Str]) {
+  open_news(2000)
+  record("a", ["0-999 0 800", "1060-1999 1060"])
+  record("b", labels)
+  expect send("pat", "CLOSE news") == "OK"
+  expect receive("a") == "NEED news 1000-1059"
+}
+
+test "a feed that dropped out is asked for a break, and the 300 frames before it" {
+  with_server(() => {
+    close_with_backup(["0-99 0"])
+    expect receive("b") == "NEED news 700-1059"
+    expect send("b", "HOLES news") == "OK 1\n100-1999"
+    expect send("b", "BREAKS news") == "OK 1\n1000-1059"
+
+    expect sends("b", "700-1059 720 960") == "OK\nENOUGH news"
+    expect receive("a") == "ENOUGH news"
+    expect send("pat", "SPLICES news") == "OK 3\n0-719 a\n720-1059 b\n1060-1999 a"
+  })
+}
+
+test "the 300 count only frames that the feed lacks, and stop at its last fresh point" {
+  with_server(() => {
+    (labels, asks) = each(
+      ("0-698 0", "NEED news 700-1059"),
+      ("0-699 0", "NEED news 700-1059"),
+      ("0-700 0", "NEED news 701-1059"),
+      ("0-99 0,900-949", "NEED news 650-899\nNEED news 950-1059"),
+      ("0-99 0,900-949 920", "NEED news 950-1059"),
+    )
+
+    close_with_backup(labels.split(',').list())
+    expect receive("b") == asks
+  })
+}
+
+test "a feed that's asked afresh after a change of cuts is asked for less too" {
+  with_server(() => {
+    close_with_backup(["0-99 0"])
+    expect receive("b") == "NEED news 700-1059"
+    expect send("pat", "CUT news 500-799") == "OK"
+    expect (receive("a"), receive("b")) == ("NEED news 1000-1059", "NEED news 800-1059")
+    expect send("pat", "UNCUT news 500-799") == "OK"
+    expect (receive("a"), receive("b")) == ("NEED news 1000-1059", "NEED news 700-1059")
+  })
+}
+
+test "each break has its own 300 frames, and asks that overlap are joined" {
+  with_server(() => {
+    open_news(3000)
+    record("a", ["0-999 0", "1010-1209 1010", "1220-1999 1220", "2010-2999 2010"])
+    expect send("pat", "CLOSE news") == "OK"
+    expect receive("b") == "NEED news 700-1219\nNEED news 1700-2009"
+    expect receive("a") == "NEED news 1000-1009\nNEED news 1210-1219\nNEED news 2000-2009"
+  })
+}
+
+test "a long break is asked for whole, and the same after a restart" {
+  with_server(() => {
+    (label, of_a, of_b) = each(
+      ("0-499 0", "NEED news 500-1999", "NEED news 200-1999"),
+      ("0-99 0", "NEED news 100-1999", "NEED news 0-1999"),
+    )
+
+    open_news(2000)
+    record("a", [label])
+    expect send("pat", "CLOSE news") == "OK"
+    expect (receive("a"), receive("b")) == (of_a, of_b)
+
+    power_loss()
+    start([])
+    expect send("a-again", "ENCODER {token_of("a")}") == "OK\n{of_a}"
+    expect send("b-again", "ENCODER {token_of("b")}") == "OK\n{of_b}"
+  })
+}
+
+test "a feed that's asked afresh after a drop is asked for less too" {
+  with_server(() => {
+    open_news(2000)
+    record("a", ["0-499 0", "500-999", "1060-1999 1060"])
+    expect send("pat", "CLOSE news") == "OK"
+    expect (receive("a"), receive("b")) == ("NEED news 1000-1059", "NEED news 700-1059")
+
+    lose("news 500-999", frames_for("a", "500-999"))
+    expect sends("a", "1000-1059") == "OK\nNEED news 500-999"
+    expect receive("b") == "NEED news 200-1059"
+  })
+}
+
+test "an encoder whose 300 frames have no fresh point is asked for the 300 before, and so on" {
+  with_server(() => {
+    close_with_backup(["0-99 0"])
+    expect receive("b") == "NEED news 700-1059"
+    expect sends("b", "700-1059") == "OK\nNEED news 400-699"
+    expect sends("b", "400-699") == "OK\nNEED news 100-399"
+    expect sends("b", "400-699") == "OK"
+    expect receive("a") == ""
+
+    expect sends("b", "100-399") == "OK\nENOUGH news"
+    expect send("pat", "SPLICES news") == "OK 2\n0-1059 b\n1060-1999 a"
+  })
+}
+
+test "an encoder is asked for more by whichever piece completes its way to the break" {
+  with_server(() => {
+    close_with_backup(["0-99 0"])
+    expect receive("b") == "NEED news 700-1059"
+    labels = ["700-700", "701-999", "1000-1000"]
+    last = each(0..3)
+    record("b", labels.filter(label => label != labels[last]))
+    expect sends("b", labels[last]) == "OK\nNEED news 400-699"
+    expect sends("b", "1001-1059") == "OK"
+  })
+}
+
+test "an encoder isn't asked for more if the break's first frame turns out to be fresh" {
+  with_server(() => {
+    close_with_backup(["0-99 0"])
+    expect receive("b") == "NEED news 700-1059"
+    record("b", ["700-999", "1000-1029 1000"])
+    expect sends("b", "1030-1059") == "OK\nENOUGH news"
+  })
+}
+
+test "when an encoder answers on several connections at once, each is asked for more once" {
+  with_server(() => {
+    close_with_backup(["0-99 0"])
+    expect receive("b") == "NEED news 700-1059"
+    senders = [("b-1", "700-849"), ("b-2", "850-1059")]
+    for (connection, _) in senders {
+      expect send(connection, "ENCODER {token_of("b")}") == "OK\nNEED news 700-1059"
+    }
+
+    replies = simulate(only: [], () => tasks.map(senders, ((connection, label)) => {
+      upload(connection, "news {label}", frames_for("b", label))
+    }))
+
+    expect replies == ["OK\nNEED news 400-699", "OK\nNEED news 400-699"]
+    expect (receive("a"), receive("b")) == ("", "NEED news 400-699")
+
+    power_loss()
+    start([])
+    expect send("b-again", "ENCODER {token_of("b")}") == "OK\nNEED news 400-699"
+    expect upload("b-again", "news 400-699", frames_for("b", "400-699")) == "OK\nNEED news 100-399"
+  })
+}
+
 // ## Whole recordings, against a model
 
 type Encoder = a | b | c | d

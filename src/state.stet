@@ -11,11 +11,11 @@ import server/saved_state
 import server/store
 import ./cuts { Action, Cuts, max_cuts }
 import ./feed { Feed, is_broken, Label }
-import ./frames { are_separate, begin_in_order, covers, Frame, FrameCount, joined, Span }
+import ./frames { are_separate, begin_in_order, covers, Frame, FrameCount, Span }
 import ./path { Splice }
 import ./piece { Checksum }
 import ./rejection { Rejection }
-import ./repair
+import ./repair { max_lead_in, Needs }
 import ./show { Name, Show, ShowId, Stage }
 
 const max_shows = 100_000
@@ -68,7 +68,8 @@ pub type State {
   cut_lists: store.Table<ShowId, CutList> = store.Table(),
 
   // Rises whenever a show begins or ceases to be repairing, or has pieces dropped, or has its
-  // cuts changed while it's repairing, so that nobody has to list the shows to see.
+  // cuts changed while it's repairing, or gets a repair that may call for a follow-up, so that
+  // nobody has to list the shows to see.
   pub readonly repair_changes: Int = 0,
 }
 

@@ -8,6 +8,8 @@ fn stored(first: Int, end: Int) -> StoredPiece {
 
 fn all_sound() -> Set<Checksum> { Set.of([stored(0, 1).checksum]) }
 
+fn asks_of_a(state: State) -> List<Span> { state.needs(state.show("news"), 0).near }
+
 // ## Quotas
 
 test "a show has up to 16 feeds" {
@@ -45,7 +47,7 @@ test "a feed that's at its quota can send the frame that it's asked for" {
   state.close_show("news", all_sound())
 
   last = Span { first: 100_000, end: 100_001 }
-  expect state.needs("news", "a") == [last]
+  expect asks_of_a(state) == [last]
   expect state.place_for("news", "news-id", "a", last).has_room
 }
 
@@ -77,7 +79,7 @@ test "however a full feed's pieces lie, there's room for a piece for each ask, w
 
   state.close_show("news", all_sound())
   place = state.place_for("news", "news-id", "a", state.show("news").span())
-  expect place.gaps == state.needs("news", "a")
+  expect place.gaps == asks_of_a(state)
   expect state.add_pieces(
     "news",
     "a",
@@ -99,7 +101,7 @@ test "a full feed has room for a piece for each ask, when the most cuts split th
   ranges = List.filled_by(10_000, n => Span { first: 4 * n + 1, end: 4 * n + 2 })
   state.change_cuts("news", :cut, ranges, all_sound())
   state.close_show("news", all_sound())
-  asks = state.needs("news", "a")
+  asks = asks_of_a(state)
   expect asks.size == 110_001
 
   // Each repair would search the show, so only the last is added in the usual way.

@@ -54,7 +54,7 @@ pub fn State.place_for(self, name: Name, newest: ShowId, encoder: Str, span: Spa
   }
 
   quota = if found.stage is :repairing { max_pieces_with_repairs } else { max_pieces_per_feed }
-  has_room = @pieces.count_under((found.id, feed)) + gaps.size <= quota
+  has_room = @count_pieces(found.id, feed) + gaps.size <= quota
   Place { id: found.id, feed, span, overlapped, gaps, has_room }
 }
 
@@ -88,8 +88,18 @@ pub fn State.add_pieces(
   if not place.has_room { fail Rejection.full }
   fill_gaps(edit @pieces, place, added)
   proof keeps_other_shows(self, old @pieces, place.id)
-  if @show(name).stage is :repairing { @assemble(name, sound) }
+  if @show(name).stage is :repairing {
+    if @may_need_follow_up(place) { @repair_changes += 1 }
+    @assemble(name, sound)
+  }
+
   true
+}
+
+// Counting every repair would have each encoder's connection list its broken shows each time.
+fn State.may_need_follow_up(self, place: Place) -> Bool {
+  nearby = @pieces_in(place.id, place.feed, place.span.widened(max_lead_in))
+  repair.may_need_follow_up(Feed { pieces: nearby.map(it => it.label) }, place.span, max_lead_in)
 }
 
 fn fill_gaps(edit pieces: Pieces, place: Place, added: [StoredPiece]) {

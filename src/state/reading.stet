@@ -30,12 +30,11 @@ pub fn State.breaks(self, found: Show) -> List<Span> {
   repair.breaks(feeds, found.span(), cuts)
 }
 
-pub fn State.needs(self, name: Name, encoder: Str) -> List<Span> {
-  found = @show(name)
-  (feeds, number) = (@feeds(found), found.feed_number(encoder))
-  needs = repair.needs(feeds, number, found.span(), @cuts(found.id), repair.max_lead_in)
-  joined(needs.near + needs.far)
+pub fn State.needs(self, found: Show, feed: Size) -> Needs {
+  repair.needs(@feeds(found), feed, found.span(), @cuts(found.id), max_lead_in)
 }
+
+pub fn State.count_pieces(self, id: ShowId, feed: Int) -> Int { @pieces.count_under((id, feed)) }
 
 // Returns a feed's pieces that have any of a span's frames, in order.
 pub fn State.pieces_in(self, id: ShowId, feed: Int, span: Span) -> List<StoredPiece> {
