@@ -11,7 +11,7 @@ import server/saved_state
 import server/store
 import ./cuts { Action, Cuts, max_cuts }
 import ./feed { Feed, is_broken, Label }
-import ./frames { are_separate, begin_in_order, covers, Frame, FrameCount, Span }
+import ./frames { are_separate, begin_in_order, covers, Frame, FrameCount, joined, Span }
 import ./path { Splice }
 import ./piece { Checksum }
 import ./rejection { Rejection }

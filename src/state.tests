@@ -114,6 +114,37 @@ test "a full feed has room for a piece for each ask, when the most cuts split th
   expect state.show("news").stage is :published
 }
 
+// Feed a has every other one of the first 200,000 frames, and then drops out. Feed b has 399 of
+// each 400 frames after that, so each of its holes would split a's last hole twice.
+test "a feed's asks are shortened only if it has room for a piece for each, and each follow-up" {
+  set_time_limit(120s)
+  (break_count, asks_in_last_hole, withheld) = each((5_000, 5_000, 5_000), (5_001, 1, 0))
+  frame_count = 200_000 + 400 * break_count
+
+  var state = State {}
+  state.open_show("news", Show("news-id", frame_count, ["a", "b"]))
+  for first in 1..200_000 by 2 {
+    state.pieces.insert(("news-id", 0, first), stored(first, first + 1))
+  }
+
+  for first in 200_000..frame_count by 400 {
+    state.pieces.insert(("news-id", 1, first), stored(first, first + 399))
+  }
+
+  state.close_show("news", all_sound())
+  needs = state.needs(state.show("news"), 0)
+  expect (needs.near.size, needs.far.size) == (100_000 + asks_in_last_hole, withheld)
+
+  spans = needs.near + needs.far
+  for span in spans[1..] {
+    state.pieces.insert(("news-id", 0, span.first), stored(span.first, span.end))
+  }
+
+  place = state.place_for("news", "news-id", "a", spans[0])
+  expect state.add_pieces("news", "a", place, [stored(0, 1)], all_sound())
+  expect state.show("news").stage is :published
+}
+
 // ## The rules
 // These tests break each rule in `State.rules` on purpose, which the commands never do.
 

@@ -30,8 +30,14 @@ pub fn State.breaks(self, found: Show) -> List<Span> {
   repair.breaks(feeds, found.span(), cuts)
 }
 
+// Lead-ins can split one hole into thousands of asks. So nothing is withheld from a feed whose
+// quota has no room for a piece for each of them, and for each stretch between.
 pub fn State.needs(self, found: Show, feed: Size) -> Needs {
-  repair.needs(@feeds(found), feed, found.span(), @cuts(found.id), max_lead_in)
+  needs = repair.needs(@feeds(found), feed, found.span(), @cuts(found.id), max_lead_in)
+  room = max_pieces_with_repairs - @count_pieces(found.id, feed)
+  if needs.near.size + needs.far.size <= room { return needs }
+
+  Needs { ..needs, near: joined(needs.near + needs.far), far: [] }
 }
 
 pub fn State.count_pieces(self, id: ShowId, feed: Int) -> Int { @pieces.count_under((id, feed)) }
