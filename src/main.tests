@@ -10,8 +10,8 @@ import server/scenarios {
 import ./cuts { Action }
 import ./frames { Span }
 import ./tapes {
-  broken_frames, feeds_on_air, fewest_switches, frames_where, kept_frames, needed_frames,
-  random_cut, random_tape, stretches, Tape, tape_of,
+  asked_frames, broken_frames, Cell, feeds_on_air, fewest_switches, frames_where, kept_frames,
+  random_cut, random_tape, stretches, Tape, tape_of, waits_unasked,
 }
 
 with scenarios
@@ -1650,18 +1650,24 @@ type Steps = List<Step> where it.size <= 16
 data SavedPiece { encoder: Encoder, frames: List<Int>, is_lost: Bool = false }
 
 // What the server should know of the show "news". `originals` are the encoders' own copies.
+//
+// Each of the model's frames stands for `scale` of the server's, of which only the first can be
+// fresh. So a small model can have a show that's long enough for its asks to be shortened.
 type Model {
+  scale: Size,
   originals: List<Tape>,
   sent: List<Tape>,  // the frames of the pieces in `saved`
   saved: List<SavedPiece> = [],
-  cut: List<Int> = [],        // the frames that are left out
+  cut: List<Int> = [],  // the frames that are left out
   asks_afresh: Bool = false,  // whether the latest request dropped a piece or changed the cuts
+  asked: List<List<Int>> = Encoder.all.map(_ => []),  // since each was last asked afresh
   awaited: List<Encoder> = copy Encoder.all,
   edition: Int = 0,  // Each show that takes the name has its own frames.
 }
 
-fn Model.new(frame_count: Size, edition: Int) -> Model {
+fn Model.new(frame_count: Size, edition: Int, scale: Size = 1) -> Model {
   Model {
+    scale,
     originals: Encoder.all.map(_ => random_tape(frame_count)),
     sent: Encoder.all.map(_ => tape_of(".".repeat(frame_count))),
     edition,
@@ -1670,28 +1676,41 @@ fn Model.new(frame_count: Size, edition: Int) -> Model {
 
 fn Model.frame_count(self) -> Size { @sent[0].size }
 
-fn Model.frame(self, encoder: Encoder, frame: Int) -> Text { "{encoder.name}{frame}/{@edition}" }
+fn Model.frame(self, encoder: Encoder, frame: Int) -> Text {
+  List.filled_by(@scale, n => "{encoder.name}{frame * @scale + n}/{@edition}").join(" ")
+}
+
+// Returns each stretch of these frames as the protocol writes it.
+fn ranges_of(frames: [Int], scale: Size) -> List<Text> {
+  stretches(frames).map(((first, last)) => "{first * scale}-{(last + 1) * scale - 1}")
+}
 
 fn Model.status(self) -> Text {
   if not @awaited.is_empty() { return "recording {@awaited.map(it => it.name).join(" ")}" }
   if fewest_switches(@sent, @cut) is none { "repairing" } else { "published" }
 }
 
-fn listing_of(frames: [Int]) -> Text {
-  lines = stretches(frames).map(((first, last)) => "\n{first}-{last}")
+fn listing_of(frames: [Int], scale: Size = 1) -> Text {
+  lines = ranges_of(frames, scale).map(range => "\n{range}")
   "OK {lines.size}{lines.join("")}"
 }
 
 // Returns the lines that an encoder is owed, after a request that found the status `was`.
-fn Model.notices(self, encoder: Encoder, was: Str) -> Text {
+fn Model.notices(edit self, encoder: Encoder, was: Str) -> Text {
   if @status() != "repairing" {
     return if was == "repairing" { "\nENOUGH news" } else { "" }
   }
 
-  if was == "repairing" and not @asks_afresh { return "" }
-  stretches(needed_frames(@sent, Int(encoder), @cut))
-    .map(((first, last)) => "\nNEED news {first}-{last}")
-    .join("")
+  feed = Int(encoder)
+  if was != "repairing" or @asks_afresh {
+    @asked[feed].clear()
+  } else if not waits_unasked(@sent, feed, @cut, @asked[feed]) {
+    return ""
+  }
+
+  frames = asked_frames(@sent, feed, @cut, 300 / @scale).filter(n => not @asked[feed].has(n))
+  @asked[feed] = (@asked[feed] + frames).sorted()
+  ranges_of(frames, @scale).map(range => "\nNEED news {range}").join("")
 }
 
 // Sends a request, and expects its reply and each encoder's notices. The model has already changed.
@@ -1707,7 +1726,7 @@ fn Model.expect_reply(edit self, was: Str, client: Str, request: [u8], reply: St
   @asks_afresh = false
 }
 
-fn Model.sign_in(self) {
+fn Model.sign_in(edit self) {
   sign_in_producer("pat")
   for encoder in Encoder.all {
     greeting = send(encoder.name, "ENCODER {token_of(encoder.name)}")
@@ -1716,13 +1735,13 @@ fn Model.sign_in(self) {
 }
 
 fn Model.open(self) {
-  expect send("pat", "OPEN news {@frame_count()} a b c d") == "OK"
+  expect send("pat", "OPEN news {@frame_count() * @scale} a b c d") == "OK"
 }
 
 // Returns the label and the contents of an encoder's piece of these frames.
 fn Model.words_for(self, encoder: Encoder, frames: [Int]) -> (Text, Text) {
   fresh = frames.filter(frame => @originals[Int(encoder)][frame] is :fresh)
-  label = "news {frames[0]}-{frames[frames.size - 1]}{fresh.map(frame => " {frame}").join("")}"
+  label = "news {ranges_of(frames, @scale)[0]}{fresh.map(frame => " {frame * @scale}").join("")}"
   (label, frames.map(frame => @frame(encoder, frame)).join(" "))
 }
 
@@ -1815,7 +1834,7 @@ fn Model.assemble(edit self) {
 
 fn Model.change_cuts(edit self, action: Action, frames: [Int]) {
   was = @status()
-  ranges = stretches(frames).reversed().map(((first, last)) => " {first}-{last}").join("")
+  ranges = ranges_of(frames, @scale).reversed().map(range => " {range}").join("")
   reply = @receive_cuts(action, frames)
   @expect_reply(was, "pat", "{action.name.upper_ascii()} news{ranges}\n", reply)
 }
@@ -1846,7 +1865,7 @@ fn Model.receive_salvage(edit self, most: Int) -> Text {
 
     @cut = (earlier + broken).sorted()
     lost = @lost_on_air()
-    if lost.is_empty() { return listing_of(broken) }
+    if lost.is_empty() { return listing_of(broken, @scale) }
     @cut = earlier
     @drop_pieces(lost)
   }
@@ -1863,7 +1882,7 @@ fn Model.take_step(edit self, step: Step) {
     :upload(encoder, first, length) => @upload(encoder, @frames_from(first, length), false)
     :upload_damaged(encoder, first, length) => @upload(encoder, @frames_from(first, length), true)
     :answer_asks(encoder) => if was == "repairing" {
-      @upload(encoder, needed_frames(@sent, Int(encoder), @cut), false)
+      @upload(encoder, @asked[Int(encoder)].filter(n => @sent[Int(encoder)][n] is :hole), false)
     }
     :lose(piece, loss) => @lose(piece, loss)
     :done(encoder) => {
@@ -1879,7 +1898,7 @@ fn Model.take_step(edit self, step: Step) {
     :cut(action, first, length) => @change_cuts(action, @frames_from(first, length))
     :salvage(most) => {
       reply = @receive_salvage(most % 24)
-      @expect_reply(was, "pat", "SALVAGE news {most % 24}\n", reply)
+      @expect_reply(was, "pat", "SALVAGE news {Int(most % 24) * @scale}\n", reply)
     }
     :restart => {
       power_loss()
@@ -1888,7 +1907,7 @@ fn Model.take_step(edit self, step: Step) {
       @sign_in()
     }
     :reopen => {
-      self = Model(@frame_count(), @edition + 1)
+      self = Model(@frame_count(), @edition + 1, @scale)
       @expect_reply(was, "pat", "DELETE news\n", "OK")
       @open()
     }
@@ -1899,12 +1918,12 @@ fn Model.take_step(edit self, step: Step) {
 
 fn Model.expect_same_as_server(self) {
   expect send("pat", "STATUS news") == "OK {@status()}"
-  expect send("pat", "CUTS news") == listing_of(@cut)
-  expect send("pat", "BREAKS news") == listing_of(broken_frames(@sent, @cut))
+  expect send("pat", "CUTS news") == listing_of(@cut, @scale)
+  expect send("pat", "BREAKS news") == listing_of(broken_frames(@sent, @cut), @scale)
   for encoder in Encoder.all {
     tape = @sent[Int(encoder)]
     holes = frames_where(tape, frame => tape[frame] is :hole)
-    expect send(encoder.name, "HOLES news") == listing_of(holes)
+    expect send(encoder.name, "HOLES news") == listing_of(holes, @scale)
   }
 
   if @status() == "published" {
@@ -1923,7 +1942,9 @@ fn Model.expect_best_path(self) {
   for splice in splices {
     [first, last, name] = splice.split_in(ascii_set("- ")).list() else panic("that isn't a splice")
     feed = Int(Encoder.from_name(name) else panic("that isn't an encoder"))
-    span = Span.from_word("{first}-{last}") else panic("that isn't a range")
+    range = Span.from_word("{first}-{last}") else panic("that isn't a range")
+    expect range.first % @scale == 0 and range.end % @scale == 0
+    span = Span { first: range.first / @scale, end: range.end / @scale }
     expect @sent[feed][span.first] is :fresh
     expect not on_air.has((span.first - 1, feed))
     for frame in span.first..span.end {
@@ -2008,5 +2029,49 @@ test "the server agrees with a model, through repairs, cuts, losses and restarts
       expect not model.saved.any(piece => piece.is_lost)
       model.expect_same_as_server()
     }
+  })
+}
+
+// Opens a show whose lead-in is one or two of the model's frames. Feed a has lost a few stretches,
+// and the others have dropped out, and have few fresh points.
+fn record_show_with_dropouts(length: u8) -> Model {
+  var model = Model(16 - length % 8, 0, scale: 150 * (1 + Sim.below(2)))
+  for edit tape in model.originals[1..] {
+    for edit cell in tape[1..] {
+      if cell is :fresh and Sim.below(3) < 2 { cell = Cell.plain }
+    }
+  }
+
+  model.sign_in()
+  model.open()
+  lost = List.filled_by(2, _ => model.frame_count() - 1 - Sim.below(model.frame_count()))
+  model.upload(:a, frames_where(model.sent[0], frame => not lost.has(frame)), false)
+  for encoder in Encoder.all[1..] {
+    model.upload(encoder, [Sim.below(model.frame_count())], false)
+  }
+
+  model
+}
+
+test "the server agrees with a model, as feeds that dropped out are asked in rounds" (
+  length: u8,
+  steps: Steps,
+) {
+  with_server(() => {
+    var model = record_show_with_dropouts(length)
+    model.take_step(:close)
+    for step in steps { model.take_step(step) }
+
+    // The encoders send only what they're asked for, until that changes nothing. Feed a goes last,
+    // since it seldom needs a second round.
+    model.take_step(:close)
+    loop {
+      earlier = copy model.saved
+      for encoder in Encoder.all.reversed() { model.take_step(:answer_asks(encoder)) }
+      if model.saved == earlier { break }
+    }
+
+    expect (model.status() == "published")
+      == (fewest_switches(model.originals, model.cut) is not none)
   })
 }
