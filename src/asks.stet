@@ -4,13 +4,14 @@
 // asked for in follow-ups, if the nearer frames turn out to have no fresh point.
 import tasks
 import server/listener
-import ./frames { Span }
+import ./frames { are_separate, Span }
 import ./repair { Needs }
 import ./show { Name, Show, ShowId }
 import ./state { State }
 
 // The needed frames that haven't been asked for, and how many pieces the feed had at the last look.
-data Withheld { spans: List<Span>, feed: Size, piece_count: Int }
+type Withheld { spans: List<Span>, feed: Size, piece_count: Int }
+  claim are_separate(@spans)
 
 // The shows that one connection has been asked about, and hasn't been told are over.
 pub type Asks {
@@ -83,6 +84,8 @@ fn Asks.follow_up(edit self, state: State, name: Name) -> List<Span> {
 }
 
 fn Asks.withhold(edit self, state: State, id: ShowId, feed: Size, take spans: List<Span>) {
+  proved require are_separate(spans)
+
   if spans.is_empty() {
     _ = @withheld.swap_remove(id)
   } else {

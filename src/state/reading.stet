@@ -33,6 +33,22 @@ pub fn State.breaks(self, found: Show) -> List<Span> {
 // Lead-ins can split one hole into thousands of asks. So nothing is withheld from a feed whose
 // quota has no room for a piece for each of them, and for each stretch between.
 pub fn State.needs(self, found: Show, feed: Size) -> Needs {
+  // It's asked for all that it lacks of each break, and for no frame that it has or that's cut.
+  claim every frame in 0..found.frame_count {
+    if is_break(@pieces, found, @cuts_of(found.id), frame)
+        and not has_frame(@pieces, found.id, feed, frame) {
+      covers(result.near, frame)
+    }
+  }
+
+  claim every frame: Int {
+    if covers(result.near, frame) {
+      not has_frame(@pieces, found.id, feed, frame) and not @cuts_of(found.id).has(frame)
+    }
+  }
+
+  claim are_separate(result.near) and are_separate(result.far)
+
   needs = repair.needs(@feeds(found), feed, found.span(), @cuts(found.id), max_lead_in)
   room = max_pieces_with_repairs - @count_pieces(found.id, feed)
   if needs.near.size + needs.far.size <= room { return needs }
