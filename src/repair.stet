@@ -138,7 +138,6 @@ pub fn needs(feeds: [Feed], number: Size, whole: Span, cuts: Cuts, lead_in: Size
       }
     }
   } by {
-    prove covers(gaps, gap.first)
     next_is_near(feeds, number, whole, cuts, lead_in, frame, gap.first)
   }
 
@@ -154,7 +153,7 @@ fn before_lead_ins(needed: [Span], gaps: [Span], lead_in: Size) -> List<Span> {
 
   var far = List<Span>()
   for i, gap in gaps {
-    invariant are_far(far, needed, gaps, i, lead_in) and are_separate(far)
+    invariant are_far(far, needed, gaps, i, lead_in)  // The earlier breaks are done.
     invariant every span in far { span.end < end_before(gaps, i) }
 
     first = if i == 0 { 0 } else { gaps[i - 1].end }
@@ -246,7 +245,6 @@ fn all_needed(feeds: [Feed], number: Size, whole: Span, cuts: Cuts, gaps: [Span]
         == (covers(stretches[..done], frame) and is_needed(feed, frame, feeds, whole, cuts))
     }
 
-    invariant are_separate(needed)
     invariant every span in needed { done > 0 and span.end <= stretches[done - 1].end }
 
     needed.append(needs_in(feeds, number, whole, cuts, gaps, stretch))

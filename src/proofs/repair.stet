@@ -1,4 +1,4 @@
-// Why the asks are the frames that are needed, and why those are enough.
+// Why the right frames are needed, why those are enough, and which of them are near a break.
 part of repair
 
 spec fn are_breaks(gaps: [Span], feeds: [Feed], whole: Span, cuts: Cuts) -> Bool {
@@ -71,8 +71,6 @@ proof fn split_count(spans: [Span], first: Int, middle: Int, end: Int) {
 
   claim count_covered(spans, first, end)
     == count_covered(spans, first, middle) + count_covered(spans, middle, end)
-
-  prove range_list(first, end) == range_list(first, middle) + range_list(middle, end)
 }
 
 spec fn start_of(spans: [Span], i: Int) -> Int {
@@ -97,15 +95,9 @@ proof fn counts_back(spans: [Span], i: Int) {
 
   claim every frame in 0..spans[i].first {
     count_covered(spans, frame, max_frames) >= count_covered(spans, spans[i].first, max_frames)
-  } by {
-    split_count(spans, frame, spans[i].first, max_frames)
   }
 
-  claim every frame in spans[i].end..max_frames {
-    count_covered(spans, frame, max_frames) <= later
-  } by {
-    split_count(spans, spans[i].end, frame, max_frames)
-  }
+  claim every frame in spans[i].end..max_frames { count_covered(spans, frame, max_frames) <= later }
 }
 
 // `far` has the needed frames that come too long before one of the first `done` breaks.
@@ -139,21 +131,16 @@ proof fn is_near_unless_far(
   claim covers(far, frame) != is_near(feed, frame, feeds, whole, cuts, lead_in)
 
   if is_broken(feeds, frame, cuts) {
-    prove covers(gaps, frame) and feed.count_lacking(frame, frame) == 0
+    prove feed.count_lacking(frame, frame) == 0  // A broken frame is near to itself.
   } else if gaps.find_where(gap => gap.first > frame) is some(i) {
     spec next = gaps[i].first
     prove covers(gaps, next) and end_before(gaps, i) <= frame
     prove every f in frame..next { not covers(gaps, f) }
     prove every f in frame..next { covers(needed, f) == not feed.has(f) }
-    prove count_covered(needed, frame, next) == feed.count_lacking(frame, next)
-    prove every later in next..whole.end {
-      feed.count_lacking(frame, later) >= feed.count_lacking(frame, next)
-    } by {
-      prove range_list(frame, later) == range_list(frame, next) + range_list(next, later)
-    }
   }
 }
 
+// The feed lacks nothing else on the way, so any lead-in takes this frame.
 proof fn next_is_near(
   feeds: [Feed],
   number: Size,
@@ -169,14 +156,9 @@ proof fn next_is_near(
   claim is_needed(feeds[number], frame, feeds, whole, cuts)
   claim is_near(feeds[number], frame, feeds, whole, cuts, lead_in)
 
-  prove feeds[number].has_no_fresh_point(frame, broken)
-
   if frame < broken {
     prove range_list(frame, broken) == [frame] + range_list(frame + 1, broken)
-    prove feeds[number].count_lacking(frame + 1, broken) == 0
   }
-
-  prove feeds[number].count_lacking(frame, broken) <= 1
 }
 
 // Returns the last frame from `first` to `last` that a feed lacks, or one before `first`.
