@@ -28,8 +28,8 @@ The ticket that shortened the asks doesn't name rule 5, and would break it in tw
 - A feed's frames are taken to be one stream, so playback runs on from one of its pieces into the next without a fresh point.
 - A piece that differs from its feed's earlier ones, in a shared frame or in whether that's fresh, is refused whole.
 - An encoder may go on uploading after its `DONE`, until the show is published. A second `DONE` or `CLOSE` does nothing.
-- Of the frames that a feed lacks before a break, back to its last known fresh point or to the first frame of the kept stretch, an ask takes the last 300. Those are the break's *lead-in*. An encoder that has a later fresh point can read `BREAKS`, and send less.
-- An encoder is asked for more only once its feed has a break's first frame and all that it was asked for before that, and still can't play it. Each of its connections then hears what a new one would, less the frames that it has already been asked for.
+- An ask's lead-in may go back further than the encoder needs. One that has a later fresh point can read `BREAKS`, and send less.
+- An encoder gets a follow-up only once its feed has a break's first frame and all that it was asked for on the way there, and still can't play it. Each of its connections then hears what a new one would, less the frames that it has already been asked for.
 - Otherwise an encoder is asked about a show once on each connection, unless the show has pieces dropped or its cuts changed. If its feed lacks nothing that would help, it gets no `NEED`, but still gets `ENOUGH`.
 - A piece that fills several holes counts once for each against its feed's quota, and one that adds nothing doesn't count. An encoder that sends one frame at a time, at 30 a second, gets `ERR full` after 55 minutes.
 - An upload that's overtaken by its show's deletion gets `ERR missing`, even if another show has taken the name. So does one whose `PIECE` line was read before its show was opened.

@@ -89,7 +89,11 @@ A connection begins with `PRODUCER token` or `ENCODER token`. An encoder's token
 
 **A piece** begins with the line `show first-last fresh fresh …`, which lists in rising order any of its frames where playback can begin afresh. Each frame follows, as its size in four bytes, big-endian, and then its contents. The checksum covers all of that. `OK` means that the piece is on disk. Pieces may come in any order, and may repeat or overlap.
 
-**Repairs.** If a recording ends with no complete path, each encoder is sent `NEED show first-last` for every stretch that its feed lacks to play through the breaks. It should upload what it has of those. `ENOUGH show` says that the show has been published or deleted. These lines can come before or after any reply, but never inside one. An encoder needn't read them while it sends a piece, but should before it sends the next. One that signs in later is asked then.
+**Repairs.** If a recording ends with no complete path, each encoder is sent `NEED show first-last` for the stretches that its feed lacks in and just before the breaks. It should upload what it has of those. `ENOUGH show` says that the show has been published or deleted. These lines can come before or after any reply, but never inside one. An encoder needn't read them while it sends a piece, but should before it sends the next. One that signs in later is asked then.
+- For each break, a feed is asked for all that it lacks of the break, and for **the last 300 frames that it lacks before it**. That *lead-in* goes back no further than the feed's last known fresh point, or the start of the kept stretch. Frames that the feed has don't count toward the 300.
+- Ranges that touch or overlap are joined, and the lines come in order. An encoder may upload more than it's asked for.
+- If an encoder sends a lead-in and the break's first frame, and none of them is a fresh point, it's sent `NEED` lines for the 300 before, and so on, as far back as a lead-in may go. These follow-ups add to its earlier asks, and repeat none of their frames.
+- A feed whose quota has no room for a piece for each of these asks, and for each stretch that they leave out, is asked for all of that at once.
 
 **Cuts.** A cut is a range of frames that's left out. The other frames are *kept*, and they are the show that's published. Frames keep their numbers everywhere, and cut ones are still uploaded and stored.
 - A request's ranges may be in any order, and may overlap each other or earlier cuts. They take effect together, or not at all. No range, a malformed one, one past the end, or leaving no frame kept gets `ERR bad`. A published show's cuts can't change.
@@ -111,7 +115,7 @@ A connection begins with `PRODUCER token` or `ENCODER token`. An encoder's token
 
 **Limits.** There may be 100,000 shows. A show has up to 10,000,000 frames, 10,000 separate cuts and 2 to 16 feeds, a piece has up to 64 MiB, and a line has up to 4,096 bytes. A feed takes 100,000 pieces while its show is recording, and 210,001 in all once it's repairing, which leaves room for one for each ask.
 
-**Speed.** Each piece or change of cuts for a repairing show searches all of that show's pieces again, as `BREAKS` does, and other clients wait meanwhile. That takes about 0.05 s for 200,000 pieces, and 0.5 s for 1,600,000, so send a long repair in large pieces. Every show's labels stay in memory until it's deleted. `PLAY` reads each piece once, so where cuts have it go back and forth between feeds, it may hold a piece of each in memory: 1.7 GB for 16 pieces of 64 MiB.
+**Speed.** Each piece or change of cuts for a repairing show searches all of that show's pieces again, as `BREAKS` does, and other clients wait meanwhile. That takes about 0.05 s for 200,000 pieces, and 0.5 s for 1,600,000, so send a long repair in large pieces. One that leaves over 300 frames in a row with no fresh point may be searched again, for a follow-up, on each of its encoder's connections. Every show's labels stay in memory until it's deleted. `PLAY` reads each piece once, so where cuts have it go back and forth between feeds, it may hold a piece of each in memory: 1.7 GB for 16 pieces of 64 MiB.
 
 The check before publishing reads and hashes each piece that would be played, so allow for that in a client's timeout. On a fast disk it took about 0.9 s a gigabyte, plus 40 to 80 µs a piece: 9 s for 200,000 small pieces, and about two minutes for 1,600,000. Each round that finds a lost piece adds a search, a read of the pieces that take its place, and another read of the lost ones. Other clients are served during the reads, but their writes wait for each search, which takes a second or two at 1,600,000 pieces. `SALVAGE` searches twice in each round.
 
@@ -137,8 +141,11 @@ Here a saved piece is its label and checksum in the store. That the piece's file
 **Breaks and asks.** These hold in src/repair.stet and src/feed.stet, for any feeds and any cuts:
 - The holes are exactly the frames that a feed lacks, and the breaks are exactly the kept frames that no feed can play from a fresh point in the same kept stretch.
 - The search finds a path exactly if there's no break.
-- The asks are exactly the frames that a feed lacks to get to a broken frame from its last fresh point before that, or from the first frame of that kept stretch if it has none there.
-- If the encoders' own copies have a path, so do the feeds once each encoder has added what it has of its asks. That the quota leaves room for a piece for each ask is only tested, and an encoder that sends many more can still run out.
+- The *needed* frames are exactly those that a feed lacks to get to a broken frame from its last fresh point before that, or from the first frame of that kept stretch if it has none there. If the encoders' own copies have a path, so do the feeds once each encoder has added what it has of those.
+- An ask is exactly the needed frames that are in a break or its lead-in, and the rest are withheld. It has every frame of a break that the feed lacks, and no frame that the feed has or that's cut. That last sentence is also proved of the saved pieces, for a feed that's near its quota too.
+- If an encoder's own copy can play a break's first frame, it has the last frame that its feed lacks on the way there. An ask includes that frame, and a follow-up never leaves it withheld. A follow-up takes only withheld frames that a new ask would take, and takes none unless a break is waiting for one.
+
+That a lead-in is 300 frames, that a follow-up is worked out whenever an upload calls for one, and that the rounds together end in a path, are only tested. So is that the quota leaves room for a piece for each ask, and an encoder that sends many more can still run out.
 
 The feeds that are read from the store have just a show's saved frames and fresh points, and the list of an encoder's broken shows misses none. Whenever a show begins or ceases to be repairing, or has pieces dropped, or has its cuts changed while it's repairing, the count that encoders' connections watch goes up. Choosing the show and the feed for `HOLES`, `BREAKS` and `NEED`, wording those lines and `SPLICES`, and sending `NEED` and `ENOUGH` at the right times are only tested.
 
@@ -150,7 +157,7 @@ None of the proofs says that a valid request is accepted, that a command never p
 
 **Also checked at run time.** A change to the store is refused if it would break either of the last two rules about saved shows, or leave the count of changes to repairing shows behind.
 
-**Only tested.** Drawn recordings on four feeds, with damaged pieces, lost files, repairs, cuts, salvaging, power losses and reused names, compare the server's replies, asks and playback with a frame-by-frame model. Simulations cover clients that race, and crashes, power losses and disk faults during an upload, a drop, a publication, a salvage and a deletion. Other tests hold a check up at one file, while pieces arrive or are mended, or the show is cut, published or deleted. Signing in, parsing and what each command calls have ordinary tests. test/run.py runs the built server with the largest piece and the longest show, test/lost_files.py with real files that are lost or can't be read, test/most_cuts.py with 10,000 cuts in the largest pieces, test/quotas.py until it says `ERR full` of shows and of pieces, and test/many_asks.py with an encoder that has 99,000 broken shows. In slow/, most_pieces.py fills the feeds to their quota, large_salvage.py cuts and salvages such a show, large_asks.py times other clients while an encoder is asked about large shows, large_check.py while a show of 3 GiB is read back, and slow_link.py uploads slowly while asks are waiting.
+**Only tested.** Drawn recordings on four feeds, with damaged pieces, lost files, repairs, cuts, salvaging, power losses and reused names, compare the server's replies, asks and playback with a frame-by-frame model. Some have feeds that drop out, and are asked in rounds. Simulations cover clients that race, and crashes, power losses and disk faults during an upload, a drop, a publication, a salvage and a deletion. Other tests hold a check up at one file, while pieces arrive or are mended, or the show is cut, published or deleted. Signing in, parsing and what each command calls have ordinary tests. test/run.py runs the built server with the largest piece and the longest show, test/lost_files.py with real files that are lost or can't be read, test/most_cuts.py with 10,000 cuts in the largest pieces, test/long_dropouts.py with a feed that's asked about 31,250 breaks in the longest show, test/quotas.py until it says `ERR full` of shows and of pieces, and test/many_asks.py with an encoder that has 99,000 broken shows. In slow/, most_pieces.py fills the feeds to their quota, large_salvage.py cuts and salvages such a show, large_asks.py times other clients while an encoder is asked about large shows, large_check.py while a show of 3 GiB is read back, and slow_link.py uploads slowly while asks are waiting.
 
 ## The data folder
 The store keeps the shows and the pieces' labels, and media/ has a file for each piece, named by its SHA-256. A backup of the store doesn't include media/, so copy that too, after the store. **When you restore a backup, put media/ back in place before you start the server.** Otherwise its pieces count as lost, and an unpublished show's are dropped for good as they're checked or overlapped.
