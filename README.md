@@ -125,14 +125,24 @@ The check before publishing reads and hashes each piece that would be played, so
 - The show begins, switches to a feed, and resumes after a cut only at one of that feed's saved fresh points.
 - No complete path through that show's saved pieces has fewer switches.
 - A show that's `repairing` has no complete path through its saved pieces. A `CLOSE` or a last `DONE` that succeeds leaves a show either repairing or published.
-- Until a show is deleted, its length, its encoders and its splice list aren't altered or removed. Nor are its saved pieces, except by a change that's counted as a drop, while it's unpublished. Once it's published, it stays so, gets no more pieces, and its cuts don't change.
+- Until a show is deleted, its length, its encoders and its splice list aren't altered or removed. Nor are its saved pieces, except by a drop while it's unpublished. Once it's published, it stays so, gets no more pieces, and its cuts don't change.
 - A feed's saved pieces never overlap.
 
-Here a saved piece is its label and checksum in the store. That the piece's file has the frames and the label that were uploaded is only tested. The proofs take the store's own code on trust, and nothing checks the first four rules of a store that was damaged or edited by hand.
+Here a saved piece is its label and checksum in the store. That the piece's file has the frames and the label that were uploaded is only tested. The proofs take the store's own code on trust, and if the store is damaged or edited by hand, nothing checks that the first four rules still hold.
 
-**Uploads.** A piece is accepted, or read back from disk, only if it matches its checksum, which is checked each time. Of a range of frames, the stretches that are picked to be saved are exactly those that the feed lacks. A piece is never added to a show whose id is later than the newest that its upload noted. Noting that id as the piece begins to arrive, reading its `PIECE` line and its label, refusing one that contradicts its feed, and replying `OK` only once it's saved, are only tested.
+**Uploads.**
+- A piece is accepted, or loaded to be played or compared, only if it matches its checksum. That's checked each time.
+- Of an upload's frames, exactly those that its feed lacks are picked to be saved.
+- An upload notes the newest show, and its piece is never added to a show that was opened after that one.
 
-**Lost pieces.** `CLOSE`, `DONE`, a repair, `CUT`, `UNCUT` and `SALVAGE` publish a show only if each piece that its splice list uses is in the set of sound files that they're given. Reading a piece back adds it to that set only if its file was found sound. A drop removes only the pieces that it names, and each of those has a file that was found lost just before that change, or that the same request has saved anew. A file is always saved under the checksum of its bytes, so restoring can't give a piece other bytes. These are only tested: telling sound, lost and unreadable files apart, giving each request an empty set and passing that on, keeping uploads from a file between its last reading and the drop, putting back a piece that was saved anew, and which uploads drop or restore a piece.
+Only tested: that it notes this as the piece begins to arrive, reading the `PIECE` line and the label, refusing a piece that contradicts its feed, and replying `OK` only once it's saved.
+
+**Lost pieces.**
+- A request publishes a show only if each piece that the splice list uses is on that request's list of sound files. Reading a file back puts it on the list only if it was found sound.
+- A piece is dropped only if its file has just been found lost, or the same request has saved it anew.
+- A file is always saved under the checksum of its bytes, so restoring can't give a piece other bytes.
+
+**Whether a file is found sound, lost or unreadable is only tested,** including the comparison with its checksum before a show is published. So are these: that each request starts with an empty list and goes by that one, that no upload mends a file between its last reading and the drop, that a piece saved anew is put back, and which uploads drop or restore a piece.
 
 **Cutting.** A `CUT` or an `UNCUT` that succeeds changes just the frames of its show that it names, keeps at least one, and leaves at most 10,000 cuts. A `SALVAGE` that succeeds publishes the show. It cuts exactly the frames that it lists, which are the kept ones that no feed's saved pieces could play once its lost pieces were dropped, and they total at most `most`. One that's refused for its breaks changes nothing but those drops. Reading the ranges and `most`, wording the listings, and which error a request gets are only tested.
 
@@ -141,21 +151,23 @@ Here a saved piece is its label and checksum in the store. That the piece's file
 **Breaks and asks.** These hold in src/repair.stet and src/feed.stet, for any feeds and any cuts:
 - The holes are exactly the frames that a feed lacks, and the breaks are exactly the kept frames that no feed can play from a fresh point in the same kept stretch.
 - The search finds a path exactly if there's no break.
-- The *needed* frames are exactly those that a feed lacks to get to a broken frame from its last fresh point before that, or from the first frame of that kept stretch if it has none there. If the encoders' own copies have a path, so do the feeds once each encoder has added what it has of those.
-- An ask is exactly the needed frames that are in a break or its lead-in, and the rest are withheld. It has every frame of a break that the feed lacks, and no frame that the feed has or that's cut. That last sentence is also proved of the saved pieces, for a feed that's near its quota too.
+- The *needed* frames are exactly those that a feed lacks on the way to a broken frame. That way begins at the feed's last fresh point, or at the start of the kept stretch if it has none there.
+- If the encoders' own copies have a path, so do the feeds once each encoder has sent what it has of the needed frames. This assumes that each encoder's uploads match its copy.
+- An ask is exactly the needed frames that are in a break or its lead-in. The other needed frames are *withheld*, for follow-ups.
+- An ask has every frame of a break that the feed lacks, and no frame that the feed has or that's cut.
 - If an encoder's own copy can play a break's first frame, it has the last frame that its feed lacks on the way there. An ask includes that frame, and a follow-up never leaves it withheld. A follow-up takes only withheld frames that a new ask would take, and takes none unless a break is waiting for one.
 
-That a lead-in is 300 frames, that a follow-up is worked out whenever an upload calls for one, and that the rounds together end in a path, are only tested. So is that the quota leaves room for a piece for each ask, and an encoder that sends many more can still run out.
+Of the asks that the server works out from its store, all that's proved is that they have every frame of a break that the feed lacks, and none that it has or that's cut. That holds near the quota too. So **how short the server's asks are is only tested:** that it shortens them unless the feed is near its quota, and that a lead-in or a follow-up goes back 300 frames. These are only tested too: that a connection remembers what was withheld, that it gets a follow-up whenever an upload calls for one, that the rounds end in a path, and that the quota leaves room for a piece for each ask. An encoder that sends many more can still run out.
 
-The feeds that are read from the store have just a show's saved frames and fresh points, and the list of an encoder's broken shows misses none. Whenever a show begins or ceases to be repairing, or has pieces dropped, or has its cuts changed while it's repairing, the count that encoders' connections watch goes up. Choosing the show and the feed for `HOLES`, `BREAKS` and `NEED`, wording those lines and `SPLICES`, and sending `NEED` and `ENOUGH` at the right times are only tested.
+The feeds that are read from the store have just a show's saved frames and fresh points, and the list of an encoder's broken shows misses none. Encoders' connections watch a counter for news. It goes up whenever a show begins or ceases to be repairing, has pieces dropped, or has its cuts changed while it's repairing. Choosing the show and the feed for `HOLES`, `BREAKS` and `NEED`, wording those lines and `SPLICES`, and sending `NEED` and `ENOUGH` at the right times are only tested.
 
-**Deleting.** Removing a show by its name removes no other. A show's folder is erased only once that show has been marked as deleted, which is checked each time. Erasing a show succeeds only after a change that has left none of its pieces in the store. Naming that folder, and that `DELETE` passes on the name that it was given, are only tested.
+**Deleting.** Removing a show by its name removes no other. A show's folder is erased only once that show has been marked as deleted, which is checked each time. Erasing succeeds only once the store has none of the show's pieces. Naming that folder, and that `DELETE` passes on the name that it was given, are only tested.
 
-**Who may do what.** A show is opened, cut, salvaged, closed, played or deleted only on a connection that has given a producer's token. Adding a piece, dropping one and `DONE` change no cuts. A piece is added only on one that has given an encoder's, and only to the feed of that token's owner. Checking a token is the library's work, and reading the two lists of tokens from the settings is only tested.
+**Who may do what.** A show is opened, cut, salvaged, closed, played or deleted only on a connection that has given a producer's token. A piece is added only on one that has given an encoder's, and only to the feed of that token's owner. Adding a piece, dropping one and `DONE` change no cuts. Checking a token is the library's work, and reading the two lists of tokens from the settings is only tested.
 
 None of the proofs says that a valid request is accepted, that a command never panics, or what a crash leaves on disk.
 
-**Also checked at run time.** A change to the store is refused if it would break either of the last two rules about saved shows, or leave the count of changes to repairing shows behind.
+**Also checked at run time.** A change to the store is refused if it would break either of the last two rules about saved shows, or if a show would begin or cease to be repairing without that counter going up.
 
 **Only tested.** Drawn recordings on four feeds, with damaged pieces, lost files, repairs, cuts, salvaging, power losses and reused names, compare the server's replies, asks and playback with a frame-by-frame model. Some have feeds that drop out, and are asked in rounds. Simulations cover clients that race, and crashes, power losses and disk faults during an upload, a drop, a publication, a salvage and a deletion. Other tests hold a check up at one file, while pieces arrive or are mended, or the show is cut, published or deleted. Signing in, parsing and what each command calls have ordinary tests. test/run.py runs the built server with the largest piece and the longest show, test/lost_files.py with real files that are lost or can't be read, test/most_cuts.py with 10,000 cuts in the largest pieces, test/long_dropouts.py with a feed that's asked about 31,250 breaks in the longest show, test/quotas.py until it says `ERR full` of shows and of pieces, and test/many_asks.py with an encoder that has 99,000 broken shows. In slow/, most_pieces.py fills the feeds to their quota, large_salvage.py cuts and salvages such a show, large_asks.py times other clients while an encoder is asked about large shows, large_check.py while a show of 3 GiB is read back, and slow_link.py uploads slowly while asks are waiting.
 
