@@ -1,5 +1,38 @@
 # Reviews
 
+## 2027-01-09, again, of what the review below didn't try
+**One bug was found,** at the very edge of a feed's quota. Everything here was tried on the built server.
+
+### Bug: a feed is asked for more pieces than its quota has room for, and its show is left waiting
+**Input.** `OPEN s 3600000 a b`. Below, i goes from 0 to 3,399, and n is 1000 × i. b's own copy is whole. Its fresh points are each n, and each even frame from 3,400,000 on.
+1. For each i, a sends the 990 frames from n, with n fresh. b sends each even frame from 3,400,000 on as a piece of its own, which is 100,000 pieces.
+2. After `CLOSE`, b hears 103,400 `NEED` lines: `690-999`, `1690-1999` and so on, and then each odd frame from 3,400,001.
+3. a sends `3400000-3599999 3400000`, and nothing more.
+4. On the same connection, b answers every `NEED`, follow-ups included, in the order that it heard them, with one piece of just those frames. To save an hour, I sent one piece for the 100,000 odd frames, which counts the same against the quota. This step takes about 11 minutes.
+
+**The right answer.** Every piece gets `OK`, and the show is published. README.md says that the quota "leaves room for one for each ask", and NOTES.md's rule 5 says that a show that can be completed isn't left waiting. b sent no more than a piece for each ask.
+
+**What it did.** b was sent 110,200 asks, with room for 110,001. Its last 199 pieces, from `3201000-3201389` on, got `ERR full`, and the show stayed `repairing` with 199 breaks. On a new connection b was asked for the same 199, and the first got `ERR full` again. So b can't complete the show, though it has every frame.
+
+Without step 3, the show is published, so a's repair does harm. With step 3, the server from before the shorter asks (6b0b776) publishes it too.
+
+### Also tried, with no bug
+- A full disk, imitated by refusing writes past 8 MiB, with and without a restart. Writes got `ERR down`, `PLAY` and `DELETE` worked, and uploads then went on with nothing lost.
+- A disk error at each of 119 calls on files in turn, through uploads, a `CLOSE` and a repair. Each request that failed could be sent again, and nothing was dropped.
+- Data saved by five earlier versions, back to the first, with shows at each stage. They got the shorter asks and follow-ups, and played correctly.
+- 245 drawn shows in which encoders answered asks on several connections, as files were spoiled and producers cut and closed the show. Each was published, restored and played correctly.
+- Real waits: an encoder that was silent for 11 minutes, a 64 MiB piece sent at 1 Mbit/s, an 11-minute `PLAY`, and a player that paused for 55 s at a time.
+- A show of 14 GB, a piece with 5,600,000 fresh points, 32 pieces of 64 MiB at once, 1,500 `CLOSE`s at once, 16 feeds with 60% of their files lost, and odd paths for `--data`.
+
+Not tried: a real power loss, and restoring from the store's backup tool.
+
+### For the owner to decide
+The six gaps below still stand, and there's one more.
+
+7. **When memory is short, `PLAY` can reply `OK` and then end the connection, though no piece is lost.** The server library does this, and README.md gives a lost piece as the only cause. Should it say how much memory to allow?
+   - With `STET_MEMORY=512M`, 3 of 8 players that read 64 MiB pieces at 8 Mbit/s got no frames. With `2G`, 5 of 16 players that had closed their sending side were cut off.
+   - With `256M`, the labels of about 120 shows, each with 200,000 fresh points, filled the store. Writes got `ERR down`, and published shows that were each one piece couldn't be played, even after a restart, until others were deleted.
+
 ## 2027-01-09, of the shorter asks and all before them
 **No bug was found.** Everything here was tried on the built server.
 
