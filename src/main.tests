@@ -1,5 +1,6 @@
 // These tests run the real main on a simulated network, disk and clock.
 import codec
+import io
 import sha256
 import sim
 import tasks
@@ -412,12 +413,13 @@ test "any overlapping uploads play as the model says" (uploads: List<(Bool, u8, 
   })
 }
 
-// Returns the folder that has the pieces of the only show.
-fn media_folder() -> Text {
+fn only_show_id() -> Text {
   [row] = stored_rows("shows") else panic("there isn't just one show")
-  id = row.value.split('"').first_where(word => word.size == 32) else panic("the show has no id")
-  "data/media/{id}"
+  row.value.split('"').first_where(word => word.size == 32) else panic("the show has no id")
 }
+
+// Returns the folder that has the pieces of the only show.
+fn media_folder() -> Text { "data/media/{only_show_id()}" }
 
 fn file_of(label: Str, frames: Str) -> Text {
   "{media_folder()}/{codec.hex(sha256.sha256(piece_of(label, frames)))}"
@@ -1476,6 +1478,102 @@ test "whatever fails, a show is deleted whole or not at all, and other shows are
       expect reply != "OK"
       expect play("pat-again") == "a0 a1"
     }
+  })
+}
+
+// ## Missing folders
+
+fn is_on_disk(path: Str) -> Bool { main_host().edit_disk(disk => disk.is_folder(path)) }
+
+// Renames media/ while `steps` run, as if its disk weren't mounted. An empty one may stand in.
+fn while_media_is_away(has_stand_in: Bool, steps: fn()) {
+  main_host().run_function(() => {
+    io.rename("data/media", "data/away")
+    if has_stand_in { io.make_folders("data/media") }
+  })
+
+  steps()
+  main_host().run_function(() => {
+    io.remove_tree("data/media")
+    io.rename("data/away", "data/media")
+  })
+}
+
+fn remove_media_folder() {
+  id = only_show_id()
+  main_host().run_function(() => io.remove_tree("data/media/{id}"))
+}
+
+fn restart_and_sign_in() {
+  power_loss()
+  for connection in ["pat", "a", "b"] { close(connection) }
+  start([])
+  sign_in_producer("pat")
+  for encoder in ["a", "b"] { sign_in_encoder(encoder, encoder) }
+}
+
+test "a show whose disk is away for a moment keeps its pieces" {
+  with_server(() => {
+    open_news(8)
+    for encoder in ["a", "b"] { record(encoder, ["0-7 0"]) }
+    folder = media_folder()
+    (has_stand_in, restarts) = each((false, false), (true, false), (true, true))
+    while_media_is_away(has_stand_in, () => {
+      if restarts {
+        restart_and_sign_in()
+        expect send("pat", "OPEN film 1 a b") == "OK"
+        expect upload("a", "film 0-0 0", "f0") == "OK"
+      }
+
+      since = checkpoint()
+      expect send("pat", "CLOSE news") == "ERR down"
+      expect since.was_logged(folder)
+      expect sends("a", "0-7 0") == "ERR down"
+      expect send("pat", "STATUS news") == "OK recording a b"
+      for encoder in ["a", "b"] { expect send(encoder, "HOLES news") == "OK 0" }
+      expect not is_on_disk(folder) and is_on_disk("data/media") == has_stand_in
+    })
+
+    expect send("pat", "CLOSE news") == "OK"
+    expect send("pat", "SPLICES news") == "OK 1\n0-7 a"
+  })
+}
+
+test "no upload makes a show's missing folder, and making it by hand gives its pieces up" {
+  with_server(() => {
+    open_news(8)
+    record("a", ["0-3 0"])
+    folder = media_folder()
+    remove_media_folder()
+    for (encoder, label) in [("a", "4-7"), ("b", "0-7 0")] {
+      since = checkpoint()
+      expect sends(encoder, label) == "ERR down"
+      expect since.was_logged(folder) and not is_on_disk(folder)
+    }
+
+    main_host().edit_disk(disk => disk.folders[folder] = true)
+    record("a", ["4-7"])
+    record("b", ["0-7 0"])
+    expect send("pat", "CLOSE news") == "OK"
+    expect send("pat", "SPLICES news") == "OK 1\n0-7 b"
+    expect send("a", "HOLES news") == "OK 1\n0-3"
+  })
+}
+
+test "a show whose folder is missing can be deleted, and a published one can be restored" {
+  with_server(() => {
+    open_news(4)
+    record("a", ["0-3 0"])
+    is_published = each(false, true)
+    if is_published { expect send("pat", "CLOSE news") == "OK" }
+    remove_media_folder()
+    if is_published {
+      record("a", ["0-3 0"])
+      expect play("pat") == "a0 a1 a2 a3"
+    }
+
+    expect send("pat", "DELETE news") == "OK"
+    expect stored_rows("pieces").is_empty()
   })
 }
 
