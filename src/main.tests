@@ -1577,6 +1577,32 @@ test "a show whose folder is missing can be deleted, and a published one can be 
   })
 }
 
+test "a disk that comes and goes in the middle of requests costs no piece" (pauses: [u8; 6]) {
+  with_server(() => {
+    record_news()
+    before = stored_rows("pieces")
+    (folder, has_stand_in) = (media_folder(), each(false, true))
+    set_disk_fault(:slow(1ms))
+    simulate(only: [], () => {
+      _ = tasks.all(
+        () => sends("a", "2-5"),
+        () => sends("b", "0-3 0 3"),
+        () => send("pat", "CLOSE news"),
+        () => for pair in pauses.chunks(2) {
+          wait(Duration.from_ms(pair[0] % 8))
+          while_media_is_away(has_stand_in, () => {
+            wait(Duration.from_ms(pair[1] % 8))
+            expect not is_on_disk(folder)
+          })
+        },
+      )
+    })
+
+    after = stored_rows("pieces")
+    expect before.all(row => after.has(row))
+  })
+}
+
 // ## Shorter asks
 
 // Only a could play frames 1000 to 1059, and it has lost them.
@@ -2127,6 +2153,42 @@ test "the server agrees with a model, through repairs, cuts, losses and restarts
       expect not model.saved.any(piece => piece.is_lost)
       model.expect_same_as_server()
     }
+  })
+}
+
+test "whatever is asked of a show whose folder is missing, its pieces stay as they are" (
+  length: u8,
+  steps: Steps,
+) {
+  with_server(() => {
+    var model = record_drawn_show(length)
+    for step in steps { model.take_step(step) }
+    if model.saved.is_empty() or model.status() == "published" { return }
+
+    var requests = ["CLOSE news", "SALVAGE news 24"].map(line => (copy "pat", concat([line, "\n"])))
+    for action in ["CUT", "UNCUT"] {
+      ranges = ranges_of(random_cut(model.sent), 1).join(" ")
+      requests.push(("pat", concat(["{action} news {ranges}\n"])))
+    }
+
+    for encoder in Encoder.all {
+      frames = model.frames_from(u8(Sim.below(256)), u8(Sim.below(256)))
+      (label, contents) = model.words_for(encoder, frames)
+      bytes = piece_of(label, contents)
+      requests.push((encoder.name, concat([header_for(bytes), bytes])))
+      requests.push((encoder.name, concat(["DONE news\n"])))
+    }
+
+    (folder, pieces) = (media_folder(), stored_rows("pieces"))
+    while_media_is_away(Sim.below(2) == 0, () => {
+      while not requests.is_empty() {
+        (client, request) = requests.swap_remove(Sim.below(requests.size))
+        before = stored_rows()
+        if exchange(client, request).contains("ERR down") { expect stored_rows() == before }
+        expect stored_rows("pieces") == pieces and stored_rows("splice_lists").is_empty()
+        expect not is_on_disk(folder)
+      }
+    })
   })
 }
 

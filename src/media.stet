@@ -52,6 +52,12 @@ pub fn Media.load(self, id: ShowId, checksum: Checksum) -> Piece {
 // Returns false if the file is missing or doesn't match its checksum, and fails if it can't tell.
 // Other clients are served as it reads, however slow the disk is.
 pub fn Media.is_sound(self, id: ShowId, checksum: Checksum) -> Bool {
+  // A failure to find the file isn't enough. It has other bytes, or an open folder lacks its name.
+  claim if succeeds and not result {
+    any checksum_of(path) returned found { path == @file(id, checksum) and found != checksum }
+      or any io.Folder.exists(_, name) returned false { name == codec.hex(checksum) }
+  }
+
   file = @file(id, checksum)
   found = cores.without_blocking(() => checksum_of(file)) catch e {
     match e {
