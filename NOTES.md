@@ -9,7 +9,7 @@ The ticket that shortened the asks doesn't name rule 5, and would break it in tw
 1. A published show has every kept frame exactly once and in order, and no cut frame. A *cut* is a range of frames that a producer has left out, and the other frames are *kept*.
 2. A show begins, switches to a feed, and resumes after a cut only at one of that feed's fresh starting points.
 3. No complete path through the verified pieces that remain has fewer switches than the published one. Resuming on the same feed isn't a switch.
-4. A damaged piece never gets into a show, whether the damage is to its frames or to its label. A show is never published with a piece that was already lost when the request that publishes it arrived. A saved piece is *lost* if its file is missing, or doesn't match its checksum.
+4. A damaged piece never gets into a show, whether the damage is to its frames or to its label. A show is never published with a piece that was already lost when the request that publishes it arrived. A saved piece is *lost* if its file is missing from its folder, or doesn't match its checksum.
 5. A show that can be completed isn't left waiting: it's published if there's a path, and otherwise the encoders are asked for frames that would make one, in as many rounds as that takes.
 6. Until a producer deletes its show, a piece that was confirmed is kept as it is, unless it's lost and the show is unpublished. A piece whose file is sound is never dropped, even if it's uploaded again while the show is being checked.
 7. A published show's cuts, splice list and frames never change. Restoring a file brings back the same bytes.
@@ -17,6 +17,7 @@ The ticket that shortened the asks doesn't name rule 5, and would break it in tw
 9. `SALVAGE` never cuts a frame that some feed could play, or more than `most` frames.
 10. A feed is asked for every frame of a break that it lacks, however long the break is.
 11. No feed is asked for a frame that it has, or for a cut frame.
+12. No piece is dropped because its show's folder was missing.
 
 ## Other rules
 - The producer says in advance how long a show is. All of its encoders number its frames alike, from 0.
@@ -37,6 +38,8 @@ The ticket that shortened the asks doesn't name rule 5, and would break it in tw
 - A producer is disconnected after five minutes of silence, and an encoder that has signed in isn't. A request may pause for a minute, and has ten to arrive. A producer may stop reading what it's sent for a minute, and an encoder for ten.
 - `DELETE` hides a show at once, but replies only when its files are erased, which takes minutes for a million pieces. If they can't be, it still replies `OK`, and they're erased at the next start.
 - A request that meets a file that can't be read changes nothing. A `CLOSE` or the last `DONE` leaves the show recording, a repair isn't kept, the cuts stay as they were, and any lost pieces that it had found stay until the next request finds them.
+- A request that reads no file and saves none works while its show's folder is missing, as a `CLOSE` that finds no path does. A show with no saved pieces gets its folder from its next piece.
+- A link in a show's folder that leads nowhere is a file that can't be read, and isn't lost, since its disk may be away.
 - A lost piece that no splice list would use, and no upload overlaps, isn't looked for. That includes one whose frames are all cut. It still counts for `HOLES` and `BREAKS`.
 - An upload that gets `ERR conflict` or `ERR full` still drops the lost pieces that it overlaps. One that gets `ERR bad` or `ERR damaged` doesn't.
 - A request's drops, its own piece or cuts, and any publication take effect together, so encoders are asked afresh at most once for it, and not at all if it publishes the show.

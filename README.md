@@ -102,12 +102,13 @@ A connection begins with `PRODUCER token` or `ENCODER token`. An encoder's token
 - When its cuts change, a recording show stays recording. A repairing one is published if it now has a path, and otherwise its encoders are sent their `NEED` lines afresh, with no `ENOUGH` between.
 - `SALVAGE` goes by the breaks that are left after its check, counting the lost pieces that it finds and the repairs that arrive meanwhile. If those total more than `most`, or no frame would be kept, it gets `ERR broken` and cuts nothing, though its drops stand. A recording show gets `ERR pending`.
 
-**Lost pieces.** A saved piece is lost if its file is missing, or doesn't match its checksum.
+**Lost pieces.** A saved piece is lost if its file is missing from its show's folder, or doesn't match its checksum.
 - Before `CLOSE`, the last `DONE`, a repair, `CUT`, `UNCUT` or `SALVAGE` publishes a show, the server reads back every piece that the splice list would use. It drops those that are lost, and checks its next choice likewise. The reply waits for this.
 - In an unpublished show, an upload drops any lost piece of its feed that it overlaps.
 - A dropped piece is as if it had never been uploaded, and the log names its show, encoder and frames. If the show stays repairing, its encoders are sent their `NEED` lines afresh, with no `ENOUGH` between.
 - A published show drops nothing, and `PLAY` ends the connection at a lost piece. If that feed's encoder uploads a piece that has all of its frames and fresh points, exactly as they were, the file is restored and the reply is `OK`.
 - A file that can't be read for another reason isn't lost. The request gets `ERR down`, and drops, cuts and publishes nothing.
+- If an unpublished show has saved pieces and **its folder in media/ is missing,** they aren't lost. A request that would read or save any of its files gets `ERR down`, changes nothing, and doesn't make the folder. The log names the folder. Put it back, or **make it again, empty, to give the pieces up.** Such a show can still be deleted. A published show's pieces count as lost if its folder is missing, and restoring one makes the folder.
 
 **Names.** A deleted show's name can be used again, but a request names its show only by name. So a late piece or `DONE`, sent after the new `OPEN`, counts for the new show. Give each airing a name of its own, such as `news-2027-01-09`.
 
@@ -140,9 +141,11 @@ Only tested: that it notes this as the piece begins to arrive, reading the `PIEC
 **Lost pieces.**
 - A request publishes a show only if each piece that the splice list uses is on that request's list of sound files. Reading a file back puts it on the list only if it was found sound.
 - A piece is dropped only if its file has just been found lost, or the same request has saved it anew.
+- A file is found lost for a drop only if it has been read and has another checksum, or its name has been looked for in its show's open folder and isn't there. So a missing folder drops nothing.
+- An upload makes a show's folder only if it has just found that the show has no pieces, or to restore a file.
 - A file is always saved under the checksum of its bytes, so restoring can't give a piece other bytes.
 
-**Whether a file is found sound, lost or unreadable is only tested,** including the comparison with its checksum before a show is published. So are these: that each request starts with an empty list and goes by that one, that no upload mends a file between its last reading and the drop, that a piece saved anew is put back, and which uploads drop or restore a piece.
+**That a file which is found sound really is sound is only tested,** including the comparison with its checksum before a show is published. So are these: that a file's checksum is worked out from all of its bytes, that only a published show is restored, that each request starts with an empty list and goes by that one, that no upload mends a file between its last reading and the drop, that a piece saved anew is put back, and which uploads drop or restore a piece.
 
 **Cutting.** A `CUT` or an `UNCUT` that succeeds changes just the frames of its show that it names, keeps at least one, and leaves at most 10,000 cuts. A `SALVAGE` that succeeds publishes the show. It cuts exactly the frames that it lists, which are the kept ones that no feed's saved pieces could play once its lost pieces were dropped, and they total at most `most`. One that's refused for its breaks changes nothing but those drops. Reading the ranges and `most`, wording the listings, and which error a request gets are only tested.
 
@@ -172,6 +175,6 @@ None of the proofs says that a valid request is accepted, that a command never p
 **Only tested.** Drawn recordings on four feeds, with damaged pieces, lost files, repairs, cuts, salvaging, power losses and reused names, compare the server's replies, asks and playback with a frame-by-frame model. Some have feeds that drop out, and are asked in rounds. Simulations cover clients that race, and crashes, power losses and disk faults during an upload, a drop, a publication, a salvage and a deletion. Other tests hold a check up at one file, while pieces arrive or are mended, or the show is cut, published or deleted. Signing in, parsing and what each command calls have ordinary tests. test/run.py runs the built server with the largest piece and the longest show, test/lost_files.py with real files that are lost or can't be read, test/most_cuts.py with 10,000 cuts in the largest pieces, test/long_dropouts.py with a feed that's asked about 31,250 breaks in the longest show, test/quotas.py until it says `ERR full` of shows and of pieces, and test/many_asks.py with an encoder that has 99,000 broken shows. In slow/, most_pieces.py fills the feeds to their quota, large_salvage.py cuts and salvages such a show, large_asks.py times other clients while an encoder is asked about large shows, large_check.py while a show of 3 GiB is read back, and slow_link.py uploads slowly while asks are waiting.
 
 ## The data folder
-The store keeps the shows and the pieces' labels, and media/ has a file for each piece, named by its SHA-256. A backup of the store doesn't include media/, so copy that too, after the store. **When you restore a backup, put media/ back in place before you start the server.** Otherwise its pieces count as lost, and an unpublished show's are dropped for good as they're checked or overlapped.
+The store keeps the shows and the pieces' labels, and media/ has a file for each piece, named by its SHA-256. A backup of the store doesn't include media/, so copy that too, after the store. **When you restore a backup, put media/ back in place before you start the server.** A show whose folder is missing just waits for it. But if a folder is only partly copied, its other pieces count as lost, and an unpublished show's are dropped for good as they're checked or overlapped.
 
 If `PLAY` meets a lost piece, the log names its file. Have the encoder send that piece again, or copy the file from a backup.

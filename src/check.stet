@@ -4,8 +4,8 @@
 import error
 import tasks
 import server/rules
-import ./holds { Hold }
-import ./media { Lost, Media }
+import ./holds { Hold, Target }
+import ./media { Away, Lost, Media }
 import ./piece { Checksum, Piece }
 import ./rejection { Rejection }
 import ./show { Name, ShowId }
@@ -42,9 +42,10 @@ pub fn Check.load(edit self, file: PieceFile) -> Piece? {
   }
 }
 
-// A piece that this request found lost still counts, since it may have mended the file itself.
+// This is for a published show, whose pieces are lost even if their whole folder is missing. One
+// that this request found lost still counts, since it may have mended the file itself.
 pub fn Check.was_lost(self, file: PieceFile) -> Bool {
-  @lost.has(file) or not @media.is_sound(@id, file.checksum)
+  @lost.has(file) or not (@media.is_sound(@id, file.checksum) catch Away(_) { false })
 }
 
 // Fails if the show has been deleted. That erases its files, which isn't a fault of the disk.
@@ -92,7 +93,7 @@ fn Check.try_change<T: Copy + Owned, E: Copy + Owned>(
   // from then until its piece is gone. One that this request has saved anew is put straight back.
   doubtful = @lost.difference(saved)
   @lost = @lost.intersection(saved)
-  _hold = Hold(doubtful.map(file => file.checksum))
+  _hold = Hold(doubtful.map(file => Target.file(file.checksum)))
   for file in doubtful { @read_back(file) }
 
   (outcome, encoders, dropped) = database.change(rules.no_caller(), (state, _) => {
@@ -115,7 +116,12 @@ fn Check.read_back(edit self, file: PieceFile) {
       or any Media.is_sound(_, id, read) returned true { id == @id and read == checksum }
   }
 
-  if @media.is_sound(@id, file.checksum) {
+  is_sound = @media.is_sound(@id, file.checksum) catch Away(away) {
+    @require_show()
+    fail away
+  }
+
+  if is_sound {
     @sound.add(file.checksum)
   } else if not @lost.add(file) {
     // Dropping it didn't keep it out of the show, so it's one that the step adds.

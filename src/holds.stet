@@ -1,41 +1,49 @@
-// Keeps a file from being saved while its piece is being dropped. Otherwise an upload could mend
-// the file just after it was found lost, and a sound piece would be dropped.
+// Has requests take turns at a file or a folder, from what they do on disk until the store says so.
 import error
 import tasks
 import ./piece { Checksum }
+import ./show { ShowId }
+
+pub type Target =
+  // It can't be saved while its piece is being dropped. Otherwise an upload could mend the file
+  // just after it was found lost, and a sound piece would be dropped.
+  | file(Checksum)
+  // It can't be made while the show's first piece is being saved. Otherwise it could be made anew
+  // while the disk with that piece is away.
+  | folder(ShowId)
 
 const released = tasks.Notify.new()
 
-shared port Held = HeldFiles { add_all, remove_all }
+shared port Held = HeldTargets { add_all, remove_all }
 
-default Held = HeldFiles {}
+default Held = HeldTargets {}
 
-type HeldFiles { checksums: Set<Checksum> = Set() }
+type HeldTargets { targets: Set<Target> = Set() }
 
 // Adds none of them if any is there already, so two requests never wait for each other.
-fn HeldFiles.add_all(edit self, checksums: [Checksum]) -> Bool {
-  if checksums.any(checksum => @checksums.has(checksum)) { return false }
-  @checksums.extend(checksums)
+fn HeldTargets.add_all(edit self, targets: [Target]) -> Bool {
+  if targets.any(target => @targets.has(target)) { return false }
+  @targets.extend(targets)
   true
 }
 
-fn HeldFiles.remove_all(edit self, checksums: [Checksum]) {
-  for checksum in checksums { @checksums.swap_remove(checksum) }
+fn HeldTargets.remove_all(edit self, targets: [Target]) {
+  for target in targets { @targets.swap_remove(target) }
 }
 
-// Nobody else can hold these files until this is dropped.
-pub unique type Hold { checksums: List<Checksum> } cleanup release(checksums)
+// Nobody else can hold these until this is dropped.
+pub unique type Hold { targets: List<Target> } cleanup release(targets)
 
-// Waits until nobody holds any of the files.
-pub fn Hold.new(take checksums: List<Checksum>) -> Hold {
-  if not released.wait_until(forever, () => Held.add_all(checksums)) {
+// Waits until nobody holds any of them.
+pub fn Hold.new(take targets: List<Target>) -> Hold {
+  if not released.wait_until(forever, () => Held.add_all(targets)) {
     fail error.new(503, "the server is stopping")
   }
 
-  Hold { checksums }
+  Hold { targets }
 }
 
-fn release(checksums: [Checksum]) {
-  Held.remove_all(checksums)
+fn release(targets: [Target]) {
+  Held.remove_all(targets)
   released.wake_all()
 }

@@ -17,8 +17,10 @@ import ./erase
 import ./media { Media }
 import ./playback
 import ./producer
+import ./restore
 import ./state { database, State }
 import ./talk
+import ./upload
 
 // There's no way to either role's commands but by signing in, which talk.stet has claims about.
 claim never uses producer.serve except [talk.handle_connection]
@@ -37,6 +39,9 @@ claim never uses Media.save except [encoder.serve]
 
 // Pieces are dropped in one place, which has a claim about when. `Check.state` edits only a copy.
 claim never uses State.drop_pieces except [Check.try_change, Check.state]
+
+// A show's folder is made only for its first piece, or to restore a file once it's published.
+claim never uses Media.make_folder except [upload.make_first_folder, restore.restore]
 
 // A recording's files are erased in just one place, which has a claim about when.
 claim never uses Media.remove except [erase.erase]

@@ -878,7 +878,7 @@ test "a published show's lost piece is restored by its own encoder's exact copy,
 test "a lost piece that's sent again as its show is closed is either kept or refused" {
   with_server(() => {
     record_two_whole_feeds()
-    lose("news 0-3 0", "a0 a1 a2 a3")
+    lose("news 0-3 0", "a0 a1 a2 a3", each(Loss.spoiled, Loss.removed))
     set_disk_fault(:slow(10ms))
     delay = Duration.from_ms(10 * each(-2..6))
     (uploaded, closed) = simulate(
@@ -1600,6 +1600,38 @@ test "a disk that comes and goes in the middle of requests costs no piece" (paus
 
     after = stored_rows("pieces")
     expect before.all(row => after.has(row))
+  })
+}
+
+test "a show's second piece doesn't make its folder anew while the first is being saved" {
+  with_server(() => {
+    open_news(4)
+    main_host().run_function(() => io.make_folders("data/media"))
+    set_disk_fault(:slow(10ms))
+    delay = Duration.from_ms(5 + 10 * each(0..10))
+    (first, second) = tasks.all(
+      () => sends("a", "0-1 0"),
+      () => {
+        wait(delay)
+        main_host().run_function(() => io.rename("data/media", "data/away", durable: false))
+        sends("b", "2-3 2")
+      },
+    )
+
+    expect (first, second) != ("OK", "OK")
+  })
+}
+
+test "a show that's deleted during its check is missing, though its folder is gone too" {
+  with_server(() => {
+    record_news()
+    sign_in_producer("pat-again")
+    reply = during_check("pat", "CLOSE news\n", file_of("news 5-7", "b5 b6 b7"), () => {
+      remove_media_folder()
+      expect send("pat-again", "DELETE news") == "OK"
+    })
+
+    expect reply == "ERR missing"
   })
 }
 

@@ -13,18 +13,31 @@ const max_chunk_size = 256 << 10
 
 pub type Media { folder: Path }
 
-// A piece's file is missing, or doesn't match its checksum. Any other fault may pass.
+// A piece's file is missing from its folder, or doesn't match its checksum. Any other fault may
+// pass.
 pub data Lost { file: Path }
 
 pub Lost is Shown {
   fn text(self) -> LogLine { "{@file} is missing or damaged" }
 }
 
+// A show's folder is missing, as when its disk isn't mounted, so nothing is known of its files.
+pub data Away { folder: Path }
+
+pub Away is Shown {
+  fn text(self) -> LogLine { "the folder {@folder} is missing" }
+}
+
 pub fn Media.inside(data: Path) -> Media { Media { folder: "{data}/media" } }
 
+fn Media.folder_of(self, id: ShowId) -> Path { "{@folder}/{id}" }
+
 fn Media.file(self, id: ShowId, checksum: Checksum) -> Path {
-  "{@folder}/{id}/{codec.hex(checksum)}"
+  "{@folder_of(id)}/{codec.hex(checksum)}"
 }
+
+// Any pieces that the show already has count as lost if this makes their folder anew.
+pub fn Media.make_folder(self, id: ShowId) { io.make_folders(@folder_of(id)) }
 
 // Returns once the piece is safely on disk.
 pub fn Media.save(self, id: ShowId, bytes: [u8]) -> Checksum {
@@ -32,9 +45,12 @@ pub fn Media.save(self, id: ShowId, bytes: [u8]) -> Checksum {
   claim before io.save(file, saved, _) { file == @file(id, sha256.sha256(saved)) }
 
   checksum = sha256.sha256(bytes)
-  _hold = Hold([checksum])
-  io.make_folders("{@folder}/{id}")
-  io.save(@file(id, checksum), bytes)
+  _hold = Hold([:file(checksum)])
+  io.save(@file(id, checksum), bytes) catch io.Error { reason: :missing, .. } {
+    fail Away { folder: @folder_of(id) }
+  }
+
+  io.sync_parent(@folder_of(id))  // An operator may have just made the folder.
   checksum
 }
 
@@ -42,37 +58,46 @@ pub fn Media.load(self, id: ShowId, checksum: Checksum) -> Piece {
   claim if succeeds { result.matches(checksum) }
 
   file = @file(id, checksum)
-  bytes = io.read(file) catch io.Error { reason: :missing, .. } { fail Lost { file } }
+  bytes = (@open(id, checksum) else fail Lost { file }).read_all()
   piece.verify(bytes, checksum) catch e {
     if e is :damaged { fail Lost { file } }
     fail error.new(500, "a saved piece is malformed")
   }
 }
 
-// Returns false if the file is missing or doesn't match its checksum, and fails if it can't tell.
-// Other clients are served as it reads, however slow the disk is.
+// Returns false if the file is lost, and fails if it can't tell. Other clients are served as it
+// reads, however slow the disk is.
 pub fn Media.is_sound(self, id: ShowId, checksum: Checksum) -> Bool {
   // A failure to find the file isn't enough. It has other bytes, or an open folder lacks its name.
   claim if succeeds and not result {
-    any checksum_of(path) returned found { path == @file(id, checksum) and found != checksum }
-      or any io.Folder.exists(_, name) returned false { name == codec.hex(checksum) }
+    any checksum_of(_) returned found { found != checksum }
+      or io.Folder.open failed io.Error { reason: :missing, .. }
   }
 
-  file = @file(id, checksum)
-  found = cores.without_blocking(() => checksum_of(file)) catch e {
-    match e {
-      io.Error { reason: :missing, .. } => return false
-      io.Error(failure) => fail failure
-      cores.Interrupted(_) => fail io.error(file, :canceled)
-    }
-  }
+  claim before io.open(path) { path == @file(id, checksum) }
+  claim before io.Folder.open_to_read(path) { path == @folder_of(id) }
+  claim before io.Folder.open(_, name) { name == codec.hex(checksum) }
 
-  found == checksum
+  cores.without_blocking(
+    () => @open(id, checksum) is some(file) and checksum_of(file) == checksum
+  ) catch cores.Interrupted(_) {
+    fail io.error(@file(id, checksum), :canceled)
+  }
 }
 
-fn checksum_of(path: Path) -> Checksum {
-  file = io.open(path)
+// Returns none if the show's folder is there, and the file isn't in it. One open folder answers
+// both, since the disk may have come back just after the file wasn't found.
+fn Media.open(self, id: ShowId, checksum: Checksum) -> io.File? {
+  io.open(@file(id, checksum)) catch io.Error { reason: :missing, .. } {
+    folder = io.Folder.open_to_read(@folder_of(id)) catch io.Error { reason: :missing, .. } {
+      fail Away { folder: @folder_of(id) }
+    }
 
+    folder.open(codec.hex(checksum)) catch io.Error { reason: :missing, .. } { return none }
+  }
+}
+
+fn checksum_of(file: io.File) -> Checksum {
   // A short read means the end, so a small file needs one byte to spare.
   var chunk = List.filled(min(file.size() + 1, max_chunk_size), u8(0))
   var hash = sha256.Sha256.new()
@@ -83,4 +108,4 @@ fn checksum_of(path: Path) -> Checksum {
   }
 }
 
-pub fn Media.remove(self, id: ShowId) { io.remove_tree("{@folder}/{id}") }
+pub fn Media.remove(self, id: ShowId) { io.remove_tree(@folder_of(id)) }

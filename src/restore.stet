@@ -17,6 +17,7 @@ pub fn restore(piece: Piece, encoder: Str, check: Check, media: Media) {
 
     bytes = piece.encode_part(span)
     if sha256.sha256(bytes) == stored.checksum and check.was_lost(stored.file(feed)) {
+      media.make_folder(check.id)
       _ = media.save(check.id, bytes)
       has_restored = true
     }

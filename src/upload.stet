@@ -1,11 +1,12 @@
 // Adds a verified piece to its encoder's feed, or uses it to restore a published show's files.
 import ./check { Check }
+import ./holds { Hold }
 import ./media { Media }
 import ./piece { Piece }
 import ./rejection { Rejection }
 import ./restore { restore }
 import ./show { ShowId }
-import ./state { Place, State, StoredPiece }
+import ./state { database, Place, State, StoredPiece }
 
 // The feed has changed, or has turned out to have lost pieces, since the piece's place was found.
 data OutOfDate {}
@@ -46,6 +47,7 @@ fn try_to_add(piece: Piece, newest: ShowId, encoder: Str, edit check: Check, med
   refuse_misfit(place, piece, edit check)
 
   // The files come first, so that a row never names one that a crash has lost.
+  _hold = make_first_folder(place.id, media)
   added = save_new_frames(place, piece, media)
   saved = Set.of(added.map(stored => stored.file(place.feed)))
 
@@ -70,6 +72,17 @@ fn refuse_misfit(place: Place, piece: Piece, edit check: Check) {
 
   check.drop_lost()
   fail if place.has_room { Rejection.conflict } else { Rejection.full }
+}
+
+// Makes the folder of a show that has no pieces, and holds it until the caller has added the first.
+fn make_first_folder(id: ShowId, media: Media) -> Hold? {
+  claim before Media.make_folder(_, made) { last State.has_pieces(_, made) returned false }
+
+  if database.state().has_pieces(id) { return none }
+  hold = Hold([:folder(id)])
+  if database.state().has_pieces(id) { return none }
+  media.make_folder(id)
+  hold
 }
 
 fn save_new_frames(place: Place, piece: Piece, media: Media) -> List<StoredPiece> {

@@ -19,7 +19,8 @@ fn send(first: Int, last: Int) {
 test "the lost pieces that an upload overlaps don't count against its feed's quota" {
   set_time_limit(120s)
   with saved_state.Store = database.open_in("data") {
-    // The feed is full, with a piece at each even frame. None of them has a file.
+    // The feed is full, with a piece at each even frame. None of them has a file in its folder.
+    Media.inside("data").make_folder("news-id")
     database.change(rules.no_caller(), (state, _) => {
       state.open_show("news", Show("news-id", 200_000, ["a", "b"]))
       for n in 0..200_000 by 2 {

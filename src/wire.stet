@@ -3,6 +3,7 @@ import error
 import io
 import server/listener
 import ./frames { Span }
+import ./media { Away }
 import ./piece
 import ./rejection { Rejection }
 import ./show { Name }
@@ -43,7 +44,7 @@ pub fn answer(
   edit connection: listener.Connection,
   command: fn(
     edit listener.Connection,
-  ) fails Rejection | error.Error | io.Error | listener.EndReason,
+  ) fails Rejection | Away | error.Error | io.Error | listener.EndReason,
 ) -> Bool {
   command(edit connection) catch e {
     match e {
@@ -54,7 +55,7 @@ pub fn answer(
         // The client may be speaking another protocol, so its later lines mustn't run as commands.
         return reason is not :unknown
       }
-      error.Error(_) | io.Error(_) => {
+      Away(_) | error.Error(_) | io.Error(_) => {
         Log.line("a command failed: {e}")
         send(edit connection, "ERR down\n")
       }

@@ -1,5 +1,5 @@
 #!/usr/bin/env python3
-"""Loses real files, of the largest size, and makes one that can't be read."""
+"""Loses real files, of the largest size, makes one that can't be read, and takes media/ away."""
 import os
 
 from client import Client, file_of, framed, piece, server, spoil
@@ -45,7 +45,22 @@ def cannot_read(producer, a, b):
     assert producer.listing("SPLICES film") == ["0-0 a"]
 
 
+def disk_is_away(producer, a, b):
+    from_a, from_b = piece("quiz", 0, [b"a"], [0]), piece("quiz", 0, [b"b"], [0])
+    assert producer.ask("OPEN quiz 1 a b") == "OK"
+    assert a.upload(from_a) == "OK"
+
+    os.rename("data/media", "aside")
+    assert [producer.ask("CLOSE quiz"), a.upload(from_a), b.upload(from_b)] == ["ERR down"] * 3
+    assert not os.path.exists("data/media")
+
+    os.rename("aside", "data/media")
+    assert producer.ask("CLOSE quiz") == "OK"
+    assert producer.listing("SPLICES quiz") == ["0-0 a"]
+
+
 with server():
     clients = Client("PRODUCER", "pat"), Client("ENCODER", "a"), Client("ENCODER", "b")
     lose_and_restore(*clients)
     cannot_read(*clients)
+    disk_is_away(*clients)

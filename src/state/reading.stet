@@ -56,6 +56,8 @@ pub fn State.needs(self, found: Show, feed: Size) -> Needs {
   Needs { ..needs, near: joined(needs.near + needs.far), far: [] }
 }
 
+pub fn State.has_pieces(self, id: ShowId) -> Bool { @pieces.count_under(id) > 0 }
+
 pub fn State.count_pieces(self, id: ShowId, feed: Int) -> Int { @pieces.count_under((id, feed)) }
 
 // Returns a feed's pieces that have any of a span's frames, in order.
