@@ -347,17 +347,24 @@ test "when the encoders finish at once, neither is forgotten" {
 
 // ## Playing
 
-// Returns the published show's frames, with spaces between them.
-fn play(connection: Str) -> Text {
-  reply = write_bytes(connection, "PLAY news\n", 5s).bytes()
-  (header, body) = reply.cut('\n')
-  var frames = List<Text>(), rest = body else panic("there was no reply")
+// Returns the frames of a reply to PLAY, which has to begin with this line.
+fn frames_after(header: Str, reply: [u8]) -> List<Text> {
+  var frames = List<Text>(), rest = reply.strip_prefix("{header}\n") else panic("wrong header")
   while rest.be32(0) is some(size) {
     frames.push(rest[4..4 + size].utf8_lossy())
     rest = rest[4 + size..]
   }
 
-  expect header == "OK {frames.size}" and rest.is_empty()
+  expect rest.is_empty()
+  frames
+}
+
+// Returns the published show's frames, with spaces between them.
+fn play(connection: Str) -> Text {
+  reply = write_bytes(connection, "PLAY news\n", 5s).bytes()
+  header = reply.cut('\n').0.utf8_lossy()
+  frames = frames_after(header, reply)
+  expect header == "OK {frames.size}"
   frames.join(" ")
 }
 
@@ -618,6 +625,8 @@ fn lose(label: Str, frames: Str, loss: Loss = :spoiled) {
   write_file(file_of(label, frames), bytes)
 }
 
+fn mend(label: Str, frames: Str) { write_file(file_of(label, frames), piece_of(label, frames)) }
+
 fn record_two_whole_feeds() {
   open_news(4)
   expect upload("a", "news 0-3 0", "a0 a1 a2 a3") == "OK"
@@ -759,7 +768,7 @@ test "a piece whose file is mended after it was found lost isn't dropped" {
       if each(false, true) {
         expect upload("b", "news 0-1 0", "a0 a1") == "OK"
       } else {
-        write_file(file_of("news 0-1 0", "a0 a1"), piece_of("news 0-1 0", "a0 a1"))
+        mend("news 0-1 0", "a0 a1")
       }
     })
 
@@ -1632,6 +1641,170 @@ test "a show that's deleted during its check is missing, though its folder is go
     })
 
     expect reply == "ERR missing"
+  })
+}
+
+// ## Asking for a published show's lost pieces
+
+// Returns the frames that a producer gets before its connection is ended.
+fn play_cut_short(connection: Str, frame_count: Int) -> Text {
+  sign_in_producer(connection)
+  reply = write_bytes(connection, "PLAY news\n", 5s)
+  expect reply.is_closed()
+  close(connection)
+  frames_after("OK {frame_count}", reply.bytes()).join(" ")
+}
+
+fn publish_and_spoil() {
+  open_news(8)
+  record("a", ["0-3 0", "4-7"])
+  record("b", ["0-7 0"])
+  expect send("pat", "CLOSE news") == "OK"
+  lose("news 4-7", "a4 a5 a6 a7")
+}
+
+test "the encoder of a piece that cuts a show short is asked for it, once on each connection" {
+  with_server(() => {
+    publish_and_spoil()
+    for told in ["NEED news 4-7", ""] {
+      expect play_cut_short("player", 8) == "a0 a1 a2 a3"
+      expect receive("a") == told
+    }
+
+    expect send("a-again", "ENCODER {token_of("a")}") == "OK\nNEED news 4-7"
+    expect send("pat", "STATUS news") == "OK published"
+    expect send("a", "HOLES news") == "OK 0"
+    expect sends("a", "4-6") == "ERR published"
+    expect sends("b", "0-7 0") == "ERR published"
+
+    expect sends("a", "4-7") == "OK\nENOUGH news"
+    expect receive("a-again") == "ENOUGH news"
+    expect play("pat") == "a0 a1 a2 a3 a4 a5 a6 a7"
+    expect (receive("a"), receive("b")) == ("", "")
+  })
+}
+
+test "an ask for a file that's put right by hand ends once it's played or sent" {
+  with_server(() => {
+    publish_and_spoil()
+    _ = play_cut_short("player", 8)
+    expect receive("a") == "NEED news 4-7"
+    mend("news 4-7", "a4 a5 a6 a7")
+    expect receive("a") == ""
+    if each(false, true) {
+      expect play("pat") == "a0 a1 a2 a3 a4 a5 a6 a7"
+      expect receive("a") == "ENOUGH news"
+    } else {
+      expect sends("a", "4-7") == "ERR published\nENOUGH news"
+    }
+  })
+}
+
+test "a lost piece is asked for whole, cut frames and all, until its show is deleted" {
+  with_server(() => {
+    open_news(8)
+    record("a", ["0-7 0 4"])
+    expect send("pat", "CUT news 2-3\nCLOSE news") == "OK\nOK"
+    if each(false, true) {
+      remove_media_folder()
+    } else {
+      lose("news 0-7 0 4", frames_for("a", "0-7"), :removed)
+    }
+
+    expect play_cut_short("player", 6) == ""
+    expect receive("a") == "NEED news 0-7"
+    expect send("pat", "DELETE news") == "OK"
+    expect (receive("a"), receive("b")) == ("ENOUGH news", "")
+  })
+}
+
+test "an encoder hears ENOUGH only once none of a show's pieces is asked for" {
+  with_server(() => {
+    publish_and_spoil()
+    _ = play_cut_short("player", 8)
+    lose("news 0-3 0", "a0 a1 a2 a3")
+    _ = play_cut_short("player", 8)
+    expect receive("a") == "NEED news 4-7\nNEED news 0-3"
+    expect send("a-again", "ENCODER {token_of("a")}") == "OK\nNEED news 0-3\nNEED news 4-7"
+    expect sends("a", "0-3 0") == "OK"
+    expect sends("a", "4-7") == "OK\nENOUGH news"
+  })
+}
+
+test "a file that can't be read isn't asked for" {
+  with_server(() => {
+    publish_and_spoil()
+    while_unreadable("news 4-7", "a4 a5 a6 a7", () => {
+      expect play_cut_short("player", 8) == "a0 a1 a2 a3"
+      expect receive("a") == ""
+    })
+  })
+}
+
+test "a lost piece is asked for even when the disk is full" {
+  with_server(() => {
+    publish_and_spoil()
+    set_disk_fault(:full)
+    _ = play_cut_short("player", 8)
+    expect receive("a") == "NEED news 4-7"
+    expect sends("a", "4-7") == "ERR down"
+    set_disk_fault(:ok)
+    expect sends("a", "4-7") == "OK\nENOUGH news"
+  })
+}
+
+test "an ask for a file that two feeds share ends when either restores it" {
+  with_server(() => {
+    open_news(2)
+    for encoder in ["a", "b"] { expect upload(encoder, "news 0-1 0", "x0 x1") == "OK" }
+    expect send("pat", "CLOSE news") == "OK"
+    lose("news 0-1 0", "x0 x1")
+    _ = play_cut_short("player", 2)
+    expect (receive("a"), receive("b")) == ("NEED news 0-1", "")
+    expect upload("b", "news 0-1 0", "x0 x1") == "OK"
+    expect receive("a") == "ENOUGH news"
+  })
+}
+
+// An encoder isn't told anything in the middle of a piece, so it may miss an ask's end.
+test "a busy encoder hears of a piece that's lost again, or of a show that takes the name" {
+  with_server(() => {
+    publish_and_spoil()
+    _ = play_cut_short("player", 8)
+    expect receive("a") == "NEED news 4-7"
+    bytes = piece_of("film 0-0", "f0")
+    expect exchange("a", header_for(bytes)) == ""
+    if each(false, true) {
+      mend("news 4-7", "a4 a5 a6 a7")
+      _ = play("pat")
+      lose("news 4-7", "a4 a5 a6 a7")
+      _ = play_cut_short("player", 8)
+      expect exchange("a", bytes) == "ERR missing\nNEED news 4-7"
+    } else {
+      expect send("pat", "DELETE news\nOPEN news 3 a b\nCLOSE news") == "OK\nOK\nOK"
+      expect exchange("a", bytes) == "ERR missing\nENOUGH news\nNEED news 0-2"
+    }
+  })
+}
+
+test "when players race with a restore or a deletion, no ask is left standing" {
+  with_server(() => {
+    publish_and_spoil()
+    for i in 0..2 { sign_in_producer("player-{i}") }
+    set_disk_fault(:slow(10ms))
+    (is_deleted, delay) = (each(false, true), Duration.from_ms(10 * each(0..4)))
+    _ = simulate(
+      only: [],
+      () => tasks.all(
+        () => if is_deleted { send("pat", "DELETE news") } else { sends("a", "4-7") },
+        () => tasks.map_index(2, i => {
+          wait(delay * i)
+          send("player-{i}", "PLAY news")
+        }),
+      ),
+    )
+
+    sign_in_encoder("a-again", "a")
   })
 }
 
