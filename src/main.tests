@@ -1987,6 +1987,8 @@ type Model {
   originals: List<Tape>,
   sent: List<Tape>,  // the frames of the pieces in `saved`
   saved: List<SavedPiece> = [],
+  wanted: List<SavedPiece> = [],  // those that have stopped a PLAY, and are still asked for
+  heard: List<SavedPiece> = [],  // what was in `wanted` when each one's encoder was last told
   cut: List<Int> = [],  // the frames that are left out
   asks_afresh: Bool = false,  // whether the latest request dropped a piece or changed the cuts
   asked: List<List<Int>> = Encoder.all.map(_ => []),  // since each was last asked afresh
@@ -2026,6 +2028,20 @@ fn listing_of(frames: [Int], scale: Size = 1) -> Text {
 
 // Returns the lines that an encoder is owed, after a request that found the status `was`.
 fn Model.notices(edit self, encoder: Encoder, was: Str) -> Text {
+  @repair_notices(encoder, was) + @restore_notices(encoder)
+}
+
+fn Model.restore_notices(edit self, encoder: Encoder) -> Text {
+  heard = @heard.filter(piece => piece.encoder == encoder)
+  wanted = @wanted.filter(piece => piece.encoder == encoder).sorted_by(piece => piece.frames[0])
+  @heard = @heard.filter(piece => piece.encoder != encoder) + wanted
+  if wanted.is_empty() and not heard.is_empty() { return "\nENOUGH news" }
+
+  unheard = wanted.filter(piece => not heard.has(piece))
+  unheard.map(piece => "\nNEED news {ranges_of(piece.frames, @scale)[0]}").join("")
+}
+
+fn Model.repair_notices(edit self, encoder: Encoder, was: Str) -> Text {
   if @status() != "repairing" {
     return if was == "repairing" { "\nENOUGH news" } else { "" }
   }
@@ -2046,6 +2062,10 @@ fn Model.notices(edit self, encoder: Encoder, was: Str) -> Text {
 fn Model.expect_reply(edit self, was: Str, client: Str, request: [u8], reply: Str) {
   own_notices = Encoder.from_name(client).map(encoder => @notices(encoder, was)) else ""
   expect exchange(client, request) == "{reply}{own_notices}"
+  @expect_others_told(was, client)
+}
+
+fn Model.expect_others_told(edit self, was: Str, client: Str) {
   for other in Encoder.all {
     if other.name != client {
       expect receive(other.name) == @notices(other, was).trim_start()
@@ -2108,6 +2128,7 @@ fn Model.receive_piece(edit self, encoder: Encoder, frames: [Int]) -> Text {
 }
 
 fn Model.restore(edit self, encoder: Encoder, frames: [Int]) -> Text {
+  @wanted.retain(it => it.encoder != encoder or not it.frames.all(n => frames.has(n)))
   var reply = "ERR published"
   for edit piece in @saved {
     if piece.is_lost and piece.encoder == encoder and piece.frames.all(n => frames.has(n)) {
@@ -2126,6 +2147,13 @@ fn Model.lose(edit self, n: Int, loss: Loss) {
   @saved[at].is_lost = true
   (label, contents) = @words_for(@saved[at].encoder, @saved[at].frames)
   lose(label, contents, loss)
+}
+
+// Puts a file right by hand.
+fn Model.mend(edit self, at: Int) {
+  @saved[at].is_lost = false
+  (label, contents) = @words_for(@saved[at].encoder, @saved[at].frames)
+  mend(label, contents)
 }
 
 // Loses a piece, and has its encoder send about the same frames again. Drawn steps seldom do both.
@@ -2233,10 +2261,12 @@ fn Model.take_step(edit self, step: Step) {
       power_loss()
       for connection in ["pat", "a", "b", "c", "d"] { close(connection) }
       start([])
+      @wanted.clear()
+      @heard.clear()
       @sign_in()
     }
     :reopen => {
-      self = Model(@frame_count(), @edition + 1, @scale)
+      self = Model { ..Model(@frame_count(), @edition + 1, @scale), heard: @heard }
       @expect_reply(was, "pat", "DELETE news\n", "OK")
       @open()
     }
@@ -2245,7 +2275,7 @@ fn Model.take_step(edit self, step: Step) {
   @expect_same_as_server()
 }
 
-fn Model.expect_same_as_server(self) {
+fn Model.expect_same_as_server(edit self) {
   expect send("pat", "STATUS news") == "OK {@status()}"
   expect send("pat", "CUTS news") == listing_of(@cut, @scale)
   expect send("pat", "BREAKS news") == listing_of(broken_frames(@sent, @cut), @scale)
@@ -2263,7 +2293,7 @@ fn Model.expect_same_as_server(self) {
 }
 
 // The splice list keeps the brief's three rules, and the frames come from the feeds that it names.
-fn Model.expect_best_path(self) {
+fn Model.expect_best_path(edit self) {
   listing = send("pat", "SPLICES news")
   splices = listing.lines()[1..]
 
@@ -2284,16 +2314,32 @@ fn Model.expect_best_path(self) {
 
   expect on_air.map(((frame, _)) => frame) == kept_frames(@sent, @cut)
   expect some(on_air.chunks_by(((_, feed)) => feed).size - 1) == fewest_switches(@sent, @cut)
-  frames = on_air.map(((frame, feed)) => @frame(Encoder.all[feed], frame))
+  @expect_playback(on_air)
+}
 
-  // Only a piece that was lost after the show was published can cut it short.
-  if @lost_on_air().is_empty() {
-    expect play("pat") == frames.join(" ")
-  } else {
-    _ = last_words("pat", "PLAY news\n")
-    close("pat")
-    sign_in_producer("pat")
+// Only a piece that was lost after the show was published can cut it short. Its encoder is then
+// asked for it, and nobody is still asked for a piece that has been played.
+fn Model.expect_playback(edit self, on_air: [(Int, Int)]) {
+  var played = List<Text>()
+  for (frame, feed) in on_air {
+    piece = @saved.first_where(it => Int(it.encoder) == feed and it.frames.has(frame))
+      else panic("that frame isn't saved")
+    if piece.is_lost {
+      @wanted.push_unique(piece)
+      break
+    }
+
+    @wanted.retain(it => it.encoder != piece.encoder or it.frames != piece.frames)
+    played.push(@frame(piece.encoder, frame))
   }
+
+  if played.size == on_air.size {
+    expect play("pat") == played.join(" ")
+  } else {
+    expect play_cut_short("player", on_air.size * @scale) == played.join(" ")
+  }
+
+  @expect_others_told("published", "pat")
 }
 
 // Opens a show, which is cut half of the time, and has lost a few pieces. Each feed begins with
@@ -2358,6 +2404,41 @@ test "the server agrees with a model, through repairs, cuts, losses and restarts
       expect not model.saved.any(piece => piece.is_lost)
       model.expect_same_as_server()
     }
+  })
+}
+
+test "a published show comes back on the air if its encoders just send what they're asked for" (
+  length: u8,
+) {
+  with_server(() => {
+    var model = record_drawn_show(length)
+    every_frame = frames_where(model.sent[0], _ => true)
+    model.take_step(:close)
+    model.upload(:a, every_frame, false)
+    model.take_step(:salvage(23))
+    if model.status() != "published" { return }
+
+    for _ in 0..8 {
+      at = Sim.below(model.saved.size)
+      match Sim.below(8) {
+        0 => model.take_step(:restart)
+        1 => model.lose_and_resend()
+        2 | 3 => if model.wanted.first() is some(wanted) {
+          model.mend(model.saved.find(wanted) else at)
+        }
+        else => model.lose(at, Loss.all[Sim.below(Loss.all.size)])
+      }
+
+      model.expect_same_as_server()
+    }
+
+    while model.wanted.first() is some(first) {
+      SavedPiece { encoder, frames, .. } = copy first
+      model.upload(encoder, frames, false)
+      model.expect_same_as_server()
+    }
+
+    expect model.lost_on_air().is_empty()
   })
 }
 
