@@ -16,7 +16,7 @@ The ticket that shortened the asks doesn't name rule 5, and would break it in tw
 8. Only a feed's own encoder adds to it or restores its files, and only a producer opens, cuts, closes, plays or deletes a show. No token is in both roles' lists.
 9. `SALVAGE` never cuts a frame that some feed could play, or more than `most` frames.
 10. A feed is asked for every frame of a break that it lacks, however long the break is.
-11. No feed is asked for a frame that it has, or for a cut frame.
+11. No feed is asked for a frame that it has, or for a cut frame, except that a published show's lost piece is asked for whole.
 12. No piece is dropped because its show's folder was missing.
 
 ## Other rules
@@ -31,7 +31,7 @@ The ticket that shortened the asks doesn't name rule 5, and would break it in tw
 - An encoder may go on uploading after its `DONE`, until the show is published. A second `DONE` or `CLOSE` does nothing.
 - An ask's lead-in may go back further than the encoder needs. One that has a later fresh point can read `BREAKS`, and send less.
 - An encoder gets a follow-up only once its feed has a break's first frame and all that it was asked for on the way there, and still can't play it. Each of its connections then hears what a new one would, less the frames that it has already been asked for.
-- Otherwise an encoder is asked about a show once on each connection, unless the show has pieces dropped or its cuts changed. If its feed lacks nothing that would help, it gets no `NEED`, but still gets `ENOUGH`.
+- Otherwise an encoder is asked about a repairing show once on each connection, unless the show has pieces dropped or its cuts changed. If its feed lacks nothing that would help, it gets no `NEED`, but still gets `ENOUGH`.
 - A piece that fills several holes counts once for each against its feed's quota, and one that adds nothing doesn't count. An encoder that sends one frame at a time, at 30 a second, gets `ERR full` after 55 minutes.
 - An upload that's overtaken by its show's deletion gets `ERR missing`, even if another show has taken the name. So does one whose `PIECE` line was read before its show was opened.
 - Every producer may use every show. An encoder is told that a show it doesn't record is missing.
@@ -44,7 +44,8 @@ The ticket that shortened the asks doesn't name rule 5, and would break it in tw
 - An upload that gets `ERR conflict` or `ERR full` still drops the lost pieces that it overlaps. One that gets `ERR bad` or `ERR damaged` doesn't.
 - A request's drops, its own piece or cuts, and any publication take effect together, so encoders are asked afresh at most once for it, and not at all if it publishes the show.
 - Uploads are taken while their show is being checked, and count for it. A request whose show is deleted during its check gets `ERR missing`.
-- Feeds that have the very same piece share its file, so it's lost or mended for all of them.
+- Feeds that have the very same piece share its file, so it's lost or mended for all of them. `PLAY` asks only the one that it was about to play, and an upload from any of them ends that ask.
+- `PLAY` asks for just the piece that stops it, and not for a file that can't be read. Every restart forgets these asks, with no `ENOUGH`.
 - One upload restores every lost piece of its feed that it has whole, whether or not the splice list uses it, and whatever its other frames hold.
 - A malformed range or `most` gets `ERR bad` whatever the show's stage, but a range past the end of a published show gets `ERR published`. `most` has no upper limit.
 - Cuts that touch count as one toward the 10,000.

@@ -89,7 +89,7 @@ A connection begins with `PRODUCER token` or `ENCODER token`. An encoder's token
 
 **A piece** begins with the line `show first-last fresh fresh …`, which lists in rising order any of its frames where playback can begin afresh. Each frame follows, as its size in four bytes, big-endian, and then its contents. The checksum covers all of that. `OK` means that the piece is on disk. Pieces may come in any order, and may repeat or overlap.
 
-**Repairs.** If a recording ends with no complete path, each encoder is sent `NEED show first-last` for the stretches that its feed lacks in and just before the breaks. It should upload what it has of those. `ENOUGH show` says that the show has been published or deleted. These lines can come before or after any reply, but never inside one. An encoder needn't read them while it sends a piece, but should before it sends the next. One that signs in later is asked then.
+**Repairs.** If a recording ends with no complete path, each encoder is sent `NEED show first-last` for the stretches that its feed lacks in and just before the breaks. It should upload what it has of those. `ENOUGH show` says that its asks about the show are over, here because it has been published or deleted. These lines can come before or after any reply, but never inside one. An encoder needn't read them while it sends a piece, but should before it sends the next. One that signs in later is asked then.
 - For each break, a feed is asked for all that it lacks of the break, and for **the last 300 frames that it lacks before it**. That *lead-in* goes back no further than the feed's last known fresh point, or the start of the kept stretch. Frames that the feed has don't count toward the 300.
 - Ranges that touch or overlap are joined, and the lines come in order. An encoder may upload more than it's asked for.
 - If an encoder sends a lead-in and the break's first frame, and none of them is a fresh point, it's sent `NEED` lines for the 300 before, and so on, as far back as a lead-in may go. These follow-ups add to its earlier asks, and repeat none of their frames.
@@ -107,6 +107,7 @@ A connection begins with `PRODUCER token` or `ENCODER token`. An encoder's token
 - In an unpublished show, an upload drops any lost piece of its feed that it overlaps.
 - A dropped piece is as if it had never been uploaded, and the log names its show, encoder and frames. If the show stays repairing, its encoders are sent their `NEED` lines afresh, with no `ENOUGH` between.
 - A published show drops nothing, and `PLAY` ends the connection at a lost piece. If that feed's encoder uploads a piece that has all of its frames and fresh points, exactly as they were, the file is restored and the reply is `OK`.
+- That encoder hears `NEED` with the whole range of the saved piece that stopped `PLAY`, once on each of its connections, including those that sign in later. This ask alone may have cut frames, or ones that `HOLES` doesn't list. It stands until the file is restored, an upload or a `PLAY` finds it sound, or the show is deleted. `ENOUGH` follows once the show has no such ask left for that encoder. A restart forgets these asks, until the next `PLAY`.
 - A file that can't be read for another reason isn't lost. The request gets `ERR down`, and drops, cuts and publishes nothing.
 - If an unpublished show has saved pieces and **its folder in media/ is missing,** they aren't lost. A request that would read or save any of its files gets `ERR down`, changes nothing, and doesn't make the folder. The log names the folder. Put it back, or **make it again, empty, to give the pieces up.** Such a show can still be deleted. A published show's pieces count as lost if its folder is missing, and restoring one makes the folder.
 
@@ -145,7 +146,7 @@ Only tested: that it notes this as the piece begins to arrive, reading the `PIEC
 - An upload makes a show's folder only if it has just found that the show has no pieces, or to restore a file.
 - A file is always saved under the checksum of its bytes, so restoring can't give a piece other bytes.
 
-**That a file which is found sound really is sound is only tested,** including the comparison with its checksum before a show is published. So are these: that a file's checksum is worked out from all of its bytes, that only a published show is restored, that each request starts with an empty list and goes by that one, that no upload mends a file between its last reading and the drop, that a piece saved anew is put back, and which uploads drop or restore a piece.
+**That a file which is found sound really is sound is only tested,** including the comparison with its checksum before a show is published. So are these: that a file's checksum is worked out from all of its bytes, that only a published show is restored, that each request starts with an empty list and goes by that one, that no upload mends a file between its last reading and the drop, that a piece saved anew is put back, which uploads drop or restore a piece, and when a published show's lost piece is asked for.
 
 **Cutting.** A `CUT` or an `UNCUT` that succeeds changes just the frames of its show that it names, keeps at least one, and leaves at most 10,000 cuts. A `SALVAGE` that succeeds publishes the show. It cuts exactly the frames that it lists, which are the kept ones that no feed's saved pieces could play once its lost pieces were dropped, and they total at most `most`. One that's refused for its breaks changes nothing but those drops. Reading the ranges and `most`, wording the listings, and which error a request gets are only tested.
 
@@ -160,7 +161,7 @@ Only tested: that it notes this as the piece begins to arrive, reading the `PIEC
 - An ask has every frame of a break that the feed lacks, and no frame that the feed has or that's cut.
 - If an encoder's own copy can play a break's first frame, it has the last frame that its feed lacks on the way there. An ask includes that frame, and a follow-up never leaves it withheld. A follow-up takes only withheld frames that a new ask would take, and takes none unless a break is waiting for one.
 
-Of the asks that the server works out from its store, all that's proved is that they have every frame of a break that the feed lacks, and none that it has or that's cut. That holds near the quota too. So **how short the server's asks are is only tested:** that it shortens them unless the feed is near its quota, and that a lead-in or a follow-up goes back 300 frames. These are only tested too: that a connection remembers what was withheld, that it gets a follow-up whenever an upload calls for one, that the rounds end in a path, and that the quota leaves room for a piece for each ask. An encoder that sends many more can still run out.
+Of the asks that the server works out from its store for a repairing show, all that's proved is that they have every frame of a break that the feed lacks, and none that it has or that's cut. That holds near the quota too. So **how short the server's asks are is only tested:** that it shortens them unless the feed is near its quota, and that a lead-in or a follow-up goes back 300 frames. These are only tested too: that a connection remembers what was withheld, that it gets a follow-up whenever an upload calls for one, that the rounds end in a path, and that the quota leaves room for a piece for each ask. An encoder that sends many more can still run out.
 
 The feeds that are read from the store have just a show's saved frames and fresh points, and the list of an encoder's broken shows misses none. Encoders' connections watch a counter for news. It goes up whenever a show begins or ceases to be repairing, has pieces dropped, or has its cuts changed while it's repairing. Choosing the show and the feed for `HOLES`, `BREAKS` and `NEED`, wording those lines and `SPLICES`, and sending `NEED` and `ENOUGH` at the right times are only tested.
 
@@ -177,4 +178,4 @@ None of the proofs says that a valid request is accepted, that a command never p
 ## The data folder
 The store keeps the shows and the pieces' labels, and media/ has a file for each piece, named by its SHA-256. A backup of the store doesn't include media/, so copy that too, after the store. **When you restore a backup, put media/ back in place before you start the server.** A show whose folder is missing just waits for it. But if a folder is only partly copied, its other pieces count as lost, and an unpublished show's are dropped for good as they're checked or overlapped.
 
-If `PLAY` meets a lost piece, the log names its file. Have the encoder send that piece again, or copy the file from a backup.
+If `PLAY` meets a lost piece, the log names its file, and its encoder is asked for it. If the encoder no longer has it, copy the file from a backup.

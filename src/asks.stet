@@ -2,6 +2,8 @@
 // once on each connection, and afresh whenever the show has pieces dropped or its cuts changed.
 // More pieces can only shrink what's needed, but an ask withholds what's far from a break. That's
 // asked for in follow-ups, if the nearer frames turn out to have no fresh point.
+//
+// It's also asked, once, for each lost piece of its own that has stopped a published show.
 import tasks
 import server/listener
 import ./frames { are_separate, Span }
@@ -18,21 +20,29 @@ pub type Asks {
   encoder: Text,
   open: Map<ShowId, Name> = Map(),
   withheld: Map<ShowId, Withheld> = Map(),  // for those shows that have any
-  seen_changes: Int? = none,                // the state's `repair_changes` when it last caught up
+  seen_changes: Int? = none,  // the state's `repair_changes` when it last caught up
+  restoring: Map<ShowId, Name> = Map(),  // the published shows, which aren't in `open`
+  seen_wanted: Int = 0,  // the count of changes to its wanted pieces when it last caught up
 }
 
 pub fn Asks.new(encoder: Str) -> Asks { Asks { encoder } }
 
-pub fn Asks.is_behind(self, state: State) -> Bool { @seen_changes != state.repair_changes }
+pub fn Asks.is_behind(self, state: State) -> Bool {
+  @seen_changes != state.repair_changes or @seen_wanted != state.wanted.count_changes(@encoder)
+}
 
 // Returns the lines that the encoder hasn't been sent yet.
 pub fn Asks.catch_up(edit self, state: State) -> Text {
   if not @is_behind(state) { return "" }
 
   broken = state.shows_to_repair(@encoder)
-  var lines = ""
-  for id, name in @open {
-    if not broken.has(id) { lines.add("ENOUGH {name}\n") }
+  wanted = state.wanted.pieces_of(@encoder)
+  restoring = Map.of(wanted, piece => (piece.id, piece.show))
+
+  // These come first, since a new ask may be about a show of the same name.
+  var lines = enough_lines(@open, broken) + enough_lines(@restoring, restoring)
+  for piece in wanted {
+    if piece.change > @seen_wanted { lines.add(need_line(piece.show, piece.span)) }
   }
 
   for id, name in broken {
@@ -44,7 +54,7 @@ pub fn Asks.catch_up(edit self, state: State) -> Text {
       continue
     }
 
-    for span in spans { lines.add("NEED {name} {span.to_word()}\n") }
+    for span in spans { lines.add(need_line(name, span)) }
 
     // Each ask reads all of a show's pieces, so other clients get a turn between them.
     if not tasks.yield_now() { fail listener.EndReason.aborted }
@@ -53,6 +63,19 @@ pub fn Asks.catch_up(edit self, state: State) -> Text {
   @withheld.retain((id, _) => broken.has(id))
   @open = broken
   @seen_changes = state.repair_changes
+  @restoring = restoring
+  @seen_wanted = state.wanted.count_changes(@encoder)
+  lines
+}
+
+fn need_line(name: Name, span: Span) -> Text { "NEED {name} {span.to_word()}\n" }
+
+fn enough_lines(asked: Map<ShowId, Name>, left: Map<ShowId, Name>) -> Text {
+  var lines = ""
+  for id, name in asked {
+    if not left.has(id) { lines.add("ENOUGH {name}\n") }
+  }
+
   lines
 }
 

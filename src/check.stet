@@ -42,10 +42,9 @@ pub fn Check.load(edit self, file: PieceFile) -> Piece? {
   }
 }
 
-// This is for a published show, whose pieces are lost even if their whole folder is missing. One
-// that this request found lost still counts, since it may have mended the file itself.
+// A piece that this request found lost still counts, since it may have mended the file itself.
 pub fn Check.was_lost(self, file: PieceFile) -> Bool {
-  @lost.has(file) or not (@media.is_sound(@id, file.checksum) catch Away(_) { false })
+  @lost.has(file) or @media.needs_restoring(@id, file.checksum)
 }
 
 // Fails if the show has been deleted. That erases its files, which isn't a fault of the disk.

@@ -5,8 +5,8 @@ import ./piece { Checksum }
 import ./show { ShowId }
 
 pub type Target =
-  // It can't be saved while its piece is being dropped. Otherwise an upload could mend the file
-  // just after it was found lost, and a sound piece would be dropped.
+  // It can't be saved while its piece's loss is being noted. Otherwise an upload could mend the
+  // file just after it was found lost, and a sound piece would be dropped or asked for.
   | file(Checksum)
   // It can't be made while the show's first piece is being saved. Otherwise it could be made anew
   // while the disk with that piece is away.

@@ -85,6 +85,11 @@ pub fn Media.is_sound(self, id: ShowId, checksum: Checksum) -> Bool {
   }
 }
 
+// A published show's piece is lost even if its whole folder is missing, since nothing is dropped.
+pub fn Media.needs_restoring(self, id: ShowId, checksum: Checksum) -> Bool {
+  not (@is_sound(id, checksum) catch Away(_) { false })
+}
+
 // Returns none if the show's folder is there, and the file isn't in it. One open folder answers
 // both, since the disk may have come back just after the file wasn't found.
 fn Media.open(self, id: ShowId, checksum: Checksum) -> io.File? {

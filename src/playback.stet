@@ -1,9 +1,10 @@
 // Sends a published show, one piece at a time.
 import server/listener
-import ./media { Media }
+import ./media { Away, Lost, Media }
 import ./piece { Checksum, Piece }
-import ./show { Name }
-import ./state { database, State }
+import ./restore
+import ./show { Name, ShowId }
+import ./state { Clip, database, State }
 
 // Sends "OK" and the number of frames, and then the frames.
 pub fn play(edit connection: listener.Connection, name: Name, media: Media) {
@@ -42,16 +43,29 @@ pub fn play(edit connection: listener.Connection, name: Name, media: Media) {
     }
 
     checksum = clip.file.checksum
-    piece = unfinished.swap_remove(checksum) else {
-      connection.reserve_memory(clip.file_size)
-      media.load(playlist.id, checksum) catch e {
-        // It's too late for an ERR, which the client would take for a frame.
-        Log.line("can't play {name}: {e}")
-        fail listener.EndReason.aborted
-      }
-    }
-
+    piece = unfinished.swap_remove(checksum)
+      else load(edit connection, name, playlist.id, clip, media)
+      else fail listener.EndReason.aborted  // The client would take an ERR for a frame.
     connection.send(piece.frames(clip.span))
     if last_clips.get(checksum) != n { unfinished[checksum] = piece }
   }
+}
+
+// Returns none if the clip's piece can't be played. If it's lost, its encoder is asked for it.
+fn load(
+  edit connection: listener.Connection,
+  name: Name,
+  id: ShowId,
+  clip: Clip,
+  media: Media,
+) -> Piece? {
+  connection.reserve_memory(clip.file_size)
+  piece = media.load(id, clip.file.checksum) catch e {
+    Log.line("can't play {name}: {e}")
+    if e is Lost(_) | Away(_) { restore.update_ask(name, id, clip.file, media) }
+    return none
+  }
+
+  restore.end_any_ask(name, id, clip.file, media)
+  piece
 }

@@ -17,6 +17,7 @@ import ./piece { Checksum }
 import ./rejection { Rejection }
 import ./repair { max_lead_in, Needs }
 import ./show { Name, Show, ShowId, Stage }
+import ./wanted { Wanted }
 
 const max_shows = 100_000
 const max_pieces_per_feed = 100_000  // This is 27 hours of one-second pieces.
@@ -66,6 +67,7 @@ pub type State {
   deleted: store.Table<ShowId, Deleted> = store.Table(),
   last_drops: store.Table<ShowId, LastDrop> = store.Table(),
   cut_lists: store.Table<ShowId, CutList> = store.Table(),
+  pub readonly wanted: Wanted = Wanted(),
 
   // Rises whenever a show begins or ceases to be repairing, or has pieces dropped, or has its
   // cuts changed while it's repairing, or gets a repair that may call for a follow-up, so that
@@ -216,6 +218,7 @@ pub fn State.remove_show(edit self, name: Name) -> ShowId {
   @splice_lists.remove(id)
   @last_drops.remove(id)
   @cut_lists.remove(id)
+  @wanted.remove_show(id)
   @deleted.insert(id, Deleted {})
   id
 }

@@ -22,8 +22,12 @@ def lose_and_restore(producer, a, b):
     assert producer.listing("SPLICES news") == ["0-0 b"]
 
     os.remove(file_of(from_b))
+    player = Client("PRODUCER", "pat")
+    assert player.ask("PLAY news") == "OK 1"
+    assert b.notice() == "NEED news 0-0"
     assert a.upload(from_a) == "ERR published"
     assert [b.upload(from_b), b.upload(from_b)] == ["OK", "ERR published"]
+    assert (a.notices, b.notices) == ([], ["ENOUGH news"])
     producer.expect_playback("news", 1, [framed([frame])])
 
 
