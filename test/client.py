@@ -21,13 +21,15 @@ def token(name):
 
 
 @contextlib.contextmanager
-def server():
+def server(memory=None):
     """Runs the server on ./data, and kills it at the end if it's still running."""
     env = dict(
         os.environ,
         PRODUCER_TOKENS=f"pat:{token('pat')}",
         ENCODER_TOKENS=",".join(f"{name}:{token(name)}" for name in ENCODERS),
     )
+    if memory:
+        env["STET_MEMORY"] = memory
     command = [os.environ["PROGRAM"], "--listen", f"127.0.0.1:{PORT}", "--data", "data"]
     process = subprocess.Popen(command, env=env, stdout=subprocess.PIPE)
     try:
