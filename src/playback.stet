@@ -23,6 +23,14 @@ pub fn play(edit connection: listener.Connection, name: Name, media: Media) {
       }
   }
 
+  // It says "OK" only once it has had the memory to load the first piece.
+  claim before listener.Connection.send(_, _) {
+    last State.playlist returned list
+      and if list.clips.first() is some(clip) {
+        Media.load(id: list.id, checksum: clip.file.checksum) called
+      }
+  }
+
   // No clip is left out.
   claim if succeeds {
     last State.playlist returned list and listener.Connection.send.calls.size == 1 + list.clips.size
