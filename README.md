@@ -113,13 +113,18 @@ A connection begins with `PRODUCER token` or `ENCODER token`. An encoder's token
 
 **Names.** A deleted show's name can be used again, but a request names its show only by name. So a late piece or `DONE`, sent after the new `OPEN`, counts for the new show. Give each airing a name of its own, such as `news-2027-01-09`.
 
-**Errors.** src/rejection.stet explains most of the words. The others are `denied` for a wrong token, `busy`, `long` for a line or a piece that's over its limit, and `down` for a fault of the server's, such as a full disk. After `down` or no reply, a write may or may not have happened, and it's safe to send again. The server closes the connection after `unknown`, `denied`, `busy` and `long`.
+**Errors.** src/rejection.stet explains most of the words. The others are `denied` for a wrong token, `busy` for a lack of room or memory, `long` for a line or a piece that's over its limit, and `down` for a fault of the server's, such as a full disk. After `down` or no reply, a write may or may not have happened, and it's safe to send again. The server closes the connection after `unknown`, `denied`, `busy` and `long`.
 
 **Limits.** There may be 100,000 shows. A show has up to 10,000,000 frames, 10,000 separate cuts and 2 to 16 feeds, a piece has up to 64 MiB, and a line has up to 4,096 bytes. A feed takes 100,000 pieces while its show is recording, and 210,001 in all once it's repairing, which leaves room for one for each ask.
 
-**Speed.** Each piece or change of cuts for a repairing show searches all of that show's pieces again, as `BREAKS` does, and other clients wait meanwhile. That takes about 0.05 s for 200,000 pieces, and 0.5 s for 1,600,000, so send a long repair in large pieces. One that leaves over 300 frames in a row with no fresh point may be searched again, for a follow-up, on each of its encoder's connections. Every show's labels stay in memory until it's deleted. `PLAY` reads each piece once, so where cuts have it go back and forth between feeds, it may hold a piece of each in memory: 1.7 GB for 16 pieces of 64 MiB.
+**Speed.** Each piece or change of cuts for a repairing show searches all of that show's pieces again, as `BREAKS` does, and other clients wait meanwhile. That takes about 0.05 s for 200,000 pieces, and 0.5 s for 1,600,000, so send a long repair in large pieces. One that leaves over 300 frames in a row with no fresh point may be searched again, for a follow-up, on each of its encoder's connections.
 
 The check before publishing reads and hashes each piece that would be played, so allow for that in a client's timeout. On a fast disk it took about 0.9 s a gigabyte, plus 40 to 80 µs a piece: 9 s for 200,000 small pieces, and about two minutes for 1,600,000. Each round that finds a lost piece adds a search, a read of the pieces that take its place, and another read of the lost ones. Other clients are served during the reads, but their writes wait for each search, which takes a second or two at 1,600,000 pieces. `SALVAGE` searches twice in each round.
+
+**Memory.** `STET_MEMORY`, as in `STET_MEMORY=2G`, sets the server's limit, which is otherwise the container's or the machine's. A player that the server hasn't the memory to start gets `ERR busy` in place of `OK`, which may be after a wait of up to a minute. **A shortage later on can still cut a player off,** which looks like a lost piece, though no encoder is asked for one. While memory is short, so can a pause of a few seconds in its reading. Add these up, and set the limit to twice the total:
+- **For each player,** the size of the show's largest piece, 16 bytes for each of that piece's frames and for each of its fresh points, and 300 bytes for each piece or splice that the show plays. That's about 70 MB for 64 MiB of video. `PLAY` reads each piece once, so where cuts have it go back and forth between feeds, it may hold a piece of each: 1.7 GB for 16 pieces of 64 MiB with millions of frames.
+- **For the shows' labels,** which stay in memory until their show is deleted, 500 bytes for each saved piece and 16 for each fresh point. A day of one-second pieces on two feeds takes about 90 MB.
+- For each upload that's arriving, three times its size.
 
 ## What's proved
 **Saved shows.** These are true of a new store, and every change that the server can make keeps them true (`State.rules` in src/state.stet, in the terms of src/state/terms.stet):
@@ -150,7 +155,7 @@ Only tested: that it notes this as the piece begins to arrive, reading the `PIEC
 
 **Cutting.** A `CUT` or an `UNCUT` that succeeds changes just the frames of its show that it names, keeps at least one, and leaves at most 10,000 cuts. A `SALVAGE` that succeeds publishes the show. It cuts exactly the frames that it lists, which are the kept ones that no feed's saved pieces could play once its lost pieces were dropped, and they total at most `most`. One that's refused for its breaks changes nothing but those drops. Reading the ranges and `most`, wording the listings, and which error a request gets are only tested.
 
-**Playing.** `PLAY` picks parts of saved pieces that have each kept frame once and in order, and no other, each from the feed that the splice list names for it. It sends the number of those frames, and then those parts in turn, each from the file with that piece's checksum, and split between frames. It leaves none out unless it ends the connection.
+**Playing.** `PLAY` picks parts of saved pieces that have each kept frame once and in order, and no other, each from the feed that the splice list names for it. It sends the number of those frames, and then those parts in turn, each from the file with that piece's checksum, and split between frames. It leaves none out unless it ends the connection. It says `OK` only once it has tried to load the first piece. That a lack of memory before then gets `ERR busy` is only tested.
 
 **Breaks and asks.** These hold in src/repair.stet and src/feed.stet, for any feeds and any cuts:
 - The holes are exactly the frames that a feed lacks, and the breaks are exactly the kept frames that no feed can play from a fresh point in the same kept stretch.
@@ -173,7 +178,7 @@ None of the proofs says that a valid request is accepted, that a command never p
 
 **Also checked at run time.** A change to the store is refused if it would break either of the last two rules about saved shows, or if a show would begin or cease to be repairing without that counter going up.
 
-**Only tested.** Drawn recordings on four feeds, with damaged pieces, lost files, repairs, cuts, salvaging, power losses and reused names, compare the server's replies, asks and playback with a frame-by-frame model. Some have feeds that drop out, and are asked in rounds. Simulations cover clients that race, and crashes, power losses and disk faults during an upload, a drop, a publication, a salvage and a deletion. Other tests hold a check up at one file, while pieces arrive or are mended, or the show is cut, published or deleted. Signing in, parsing and what each command calls have ordinary tests. test/run.py runs the built server with the largest piece and the longest show, test/lost_files.py with real files that are lost or can't be read, test/most_cuts.py with 10,000 cuts in the largest pieces, test/long_dropouts.py with a feed that's asked about 31,250 breaks in the longest show, test/quotas.py until it says `ERR full` of shows and of pieces, and test/many_asks.py with an encoder that has 99,000 broken shows. In slow/, most_pieces.py fills the feeds to their quota, large_salvage.py cuts and salvages such a show, large_asks.py times other clients while an encoder is asked about large shows, large_check.py while a show of 3 GiB is read back, and slow_link.py uploads slowly while asks are waiting.
+**Only tested.** Drawn recordings on four feeds, with damaged pieces, lost files, repairs, cuts, salvaging, power losses and reused names, compare the server's replies, asks and playback with a frame-by-frame model. Some have feeds that drop out, and are asked in rounds. Simulations cover clients that race, and crashes, power losses and disk faults during an upload, a drop, a publication, a salvage and a deletion. Other tests hold a check up at one file, while pieces arrive or are mended, or the show is cut, published or deleted. Signing in, parsing and what each command calls have ordinary tests. test/run.py runs the built server with the largest piece and the longest show, test/lost_files.py with real files that are lost or can't be read, test/short_memory.py with more players than fit in memory, test/most_cuts.py with 10,000 cuts in the largest pieces, test/long_dropouts.py with a feed that's asked about 31,250 breaks in the longest show, test/quotas.py until it says `ERR full` of shows and of pieces, and test/many_asks.py with an encoder that has 99,000 broken shows. In slow/, most_pieces.py fills the feeds to their quota, large_salvage.py cuts and salvages such a show, large_asks.py times other clients while an encoder is asked about large shows, large_check.py while a show of 3 GiB is read back, slow_players.py plays to slow readers when memory is short, and slow_link.py uploads slowly while asks are waiting.
 
 ## The data folder
 The store keeps the shows and the pieces' labels, and media/ has a file for each piece, named by its SHA-256. A backup of the store doesn't include media/, so copy that too, after the store. **When you restore a backup, put media/ back in place before you start the server.** A show whose folder is missing just waits for it. But if a folder is only partly copied, its other pieces count as lost, and an unpublished show's are dropped for good as they're checked or overlapped.

@@ -1,10 +1,26 @@
 // Sends a published show, one piece at a time.
+import net
 import server/listener
 import ./media { Away, Lost, Media }
 import ./piece { Checksum, Piece }
 import ./restore
 import ./show { Name, ShowId }
 import ./state { Clip, database, State }
+
+// The connections that are still to get the reply to a PLAY. They've been sent every earlier reply,
+// so if one is stopped for lack of memory, it can be told.
+shared port Starting = Players { add, remove }
+
+default Starting = Players {}
+
+type Players { sockets: Set<net.ConnId> = Set() }
+
+fn Players.add(edit self, socket: net.ConnId) { @sockets.add(socket) }
+
+fn Players.remove(edit self, socket: net.ConnId) -> Bool { @sockets.swap_remove(socket) }
+
+// Returns whether a connection that has ended was starting to play, and forgets it.
+pub fn was_starting(socket: net.ConnId) -> Bool { Starting.remove(socket) }
 
 // Sends "OK" and the number of frames, and then the frames.
 pub fn play(edit connection: listener.Connection, name: Name, media: Media) {
@@ -31,18 +47,36 @@ pub fn play(edit connection: listener.Connection, name: Name, media: Media) {
       }
   }
 
+  // It's no longer starting once it has sent anything, or "ERR busy" could be taken for a frame.
+  claim before listener.Connection.send(_, _) {
+    Starting.add.calls.size == Starting.remove.calls.size
+  }
+
   // No clip is left out.
   claim if succeeds {
     last State.playlist returned list and listener.Connection.send.calls.size == 1 + list.clips.size
   }
 
-  playlist = database.state().playlist(name)
-  connection.send("OK {playlist.frame_count}\n")
+  connection.flush()
+  Starting.add(connection.socket)
+  playlist = database.state().playlist(name) catch e {
+    _ = Starting.remove(connection.socket)
+    fail e
+  }
 
   // Cuts may split a piece into thousands of clips, so it stays in memory until the last of them.
   // That's at most one piece for each feed.
   var last_clips = Map<Checksum, Int>(), unfinished = Map<Checksum, Piece>()
   for n, clip in playlist.clips { last_clips[clip.file.checksum] = n }
+
+  // The first piece is loaded before the reply, which becomes "ERR busy" if there's no memory for
+  // it. Just reserving the memory wouldn't do, since a reservation ends at the next send.
+  first = playlist.clips[0]
+  first_piece = load(edit connection, name, playlist.id, first, media)
+  _ = Starting.remove(connection.socket)
+  connection.send("OK {playlist.frame_count}\n")
+  unfinished[first.file.checksum] = first_piece else fail listener.EndReason.aborted
+
   for n, clip in playlist.clips {
     invariant every wanted, waiting in unfinished {
       any Media.load(_, id, read) returned loaded {
