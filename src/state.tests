@@ -114,6 +114,34 @@ test "a full feed has room for a piece for each ask, when the most cuts split th
   expect state.show("news").stage is :published
 }
 
+// Feed b has no fresh point in its lead-ins, and a repairs a break that b was already asked about.
+test "a full feed has room for each ask and follow-up, though another repairs some of its breaks" {
+  set_time_limit(120s)
+  var state = State {}
+  state.open_show("news", Show("news-id", 3_600_000, ["a", "b"]))
+  for n in 0..3_400_000 by 1000 { state.pieces.insert(("news-id", 0, n), stored(n, n + 990)) }
+  for n in 3_400_000..3_600_000 by 2 { state.pieces.insert(("news-id", 1, n), stored(n, n + 1)) }
+  state.close_show("news", all_sound())
+
+  first_needs = state.needs(state.show("news"), 1)
+  var asks = copy first_needs.near, withheld = copy first_needs.far
+  state.pieces.insert(("news-id", 0, 3_400_000), stored(3_400_000, 3_600_000))
+  while not asks.is_empty() {
+    // Each repair would search the show, so they're added in batches, and not in the usual way.
+    later = asks.split_off(min(asks.size, 3_400))
+    for span in asks {
+      expect state.place_for("news", "news-id", "b", span).has_room
+      var piece = stored(span.first, span.end)
+      if span.first % 1000 != 0 { piece.label = Label { span, fresh: [] } }
+      state.pieces.insert(("news-id", 1, span.first), piece)
+    }
+
+    asks = later + state.needs(state.show("news"), 1).follow_up(edit withheld)
+  }
+
+  expect state.breaks(state.show("news")) == []
+}
+
 // Feed a has every other one of the first 200,000 frames, and then drops out. Feed b has 399 of
 // each 400 frames after that, so each of its holes would split a's last hole twice.
 test "a feed's asks are shortened only if it has room for a piece for each, and each follow-up" {
