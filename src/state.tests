@@ -142,6 +142,26 @@ test "a full feed has room for each ask and follow-up, though another repairs so
   expect state.breaks(state.show("news")) == []
 }
 
+// Each frame that b sends moves its lead-in back by one, and a new connection hears that first. So
+// only a quota of a piece for each frame is enough.
+test "an encoder that's cut off after each answer may be asked for its frames one at a time" {
+  var state = State {}
+  state.open_show("news", Show("news-id", 2_000, ["a", "b"]))
+  state.pieces.insert(("news-id", 0, 0), stored(0, 1_999))
+  state.close_show("news", all_sound())
+
+  var span = Span { first: 1_699, end: 1_700 }
+  while span.first > 0 {
+    place = state.place_for("news", "news-id", "b", span)
+    piece = StoredPiece { ..stored(0, 1), label: Label { span, fresh: [] } }
+    expect state.add_pieces("news", "b", place, [piece], all_sound())
+    span = state.needs(state.show("news"), 1).near[0]
+    expect span.size() == 1
+  }
+
+  expect state.count_pieces("news-id", 1) == 1_699
+}
+
 // Feed a has every other one of the first 200,000 frames, and then drops out. Feed b has 399 of
 // each 400 frames after that, so each of its holes would split a's last hole twice.
 test "a feed's asks are shortened only if it has room for a piece for each, and each follow-up" {

@@ -33,6 +33,9 @@ pub fn State.place_for(self, name: Name, newest: ShowId, encoder: Str, span: Spa
     }
   }
 
+  // Whatever a repairing show's encoder has been asked for, and however it's split, there's room.
+  claim if succeeds and @shows.row(name)?.stage == :repairing { result.has_room }
+
   found = @show(name)
   if found.id > newest { fail Rejection.missing }
   feed = found.feed_number(encoder)
