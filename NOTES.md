@@ -1,9 +1,8 @@
 # Notes
 
 ## Open questions
-The ticket that shortened the asks doesn't name rule 5, and would break it in two cases. The rule is kept in both. Are these the ways that the owner wants?
+The ticket that shortened the asks doesn't name rule 5, and would break it in this case. The rule is kept. Is this the way that the owner wants?
 - **The 300 frames have no fresh point.** Asked only once, the encoder would send them, and the show would wait though its copy could complete it. So it's then asked for the 300 before those, and so on. Asking for all the rest at once would take fewer rounds, but might be gigabytes.
-- **The feed is near its quota.** Shorter asks can split one hole into thousands of pieces, and get `ERR full` where one long ask wouldn't. The quota of 210,001 is the owner's, so it stays, and such a feed is asked for all that it needs. A quota of about 277,000 would make that unnecessary.
 
 ## Rules that must always hold
 1. A published show has every kept frame exactly once and in order, and no cut frame. A *cut* is a range of frames that a producer has left out, and the other frames are *kept*.
@@ -18,6 +17,7 @@ The ticket that shortened the asks doesn't name rule 5, and would break it in tw
 10. A feed is asked for every frame of a break that it lacks, however long the break is.
 11. No feed is asked for a frame that it has, or for a cut frame, except that a published show's lost piece is asked for whole.
 12. No piece is dropped because its show's folder was missing.
+13. An encoder that only answers each `NEED`, with one piece of just those frames, never gets `ERR full`.
 
 ## Other rules
 - The producer says in advance how long a show is. All of its encoders number its frames alike, from 0.
@@ -32,7 +32,7 @@ The ticket that shortened the asks doesn't name rule 5, and would break it in tw
 - An ask's lead-in may go back further than the encoder needs. One that has a later fresh point can read `BREAKS`, and send less.
 - An encoder gets a follow-up only once its feed has a break's first frame and all that it was asked for on the way there, and still can't play it. Each of its connections then hears what a new one would, less the frames that it has already been asked for.
 - Otherwise an encoder is asked about a repairing show once on each connection, unless the show has pieces dropped or its cuts changed. If its feed lacks nothing that would help, it gets no `NEED`, but still gets `ENOUGH`.
-- A piece that fills several holes counts once for each against its feed's quota, and one that adds nothing doesn't count. An encoder that sends one frame at a time, at 30 a second, gets `ERR full` after 55 minutes.
+- A piece that fills several holes counts once for each against its feed's quota, and one that adds nothing doesn't count. An encoder that sends one frame at a time, at 30 a second, gets `ERR full` after 55 minutes of recording.
 - An upload that's overtaken by its show's deletion gets `ERR missing`, even if another show has taken the name. So does one whose `PIECE` line was read before its show was opened.
 - Every producer may use every show. An encoder is told that a show it doesn't record is missing.
 - A producer is disconnected after five minutes of silence, and an encoder that has signed in isn't. A request may pause for a minute, and has ten to arrive. A producer may stop reading what it's sent for a minute, and an encoder for ten.

@@ -93,7 +93,6 @@ A connection begins with `PRODUCER token` or `ENCODER token`. An encoder's token
 - For each break, a feed is asked for all that it lacks of the break, and for **the last 300 frames that it lacks before it**. That *lead-in* goes back no further than the feed's last known fresh point, or the start of the kept stretch. Frames that the feed has don't count toward the 300.
 - Ranges that touch or overlap are joined, and the lines come in order. An encoder may upload more than it's asked for.
 - If an encoder sends a lead-in and the break's first frame, and none of them is a fresh point, it's sent `NEED` lines for the 300 before, and so on, as far back as a lead-in may go. These follow-ups add to its earlier asks, and repeat none of their frames.
-- A feed whose quota has no room for a piece for each of these asks, and for each stretch that they leave out, is asked for all of that at once.
 
 **Cuts.** A cut is a range of frames that's left out. The other frames are *kept*, and they are the show that's published. Frames keep their numbers everywhere, and cut ones are still uploaded and stored.
 - A request's ranges may be in any order, and may overlap each other or earlier cuts. They take effect together, or not at all. No range, a malformed one, one past the end, or leaving no frame kept gets `ERR bad`. A published show's cuts can't change.
@@ -115,7 +114,7 @@ A connection begins with `PRODUCER token` or `ENCODER token`. An encoder's token
 
 **Errors.** src/rejection.stet explains most of the words. The others are `denied` for a wrong token, `busy` for a lack of room or memory, `long` for a line or a piece that's over its limit, and `down` for a fault of the server's, such as a full disk. After `down` or no reply, a write may or may not have happened, and it's safe to send again. The server closes the connection after `unknown`, `denied`, `busy` and `long`.
 
-**Limits.** There may be 100,000 shows. A show has up to 10,000,000 frames, 10,000 separate cuts and 2 to 16 feeds, a piece has up to 64 MiB, and a line has up to 4,096 bytes. A feed takes 100,000 pieces while its show is recording, and 210,001 in all once it's repairing, which leaves room for one for each ask.
+**Limits.** There may be 100,000 shows. A show has up to 10,000,000 frames, 10,000 separate cuts and 2 to 16 feeds, a piece has up to 64 MiB, and a line has up to 4,096 bytes. A feed takes 100,000 pieces while its show is recording, and once it's repairing, one for each of the show's frames, which is up to 10,000,000. So a repair never gets `ERR full`. No smaller quota would leave room for every ask, since an encoder that keeps reconnecting may be asked for a frame at a time.
 
 **Speed.** Each piece or change of cuts for a repairing show searches all of that show's pieces again, as `BREAKS` does, and other clients wait meanwhile. That takes about 0.05 s for 200,000 pieces, and 0.5 s for 1,600,000, so send a long repair in large pieces. One that leaves over 300 frames in a row with no fresh point may be searched again, for a follow-up, on each of its encoder's connections.
 
@@ -140,9 +139,10 @@ Here a saved piece is its label and checksum in the store. That the piece's file
 **Uploads.**
 - A piece is accepted, or loaded to be played or compared, only if it matches its checksum. That's checked each time.
 - Of an upload's frames, exactly those that its feed lacks are picked to be saved.
+- A repairing show's feed is found to have room for any piece.
 - An upload notes the newest show, and its piece is never added to a show that was opened after that one.
 
-Only tested: that it notes this as the piece begins to arrive, reading the `PIECE` line and the label, refusing a piece that contradicts its feed, and replying `OK` only once it's saved.
+Only tested: that it notes this as the piece begins to arrive, reading the `PIECE` line and the label, refusing a piece that contradicts its feed, saying `ERR full` only of one that has no room, and replying `OK` only once it's saved.
 
 **Lost pieces.**
 - A request publishes a show only if each piece that the splice list uses is on that request's list of sound files. Reading a file back puts it on the list only if it was found sound.
@@ -166,7 +166,7 @@ Only tested: that it notes this as the piece begins to arrive, reading the `PIEC
 - An ask has every frame of a break that the feed lacks, and no frame that the feed has or that's cut.
 - If an encoder's own copy can play a break's first frame, it has the last frame that its feed lacks on the way there. An ask includes that frame, and a follow-up never leaves it withheld. A follow-up takes only withheld frames that a new ask would take, and takes none unless a break is waiting for one.
 
-Of the asks that the server works out from its store for a repairing show, all that's proved is that they have every frame of a break that the feed lacks, and none that it has or that's cut. That holds near the quota too. So **how short the server's asks are is only tested:** that it shortens them unless the feed is near its quota, and that a lead-in or a follow-up goes back 300 frames. These are only tested too: that a connection remembers what was withheld, that it gets a follow-up whenever an upload calls for one, that the rounds end in a path, and that the quota leaves room for a piece for each ask. An encoder that sends many more can still run out.
+Of the asks that the server works out from its store for a repairing show, all that's proved is that they have every frame of a break that the feed lacks, and none that it has or that's cut. So **how short the server's asks are is only tested:** that it shortens them, and that a lead-in or a follow-up goes back 300 frames. These are only tested too: that a connection remembers what was withheld, that it gets a follow-up whenever an upload calls for one, and that the rounds end in a path.
 
 The feeds that are read from the store have just a show's saved frames and fresh points, and the list of an encoder's broken shows misses none. Encoders' connections watch a counter for news. It goes up whenever a show begins or ceases to be repairing, has pieces dropped, or has its cuts changed while it's repairing. Choosing the show and the feed for `HOLES`, `BREAKS` and `NEED`, wording those lines and `SPLICES`, and sending `NEED` and `ENOUGH` at the right times are only tested.
 
@@ -178,7 +178,7 @@ None of the proofs says that a valid request is accepted, that a command never p
 
 **Also checked at run time.** A change to the store is refused if it would break either of the last two rules about saved shows, or if a show would begin or cease to be repairing without that counter going up.
 
-**Only tested.** Drawn recordings on four feeds, with damaged pieces, lost files, repairs, cuts, salvaging, power losses and reused names, compare the server's replies, asks and playback with a frame-by-frame model. Some have feeds that drop out, and are asked in rounds. Simulations cover clients that race, and crashes, power losses and disk faults during an upload, a drop, a publication, a salvage and a deletion. Other tests hold a check up at one file, while pieces arrive or are mended, or the show is cut, published or deleted. Signing in, parsing and what each command calls have ordinary tests. test/run.py runs the built server with the largest piece and the longest show, test/lost_files.py with real files that are lost or can't be read, test/short_memory.py with more players than fit in memory, test/most_cuts.py with 10,000 cuts in the largest pieces, test/long_dropouts.py with a feed that's asked about 31,250 breaks in the longest show, test/quotas.py until it says `ERR full` of shows and of pieces, and test/many_asks.py with an encoder that has 99,000 broken shows. In slow/, most_pieces.py fills the feeds to their quota, large_salvage.py cuts and salvages such a show, large_asks.py times other clients while an encoder is asked about large shows, large_check.py while a show of 3 GiB is read back, slow_players.py plays to slow readers when memory is short, and slow_link.py uploads slowly while asks are waiting.
+**Only tested.** Drawn recordings on four feeds, with damaged pieces, lost files, repairs, cuts, salvaging, power losses and reused names, compare the server's replies, asks and playback with a frame-by-frame model. Some have feeds that drop out, and are asked in rounds. Simulations cover clients that race, and crashes, power losses and disk faults during an upload, a drop, a publication, a salvage and a deletion. Other tests hold a check up at one file, while pieces arrive or are mended, or the show is cut, published or deleted. Signing in, parsing and what each command calls have ordinary tests. test/run.py runs the built server with the largest piece and the longest show, test/lost_files.py with real files that are lost or can't be read, test/short_memory.py with more players than fit in memory, test/most_cuts.py with 10,000 cuts in the largest pieces, test/long_dropouts.py with a feed that's asked about 31,250 breaks in the longest show, test/quotas.py until it says `ERR full` of shows and of pieces, and test/many_asks.py with an encoder that has 99,000 broken shows. In slow/, most_pieces.py fills the feeds to their quota, large_salvage.py cuts and salvages such a show, most_asks.py has a full feed answer 110,200 asks, large_asks.py times other clients while an encoder is asked about large shows, large_check.py while a show of 3 GiB is read back, slow_players.py plays to slow readers when memory is short, and slow_link.py uploads slowly while asks are waiting.
 
 ## The data folder
 The store keeps the shows and the pieces' labels, and media/ has a file for each piece, named by its SHA-256. A backup of the store doesn't include media/, so copy that too, after the store. **When you restore a backup, put media/ back in place before you start the server.** A show whose folder is missing just waits for it. But if a folder is only partly copied, its other pieces count as lost, and an unpublished show's are dropped for good as they're checked or overlapped.

@@ -9,9 +9,9 @@ part proofs/state
 
 import server/saved_state
 import server/store
-import ./cuts { Action, Cuts, max_cuts }
+import ./cuts { Action, Cuts }
 import ./feed { Feed, is_broken, Label }
-import ./frames { are_separate, begin_in_order, covers, Frame, FrameCount, joined, Span }
+import ./frames { are_separate, begin_in_order, covers, Frame, FrameCount, Span }
 import ./path { Splice }
 import ./piece { Checksum }
 import ./rejection { Rejection }
@@ -20,11 +20,10 @@ import ./show { Name, Show, ShowId, Stage }
 import ./wanted { Wanted }
 
 const max_shows = 100_000
-const max_pieces_per_feed = 100_000  // This is 27 hours of one-second pieces.
 
-// A feed that was filled as it recorded still has room to repair each hole, including the ends,
-// though each cut may split one in two.
-const max_pieces_with_repairs = 2 * max_pieces_per_feed + 1 + max_cuts
+// This is 27 hours of one-second pieces. It holds only while a show is recording, since asks can
+// split a repair into as many pieces as it has frames.
+const max_pieces_per_feed = 100_000
 
 // A verified piece, whose bytes are in the file that its checksum names.
 pub data StoredPiece { label: Label, checksum: Checksum, size: Size }

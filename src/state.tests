@@ -51,17 +51,14 @@ test "a feed that's at its quota can send the frame that it's asked for" {
   expect state.place_for("news", "news-id", "a", last).has_room
 }
 
-test "a feed takes 210,001 pieces with its repairs" {
+test "a repairing show's feed takes a piece for each frame" {
   var state = State {}
-  state.open_show("news", Show("news-id", 300_000, ["a", "b"]))
-  for n in 0..210_000 {
-    state.pieces.insert(("news-id", 0, n + 1), stored(n + 1, n + 2))
-  }
-
+  state.open_show("news", Show("news-id", 600_000, ["a", "b"]))
+  for n in 1..600_000 by 2 { state.pieces.insert(("news-id", 0, n), stored(n, n + 1)) }
   state.close_show("news", all_sound())
 
-  expect state.place_for("news", "news-id", "a", Span { first: 0, end: 210_001 }).has_room
-  expect not state.place_for("news", "news-id", "a", Span { first: 0, end: 210_002 }).has_room
+  place = state.place_for("news", "news-id", "a", state.show("news").span())
+  expect place.has_room and place.gaps.size == 300_000
 }
 
 // The feed has 100,000 one-frame pieces, with holes of some size before, between and after them.
@@ -164,9 +161,9 @@ test "an encoder that's cut off after each answer may be asked for its frames on
 
 // Feed a has every other one of the first 200,000 frames, and then drops out. Feed b has 399 of
 // each 400 frames after that, so each of its holes would split a's last hole twice.
-test "a feed's asks are shortened only if it has room for a piece for each, and each follow-up" {
+test "a full feed's asks are shortened too, and it has room for a piece for each, and each follow-up" {
   set_time_limit(120s)
-  (break_count, asks_in_last_hole, withheld) = each((5_000, 5_000, 5_000), (5_001, 1, 0))
+  break_count = each(5_000, 5_001)
   frame_count = 200_000 + 400 * break_count
 
   var state = State {}
@@ -181,7 +178,7 @@ test "a feed's asks are shortened only if it has room for a piece for each, and 
 
   state.close_show("news", all_sound())
   needs = state.needs(state.show("news"), 0)
-  expect (needs.near.size, needs.far.size) == (100_000 + asks_in_last_hole, withheld)
+  expect (needs.near.size, needs.far.size) == (100_000 + break_count, break_count)
 
   spans = needs.near + needs.far
   for span in spans[1..] {

@@ -56,8 +56,8 @@ pub fn State.place_for(self, name: Name, newest: ShowId, encoder: Str, span: Spa
     }
   }
 
-  quota = if found.stage is :repairing { max_pieces_with_repairs } else { max_pieces_per_feed }
-  has_room = @count_pieces(found.id, feed) + gaps.size <= quota
+  has_room =
+    found.stage is :repairing or @count_pieces(found.id, feed) + gaps.size <= max_pieces_per_feed
   Place { id: found.id, feed, span, overlapped, gaps, has_room }
 }
 

@@ -30,8 +30,6 @@ pub fn State.breaks(self, found: Show) -> List<Span> {
   repair.breaks(feeds, found.span(), cuts)
 }
 
-// Lead-ins can split one hole into thousands of asks. So nothing is withheld from a feed whose
-// quota has no room for a piece for each of them, and for each stretch between.
 pub fn State.needs(self, found: Show, feed: Size) -> Needs {
   // It's asked for all that it lacks of each break, and for no frame that it has or that's cut.
   claim every frame in 0..found.frame_count {
@@ -49,11 +47,7 @@ pub fn State.needs(self, found: Show, feed: Size) -> Needs {
 
   claim are_separate(result.near) and are_separate(result.far)
 
-  needs = repair.needs(@feeds(found), feed, found.span(), @cuts(found.id), max_lead_in)
-  room = max_pieces_with_repairs - @count_pieces(found.id, feed)
-  if needs.near.size + needs.far.size <= room { return needs }
-
-  Needs { ..needs, near: joined(needs.near + needs.far), far: [] }
+  repair.needs(@feeds(found), feed, found.span(), @cuts(found.id), max_lead_in)
 }
 
 pub fn State.has_pieces(self, id: ShowId) -> Bool { @pieces.count_under(id) > 0 }
