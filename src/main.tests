@@ -1958,6 +1958,65 @@ test "when an encoder answers on several connections at once, each is asked for 
   })
 }
 
+// Only a could play frames 5000 to 5059, and b has no fresh point after frame 0.
+fn close_with_distant_backup(labels: [Str]) {
+  open_news(6000)
+  record("a", ["0-4999 0", "5060-5999 5060"])
+  record("b", labels)
+  expect send("pat", "CLOSE news") == "OK"
+}
+
+test "each follow-up goes back as far again as the frames that the feed has before the break" {
+  with_server(() => {
+    close_with_distant_backup(["0-99 0"])
+    asks = ["4700-5059", "4400-4699", "3800-4399", "2600-3799", "200-2599", "100-199"]
+    restarts = each(false, true)
+    expect receive("b") == "NEED news {asks[0]}"
+    for i in 1..asks.size {
+      expect sends("b", asks[i - 1]) == "OK\nNEED news {asks[i]}"
+      if restarts and i == 3 {
+        power_loss()
+        for connection in ["pat", "b"] { close(connection) }
+        start([])
+        sign_in_producer("pat")
+        expect send("b", "ENCODER {token_of("b")}") == "OK\nNEED news 2600-3799"
+      }
+    }
+
+    expect sends("b", "100-199") == "OK\nENOUGH news"
+    expect send("pat", "SPLICES news") == "OK 2\n0-5059 b\n5060-5999 a"
+  })
+}
+
+test "a first ask has the longer lead-in too" {
+  with_server(() => {
+    close_with_distant_backup(["0-99 0", "4000-4999"])
+    expect receive("b") == "NEED news 3000-3999\nNEED news 5000-5059"
+  })
+}
+
+test "a long lead-in goes back past an earlier break, but not past a fresh point or a cut" {
+  with_server(() => {
+    open_news(6000)
+    record("a", ["0-3499 0", "3510-4999 3510", "5060-5999 5060"])
+    record("b", ["0-99 0", "4000-4999"])
+    asks = match each("", "fresh", "cut") {
+      "fresh" => {
+        record("b", ["3600-3600 3600"])
+        "3200-3509 3601-3999"
+      }
+      "cut" => {
+        expect send("pat", "CUT news 3509-3509") == "OK"
+        "3200-3508 3510-3999"
+      }
+      else => "3000-3999"
+    }
+
+    expect send("pat", "CLOSE news") == "OK"
+    expect receive("b").replace("NEED news ", "").lines().join(" ") == "{asks} 5000-5059"
+  })
+}
+
 // ## Whole recordings, against a model
 
 type Encoder = a | b | c | d
