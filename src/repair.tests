@@ -163,3 +163,25 @@ test "follow-ups agree with the model, and end in a path if the encoders' copies
 
   expect (fewest_switches(tapes, cut) is none) == (fewest_switches(originals, cut) is none)
 }
+
+// The second feed can be entered only at its first frame, so it has to go all the way back.
+test "the rounds of a repair grow only with the logarithm of the show's length" (length: u8) {
+  lead_in = 1 + Sim.below(3)
+  original = tape_of("F" + "-".repeat(length))
+  var tapes = [copy original, with_dropouts(original)]
+  for _ in 0..2 {
+    tapes[0][original.size - 1 - Sim.below(original.size)] = :hole
+  }
+
+  Needs { near, far, .. } = copy all_needs(tapes, [], lead_in)[1]
+
+  var asks = near, withheld = far, rounds = 0
+  while not asks.is_empty() {
+    for frame in frames_in(asks) { tapes[1][frame] = original[frame] }
+    asks = all_needs(tapes, [], lead_in)[1].follow_up(edit withheld)
+    rounds += 1
+  }
+
+  expect fewest_switches(tapes, []) is not none
+  expect rounds <= 1 or lead_in * 2.pow(rounds - 2) < original.size
+}

@@ -167,13 +167,16 @@ pub fn needed_frames(tapes: [Tape], feed: Int, cut: [Int]) -> List<Int> {
 }
 
 // Each break takes the frames that the feed lacks in it, and the last `lead_in` of those that it
-// lacks before it, back to a fresh point or to the start of the kept stretch.
+// lacks before it, or as many as it has in a row just before it, if that's more. Those go back no
+// further than a fresh point or the start of the kept stretch.
 pub fn asked_frames(tapes: [Tape], feed: Int, cut: [Int], lead_in: Size) -> List<Int> {
   tape = tapes[feed]
   taken = stretches(broken_frames(tapes, cut)).flat_map(((first, last)) => {
     stop = frames_where(tape, n => n < first and (tape[n] is :fresh or cut.has(n))).last() else -1
     before = frames_where(tape, n => stop < n < first and tape[n] is :hole)
-    before.last_items(lead_in) + frames_where(tape, n => first <= n <= last and tape[n] is :hole)
+    in_a_row = tape[..first].reversed().find(:hole) else first
+    before.last_items(max(lead_in, in_a_row))
+      + frames_where(tape, n => first <= n <= last and tape[n] is :hole)
   })
 
   frames_where(tape, frame => taken.has(frame))
