@@ -1,8 +1,7 @@
 # Notes
 
 ## Open questions
-The ticket that shortened the asks doesn't name rule 5, and would break it in this case. The rule is kept. Is this the way that the owner wants?
-- **The 300 frames have no fresh point.** Asked only once, the encoder would send them, and the show would wait though its copy could complete it. So it's then asked for the 300 before those, and so on. Asking for all the rest at once would take fewer rounds, but might be gigabytes.
+None.
 
 ## Rules that must always hold
 1. A published show has every kept frame exactly once and in order, and no cut frame. A *cut* is a range of frames that a producer has left out, and the other frames are *kept*.

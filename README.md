@@ -90,9 +90,9 @@ A connection begins with `PRODUCER token` or `ENCODER token`. An encoder's token
 **A piece** begins with the line `show first-last fresh fresh …`, which lists in rising order any of its frames where playback can begin afresh. Each frame follows, as its size in four bytes, big-endian, and then its contents. The checksum covers all of that. `OK` means that the piece is on disk. Pieces may come in any order, and may repeat or overlap.
 
 **Repairs.** If a recording ends with no complete path, each encoder is sent `NEED show first-last` for the stretches that its feed lacks in and just before the breaks. It should upload what it has of those. `ENOUGH show` says that its asks about the show are over, here because it has been published or deleted. These lines can come before or after any reply, but never inside one. An encoder needn't read them while it sends a piece, but should before it sends the next. One that signs in later is asked then.
-- For each break, a feed is asked for all that it lacks of the break, and for **the last 300 frames that it lacks before it**. That *lead-in* goes back no further than the feed's last known fresh point, or the start of the kept stretch. Frames that the feed has don't count toward the 300.
+- For each break, a feed is asked for all that it lacks of the break, and for **the last 300 frames that it lacks before it**. If it has more than 300 frames in a row just before the break, it's asked for **as many as it has there**. That *lead-in* may go back past earlier breaks, but no further than the feed's last known fresh point, or the start of the kept stretch. Frames that the feed has don't use it up.
 - Ranges that touch or overlap are joined, and the lines come in order. An encoder may upload more than it's asked for.
-- If an encoder sends a lead-in and the break's first frame, and none of them is a fresh point, it's sent `NEED` lines for the 300 before, and so on, as far back as a lead-in may go. These follow-ups add to its earlier asks, and repeat none of their frames.
+- If an encoder sends a lead-in and the break's first frame, and none of them is a fresh point, it's sent `NEED` lines for its new lead-in, and so on. Each round doubles the frames that it has before the break, so 15 go back a day. These follow-ups add to its earlier asks, and repeat none of their frames.
 
 **Cuts.** A cut is a range of frames that's left out. The other frames are *kept*, and they are the show that's published. Frames keep their numbers everywhere, and cut ones are still uploaded and stored.
 - A request's ranges may be in any order, and may overlap each other or earlier cuts. They take effect together, or not at all. No range, a malformed one, one past the end, or leaving no frame kept gets `ERR bad`. A published show's cuts can't change.
@@ -162,11 +162,11 @@ Only tested: that it notes this as the piece begins to arrive, reading the `PIEC
 - The search finds a path exactly if there's no break.
 - The *needed* frames are exactly those that a feed lacks on the way to a broken frame. That way begins at the feed's last fresh point, or at the start of the kept stretch if it has none there.
 - If the encoders' own copies have a path, so do the feeds once each encoder has sent what it has of the needed frames. This assumes that each encoder's uploads match its copy.
-- An ask is exactly the needed frames that are in a break or its lead-in. The other needed frames are *withheld*, for follow-ups.
+- An ask is exactly the needed frames that are in a break or its lead-in, including the longer lead-in of a feed that has many frames in a row there. The other needed frames are *withheld*, for follow-ups.
 - An ask has every frame of a break that the feed lacks, and no frame that the feed has or that's cut.
 - If an encoder's own copy can play a break's first frame, it has the last frame that its feed lacks on the way there. An ask includes that frame, and a follow-up never leaves it withheld. A follow-up takes only withheld frames that a new ask would take, and takes none unless a break is waiting for one.
 
-Of the asks that the server works out from its store for a repairing show, all that's proved is that they have every frame of a break that the feed lacks, and none that it has or that's cut. So **how short the server's asks are is only tested:** that it shortens them, and that a lead-in or a follow-up goes back 300 frames. These are only tested too: that a connection remembers what was withheld, that it gets a follow-up whenever an upload calls for one, and that the rounds end in a path.
+Of the asks that the server works out from its store for a repairing show, all that's proved is that they have every frame of a break that the feed lacks, and none that it has or that's cut. So **how short the server's asks are is only tested:** that it shortens them, and that the least lead-in is 300 frames. These are only tested too: that a connection remembers what was withheld, that it gets a follow-up whenever an upload calls for one, and that the rounds are few and end in a path.
 
 The feeds that are read from the store have just a show's saved frames and fresh points, and the list of an encoder's broken shows misses none. Encoders' connections watch a counter for news. It goes up whenever a show begins or ceases to be repairing, has pieces dropped, or has its cuts changed while it's repairing. Choosing the show and the feed for `HOLES`, `BREAKS` and `NEED`, wording those lines and `SPLICES`, and sending `NEED` and `ENOUGH` at the right times are only tested.
 
@@ -178,7 +178,7 @@ None of the proofs says that a valid request is accepted, that a command never p
 
 **Also checked at run time.** A change to the store is refused if it would break either of the last two rules about saved shows, or if a show would begin or cease to be repairing without that counter going up.
 
-**Only tested.** Drawn recordings on four feeds, with damaged pieces, lost files, repairs, cuts, salvaging, power losses and reused names, compare the server's replies, asks and playback with a frame-by-frame model. Some have feeds that drop out, and are asked in rounds. Simulations cover clients that race, and crashes, power losses and disk faults during an upload, a drop, a publication, a salvage and a deletion. Other tests hold a check up at one file, while pieces arrive or are mended, or the show is cut, published or deleted. Signing in, parsing and what each command calls have ordinary tests. test/run.py runs the built server with the largest piece and the longest show, test/lost_files.py with real files that are lost or can't be read, test/short_memory.py with more players than fit in memory, test/most_cuts.py with 10,000 cuts in the largest pieces, test/long_dropouts.py with a feed that's asked about 31,250 breaks in the longest show, test/quotas.py until it says `ERR full` of shows and of pieces, and test/many_asks.py with an encoder that has 99,000 broken shows. In slow/, most_pieces.py fills the feeds to their quota, large_salvage.py cuts and salvages such a show, most_asks.py has a full feed answer 110,200 asks, large_asks.py times other clients while an encoder is asked about large shows, large_check.py while a show of 3 GiB is read back, slow_players.py plays to slow readers when memory is short, and slow_link.py uploads slowly while asks are waiting.
+**Only tested.** Drawn recordings on four feeds, with damaged pieces, lost files, repairs, cuts, salvaging, power losses and reused names, compare the server's replies, asks and playback with a frame-by-frame model. Some have feeds that drop out, and are asked in rounds. Simulations cover clients that race, and crashes, power losses and disk faults during an upload, a drop, a publication, a salvage and a deletion. Other tests hold a check up at one file, while pieces arrive or are mended, or the show is cut, published or deleted. Signing in, parsing and what each command calls have ordinary tests. test/run.py runs the built server with the largest piece and the longest show, test/lost_files.py with real files that are lost or can't be read, test/short_memory.py with more players than fit in memory, test/most_cuts.py with 10,000 cuts in the largest pieces, test/long_dropouts.py with a feed that's asked about 31,250 breaks in the longest show, test/distant_fresh_point.py with one that has to go back a day, test/quotas.py until it says `ERR full` of shows and of pieces, and test/many_asks.py with an encoder that has 99,000 broken shows. In slow/, most_pieces.py fills the feeds to their quota, large_salvage.py cuts and salvages such a show, most_asks.py has a full feed answer 110,200 asks, large_asks.py times other clients while an encoder is asked about large shows, large_check.py while a show of 3 GiB is read back, slow_players.py plays to slow readers when memory is short, and slow_link.py uploads slowly while asks are waiting.
 
 ## The data folder
 The store keeps the shows and the pieces' labels, and media/ has a file for each piece, named by its SHA-256. A backup of the store doesn't include media/, so copy that too, after the store. **When you restore a backup, put media/ back in place before you start the server.** A show whose folder is missing just waits for it. But if a folder is only partly copied, its other pieces count as lost, and an unpublished show's are dropped for good as they're checked or overlapped.

@@ -1900,7 +1900,7 @@ test "a feed that's asked afresh after a drop is asked for less too" {
   })
 }
 
-test "an encoder whose 300 frames have no fresh point is asked for the 300 before, and so on" {
+test "an encoder whose 300 frames have no fresh point is asked for earlier ones, until it has one" {
   with_server(() => {
     close_with_backup(["0-99 0"])
     expect receive("b") == "NEED news 700-1059"

@@ -3,11 +3,14 @@ part proofs/repair
 
 import ./cuts { Cuts }
 import ./feed { Feed, is_broken }
-import ./frames { are_separate, covers, difference, Frame, FrameCount, joined, max_frames, Span }
+import ./frames {
+  all_frames, are_separate, covers, difference, Frame, FrameCount, joined, max_frames, Span,
+}
 import ./path
 
-// Of the frames that a feed lacks before a break, an ask takes at most this many.
-pub const max_lead_in = 300
+// Of the frames that a feed lacks before a break, an ask takes this many. If the feed has more than
+// that in a row just before the break, it takes as many, so each follow-up doubles the way back.
+pub const usual_lead_in = 300
 
 // Returns the kept stretches of a show that no feed can play.
 pub fn breaks(feeds: [Feed], whole: Span, cuts: Cuts) -> List<Span> {
@@ -48,7 +51,19 @@ pub spec fn is_needed(feed: Feed, frame: Int, feeds: [Feed], whole: Span, cuts: 
   }
 }
 
-// This frame is broken, or the feed lacks at most `lead_in` frames from it up to a broken one.
+// Playback would go from this frame to the later one with no fresh point and no cut on the way.
+pub spec fn leads_to(feed: Feed, frame: Int, later: Int, cuts: Cuts) -> Bool {
+  feed.has_no_fresh_point(frame, later) and cuts.has_none(frame, later)
+}
+
+// From this frame up to `first`, the feed lacks at most `lead_in` frames, or no more than it has in
+// a row just before `first`.
+pub spec fn is_in_reach(feed: Feed, frame: Int, first: Int, lead_in: Int) -> Bool {
+  count = feed.count_lacking(frame, first)
+  count <= lead_in or every had in first - count..first { feed.has(had) }
+}
+
+// This frame is broken, or in the lead-in of a break.
 pub spec fn is_near(
   feed: Feed,
   frame: Int,
@@ -57,8 +72,11 @@ pub spec fn is_near(
   cuts: Cuts,
   lead_in: Int,
 ) -> Bool {
-  any broken in frame..whole.end {
-    is_broken(feeds, broken, cuts) and feed.count_lacking(frame, broken) <= lead_in
+  is_broken(feeds, frame, cuts) or any first in frame + 1..whole.end {
+    is_broken(feeds, first, cuts)
+      and not is_broken(feeds, first - 1, cuts)
+      and leads_to(feed, frame, first, cuts)
+      and is_in_reach(feed, frame, first, lead_in)
   }
 }
 
@@ -120,15 +138,40 @@ pub fn needs(feeds: [Feed], number: Size, whole: Span, cuts: Cuts, lead_in: Size
     }
   }
 
+  feed = feeds[number]
   gaps = breaks(feeds, whole, cuts)
-  needed = all_needed(feeds, number, whole, cuts, gaps)
-  far = before_lead_ins(needed, gaps, lead_in)
+  (runs, holes) = (feed.runs(cuts), feed.holes(all_frames))
+  totals = running_totals(feed, holes)
+
+  // Each break has its own way and its own ask, which may go back past earlier breaks.
+  var ways = List<Span>(), asks = List<Span>()
+  for done, gap in gaps {
+    invariant are_ways(ways, gaps[..done], feed, whole, cuts)
+    invariant are_asks(asks, gaps[..done], feed, whole, cuts, lead_in)
+
+    prove covers(gaps, gap.first)
+    first = max(way_start(feed, cuts, runs, gap.first), whole.first)
+    ways.push(Span { first, end: gap.end })
+    asks.push(Span {
+      first: max(first, lead_in_start(feed, holes, totals, gap.first, lead_in)),
+      end: gap.end,
+    })
+  }
+
+  needed = difference(holes, difference([all_frames], ways))
+  far = difference(needed, asks)
+  prove every frame: Int {
+    covers(needed, frame) == is_needed(feed, frame, feeds, whole, cuts)
+  } by {
+    is_needed_on_a_way(feeds, number, whole, cuts, gaps, ways, frame)
+  }
+
   prove every frame: Int {
     if covers(needed, frame) {
-      covers(far, frame) != is_near(feeds[number], frame, feeds, whole, cuts, lead_in)
+      covers(asks, frame) == is_near(feed, frame, feeds, whole, cuts, lead_in)
     }
   } by {
-    is_near_unless_far(feeds[number], feeds, whole, cuts, gaps, needed, far, lead_in, frame)
+    is_near_in_an_ask(feed, feeds, whole, cuts, gaps, asks, lead_in, frame)
   }
 
   prove every gap in gaps {
@@ -138,156 +181,87 @@ pub fn needs(feeds: [Feed], number: Size, whole: Span, cuts: Cuts, lead_in: Size
       }
     }
   } by {
+    prove covers(gaps, gap.first) and not covers(gaps, gap.first - 1)
     next_is_near(feeds, number, whole, cuts, lead_in, frame, gap.first)
   }
 
   Needs { near: difference(needed, far), far, breaks: gaps }
 }
 
-// Returns the needed frames between breaks, apart from the last `lead_in` before each break. A
-// lead-in that went back past the previous break would take nothing that its lead-in doesn't.
-fn before_lead_ins(needed: [Span], gaps: [Span], lead_in: Size) -> List<Span> {
-  proved require are_separate(needed) and are_separate(gaps)
+// Returns where a feed's way to a broken frame begins, which is where its last run before it ends.
+fn way_start(feed: Feed, cuts: Cuts, runs: [Span], broken: Frame) -> Frame {
+  proved require are_separate(runs) and not feed.carries(broken, cuts)
+  proved require every frame: Int { covers(runs, frame) == feed.carries(frame, cuts) }
 
-  claim are_far(result, needed, gaps, gaps.size, lead_in) and are_separate(result)
+  claim result <= broken
+  claim every frame in 0..broken {
+    if not feed.has(frame) { (frame >= result) == leads_to(feed, frame, broken, cuts) }
+  }
 
-  var far = List<Span>()
-  for i, gap in gaps {
-    invariant are_far(far, needed, gaps, i, lead_in)  // The earlier breaks are done.
-    invariant every span in far { span.end < end_before(gaps, i) }
+  start = runs[..runs.partition_point(run => run.end <= broken)].last()?.end else 0
+  prove start == 0 or covers(runs, start - 1)
+  prove every frame in start..broken + 1 { not covers(runs, frame) }
+  start
+}
 
-    first = if i == 0 { 0 } else { gaps[i - 1].end }
-    if gap.first - first <= lead_in { continue }
+// Returns how many frames a feed lacks before each of its holes.
+fn running_totals(feed: Feed, holes: [Span]) -> List<Int> {
+  proved require are_holes(holes, feed)
 
-    between = within(needed, Span { first, end: gap.first })
-    added = without_last(between, lead_in)
-    prove every frame in first..gap.first {
-      count_covered(between, frame, max_frames) == count_covered(needed, frame, gap.first)
-    } by {
-      split_count(between, frame, gap.first, max_frames)
+  claim are_totals(result, holes, feed)
+
+  var totals = List<Int>(), total = 0
+  for i, hole in holes {
+    invariant total == feed.count_lacking(0, end_before(holes, i))
+    invariant totals.size == i
+      and every k in 0..i { totals[k] == feed.count_lacking(0, holes[k].first) }
+
+    proof counts_through(feed, holes, i)
+    totals.push(total)
+    total += hole.size()
+  }
+
+  totals
+}
+
+// Returns how far back the lead-in of the break at `first` reaches, if nothing stops it sooner.
+fn lead_in_start(feed: Feed, holes: [Span], totals: [Int], first: Frame, lead_in: Size) -> Int {
+  proved require are_holes(holes, feed) and are_totals(totals, holes, feed)
+
+  claim result <= first
+  claim every frame in 0..first {
+    if not feed.has(frame) {
+      (frame >= result) == is_in_reach(feed, frame, first, lead_in)
     }
-
-    prove every span in added { covers(added, span.first) and covers(added, span.end - 1) }
-    far.append(added)
   }
 
-  far
-}
+  begun = holes.partition_point(hole => hole.first < first)
+  if begun == 0 { return 0 }
 
-// Returns the parts of `spans` that are in `window`.
-fn within(spans: [Span], window: Span) -> List<Span> {
-  proved require are_separate(spans)
+  last = holes[begun - 1]
+  had_from = min(last.end, first)
+  lacking = totals[begun - 1] + had_from - last.first
+  left_out = max(lacking - max(lead_in, first - had_from), 0)
 
-  claim every frame: Int {
-    covers(result, frame) == (covers(spans, frame) and window.first <= frame < window.end)
+  proof totals_rise(feed, holes, totals)
+  at = totals[..begun].partition_point(total => total <= left_out) - 1
+  start = holes[at].first + left_out - totals[at]
+  proof counts_through(feed, holes, begun - 1)
+  proof counts_through(feed, holes, at)
+  prove if at + 1 < begun { start <= holes[at].end } by {
+    if at + 1 < begun { counts_through(feed, holes, at + 1) }
   }
 
-  claim are_separate(result)
-
-  from = spans.partition_point(span => span.end <= window.first)
-  to = spans.partition_point(span => span.first < window.end)
-  window.without(window.without(spans[from..to]))
-}
-
-// Returns all but the last `count` frames of `spans`.
-fn without_last(spans: [Span], count: Size) -> List<Span> {
-  proved require are_separate(spans)
-
-  claim every frame: Int {
-    covers(result, frame)
-      == (covers(spans, frame) and count_covered(spans, frame, max_frames) > count)
+  prove feed.count_lacking(0, start) == left_out
+  prove covers(holes, had_from - 1)
+  prove every frame in had_from..first { not covers(holes, frame) }
+  prove every frame in 0..first {
+    if not feed.has(frame) { (frame >= start) == is_in_reach(feed, frame, first, lead_in) }
+  } by {
+    reaches_back(feed, frame, start, had_from, first, lead_in)
   }
 
-  claim are_separate(result)
-
-  var left = count
-  for i, span in reverse spans {
-    invariant left == count - count_covered(spans, start_of(spans, i), max_frames)
-
-    proof counts_back(spans, i)
-    if span.size() > left {
-      return spans[..i] + [Span { first: span.first, end: span.end - left }]
-    }
-
-    left -= span.size()
-  }
-
-  []
-}
-
-fn all_needed(feeds: [Feed], number: Size, whole: Span, cuts: Cuts, gaps: [Span]) -> List<Span> {
-  require number < feeds.size
-  proved require are_breaks(gaps, feeds, whole, cuts)
-
-  claim every frame: Int {
-    covers(result, frame) == is_needed(feeds[number], frame, feeds, whole, cuts)
-  }
-
-  claim are_separate(result)
-
-  feed = feeds[number]
-  stretches = whole.without(feed.runs(cuts))
-  prove every stretch in stretches {
-    not covers(stretches, stretch.end) and covers(stretches, stretch.end - 1)
-  }
-
-  prove every stretch in stretches {
-    every frame in stretch.first..stretch.end { covers(stretches, frame) }
-  }
-
-  // This is what `needs_in` relies on.
-  prove every stretch in stretches { is_unplayable(feed, stretch, whole, cuts) }
-
-  var needed = List<Span>()
-  for done, stretch in stretches {
-    invariant every frame: Int {
-      covers(needed, frame)
-        == (covers(stretches[..done], frame) and is_needed(feed, frame, feeds, whole, cuts))
-    }
-
-    invariant every span in needed { done > 0 and span.end <= stretches[done - 1].end }
-
-    needed.append(needs_in(feeds, number, whole, cuts, gaps, stretch))
-  }
-
-  needed
-}
-
-// Returns a feed's holes in a stretch that it can't play, up to the end of the last break there.
-fn needs_in(
-  feeds: [Feed],
-  number: Size,
-  whole: Span,
-  cuts: Cuts,
-  gaps: [Span],
-  stretch: Span,
-) -> List<Span> {
-  require number < feeds.size
-  proved require is_unplayable(feeds[number], stretch, whole, cuts)
-  proved require are_breaks(gaps, feeds, whole, cuts)
-
-  claim every frame: Int {
-    covers(result, frame)
-      == (stretch.first <= frame < stretch.end
-        and is_needed(feeds[number], frame, feeds, whole, cuts))
-  }
-
-  claim are_separate(result)
-  claim every span in result { stretch.first <= span.first and span.end <= stretch.end }
-
-  proof has_fresh_point_only_after(feeds[number], stretch, whole, cuts)
-  begun = gaps[..gaps.partition_point(gap => gap.first < stretch.end)]
-
-  if begun.last() is some(gap) and gap.end > stretch.first {
-    prove covers(gaps, gap.end - 1) and is_broken(feeds, gap.end - 1, cuts)
-
-    holes = feeds[number].holes(Span { first: stretch.first, end: gap.end })
-    prove every hole in holes { covers(holes, hole.first) and covers(holes, hole.end - 1) }
-
-    holes
-  } else {
-    []
-  }
+  start
 }
 
 // ## Asking for more

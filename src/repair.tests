@@ -6,14 +6,14 @@ import ./tapes {
 
 fn whole_of(tapes: [Tape]) -> Span { Span { first: 0, end: tapes[0].size } }
 
-fn all_needs(tapes: [Tape], cut: [Int], lead_in: Size = max_lead_in) -> List<Needs> {
+fn all_needs(tapes: [Tape], cut: [Int], lead_in: Size = usual_lead_in) -> List<Needs> {
   feeds = feeds_of(tapes)
   List.filled_by(feeds.size, number => needs(feeds, number, whole_of(tapes), cuts_of(cut), lead_in))
 }
 
 fn words_for(spans: [Span]) -> Text { spans.map(span => span.to_word()).join(" ") }
 
-fn asks(drawings: [Str], cut: Str = "", lead_in: Size = max_lead_in) -> List<Text> {
+fn asks(drawings: [Str], cut: Str = "", lead_in: Size = usual_lead_in) -> List<Text> {
   all_needs(drawings.map(drawing => tape_of(drawing)), cut_in(cut), lead_in)
     .map(found => words_for(found.near))
 }
@@ -73,8 +73,8 @@ test "every pair of four-frame feeds agrees with the model, with any cuts or non
 
 test "longer shows with more feeds agree with the model" (length: u8, extra_feeds: u8) {
   tapes = List.filled_by(2 + extra_feeds % 3, _ => random_tape(1 + length % 60))
-  expect_same_as_model(tapes, [], max_lead_in)
-  expect_same_as_model(tapes, random_cut(tapes), max_lead_in)
+  expect_same_as_model(tapes, [], usual_lead_in)
+  expect_same_as_model(tapes, random_cut(tapes), usual_lead_in)
 }
 
 // Returns what's been uploaded of a tape by an encoder that keeps dropping out.

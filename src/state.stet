@@ -15,7 +15,7 @@ import ./frames { are_separate, begin_in_order, covers, Frame, FrameCount, Span 
 import ./path { Splice }
 import ./piece { Checksum }
 import ./rejection { Rejection }
-import ./repair { max_lead_in, Needs }
+import ./repair { usual_lead_in, Needs }
 import ./show { Name, Show, ShowId, Stage }
 import ./wanted { Wanted }
 

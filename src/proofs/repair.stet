@@ -7,22 +7,6 @@ spec fn are_breaks(gaps: [Span], feeds: [Feed], whole: Span, cuts: Cuts) -> Bool
   }
 }
 
-// This stretch is kept, and the feed can play none of it. If the show goes on, the frame after it
-// is cut or can be played.
-spec fn is_unplayable(feed: Feed, stretch: Span, whole: Span, cuts: Cuts) -> Bool {
-  whole.first <= stretch.first
-    and stretch.end <= whole.end
-    and every frame in stretch.first..stretch.end { not feed.carries(frame, cuts) }
-    and (stretch.end == whole.end or feed.carries(stretch.end, cuts))
-}
-
-proof fn has_fresh_point_only_after(feed: Feed, stretch: Span, whole: Span, cuts: Cuts) {
-  require is_unplayable(feed, stretch, whole, cuts)
-
-  claim feed.has_no_fresh_point(stretch.first, stretch.end - 1)
-  claim stretch.end == whole.end or cuts.has(stretch.end) or feed.is_fresh(stretch.end)
-}
-
 // The original plays from `first` to a broken frame. If the feed has a later fresh point on the
 // way, begin there instead. Otherwise every frame on the way that it lacks is needed.
 proof fn is_bridged(
@@ -62,82 +46,160 @@ proof fn is_bridged(
 
 // ## Lead-ins
 
-spec fn count_covered(spans: [Span], first: Int, end: Int) -> Int {
-  range_list(first, end).count(frame => covers(spans, frame))
+spec fn are_holes(holes: [Span], feed: Feed) -> Bool {
+  are_separate(holes)
+    and every frame in 0..max_frames { covers(holes, frame) == not feed.has(frame) }
 }
 
-proof fn split_count(spans: [Span], first: Int, middle: Int, end: Int) {
-  require first <= middle <= end
-
-  claim count_covered(spans, first, end)
-    == count_covered(spans, first, middle) + count_covered(spans, middle, end)
-}
-
-spec fn start_of(spans: [Span], i: Int) -> Int {
-  if 0 <= i < spans.size { spans[i].first } else { max_frames }
+spec fn are_totals(totals: [Int], holes: [Span], feed: Feed) -> Bool {
+  totals.size == holes.size
+    and every i in 0..holes.size { totals[i] == feed.count_lacking(0, holes[i].first) }
 }
 
 spec fn end_before(spans: [Span], i: Int) -> Int {
   if 0 < i <= spans.size { spans[i - 1].end } else { 0 }
 }
 
-// Going back through a span, the count rises by one at each frame. It never falls.
-proof fn counts_back(spans: [Span], i: Int) {
-  require are_separate(spans), 0 <= i < spans.size
+proof fn split_count(feed: Feed, first: Int, middle: Int, end: Int) {
+  require first <= middle <= end
 
-  spec later = count_covered(spans, start_of(spans, i + 1), max_frames)
-  claim every frame in spans[i].first..spans[i].end + 1 {
-    count_covered(spans, frame, max_frames) == later + spans[i].end - frame
+  claim feed.count_lacking(first, end)
+    == feed.count_lacking(first, middle) + feed.count_lacking(middle, end)
+}
+
+// The count stays the same from one hole to the next, and rises by one at each frame of a hole.
+proof fn counts_through(feed: Feed, holes: [Span], i: Int) {
+  require are_holes(holes, feed), 0 <= i < holes.size
+
+  spec hole = holes[i]
+  claim feed.count_lacking(0, hole.first) == feed.count_lacking(0, end_before(holes, i)) by {
+    prove every frame in end_before(holes, i)..hole.first { not covers(holes, frame) }
+    split_count(feed, 0, end_before(holes, i), hole.first)
+  }
+
+  claim every frame in hole.first..hole.end + 1 {
+    feed.count_lacking(0, frame) == feed.count_lacking(0, hole.first) + frame - hole.first
   } by {
-    split_count(spans, frame, spans[i].end, max_frames)
-    split_count(spans, spans[i].end, start_of(spans, i + 1), max_frames)
-  }
-
-  claim every frame in 0..spans[i].first {
-    count_covered(spans, frame, max_frames) >= count_covered(spans, spans[i].first, max_frames)
-  }
-
-  claim every frame in spans[i].end..max_frames { count_covered(spans, frame, max_frames) <= later }
-}
-
-// `far` has the needed frames that come too long before one of the first `done` breaks.
-spec fn are_far(far: [Span], needed: [Span], gaps: [Span], done: Int, lead_in: Int) -> Bool {
-  0 <= done <= gaps.size and every frame: Int {
-    covers(far, frame)
-      == (covers(needed, frame) and any i in 0..done {
-        end_before(gaps, i) <= frame < gaps[i].first
-          and count_covered(needed, frame, gaps[i].first) > lead_in
-      })
+    prove every f in hole.first..frame { covers(holes, f) }
+    split_count(feed, 0, hole.first, frame)
   }
 }
 
-// All that a feed lacks from a needed frame up to the next break is needed too, so counting needed
-// frames is counting those that it lacks.
-proof fn is_near_unless_far(
+proof fn totals_rise(feed: Feed, holes: [Span], totals: [Int]) {
+  require are_holes(holes, feed), are_totals(totals, holes, feed)
+
+  claim if totals.size > 0 { totals[0] == 0 } by {
+    if totals.size > 0 { counts_through(feed, holes, 0) }
+  }
+
+  claim every j in 0..totals.size {
+    every i in 0..j { totals[i] <= totals[j] }
+  } by {
+    split_count(feed, 0, holes[i].first, holes[j].first)
+  }
+}
+
+// The feed has the frames from `had_from` up to `first`. Those that it lacks from `start` on are as
+// many as the lead-in takes, or all that there are.
+proof fn reaches_back(
+  feed: Feed,
+  frame: Int,
+  start: Int,
+  had_from: Int,
+  first: Int,
+  lead_in: Size,
+) {
+  require 0 <= frame < first, 0 <= start <= had_from <= first, not feed.has(frame)
+  require not feed.has(had_from - 1), every had in had_from..first { feed.has(had) }
+  require feed.count_lacking(0, start)
+    == max(feed.count_lacking(0, had_from) - max(lead_in, first - had_from), 0)
+
+  claim (frame >= start) == is_in_reach(feed, frame, first, lead_in)
+
+  split_count(feed, 0, frame, first)
+  split_count(feed, 0, had_from, first)
+  if frame >= start {
+    split_count(feed, 0, start, frame)
+  } else {
+    split_count(feed, 0, frame, start)
+    prove range_list(frame, start) == [frame] + range_list(frame + 1, start)
+  }
+}
+
+// Of the frames that the feed lacks, each way has those that are in its break or lead to it.
+spec fn are_ways(ways: [Span], gaps: [Span], feed: Feed, whole: Span, cuts: Cuts) -> Bool {
+  ways.size == gaps.size and every i in 0..gaps.size {
+    whole.first <= ways[i].first <= gaps[i].first
+      and ways[i].end == gaps[i].end
+      and every frame in whole.first..gaps[i].first {
+        if not feed.has(frame) {
+          (frame >= ways[i].first) == leads_to(feed, frame, gaps[i].first, cuts)
+        }
+      }
+  }
+}
+
+// The same, except that each goes back only as far as its lead-in reaches.
+spec fn are_asks(
+  asks: [Span],
+  gaps: [Span],
+  feed: Feed,
+  whole: Span,
+  cuts: Cuts,
+  lead_in: Int,
+) -> Bool {
+  asks.size == gaps.size and every i in 0..gaps.size {
+    asks[i].first <= gaps[i].first
+      and asks[i].end == gaps[i].end
+      and every frame in whole.first..gaps[i].first {
+        if not feed.has(frame) {
+          (frame >= asks[i].first)
+            == (leads_to(feed, frame, gaps[i].first, cuts)
+              and is_in_reach(feed, frame, gaps[i].first, lead_in))
+        }
+      }
+  }
+}
+
+proof fn is_needed_on_a_way(
+  feeds: [Feed],
+  number: Size,
+  whole: Span,
+  cuts: Cuts,
+  gaps: [Span],
+  ways: [Span],
+  frame: Int,
+) {
+  require number < feeds.size
+  require are_breaks(gaps, feeds, whole, cuts), are_ways(ways, gaps, feeds[number], whole, cuts)
+
+  claim is_needed(feeds[number], frame, feeds, whole, cuts)
+    == (covers(ways, frame) and not feeds[number].has(frame))
+
+  // A frame in a break is needed for its own sake, and an earlier one for the break's first.
+  if ways.find_where(way => way.first <= frame < way.end) is some(i) {
+    spec broken = max(frame, gaps[i].first)
+    prove covers(gaps, broken)
+    prove feeds[number].has(frame) or leads_to(feeds[number], frame, broken, cuts)
+  }
+}
+
+proof fn is_near_in_an_ask(
   feed: Feed,
   feeds: [Feed],
   whole: Span,
   cuts: Cuts,
   gaps: [Span],
-  needed: [Span],
-  far: [Span],
+  asks: [Span],
   lead_in: Size,
   frame: Int,
 ) {
-  require are_breaks(gaps, feeds, whole, cuts), are_far(far, needed, gaps, gaps.size, lead_in)
-  require every f: Int { covers(needed, f) == is_needed(feed, f, feeds, whole, cuts) }
-  require covers(needed, frame)
+  require are_breaks(gaps, feeds, whole, cuts), are_asks(asks, gaps, feed, whole, cuts, lead_in)
+  require whole.first <= frame < whole.end, not feed.has(frame)
 
-  claim covers(far, frame) != is_near(feed, frame, feeds, whole, cuts, lead_in)
+  claim covers(asks, frame) == is_near(feed, frame, feeds, whole, cuts, lead_in)
 
-  if is_broken(feeds, frame, cuts) {
-    prove feed.count_lacking(frame, frame) == 0  // A broken frame is near to itself.
-  } else if gaps.find_where(gap => gap.first > frame) is some(i) {
-    spec next = gaps[i].first
-    prove covers(gaps, next) and end_before(gaps, i) <= frame
-    prove every f in frame..next { not covers(gaps, f) }
-    prove every f in frame..next { covers(needed, f) == not feed.has(f) }
-  }
+  prove every gap in gaps { covers(gaps, gap.first) and not covers(gaps, gap.first - 1) }
 }
 
 // The feed lacks nothing else on the way, so any lead-in takes this frame.
@@ -152,6 +214,7 @@ proof fn next_is_near(
 ) {
   require number < feeds.size, lead_in > 0, whole.first <= frame, broken < whole.end
   require is_broken(feeds, broken, cuts), is_next(feeds[number], frame, broken, cuts)
+  require broken == whole.first or not is_broken(feeds, broken - 1, cuts)
 
   claim is_needed(feeds[number], frame, feeds, whole, cuts)
   claim is_near(feeds[number], frame, feeds, whole, cuts, lead_in)

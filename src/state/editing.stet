@@ -101,8 +101,8 @@ pub fn State.add_pieces(
 
 // Counting every repair would have each encoder's connection list its broken shows each time.
 fn State.may_need_follow_up(self, place: Place) -> Bool {
-  nearby = @pieces_in(place.id, place.feed, place.span.widened(max_lead_in))
-  repair.may_need_follow_up(Feed { pieces: nearby.map(it => it.label) }, place.span, max_lead_in)
+  nearby = @pieces_in(place.id, place.feed, place.span.widened(usual_lead_in))
+  repair.may_need_follow_up(Feed { pieces: nearby.map(it => it.label) }, place.span, usual_lead_in)
 }
 
 fn fill_gaps(edit pieces: Pieces, place: Place, added: [StoredPiece]) {

@@ -47,7 +47,7 @@ pub fn State.needs(self, found: Show, feed: Size) -> Needs {
 
   claim are_separate(result.near) and are_separate(result.far)
 
-  repair.needs(@feeds(found), feed, found.span(), @cuts(found.id), max_lead_in)
+  repair.needs(@feeds(found), feed, found.span(), @cuts(found.id), usual_lead_in)
 }
 
 pub fn State.has_pieces(self, id: ShowId) -> Bool { @pieces.count_under(id) > 0 }
