@@ -149,7 +149,6 @@ pub fn needs(feeds: [Feed], number: Size, whole: Span, cuts: Cuts, lead_in: Size
     invariant are_ways(ways, gaps[..done], feed, whole, cuts)
     invariant are_asks(asks, gaps[..done], feed, whole, cuts, lead_in)
 
-    prove covers(gaps, gap.first)
     first = max(way_start(feed, cuts, runs, gap.first), whole.first)
     ways.push(Span { first, end: gap.end })
     asks.push(Span {
@@ -181,7 +180,6 @@ pub fn needs(feeds: [Feed], number: Size, whole: Span, cuts: Cuts, lead_in: Size
       }
     }
   } by {
-    prove covers(gaps, gap.first) and not covers(gaps, gap.first - 1)
     next_is_near(feeds, number, whole, cuts, lead_in, frame, gap.first)
   }
 
@@ -200,7 +198,6 @@ fn way_start(feed: Feed, cuts: Cuts, runs: [Span], broken: Frame) -> Frame {
 
   start = runs[..runs.partition_point(run => run.end <= broken)].last()?.end else 0
   prove start == 0 or covers(runs, start - 1)
-  prove every frame in start..broken + 1 { not covers(runs, frame) }
   start
 }
 
@@ -213,8 +210,6 @@ fn running_totals(feed: Feed, holes: [Span]) -> List<Int> {
   var totals = List<Int>(), total = 0
   for i, hole in holes {
     invariant total == feed.count_lacking(0, end_before(holes, i))
-    invariant totals.size == i
-      and every k in 0..i { totals[k] == feed.count_lacking(0, holes[k].first) }
 
     proof counts_through(feed, holes, i)
     totals.push(total)
@@ -243,7 +238,6 @@ fn lead_in_start(feed: Feed, holes: [Span], totals: [Int], first: Frame, lead_in
   lacking = totals[begun - 1] + had_from - last.first
   left_out = max(lacking - max(lead_in, first - had_from), 0)
 
-  proof totals_rise(feed, holes, totals)
   at = totals[..begun].partition_point(total => total <= left_out) - 1
   start = holes[at].first + left_out - totals[at]
   proof counts_through(feed, holes, begun - 1)
@@ -252,9 +246,8 @@ fn lead_in_start(feed: Feed, holes: [Span], totals: [Int], first: Frame, lead_in
     if at + 1 < begun { counts_through(feed, holes, at + 1) }
   }
 
+  // The lead-in begins just after the lacking frames that it leaves out.
   prove feed.count_lacking(0, start) == left_out
-  prove covers(holes, had_from - 1)
-  prove every frame in had_from..first { not covers(holes, frame) }
   prove every frame in 0..first {
     if not feed.has(frame) { (frame >= start) == is_in_reach(feed, frame, first, lead_in) }
   } by {

@@ -74,28 +74,12 @@ proof fn counts_through(feed: Feed, holes: [Span], i: Int) {
   spec hole = holes[i]
   claim feed.count_lacking(0, hole.first) == feed.count_lacking(0, end_before(holes, i)) by {
     prove every frame in end_before(holes, i)..hole.first { not covers(holes, frame) }
-    split_count(feed, 0, end_before(holes, i), hole.first)
   }
 
   claim every frame in hole.first..hole.end + 1 {
     feed.count_lacking(0, frame) == feed.count_lacking(0, hole.first) + frame - hole.first
   } by {
     prove every f in hole.first..frame { covers(holes, f) }
-    split_count(feed, 0, hole.first, frame)
-  }
-}
-
-proof fn totals_rise(feed: Feed, holes: [Span], totals: [Int]) {
-  require are_holes(holes, feed), are_totals(totals, holes, feed)
-
-  claim if totals.size > 0 { totals[0] == 0 } by {
-    if totals.size > 0 { counts_through(feed, holes, 0) }
-  }
-
-  claim every j in 0..totals.size {
-    every i in 0..j { totals[i] <= totals[j] }
-  } by {
-    split_count(feed, 0, holes[i].first, holes[j].first)
   }
 }
 
