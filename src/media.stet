@@ -33,7 +33,7 @@ pub fn Media.inside(data: Path) -> Media { Media { folder: "{data}/media" } }
 fn Media.folder_of(self, id: ShowId) -> Path { "{@folder}/{id}" }
 
 fn Media.file(self, id: ShowId, checksum: Checksum) -> Path {
-  "{@folder_of(id)}/{codec.hex(checksum)}"
+  "{@folder}/{id}/{codec.hex(checksum)}"
 }
 
 // Any pieces that the show already has count as lost if this makes their folder anew.
@@ -58,7 +58,10 @@ pub fn Media.load(self, id: ShowId, checksum: Checksum) -> Piece {
   claim if succeeds { result.matches(checksum) }
 
   file = @file(id, checksum)
-  bytes = (@open(id, checksum) else fail Lost { file }).read_all()
+  bytes = io.read(file) catch io.Error { reason: :missing, .. } {
+    (@open_in_folder(id, checksum) else fail Lost { file }).read_all()
+  }
+
   piece.verify(bytes, checksum) catch e {
     if e is :damaged { fail Lost { file } }
     fail error.new(500, "a saved piece is malformed")
@@ -74,14 +77,19 @@ pub fn Media.is_sound(self, id: ShowId, checksum: Checksum) -> Bool {
       or io.Folder.open failed io.Error { reason: :missing, .. }
   }
 
-  claim before io.open(path) { path == @file(id, checksum) }
-  claim before io.Folder.open_to_read(path) { path == @folder_of(id) }
+  claim before io.open(opened) { opened == @file(id, checksum) }
+  claim before io.Folder.open_to_read(opened) { opened == @folder_of(id) }
   claim before io.Folder.open(_, name) { name == codec.hex(checksum) }
 
-  cores.without_blocking(
-    () => @open(id, checksum) is some(file) and checksum_of(file) == checksum
-  ) catch cores.Interrupted(_) {
-    fail io.error(@file(id, checksum), :canceled)
+  path = @file(id, checksum)
+  cores.without_blocking(() => {
+    file = io.open(path) catch io.Error { reason: :missing, .. } {
+      @open_in_folder(id, checksum) else return false
+    }
+
+    checksum_of(file) == checksum
+  }) catch cores.Interrupted(_) {
+    fail io.error(path, :canceled)
   }
 }
 
@@ -90,16 +98,14 @@ pub fn Media.needs_restoring(self, id: ShowId, checksum: Checksum) -> Bool {
   not (@is_sound(id, checksum) catch Away(_) { false })
 }
 
-// Returns none if the show's folder is there, and the file isn't in it. One open folder answers
-// both, since the disk may have come back just after the file wasn't found.
-fn Media.open(self, id: ShowId, checksum: Checksum) -> io.File? {
-  io.open(@file(id, checksum)) catch io.Error { reason: :missing, .. } {
-    folder = io.Folder.open_to_read(@folder_of(id)) catch io.Error { reason: :missing, .. } {
-      fail Away { folder: @folder_of(id) }
-    }
-
-    folder.open(codec.hex(checksum)) catch io.Error { reason: :missing, .. } { return none }
+// Looks again for a file that wasn't found, and returns none if the show's folder is there without
+// it. One open folder answers both, since the disk may have just come back.
+fn Media.open_in_folder(self, id: ShowId, checksum: Checksum) -> io.File? {
+  folder = io.Folder.open_to_read(@folder_of(id)) catch io.Error { reason: :missing, .. } {
+    fail Away { folder: @folder_of(id) }
   }
+
+  folder.open(codec.hex(checksum)) catch io.Error { reason: :missing, .. } { return none }
 }
 
 fn checksum_of(file: io.File) -> Checksum {
