@@ -2121,10 +2121,6 @@ fn Model.repair_notices(edit self, encoder: Encoder, was: Str) -> Text {
 fn Model.expect_reply(edit self, was: Str, client: Str, request: [u8], reply: Str) {
   own_notices = Encoder.from_name(client).map(encoder => @notices(encoder, was)) else ""
   expect exchange(client, request) == "{reply}{own_notices}"
-  @expect_others_told(was, client)
-}
-
-fn Model.expect_others_told(edit self, was: Str, client: Str) {
   for other in Encoder.all {
     if other.name != client {
       expect receive(other.name) == @notices(other, was).trim_start()
@@ -2377,18 +2373,21 @@ fn Model.expect_best_path(edit self) {
 }
 
 // Only a piece that was lost after the show was published can cut it short. Its encoder is then
-// asked for it, and nobody is still asked for a piece that has been played.
+// asked for it, and nobody is still asked for a piece that has been played. Encoders hear of each
+// as it happens, so one PLAY may bring an ENOUGH and then a NEED.
 fn Model.expect_playback(edit self, on_air: [(Int, Int)]) {
-  var played = List<Text>()
+  var played = List<Text>(), told = Encoder.all.map(_ => copy "")
   for (frame, feed) in on_air {
     piece = @saved.first_where(it => Int(it.encoder) == feed and it.frames.has(frame))
       else panic("that frame isn't saved")
     if piece.is_lost {
       @wanted.push_unique(piece)
-      break
+    } else {
+      @wanted.retain(it => it.encoder != piece.encoder or it.frames != piece.frames)
     }
 
-    @wanted.retain(it => it.encoder != piece.encoder or it.frames != piece.frames)
+    told[feed].add(@restore_notices(piece.encoder))
+    if piece.is_lost { break }
     played.push(@frame(piece.encoder, frame))
   }
 
@@ -2398,7 +2397,9 @@ fn Model.expect_playback(edit self, on_air: [(Int, Int)]) {
     expect play_cut_short("player", on_air.size * @scale) == played.join(" ")
   }
 
-  @expect_others_told("published", "pat")
+  for encoder in Encoder.all {
+    expect receive(encoder.name) == told[Int(encoder)].trim_start()
+  }
 }
 
 // Opens a show, which is cut half of the time, and has lost a few pieces. Each feed begins with
