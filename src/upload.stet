@@ -1,4 +1,5 @@
 // Adds a verified piece to its encoder's feed, or uses it to restore a published show's files.
+import io
 import ./check { Check }
 import ./holds { Hold }
 import ./media { Media }
@@ -22,6 +23,9 @@ pub fn add(piece: Piece, newest: ShowId, encoder: Str, media: Media) {
   claim before State.add_pieces(_, _, uploader, place, _, _) {
     uploader == encoder and place.id <= newest
   }
+
+  // Saving a file never makes its folder.
+  claim never uses io.make_folders except [Media.make_folder]
 
   var check = Check(piece.show, media)
   add_or_restore(piece, newest, encoder, edit check, media) catch e {
