@@ -106,7 +106,7 @@ A connection begins with `PRODUCER token` or `ENCODER token`. An encoder's token
 - In an unpublished show, an upload drops any lost piece of its feed that it overlaps.
 - A dropped piece is as if it had never been uploaded, and the log names its show, encoder and frames. If the show stays repairing, its encoders are sent their `NEED` lines afresh, with no `ENOUGH` between.
 - A published show drops nothing, and `PLAY` ends the connection at a lost piece. If that feed's encoder uploads a piece that has all of its frames and fresh points, exactly as they were, the file is restored and the reply is `OK`.
-- That encoder hears `NEED` with the whole range of the saved piece that stopped `PLAY`, once on each of its connections, including those that sign in later. This ask alone may have cut frames, or ones that `HOLES` doesn't list. It stands until the file is restored, an upload or a `PLAY` finds it sound, or the show is deleted. `ENOUGH` follows once the show has no such ask left for that encoder. A restart forgets these asks, until the next `PLAY`.
+- That encoder hears `NEED` with the whole range of the saved piece that stopped `PLAY`, once on each of its connections, including those that sign in later. This ask alone may have cut frames, or ones that `HOLES` doesn't list. It stands until the file is restored, an upload or a `PLAY` finds it sound, or the show is deleted. `ENOUGH` follows once the show has no such ask left for that encoder. A restart forgets these asks, with no `ENOUGH`, until the next `PLAY`.
 - A file that can't be read for another reason isn't lost. The request gets `ERR down`, and drops, cuts and publishes nothing.
 - If an unpublished show has saved pieces and **its folder in media/ is missing,** they aren't lost. A request that would read or save any of its files gets `ERR down`, changes nothing, and doesn't make the folder. The log names the folder. Put it back, or **make it again, empty, to give the pieces up.** Such a show can still be deleted. A published show's pieces count as lost if its folder is missing, and restoring one makes the folder.
 
@@ -114,7 +114,7 @@ A connection begins with `PRODUCER token` or `ENCODER token`. An encoder's token
 
 **Errors.** src/rejection.stet explains most of the words. The others are `denied` for a wrong token, `busy` for a lack of room or memory, `long` for a line or a piece that's over its limit, and `down` for a fault of the server's, such as a full disk. After `down` or no reply, a write may or may not have happened, and it's safe to send again. The server closes the connection after `unknown`, `denied`, `busy` and `long`.
 
-**Limits.** There may be 100,000 shows. A show has up to 10,000,000 frames, 10,000 separate cuts and 2 to 16 feeds, a piece has up to 64 MiB, and a line has up to 4,096 bytes. A feed takes 100,000 pieces while its show is recording, and once it's repairing, one for each of the show's frames, which is up to 10,000,000. So a repair never gets `ERR full`. No smaller quota would leave room for every ask, since an encoder that keeps reconnecting may be asked for a frame at a time.
+**Limits.** There may be 100,000 shows. A show has up to 10,000,000 frames, 10,000 cuts (those that touch count as one) and 2 to 16 feeds, a piece has up to 64 MiB, and a line has up to 4,096 bytes. A feed takes 100,000 pieces while its show is recording, and once it's repairing, one for each of the show's frames, which is up to 10,000,000. So a repair never gets `ERR full`. No smaller quota would leave room for every ask, since an encoder that keeps reconnecting may be asked for a frame at a time.
 
 **Speed.** Each piece or change of cuts for a repairing show searches all of that show's pieces again, as `BREAKS` does, and other clients wait meanwhile. That takes about 0.05 s for 200,000 pieces, and 0.5 s for 1,600,000, so send a long repair in large pieces. One that leaves over 300 frames in a row with no fresh point may be searched again, for a follow-up, on each of its encoder's connections.
 
