@@ -1,12 +1,10 @@
 // These tests run the real main on a simulated network, disk and clock.
-import codec
 import io
-import sha256
 import sim
 import tasks
 import server/scenarios {
-  count_files_containing, main_host, read_file_bytes, remove_file, stored_rows, write_file,
-  checkpoint, close, power_loss, send_sigterm, set_disk_fault, start, wait, write_bytes,
+  checkpoint, close, count_files_containing, main_host, power_loss, send_sigterm, set_disk_fault,
+  start, stored_rows, wait, write_file,
 }
 import ./cuts { Action }
 import ./frames { Span }
@@ -14,71 +12,19 @@ import ./tapes {
   asked_frames, broken_frames, Cell, feeds_on_air, fewest_switches, frames_where, kept_frames,
   random_cut, random_tape, stretches, Tape, tape_of, waits_unasked,
 }
+import ./scenes/helpers/disk {
+  during_check, file_of, is_on_disk, lose, Loss, media_folder, mend, remove_media_folder,
+  while_media_is_away, while_unreadable,
+}
+import ./scenes/helpers/pieces {
+  frames_for, header_for, piece_of, record, record_broken_news, record_news, sends, upload,
+}
+import ./scenes/helpers/server {
+  exchange, last_words, listing_of, open_news, play, play_cut_short, ranges_of, receive,
+  restart_and_sign_in, send, sign_in_encoder, sign_in_producer, token_of, with_server,
+}
 
 with scenarios
-
-// Runs `scenario` against a server that has the producer pat, and the encoders a to d.
-fn with_server(scenario: fn()) {
-  scenarios.run(
-    main,
-    settings: [
-      "--listen",
-      "127.0.0.1:8090",
-      "PRODUCER_TOKENS=pat:{token_of("pat")}",
-      "ENCODER_TOKENS=a:{token_of("a")},b:{token_of("b")},c:{token_of("c")},d:{token_of("d")}",
-    ],
-    scenario,
-  )
-}
-
-fn token_of(name: Str) -> Text { "the-secret-token-of-{name}" }
-
-// Sends bytes on the named connection, which stays open, and returns what arrives.
-fn exchange(connection: Str, bytes: [u8]) -> Text {
-  write_bytes(connection, bytes, 5s).bytes().utf8_lossy().trim_end()
-}
-
-fn send(connection: Str, line: Str) -> Text { exchange(connection, "{line}\n") }
-
-fn sign_in_producer(connection: Str) {
-  expect send(connection, "PRODUCER {token_of("pat")}") == "OK"
-}
-
-fn sign_in_encoder(connection: Str, encoder: Str) {
-  expect send(connection, "ENCODER {token_of(encoder)}") == "OK"
-}
-
-// Signs everyone in on a connection of their own name, and opens the show "news" for a and b.
-fn open_news(frame_count: Int) {
-  sign_in_producer("pat")
-  for encoder in ["a", "b", "c"] { sign_in_encoder(encoder, encoder) }
-  expect send("pat", "OPEN news {frame_count} a b") == "OK"
-}
-
-// Returns a piece's bytes. Each word of `frames` is a frame.
-fn piece_of(label: Str, frames: Str) -> List<u8> {
-  var bytes = concat([label, "\n"])
-  for frame in frames.words() {
-    bytes.put_be32(u32(frame.size))
-    bytes.extend(frame)
-  }
-
-  bytes
-}
-
-fn header_for(bytes: [u8]) -> Text { "PIECE {bytes.size} {codec.hex(sha256.sha256(bytes))}\n" }
-
-fn upload(connection: Str, label: Str, frames: Str) -> Text {
-  bytes = piece_of(label, frames)
-  exchange(connection, concat([header_for(bytes), bytes]))
-}
-
-// Returns what a connection is told, and expects that the server then closes it.
-fn last_words(connection: Str, bytes: [u8]) -> Text {
-  reply = write_bytes(connection, bytes, 5s)
-  expect reply.is_closed()
-  reply.bytes().utf8_lossy().trim_end()
-}
 
 // ## Signing in, and opening a show
 
@@ -263,15 +209,6 @@ test "a piece that can't be saved isn't confirmed, and can be sent again" {
 
 // ## Publishing
 
-// Feed a has lost frames 4 and 5, and feed b has only frames 2 to 7.
-fn record_news() {
-  open_news(10)
-  expect upload("a", "news 0-3 0", "a0 a1 a2 a3") == "OK"
-  expect upload("a", "news 6-9 7", "a6 a7 a8 a9") == "OK"
-  expect upload("b", "news 2-4 3", "b2 b3 b4") == "OK"
-  expect upload("b", "news 5-7", "b5 b6 b7") == "OK"
-}
-
 test "a show is published once all of its encoders are done" {
   with_server(() => {
     record_news()
@@ -347,27 +284,6 @@ test "when the encoders finish at once, neither is forgotten" {
 
 // ## Playing
 
-// Returns the frames of a reply to PLAY, which has to begin with this line.
-fn frames_after(header: Str, reply: [u8]) -> List<Text> {
-  var frames = List<Text>(), rest = reply.strip_prefix("{header}\n") else panic("wrong header")
-  while rest.be32(0) is some(size) {
-    frames.push(rest[4..4 + size].utf8_lossy())
-    rest = rest[4 + size..]
-  }
-
-  expect rest.is_empty()
-  frames
-}
-
-// Returns the published show's frames, with spaces between them.
-fn play(connection: Str) -> Text {
-  reply = write_bytes(connection, "PLAY news\n", 5s).bytes()
-  header = reply.cut('\n').0.utf8_lossy()
-  frames = frames_after(header, reply)
-  expect header == "OK {frames.size}"
-  frames.join(" ")
-}
-
 test "a show plays each frame once, from the feed that its splice list names" {
   with_server(() => {
     record_news()
@@ -420,18 +336,6 @@ test "any overlapping uploads play as the model says" (uploads: List<(Bool, u8, 
   })
 }
 
-fn only_show_id() -> Text {
-  [row] = stored_rows("shows") else panic("there isn't just one show")
-  row.value.split('"').first_where(word => word.size == 32) else panic("the show has no id")
-}
-
-// Returns the folder that has the pieces of the only show.
-fn media_folder() -> Text { "data/media/{only_show_id()}" }
-
-fn file_of(label: Str, frames: Str) -> Text {
-  "{media_folder()}/{codec.hex(sha256.sha256(piece_of(label, frames)))}"
-}
-
 test "a piece that has been damaged on disk cuts the playback short" {
   with_server(() => {
     record_news()
@@ -467,17 +371,6 @@ test "whatever fails, a confirmed piece is kept, and a show that's published can
 }
 
 // ## Repairing
-
-fn receive(connection: Str) -> Text { exchange(connection, "") }
-
-// Neither feed can play frames 4 to 6.
-fn record_broken_news() {
-  open_news(10)
-  expect upload("a", "news 0-3 0", "a0 a1 a2 a3") == "OK"
-  expect upload("a", "news 6-9 7", "a6 a7 a8 a9") == "OK"
-  expect upload("b", "news 0-1 0", "b0 b1") == "OK"
-  expect upload("b", "news 4-5", "b4 b5") == "OK"
-}
 
 test "a broken show's encoders are asked for bridges, and the first bridge publishes it" {
   with_server(() => {
@@ -610,23 +503,6 @@ test "when one show is mended as another breaks, their encoder hears of both" {
 
 // ## Lost pieces
 
-// The ways to lose a piece. To spoil it is to change the last byte of its file.
-type Loss = spoiled | removed | cut_short | grown
-
-fn lose(label: Str, frames: Str, loss: Loss = :spoiled) {
-  var bytes = piece_of(label, frames)
-  match loss {
-    :spoiled => bytes[bytes.size - 1] ^= 1
-    :removed => return remove_file(file_of(label, frames))
-    :cut_short => _ = bytes.pop()
-    :grown => bytes.push(0)
-  }
-
-  write_file(file_of(label, frames), bytes)
-}
-
-fn mend(label: Str, frames: Str) { write_file(file_of(label, frames), piece_of(label, frames)) }
-
 fn record_two_whole_feeds() {
   open_news(4)
   expect upload("a", "news 0-3 0", "a0 a1 a2 a3") == "OK"
@@ -669,17 +545,6 @@ test "a repair that finds a lost piece leaves the show repairing, and everyone i
   })
 }
 
-// Puts a folder in a file's place while `steps` run, so that it can't be read.
-fn while_unreadable(label: Str, frames: Str, steps: fn()) {
-  file = file_of(label, frames)
-  bytes = read_file_bytes(file) else panic("there's no such file")
-  remove_file(file)
-  main_host().edit_disk(disk => disk.folders[file] = true)
-  steps()
-  main_host().edit_disk(disk => { _ = disk.folders.swap_remove(file) })
-  write_file(file, bytes)
-}
-
 test "a file that can't be read isn't lost, and the show isn't published until it can be" {
   with_server(() => {
     record_two_whole_feeds()
@@ -709,16 +574,6 @@ test "a repair that meets a file that can't be read isn't kept, and can be sent 
 
     expect upload("a", "news 4-5", "a4 a5") == "OK\nENOUGH news"
   })
-}
-
-// Sends a request, and holds up its check at this piece's file while `steps` run. Returns the
-// reply.
-fn during_check(client: Str, request: [u8], file: Str, steps: fn()) -> Text {
-  set_disk_fault(:stalled(file))
-  expect exchange(client, request) == ""
-  steps()
-  set_disk_fault(:ok)
-  receive(client)
 }
 
 test "others are served while a show is checked, and a piece that comes meanwhile is checked too" {
@@ -945,20 +800,6 @@ test "whatever fails, only a lost piece is dropped, and the show is published wi
 }
 
 // ## Cutting
-
-// Uploads the piece with a label such as `2-3 2`, whose frames from a are `a2` and `a3`.
-fn sends(encoder: Str, label: Str) -> Text {
-  upload(encoder, "news {label}", frames_for(encoder, label))
-}
-
-fn frames_for(encoder: Str, label: Str) -> Text {
-  span = Span.from_word(label.cut(' ').0) else panic("that isn't a label")
-  List.filled_by(span.size(), n => "{encoder}{span.first + n}").join(" ")
-}
-
-fn record(encoder: Str, labels: [Str]) {
-  for label in labels { expect sends(encoder, label) == "OK" }
-}
 
 test "in and out points survive a restart, and are fixed once the show is published" {
   with_server(() => {
@@ -1492,35 +1333,6 @@ test "whatever fails, a show is deleted whole or not at all, and other shows are
 
 // ## Missing folders
 
-fn is_on_disk(path: Str) -> Bool { main_host().edit_disk(disk => disk.is_folder(path)) }
-
-// Renames media/ while `steps` run, as if its disk weren't mounted. An empty one may stand in.
-fn while_media_is_away(has_stand_in: Bool, steps: fn()) {
-  main_host().run_function(() => {
-    io.rename("data/media", "data/away")
-    if has_stand_in { io.make_folders("data/media") }
-  })
-
-  steps()
-  main_host().run_function(() => {
-    io.remove_tree("data/media")
-    io.rename("data/away", "data/media")
-  })
-}
-
-fn remove_media_folder() {
-  id = only_show_id()
-  main_host().run_function(() => io.remove_tree("data/media/{id}"))
-}
-
-fn restart_and_sign_in() {
-  power_loss()
-  for connection in ["pat", "a", "b"] { close(connection) }
-  start([])
-  sign_in_producer("pat")
-  for encoder in ["a", "b"] { sign_in_encoder(encoder, encoder) }
-}
-
 test "a show whose disk is away for a moment keeps its pieces" {
   with_server(() => {
     open_news(8)
@@ -1645,15 +1457,6 @@ test "a show that's deleted during its check is missing, though its folder is go
 }
 
 // ## Asking for a published show's lost pieces
-
-// Returns the frames that a producer gets before its connection is ended.
-fn play_cut_short(connection: Str, frame_count: Int) -> Text {
-  sign_in_producer(connection)
-  reply = write_bytes(connection, "PLAY news\n", 5s)
-  expect reply.is_closed()
-  close(connection)
-  frames_after("OK {frame_count}", reply.bytes()).join(" ")
-}
 
 fn publish_and_spoil() {
   open_news(8)
@@ -2070,19 +1873,9 @@ fn Model.frame(self, encoder: Encoder, frame: Int) -> Text {
   List.filled_by(@scale, n => "{encoder.name}{frame * @scale + n}/{@edition}").join(" ")
 }
 
-// Returns each stretch of these frames as the protocol writes it.
-fn ranges_of(frames: [Int], scale: Size) -> List<Text> {
-  stretches(frames).map(((first, last)) => "{first * scale}-{(last + 1) * scale - 1}")
-}
-
 fn Model.status(self) -> Text {
   if not @awaited.is_empty() { return "recording {@awaited.map(it => it.name).join(" ")}" }
   if fewest_switches(@sent, @cut) is none { "repairing" } else { "published" }
-}
-
-fn listing_of(frames: [Int], scale: Size = 1) -> Text {
-  lines = ranges_of(frames, scale).map(range => "\n{range}")
-  "OK {lines.size}{lines.join("")}"
 }
 
 // Returns the lines that an encoder is owed, after a request that found the status `was`.
