@@ -3,8 +3,8 @@ import io
 import sim
 import tasks
 import server/scenarios {
-  checkpoint, close, count_files_containing, main_host, power_loss, send_sigterm, set_disk_fault,
-  start, stored_rows, wait, write_file,
+  checkpoint, count_files_containing, main_host, send_sigterm, set_disk_fault, start, stored_rows,
+  wait, write_file,
 }
 import ./cuts { Action }
 import ./frames { Span }
@@ -20,8 +20,8 @@ import ./scenes/helpers/pieces {
   frames_for, header_for, piece_of, record, record_broken_news, record_news, sends, upload,
 }
 import ./scenes/helpers/server {
-  exchange, last_words, listing_of, open_news, play, play_cut_short, ranges_of, receive,
-  restart_and_sign_in, send, sign_in_encoder, sign_in_producer, token_of, with_server,
+  exchange, greet, last_words, listing_of, open_news, play, play_cut_short, ranges_of, receive,
+  reconnect, restart, send, sign_in_encoder, sign_in_producer, token_of, with_server,
 }
 
 with scenarios
@@ -70,10 +70,8 @@ test "a show needs a free name, a length, and two or more different encoders" {
       expect send("pat", request) == reply
     }
 
-    power_loss()
-    start([])
-    sign_in_producer("again")
-    expect send("again", "SHOWS") == "OK 2\nfilm 10000000 recording a b c\nnews 10 recording a b"
+    restart()
+    expect send("pat", "SHOWS") == "OK 2\nfilm 10000000 recording a b c\nnews 10 recording a b"
   })
 }
 
@@ -354,19 +352,17 @@ test "whatever fails, a confirmed piece is kept, and a show that's published can
     (uploaded, closed) =
       simulate(() => (upload("a", "news 0-2 0", "a0 a1 a2"), send("pat", "CLOSE news")))
 
-    power_loss()
-    start([])
-    sign_in_producer("pat-again")
-    greeting = send("a-again", "ENCODER {token_of("a")}")
+    restart()
+    greeting = reconnect("a")
     if greeting == "OK\nNEED news 0-1" {
       expect uploaded != "OK"
-      expect upload("a-again", "news 0-2 0", "a0 a1 a2") == "OK\nENOUGH news"
+      expect upload("a", "news 0-2 0", "a0 a1 a2") == "OK\nENOUGH news"
     } else if uploaded != "OK" {
-      expect upload("a-again", "news 0-2 0", "a0 a1 a2") is "OK" | "ERR published"
+      expect upload("a", "news 0-2 0", "a0 a1 a2") is "OK" | "ERR published"
     }
 
-    if closed != "OK" { expect send("pat-again", "CLOSE news") == "OK" }
-    expect play("pat-again") == "a0 a1 b2 b3"
+    if closed != "OK" { expect send("pat", "CLOSE news") == "OK" }
+    expect play("pat") == "a0 a1 b2 b3"
   })
 }
 
@@ -403,10 +399,9 @@ test "an encoder that comes back after a restart is asked for what's still neede
     expect receive("a") == "NEED news 4-5"
     expect upload("a", "news 4-4", "a4") == "OK"
 
-    power_loss()
-    start([])
-    expect send("a-again", "ENCODER {token_of("a")}") == "OK\nNEED news 5-5"
-    expect upload("a-again", "news 5-5", "a5") == "OK\nENOUGH news"
+    restart()
+    expect reconnect("a") == "OK\nNEED news 5-5"
+    expect upload("a", "news 5-5", "a5") == "OK\nENOUGH news"
   })
 }
 
@@ -466,7 +461,7 @@ test "an encoder with two broken shows is asked about each once, and told when e
     expect receive("a") == "NEED film 2-3"
     expect receive("b") == "NEED news 2-3\nNEED news 6-6"
     expect receive("c") == "NEED film 0-3"
-    expect send("a-again", "ENCODER {token_of("a")}") == "OK\nNEED film 2-3\nNEED news 4-5"
+    expect greet("a-again", "a") == "OK\nNEED film 2-3\nNEED news 4-5"
 
     expect upload("a", "film 2-3", "f2 f3") == "OK\nENOUGH film"
     expect receive("b") == ""
@@ -535,13 +530,11 @@ test "a repair that finds a lost piece leaves the show repairing, and everyone i
     expect send("pat", "STATUS news") == "OK repairing"
     expect send("pat", "BREAKS news") == "OK 1\n2-5"
 
-    power_loss()
-    start([])
-    expect send("a-again", "ENCODER {token_of("a")}") == "OK\nNEED news 2-3"
-    expect send("a-again", "HOLES news") == "OK 1\n2-3"
-    expect upload("a-again", "news 2-3", "a2 a3") == "OK\nENOUGH news"
-    sign_in_producer("pat-again")
-    expect play("pat-again") == "a0 a1 a2 a3 a4 a5"
+    restart()
+    expect reconnect("a") == "OK\nNEED news 2-3"
+    expect send("a", "HOLES news") == "OK 1\n2-3"
+    expect upload("a", "news 2-3", "a2 a3") == "OK\nENOUGH news"
+    expect play("pat") == "a0 a1 a2 a3 a4 a5"
   })
 }
 
@@ -788,14 +781,12 @@ test "whatever fails, only a lost piece is dropped, and the show is published wi
     (uploaded, closed) =
       simulate(() => (upload("a", "news 0-1 0", "a0 a1"), send("pat", "CLOSE news")))
 
-    power_loss()
-    start([])
-    sign_in_producer("pat-again")
-    sign_in_encoder("a-again", "a")
-    if closed != "OK" { expect send("pat-again", "CLOSE news") == "OK" }
-    holes = send("a-again", "HOLES news")
+    restart()
+    expect reconnect("a") == "OK"
+    if closed != "OK" { expect send("pat", "CLOSE news") == "OK" }
+    holes = send("a", "HOLES news")
     expect holes == "OK 1\n2-3" or (holes == "OK 1\n0-3" and uploaded != "OK")
-    expect play("pat-again") == "b0 b1 b2 b3"
+    expect play("pat") == "b0 b1 b2 b3"
   })
 }
 
@@ -809,20 +800,18 @@ test "in and out points survive a restart, and are fixed once the show is publis
     expect send("pat", "CUT news 8-9 0-1") == "OK"
     expect send("pat", "STATUS news") == "OK recording a b"
 
-    power_loss()
-    start([])
-    sign_in_producer("again")
-    expect send("again", "CUTS news") == "OK 2\n0-1\n8-9"
-    expect send("again", "CLOSE news") == "OK"
-    expect send("again", "SPLICES news") == "OK 1\n2-7 a"
-    expect play("again") == "a2 a3 a4 a5 a6 a7"
-    expect send("again", "SHOWS") == "OK 1\nnews 10 published"
+    restart()
+    expect send("pat", "CUTS news") == "OK 2\n0-1\n8-9"
+    expect send("pat", "CLOSE news") == "OK"
+    expect send("pat", "SPLICES news") == "OK 1\n2-7 a"
+    expect play("pat") == "a2 a3 a4 a5 a6 a7"
+    expect send("pat", "SHOWS") == "OK 1\nnews 10 published"
 
     for request in ["CUT news 2-2", "UNCUT news 0-1", "CUT news 0-1", "SALVAGE news 5"] {
-      expect send("again", request) == "ERR published"
+      expect send("pat", request) == "ERR published"
     }
 
-    expect send("again", "CUTS news") == "OK 2\n0-1\n8-9"
+    expect send("pat", "CUTS news") == "OK 2\n0-1\n8-9"
   })
 }
 
@@ -1117,16 +1106,14 @@ test "whatever fails, a show is salvaged whole or not at all" {
     lose("news 2-3 2", "a2 a3")
     reply = simulate(() => send("pat", "SALVAGE news 4"))
 
-    power_loss()
-    start([])
-    sign_in_producer("again")
-    if send("again", "STATUS news") == "OK repairing" {
+    restart()
+    if send("pat", "STATUS news") == "OK repairing" {
       expect not reply.starts_with("OK")
-      expect send("again", "CUTS news\nSALVAGE news 4") == "OK 0\nOK 1\n2-5"
+      expect send("pat", "CUTS news\nSALVAGE news 4") == "OK 0\nOK 1\n2-5"
     }
 
-    expect send("again", "CUTS news") == "OK 1\n2-5"
-    expect play("again") == "a0 a1 a6 a7"
+    expect send("pat", "CUTS news") == "OK 1\n2-5"
+    expect play("pat") == "a0 a1 a6 a7"
   })
 }
 
@@ -1316,17 +1303,15 @@ test "whatever fails, a show is deleted whole or not at all, and other shows are
     expect upload("a", "film 0-1 0", "f0 f1") == "OK"
     reply = simulate(() => send("pat", "DELETE news"))
 
-    power_loss()
-    start([])
+    restart()
     wait(1s)
-    sign_in_producer("pat-again")
     expect count_files_containing("film 0-1 0") == 1
-    if send("pat-again", "STATUS news") == "ERR missing" {
+    if send("pat", "STATUS news") == "ERR missing" {
       expect count_files_containing("news 0-1 0") == 0
       expect stored_rows("pieces").size == 1
     } else {
       expect reply != "OK"
-      expect play("pat-again") == "a0 a1"
+      expect play("pat") == "a0 a1"
     }
   })
 }
@@ -1341,7 +1326,8 @@ test "a show whose disk is away for a moment keeps its pieces" {
     (has_stand_in, restarts) = each((false, false), (true, false), (true, true))
     while_media_is_away(has_stand_in, () => {
       if restarts {
-        restart_and_sign_in()
+        restart()
+        for encoder in ["a", "b"] { expect reconnect(encoder) == "OK" }
         expect send("pat", "OPEN film 1 a b") == "OK"
         expect upload("a", "film 0-0 0", "f0") == "OK"
       }
@@ -1474,7 +1460,7 @@ test "the encoder of a piece that cuts a show short is asked for it, once on eac
       expect receive("a") == told
     }
 
-    expect send("a-again", "ENCODER {token_of("a")}") == "OK\nNEED news 4-7"
+    expect greet("a-again", "a") == "OK\nNEED news 4-7"
     expect send("pat", "STATUS news") == "OK published"
     expect send("a", "HOLES news") == "OK 0"
     expect sends("a", "4-6") == "ERR published"
@@ -1528,7 +1514,7 @@ test "an encoder hears ENOUGH only once none of a show's pieces is asked for" {
     lose("news 0-3 0", "a0 a1 a2 a3")
     _ = play_cut_short("player", 8)
     expect receive("a") == "NEED news 4-7\nNEED news 0-3"
-    expect send("a-again", "ENCODER {token_of("a")}") == "OK\nNEED news 0-3\nNEED news 4-7"
+    expect greet("a-again", "a") == "OK\nNEED news 0-3\nNEED news 4-7"
     expect sends("a", "0-3 0") == "OK"
     expect sends("a", "4-7") == "OK\nENOUGH news"
   })
@@ -1683,10 +1669,9 @@ test "a long break is asked for whole, and the same after a restart" {
     expect send("pat", "CLOSE news") == "OK"
     expect (receive("a"), receive("b")) == (of_a, of_b)
 
-    power_loss()
-    start([])
-    expect send("a-again", "ENCODER {token_of("a")}") == "OK\n{of_a}"
-    expect send("b-again", "ENCODER {token_of("b")}") == "OK\n{of_b}"
+    restart()
+    expect reconnect("a") == "OK\n{of_a}"
+    expect reconnect("b") == "OK\n{of_b}"
   })
 }
 
@@ -1743,9 +1728,7 @@ test "when an encoder answers on several connections at once, each is asked for 
     close_with_backup(["0-99 0"])
     expect receive("b") == "NEED news 700-1059"
     senders = [("b-1", "700-849"), ("b-2", "850-1059")]
-    for (connection, _) in senders {
-      expect send(connection, "ENCODER {token_of("b")}") == "OK\nNEED news 700-1059"
-    }
+    for (connection, _) in senders { expect greet(connection, "b") == "OK\nNEED news 700-1059" }
 
     replies = simulate(only: [], () => tasks.map(senders, ((connection, label)) => {
       upload(connection, "news {label}", frames_for("b", label))
@@ -1754,10 +1737,9 @@ test "when an encoder answers on several connections at once, each is asked for 
     expect replies == ["OK\nNEED news 400-699", "OK\nNEED news 400-699"]
     expect (receive("a"), receive("b")) == ("", "NEED news 400-699")
 
-    power_loss()
-    start([])
-    expect send("b-again", "ENCODER {token_of("b")}") == "OK\nNEED news 400-699"
-    expect upload("b-again", "news 400-699", frames_for("b", "400-699")) == "OK\nNEED news 100-399"
+    restart()
+    expect reconnect("b") == "OK\nNEED news 400-699"
+    expect upload("b", "news 400-699", frames_for("b", "400-699")) == "OK\nNEED news 100-399"
   })
 }
 
@@ -1778,11 +1760,8 @@ test "each follow-up goes back as far again as the frames that the feed has befo
     for i in 1..asks.size {
       expect sends("b", asks[i - 1]) == "OK\nNEED news {asks[i]}"
       if restarts and i == 3 {
-        power_loss()
-        for connection in ["pat", "b"] { close(connection) }
-        start([])
-        sign_in_producer("pat")
-        expect send("b", "ENCODER {token_of("b")}") == "OK\nNEED news 2600-3799"
+        restart()
+        expect reconnect("b") == "OK\nNEED news 2600-3799"
       }
     }
 
@@ -1923,12 +1902,9 @@ fn Model.expect_reply(edit self, was: Str, client: Str, request: [u8], reply: St
   @asks_afresh = false
 }
 
-fn Model.sign_in(edit self) {
+fn sign_in_everyone() {
   sign_in_producer("pat")
-  for encoder in Encoder.all {
-    greeting = send(encoder.name, "ENCODER {token_of(encoder.name)}")
-    expect greeting == "OK{@notices(encoder, "")}"
-  }
+  for encoder in Encoder.all { sign_in_encoder(encoder.name, encoder.name) }
 }
 
 fn Model.open(self) {
@@ -2106,12 +2082,12 @@ fn Model.take_step(edit self, step: Step) {
       @expect_reply(was, "pat", "SALVAGE news {Int(most % 24) * @scale}\n", reply)
     }
     :restart => {
-      power_loss()
-      for connection in ["pat", "a", "b", "c", "d"] { close(connection) }
-      start([])
+      restart()
       @wanted.clear()
       @heard.clear()
-      @sign_in()
+      for encoder in Encoder.all {
+        expect reconnect(encoder.name) == "OK{@notices(encoder, "")}"
+      }
     }
     :reopen => {
       self = Model { ..Model(@frame_count(), @edition + 1, @scale), heard: @heard }
@@ -2199,7 +2175,7 @@ fn Model.expect_playback(edit self, on_air: [(Int, Int)]) {
 // about half of its frames, so that few steps are needed to reach a path.
 fn record_drawn_show(length: u8) -> Model {
   var model = Model(24 - length % 24, 0)
-  model.sign_in()
+  sign_in_everyone()
   model.open()
   for encoder in Encoder.all {
     pattern = Sim.below(256)
@@ -2341,7 +2317,7 @@ fn record_show_with_dropouts(length: u8) -> Model {
     }
   }
 
-  model.sign_in()
+  sign_in_everyone()
   model.open()
   lost = List.filled_by(2, _ => model.frame_count() - 1 - Sim.below(model.frame_count()))
   model.upload(:a, frames_where(model.sent[0], frame => not lost.has(frame)), false)

@@ -42,9 +42,13 @@ pub fn sign_in_producer(connection: Str) {
   expect send(connection, "PRODUCER {token_of("pat")}") == "OK"
 }
 
-pub fn sign_in_encoder(connection: Str, encoder: Str) {
-  expect send(connection, "ENCODER {token_of(encoder)}") == "OK"
+// Returns the reply, and the asks that follow it.
+pub fn greet(connection: Str, encoder: Str) -> Text {
+  send(connection, "ENCODER {token_of(encoder)}")
 }
+
+// Expects that the encoder isn't asked for anything.
+pub fn sign_in_encoder(connection: Str, encoder: Str) { expect greet(connection, encoder) == "OK" }
 
 // Signs everyone in on a connection of their own name, and opens the show "news" for a and b.
 pub fn open_news(frame_count: Int) {
@@ -53,12 +57,18 @@ pub fn open_news(frame_count: Int) {
   expect send("pat", "OPEN news {frame_count} a b") == "OK"
 }
 
-pub fn restart_and_sign_in() {
+// Cuts the power, starts the server again, and signs pat back in. An encoder has to `reconnect`.
+pub fn restart() {
   power_loss()
-  for connection in ["pat", "a", "b"] { close(connection) }
   start([])
+  close("pat")
   sign_in_producer("pat")
-  for encoder in ["a", "b"] { sign_in_encoder(encoder, encoder) }
+}
+
+// Replaces the connection that has this encoder's name. Returns the reply, and any asks.
+pub fn reconnect(encoder: Str) -> Text {
+  close(encoder)
+  greet(encoder, encoder)
 }
 
 // ## Replies
