@@ -17,7 +17,7 @@ import ./scenes/helpers/disk {
   while_media_is_away, while_unreadable,
 }
 import ./scenes/helpers/pieces {
-  frames_for, header_for, piece_of, record, record_broken_news, record_news, sends, upload,
+  piece, record, record_broken_news, record_news, send_piece, TestPiece, upload,
 }
 import ./scenes/helpers/server {
   exchange, greet, last_words, listing_of, open_news, play, play_cut_short, ranges_of, receive,
@@ -107,11 +107,9 @@ test "a shutdown doesn't wait for an idle client" {
 test "pieces may come in any order, again, or across others, and each feed has its own" {
   with_server(() => {
     open_news(10)
-    expect upload("a", "news 6-7", "a6 a7") == "OK"
-    expect upload("a", "news 2-3 2", "a2 a3") == "OK"
-    expect upload("a", "news 2-3 2", "a2 a3") == "OK"
+    record("a", ["6-7", "2-3 2", "2-3 2"])
     expect send("a", "HOLES news") == "OK 3\n0-1\n4-5\n8-9"
-    expect upload("a", "news 3-8 5", "a3 a4 a5 a6 a7 a8") == "OK"
+    record("a", ["3-8 5"])
     expect send("a", "HOLES news") == "OK 2\n0-1\n9-9"
     expect send("b", "HOLES news") == "OK 1\n0-9"
   })
@@ -120,17 +118,19 @@ test "pieces may come in any order, again, or across others, and each feed has i
 test "a piece that's damaged, or contradicts its feed, or isn't for this show, adds nothing" {
   with_server(() => {
     open_news(10)
-    expect upload("a", "news 2-3 2", "a2 a3") == "OK"
+    record("a", ["2-3 2"])
 
-    header = header_for(piece_of("news 4-5", "a4 a5"))
-    expect exchange("a", concat([header, piece_of("news 4-5", "a4 a?")])) == "ERR damaged"
-    expect exchange("a", concat([header, piece_of("news 5-6", "a4 a5")])) == "ERR damaged"
-    expect upload("a", "news 3-4", "other a4") == "ERR conflict"
-    expect upload("a", "news 1-2", "a1 a2") == "ERR conflict"
-    expect upload("a", "news 4-6", "a4 a5") == "ERR bad"
-    expect upload("a", "news 9-10", "a9 a10") == "ERR bad"
-    expect upload("a", "film 4-5", "a4 a5") == "ERR missing"
-    expect upload("c", "news 4-5", "c4 c5") == "ERR missing"
+    sound = piece("a", "4-5")
+    for damaged in [sound.with_frame(5, "a?"), TestPiece { ..sound, label: "5-6" }] {
+      expect exchange("a", concat([sound.header(), damaged.bytes()])) == "ERR damaged"
+    }
+
+    expect send_piece("a", piece("a", "3-4").with_frame(3, "other")) == "ERR conflict"
+    expect upload("a", "1-2") == "ERR conflict"
+    expect send_piece("a", TestPiece { ..sound, label: "4-6" }) == "ERR bad"
+    expect upload("a", "9-10") == "ERR bad"
+    expect send_piece("a", piece("a", "4-5", "film")) == "ERR missing"
+    expect upload("c", "4-5") == "ERR missing"
     expect send("c", "HOLES news") == "ERR missing"
     expect send("a", "HOLES news") == "OK 2\n0-1\n4-9"
   })
@@ -139,14 +139,13 @@ test "a piece that's damaged, or contradicts its feed, or isn't for this show, a
 test "a piece that lies across several is refused if it contradicts any one of them" {
   with_server(() => {
     open_news(5)
-    for n in [0, 2, 4] { expect upload("a", "news {n}-{n}", "a{n}") == "OK" }
+    for n in [0, 2, 4] { record("a", ["{n}-{n}"]) }
 
     changed = each(0, 2, 4)
-    frames = List.filled_by(5, n => "a{n}").join(" ")
-    expect upload("a", "news 0-4", frames.replace("a{changed}", "other")) == "ERR conflict"
-    expect upload("a", "news 0-4 {changed}", frames) == "ERR conflict"
+    expect send_piece("a", piece("a", "0-4").with_frame(changed, "other")) == "ERR conflict"
+    expect upload("a", "0-4 {changed}") == "ERR conflict"
     expect send("a", "HOLES news") == "OK 2\n1-1\n3-3"
-    expect upload("a", "news 0-4", frames) == "OK"
+    record("a", ["0-4"])
   })
 }
 
@@ -165,7 +164,7 @@ test "encoders and producers don't have each other's commands" {
     open_news(10)
     expect last_words("pretender", "ENCODER {token_of("pat")}\n") == "ERR denied"
     expect last_words("a", "OPEN film 10 a b\n") == "ERR unknown"
-    expect upload("pat", "news 0-0 0", "p0") == "ERR unknown"
+    expect send_piece("pat", piece("p", "0-0 0")) == "ERR unknown"
   })
 }
 
@@ -177,8 +176,8 @@ test "when overlapping pieces arrive at once, both are kept only if they agree" 
     (first, second) = simulate(
       only: [],
       () => tasks.all(
-        () => upload("a", "news 0-1 0", "a0 a1"),
-        () => upload("a-again", "news 1-2", "{shared_frame} a2"),
+        () => upload("a", "0-1 0"),
+        () => send_piece("a-again", piece("a", "1-2").with_frame(1, shared_frame)),
       ),
     )
 
@@ -196,11 +195,11 @@ test "a piece that can't be saved isn't confirmed, and can be sent again" {
   with_server(() => {
     open_news(2)
     set_disk_fault(:full)
-    expect upload("a", "news 0-1 0", "a0 a1") == "ERR down"
+    expect upload("a", "0-1 0") == "ERR down"
     expect send("a", "HOLES news") == "OK 1\n0-1"
 
     set_disk_fault(:ok)
-    expect upload("a", "news 0-1 0", "a0 a1") == "OK"
+    record("a", ["0-1 0"])
     expect send("a", "HOLES news") == "OK 0"
   })
 }
@@ -226,7 +225,7 @@ test "a piece that comes before the end of the recording can save switches" {
   with_server(() => {
     record_news()
     expect send("a", "DONE news") == "OK"
-    expect upload("a", "news 4-5", "a4 a5") == "OK"
+    record("a", ["4-5"])
     expect send("b", "DONE news") == "OK"
     expect send("pat", "SPLICES news") == "OK 1\n0-9 a"
   })
@@ -238,7 +237,7 @@ test "a producer needn't wait for the encoders, and a published show doesn't cha
     expect send("pat", "CLOSE film") == "ERR missing"
     expect send("pat", "CLOSE news") == "OK"
 
-    expect upload("a", "news 4-5", "a4 a5") == "ERR published"
+    expect upload("a", "4-5") == "ERR published"
     expect send("a", "DONE news") == "OK"
     expect send("pat", "CLOSE news") == "OK"
     expect send("pat", "SPLICES news") == "OK 3\n0-2 a\n3-6 b\n7-9 a"
@@ -253,7 +252,7 @@ test "a piece that races with the close is either refused or counted" {
     (uploaded, closed) = simulate(
       only: [],
       () => tasks.all(
-        () => upload("a", "news 4-5", "a4 a5"),
+        () => upload("a", "4-5"),
         () => {
           wait(delay)
           send("pat", "CLOSE news")
@@ -295,7 +294,7 @@ test "a show plays each frame once, from the feed that its splice list names" {
 test "frames that were uploaded twice are played once" {
   with_server(() => {
     record_news()
-    expect upload("a", "news 2-7 7", "a2 a3 a4 a5 a6 a7") == "OK"
+    record("a", ["2-7 7"])
     expect send("pat", "CLOSE news") == "OK"
     expect play("pat") == "a0 a1 a2 a3 a4 a5 a6 a7 a8 a9"
   })
@@ -311,14 +310,13 @@ test "any overlapping uploads play as the model says" (uploads: List<(Bool, u8, 
       (feed, encoder) = if is_a { (0, "a") } else { (1, "b") }
       first = Int(start % 6)
       last = min(first + length % 5, 5)
-      var label = "news {first}-{last}", frames = ""
+      var label = "{first}-{last}"
       for frame in first..=last {
         sent[feed][frame] = if frame % (2 + feed) == 0 { :fresh } else { :plain }
         if sent[feed][frame] is :fresh { label.add(" {frame}") }
-        frames.add(" {encoder}{frame}")
       }
 
-      expect upload(encoder, label, frames) == "OK"
+      record(encoder, [label])
     }
 
     expect send("pat", "CLOSE news") == "OK"
@@ -338,8 +336,9 @@ test "a piece that has been damaged on disk cuts the playback short" {
   with_server(() => {
     record_news()
     expect send("pat", "CLOSE news") == "OK"
-    write_file(file_of("news 5-7", "b5 b6 b7"), piece_of("news 5-7", "b5 ?? b7"))
-    expect last_words("pat", "PLAY news\n") == piece_of("OK 10", "a0 a1 a2 b3 b4").utf8_lossy()
+    saved = piece("b", "5-7")
+    write_file(file_of(saved), saved.with_frame(6, "??").bytes())
+    expect play_cut_short("player", 10) == "a0 a1 a2 b3 b4"
   })
 }
 
@@ -348,17 +347,16 @@ test "a piece that has been damaged on disk cuts the playback short" {
 test "whatever fails, a confirmed piece is kept, and a show that's published can be played" {
   with_server(() => {
     open_news(4)
-    expect upload("b", "news 1-3 2", "b1 b2 b3") == "OK"
-    (uploaded, closed) =
-      simulate(() => (upload("a", "news 0-2 0", "a0 a1 a2"), send("pat", "CLOSE news")))
+    record("b", ["1-3 2"])
+    (uploaded, closed) = simulate(() => (upload("a", "0-2 0"), send("pat", "CLOSE news")))
 
     restart()
     greeting = reconnect("a")
     if greeting == "OK\nNEED news 0-1" {
       expect uploaded != "OK"
-      expect upload("a", "news 0-2 0", "a0 a1 a2") == "OK\nENOUGH news"
+      expect upload("a", "0-2 0") == "OK\nENOUGH news"
     } else if uploaded != "OK" {
-      expect upload("a", "news 0-2 0", "a0 a1 a2") is "OK" | "ERR published"
+      expect upload("a", "0-2 0") is "OK" | "ERR published"
     }
 
     if closed != "OK" { expect send("pat", "CLOSE news") == "OK" }
@@ -382,10 +380,10 @@ test "a broken show's encoders are asked for bridges, and the first bridge publi
     expect send("pat-again", "BREAKS news") == "OK 1\n4-6"
     expect send("pat-again", "PLAY news") == "ERR pending"
 
-    expect upload("b", "news 2-3 3", "b2 b3") == "OK"
+    record("b", ["2-3 3"])
     expect send("a", "BREAKS news") == "OK 1\n6-6"
     expect send("c", "BREAKS news") == "ERR missing"
-    expect upload("b", "news 6-6", "b6") == "OK\nENOUGH news"
+    expect upload("b", "6-6") == "OK\nENOUGH news"
     expect receive("a") == "ENOUGH news"
     expect send("pat-again", "SPLICES news") == "OK 2\n0-6 b\n7-9 a"
     expect play("pat-again") == "b0 b1 b2 b3 b4 b5 b6 a7 a8 a9"
@@ -397,19 +395,18 @@ test "an encoder that comes back after a restart is asked for what's still neede
     record_broken_news()
     expect send("pat", "CLOSE news") == "OK"
     expect receive("a") == "NEED news 4-5"
-    expect upload("a", "news 4-4", "a4") == "OK"
+    record("a", ["4-4"])
 
     restart()
     expect reconnect("a") == "OK\nNEED news 5-5"
-    expect upload("a", "news 5-5", "a5") == "OK\nENOUGH news"
+    expect upload("a", "5-5") == "OK\nENOUGH news"
   })
 }
 
 test "an ask doesn't disturb a piece that's on its way" {
   with_server(() => {
     record_broken_news()
-    bytes = piece_of("news 4-4", "a4")
-    request = concat([header_for(bytes), bytes])
+    request = piece("a", "4-4").request()
     cut = each(3, request.size - 3)
     before = exchange("a", request[..cut])
     expect send("pat", "CLOSE news") == "OK"
@@ -434,9 +431,9 @@ test "when both encoders bridge a break at once, the show is published once" {
       () => tasks.all(
         () => {
           wait(head_start)
-          upload("a", "news 4-5", "a4 a5")
+          upload("a", "4-5")
         },
-        () => upload("b", "news 2-6", "b2 b3 b4 b5 b6"),
+        () => upload("b", "2-6"),
       ),
     )
 
@@ -454,7 +451,7 @@ test "an encoder with two broken shows is asked about each once, and told when e
   with_server(() => {
     record_broken_news()
     expect send("pat", "OPEN film 4 c a") == "OK"
-    expect upload("a", "film 0-1 0", "f0 f1") == "OK"
+    expect send_piece("a", piece("f", "0-1 0", "film")) == "OK"
     expect send("pat", "CLOSE news") == "OK"
     expect receive("a") == "NEED news 4-5"
     expect send("pat", "CLOSE film") == "OK"
@@ -463,12 +460,12 @@ test "an encoder with two broken shows is asked about each once, and told when e
     expect receive("c") == "NEED film 0-3"
     expect greet("a-again", "a") == "OK\nNEED film 2-3\nNEED news 4-5"
 
-    expect upload("a", "film 2-3", "f2 f3") == "OK\nENOUGH film"
+    expect send_piece("a", piece("f", "2-3", "film")) == "OK\nENOUGH film"
     expect receive("b") == ""
     expect receive("c") == "ENOUGH film"
     expect send("pat", "SHOWS") == "OK 2\nfilm 4 published\nnews 10 repairing"
 
-    expect upload("a", "news 4-5", "a4 a5") == "OK\nENOUGH news"
+    expect upload("a", "4-5") == "OK\nENOUGH news"
     expect receive("a-again") == "ENOUGH film\nENOUGH news"
     expect receive("b") == "ENOUGH news"
     expect receive("c") == ""
@@ -483,13 +480,8 @@ test "when one show is mended as another breaks, their encoder hears of both" {
     expect send("pat", "CLOSE news") == "OK"
     for encoder in ["a", "b"] { expect receive(encoder).starts_with("NEED") }
 
-    replies = simulate(
-      only: [],
-      () => tasks.all(
-        () => upload("b", "news 2-6", "b2 b3 b4 b5 b6"),
-        () => send("pat", "CLOSE film"),
-      ),
-    )
+    replies =
+      simulate(only: [], () => tasks.all(() => upload("b", "2-6"), () => send("pat", "CLOSE film")))
 
     expect replies == ("OK\nENOUGH news", "OK")
     expect receive("a").lines().sorted() == ["ENOUGH news", "NEED film 0-3"]
@@ -500,14 +492,14 @@ test "when one show is mended as another breaks, their encoder hears of both" {
 
 fn record_two_whole_feeds() {
   open_news(4)
-  expect upload("a", "news 0-3 0", "a0 a1 a2 a3") == "OK"
-  expect upload("b", "news 0-3 0", "b0 b1 b2 b3") == "OK"
+  record("a", ["0-3 0"])
+  record("b", ["0-3 0"])
 }
 
 test "a show whose first feed has a lost piece is published from the other" {
   with_server(() => {
     record_two_whole_feeds()
-    lose("news 0-3 0", "a0 a1 a2 a3", each(Loss.all))
+    lose(piece("a", "0-3 0"), each(Loss.all))
     expect send("pat", "CLOSE news") == "OK"
     expect send("pat", "SPLICES news") == "OK 1\n0-3 b"
     expect play("pat") == "b0 b1 b2 b3"
@@ -517,14 +509,13 @@ test "a show whose first feed has a lost piece is published from the other" {
 test "a repair that finds a lost piece leaves the show repairing, and everyone is asked afresh" {
   with_server(() => {
     open_news(6)
-    expect upload("a", "news 0-1 0", "a0 a1") == "OK"
-    expect upload("a", "news 2-3", "a2 a3") == "OK"
+    record("a", ["0-1 0", "2-3"])
     expect send("pat", "CLOSE news") == "OK"
     expect (receive("a"), receive("b")) == ("NEED news 4-5", "NEED news 0-5")
 
-    lose("news 2-3", "a2 a3")
+    lose(piece("a", "2-3"))
     since = checkpoint()
-    expect upload("a", "news 4-5", "a4 a5") == "OK\nNEED news 2-3"
+    expect upload("a", "4-5") == "OK\nNEED news 2-3"
     expect since.was_logged("dropped a lost piece of news, from a: 2-3")
     expect (receive("b"), receive("c")) == ("NEED news 0-5", "")
     expect send("pat", "STATUS news") == "OK repairing"
@@ -533,7 +524,7 @@ test "a repair that finds a lost piece leaves the show repairing, and everyone i
     restart()
     expect reconnect("a") == "OK\nNEED news 2-3"
     expect send("a", "HOLES news") == "OK 1\n2-3"
-    expect upload("a", "news 2-3", "a2 a3") == "OK\nENOUGH news"
+    expect upload("a", "2-3") == "OK\nENOUGH news"
     expect play("pat") == "a0 a1 a2 a3 a4 a5"
   })
 }
@@ -543,7 +534,7 @@ test "a file that can't be read isn't lost, and the show isn't published until i
     record_two_whole_feeds()
     expect send("a", "DONE news") == "OK"
     (client, request) = each(("pat", "CLOSE news"), ("b", "DONE news"))
-    while_unreadable("news 0-3 0", "a0 a1 a2 a3", () => {
+    while_unreadable(piece("a", "0-3 0"), () => {
       expect send(client, request) == "ERR down"
       expect send("pat", "SPLICES news") == "ERR pending"
       expect send("pat", "STATUS news") == "OK recording b"
@@ -560,12 +551,12 @@ test "a repair that meets a file that can't be read isn't kept, and can be sent 
     record_broken_news()
     expect send("pat", "CLOSE news") == "OK"
     expect receive("a") == "NEED news 4-5"
-    while_unreadable("news 6-9 7", "a6 a7 a8 a9", () => {
-      expect upload("a", "news 4-5", "a4 a5") == "ERR down"
+    while_unreadable(piece("a", "6-9 7"), () => {
+      expect upload("a", "4-5") == "ERR down"
       expect send("a", "HOLES news") == "OK 1\n4-5"
     })
 
-    expect upload("a", "news 4-5", "a4 a5") == "OK\nENOUGH news"
+    expect upload("a", "4-5") == "OK\nENOUGH news"
   })
 }
 
@@ -574,10 +565,10 @@ test "others are served while a show is checked, and a piece that comes meanwhil
     record_news()
     sign_in_producer("pat-again")
     is_lost = each(false, true)
-    reply = during_check("pat", "CLOSE news\n", file_of("news 5-7", "b5 b6 b7"), () => {
+    reply = during_check("pat", "CLOSE news\n", piece("b", "5-7"), () => {
       expect send("pat-again", "STATUS news") == "OK recording a b"
-      expect upload("a", "news 4-5", "a4 a5") == "OK"
-      if is_lost { lose("news 4-5", "a4 a5") }
+      record("a", ["4-5"])
+      if is_lost { lose(piece("a", "4-5")) }
     })
 
     expect reply == "OK"
@@ -590,12 +581,12 @@ test "a check that's overtaken by its show's deletion does nothing to a show tha
   with_server(() => {
     record_news()
     sign_in_producer("pat-again")
-    lose("news 0-3 0", "a0 a1 a2 a3")
-    reply = during_check("pat", "CLOSE news\n", file_of("news 5-7", "b5 b6 b7"), () => {
+    lose(piece("a", "0-3 0"))
+    reply = during_check("pat", "CLOSE news\n", piece("b", "5-7"), () => {
       _ = send("pat-again", "DELETE news")
       sign_in_producer("pat-third")
       expect send("pat-third", "OPEN news 4 a b") == "OK"
-      expect upload("a", "news 0-3 0", "a0 a1 a2 a3") == "OK"
+      record("a", ["0-3 0"])
     })
 
     expect reply == "ERR missing"
@@ -608,15 +599,14 @@ test "a check that's overtaken by its show's deletion does nothing to a show tha
 test "a piece whose file is mended after it was found lost isn't dropped" {
   with_server(() => {
     open_news(4)
-    expect upload("a", "news 0-1 0", "a0 a1") == "OK"
-    expect upload("a", "news 2-3", "a2 a3") == "OK"
-    lose("news 0-1 0", "a0 a1")
+    record("a", ["0-1 0", "2-3"])
+    lose(piece("a", "0-1 0"))
     since = checkpoint()
-    reply = during_check("pat", "CLOSE news\n", file_of("news 2-3", "a2 a3"), () => {
+    reply = during_check("pat", "CLOSE news\n", piece("a", "2-3"), () => {
       if each(false, true) {
-        expect upload("b", "news 0-1 0", "a0 a1") == "OK"
+        expect send_piece("b", piece("a", "0-1 0")) == "OK"
       } else {
-        mend("news 0-1 0", "a0 a1")
+        mend(piece("a", "0-1 0"))
       }
     })
 
@@ -630,13 +620,13 @@ test "a piece whose file is mended after it was found lost isn't dropped" {
 test "an upload of a file waits while its piece is being dropped, and other uploads don't" {
   with_server(() => {
     open_news(3)
-    for n in 0..3 { expect upload("a", "news {n}-{n} {n}", "a{n}") == "OK" }
-    for n in 0..2 { lose("news {n}-{n} {n}", "a{n}") }
-    reply = during_check("pat", "CLOSE news\n", file_of("news 2-2 2", "a2"), () => {
-      set_disk_fault(:stalled(file_of("news 1-1 1", "a1")))
+    for n in 0..3 { record("a", ["{n}-{n} {n}"]) }
+    for n in 0..2 { lose(piece("a", "{n}-{n} {n}")) }
+    reply = during_check("pat", "CLOSE news\n", piece("a", "2-2 2"), () => {
+      set_disk_fault(:stalled(file_of(piece("a", "1-1 1"))))
       wait(1s)
-      expect upload("b", "news 1-1 1", "b1") == "OK"
-      expect upload("b", "news 0-0 0", "a0") == ""
+      record("b", ["1-1 1"])
+      expect send_piece("b", piece("a", "0-0 0")) == ""
     })
 
     expect reply == "OK"
@@ -651,25 +641,22 @@ test "a repair whose own file is lost before it's read back isn't confirmed" {
     record_broken_news()
     expect send("pat", "CLOSE news") == "OK"
     expect receive("a") == "NEED news 4-5"
-    bytes = piece_of("news 4-5", "a4 a5")
-    first_file = file_of("news 0-3 0", "a0 a1 a2 a3")
-    reply = during_check("a", concat([header_for(bytes), bytes]), first_file, () => {
-      lose("news 4-5", "a4 a5")
-    })
+    repair = piece("a", "4-5")
+    reply = during_check("a", repair.request(), piece("a", "0-3 0"), () => lose(repair))
 
     expect reply == "ERR down"
-    expect upload("a", "news 4-5", "a4 a5") == "OK\nENOUGH news"
+    expect upload("a", "4-5") == "OK\nENOUGH news"
   })
 }
 
 test "an upload drops a lost piece that it overlaps" {
   with_server(() => {
     open_news(4)
-    expect upload("a", "news 0-3 0", "a0 a1 a2 a3") == "OK"
-    lose("news 0-3 0", "a0 a1 a2 a3", each(Loss.all))
-    expect upload("a", "news 0-1 0", "a0 a1") == "OK"
+    record("a", ["0-3 0"])
+    lose(piece("a", "0-3 0"), each(Loss.all))
+    record("a", ["0-1 0"])
     expect send("a", "HOLES news") == "OK 1\n2-3"
-    expect upload("a", "news 0-3 0", "a0 a1 a2 a3") == "OK"
+    record("a", ["0-3 0"])
     expect send("pat", "CLOSE news") == "OK"
     expect play("pat") == "a0 a1 a2 a3"
   })
@@ -678,15 +665,15 @@ test "an upload drops a lost piece that it overlaps" {
 test "a lost piece causes no conflict, and is dropped even by an upload that has one" {
   with_server(() => {
     open_news(3)
-    for n in 0..3 { expect upload("a", "news {n}-{n}", "a{n}") == "OK" }
+    for n in 0..3 { record("a", ["{n}-{n}"]) }
     lost = each(0..3)
-    lose("news {lost}-{lost}", "a{lost}")
-    expect upload("a", "news 0-2", "x0 x1 x2") == "ERR conflict"
+    lose(piece("a", "{lost}-{lost}"))
+    expect send_piece("a", piece("x", "0-2")) == "ERR conflict"
     expect send("a", "HOLES news") == "OK 1\n{lost}-{lost}"
 
-    expect upload("a", "news {lost}-{lost}", "a{lost}") == "OK"
-    lose("news {lost}-{lost}", "a{lost}")
-    expect upload("a", "news {lost}-{lost} {lost}", "other") == "OK"
+    record("a", ["{lost}-{lost}"])
+    lose(piece("a", "{lost}-{lost}"))
+    expect send_piece("a", piece("other", "{lost}-{lost} {lost}")) == "OK"
     expect send("a", "HOLES news") == "OK 0"
   })
 }
@@ -694,8 +681,8 @@ test "a lost piece causes no conflict, and is dropped even by an upload that has
 test "an upload that overlaps a file that can't be read drops nothing" {
   with_server(() => {
     record_two_whole_feeds()
-    while_unreadable("news 0-3 0", "a0 a1 a2 a3", () => {
-      expect upload("a", "news 0-1 0", "a0 a1") == "ERR down"
+    while_unreadable(piece("a", "0-3 0"), () => {
+      expect upload("a", "0-1 0") == "ERR down"
       expect send("a", "HOLES news") == "OK 0"
     })
   })
@@ -704,10 +691,8 @@ test "an upload that overlaps a file that can't be read drops nothing" {
 test "a piece that's sent again after the check has found it lost is kept" {
   with_server(() => {
     record_news()
-    lose("news 0-3 0", "a0 a1 a2 a3")
-    reply = during_check("pat", "CLOSE news\n", file_of("news 5-7", "b5 b6 b7"), () => {
-      expect upload("a", "news 0-3 0", "a0 a1 a2 a3") == "OK"
-    })
+    lose(piece("a", "0-3 0"))
+    reply = during_check("pat", "CLOSE news\n", piece("b", "5-7"), () => record("a", ["0-3 0"]))
 
     expect reply == "OK"
     expect play("pat") == "a0 a1 a2 b3 b4 b5 b6 a7 a8 a9"
@@ -717,25 +702,25 @@ test "a piece that's sent again after the check has found it lost is kept" {
 test "a published show's lost piece is restored by its own encoder's exact copy, and nothing else" {
   with_server(() => {
     open_news(4)
-    expect upload("a", "news 0-3 0", "a0 a1 a2 a3") == "OK"
+    record("a", ["0-3 0"])
     expect send("pat", "CLOSE news") == "OK"
-    lose("news 0-3 0", "a0 a1 a2 a3", each(Loss.all))
-    expect upload("a", "news 0-1 0", "a0 a1") == "ERR published"
-    expect upload("a", "news 0-3 0", "x0 x1 x2 x3") == "ERR published"
-    expect upload("a", "news 0-3 0 2", "a0 a1 a2 a3") == "ERR published"
-    expect upload("b", "news 0-3 0", "a0 a1 a2 a3") == "ERR published"
+    lose(piece("a", "0-3 0"), each(Loss.all))
+    expect upload("a", "0-1 0") == "ERR published"
+    expect send_piece("a", piece("x", "0-3 0")) == "ERR published"
+    expect upload("a", "0-3 0 2") == "ERR published"
+    expect send_piece("b", piece("a", "0-3 0")) == "ERR published"
     expect send("a", "HOLES news") == "OK 0"
 
-    expect upload("a", "news 0-3 0", "a0 a1 a2 a3") == "OK"
+    record("a", ["0-3 0"])
     expect play("pat") == "a0 a1 a2 a3"
-    expect upload("a", "news 0-3 0", "a0 a1 a2 a3") == "ERR published"
+    expect upload("a", "0-3 0") == "ERR published"
   })
 }
 
 test "a lost piece that's sent again as its show is closed is either kept or refused" {
   with_server(() => {
     record_two_whole_feeds()
-    lose("news 0-3 0", "a0 a1 a2 a3", each(Loss.spoiled, Loss.removed))
+    lose(piece("a", "0-3 0"), each(Loss.spoiled, Loss.removed))
     set_disk_fault(:slow(10ms))
     delay = Duration.from_ms(10 * each(-2..6))
     (uploaded, closed) = simulate(
@@ -743,7 +728,7 @@ test "a lost piece that's sent again as its show is closed is either kept or ref
       () => tasks.all(
         () => {
           wait(max(0s - delay, 0s))
-          upload("a", "news 0-3 0", "a0 a1 a2 a3")
+          upload("a", "0-3 0")
         },
         () => {
           wait(max(delay, 0s))
@@ -763,12 +748,9 @@ test "a piece that would restore a show that's deleted meanwhile is refused" {
   with_server(() => {
     record_two_whole_feeds()
     expect send("pat", "CLOSE news") == "OK"
-    lose("news 0-3 0", "a0 a1 a2 a3")
-    bytes = piece_of("news 0-3 0", "a0 a1 a2 a3")
-    file = file_of("news 0-3 0", "a0 a1 a2 a3")
-    reply = during_check("a", concat([header_for(bytes), bytes]), file, () => {
-      _ = send("pat", "DELETE news")
-    })
+    lost = piece("a", "0-3 0")
+    lose(lost)
+    reply = during_check("a", lost.request(), lost, () => { _ = send("pat", "DELETE news") })
 
     expect reply == "ERR missing"
   })
@@ -777,9 +759,8 @@ test "a piece that would restore a show that's deleted meanwhile is refused" {
 test "whatever fails, only a lost piece is dropped, and the show is published without it" {
   with_server(() => {
     record_two_whole_feeds()
-    lose("news 0-3 0", "a0 a1 a2 a3")
-    (uploaded, closed) =
-      simulate(() => (upload("a", "news 0-1 0", "a0 a1"), send("pat", "CLOSE news")))
+    lose(piece("a", "0-3 0"))
+    (uploaded, closed) = simulate(() => (upload("a", "0-1 0"), send("pat", "CLOSE news")))
 
     restart()
     expect reconnect("a") == "OK"
@@ -863,7 +844,7 @@ test "a broken show's encoders are asked afresh when its cuts change, and only t
     expect send("a", "HOLES news") == "OK 1\n4-11"
 
     record("a", ["4-5"])
-    expect sends("b", "6-11 6 8") == "OK\nENOUGH news"
+    expect upload("b", "6-11 6 8") == "OK\nENOUGH news"
     expect send("pat", "SPLICES news") == "OK 2\n0-5 a\n8-11 b"
   })
 }
@@ -875,7 +856,7 @@ test "a cut whose check finds a lost piece stands, and everyone is asked afresh 
     expect send("pat", "CLOSE news") == "OK"
     expect (receive("a"), receive("b")) == ("NEED news 2-3", "NEED news 0-3")
 
-    lose("news 4-5 4", "a4 a5")
+    lose(piece("a", "4-5 4"))
     expect send("pat", "CUT news 2-3\nCUTS news") == "OK\nOK 1\n2-3"
     expect (receive("a"), receive("b")) == ("NEED news 4-5", "NEED news 4-5")
     expect send("pat", "UNCUT news 2-3") == "OK"
@@ -888,7 +869,7 @@ test "a file that can't be read stops a cut that would publish it, but not one t
     open_news(6)
     record("a", ["0-1 0", "4-5 4"])
     expect send("pat", "CLOSE news") == "OK"
-    while_unreadable("news 4-5 4", "a4 a5", () => {
+    while_unreadable(piece("a", "4-5 4"), () => {
       expect send("pat", "CUT news 2-3") == "ERR down"
       expect send("pat", "SALVAGE news 2") == "ERR down"
       expect send("pat", "CUTS news") == "OK 0"
@@ -902,7 +883,7 @@ test "a lost piece that cuts have split into several splices is dropped like any
   with_server(() => {
     open_news(5)
     for encoder in ["a", "b"] { record(encoder, ["0-4 0 2 4"]) }
-    lose("news 0-4 0 2 4", "a0 a1 a2 a3 a4")
+    lose(piece("a", "0-4 0 2 4"))
     expect send("pat", "CUT news 1-1 3-3\nCLOSE news") == "OK\nOK"
     expect play("pat") == "b0 b2 b4"
   })
@@ -996,7 +977,7 @@ fn close_with_a_break() {
 test "a lost piece counts toward what's salvaged, and stays dropped if that's too much" {
   with_server(() => {
     close_with_a_break()
-    lose("news 2-3 2", "a2 a3")
+    lose(piece("a", "2-3 2"))
     if each(false, true) {
       expect send("pat", "SALVAGE news 2") == "ERR broken"
       expect send("pat", "CUTS news\nBREAKS news") == "OK 0\nOK 1\n2-5"
@@ -1020,7 +1001,7 @@ test "salvaging can't leave more than 10,000 cuts, though its drops stand" {
     expect send("pat", "SALVAGE news 9") == "ERR full"
 
     expect send("pat", "CUT news 1-1") == "OK"
-    lose("news 20001-20001 20001", "a20001")
+    lose(piece("a", "20001-20001 20001"))
     expect send("pat", "SALVAGE news 9\nBREAKS news") == "ERR full\nOK 2\n20001-20001\n20003-20003"
     expect send("pat", "CUT news 3-3\nSALVAGE news 9") == "OK\nOK 2\n20001-20001\n20003-20003"
   })
@@ -1029,9 +1010,9 @@ test "salvaging can't leave more than 10,000 cuts, though its drops stand" {
 test "a repair or a mended file that comes during the check isn't cut" {
   with_server(() => {
     close_with_a_break()
-    lose("news 2-3 2", "a2 a3")
-    reply = during_check("pat", "SALVAGE news 2\n", file_of("news 6-7 6", "a6 a7"), () => {
-      expect sends("a", "2-4 2") == "OK\nNEED news 5-5"
+    lose(piece("a", "2-3 2"))
+    reply = during_check("pat", "SALVAGE news 2\n", piece("a", "6-7 6"), () => {
+      expect upload("a", "2-4 2") == "OK\nNEED news 5-5"
     })
 
     expect reply == "OK 1\n5-5"
@@ -1043,8 +1024,8 @@ test "a show that's published during another request's check keeps the cuts that
   with_server(() => {
     close_with_a_break()
     request = each("SALVAGE news 2\n", "CUT news 4-5\n")
-    reply = during_check("pat", request, file_of("news 6-7 6", "a6 a7"), () => {
-      expect sends("b", "0-7 0") == "OK\nENOUGH news"
+    reply = during_check("pat", request, piece("a", "6-7 6"), () => {
+      expect upload("b", "0-7 0") == "OK\nENOUGH news"
     })
 
     expect reply == "ERR published"
@@ -1058,7 +1039,7 @@ test "cuts that another producer makes during the check count for it" {
     close_with_a_break()
     sign_in_producer("pat-again")
     most = each(2, 3)
-    reply = during_check("pat", "SALVAGE news {most}\n", file_of("news 6-7 6", "a6 a7"), () => {
+    reply = during_check("pat", "SALVAGE news {most}\n", piece("a", "6-7 6"), () => {
       expect send("pat-again", "CUT news 0-0") == "OK"
     })
 
@@ -1086,7 +1067,7 @@ test "when a repair races with salvaging, the reply says which frames were left 
     (uploaded, salvaged) = simulate(
       only: [],
       () => tasks.all(
-        () => sends("a", "4-5"),
+        () => upload("a", "4-5"),
         () => {
           wait(delay)
           send("pat", "SALVAGE news 2")
@@ -1103,7 +1084,7 @@ test "when a repair races with salvaging, the reply says which frames were left 
 test "whatever fails, a show is salvaged whole or not at all" {
   with_server(() => {
     close_with_a_break()
-    lose("news 2-3 2", "a2 a3")
+    lose(piece("a", "2-3 2"))
     reply = simulate(() => send("pat", "SALVAGE news 4"))
 
     restart()
@@ -1148,21 +1129,21 @@ test "a broken show that takes a deleted one's name is asked about afresh" {
     expect receive("b").starts_with("NEED")
 
     is_busy = each(false, true)
-    bytes = piece_of("film 0-1 0", "f0 f1")
-    if is_busy { expect exchange("a", header_for(bytes)) == "" }
+    film = piece("f", "0-1 0", "film")
+    if is_busy { expect exchange("a", film.header()) == "" }
     for line in ["DELETE news", "OPEN news 3 c a", "CLOSE news"] {
       expect send("pat", line) == "OK"
     }
 
     if is_busy {
-      expect exchange("a", bytes) == "OK\nENOUGH news\nNEED news 0-2"
+      expect exchange("a", film.bytes()) == "OK\nENOUGH news\nNEED news 0-2"
     } else {
       expect receive("a") == "ENOUGH news\nNEED news 0-2"
     }
 
     expect receive("b") == "ENOUGH news"
-    expect upload("b", "news 2-2", "b2") == "ERR missing"
-    expect upload("a", "news 0-2 0", "x0 x1 x2") == "OK\nENOUGH news"
+    expect upload("b", "2-2") == "ERR missing"
+    expect send_piece("a", piece("x", "0-2 0")) == "OK\nENOUGH news"
     expect send("pat", "SPLICES news") == "OK 1\n0-2 a"
     expect play("pat") == "x0 x1 x2"
   })
@@ -1171,12 +1152,12 @@ test "a broken show that takes a deleted one's name is asked about afresh" {
 test "a piece that had begun to arrive for a deleted show isn't played in one that takes its name" {
   with_server(() => {
     open_news(2)
-    bytes = piece_of("news 0-1 0", "old0 old1")
-    expect exchange("a", concat([header_for(bytes), bytes[..bytes.size - 1]])) == ""
+    request = piece("old", "0-1 0").request()
+    expect exchange("a", request[..request.size - 1]) == ""
     expect send("pat", "DELETE news\nOPEN news 2 a b") == "OK\nOK"
-    expect exchange("a", bytes[bytes.size - 1..]) == "ERR missing"
+    expect exchange("a", request[request.size - 1..]) == "ERR missing"
 
-    expect upload("a", "news 0-1 0", "new0 new1") == "OK"
+    expect send_piece("a", piece("new", "0-1 0")) == "OK"
     expect send("pat", "CLOSE news") == "OK"
     expect play("pat") == "new0 new1"
   })
@@ -1189,9 +1170,10 @@ test "a show gets nothing from a piece that began to arrive before it was opened
     open_news(4)
     if each(false, true) { expect send("pat", "DELETE news") == "OK" }
 
-    bytes = piece_of("news 0-3 0", "a0 a1 a2 a3")
+    late = piece("a", "0-3 0")
+    bytes = late.bytes()
     at = cut % bytes.size
-    expect exchange("a", concat([header_for(bytes), bytes[..at]])) == ""
+    expect exchange("a", concat([late.header(), bytes[..at]])) == ""
 
     (length, encoders) = (each(2, 4), each("a b", "b a"))
     expect send("pat", "DELETE news\nOPEN news {length} {encoders}").ends_with("\nOK")
@@ -1213,7 +1195,7 @@ test "a piece that's being saved as its show's name is reused goes only to its o
       () => tasks.all(
         () => {
           wait(delay)
-          upload("a", "news 0-3 0", "a0 a1 a2 a3")
+          upload("a", "0-3 0")
         },
         () => send("pat", "DELETE news\nOPEN news 4 b a"),
       ),
@@ -1232,13 +1214,12 @@ test "an upload that's overtaken by the reuse of its show's name is refused" {
   with_server(() => {
     open_news(16)
     sign_in_producer("pat-again")
-    for n in 1..16 by 2 { expect upload("a", "news {n}-{n}", "a{n}") == "OK" }
+    for n in 1..16 by 2 { record("a", ["{n}-{n}"]) }
 
-    frames = List.filled_by(16, n => "a{n}").join(" ")
     set_disk_fault(:slow(50ms))
     delay = Duration.from_ms(10 + 25 * each(0..12))
     replies = tasks.all(
-      () => upload("a", "news 0-15 0", frames),
+      () => upload("a", "0-15 0"),
       () => {
         wait(delay)
         send("pat", "DELETE news")
@@ -1252,10 +1233,10 @@ test "an upload that's overtaken by the reuse of its show's name is refused" {
     expect replies == ("ERR missing", "OK", "OK")
     for encoder in ["a", "b"] { expect send(encoder, "HOLES news") == "OK 1\n0-15" }
 
-    expect upload("a", "news 0-15 0", frames) == "OK"
+    record("a", ["0-15 0"])
     expect send("pat", "CLOSE news") == "OK"
     expect send("pat", "SPLICES news") == "OK 1\n0-15 a"
-    expect play("pat") == frames
+    expect play("pat") == piece("a", "0-15 0").frames.join(" ")
   })
 }
 
@@ -1264,10 +1245,7 @@ test "a piece that races with its show's deletion is gone after the next start" 
     open_news(4)
     (uploaded, deleted) = simulate(
       only: [],
-      () => tasks.all(
-        () => upload("a", "news 0-3 0", "a0 a1 a2 a3"),
-        () => send("pat", "DELETE news"),
-      ),
+      () => tasks.all(() => upload("a", "0-3 0"), () => send("pat", "DELETE news")),
     )
     expect deleted == "OK"
     expect uploaded is "OK" | "ERR missing"
@@ -1297,10 +1275,10 @@ test "a start erases no recording but those that were deleted" {
 test "whatever fails, a show is deleted whole or not at all, and other shows are kept" {
   with_server(() => {
     open_news(2)
-    expect upload("a", "news 0-1 0", "a0 a1") == "OK"
+    record("a", ["0-1 0"])
     expect send("pat", "CLOSE news") == "OK"
     expect send("pat", "OPEN film 2 a b") == "OK"
-    expect upload("a", "film 0-1 0", "f0 f1") == "OK"
+    expect send_piece("a", piece("f", "0-1 0", "film")) == "OK"
     reply = simulate(() => send("pat", "DELETE news"))
 
     restart()
@@ -1329,13 +1307,13 @@ test "a show whose disk is away for a moment keeps its pieces" {
         restart()
         for encoder in ["a", "b"] { expect reconnect(encoder) == "OK" }
         expect send("pat", "OPEN film 1 a b") == "OK"
-        expect upload("a", "film 0-0 0", "f0") == "OK"
+        expect send_piece("a", piece("f", "0-0 0", "film")) == "OK"
       }
 
       since = checkpoint()
       expect send("pat", "CLOSE news") == "ERR down"
       expect since.was_logged(folder)
-      expect sends("a", "0-7 0") == "ERR down"
+      expect upload("a", "0-7 0") == "ERR down"
       expect send("pat", "STATUS news") == "OK recording a b"
       for encoder in ["a", "b"] { expect send(encoder, "HOLES news") == "OK 0" }
       expect not is_on_disk(folder) and is_on_disk("data/media") == has_stand_in
@@ -1354,7 +1332,7 @@ test "no upload makes a show's missing folder, and making it by hand gives its p
     remove_media_folder()
     for (encoder, label) in [("a", "4-7"), ("b", "0-7 0")] {
       since = checkpoint()
-      expect sends(encoder, label) == "ERR down"
+      expect upload(encoder, label) == "ERR down"
       expect since.was_logged(folder) and not is_on_disk(folder)
     }
 
@@ -1392,8 +1370,8 @@ test "a disk that comes and goes in the middle of requests costs no piece" (paus
     set_disk_fault(:slow(1ms))
     simulate(only: [], () => {
       _ = tasks.all(
-        () => sends("a", "2-5"),
-        () => sends("b", "0-3 0 3"),
+        () => upload("a", "2-5"),
+        () => upload("b", "0-3 0 3"),
         () => send("pat", "CLOSE news"),
         () => for pair in pauses.chunks(2) {
           wait(Duration.from_ms(pair[0] % 8))
@@ -1417,11 +1395,11 @@ test "a show's second piece doesn't make its folder anew while the first is bein
     set_disk_fault(:slow(10ms))
     delay = Duration.from_ms(5 + 10 * each(0..10))
     (first, second) = tasks.all(
-      () => sends("a", "0-1 0"),
+      () => upload("a", "0-1 0"),
       () => {
         wait(delay)
         main_host().run_function(() => io.rename("data/media", "data/away", durable: false))
-        sends("b", "2-3 2")
+        upload("b", "2-3 2")
       },
     )
 
@@ -1433,7 +1411,7 @@ test "a show that's deleted during its check is missing, though its folder is go
   with_server(() => {
     record_news()
     sign_in_producer("pat-again")
-    reply = during_check("pat", "CLOSE news\n", file_of("news 5-7", "b5 b6 b7"), () => {
+    reply = during_check("pat", "CLOSE news\n", piece("b", "5-7"), () => {
       remove_media_folder()
       expect send("pat-again", "DELETE news") == "OK"
     })
@@ -1449,7 +1427,7 @@ fn publish_and_spoil() {
   record("a", ["0-3 0", "4-7"])
   record("b", ["0-7 0"])
   expect send("pat", "CLOSE news") == "OK"
-  lose("news 4-7", "a4 a5 a6 a7")
+  lose(piece("a", "4-7"))
 }
 
 test "the encoder of a piece that cuts a show short is asked for it, once on each connection" {
@@ -1463,10 +1441,10 @@ test "the encoder of a piece that cuts a show short is asked for it, once on eac
     expect greet("a-again", "a") == "OK\nNEED news 4-7"
     expect send("pat", "STATUS news") == "OK published"
     expect send("a", "HOLES news") == "OK 0"
-    expect sends("a", "4-6") == "ERR published"
-    expect sends("b", "0-7 0") == "ERR published"
+    expect upload("a", "4-6") == "ERR published"
+    expect upload("b", "0-7 0") == "ERR published"
 
-    expect sends("a", "4-7") == "OK\nENOUGH news"
+    expect upload("a", "4-7") == "OK\nENOUGH news"
     expect receive("a-again") == "ENOUGH news"
     expect play("pat") == "a0 a1 a2 a3 a4 a5 a6 a7"
     expect (receive("a"), receive("b")) == ("", "")
@@ -1478,13 +1456,13 @@ test "an ask for a file that's put right by hand ends once it's played or sent" 
     publish_and_spoil()
     _ = play_cut_short("player", 8)
     expect receive("a") == "NEED news 4-7"
-    mend("news 4-7", "a4 a5 a6 a7")
+    mend(piece("a", "4-7"))
     expect receive("a") == ""
     if each(false, true) {
       expect play("pat") == "a0 a1 a2 a3 a4 a5 a6 a7"
       expect receive("a") == "ENOUGH news"
     } else {
-      expect sends("a", "4-7") == "ERR published\nENOUGH news"
+      expect upload("a", "4-7") == "ERR published\nENOUGH news"
     }
   })
 }
@@ -1494,11 +1472,7 @@ test "a lost piece is asked for whole, cut frames and all, until its show is del
     open_news(8)
     record("a", ["0-7 0 4"])
     expect send("pat", "CUT news 2-3\nCLOSE news") == "OK\nOK"
-    if each(false, true) {
-      remove_media_folder()
-    } else {
-      lose("news 0-7 0 4", frames_for("a", "0-7"), :removed)
-    }
+    if each(false, true) { remove_media_folder() } else { lose(piece("a", "0-7 0 4"), :removed) }
 
     expect play_cut_short("player", 6) == ""
     expect receive("a") == "NEED news 0-7"
@@ -1511,19 +1485,19 @@ test "an encoder hears ENOUGH only once none of a show's pieces is asked for" {
   with_server(() => {
     publish_and_spoil()
     _ = play_cut_short("player", 8)
-    lose("news 0-3 0", "a0 a1 a2 a3")
+    lose(piece("a", "0-3 0"))
     _ = play_cut_short("player", 8)
     expect receive("a") == "NEED news 4-7\nNEED news 0-3"
     expect greet("a-again", "a") == "OK\nNEED news 0-3\nNEED news 4-7"
-    expect sends("a", "0-3 0") == "OK"
-    expect sends("a", "4-7") == "OK\nENOUGH news"
+    record("a", ["0-3 0"])
+    expect upload("a", "4-7") == "OK\nENOUGH news"
   })
 }
 
 test "a file that can't be read isn't asked for" {
   with_server(() => {
     publish_and_spoil()
-    while_unreadable("news 4-7", "a4 a5 a6 a7", () => {
+    while_unreadable(piece("a", "4-7"), () => {
       expect play_cut_short("player", 8) == "a0 a1 a2 a3"
       expect receive("a") == ""
     })
@@ -1536,21 +1510,21 @@ test "a lost piece is asked for even when the disk is full" {
     set_disk_fault(:full)
     _ = play_cut_short("player", 8)
     expect receive("a") == "NEED news 4-7"
-    expect sends("a", "4-7") == "ERR down"
+    expect upload("a", "4-7") == "ERR down"
     set_disk_fault(:ok)
-    expect sends("a", "4-7") == "OK\nENOUGH news"
+    expect upload("a", "4-7") == "OK\nENOUGH news"
   })
 }
 
 test "an ask for a file that two feeds share ends when either restores it" {
   with_server(() => {
     open_news(2)
-    for encoder in ["a", "b"] { expect upload(encoder, "news 0-1 0", "x0 x1") == "OK" }
+    for encoder in ["a", "b"] { expect send_piece(encoder, piece("x", "0-1 0")) == "OK" }
     expect send("pat", "CLOSE news") == "OK"
-    lose("news 0-1 0", "x0 x1")
+    lose(piece("x", "0-1 0"))
     _ = play_cut_short("player", 2)
     expect (receive("a"), receive("b")) == ("NEED news 0-1", "")
-    expect upload("b", "news 0-1 0", "x0 x1") == "OK"
+    expect send_piece("b", piece("x", "0-1 0")) == "OK"
     expect receive("a") == "ENOUGH news"
   })
 }
@@ -1561,17 +1535,17 @@ test "a busy encoder hears of a piece that's lost again, or of a show that takes
     publish_and_spoil()
     _ = play_cut_short("player", 8)
     expect receive("a") == "NEED news 4-7"
-    bytes = piece_of("film 0-0", "f0")
-    expect exchange("a", header_for(bytes)) == ""
+    film = piece("f", "0-0", "film")
+    expect exchange("a", film.header()) == ""
     if each(false, true) {
-      mend("news 4-7", "a4 a5 a6 a7")
+      mend(piece("a", "4-7"))
       _ = play("pat")
-      lose("news 4-7", "a4 a5 a6 a7")
+      lose(piece("a", "4-7"))
       _ = play_cut_short("player", 8)
-      expect exchange("a", bytes) == "ERR missing\nNEED news 4-7"
+      expect exchange("a", film.bytes()) == "ERR missing\nNEED news 4-7"
     } else {
       expect send("pat", "DELETE news\nOPEN news 3 a b\nCLOSE news") == "OK\nOK\nOK"
-      expect exchange("a", bytes) == "ERR missing\nENOUGH news\nNEED news 0-2"
+      expect exchange("a", film.bytes()) == "ERR missing\nENOUGH news\nNEED news 0-2"
     }
   })
 }
@@ -1585,7 +1559,7 @@ test "when players race with a restore or a deletion, no ask is left standing" {
     _ = simulate(
       only: [],
       () => tasks.all(
-        () => if is_deleted { send("pat", "DELETE news") } else { sends("a", "4-7") },
+        () => if is_deleted { send("pat", "DELETE news") } else { upload("a", "4-7") },
         () => tasks.map_index(2, i => {
           wait(delay * i)
           send("player-{i}", "PLAY news")
@@ -1615,7 +1589,7 @@ test "a feed that dropped out is asked for a break, and the 300 frames before it
     expect send("b", "HOLES news") == "OK 1\n100-1999"
     expect send("b", "BREAKS news") == "OK 1\n1000-1059"
 
-    expect sends("b", "700-1059 720 960") == "OK\nENOUGH news"
+    expect upload("b", "700-1059 720 960") == "OK\nENOUGH news"
     expect receive("a") == "ENOUGH news"
     expect send("pat", "SPLICES news") == "OK 3\n0-719 a\n720-1059 b\n1060-1999 a"
   })
@@ -1682,8 +1656,8 @@ test "a feed that's asked afresh after a drop is asked for less too" {
     expect send("pat", "CLOSE news") == "OK"
     expect (receive("a"), receive("b")) == ("NEED news 1000-1059", "NEED news 700-1059")
 
-    lose("news 500-999", frames_for("a", "500-999"))
-    expect sends("a", "1000-1059") == "OK\nNEED news 500-999"
+    lose(piece("a", "500-999"))
+    expect upload("a", "1000-1059") == "OK\nNEED news 500-999"
     expect receive("b") == "NEED news 200-1059"
   })
 }
@@ -1692,12 +1666,12 @@ test "an encoder whose 300 frames have no fresh point is asked for earlier ones,
   with_server(() => {
     close_with_backup(["0-99 0"])
     expect receive("b") == "NEED news 700-1059"
-    expect sends("b", "700-1059") == "OK\nNEED news 400-699"
-    expect sends("b", "400-699") == "OK\nNEED news 100-399"
-    expect sends("b", "400-699") == "OK"
+    expect upload("b", "700-1059") == "OK\nNEED news 400-699"
+    expect upload("b", "400-699") == "OK\nNEED news 100-399"
+    record("b", ["400-699"])
     expect receive("a") == ""
 
-    expect sends("b", "100-399") == "OK\nENOUGH news"
+    expect upload("b", "100-399") == "OK\nENOUGH news"
     expect send("pat", "SPLICES news") == "OK 2\n0-1059 b\n1060-1999 a"
   })
 }
@@ -1709,8 +1683,8 @@ test "an encoder is asked for more by whichever piece completes its way to the b
     labels = ["700-700", "701-999", "1000-1000"]
     last = each(0..3)
     record("b", labels.filter(label => label != labels[last]))
-    expect sends("b", labels[last]) == "OK\nNEED news 400-699"
-    expect sends("b", "1001-1059") == "OK"
+    expect upload("b", labels[last]) == "OK\nNEED news 400-699"
+    record("b", ["1001-1059"])
   })
 }
 
@@ -1719,7 +1693,7 @@ test "an encoder isn't asked for more if the break's first frame turns out to be
     close_with_backup(["0-99 0"])
     expect receive("b") == "NEED news 700-1059"
     record("b", ["700-999", "1000-1029 1000"])
-    expect sends("b", "1030-1059") == "OK\nENOUGH news"
+    expect upload("b", "1030-1059") == "OK\nENOUGH news"
   })
 }
 
@@ -1731,7 +1705,7 @@ test "when an encoder answers on several connections at once, each is asked for 
     for (connection, _) in senders { expect greet(connection, "b") == "OK\nNEED news 700-1059" }
 
     replies = simulate(only: [], () => tasks.map(senders, ((connection, label)) => {
-      upload(connection, "news {label}", frames_for("b", label))
+      send_piece(connection, piece("b", label))
     }))
 
     expect replies == ["OK\nNEED news 400-699", "OK\nNEED news 400-699"]
@@ -1739,7 +1713,7 @@ test "when an encoder answers on several connections at once, each is asked for 
 
     restart()
     expect reconnect("b") == "OK\nNEED news 400-699"
-    expect upload("b", "news 400-699", frames_for("b", "400-699")) == "OK\nNEED news 100-399"
+    expect upload("b", "400-699") == "OK\nNEED news 100-399"
   })
 }
 
@@ -1758,14 +1732,14 @@ test "each follow-up goes back as far again as the frames that the feed has befo
     restarts = each(false, true)
     expect receive("b") == "NEED news {asks[0]}"
     for i in 1..asks.size {
-      expect sends("b", asks[i - 1]) == "OK\nNEED news {asks[i]}"
+      expect upload("b", asks[i - 1]) == "OK\nNEED news {asks[i]}"
       if restarts and i == 3 {
         restart()
         expect reconnect("b") == "OK\nNEED news 2600-3799"
       }
     }
 
-    expect sends("b", "100-199") == "OK\nENOUGH news"
+    expect upload("b", "100-199") == "OK\nENOUGH news"
     expect send("pat", "SPLICES news") == "OK 2\n0-5059 b\n5060-5999 a"
   })
 }
@@ -1848,8 +1822,9 @@ fn Model.new(frame_count: Size, edition: Int, scale: Size = 1) -> Model {
 
 fn Model.frame_count(self) -> Size { @sent[0].size }
 
+// Returns what's in the server's frames that one of the model's stands for.
 fn Model.frame(self, encoder: Encoder, frame: Int) -> Text {
-  List.filled_by(@scale, n => "{encoder.name}{frame * @scale + n}/{@edition}").join(" ")
+  @piece_of(encoder, [frame]).frames.join(" ")
 }
 
 fn Model.status(self) -> Text {
@@ -1911,11 +1886,11 @@ fn Model.open(self) {
   expect send("pat", "OPEN news {@frame_count() * @scale} a b c d") == "OK"
 }
 
-// Returns the label and the contents of an encoder's piece of these frames.
-fn Model.words_for(self, encoder: Encoder, frames: [Int]) -> (Text, Text) {
+// Returns an encoder's piece of these frames.
+fn Model.piece_of(self, encoder: Encoder, frames: [Int]) -> TestPiece {
   fresh = frames.filter(frame => @originals[Int(encoder)][frame] is :fresh)
-  label = "news {ranges_of(frames, @scale)[0]}{fresh.map(frame => " {frame * @scale}").join("")}"
-  (label, frames.map(frame => @frame(encoder, frame)).join(" "))
+  label = "{ranges_of(frames, @scale)[0]}{fresh.map(frame => " {frame * @scale}").join("")}"
+  piece("{@edition}/{encoder.name}", label)
 }
 
 fn runs_of(frames: [Int]) -> List<List<Int>> {
@@ -1926,12 +1901,11 @@ fn runs_of(frames: [Int]) -> List<List<Int>> {
 fn Model.upload(edit self, encoder: Encoder, frames: [Int], is_damaged: Bool) {
   for run in runs_of(frames.filter(frame => @originals[Int(encoder)][frame] is not :hole)) {
     was = @status()
-    (label, contents) = @words_for(encoder, run)
-    var bytes = piece_of(label, contents)
-    header = header_for(bytes)
+    sent = @piece_of(encoder, run)
+    var bytes = sent.bytes()
     if is_damaged { bytes[Sim.below(bytes.size)] ^= 1 }
     reply = if is_damaged { "ERR damaged" } else { @receive_piece(encoder, run) }
-    @expect_reply(was, encoder.name, concat([header, bytes]), reply)
+    @expect_reply(was, encoder.name, concat([sent.header(), bytes]), reply)
   }
 }
 
@@ -1969,15 +1943,13 @@ fn Model.lose(edit self, n: Int, loss: Loss) {
 
   at = n % @saved.size
   @saved[at].is_lost = true
-  (label, contents) = @words_for(@saved[at].encoder, @saved[at].frames)
-  lose(label, contents, loss)
+  lose(@piece_of(@saved[at].encoder, @saved[at].frames), loss)
 }
 
 // Puts a file right by hand.
 fn Model.mend(edit self, at: Int) {
   @saved[at].is_lost = false
-  (label, contents) = @words_for(@saved[at].encoder, @saved[at].frames)
-  mend(label, contents)
+  mend(@piece_of(@saved[at].encoder, @saved[at].frames))
 }
 
 // Loses a piece, and has its encoder send about the same frames again. Drawn steps seldom do both.
@@ -2288,9 +2260,7 @@ test "whatever is asked of a show whose folder is missing, its pieces stay as th
 
     for encoder in Encoder.all {
       frames = model.frames_from(u8(Sim.below(256)), u8(Sim.below(256)))
-      (label, contents) = model.words_for(encoder, frames)
-      bytes = piece_of(label, contents)
-      requests.push((encoder.name, concat([header_for(bytes), bytes])))
+      requests.push((encoder.name, model.piece_of(encoder, frames).request()))
       requests.push((encoder.name, concat(["DONE news\n"])))
     }
 

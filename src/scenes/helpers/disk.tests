@@ -1,11 +1,9 @@
 // Does to a show's files what a bad disk or an operator might.
-import codec
 import io
-import sha256
 import server/scenarios {
   main_host, read_file_bytes, remove_file, set_disk_fault, stored_rows, write_file,
 }
-import ./pieces { piece_of }
+import ./pieces { TestPiece }
 import ./server { exchange, receive }
 
 fn only_show_id() -> Text {
@@ -16,9 +14,7 @@ fn only_show_id() -> Text {
 // Returns the folder that has the pieces of the only show.
 pub fn media_folder() -> Text { "data/media/{only_show_id()}" }
 
-pub fn file_of(label: Str, frames: Str) -> Text {
-  "{media_folder()}/{codec.hex(sha256.sha256(piece_of(label, frames)))}"
-}
+pub fn file_of(saved: TestPiece) -> Text { "{media_folder()}/{saved.checksum()}" }
 
 pub fn is_on_disk(path: Str) -> Bool { main_host().edit_disk(disk => disk.is_folder(path)) }
 
@@ -27,23 +23,23 @@ pub fn is_on_disk(path: Str) -> Bool { main_host().edit_disk(disk => disk.is_fol
 // The ways to lose a piece. To spoil it is to change the last byte of its file.
 pub type Loss = spoiled | removed | cut_short | grown
 
-pub fn lose(label: Str, frames: Str, loss: Loss = :spoiled) {
-  var bytes = piece_of(label, frames)
+pub fn lose(saved: TestPiece, loss: Loss = :spoiled) {
+  var bytes = saved.bytes()
   match loss {
     :spoiled => bytes[bytes.size - 1] ^= 1
-    :removed => return remove_file(file_of(label, frames))
+    :removed => return remove_file(file_of(saved))
     :cut_short => _ = bytes.pop()
     :grown => bytes.push(0)
   }
 
-  write_file(file_of(label, frames), bytes)
+  write_file(file_of(saved), bytes)
 }
 
-pub fn mend(label: Str, frames: Str) { write_file(file_of(label, frames), piece_of(label, frames)) }
+pub fn mend(saved: TestPiece) { write_file(file_of(saved), saved.bytes()) }
 
 // Puts a folder in a file's place while `steps` run, so that it can't be read.
-pub fn while_unreadable(label: Str, frames: Str, steps: fn()) {
-  file = file_of(label, frames)
+pub fn while_unreadable(saved: TestPiece, steps: fn()) {
+  file = file_of(saved)
   bytes = read_file_bytes(file) else panic("there's no such file")
   remove_file(file)
   main_host().edit_disk(disk => disk.folders[file] = true)
@@ -54,8 +50,8 @@ pub fn while_unreadable(label: Str, frames: Str, steps: fn()) {
 
 // Sends a request, and holds up its check at this piece's file while `steps` run. Returns the
 // reply.
-pub fn during_check(client: Str, request: [u8], file: Str, steps: fn()) -> Text {
-  set_disk_fault(:stalled(file))
+pub fn during_check(client: Str, request: [u8], saved: TestPiece, steps: fn()) -> Text {
+  set_disk_fault(:stalled(file_of(saved)))
   expect exchange(client, request) == ""
   steps()
   set_disk_fault(:ok)

@@ -4,10 +4,28 @@ import sha256
 import /src/frames { Span }
 import ./server { exchange, open_news }
 
-// Returns a piece's bytes. Each word of `frames` is a frame.
-pub fn piece_of(label: Str, frames: Str) -> List<u8> {
-  var bytes = concat([label, "\n"])
-  for frame in frames.words() {
+pub data TestPiece { show: Text, label: Text, frames: List<Text> }
+
+// A piece is written by its label, and each frame is `prefix` and its number. So the piece
+// ("a", "2-3 2") has the frames `a2` and `a3`, and the first of them is a fresh point.
+pub fn piece(prefix: Str, label: Str, show: Str = "news") -> TestPiece {
+  span = span_of(label)
+  TestPiece { show, label, frames: List.filled_by(span.size(), n => "{prefix}{span.first + n}") }
+}
+
+fn span_of(label: Str) -> Span {
+  Span.from_word(label.cut(' ').0) else panic("that isn't a label")
+}
+
+// Returns the piece with other contents in the frame that has this number.
+pub fn TestPiece.with_frame(take self, number: Int, contents: Str) -> TestPiece {
+  @frames[number - span_of(@label).first] = contents
+  self
+}
+
+pub fn TestPiece.bytes(self) -> List<u8> {
+  var bytes = concat(["{@show} {@label}\n"])
+  for frame in @frames {
     bytes.put_be32(u32(frame.size))
     bytes.extend(frame)
   }
@@ -15,25 +33,23 @@ pub fn piece_of(label: Str, frames: Str) -> List<u8> {
   bytes
 }
 
-pub fn header_for(bytes: [u8]) -> Text { "PIECE {bytes.size} {codec.hex(sha256.sha256(bytes))}\n" }
+pub fn TestPiece.checksum(self) -> Text { codec.hex(sha256.sha256(@bytes())) }
 
-pub fn upload(connection: Str, label: Str, frames: Str) -> Text {
-  bytes = piece_of(label, frames)
-  exchange(connection, concat([header_for(bytes), bytes]))
-}
+// The line that comes before the piece's bytes.
+pub fn TestPiece.header(self) -> Text { "PIECE {@bytes().size} {@checksum()}\n" }
 
-// Uploads the piece with a label such as `2-3 2`, whose frames from a are `a2` and `a3`.
-pub fn sends(encoder: Str, label: Str) -> Text {
-  upload(encoder, "news {label}", frames_for(encoder, label))
-}
+pub fn TestPiece.request(self) -> List<u8> { concat([@header(), @bytes()]) }
 
-pub fn frames_for(encoder: Str, label: Str) -> Text {
-  span = Span.from_word(label.cut(' ').0) else panic("that isn't a label")
-  List.filled_by(span.size(), n => "{encoder}{span.first + n}").join(" ")
-}
+// ## Uploading
 
+pub fn send_piece(connection: Str, sent: TestPiece) -> Text { exchange(connection, sent.request()) }
+
+// Has an encoder send a piece of its own frames, on the connection that has its name.
+pub fn upload(encoder: Str, label: Str) -> Text { send_piece(encoder, piece(encoder, label)) }
+
+// The same, for pieces that just get "OK".
 pub fn record(encoder: Str, labels: [Str]) {
-  for label in labels { expect sends(encoder, label) == "OK" }
+  for label in labels { expect upload(encoder, label) == "OK" }
 }
 
 // ## Recordings
@@ -41,17 +57,13 @@ pub fn record(encoder: Str, labels: [Str]) {
 // Feed a has lost frames 4 and 5, and feed b has only frames 2 to 7.
 pub fn record_news() {
   open_news(10)
-  expect upload("a", "news 0-3 0", "a0 a1 a2 a3") == "OK"
-  expect upload("a", "news 6-9 7", "a6 a7 a8 a9") == "OK"
-  expect upload("b", "news 2-4 3", "b2 b3 b4") == "OK"
-  expect upload("b", "news 5-7", "b5 b6 b7") == "OK"
+  record("a", ["0-3 0", "6-9 7"])
+  record("b", ["2-4 3", "5-7"])
 }
 
 // Neither feed can play frames 4 to 6.
 pub fn record_broken_news() {
   open_news(10)
-  expect upload("a", "news 0-3 0", "a0 a1 a2 a3") == "OK"
-  expect upload("a", "news 6-9 7", "a6 a7 a8 a9") == "OK"
-  expect upload("b", "news 0-1 0", "b0 b1") == "OK"
-  expect upload("b", "news 4-5", "b4 b5") == "OK"
+  record("a", ["0-3 0", "6-9 7"])
+  record("b", ["0-1 0", "4-5"])
 }
