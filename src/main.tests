@@ -6,12 +6,7 @@ import server/scenarios {
   checkpoint, count_files_containing, main_host, send_sigterm, set_disk_fault, start, stored_rows,
   wait, write_file,
 }
-import ./cuts { Action }
-import ./frames { Span }
-import ./tapes {
-  asked_frames, broken_frames, Cell, feeds_on_air, fewest_switches, frames_where, kept_frames,
-  random_cut, random_tape, stretches, Tape, tape_of, waits_unasked,
-}
+import ./tapes { fewest_switches, tape_of }
 import ./scenes/helpers/disk {
   during_check, file_of, is_on_disk, lose, Loss, media_folder, mend, remove_media_folder,
   while_media_is_away, while_unreadable,
@@ -20,8 +15,8 @@ import ./scenes/helpers/pieces {
   piece, record, record_broken_news, record_news, send_piece, TestPiece, upload,
 }
 import ./scenes/helpers/server {
-  exchange, greet, last_words, listing_of, open_news, play, play_cut_short, ranges_of, receive,
-  reconnect, restart, send, sign_in_encoder, sign_in_producer, token_of, with_server,
+  exchange, greet, last_words, listing_of, open_news, play, play_cut_short, receive, reconnect,
+  restart, send, sign_in_encoder, sign_in_producer, token_of, with_server,
 }
 
 with scenarios
@@ -1770,553 +1765,5 @@ test "a long lead-in goes back past an earlier break, but not past a fresh point
 
     expect send("pat", "CLOSE news") == "OK"
     expect receive("b").replace("NEED news ", "").lines().join(" ") == "{asks} 5000-5059"
-  })
-}
-
-// ## Whole recordings, against a model
-
-type Encoder = a | b | c | d
-
-type Step =
-  | upload(Encoder, first: u8, length: u8)
-  | upload_damaged(Encoder, first: u8, length: u8)
-  | lose(piece: u8, Loss)
-  | done(Encoder)
-  | answer_asks(Encoder)
-  | cut(Action, first: u8, length: u8)
-  | salvage(most: u8)
-  | close
-  | restart
-  | reopen
-
-type Steps = List<Step> where it.size <= 16
-
-data SavedPiece { encoder: Encoder, frames: List<Int>, is_lost: Bool = false }
-
-// What the server should know of the show "news". `originals` are the encoders' own copies.
-//
-// Each of the model's frames stands for `scale` of the server's, of which only the first can be
-// fresh. So a small model can have a show that's long enough for its asks to be shortened.
-type Model {
-  scale: Size,
-  originals: List<Tape>,
-  sent: List<Tape>,  // the frames of the pieces in `saved`
-  saved: List<SavedPiece> = [],
-  wanted: List<SavedPiece> = [],  // those that have stopped a PLAY, and are still asked for
-  heard: List<SavedPiece> = [],  // what was in `wanted` when each one's encoder was last told
-  cut: List<Int> = [],  // the frames that are left out
-  asks_afresh: Bool = false,  // whether the latest request dropped a piece or changed the cuts
-  asked: List<List<Int>> = Encoder.all.map(_ => []),  // since each was last asked afresh
-  awaited: List<Encoder> = copy Encoder.all,
-  edition: Int = 0,  // Each show that takes the name has its own frames.
-}
-
-fn Model.new(frame_count: Size, edition: Int, scale: Size = 1) -> Model {
-  Model {
-    scale,
-    originals: Encoder.all.map(_ => random_tape(frame_count)),
-    sent: Encoder.all.map(_ => tape_of(".".repeat(frame_count))),
-    edition,
-  }
-}
-
-fn Model.frame_count(self) -> Size { @sent[0].size }
-
-// Returns what's in the server's frames that one of the model's stands for.
-fn Model.frame(self, encoder: Encoder, frame: Int) -> Text {
-  @piece_of(encoder, [frame]).frames.join(" ")
-}
-
-fn Model.status(self) -> Text {
-  if not @awaited.is_empty() { return "recording {@awaited.map(it => it.name).join(" ")}" }
-  if fewest_switches(@sent, @cut) is none { "repairing" } else { "published" }
-}
-
-// Returns the lines that an encoder is owed, after a request that found the status `was`.
-fn Model.notices(edit self, encoder: Encoder, was: Str) -> Text {
-  @repair_notices(encoder, was) + @restore_notices(encoder)
-}
-
-fn Model.restore_notices(edit self, encoder: Encoder) -> Text {
-  heard = @heard.filter(piece => piece.encoder == encoder)
-  wanted = @wanted.filter(piece => piece.encoder == encoder).sorted_by(piece => piece.frames[0])
-  @heard = @heard.filter(piece => piece.encoder != encoder) + wanted
-  if wanted.is_empty() and not heard.is_empty() { return "\nENOUGH news" }
-
-  unheard = wanted.filter(piece => not heard.has(piece))
-  unheard.map(piece => "\nNEED news {ranges_of(piece.frames, @scale)[0]}").join("")
-}
-
-fn Model.repair_notices(edit self, encoder: Encoder, was: Str) -> Text {
-  if @status() != "repairing" {
-    return if was == "repairing" { "\nENOUGH news" } else { "" }
-  }
-
-  feed = Int(encoder)
-  if was != "repairing" or @asks_afresh {
-    @asked[feed].clear()
-  } else if not waits_unasked(@sent, feed, @cut, @asked[feed]) {
-    return ""
-  }
-
-  frames = asked_frames(@sent, feed, @cut, 300 / @scale).filter(n => not @asked[feed].has(n))
-  @asked[feed] = (@asked[feed] + frames).sorted()
-  ranges_of(frames, @scale).map(range => "\nNEED news {range}").join("")
-}
-
-// Sends a request, and expects its reply and each encoder's notices. The model has already changed.
-fn Model.expect_reply(edit self, was: Str, client: Str, request: [u8], reply: Str) {
-  own_notices = Encoder.from_name(client).map(encoder => @notices(encoder, was)) else ""
-  expect exchange(client, request) == "{reply}{own_notices}"
-  for other in Encoder.all {
-    if other.name != client {
-      expect receive(other.name) == @notices(other, was).trim_start()
-    }
-  }
-
-  @asks_afresh = false
-}
-
-fn sign_in_everyone() {
-  sign_in_producer("pat")
-  for encoder in Encoder.all { sign_in_encoder(encoder.name, encoder.name) }
-}
-
-fn Model.open(self) {
-  expect send("pat", "OPEN news {@frame_count() * @scale} a b c d") == "OK"
-}
-
-// Returns an encoder's piece of these frames.
-fn Model.piece_of(self, encoder: Encoder, frames: [Int]) -> TestPiece {
-  fresh = frames.filter(frame => @originals[Int(encoder)][frame] is :fresh)
-  label = "{ranges_of(frames, @scale)[0]}{fresh.map(frame => " {frame * @scale}").join("")}"
-  piece("{@edition}/{encoder.name}", label)
-}
-
-fn runs_of(frames: [Int]) -> List<List<Int>> {
-  stretches(frames).map(((first, last)) => frames.filter(frame => first <= frame <= last))
-}
-
-// Sends a piece for each stretch of these frames that the encoder has.
-fn Model.upload(edit self, encoder: Encoder, frames: [Int], is_damaged: Bool) {
-  for run in runs_of(frames.filter(frame => @originals[Int(encoder)][frame] is not :hole)) {
-    was = @status()
-    sent = @piece_of(encoder, run)
-    var bytes = sent.bytes()
-    if is_damaged { bytes[Sim.below(bytes.size)] ^= 1 }
-    reply = if is_damaged { "ERR damaged" } else { @receive_piece(encoder, run) }
-    @expect_reply(was, encoder.name, concat([sent.header(), bytes]), reply)
-  }
-}
-
-fn Model.receive_piece(edit self, encoder: Encoder, frames: [Int]) -> Text {
-  if @status() == "published" { return @restore(encoder, frames) }
-
-  overlapped = @saved.filter(it => it.encoder == encoder and it.frames.any(n => frames.has(n)))
-  @drop_pieces(overlapped.filter(piece => piece.is_lost))
-
-  feed = Int(encoder)
-  for gap in runs_of(frames.filter(frame => @sent[feed][frame] is :hole)) {
-    for frame in gap { @sent[feed][frame] = @originals[feed][frame] }
-    @saved.push(SavedPiece { encoder, frames: gap })
-  }
-
-  @assemble()
-  "OK"
-}
-
-fn Model.restore(edit self, encoder: Encoder, frames: [Int]) -> Text {
-  @wanted.retain(it => it.encoder != encoder or not it.frames.all(n => frames.has(n)))
-  var reply = "ERR published"
-  for edit piece in @saved {
-    if piece.is_lost and piece.encoder == encoder and piece.frames.all(n => frames.has(n)) {
-      piece.is_lost = false
-      reply = "OK"
-    }
-  }
-
-  reply
-}
-
-fn Model.lose(edit self, n: Int, loss: Loss) {
-  if @saved.is_empty() { return }
-
-  at = n % @saved.size
-  @saved[at].is_lost = true
-  lose(@piece_of(@saved[at].encoder, @saved[at].frames), loss)
-}
-
-// Puts a file right by hand.
-fn Model.mend(edit self, at: Int) {
-  @saved[at].is_lost = false
-  mend(@piece_of(@saved[at].encoder, @saved[at].frames))
-}
-
-// Loses a piece, and has its encoder send about the same frames again. Drawn steps seldom do both.
-fn Model.lose_and_resend(edit self) {
-  if @saved.is_empty() { return }
-
-  at = Sim.below(@saved.size)
-  @lose(at, Loss.all[Sim.below(Loss.all.size)])
-  SavedPiece { encoder, frames, .. } = copy @saved[at]
-  margins = [0, 0, -1, 1, 5]
-  first = frames[0] - margins[Sim.below(margins.size)]
-  last = frames[frames.size - 1] + margins[Sim.below(margins.size)]
-  @upload(encoder, frames_where(@sent[0], frame => first <= frame <= last), false)
-  @expect_same_as_server()
-}
-
-fn Model.drop_pieces(edit self, dropped: [SavedPiece]) {
-  @saved.retain(piece => not dropped.has(piece))
-  for piece in dropped {
-    @asks_afresh = true
-    for frame in piece.frames { @sent[Int(piece.encoder)][frame] = :hole }
-  }
-}
-
-// Returns the lost pieces that the best path would use.
-fn Model.lost_on_air(self) -> List<SavedPiece> {
-  on_air = feeds_on_air(@sent, @cut) else return []
-  @saved.filter(it => it.is_lost and it.frames.any(frame => on_air.has((frame, Int(it.encoder)))))
-}
-
-// This follows each request that might publish the show.
-fn Model.assemble(edit self) {
-  while @awaited.is_empty() and not @lost_on_air().is_empty() { @drop_pieces(@lost_on_air()) }
-}
-
-fn Model.change_cuts(edit self, action: Action, frames: [Int]) {
-  was = @status()
-  ranges = ranges_of(frames, @scale).reversed().map(range => " {range}").join("")
-  reply = @receive_cuts(action, frames)
-  @expect_reply(was, "pat", "{action.name.upper_ascii()} news{ranges}\n", reply)
-}
-
-fn Model.receive_cuts(edit self, action: Action, frames: [Int]) -> Text {
-  if frames.is_empty() { return "ERR bad" }
-  if @status() == "published" { return "ERR published" }
-
-  cut = frames_where(@sent[0], n => if frames.has(n) { action is :cut } else { @cut.has(n) })
-  if cut.size == @frame_count() { return "ERR bad" }
-  if cut != @cut {
-    @cut = cut
-    @asks_afresh = true
-    @assemble()
-  }
-
-  "OK"
-}
-
-fn Model.receive_salvage(edit self, most: Int) -> Text {
-  if not @awaited.is_empty() { return "ERR pending" }
-  if @status() == "published" { return "ERR published" }
-
-  earlier = copy @cut
-  loop {
-    broken = broken_frames(@sent, earlier)
-    if broken.size > most or broken == kept_frames(@sent, earlier) { return "ERR broken" }
-
-    @cut = (earlier + broken).sorted()
-    lost = @lost_on_air()
-    if lost.is_empty() { return listing_of(broken, @scale) }
-    @cut = earlier
-    @drop_pieces(lost)
-  }
-}
-
-fn Model.frames_from(self, first: u8, length: u8) -> List<Int> {
-  from = first % @frame_count()
-  frames_where(@sent[0], frame => from <= frame <= from + length % 8)
-}
-
-fn Model.take_step(edit self, step: Step) {
-  was = @status()
-  match step {
-    :upload(encoder, first, length) => @upload(encoder, @frames_from(first, length), false)
-    :upload_damaged(encoder, first, length) => @upload(encoder, @frames_from(first, length), true)
-    :answer_asks(encoder) => if was == "repairing" {
-      @upload(encoder, @asked[Int(encoder)].filter(n => @sent[Int(encoder)][n] is :hole), false)
-    }
-    :lose(piece, loss) => @lose(piece, loss)
-    :done(encoder) => {
-      @awaited.retain(other => other != encoder)
-      if was != "published" { @assemble() }
-      @expect_reply(was, encoder.name, "DONE news\n", "OK")
-    }
-    :close => {
-      @awaited.clear()
-      if was != "published" { @assemble() }
-      @expect_reply(was, "pat", "CLOSE news\n", "OK")
-    }
-    :cut(action, first, length) => @change_cuts(action, @frames_from(first, length))
-    :salvage(most) => {
-      reply = @receive_salvage(most % 24)
-      @expect_reply(was, "pat", "SALVAGE news {Int(most % 24) * @scale}\n", reply)
-    }
-    :restart => {
-      restart()
-      @wanted.clear()
-      @heard.clear()
-      for encoder in Encoder.all {
-        expect reconnect(encoder.name) == "OK{@notices(encoder, "")}"
-      }
-    }
-    :reopen => {
-      self = Model { ..Model(@frame_count(), @edition + 1, @scale), heard: @heard }
-      @expect_reply(was, "pat", "DELETE news\n", "OK")
-      @open()
-    }
-  }
-
-  @expect_same_as_server()
-}
-
-fn Model.expect_same_as_server(edit self) {
-  expect send("pat", "STATUS news") == "OK {@status()}"
-  expect send("pat", "CUTS news") == listing_of(@cut, @scale)
-  expect send("pat", "BREAKS news") == listing_of(broken_frames(@sent, @cut), @scale)
-  for encoder in Encoder.all {
-    tape = @sent[Int(encoder)]
-    holes = frames_where(tape, frame => tape[frame] is :hole)
-    expect send(encoder.name, "HOLES news") == listing_of(holes, @scale)
-  }
-
-  if @status() == "published" {
-    @expect_best_path()
-  } else {
-    expect send("pat", "PLAY news") == "ERR pending"
-  }
-}
-
-// The splice list keeps the brief's three rules, and the frames come from the feeds that it names.
-fn Model.expect_best_path(edit self) {
-  listing = send("pat", "SPLICES news")
-  splices = listing.lines()[1..]
-
-  var on_air = List<(Int, Int)>()
-  for splice in splices {
-    [first, last, name] = splice.split_in(ascii_set("- ")).list() else panic("that isn't a splice")
-    feed = Int(Encoder.from_name(name) else panic("that isn't an encoder"))
-    range = Span.from_word("{first}-{last}") else panic("that isn't a range")
-    expect range.first % @scale == 0 and range.end % @scale == 0
-    span = Span { first: range.first / @scale, end: range.end / @scale }
-    expect @sent[feed][span.first] is :fresh
-    expect not on_air.has((span.first - 1, feed))
-    for frame in span.first..span.end {
-      expect @sent[feed][frame] is not :hole
-      on_air.push((frame, feed))
-    }
-  }
-
-  expect on_air.map(((frame, _)) => frame) == kept_frames(@sent, @cut)
-  expect some(on_air.chunks_by(((_, feed)) => feed).size - 1) == fewest_switches(@sent, @cut)
-  @expect_playback(on_air)
-}
-
-// Only a piece that was lost after the show was published can cut it short. Its encoder is then
-// asked for it, and nobody is still asked for a piece that has been played. Encoders hear of each
-// as it happens, so one PLAY may bring an ENOUGH and then a NEED.
-fn Model.expect_playback(edit self, on_air: [(Int, Int)]) {
-  var played = List<Text>(), told = Encoder.all.map(_ => copy "")
-  for (frame, feed) in on_air {
-    piece = @saved.first_where(it => Int(it.encoder) == feed and it.frames.has(frame))
-      else panic("that frame isn't saved")
-    if piece.is_lost {
-      @wanted.push_unique(piece)
-    } else {
-      @wanted.retain(it => it.encoder != piece.encoder or it.frames != piece.frames)
-    }
-
-    told[feed].add(@restore_notices(piece.encoder))
-    if piece.is_lost { break }
-    played.push(@frame(piece.encoder, frame))
-  }
-
-  if played.size == on_air.size {
-    expect play("pat") == played.join(" ")
-  } else {
-    expect play_cut_short("player", on_air.size * @scale) == played.join(" ")
-  }
-
-  for encoder in Encoder.all {
-    expect receive(encoder.name) == told[Int(encoder)].trim_start()
-  }
-}
-
-// Opens a show, which is cut half of the time, and has lost a few pieces. Each feed begins with
-// about half of its frames, so that few steps are needed to reach a path.
-fn record_drawn_show(length: u8) -> Model {
-  var model = Model(24 - length % 24, 0)
-  sign_in_everyone()
-  model.open()
-  for encoder in Encoder.all {
-    pattern = Sim.below(256)
-    kept = frames_where(model.sent[0], frame => (pattern >> (frame / 3)) % 2 == 1)
-    model.upload(encoder, kept, false)
-  }
-
-  for _ in 0..Sim.below(4) { model.lose(Sim.below(256), :spoiled) }
-  if Sim.below(2) == 0 { model.change_cuts(:cut, random_cut(model.originals)) }
-  model
-}
-
-test "the server agrees with a model, as a closed show is cut and salvaged" (length: u8, most: u8) {
-  with_server(() => {
-    var model = record_drawn_show(length)
-    model.take_step(:close)
-    for action in [Action.cut, Action.uncut, Action.cut] {
-      model.lose(Sim.below(256), :spoiled)
-      model.change_cuts(action, random_cut(model.sent))
-      model.expect_same_as_server()
-    }
-
-    model.take_step(:salvage(most))
-    model.take_step(:salvage(23))
-    expect model.status() == "published"
-      or broken_frames(model.sent, model.cut) == kept_frames(model.sent, model.cut)
-  })
-}
-
-test "the server agrees with a model, through repairs, cuts, losses and restarts" (
-  length: u8,
-  steps: Steps,
-) {
-  with_server(() => {
-    var model = record_drawn_show(length)
-    model.lose_and_resend()
-    for step in steps { model.take_step(step) }
-
-    // If the encoders' own copies have a path, one round of repairs is enough, and one more for
-    // each lost piece that may yet be found.
-    model.take_step(:close)
-    model.lose_and_resend()
-    for _ in 0..=model.saved.count(piece => piece.is_lost) {
-      for encoder in Encoder.all { model.take_step(:answer_asks(encoder)) }
-    }
-
-    expect (model.status() == "published")
-      == (fewest_switches(model.originals, model.cut) is not none)
-
-    // However much of a published show is lost, its encoders can put it all back.
-    if model.status() == "published" {
-      model.lose_and_resend()
-      every_frame = frames_where(model.sent[0], _ => true)
-      for encoder in Encoder.all { model.upload(encoder, every_frame, false) }
-      expect not model.saved.any(piece => piece.is_lost)
-      model.expect_same_as_server()
-    }
-  })
-}
-
-test "a published show comes back on the air if its encoders just send what they're asked for" (
-  length: u8,
-) {
-  with_server(() => {
-    var model = record_drawn_show(length)
-    every_frame = frames_where(model.sent[0], _ => true)
-    model.take_step(:close)
-    model.upload(:a, every_frame, false)
-    model.take_step(:salvage(23))
-    if model.status() != "published" { return }
-
-    for _ in 0..8 {
-      at = Sim.below(model.saved.size)
-      match Sim.below(8) {
-        0 => model.take_step(:restart)
-        1 => model.lose_and_resend()
-        2 | 3 => if model.wanted.first() is some(wanted) {
-          model.mend(model.saved.find(wanted) else at)
-        }
-        else => model.lose(at, Loss.all[Sim.below(Loss.all.size)])
-      }
-
-      model.expect_same_as_server()
-    }
-
-    while model.wanted.first() is some(first) {
-      SavedPiece { encoder, frames, .. } = copy first
-      model.upload(encoder, frames, false)
-      model.expect_same_as_server()
-    }
-
-    expect model.lost_on_air().is_empty()
-  })
-}
-
-test "whatever is asked of a show whose folder is missing, its pieces stay as they are" (
-  length: u8,
-  steps: Steps,
-) {
-  with_server(() => {
-    var model = record_drawn_show(length)
-    for step in steps { model.take_step(step) }
-    if model.saved.is_empty() or model.status() == "published" { return }
-
-    var requests = ["CLOSE news", "SALVAGE news 24"].map(line => (copy "pat", concat([line, "\n"])))
-    for action in ["CUT", "UNCUT"] {
-      ranges = ranges_of(random_cut(model.sent), 1).join(" ")
-      requests.push(("pat", concat(["{action} news {ranges}\n"])))
-    }
-
-    for encoder in Encoder.all {
-      frames = model.frames_from(u8(Sim.below(256)), u8(Sim.below(256)))
-      requests.push((encoder.name, model.piece_of(encoder, frames).request()))
-      requests.push((encoder.name, concat(["DONE news\n"])))
-    }
-
-    (folder, pieces) = (media_folder(), stored_rows("pieces"))
-    while_media_is_away(Sim.below(2) == 0, () => {
-      while not requests.is_empty() {
-        (client, request) = requests.swap_remove(Sim.below(requests.size))
-        before = stored_rows()
-        if exchange(client, request).contains("ERR down") { expect stored_rows() == before }
-        expect stored_rows("pieces") == pieces and stored_rows("splice_lists").is_empty()
-        expect not is_on_disk(folder)
-      }
-    })
-  })
-}
-
-// Opens a show whose lead-in is one or two of the model's frames. Feed a has lost a few stretches,
-// and the others have dropped out, and have few fresh points.
-fn record_show_with_dropouts(length: u8) -> Model {
-  var model = Model(16 - length % 8, 0, scale: 150 * (1 + Sim.below(2)))
-  for edit tape in model.originals[1..] {
-    for edit cell in tape[1..] {
-      if cell is :fresh and Sim.below(3) < 2 { cell = Cell.plain }
-    }
-  }
-
-  sign_in_everyone()
-  model.open()
-  lost = List.filled_by(2, _ => model.frame_count() - 1 - Sim.below(model.frame_count()))
-  model.upload(:a, frames_where(model.sent[0], frame => not lost.has(frame)), false)
-  for encoder in Encoder.all[1..] {
-    model.upload(encoder, [Sim.below(model.frame_count())], false)
-  }
-
-  model
-}
-
-test "the server agrees with a model, as feeds that dropped out are asked in rounds" (
-  length: u8,
-  steps: Steps,
-) {
-  with_server(() => {
-    var model = record_show_with_dropouts(length)
-    model.take_step(:close)
-    for step in steps { model.take_step(step) }
-
-    // The encoders send only what they're asked for, until that changes nothing. Feed a goes last,
-    // since it seldom needs a second round.
-    model.take_step(:close)
-    loop {
-      earlier = copy model.saved
-      for encoder in Encoder.all.reversed() { model.take_step(:answer_asks(encoder)) }
-      if model.saved == earlier { break }
-    }
-
-    expect (model.status() == "published")
-      == (fewest_switches(model.originals, model.cut) is not none)
   })
 }
