@@ -67,3 +67,9 @@ pub fn record_broken_news() {
   record("a", ["0-3 0", "6-9 7"])
   record("b", ["0-1 0", "4-5"])
 }
+
+pub fn record_two_whole_feeds() {
+  open_news(4)
+  record("a", ["0-3 0"])
+  record("b", ["0-3 0"])
+}
