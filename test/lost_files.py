@@ -1,5 +1,5 @@
 #!/usr/bin/env python3
-"""Loses real files, of the largest size, makes one that can't be read, and takes media/ away."""
+"""Loses real files, of the largest size, makes some that can't be read, and takes media/ away."""
 import os
 
 from client import Client, file_of, framed, piece, server, spoil
@@ -49,6 +49,22 @@ def cannot_read(producer, a, b):
     assert producer.listing("SPLICES film") == ["0-0 a"]
 
 
+def link_leads_nowhere(producer, a, b):
+    from_a, from_b = piece("talk", 0, [b"a"] * 8, [0]), piece("talk", 0, [b"b"] * 8, [0])
+    assert producer.ask("OPEN talk 8 a b") == "OK"
+    assert (a.upload(from_a), b.upload(from_b)) == ("OK", "OK")
+
+    file = file_of(from_a)
+    os.remove(file)
+    os.symlink("nowhere", file)
+    assert producer.ask("CLOSE talk") == "ERR down"
+    assert a.listing("HOLES talk") == []
+
+    os.remove(file)
+    assert producer.ask("CLOSE talk") == "OK"
+    assert producer.listing("SPLICES talk") == ["0-7 b"]
+
+
 def disk_is_away(producer, a, b):
     from_a, from_b = piece("quiz", 0, [b"a"], [0]), piece("quiz", 0, [b"b"], [0])
     assert producer.ask("OPEN quiz 1 a b") == "OK"
@@ -67,4 +83,5 @@ with server():
     clients = Client("PRODUCER", "pat"), Client("ENCODER", "a"), Client("ENCODER", "b")
     lose_and_restore(*clients)
     cannot_read(*clients)
+    link_leads_nowhere(*clients)
     disk_is_away(*clients)

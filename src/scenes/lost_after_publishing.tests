@@ -5,10 +5,12 @@ import server/scenarios { set_disk_fault, stored_rows, wait, write_file }
 import ./helpers/disk {
   during_check, file_of, lose, Loss, mend, remove_media_folder, while_unreadable,
 }
-import ./helpers/pieces { piece, record, record_news, record_two_whole_feeds, send_piece, upload }
+import ./helpers/pieces {
+  piece, publish_news, record, record_news, record_two_whole_feeds, send_piece, upload,
+}
 import ./helpers/server {
-  exchange, greet, open_news, play, play_cut_short, receive, send, sign_in_encoder,
-  sign_in_producer, with_server,
+  exchange, greet, open_news, play, play_cut_short, receive, reconnect, restart, send,
+  sign_in_encoder, sign_in_producer, with_server,
 }
 
 with scenarios
@@ -75,10 +77,7 @@ test "a show whose folder is missing can be deleted, and a published one can be 
 // ## Asking for the piece that stops PLAY
 
 fn publish_and_spoil() {
-  open_news(8)
-  record("a", ["0-3 0", "4-7"])
-  record("b", ["0-7 0"])
-  expect send("pat", "CLOSE news") == "OK"
+  publish_news()
   lose(piece("a", "4-7"))
 }
 
@@ -100,6 +99,46 @@ test "the encoder of a piece that cuts a show short is asked for it, once on eac
     expect receive("a-again") == "ENOUGH news"
     expect play("pat") == "a0 a1 a2 a3 a4 a5 a6 a7"
     expect (receive("a"), receive("b")) == ("", "")
+  })
+}
+
+test "a restart forgets the ask, until the next PLAY" {
+  with_server(() => {
+    publish_and_spoil()
+    _ = play_cut_short("player", 8)
+    expect receive("a") == "NEED news 4-7"
+
+    restart()
+    expect reconnect("a") == "OK"
+    expect play_cut_short("player", 8) == "a0 a1 a2 a3"
+    expect receive("a") == "NEED news 4-7"
+  })
+}
+
+test "only the first lost piece is asked for, and an upload that goes past the end restores both" {
+  with_server(() => {
+    publish_and_spoil()
+    lose(piece("a", "0-3 0"))
+    expect play_cut_short("player", 8) == ""
+    expect receive("a") == "NEED news 0-3"
+    expect upload("a", "0-8 0") == "OK\nENOUGH news"
+    expect play("pat") == "a0 a1 a2 a3 a4 a5 a6 a7"
+  })
+}
+
+test "an ask for a lost piece and one for another show's repair don't disturb each other" {
+  with_server(() => {
+    publish_and_spoil()
+    expect send("pat", "OPEN film 4 a b\nCLOSE film") == "OK\nOK"
+    _ = play_cut_short("player", 8)
+    expect receive("a") == "NEED film 0-3\nNEED news 4-7"
+    expect greet("a-again", "a") == "OK\nNEED news 4-7\nNEED film 0-3"
+
+    expect send("pat", "CUT film 0-0") == "OK"
+    expect (receive("a"), receive("a-again")) == ("NEED film 1-3", "NEED film 1-3")
+    expect upload("a", "4-7") == "OK\nENOUGH news"
+    expect receive("a-again") == "ENOUGH news"
+    expect send("pat", "STATUS film") == "OK repairing"
   })
 }
 
@@ -199,6 +238,20 @@ test "a busy encoder hears of a piece that's lost again, or of a show that takes
       expect send("pat", "DELETE news\nOPEN news 3 a b\nCLOSE news") == "OK\nOK\nOK"
       expect exchange("a", film.bytes()) == "ERR missing\nENOUGH news\nNEED news 0-2"
     }
+  })
+}
+
+test "a busy encoder hears of the asks that are over, repairs first, before any that are new" {
+  with_server(() => {
+    publish_and_spoil()
+    expect send("pat", "OPEN film 4 a b\nCLOSE film") == "OK\nOK"
+    _ = play_cut_short("player", 8)
+    expect receive("a") == "NEED film 0-3\nNEED news 4-7"
+
+    quiz = piece("q", "0-0", "quiz")
+    expect exchange("a", quiz.header()) == ""
+    expect send("pat", "DELETE news\nDELETE film\nOPEN film 2 a b\nCLOSE film") == "OK\nOK\nOK\nOK"
+    expect exchange("a", quiz.bytes()) == "ERR missing\nENOUGH film\nENOUGH news\nNEED film 0-1"
   })
 }
 

@@ -318,6 +318,33 @@ test "no upload makes a show's missing folder, and making it by hand gives its p
   })
 }
 
+test "a request that reads no file and saves none works while the show's folder is missing" {
+  with_server(() => {
+    open_news(8)
+    record("a", ["0-3 0"])
+    remove_media_folder()
+    expect send("pat", "CLOSE news\nSTATUS news") == "OK\nOK repairing"
+    expect (receive("a"), receive("b")) == ("NEED news 4-7", "NEED news 0-7")
+    expect upload("a", "4-7") == "ERR down"
+    expect send("pat", "SALVAGE news 3") == "ERR broken"
+    expect send("pat", "SALVAGE news 4\nCUTS news") == "ERR down\nOK 0"
+  })
+}
+
+test "a show whose pieces have all been dropped gets its folder from its next piece" {
+  with_server(() => {
+    open_news(8)
+    record("a", ["0-7 0"])
+    lose(piece("a", "0-7 0"))
+    expect send("pat", "CLOSE news") == "OK"
+    expect receive("a") == "NEED news 0-7"
+
+    remove_media_folder()
+    expect upload("a", "0-7 0") == "OK\nENOUGH news"
+    expect play("pat") == "a0 a1 a2 a3 a4 a5 a6 a7"
+  })
+}
+
 test "a disk that comes and goes in the middle of requests costs no piece" (pauses: [u8; 6]) {
   with_server(() => {
     record_news()

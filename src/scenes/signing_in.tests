@@ -1,8 +1,11 @@
-// Signing in, opening a show, and how a connection ends.
+// Signing in, opening a show, how a request is read, and how a connection ends.
 import sim
 import tasks
 import server/scenarios { checkpoint, send_sigterm, start }
-import ./helpers/server { last_words, restart, send, sign_in_producer, token_of, with_server }
+import ./helpers/pieces { piece, publish_news }
+import ./helpers/server {
+  exchange, last_words, restart, send, sign_in_producer, token_of, with_server,
+}
 
 with scenarios
 
@@ -59,6 +62,31 @@ test "a line that isn't a command closes the connection, and the lines after it 
     expect last_words("first", "HELLO\nOPEN news 10 a b\n") == "ERR unknown"
     expect last_words("second", "{"x".repeat(5_000)}\nOPEN news 10 a b\n") == "ERR long"
     expect send("third", "SHOWS") == "OK 0"
+  })
+}
+
+test "a connection goes on after a request is refused, and a malformed one is bad at any stage" {
+  with_server(() => {
+    publish_news()
+    expect send("pat", "CUT news 5-4") == "ERR bad"
+    expect send("pat", "SALVAGE news x") == "ERR bad"
+    expect send("pat", "CUT news 7-8") == "ERR published"
+    expect send("pat", "PLAY film") == "ERR missing"
+    expect send("pat", "STATUS news") == "OK published"
+  })
+}
+
+test "a request may have a carriage return, extra spaces, and a checksum in capitals" {
+  with_server(() => {
+    expect send("pat", "PRODUCER {token_of("pat")}\r") == "OK"
+    expect send("a", "ENCODER {token_of("a")}\r") == "OK"
+    expect send("pat", "OPEN news 8 a b\r") == "OK"
+
+    whole = piece("a", "0-7 0")
+    header = whole.header().upper_ascii().replace("\n", "\r\n")
+    expect exchange("a", concat([header, whole.bytes()])) == "OK"
+    expect send("pat", "CLOSE  news\r") == "OK"
+    expect send("pat", "STATUS news\r") == "OK published"
   })
 }
 

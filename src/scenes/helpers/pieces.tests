@@ -2,7 +2,7 @@
 import codec
 import sha256
 import /src/frames { Span }
-import ./server { exchange, open_news }
+import ./server { exchange, open_news, send }
 
 pub data TestPiece { show: Text, label: Text, frames: List<Text> }
 
@@ -66,6 +66,14 @@ pub fn record_broken_news() {
   open_news(10)
   record("a", ["0-3 0", "6-9 7"])
   record("b", ["0-1 0", "4-5"])
+}
+
+// The show is published from a's two pieces.
+pub fn publish_news() {
+  open_news(8)
+  record("a", ["0-3 0", "4-7"])
+  record("b", ["0-7 0"])
+  expect send("pat", "CLOSE news") == "OK"
 }
 
 pub fn record_two_whole_feeds() {
