@@ -3,9 +3,9 @@ import net
 import server/listener
 import ./media { Away, Lost, Media }
 import ./piece { Checksum, Piece }
-import ./restore
 import ./show { Name, ShowId }
 import ./state { Clip, database, State }
+import ./wanted
 
 // The connections that are still to get the reply to a PLAY. They've been sent every earlier reply,
 // so if one is stopped for lack of memory, it can be told.
@@ -78,9 +78,9 @@ pub fn play(edit connection: listener.Connection, name: Name, media: Media) {
   unfinished[first.file.checksum] = first_piece else fail listener.EndReason.aborted
 
   for n, clip in playlist.clips {
-    invariant every wanted, waiting in unfinished {
+    invariant every key, waiting in unfinished {
       any Media.load(_, id, read) returned loaded {
-        id == playlist.id and read == wanted and identical(loaded, waiting)
+        id == playlist.id and read == key and identical(loaded, waiting)
       }
     }
 
@@ -93,7 +93,7 @@ pub fn play(edit connection: listener.Connection, name: Name, media: Media) {
   }
 }
 
-// Returns none if the clip's piece can't be played. If it's lost, its encoder is asked for it.
+// Returns none if the clip's piece can't be played. If it's lost, it becomes wanted.
 fn load(
   edit connection: listener.Connection,
   name: Name,
@@ -104,10 +104,10 @@ fn load(
   connection.reserve_memory(clip.file_size)
   piece = media.load(id, clip.file.checksum) catch e {
     Log.line("can't play {name}: {e}")
-    if e is Lost(_) | Away(_) { restore.update_ask(name, id, clip.file, media) }
+    if e is Lost(_) | Away(_) { wanted.recheck(name, id, clip.file, media) }
     return none
   }
 
-  restore.end_any_ask(name, id, clip.file, media)
+  wanted.recheck_if_listed(name, id, clip.file, media)
   piece
 }

@@ -2,6 +2,7 @@
 part state/reading
 part state/editing
 part state/dropping
+part state/wanted
 part state/cutting
 part state/clips
 part state/terms
@@ -17,7 +18,6 @@ import ./piece { Checksum }
 import ./rejection { Rejection }
 import ./repair { usual_lead_in, Needs }
 import ./show { Name, Show, ShowId, Stage }
-import ./wanted { Wanted }
 
 const max_shows = 100_000
 

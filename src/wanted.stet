@@ -1,66 +1,28 @@
-// The lost pieces that have stopped a PLAY, which their encoders are asked for. They aren't saved,
-// since the next PLAY would find them again.
-import server/store
-import ./frames { Span }
-import ./piece { Checksum }
+// A published show's piece is wanted from when a PLAY finds it lost, until its file is saved again
+// or found sound, or the show is deleted. Its encoder is asked for it meanwhile. The list of these
+// pieces is in state/wanted.stet.
+import server/rules
+import ./holds { Hold }
+import ./media { Media }
 import ./show { Name, ShowId }
+import ./state { database, PieceFile }
 
-// `change` is what its encoder's count of changes rose to when it was added.
-pub data WantedPiece { id: ShowId, show: Name, encoder: Name, span: Span, change: Int }
-
-// Feeds that have the very same piece share its file, so either can end the ask.
-type FileKey = (ShowId, Checksum)
-
-data WantedIndexes { encoder: store.Index<Text> }
-
-WantedIndexes is store.Indexes<FileKey, WantedPiece> {
-  fn add_keys(edit self, _key: FileKey, piece: WantedPiece) { @encoder.add(piece.encoder) }
+// Makes a piece wanted exactly if it's lost. The file is read again, and can't be saved until the
+// answer is noted, or the piece could become wanted just after it was restored.
+pub fn recheck(name: Name, id: ShowId, file: PieceFile, media: Media) {
+  {
+    _hold = Hold([:file(file.checksum)])
+    is_lost = media.needs_restoring(id, file.checksum)
+    database.change(rules.no_caller(), (state, tx) => {
+      tx.allow_when_full()
+      state.set_wanted(name, id, file, is_lost)
+    })
+  } catch e {
+    Log.line("can't update the ask for {file.span.to_word()} of {name}: {e}")
+  }
 }
 
-pub type Wanted {
-  pieces: store.Table<FileKey, WantedPiece, store.Unsaved, WantedIndexes> = store.Table(),
-  changes: store.Table<Text, Int, store.Unsaved> = store.Table(),  // for each encoder
-}
-
-pub Wanted is store.Tables
-
-pub fn Wanted.new() -> Wanted { Wanted {} }
-
-pub fn Wanted.has(self, id: ShowId, checksum: Checksum) -> Bool { @pieces.has((id, checksum)) }
-
-// Returns the pieces that an encoder is asked for, in order.
-pub fn Wanted.pieces_of(self, encoder: Str) -> List<WantedPiece> {
-  pieces = @pieces.all_with_key(it => it.encoder, encoder).values()
-  pieces.sorted_by(piece => (piece.show[..], piece.span.first))
-}
-
-// Rises whenever one of the encoder's pieces is added or removed.
-pub fn Wanted.count_changes(self, encoder: Str) -> Int { @changes.get(encoder) else 0 }
-
-pub fn Wanted.add(
-  edit self,
-  id: ShowId,
-  checksum: Checksum,
-  show: Name,
-  encoder: Name,
-  span: Span,
-) {
-  if @has(id, checksum) { return }
-  @note_change(encoder)
-  change = @count_changes(encoder)
-  @pieces.insert((id, checksum), WantedPiece { id, show, encoder, span, change })
-}
-
-pub fn Wanted.remove(edit self, id: ShowId, checksum: Checksum) {
-  piece = @pieces.get((id, checksum)) else return
-  @pieces.remove((id, checksum))
-  @note_change(piece.encoder)
-}
-
-pub fn Wanted.remove_show(edit self, id: ShowId) {
-  for (_, piece) in @pieces.remove_range(:under(id)) { @note_change(piece.encoder) }
-}
-
-fn Wanted.note_change(edit self, encoder: Str) {
-  @changes.put(encoder, @count_changes(encoder) + 1)
+// Call this for a file that has just been found sound, or saved.
+pub fn recheck_if_listed(name: Name, id: ShowId, file: PieceFile, media: Media) {
+  if database.state().wanted.has(id, file.checksum) { recheck(name, id, file, media) }
 }

@@ -74,7 +74,7 @@ test "a show whose folder is missing can be deleted, and a published one can be 
   })
 }
 
-// ## Asking for the piece that stops PLAY
+// ## Wanted pieces, which have stopped a PLAY
 
 fn publish_and_spoil() {
   publish_news()

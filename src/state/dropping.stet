@@ -1,4 +1,4 @@
-// Finds the pieces whose files have to be read back, and drops or asks for those that are lost.
+// Finds the pieces whose files have to be read back, and drops those that are lost.
 part of state
 
 // Says which saved piece is meant, and which file has its bytes.
@@ -66,15 +66,4 @@ pub fn State.drop_pieces(edit self, name: Name, id: ShowId, lost: [PieceFile]) -
 // Returns whether a show has had pieces dropped since `repair_changes` had this value.
 pub fn State.has_dropped_since(self, id: ShowId, changes: Int) -> Bool {
   @last_drops.get(id) is some(latest) and latest.change > changes
-}
-
-// Begins or ends the ask for a published show's piece, unless the show has been deleted.
-pub fn State.set_wanted(edit self, name: Name, id: ShowId, file: PieceFile, is_wanted: Bool) {
-  claim if (old self).is_valid() { @is_valid() }
-
-  if not is_wanted {
-    @wanted.remove(id, file.checksum)
-  } else if @shows.get(name) is some(found) and found.id == id {
-    @wanted.add(id, file.checksum, name, found.encoders[file.feed], file.span)
-  }
 }

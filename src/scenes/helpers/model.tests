@@ -72,10 +72,10 @@ pub fn Model.status(self) -> Text {
 
 // Returns the lines that an encoder is owed, after a request that found the status `was`.
 fn Model.notices(edit self, encoder: Encoder, was: Str) -> Text {
-  @repair_notices(encoder, was) + @restore_notices(encoder)
+  @repair_notices(encoder, was) + @wanted_notices(encoder)
 }
 
-fn Model.restore_notices(edit self, encoder: Encoder) -> Text {
+fn Model.wanted_notices(edit self, encoder: Encoder) -> Text {
   heard = @heard.filter(piece => piece.encoder == encoder)
   wanted = @wanted.filter(piece => piece.encoder == encoder).sorted_by(piece => piece.frames[0])
   @heard = @heard.filter(piece => piece.encoder != encoder) + wanted
@@ -360,7 +360,7 @@ fn Model.expect_playback(edit self, on_air: [(Int, Int)]) {
       @wanted.retain(it => it.encoder != piece.encoder or it.frames != piece.frames)
     }
 
-    told[feed].add(@restore_notices(piece.encoder))
+    told[feed].add(@wanted_notices(piece.encoder))
     if piece.is_lost { break }
     played.push(@frame(piece.encoder, frame))
   }
