@@ -4,8 +4,9 @@
 import server/rules
 import ./holds { Hold }
 import ./media { Media }
+import ./notices { Notices }
 import ./show { Name, ShowId }
-import ./state { database, PieceFile }
+import ./state { database, PieceFile, State }
 
 // Makes a piece wanted exactly if it's lost. The file is read again, and can't be saved until the
 // answer is noted, or the piece could become wanted just after it was restored.
@@ -25,4 +26,30 @@ pub fn recheck(name: Name, id: ShowId, file: PieceFile, media: Media) {
 // Call this for a file that has just been found sound, or saved.
 pub fn recheck_if_listed(name: Name, id: ShowId, file: PieceFile, media: Media) {
   if database.state().wanted.has(id, file.checksum) { recheck(name, id, file, media) }
+}
+
+// What one connection has been asked about wanted pieces. It's asked for each of them once.
+pub type WantedAsks {
+  encoder: Text,
+  open: Map<ShowId, Name> = Map(),  // the shows that it hasn't been told are over
+  seen_changes: Int = 0,            // the encoder's `Wanted.count_changes` when it last caught up
+}
+
+pub fn WantedAsks.new(encoder: Str) -> WantedAsks { WantedAsks { encoder } }
+
+pub fn WantedAsks.is_behind(self, state: State) -> Bool {
+  @seen_changes != state.wanted.count_changes(@encoder)
+}
+
+pub fn WantedAsks.catch_up(edit self, state: State) -> Notices {
+  pieces = state.wanted.pieces_of(@encoder)
+  shows = Map.of(pieces, piece => (piece.id, piece.show))
+  var notices = Notices.for_ended(@open, shows)
+  for piece in pieces {
+    if piece.change > @seen_changes { notices.add_need(piece.show, piece.span) }
+  }
+
+  @open = shows
+  @seen_changes = state.wanted.count_changes(@encoder)
+  notices
 }
