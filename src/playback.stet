@@ -1,26 +1,12 @@
 // Sends a published show, one piece at a time.
-import net
 import server/listener
 import ./media { Away, Lost, Media }
 import ./piece { Checksum, Piece }
+import ./rejection { Rejection }
 import ./show { Name, ShowId }
-import ./state { Clip, database, State }
+import ./starting { Starting }
+import ./state { Clip, database, Playlist, State }
 import ./wanted
-
-// The connections that are still to get the reply to a PLAY. They've been sent every earlier reply,
-// so if one is stopped for lack of memory, it can be told.
-shared port Starting = Players { add, remove }
-
-default Starting = Players {}
-
-type Players { sockets: Set<net.ConnId> = Set() }
-
-fn Players.add(edit self, socket: net.ConnId) { @sockets.add(socket) }
-
-fn Players.remove(edit self, socket: net.ConnId) -> Bool { @sockets.swap_remove(socket) }
-
-// Returns whether a connection that has ended was starting to play, and forgets it.
-pub fn was_starting(socket: net.ConnId) -> Bool { Starting.remove(socket) }
 
 // Sends "OK" and the number of frames, and then the frames.
 pub fn play(edit connection: listener.Connection, name: Name, media: Media) {
@@ -52,45 +38,51 @@ pub fn play(edit connection: listener.Connection, name: Name, media: Media) {
     Starting.add.calls.size == Starting.remove.calls.size
   }
 
+  // A connection that's refused goes on to other requests, so it's never left as starting.
+  claim if fails Rejection { Starting.add never called }
+
   // No clip is left out.
   claim if succeeds {
     last State.playlist returned list and listener.Connection.send.calls.size == 1 + list.clips.size
   }
 
-  connection.flush()
-  Starting.add(connection.socket)
-  playlist = database.state().playlist(name) catch e {
-    _ = Starting.remove(connection.socket)
-    fail e
-  }
-
-  // Cuts may split a piece into thousands of clips, so it stays in memory until the last of them.
-  // That's at most one piece for each feed.
-  var last_clips = Map<Checksum, Int>(), unfinished = Map<Checksum, Piece>()
-  for n, clip in playlist.clips { last_clips[clip.file.checksum] = n }
-
-  // The first piece is loaded before the reply, which becomes "ERR busy" if there's no memory for
-  // it. Just reserving the memory wouldn't do, since a reservation ends at the next send.
-  first = playlist.clips[0]
-  first_piece = load(edit connection, name, playlist.id, first, media)
-  _ = Starting.remove(connection.socket)
-  connection.send("OK {playlist.frame_count}\n")
-  unfinished[first.file.checksum] = first_piece else fail listener.EndReason.aborted
-
+  playlist = start(edit connection, name)
+  var cache = PieceCache(playlist.clips)
   for n, clip in playlist.clips {
-    invariant every key, waiting in unfinished {
+    invariant listener.Connection.send.calls.size == if n == 0 { 0 } else { 1 + n }
+    invariant every key, waiting in cache.pieces {
       any Media.load(_, id, read) returned loaded {
         id == playlist.id and read == key and identical(loaded, waiting)
       }
     }
 
-    checksum = clip.file.checksum
-    piece = unfinished.swap_remove(checksum)
-      else load(edit connection, name, playlist.id, clip, media)
-      else fail listener.EndReason.aborted  // The client would take an ERR for a frame.
+    found = cache.remove(clip) else load(edit connection, name, playlist.id, clip, media)
+
+    // The reply waits for the first piece, so that it can be "ERR busy" if there's no memory for
+    // that. Just reserving the memory wouldn't do, since a reservation ends at the next send.
+    if n == 0 { confirm(edit connection, playlist) }
+
+    piece = found else fail listener.EndReason.aborted  // The client would take an ERR for a frame.
     connection.send(piece.frames(clip.span))
-    if last_clips.get(checksum) != n { unfinished[checksum] = piece }
+    cache.keep_if_needed(n, clip, piece)
   }
+}
+
+// Returns what to play, and counts the connection as starting, unless the request is refused.
+fn start(edit connection: listener.Connection, name: Name) -> Playlist {
+  connection.flush()
+  state = database.state()
+  if state.show(name).stage is not :published { fail Rejection.pending }
+
+  Starting.add(connection.socket)
+  playlist = state.playlist(name) catch _ { panic("a published show has a splice list") }
+  if playlist.clips.is_empty() { panic("a show keeps at least one frame") }
+  playlist
+}
+
+fn confirm(edit connection: listener.Connection, playlist: Playlist) {
+  _ = Starting.remove(connection.socket)
+  connection.send("OK {playlist.frame_count}\n")
 }
 
 // Returns none if the clip's piece can't be played. If it's lost, it becomes wanted.
@@ -110,4 +102,25 @@ fn load(
 
   wanted.recheck_if_listed(name, id, clip.file, media)
   piece
+}
+
+// Cuts may split a piece into thousands of clips, so it stays in memory until the last of them.
+// That's at most one piece for each feed.
+type PieceCache {
+  last_clips: Map<Checksum, Int>,  // each piece's last place in the playlist
+  pieces: Map<Checksum, Piece> = Map(),
+}
+
+fn PieceCache.new(clips: [Clip]) -> PieceCache {
+  var last_clips = Map<Checksum, Int>()
+  for n, clip in clips { last_clips[clip.file.checksum] = n }
+
+  PieceCache { last_clips }
+}
+
+fn PieceCache.remove(edit self, clip: Clip) -> Piece? { @pieces.swap_remove(clip.file.checksum) }
+
+// Keeps the piece of the playlist's nth clip, if a later clip is from it too.
+fn PieceCache.keep_if_needed(edit self, n: Int, clip: Clip, take piece: Piece) {
+  if @last_clips.get(clip.file.checksum) != n { @pieces[clip.file.checksum] = piece }
 }

@@ -5,8 +5,8 @@ import server/config
 import server/listener
 import ./encoder
 import ./media { Media }
-import ./playback
 import ./producer
+import ./starting { Starting }
 import ./wire
 
 // What every connection is given.
@@ -64,7 +64,7 @@ fn sign_in(edit connection: listener.Connection, token: Str, tokens: config.Toke
 
 // The listener calls this whenever a connection ends, unless handle_connection returned normally.
 pub fn send_goodbye(socket: net.Conn, reason: listener.EndReason) {
-  was_starting = playback.was_starting(socket.id())
+  was_starting = Starting.remove(socket.id())
   match reason {
     :full => _ = Net.write(socket, "ERR busy\n")
     :stopped(:memory) if was_starting => _ = Net.write(socket, "ERR busy\n")
