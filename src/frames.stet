@@ -40,25 +40,25 @@ pub fn Span.without(self, others: [Span]) -> List<Span> {
 
   claim are_separate(result)
 
-  var gaps = List<Span>(), at = @first
+  var parts = List<Span>(), at = @first
   for done, other in others {
     invariant at >= @first
-      and are_separate(gaps)
-      and every gap in gaps { gap.end < at and gap.end < @end }
+      and are_separate(parts)
+      and every part in parts { part.end < at and part.end < @end }
     invariant every i in 0..done { others[i].end <= at }
     invariant if begin_in_order(others) {
       every frame: Int {
-        covers(gaps, frame) == (@first <= frame < min(at, @end) and not covers(others, frame))
+        covers(parts, frame) == (@first <= frame < min(at, @end) and not covers(others, frame))
       }
     }
 
     if other.first >= @end { break }
-    if at < other.first { gaps.push(Span { first: at, end: other.first }) }
+    if at < other.first { parts.push(Span { first: at, end: other.first }) }
     at = max(at, other.end)
   }
 
-  if at < @end { gaps.push(Span { first: at, end: @end }) }
-  gaps
+  if at < @end { parts.push(Span { first: at, end: @end }) }
+  parts
 }
 
 // Returns the same frames in order, with any spans that overlap or touch made into one.

@@ -10,10 +10,10 @@ import ./path
 
 // Of the frames that a feed lacks before a break, an ask takes this many. If the feed has more than
 // that in a row just before the break, it takes as many, so each follow-up doubles the way back.
-pub const usual_lead_in = 300
+pub const least_lead_in = 300
 
 // Returns the kept stretches of a show that no feed can play.
-pub fn breaks(feeds: [Feed], whole: Span, cuts: Cuts) -> List<Span> {
+pub fn find_breaks(feeds: [Feed], whole: Span, cuts: Cuts) -> List<Span> {
   require not feeds.is_empty()
 
   claim every frame: Int {
@@ -30,13 +30,13 @@ pub proof fn has_path_unless_broken(feeds: [Feed], frame_count: FrameCount, cuts
   require feeds.size > 0
 
   claim if path.shortest(feeds, frame_count, cuts) returns found {
-    if breaks(feeds, Span { first: 0, end: frame_count }, cuts) returns gaps {
-      (found is not none) == gaps.is_empty()
+    if find_breaks(feeds, Span { first: 0, end: frame_count }, cuts) returns breaks {
+      (found is not none) == breaks.is_empty()
     }
   }
 
-  if breaks(feeds, Span { first: 0, end: frame_count }, cuts) returns gaps {
-    prove gaps.is_empty() or covers(gaps, gaps[0].first)
+  if find_breaks(feeds, Span { first: 0, end: frame_count }, cuts) returns breaks {
+    prove breaks.is_empty() or covers(breaks, breaks[0].first)
   }
 }
 
@@ -90,34 +90,34 @@ pub spec fn is_next(feed: Feed, frame: Int, broken: Int, cuts: Cuts) -> Bool {
 
 // The frames that a feed lacks to play through a show's breaks.
 pub data Needs {
-  near: List<Span>,  // those in a break or in its lead-in, which the encoder is asked for
-  far: List<Span>,   // the rest, which only matter if a lead-in has no fresh point
+  near: List<Span>,      // those in a break or in its lead-in, which the encoder is asked for
+  withheld: List<Span>,  // the rest, which only matter if a lead-in has no fresh point
   breaks: List<Span>,
 }
 
 // This is the last near frame up to a break's first.
-pub spec fn Needs.is_last_for(self, gap: Span, frame: Int) -> Bool {
-  frame <= gap.first
+pub spec fn Needs.is_last_for(self, break_span: Span, frame: Int) -> Bool {
+  frame <= break_span.first
     and covers(@near, frame)
-    and every later in frame + 1..gap.first + 1 { not covers(@near, later) }
+    and every later in frame + 1..break_span.first + 1 { not covers(@near, later) }
 }
 
 pub fn needs(feeds: [Feed], number: Size, whole: Span, cuts: Cuts, lead_in: Size) -> Needs {
   require number < feeds.size
 
   claim every frame: Int {
-    (covers(result.near, frame) or covers(result.far, frame))
+    (covers(result.near, frame) or covers(result.withheld, frame))
       == is_needed(feeds[number], frame, feeds, whole, cuts)
   }
 
   claim every frame: Int {
     if is_needed(feeds[number], frame, feeds, whole, cuts) {
       covers(result.near, frame) == is_near(feeds[number], frame, feeds, whole, cuts, lead_in)
-        and covers(result.far, frame) != covers(result.near, frame)
+        and covers(result.withheld, frame) != covers(result.near, frame)
     }
   }
 
-  claim are_separate(result.near) and are_separate(result.far)
+  claim are_separate(result.near) and are_separate(result.withheld)
   claim are_breaks(result.breaks, feeds, whole, cuts)
 
   // A feed is asked for all that it lacks of a break, and for no frame that it has or that's cut.
@@ -130,39 +130,39 @@ pub fn needs(feeds: [Feed], number: Size, whole: Span, cuts: Cuts, lead_in: Size
   }
 
   // The frame that a feed lacks next is never left out, however short the lead-in.
-  claim every gap in result.breaks {
+  claim every break_span in result.breaks {
     every frame in whole.first..whole.end {
-      if lead_in > 0 and is_next(feeds[number], frame, gap.first, cuts) {
-        result.is_last_for(gap, frame)
+      if lead_in > 0 and is_next(feeds[number], frame, break_span.first, cuts) {
+        result.is_last_for(break_span, frame)
       }
     }
   }
 
   feed = feeds[number]
-  gaps = breaks(feeds, whole, cuts)
+  breaks = find_breaks(feeds, whole, cuts)
   (runs, holes) = (feed.runs(cuts), feed.holes(all_frames))
   totals = running_totals(feed, holes)
 
   // Each break has its own way and its own ask, which may go back past earlier breaks.
   var ways = List<Span>(), asks = List<Span>()
-  for done, gap in gaps {
-    invariant are_ways(ways, gaps[..done], feed, whole, cuts)
-    invariant are_asks(asks, gaps[..done], feed, whole, cuts, lead_in)
+  for done, break_span in breaks {
+    invariant are_ways(ways, breaks[..done], feed, whole, cuts)
+    invariant are_asks(asks, breaks[..done], feed, whole, cuts, lead_in)
 
-    first = max(way_start(feed, cuts, runs, gap.first), whole.first)
-    ways.push(Span { first, end: gap.end })
+    first = max(way_start(feed, cuts, runs, break_span.first), whole.first)
+    ways.push(Span { first, end: break_span.end })
     asks.push(Span {
-      first: max(first, lead_in_start(feed, holes, totals, gap.first, lead_in)),
-      end: gap.end,
+      first: max(first, lead_in_start(feed, holes, totals, break_span.first, lead_in)),
+      end: break_span.end,
     })
   }
 
   needed = difference(holes, difference([all_frames], ways))
-  far = difference(needed, asks)
+  withheld = difference(needed, asks)
   prove every frame: Int {
     covers(needed, frame) == is_needed(feed, frame, feeds, whole, cuts)
   } by {
-    is_needed_on_a_way(feeds, number, whole, cuts, gaps, ways, frame)
+    is_needed_on_a_way(feeds, number, whole, cuts, breaks, ways, frame)
   }
 
   prove every frame: Int {
@@ -170,20 +170,20 @@ pub fn needs(feeds: [Feed], number: Size, whole: Span, cuts: Cuts, lead_in: Size
       covers(asks, frame) == is_near(feed, frame, feeds, whole, cuts, lead_in)
     }
   } by {
-    is_near_in_an_ask(feed, feeds, whole, cuts, gaps, asks, lead_in, frame)
+    is_near_in_an_ask(feed, feeds, whole, cuts, breaks, asks, lead_in, frame)
   }
 
-  prove every gap in gaps {
+  prove every break_span in breaks {
     every frame in whole.first..whole.end {
-      if lead_in > 0 and is_next(feeds[number], frame, gap.first, cuts) {
-        covers(needed, frame) and not covers(far, frame)
+      if lead_in > 0 and is_next(feeds[number], frame, break_span.first, cuts) {
+        covers(needed, frame) and not covers(withheld, frame)
       }
     }
   } by {
-    next_is_near(feeds, number, whole, cuts, lead_in, frame, gap.first)
+    next_is_near(feeds, number, whole, cuts, lead_in, frame, break_span.first)
   }
 
-  Needs { near: difference(needed, far), far, breaks: gaps }
+  Needs { near: difference(needed, withheld), withheld, breaks }
 }
 
 // Returns where a feed's way to a broken frame begins, which is where its last run before it ends.
@@ -260,8 +260,8 @@ fn lead_in_start(feed: Feed, holes: [Span], totals: [Int], first: Frame, lead_in
 // ## Asking for more
 
 // Returns more to ask of an encoder whose lead-in has turned out to have no fresh point, and takes
-// that out of `withheld`, the frames that its earlier asks left out. It returns nothing while every
-// break is still waiting for a frame that has been asked for.
+// that out of `withheld`, the frames that its earlier asks left out, which may be more than a new
+// ask would. It returns nothing while every break is waiting for a frame that has been asked for.
 pub fn Needs.follow_up(self, edit withheld: List<Span>) -> List<Span> {
   proved require are_separate(@near) and are_separate(withheld)
 
@@ -274,31 +274,33 @@ pub fn Needs.follow_up(self, edit withheld: List<Span>) -> List<Span> {
   }
 
   // No break is left waiting for a frame that hasn't been asked for, and that's its only reason.
-  claim every gap in @breaks {
+  claim every break_span in @breaks {
     every frame: Int {
-      if @is_last_for(gap, frame) { not covers(withheld, frame) }
+      if @is_last_for(break_span, frame) { not covers(withheld, frame) }
     }
   }
 
-  claim result.is_empty() or any gap in @breaks {
-    any frame: Int { @is_last_for(gap, frame) and covers(old withheld, frame) }
+  claim result.is_empty() or any break_span in @breaks {
+    any frame: Int {
+      @is_last_for(break_span, frame) and covers(old withheld, frame)
+    }
   }
 
-  if not @breaks.any(gap => @waits_for(gap, withheld)) { return [] }
+  if not @breaks.any(break_span => @waits_for(break_span, withheld)) { return [] }
 
   still_withheld = difference(withheld, @near)
   difference(replace(edit withheld, still_withheld), withheld)
 }
 
 // Returns whether the last frame that's needed to get to a break's first is a withheld one.
-fn Needs.waits_for(self, gap: Span, withheld: [Span]) -> Bool {
+fn Needs.waits_for(self, break_span: Span, withheld: [Span]) -> Bool {
   proved require are_separate(@near) and are_separate(withheld)
 
-  claim result == any frame: Int { @is_last_for(gap, frame) and covers(withheld, frame) }
+  claim result == any frame: Int { @is_last_for(break_span, frame) and covers(withheld, frame) }
 
-  span = @near[..@near.partition_point(it => it.first <= gap.first)].last() else return false
-  frame = min(span.end - 1, gap.first)
-  prove @is_last_for(gap, frame)
+  span = @near[..@near.partition_point(it => it.first <= break_span.first)].last() else return false
+  frame = min(span.end - 1, break_span.first)
+  prove @is_last_for(break_span, frame)
   withheld.get(withheld.partition_point(it => it.end <= frame)) is some(it) and it.has(frame)
 }
 
@@ -355,8 +357,8 @@ pub spec fn is_answer(
 }
 
 // The needed frames are enough. If the encoders' own copies have a path, then so do the feeds, once
-// each encoder has sent what it has of them, near and far.
-pub proof fn asks_bridge_the_breaks(
+// each encoder has sent what it has of them, including those that were withheld at first.
+pub proof fn needed_frames_bridge_the_breaks(
   feeds: [Feed],
   originals: [Feed],
   repaired: [Feed],

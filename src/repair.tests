@@ -6,14 +6,14 @@ import ./tapes {
 
 fn whole_of(tapes: [Tape]) -> Span { Span { first: 0, end: tapes[0].size } }
 
-fn all_needs(tapes: [Tape], cut: [Int], lead_in: Size = usual_lead_in) -> List<Needs> {
+fn all_needs(tapes: [Tape], cut: [Int], lead_in: Size = least_lead_in) -> List<Needs> {
   feeds = feeds_of(tapes)
   List.filled_by(feeds.size, number => needs(feeds, number, whole_of(tapes), cuts_of(cut), lead_in))
 }
 
 fn words_for(spans: [Span]) -> Text { spans.map(span => span.to_word()).join(" ") }
 
-fn asks(drawings: [Str], cut: Str = "", lead_in: Size = usual_lead_in) -> List<Text> {
+fn asks(drawings: [Str], cut: Str = "", lead_in: Size = least_lead_in) -> List<Text> {
   all_needs(drawings.map(drawing => tape_of(drawing)), cut_in(cut), lead_in)
     .map(found => words_for(found.near))
 }
@@ -55,10 +55,10 @@ fn frames_in(spans: [Span]) -> List<Int> {
 
 fn expect_same_as_model(tapes: [Tape], cut: [Int], lead_in: Size) {
   broken = broken_frames(tapes, cut)
-  expect frames_in(breaks(feeds_of(tapes), whole_of(tapes), cuts_of(cut))) == broken
+  expect frames_in(find_breaks(feeds_of(tapes), whole_of(tapes), cuts_of(cut))) == broken
   expect broken.is_empty() == (fewest_switches(tapes, cut) is not none)
   for i, found in all_needs(tapes, cut, lead_in) {
-    expect frames_in(found.near + found.far).sorted() == needed_frames(tapes, i, cut)
+    expect frames_in(found.near + found.withheld).sorted() == needed_frames(tapes, i, cut)
     expect frames_in(found.near) == asked_frames(tapes, i, cut, lead_in)
   }
 }
@@ -73,8 +73,8 @@ test "every pair of four-frame feeds agrees with the model, with any cuts or non
 
 test "longer shows with more feeds agree with the model" (length: u8, extra_feeds: u8) {
   tapes = List.filled_by(2 + extra_feeds % 3, _ => random_tape(1 + length % 60))
-  expect_same_as_model(tapes, [], usual_lead_in)
-  expect_same_as_model(tapes, random_cut(tapes), usual_lead_in)
+  expect_same_as_model(tapes, [], least_lead_in)
+  expect_same_as_model(tapes, random_cut(tapes), least_lead_in)
 }
 
 // Returns what's been uploaded of a tape by an encoder that keeps dropping out.
@@ -113,7 +113,7 @@ test "if the encoders' own copies have a path, one round of repairs finds one" (
 // become `drawing`.
 fn follow_up_for(drawing: Str) -> Text {
   main = tape_of("F-----...F")
-  var withheld = copy all_needs([main, tape_of("F.........")], [], 2)[1].far
+  var withheld = copy all_needs([main, tape_of("F.........")], [], 2)[1].withheld
   words_for(all_needs([main, tape_of(drawing)], [], 2)[1].follow_up(edit withheld))
 }
 
@@ -136,7 +136,7 @@ test "follow-ups agree with the model, and end in a path if the encoders' copies
   cut: List<Int> = if each(false, true) { random_cut(originals) } else { [] }
   var tapes = originals.map(tape => with_dropouts(tape))
   var asked = all_needs(tapes, cut, lead_in).map(found => frames_in(found.near))
-  var withheld = all_needs(tapes, cut, lead_in).map(found => found.far)
+  var withheld = all_needs(tapes, cut, lead_in).map(found => found.withheld)
 
   loop {
     owed = [0, 1].flat_map(i => {
@@ -173,9 +173,8 @@ test "the rounds of a repair grow only with the logarithm of the show's length" 
     tapes[0][original.size - 1 - Sim.below(original.size)] = :hole
   }
 
-  Needs { near, far, .. } = copy all_needs(tapes, [], lead_in)[1]
-
-  var asks = near, withheld = far, rounds = 0
+  first_needs = all_needs(tapes, [], lead_in)[1]
+  var asks = copy first_needs.near, withheld = copy first_needs.withheld, rounds = 0
   while not asks.is_empty() {
     for frame in frames_in(asks) { tapes[1][frame] = original[frame] }
     asks = all_needs(tapes, [], lead_in)[1].follow_up(edit withheld)

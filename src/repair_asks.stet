@@ -64,8 +64,8 @@ fn RepairAsks.has_new_pieces(self, id: ShowId, state: State) -> Bool {
 
 fn RepairAsks.ask_afresh(edit self, state: State, name: Name) -> List<Span> {
   (show, feed) = @feed_of(state, name)
-  Needs { near, far, .. } = take state.needs(show, feed)
-  @withhold(state, show.id, feed, far)
+  Needs { near, withheld, .. } = take state.needs(show, feed)
+  @withhold(state, show.id, feed, withheld)
   near
 }
 

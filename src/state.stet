@@ -16,14 +16,14 @@ import ./frames { are_separate, begin_in_order, covers, Frame, FrameCount, Span 
 import ./path { Splice }
 import ./piece { Checksum }
 import ./rejection { Rejection }
-import ./repair { usual_lead_in, Needs }
+import ./repair { least_lead_in, Needs }
 import ./show { Name, Show, ShowId, Stage }
 
 const max_shows = 100_000
 
-// This is 27 hours of one-second pieces. It holds only while a show is recording, since asks can
-// split a repair into as many pieces as it has frames.
-const max_pieces_per_feed = 100_000
+// For each feed, which is 27 hours of one-second pieces. A repairing show has no such quota, since
+// asks can split a repair into as many pieces as it has frames.
+const max_pieces_while_recording = 100_000
 
 // A verified piece, whose bytes are in the file that its checksum names.
 pub data StoredPiece { label: Label, checksum: Checksum, size: Size }

@@ -58,7 +58,7 @@ test "a repairing show's feed takes a piece for each frame" {
   state.close_show("news", all_sound())
 
   place = state.place_for("news", "news-id", "a", state.show("news").span())
-  expect place.has_room and place.gaps.size == 300_000
+  expect place.has_room and place.holes.size == 300_000
 }
 
 // The feed has 100,000 one-frame pieces, with holes of some size before, between and after them.
@@ -76,12 +76,12 @@ test "however a full feed's pieces lie, there's room for a piece for each ask, w
 
   state.close_show("news", all_sound())
   place = state.place_for("news", "news-id", "a", state.show("news").span())
-  expect place.gaps == asks_of_a(state)
+  expect place.holes == asks_of_a(state)
   expect state.add_pieces(
     "news",
     "a",
     place,
-    place.gaps.map(gap => stored(gap.first, gap.end)),
+    place.holes.map(hole => stored(hole.first, hole.end)),
     all_sound(),
   )
   expect state.show("news").stage is :published
@@ -121,7 +121,7 @@ test "a full feed has room for each ask and follow-up, though another repairs so
   state.close_show("news", all_sound())
 
   first_needs = state.needs(state.show("news"), 1)
-  var asks = copy first_needs.near, withheld = copy first_needs.far
+  var asks = copy first_needs.near, withheld = copy first_needs.withheld
   state.pieces.insert(("news-id", 0, 3_400_000), stored(3_400_000, 3_600_000))
   while not asks.is_empty() {
     // Each repair would search the show, so they're added in batches, and not in the usual way.
@@ -178,9 +178,9 @@ test "a full feed's asks are shortened too, and it has room for a piece for each
 
   state.close_show("news", all_sound())
   needs = state.needs(state.show("news"), 0)
-  expect (needs.near.size, needs.far.size) == (100_000 + break_count, break_count)
+  expect (needs.near.size, needs.withheld.size) == (100_000 + break_count, break_count)
 
-  spans = needs.near + needs.far
+  spans = needs.near + needs.withheld
   for span in spans[1..] {
     state.pieces.insert(("news-id", 0, span.first), stored(span.first, span.end))
   }

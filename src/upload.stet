@@ -90,7 +90,7 @@ fn make_first_folder(id: ShowId, media: Media) -> Hold? {
 }
 
 fn save_new_frames(place: Place, piece: Piece, media: Media) -> List<StoredPiece> {
-  place.gaps.map(part => {
+  place.holes.map(part => {
     bytes = piece.encode_part(part)
     checksum = media.save(place.id, bytes)
     StoredPiece { label: piece.label.part(part), checksum, size: bytes.size }

@@ -1,9 +1,9 @@
 // Why the right frames are needed, why those are enough, and which of them are near a break.
 part of repair
 
-spec fn are_breaks(gaps: [Span], feeds: [Feed], whole: Span, cuts: Cuts) -> Bool {
-  are_separate(gaps) and every frame: Int {
-    covers(gaps, frame) == (whole.first <= frame < whole.end and is_broken(feeds, frame, cuts))
+spec fn are_breaks(breaks: [Span], feeds: [Feed], whole: Span, cuts: Cuts) -> Bool {
+  are_separate(breaks) and every frame: Int {
+    covers(breaks, frame) == (whole.first <= frame < whole.end and is_broken(feeds, frame, cuts))
   }
 }
 
@@ -111,13 +111,13 @@ proof fn reaches_back(
 }
 
 // Of the frames that the feed lacks, each way has those that are in its break or lead to it.
-spec fn are_ways(ways: [Span], gaps: [Span], feed: Feed, whole: Span, cuts: Cuts) -> Bool {
-  ways.size == gaps.size and every i in 0..gaps.size {
-    whole.first <= ways[i].first <= gaps[i].first
-      and ways[i].end == gaps[i].end
-      and every frame in whole.first..gaps[i].first {
+spec fn are_ways(ways: [Span], breaks: [Span], feed: Feed, whole: Span, cuts: Cuts) -> Bool {
+  ways.size == breaks.size and every i in 0..breaks.size {
+    whole.first <= ways[i].first <= breaks[i].first
+      and ways[i].end == breaks[i].end
+      and every frame in whole.first..breaks[i].first {
         if not feed.has(frame) {
-          (frame >= ways[i].first) == leads_to(feed, frame, gaps[i].first, cuts)
+          (frame >= ways[i].first) == leads_to(feed, frame, breaks[i].first, cuts)
         }
       }
   }
@@ -126,20 +126,20 @@ spec fn are_ways(ways: [Span], gaps: [Span], feed: Feed, whole: Span, cuts: Cuts
 // The same, except that each goes back only as far as its lead-in reaches.
 spec fn are_asks(
   asks: [Span],
-  gaps: [Span],
+  breaks: [Span],
   feed: Feed,
   whole: Span,
   cuts: Cuts,
   lead_in: Int,
 ) -> Bool {
-  asks.size == gaps.size and every i in 0..gaps.size {
-    asks[i].first <= gaps[i].first
-      and asks[i].end == gaps[i].end
-      and every frame in whole.first..gaps[i].first {
+  asks.size == breaks.size and every i in 0..breaks.size {
+    asks[i].first <= breaks[i].first
+      and asks[i].end == breaks[i].end
+      and every frame in whole.first..breaks[i].first {
         if not feed.has(frame) {
           (frame >= asks[i].first)
-            == (leads_to(feed, frame, gaps[i].first, cuts)
-              and is_in_reach(feed, frame, gaps[i].first, lead_in))
+            == (leads_to(feed, frame, breaks[i].first, cuts)
+              and is_in_reach(feed, frame, breaks[i].first, lead_in))
         }
       }
   }
@@ -150,20 +150,20 @@ proof fn is_needed_on_a_way(
   number: Size,
   whole: Span,
   cuts: Cuts,
-  gaps: [Span],
+  breaks: [Span],
   ways: [Span],
   frame: Int,
 ) {
   require number < feeds.size
-  require are_breaks(gaps, feeds, whole, cuts), are_ways(ways, gaps, feeds[number], whole, cuts)
+  require are_breaks(breaks, feeds, whole, cuts), are_ways(ways, breaks, feeds[number], whole, cuts)
 
   claim is_needed(feeds[number], frame, feeds, whole, cuts)
     == (covers(ways, frame) and not feeds[number].has(frame))
 
   // A frame in a break is needed for its own sake, and an earlier one for the break's first.
   if ways.find_where(way => way.first <= frame < way.end) is some(i) {
-    spec broken = max(frame, gaps[i].first)
-    prove covers(gaps, broken)
+    spec broken = max(frame, breaks[i].first)
+    prove covers(breaks, broken)
     prove feeds[number].has(frame) or leads_to(feeds[number], frame, broken, cuts)
   }
 }
@@ -173,17 +173,19 @@ proof fn is_near_in_an_ask(
   feeds: [Feed],
   whole: Span,
   cuts: Cuts,
-  gaps: [Span],
+  breaks: [Span],
   asks: [Span],
   lead_in: Size,
   frame: Int,
 ) {
-  require are_breaks(gaps, feeds, whole, cuts), are_asks(asks, gaps, feed, whole, cuts, lead_in)
+  require are_breaks(breaks, feeds, whole, cuts), are_asks(asks, breaks, feed, whole, cuts, lead_in)
   require whole.first <= frame < whole.end, not feed.has(frame)
 
   claim covers(asks, frame) == is_near(feed, frame, feeds, whole, cuts, lead_in)
 
-  prove every gap in gaps { covers(gaps, gap.first) and not covers(gaps, gap.first - 1) }
+  prove every break_span in breaks {
+    covers(breaks, break_span.first) and not covers(breaks, break_span.first - 1)
+  }
 }
 
 // The feed lacks nothing else on the way, so any lead-in takes this frame.

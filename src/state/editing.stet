@@ -1,15 +1,15 @@
 // Adds pieces to a feed, and removes those of a deleted show.
 part of state
 
-// Where a new piece would go, the pieces that already have some of its frames, and the stretches
-// that none of them has.
+// Where a new piece would go, the pieces that already have some of its frames, and the parts of the
+// feed's holes that it would fill.
 pub data Place {
   id: ShowId,
   feed: Size,
   span: Span,
   overlapped: List<StoredPiece>,
-  gaps: List<Span>,
-  has_room: Bool,  // whether the feed's quota allows a piece for each gap
+  holes: List<Span>,
+  has_room: Bool,  // whether the feed's quota allows a piece for each hole
 }
 
 // Fails unless this encoder may add those frames to the show. A show whose id is after `newest` was
@@ -26,8 +26,8 @@ pub fn State.place_for(self, name: Name, newest: ShowId, encoder: Str, span: Spa
   }
 
   claim if succeeds and are_well_filed(@pieces) {
-    are_gaps(result.gaps, @pieces, result.id, result.feed) and every frame: Int {
-      covers(result.gaps, frame)
+    are_vacant(result.holes, @pieces, result.id, result.feed) and every frame: Int {
+      covers(result.holes, frame)
         == (span.first <= frame < span.end
           and not has_frame(@pieces, result.id, result.feed, frame))
     }
@@ -43,25 +43,25 @@ pub fn State.place_for(self, name: Name, newest: ShowId, encoder: Str, span: Spa
   if span.end > found.frame_count { fail Rejection.bad }
 
   overlapped = @pieces_in(found.id, feed, span)
-  kept = overlapped.map(stored => stored.label.span)
-  gaps = span.without(kept)
+  filled = overlapped.map(stored => stored.label.span)
+  holes = span.without(filled)
   prove if are_well_filed(@pieces) {
-    every gap in gaps {
+    every hole in holes {
       every first: Int {
-        if @pieces.row((found.id, feed, first)) is some(stored) and overlaps(stored, gap) {
-          covers(gaps, max(first, gap.first))
-            and has_frame(@pieces, found.id, feed, max(first, gap.first))
+        if @pieces.row((found.id, feed, first)) is some(stored) and overlaps(stored, hole) {
+          covers(holes, max(first, hole.first))
+            and has_frame(@pieces, found.id, feed, max(first, hole.first))
         }
       }
     }
   }
 
-  has_room =
-    found.stage is :repairing or @count_pieces(found.id, feed) + gaps.size <= max_pieces_per_feed
-  Place { id: found.id, feed, span, overlapped, gaps, has_room }
+  has_room = found.stage is :repairing
+    or @count_pieces(found.id, feed) + holes.size <= max_pieces_while_recording
+  Place { id: found.id, feed, span, overlapped, holes, has_room }
 }
 
-// Saves a piece for each of the place's gaps, together with any publication that they allow.
+// Saves a piece for each of the place's holes, together with any publication that they allow.
 // Returns false, and saves nothing, if the place is out of date.
 pub fn State.add_pieces(
   edit self,
@@ -86,10 +86,10 @@ pub fn State.add_pieces(
   claim if succeeds and (old self).is_valid() { @is_valid() }
   claim if succeeds and result and (old self).is_valid() { @plays_only_from(name, sound) }
 
-  if added.map(stored => stored.label.span) != place.gaps { panic("each gap gets one piece") }
+  if added.map(stored => stored.label.span) != place.holes { panic("each hole gets one piece") }
   if @place_for(name, place.id, encoder, place.span) != place { return false }
   if not place.has_room { fail Rejection.full }
-  fill_gaps(edit @pieces, place, added)
+  fill_holes(edit @pieces, place, added)
   proof keeps_other_shows(self, old @pieces, place.id)
   if @show(name).stage is :repairing {
     if @may_need_follow_up(place) { @repair_changes += 1 }
@@ -101,12 +101,12 @@ pub fn State.add_pieces(
 
 // Counting every repair would have each encoder's connection list its broken shows each time.
 fn State.may_need_follow_up(self, place: Place) -> Bool {
-  nearby = @pieces_in(place.id, place.feed, place.span.widened(usual_lead_in))
-  repair.may_need_follow_up(Feed { pieces: nearby.map(it => it.label) }, place.span, usual_lead_in)
+  nearby = @pieces_in(place.id, place.feed, place.span.widened(least_lead_in))
+  repair.may_need_follow_up(Feed { pieces: nearby.map(it => it.label) }, place.span, least_lead_in)
 }
 
-fn fill_gaps(edit pieces: Pieces, place: Place, added: [StoredPiece]) {
-  proved require added.map(stored => stored.label.span) == place.gaps
+fn fill_holes(edit pieces: Pieces, place: Place, added: [StoredPiece]) {
+  proved require added.map(stored => stored.label.span) == place.holes
 
   claim pieces.has_same_origin(old pieces)
   claim only_adds_to(pieces, old pieces, place.id, place.feed)
@@ -114,15 +114,16 @@ fn fill_gaps(edit pieces: Pieces, place: Place, added: [StoredPiece]) {
     pieces.row((place.id, place.feed, stored.label.span.first)) == stored
   }
 
-  claim if are_well_filed(old pieces) and are_gaps(place.gaps, old pieces, place.id, place.feed) {
+  claim if are_well_filed(old pieces)
+      and are_vacant(place.holes, old pieces, place.id, place.feed) {
     are_well_filed(pieces)
   }
 
   for done, stored in added {
     invariant if are_well_filed(old pieces)
-        and are_gaps(place.gaps, old pieces, place.id, place.feed) {
+        and are_vacant(place.holes, old pieces, place.id, place.feed) {
       are_well_filed(pieces)
-        and every i in done..added.size { is_gap(place.gaps[i], pieces, place.id, place.feed) }
+        and every i in done..added.size { is_vacant(place.holes[i], pieces, place.id, place.feed) }
     }
 
     pieces.insert((place.id, place.feed, stored.label.span.first), stored)

@@ -27,7 +27,7 @@ pub fn State.breaks(self, found: Show) -> List<Span> {
   }
 
   (feeds, cuts) = (@feeds(found), @cuts(found.id))
-  repair.breaks(feeds, found.span(), cuts)
+  repair.find_breaks(feeds, found.span(), cuts)
 }
 
 pub fn State.needs(self, found: Show, feed: Size) -> Needs {
@@ -45,9 +45,9 @@ pub fn State.needs(self, found: Show, feed: Size) -> Needs {
     }
   }
 
-  claim are_separate(result.near) and are_separate(result.far)
+  claim are_separate(result.near) and are_separate(result.withheld)
 
-  repair.needs(@feeds(found), feed, found.span(), @cuts(found.id), usual_lead_in)
+  repair.needs(@feeds(found), feed, found.span(), @cuts(found.id), least_lead_in)
 }
 
 pub fn State.has_pieces(self, id: ShowId) -> Bool { @pieces.count_under(id) > 0 }

@@ -66,14 +66,14 @@ spec fn are_in_order(found: [StoredPiece]) -> Bool {
 }
 
 // None of a feed's pieces has any of these frames.
-spec fn is_gap(span: Span, pieces: Pieces, id: ShowId, feed: Int) -> Bool {
+spec fn is_vacant(span: Span, pieces: Pieces, id: ShowId, feed: Int) -> Bool {
   every first: Int {
     if pieces.row((id, feed, first)) is some(stored) { not overlaps(stored, span) }
   }
 }
 
-spec fn are_gaps(spans: [Span], pieces: Pieces, id: ShowId, feed: Int) -> Bool {
-  are_separate(spans) and every span in spans { is_gap(span, pieces, id, feed) }
+spec fn are_vacant(spans: [Span], pieces: Pieces, id: ShowId, feed: Int) -> Bool {
+  are_separate(spans) and every span in spans { is_vacant(span, pieces, id, feed) }
 }
 
 // Every piece that was there still is, and any new ones are in this feed.

@@ -149,9 +149,9 @@ fn Model.receive_piece(edit self, encoder: Encoder, frames: [Int]) -> Text {
   @drop_pieces(overlapped.filter(piece => piece.is_lost))
 
   feed = Int(encoder)
-  for gap in runs_of(frames.filter(frame => @sent[feed][frame] is :hole)) {
-    for frame in gap { @sent[feed][frame] = @originals[feed][frame] }
-    @saved.push(SavedPiece { encoder, frames: gap })
+  for hole in runs_of(frames.filter(frame => @sent[feed][frame] is :hole)) {
+    for frame in hole { @sent[feed][frame] = @originals[feed][frame] }
+    @saved.push(SavedPiece { encoder, frames: hole })
   }
 
   @assemble()
