@@ -95,12 +95,15 @@ test "a feed that dropped out agrees with the model, whatever the lead-in" (leng
 }
 
 // The encoders' own copies have holes too, so each may be able to send only some of what's needed.
-test "if the encoders' own copies have a path, one round of repairs finds one" (length: u8) {
+test "in a show that's shorter than a lead-in, the first asks are enough for any path" (
+  length: u8,
+) {
   originals = List.filled_by(3, _ => random_tape(1 + length % 30))
   cut: List<Int> = if each(false, true) { random_cut(originals) } else { [] }
   var uploads =
     originals.map(tape => tape.map(cell => if Sim.below(4) == 0 { Cell.hole } else { cell }))
   for i, found in all_needs(uploads, cut) {
+    expect found.withheld == []
     for frame in frames_in(found.near) { uploads[i][frame] = originals[i][frame] }
   }
 

@@ -18,7 +18,7 @@ test "a show has up to 16 feeds" {
   expect Show("news-id", 8, encoders) fails :bad
 }
 
-test "a feed takes 100,000 pieces, and an upload counts once for each hole that it fills" {
+test "a recording takes 100,000 pieces a feed, and an upload counts once for each hole it fills" {
   var state = State {}
   state.open_show("news", Show("news-id", 200_000, ["a", "b"]))
   for n in 0..99_998 {
@@ -38,105 +38,6 @@ test "a feed takes 100,000 pieces, and an upload counts once for each hole that 
 
   place = state.place_for("news", "news-id", "a", Span { first: 5, end: 6 })
   expect state.add_pieces("news", "a", place, [stored(5, 6)], all_sound()) fails :full
-}
-
-test "a feed that's at its quota can send the frame that it's asked for" {
-  var state = State {}
-  state.open_show("news", Show("news-id", 100_001, ["a", "b"]))
-  for n in 0..100_000 { state.pieces.insert(("news-id", 0, n), stored(n, n + 1)) }
-  state.close_show("news", all_sound())
-
-  last = Span { first: 100_000, end: 100_001 }
-  expect asks_of_a(state) == [last]
-  expect state.place_for("news", "news-id", "a", last).has_room
-}
-
-test "a repairing show's feed takes a piece for each frame" {
-  var state = State {}
-  state.open_show("news", Show("news-id", 600_000, ["a", "b"]))
-  for n in 1..600_000 by 2 { state.pieces.insert(("news-id", 0, n), stored(n, n + 1)) }
-  state.close_show("news", all_sound())
-
-  place = state.place_for("news", "news-id", "a", state.show("news").span())
-  expect place.has_room and place.holes.size == 300_000
-}
-
-// The feed has 100,000 one-frame pieces, with holes of some size before, between and after them.
-test "however a full feed's pieces lie, there's room for a piece for each ask, which publishes it" {
-  set_time_limit(120s)
-  (before, between, after) = (each(0, 3), each(0, 1), each(1, 5))
-  frame_count = before + 100_000 + 99_999 * between + after
-
-  var state = State {}
-  state.open_show("news", Show("news-id", frame_count, ["a", "b"]))
-  for n in 0..100_000 {
-    first = before + n * (1 + between)
-    state.pieces.insert(("news-id", 0, first), stored(first, first + 1))
-  }
-
-  state.close_show("news", all_sound())
-  place = state.place_for("news", "news-id", "a", state.show("news").span())
-  expect place.holes == asks_of_a(state)
-  expect state.add_pieces(
-    "news",
-    "a",
-    place,
-    place.holes.map(hole => stored(hole.first, hole.end)),
-    all_sound(),
-  )
-  expect state.show("news").stage is :published
-}
-
-test "a full feed has room for a piece for each ask, when the most cuts split them" {
-  set_time_limit(120s)
-  var state = State {}
-  state.open_show("news", Show("news-id", 400_003, ["a", "b"]))
-  for first in 3..400_003 by 4 {
-    state.pieces.insert(("news-id", 0, first), stored(first, first + 1))
-  }
-
-  ranges = List.filled_by(10_000, n => Span { first: 4 * n + 1, end: 4 * n + 2 })
-  state.change_cuts("news", :cut, ranges, all_sound())
-  state.close_show("news", all_sound())
-  asks = asks_of_a(state)
-  expect asks.size == 110_001
-
-  // Each repair would search the show, so only the last is added in the usual way.
-  for span in asks[1..] {
-    state.pieces.insert(("news-id", 0, span.first), stored(span.first, span.end))
-  }
-
-  place = state.place_for("news", "news-id", "a", asks[0])
-  expect state.add_pieces("news", "a", place, [stored(0, 1)], all_sound())
-  expect state.show("news").stage is :published
-}
-
-// Feed b has no fresh point in its lead-ins, and a repairs a break that b was already asked about.
-test "a full feed has room for each ask and follow-up, though another repairs some of its breaks" {
-  set_time_limit(120s)
-  var state = State {}
-  state.open_show("news", Show("news-id", 3_600_000, ["a", "b"]))
-  for n in 0..3_400_000 by 1000 { state.pieces.insert(("news-id", 0, n), stored(n, n + 990)) }
-  for n in 3_400_000..3_600_000 by 2 { state.pieces.insert(("news-id", 1, n), stored(n, n + 1)) }
-  state.close_show("news", all_sound())
-
-  first_needs = state.needs(state.show("news"), 1)
-  var asks = copy first_needs.near, withheld = copy first_needs.withheld
-  state.pieces.insert(("news-id", 0, 3_400_000), stored(3_400_000, 3_600_000))
-  while not asks.is_empty() {
-    // Each repair would search the show, so they're added in batches, and not in the usual way.
-    later = asks.split_off(min(asks.size, 3_400))
-    for span in asks {
-      expect state.place_for("news", "news-id", "b", span).has_room
-      var piece = stored(span.first, span.end)
-      if span.first % 1000 != 0 { piece.label = Label { span, fresh: [] } }
-      state.pieces.insert(("news-id", 1, span.first), piece)
-    }
-
-    asks = later + state.needs(state.show("news"), 1).follow_up(edit withheld)
-  }
-
-  expect state.breaks(state.show("news")) == []
 }
 
 // Each frame that b sends moves its lead-in back by one, and a new connection hears that first. So
@@ -159,35 +60,121 @@ test "an encoder that's cut off after each answer may be asked for its frames on
   expect state.count_pieces("news-id", 1) == 1_699
 }
 
-// Feed a has every other one of the first 200,000 frames, and then drops out. Feed b has 399 of
-// each 400 frames after that, so each of its holes would split a's last hole twice.
-test "a full feed's asks are shortened too, and it has room for a piece for each, and each follow-up" {
-  set_time_limit(120s)
-  break_count = each(5_000, 5_001)
-  frame_count = 200_000 + 400 * break_count
+// ## Repairs
+// `State.place_for` claims that a repair always has room. These tests check what it doesn't say:
+// which frames are asked for, and that the answers are saved and complete the show.
 
-  var state = State {}
-  state.open_show("news", Show("news-id", frame_count, ["a", "b"]))
-  for first in 1..200_000 by 2 {
-    state.pieces.insert(("news-id", 0, first), stored(first, first + 1))
-  }
+const full_feed = 100_000  // the most pieces that a feed can have when its recording ends
 
-  for first in 200_000..frame_count by 400 {
-    state.pieces.insert(("news-id", 1, first), stored(first, first + 399))
-  }
+// Has feed a send these frames, and expects that this publishes the show.
+fn expect_published_by(edit state: State, span: Span) {
+  place = state.place_for("news", "news-id", "a", span)
+  added = place.holes.map(hole => stored(hole.first, hole.end))
+  expect state.add_pieces("news", "a", place, added, all_sound())
+  expect state.show("news").stage is :published
+}
 
-  state.close_show("news", all_sound())
-  needs = state.needs(state.show("news"), 0)
-  expect (needs.near.size, needs.withheld.size) == (100_000 + break_count, break_count)
-
-  spans = needs.near + needs.withheld
-  for span in spans[1..] {
+// The same, with a piece for each answer. Each would search the show, so only the one that comes
+// last is added in the usual way.
+fn expect_published_by_each(edit state: State, answers: [Span]) {
+  for span in answers[1..] {
     state.pieces.insert(("news-id", 0, span.first), stored(span.first, span.end))
   }
 
-  place = state.place_for("news", "news-id", "a", spans[0])
-  expect state.add_pieces("news", "a", place, [stored(0, 1)], all_sound())
-  expect state.show("news").stage is :published
+  expect_published_by(edit state, answers[0])
+}
+
+// The feed's pieces have one frame each, with holes of some size before, between and after them.
+test "however a full feed's pieces lie, it's asked for its holes, and filling them publishes it" {
+  set_time_limit(120s)
+  (before, between, after) = (each(0, 3), each(0, 1), each(1, 5))
+  frame_count = before + full_feed + (full_feed - 1) * between + after
+
+  var state = State {}
+  state.open_show("news", Show("news-id", frame_count, ["a", "b"]))
+  for n in 0..full_feed {
+    first = before + n * (1 + between)
+    state.pieces.insert(("news-id", 0, first), stored(first, first + 1))
+  }
+
+  state.close_show("news", all_sound())
+  (asks, whole) = (asks_of_a(state), state.show("news").span())
+  expect asks == state.place_for("news", "news-id", "a", whole).holes
+  expect asks.last() == Span { first: frame_count - after, end: frame_count }
+  expect_published_by(edit state, whole)
+}
+
+test "a repair is saved though its feed has far more pieces than a recording allows" {
+  set_time_limit(120s)
+  var state = State {}
+  state.open_show("news", Show("news-id", 600_000, ["a", "b"]))
+  for n in 1..600_000 by 2 { state.pieces.insert(("news-id", 0, n), stored(n, n + 1)) }
+  state.close_show("news", all_sound())
+
+  expect_published_by(edit state, Span { first: 0, end: 600_000 })
+  expect state.count_pieces("news-id", 0) == 600_000
+}
+
+// Feed a has only the last of each four frames, and the second of them is cut.
+test "each of the most cuts splits an ask in two, and the answers publish the show" {
+  var state = State {}
+  state.open_show("news", Show("news-id", 40_000, ["a", "b"]))
+  for n in 3..40_000 by 4 { state.pieces.insert(("news-id", 0, n), stored(n, n + 1)) }
+
+  ranges = List.filled_by(10_000, n => Span { first: 4 * n + 1, end: 4 * n + 2 })
+  state.change_cuts("news", :cut, ranges, all_sound())
+  state.close_show("news", all_sound())
+  asks = asks_of_a(state)
+  expect asks == List.filled_by(20_000, n => Span { first: 2 * n, end: 2 * n + 1 })
+  expect_published_by_each(edit state, asks)
+}
+
+// Feed a has every other frame until it's full, and then drops out. Feed b has 399 of each 400
+// frames after that.
+test "a full feed's asks are shortened too, and its answers publish the show" {
+  set_time_limit(120s)
+  starts = List.filled_by(10, n => 2 * full_feed + 400 * n)
+
+  var state = State {}
+  state.open_show("news", Show("news-id", 2 * full_feed + 400 * starts.size, ["a", "b"]))
+  for n in 1..2 * full_feed by 2 { state.pieces.insert(("news-id", 0, n), stored(n, n + 1)) }
+  for n in starts { state.pieces.insert(("news-id", 1, n), stored(n, n + 399)) }
+  state.close_show("news", all_sound())
+
+  needs = state.needs(state.show("news"), 0)
+  expect needs.near[full_feed..] == starts.map(n => Span { first: n + 99, end: n + 400 })
+  expect needs.withheld == starts.map(n => Span { first: n, end: n + 99 })
+  expect_published_by_each(edit state, needs.near + needs.withheld)
+}
+
+// Feed a has lost the end of each 1,000 frames, and all of the tail, of which b has every other
+// frame. Feed b has no fresh point in its first lead-ins. slow/most_asks.py does this at full size.
+test "a feed's follow-ups mend every break, though another repairs some that it was asked about" {
+  (break_count, tail, frame_count) = (20, 20_000, 21_000)
+
+  var state = State {}
+  state.open_show("news", Show("news-id", frame_count, ["a", "b"]))
+  for n in 0..tail by 1000 { state.pieces.insert(("news-id", 0, n), stored(n, n + 990)) }
+  for n in tail..frame_count by 2 { state.pieces.insert(("news-id", 1, n), stored(n, n + 1)) }
+  state.close_show("news", all_sound())
+
+  first_needs = state.needs(state.show("news"), 1)
+  var asks = copy first_needs.near, withheld = copy first_needs.withheld
+  state.pieces.insert(("news-id", 0, tail), stored(tail, frame_count))
+  while not asks.is_empty() {
+    // The answers come in batches, so that follow-ups arrive while earlier asks are still open.
+    later = asks.split_off(min(asks.size, break_count))
+    for span in asks {
+      expect state.place_for("news", "news-id", "b", span).holes == [span]
+      var piece = stored(span.first, span.end)
+      if span.first % 1000 != 0 { piece.label = Label { span, fresh: [] } }
+      state.pieces.insert(("news-id", 1, span.first), piece)
+    }
+
+    asks = later + state.needs(state.show("news"), 1).follow_up(edit withheld)
+  }
+
+  expect state.breaks(state.show("news")) == []
 }
 
 // ## The rules

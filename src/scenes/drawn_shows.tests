@@ -78,8 +78,8 @@ test "the server agrees with a model, through repairs, cuts, losses and restarts
     model.lose_and_resend()
     for step in steps { model.take_step(step) }
 
-    // If the encoders' own copies have a path, one round of repairs is enough, and one more for
-    // each lost piece that may yet be found.
+    // This show is shorter than a lead-in, so it needs no follow-ups. If the encoders' own copies
+    // have a path, one round finds it, with one more for each lost piece that may yet be found.
     model.take_step(:close)
     model.lose_and_resend()
     for _ in 0..=model.saved.count(piece => piece.is_lost) {
