@@ -8,6 +8,19 @@ fn stored(first: Int, end: Int) -> StoredPiece {
 
 fn all_sound() -> Set<Checksum> { Set.of([stored(0, 1).checksum]) }
 
+// Opens a show, in which a has sent every `step`th frame as a piece of its own. A scene would take
+// minutes to upload as many as some tests need, so only their labels are saved.
+pub fn record_labels(edit state: State, name: Name, frame_count: Int, step: Int = 1) -> ShowId {
+  id = "{name}-id"
+  state.open_show(name, Show(id, frame_count, ["a", "b"]))
+  for n in 0..frame_count by step {
+    place = state.place_for(name, id, "a", Span { first: n, end: n + 1 })
+    expect state.add_pieces(name, "a", place, [stored(n, n + 1)], Set())
+  }
+
+  id
+}
+
 fn asks_of_a(state: State) -> List<Span> { state.needs(state.show("news"), 0).near }
 
 // ## Quotas
