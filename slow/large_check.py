@@ -9,13 +9,13 @@ import time
 from concurrent.futures import ThreadPoolExecutor
 
 sys.path.insert(0, os.path.join(os.path.dirname(os.path.abspath(__file__)), "..", "test"))
-from client import Client, piece, server, spoil
+from client import Client, largest_piece, piece, server, spoil
 
 PIECES = 48
 
 
 def large(encoder, number):
-    return piece("news", number, [encoder.encode() * ((64 << 20) - 20)], [] if number else [0])
+    return largest_piece("news", number, [] if number else [0], filling=encoder.encode())
 
 
 with server():

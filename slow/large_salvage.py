@@ -6,23 +6,15 @@ is the number of feeds, from 2 (the default) to 16.
 """
 import os
 import sys
-import time
 
 sys.path.insert(0, os.path.join(os.path.dirname(os.path.abspath(__file__)), "..", "test"))
-from client import ENCODERS, Client, ask_together, framed, piece, server
+from client import ENCODERS, Client, ask_together, framed, piece, server, timed
 
 FEEDS = ENCODERS[: int(sys.argv[1]) if sys.argv[1:] else 2]
 STEP = 10 * len(FEEDS) + 1  # The feeds take turns at the frames, and all lose the last of each step.
 FRAMES = 10_000 * STEP
 KEPT = [n for n in range(FRAMES) if n % STEP < STEP - 1]
 BREAKS = [f"{n}-{n}" for n in range(STEP - 1, FRAMES, STEP)]
-
-
-def timed(name, work):
-    began = time.monotonic()
-    result = work()
-    print(f"{name}: {time.monotonic() - began:.2f} s", flush=True)
-    return result
 
 
 def upload(client, number):

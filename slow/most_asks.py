@@ -9,28 +9,20 @@ import os
 import sys
 
 sys.path.insert(0, os.path.join(os.path.dirname(os.path.abspath(__file__)), "..", "test"))
-from client import Client, ask_together, piece, server
+from client import Client, ask_together, needed_span, news_piece, server
 
 FRAMES, TAIL = 3_600_000, 3_400_000
 
 
-def frames(first, last, fresh):
-    return piece("news", first, [b""] * (last - first + 1), fresh)
-
-
 def from_b(first, last):
     fresh = [n for n in range(first, last + 1) if n % (1000 if n < TAIL else 2) == 0]
-    return frames(first, last, fresh)
-
-
-def span_of(notice):
-    return tuple(map(int, notice.removeprefix("NEED news ").split("-")))
+    return news_piece(first, last, fresh)
 
 
 with server():
     assert Client("PRODUCER", "pat").ask(f"OPEN news {FRAMES} a b") == "OK"
     pieces = {
-        "a": [frames(n, n + 989, [n]) for n in range(0, TAIL, 1000)],
+        "a": [news_piece(n, n + 989, [n]) for n in range(0, TAIL, 1000)],
         "b": [from_b(n, n) for n in range(TAIL, FRAMES, 2)],
     }
     for encoder in "ab":
@@ -38,13 +30,13 @@ with server():
     assert Client("PRODUCER", "pat").ask("CLOSE news") == "OK"
 
     b = Client("ENCODER", "b")
-    heard = [span_of(b.notice()) for _ in range(103_400)]
-    assert Client("ENCODER", "a").upload(frames(TAIL, FRAMES - 1, [TAIL])) == "OK"
+    heard = [needed_span(b.notice()) for _ in range(103_400)]
+    assert Client("ENCODER", "a").upload(news_piece(TAIL, FRAMES - 1, [TAIL])) == "OK"
 
     # One piece stands for all the odd frames, since it counts the same.
     asks = collections.deque([span for span in heard if span[0] < TAIL] + [(TAIL, FRAMES - 1)])
     while asks or (notice := b.notice()) != "ENOUGH news":
-        span = asks.popleft() if asks else span_of(notice)
+        span = asks.popleft() if asks else needed_span(notice)
         assert b.upload(from_b(*span)) == "OK", span
 
     assert Client("PRODUCER", "pat").ask("STATUS news") == "OK published"

@@ -7,36 +7,21 @@ is the number of feeds, from 2 (the default) to 16.
 import os
 import sys
 import time
-from concurrent.futures import ThreadPoolExecutor
 
 sys.path.insert(0, os.path.join(os.path.dirname(os.path.abspath(__file__)), "..", "test"))
-from client import ENCODERS, Client, framed, piece, server
+from client import ENCODERS, Client, ask_together, framed, piece, server, timed
 
 PIECES = 100_000
-CONNECTIONS = 32
 FEEDS = ENCODERS[: int(sys.argv[1]) if sys.argv[1:] else 2]
 FRAMES = PIECES * len(FEEDS)
-
-
-def timed(name, work):
-    began = time.monotonic()
-    result = work()
-    print(f"{name}: {time.monotonic() - began:.2f} s", flush=True)
-    return result
 
 
 def one_frame(number):
     return piece("news", number, [str(number).encode()], [number])
 
 
-def upload_all(feed, numbers):
-    def upload_share(share):
-        client = Client("ENCODER", feed)
-        for number in numbers[share::CONNECTIONS]:
-            assert client.upload(one_frame(number)) == "OK"
-
-    with ThreadPoolExecutor(CONNECTIONS) as pool:
-        list(pool.map(upload_share, range(CONNECTIONS)))
+def upload(client, number):
+    return client.upload(one_frame(number))
 
 
 with server():
@@ -44,7 +29,8 @@ with server():
     assert Client("PRODUCER", "pat").ask(f"OPEN news {FRAMES} {' '.join(FEEDS)}") == "OK"
     for i, feed in enumerate(FEEDS):
         numbers = range(i or len(FEEDS), FRAMES, len(FEEDS))
-        timed(f"uploading feed {feed}", lambda: upload_all(feed, numbers))
+        replies = timed(f"uploading {feed}", lambda: ask_together("ENCODER", feed, numbers, upload))
+        assert set(replies) == {"OK"}
 
     producer = Client("PRODUCER", "pat")
     assert Client("ENCODER", "b").upload(one_frame(0)) == "ERR full"

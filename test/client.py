@@ -9,11 +9,13 @@ import os
 import socket
 import struct
 import subprocess
+import time
 from concurrent.futures import ThreadPoolExecutor
 
 PORT = int(os.environ["PORT"])
 ENCODERS = "abcdefghijklmnop"
 CONNECTIONS = 32
+MAX_PIECE_SIZE = 64 << 20
 
 
 def token(name):
@@ -47,6 +49,28 @@ def framed(frames):
 def piece(show, first, frames, fresh):
     label = " ".join([show, f"{first}-{first + len(frames) - 1}", *map(str, fresh)])
     return label.encode() + b"\n" + framed(frames)
+
+
+def news_piece(first, last, fresh, frame=b""):
+    """Returns a piece of the show "news", whose frames are all alike."""
+    return piece("news", first, [frame] * (last - first + 1), fresh)
+
+
+def largest_piece(show, first, fresh, count=1, filling=b"x"):
+    """Returns a piece of exactly the largest size. All of its frames but the last are empty."""
+    frames = [b""] * count
+    frames[-1] = filling * (MAX_PIECE_SIZE - len(piece(show, first, frames, fresh)))
+    return piece(show, first, frames, fresh)
+
+
+def frames_in(data):
+    """Returns a piece without its label, which is what PLAY sends of it."""
+    return data.partition(b"\n")[2]
+
+
+def needed_span(notice):
+    """Returns the first and last frames that a NEED line about "news" asks for."""
+    return tuple(map(int, notice.removeprefix("NEED news ").split("-")))
 
 
 def file_of(data):
@@ -113,3 +137,13 @@ def ask_together(role, name, items, request):
 
     with ThreadPoolExecutor(CONNECTIONS) as pool:
         return [reply for replies in pool.map(ask_share, range(CONNECTIONS)) for reply in replies]
+
+
+def timed(name, work, limit=None):
+    """Prints how long the work took, which has to be under any limit, and returns its result."""
+    began = time.monotonic()
+    result = work()
+    seconds = time.monotonic() - began
+    print(f"{name}: {seconds:.2f} s", flush=True)
+    assert limit is None or seconds < limit, name
+    return result

@@ -2,16 +2,11 @@
 """Loses real files, of the largest size, makes some that can't be read, and takes media/ away."""
 import os
 
-from client import Client, file_of, framed, piece, server, spoil
-
-
-def largest(show, filling):
-    frame = filling * ((64 << 20) - len(piece(show, 0, [b""], [0])))
-    return piece(show, 0, [frame], [0]), frame
+from client import Client, file_of, frames_in, largest_piece, piece, server, spoil
 
 
 def lose_and_restore(producer, a, b):
-    (from_a, _), (from_b, frame) = largest("news", b"a"), largest("news", b"b")
+    from_a, from_b = (largest_piece("news", 0, [0], filling=filling) for filling in (b"a", b"b"))
     assert producer.ask("OPEN news 1 a b") == "OK"
     assert (a.upload(from_a), b.upload(from_b)) == ("OK", "OK")
 
@@ -28,7 +23,7 @@ def lose_and_restore(producer, a, b):
     assert a.upload(from_a) == "ERR published"
     assert [b.upload(from_b), b.upload(from_b)] == ["OK", "ERR published"]
     assert (a.notices, b.notices) == ([], ["ENOUGH news"])
-    producer.expect_playback("news", 1, [framed([frame])])
+    producer.expect_playback("news", 1, [frames_in(from_b)])
 
 
 def cannot_read(producer, a, b):

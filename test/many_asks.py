@@ -2,7 +2,7 @@
 """Checks that an encoder can go on recording while it's asked about many broken shows."""
 import time
 
-from client import Client, ask_together, piece, server
+from client import Client, ask_together, largest_piece, piece, server
 
 BROKEN = [f"{n:064}" for n in range(99_000)]
 ASKS = [f"NEED {name} 0-0" for name in BROKEN]
@@ -18,8 +18,7 @@ def break_shows():
 def upload_before_reading():
     """Neither the asks nor the piece fit in the sockets, so the server has to read as it sends."""
     encoder = Client("ENCODER", "a", is_remote=True)
-    largest = piece("live", 0, [b"x" * ((64 << 20) - len(piece("live", 0, [b""], [0])))], [0])
-    assert encoder.upload(largest) == "OK"
+    assert encoder.upload(largest_piece("live", 0, [0])) == "OK"
     assert [encoder.notice() for _ in ASKS] == ASKS
 
 

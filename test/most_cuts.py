@@ -1,9 +1,8 @@
 #!/usr/bin/env python3
 """Makes the most cuts: in the largest pieces, which mustn't be read for each splice, and by SALVAGE."""
-import time
+from client import Client, ask_together, framed, piece, server, timed
 
-from client import Client, ask_together, framed, piece, server
-
+SECONDS = 60  # No request may take this long.
 CUTS = 10_000
 STEP = 500  # The last frame of each 500 is cut.
 FRAMES = (CUTS + 1) * STEP
@@ -18,21 +17,12 @@ def whole_feed(show, encoder, stretches):
     return piece(show, 0, [encoder.encode() * 5] * FRAMES, fresh)
 
 
-def timed(name, work):
-    began = time.monotonic()
-    result = work()
-    seconds = time.monotonic() - began
-    print(f"{name}: {seconds:.2f} s", flush=True)
-    assert seconds < 60, name
-    return result
-
-
 def expect_show(producer, show, feeds):
     """Each kept stretch is from the next of these feeds in turn."""
     splices = [(first, last, feeds[n % len(feeds)]) for n, (first, last) in enumerate(KEPT)]
     assert producer.listing(f"SPLICES {show}") == [f"{a}-{b} {feed}" for a, b, feed in splices]
     chunks = [framed([feed.encode() * 5]) * (last - first + 1) for first, last, feed in splices]
-    timed(f"PLAY {show}", lambda: producer.expect_playback(show, FRAMES - CUTS, chunks))
+    timed(f"PLAY {show}", lambda: producer.expect_playback(show, FRAMES - CUTS, chunks), SECONDS)
 
 
 def switch_at_each_cut(producer):
@@ -44,7 +34,7 @@ def switch_at_each_cut(producer):
         assert producer.ask(f"CUT news {' '.join(CUT[at : at + 200])}") == "OK"
     assert producer.ask("CUT news 5-5") == "ERR full"
     assert producer.listing("CUTS news") == CUT
-    assert timed("CLOSE news", lambda: producer.ask("CLOSE news")) == "OK"
+    assert timed("CLOSE news", lambda: producer.ask("CLOSE news"), SECONDS) == "OK"
     expect_show(producer, "news", "ab")
 
 
@@ -57,7 +47,7 @@ def salvage_each_break(producer):
     assert set(ask_together("ENCODER", "c", KEPT, upload)) == {"OK"}
     assert producer.ask("CLOSE film") == "OK"
     assert producer.ask(f"SALVAGE film {CUTS - 1}") == "ERR broken"
-    assert timed("SALVAGE film", lambda: producer.listing(f"SALVAGE film {CUTS}")) == CUT
+    assert timed("SALVAGE film", lambda: producer.listing(f"SALVAGE film {CUTS}"), SECONDS) == CUT
     expect_show(producer, "film", "c")
 
 

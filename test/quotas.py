@@ -1,13 +1,9 @@
 #!/usr/bin/env python3
 """Takes the built server up to its real quotas, of shows and of a feed's pieces."""
-from client import CONNECTIONS, Client, ask_together, framed, piece, server
+from client import CONNECTIONS, Client, ask_together, frames_in, news_piece, server
 
 SHOWS = 100_000
 PIECES = 100_000
-
-
-def frames(first, count):
-    return piece("news", first, [b"x"] * count, [0] if first == 0 else [])
 
 
 def fill_a_feed():
@@ -15,17 +11,17 @@ def fill_a_feed():
     producer, encoder = Client("PRODUCER", "pat"), Client("ENCODER", "a")
     length = PIECES + 1
     assert producer.ask(f"OPEN news {length} a b") == "OK"
-    odd = range(1, length, 2)
-    replies = ask_together("ENCODER", "a", odd, lambda client, n: client.upload(frames(n, 1)))
-    assert set(replies) == {"OK"}
+    odd = [news_piece(n, n, [], b"x") for n in range(1, length, 2)]
+    assert set(ask_together("ENCODER", "a", odd, Client.upload)) == {"OK"}
 
-    assert encoder.upload(frames(0, length)) == "ERR full"
+    whole = news_piece(0, length - 1, [0], b"x")
+    assert encoder.upload(whole) == "ERR full"
     assert encoder.listing("HOLES news") == [f"{n}-{n}" for n in range(0, length, 2)]
 
-    assert encoder.upload(frames(0, 3)) == "OK"
-    assert Client("ENCODER", "b").upload(frames(0, length)) == "OK"
+    assert encoder.upload(news_piece(0, 2, [0], b"x")) == "OK"
+    assert Client("ENCODER", "b").upload(whole) == "OK"
     assert producer.ask("CLOSE news") == "OK"
-    producer.expect_playback("news", length, [framed([b"x"] * length)])
+    producer.expect_playback("news", length, [frames_in(whole)])
 
 
 def fill_the_server():

@@ -2,7 +2,7 @@
 """Checks what a simulation can't show: real sockets and files, a kill, and the largest sizes."""
 from concurrent.futures import ThreadPoolExecutor
 
-from client import Client, framed, piece, server
+from client import Client, framed, frames_in, largest_piece, piece, server
 
 # Ten minutes at 30 frames a second. Each encoder has its own size of segment, begins each segment
 # with a fresh point, and loses the segments that have these frames. Both lose frame 9000.
@@ -54,14 +54,11 @@ def largest_piece_and_longest_show():
     encoder, producer = Client("ENCODER", "a"), Client("PRODUCER", "pat")
     assert producer.ask("OPEN long 10000000 a b") == "OK"
 
-    # The last frame is as large as fills the piece.
-    label = b"long 0-9999999 0\n"
-    empty_frames = bytes(4 * 9_999_999)
-    body = empty_frames + framed([b"x" * ((64 << 20) - len(label) - len(empty_frames) - 4)])
-    assert encoder.upload(label + body) == "OK"
-    assert encoder.upload(label + body) == "OK"
+    whole = largest_piece("long", 0, [0], count=10_000_000)
+    assert encoder.upload(whole) == "OK"
+    assert encoder.upload(whole) == "OK"
     assert producer.ask("CLOSE long") == "OK"
-    producer.expect_playback("long", 10_000_000, [body])
+    producer.expect_playback("long", 10_000_000, [frames_in(whole)])
     assert producer.ask("DELETE long") == "OK"
 
 
