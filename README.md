@@ -178,7 +178,7 @@ None of the proofs says that a valid request is accepted, that a command never p
 
 **Also checked at run time.** A change to the store is refused if it would break either of the last two rules about saved shows, or if a show would begin or cease to be repairing without that counter going up.
 
-**Only tested.** Drawn recordings on four feeds, with damaged pieces, lost files, repairs, cuts, salvaging, power losses and reused names, compare the server's replies, asks and playback with a frame-by-frame model. Some have feeds that drop out, and are asked in rounds, and some lose files once they're published, or have their folder taken away. Simulations cover clients that race, and crashes, power losses and disk faults during an upload, a drop, a publication, a salvage and a deletion. Other tests hold a check up at one file, while pieces arrive or are mended, or the show is cut, published or deleted. Signing in, parsing and what each command calls have ordinary tests. test/run.py runs the built server with the largest piece and the longest show, test/lost_files.py with real files that are lost or can't be read, test/short_memory.py with more players than fit in memory, test/most_cuts.py with 10,000 cuts in the largest pieces, test/long_dropouts.py with a feed that's asked about 31,250 breaks in the longest show, test/distant_fresh_point.py with one that has to go back a day, test/quotas.py until it says `ERR full` of shows and of pieces, and test/many_asks.py with an encoder that has 99,000 broken shows. In slow/, most_pieces.py fills the feeds to their quota, large_salvage.py cuts and salvages such a show, most_asks.py has a full feed answer 110,200 asks, large_asks.py times other clients while an encoder is asked about large shows, large_check.py while a show of 3 GiB is read back, slow_players.py plays to slow readers when memory is short, and slow_link.py uploads slowly while asks are waiting.
+**Only tested.** Drawn recordings on four feeds, with damaged pieces, lost files, repairs, cuts, salvaging, power losses and reused names, compare the server's replies, asks and playback with a frame-by-frame model. Some have feeds that drop out, and are asked in rounds, and some lose files once they're published, or have their folder taken away. Simulations cover clients that race, and crashes, power losses and disk faults during an upload, a drop, a publication, a salvage and a deletion. Other tests hold a check up at one file, while pieces arrive or are mended, or the show is cut, published or deleted. Signing in, parsing and what each command calls have ordinary tests. test/longest_show.py runs the built server with the largest piece and the longest show, test/repair_after_kill.py through a kill, test/lost_files.py with real files that are lost or can't be read, test/short_memory.py with more players than fit in memory, test/most_cuts.py with 10,000 cuts in the largest pieces, test/long_dropouts.py with a feed that's asked about 31,250 breaks in the longest show, test/distant_fresh_point.py with one that has to go back a day, test/quotas.py until it says `ERR full` of shows and of pieces, and test/many_asks.py with an encoder that has 99,000 broken shows. In slow/, most_pieces.py fills the feeds to their quota, large_salvage.py cuts and salvages such a show, most_asks.py has a full feed answer 110,200 asks, large_asks.py times other clients while an encoder is asked about large shows, large_check.py while a show of 3 GiB is read back, slow_players.py plays to slow readers when memory is short, and slow_link.py uploads slowly while asks are waiting.
 
 ## The data folder
 The store keeps the shows and the pieces' labels, and media/ has a file for each piece, named by its SHA-256. A backup of the store doesn't include media/, so copy that too, after the store. **When you restore a backup, put media/ back in place before you start the server.** A show whose folder is missing just waits for it. But if a folder is only partly copied, its other pieces count as lost, and an unpublished show's are dropped for good as they're checked or overlapped.

@@ -1,8 +1,8 @@
 #!/usr/bin/env python3
-"""Checks what a simulation can't show: real sockets and files, a kill, and the largest sizes."""
+"""Records a broken show from two encoders at once, kills the server, and then repairs the show."""
 from concurrent.futures import ThreadPoolExecutor
 
-from client import Client, framed, frames_in, largest_piece, piece, server
+from client import Client, framed, piece, server
 
 # Ten minutes at 30 frames a second. Each encoder has its own size of segment, begins each segment
 # with a fresh point, and loses the segments that have these frames. Both lose frame 9000.
@@ -50,23 +50,10 @@ def repair_and_play():
     producer.expect_playback("news", FRAMES, [framed(frames)])
 
 
-def largest_piece_and_longest_show():
-    encoder, producer = Client("ENCODER", "a"), Client("PRODUCER", "pat")
-    assert producer.ask("OPEN long 10000000 a b") == "OK"
-
-    whole = largest_piece("long", 0, [0], count=10_000_000)
-    assert encoder.upload(whole) == "OK"
-    assert encoder.upload(whole) == "OK"
-    assert producer.ask("CLOSE long") == "OK"
-    producer.expect_playback("long", 10_000_000, [frames_in(whole)])
-    assert producer.ask("DELETE long") == "OK"
-
-
 with server():
     record_broken_show()
 
 with server() as process:
     repair_and_play()
-    largest_piece_and_longest_show()
     process.terminate()
     assert process.wait(timeout=20) == 0
