@@ -16,6 +16,8 @@ None.
 10. Only a feed's own encoder adds to it or restores its files, and only a producer opens, cuts, closes, plays or deletes a show. No token is in both roles' lists.
 
 ## Other rules
+These add to README.md and the two pages that it links to in docs/.
+
 ### Publishing
 - All of a show's encoders number its frames alike. A feed's frames are taken to be one stream, so playback runs on from one of its pieces into the next without a fresh point.
 - A show is assembled once every encoder has said that it's done, or a producer has closed it, and not at the first complete path. A second `DONE` or `CLOSE` does nothing.
@@ -25,7 +27,6 @@ None.
 
 ### Uploading
 - An encoder may go on uploading until the show is published, even after its `DONE`, or while the show is being checked.
-- A piece that differs from its feed's earlier ones, in a shared frame or in whether that's fresh, is refused whole.
 - A piece counts against its feed's quota once for each hole that it fills, so one that adds nothing doesn't count. An encoder that sends one frame at a time, at 30 a second, gets `ERR full` after 55 minutes of recording.
 
 ### Asks

@@ -60,70 +60,9 @@ head -c 24 <&3 | tr -d '\0\2'          # e0e1e2e3
 
 Cutting the tail after the recording has ended works too, but until then the show is `repairing`, and its encoders are asked for the tail.
 
-## The protocol
-A request is a line of words, and its reply is `OK …` or `ERR word`. A listing is `OK n`, followed by n lines. Frames are numbered from 0, and a range such as `60-119` includes both ends. A name is 1 to 64 letters, digits, `-`, `_` or `.`.
-
-A connection begins with `PRODUCER token` or `ENCODER token`. An encoder's token decides which feed it writes to.
-
-| A producer sends | To |
-|-|-|
-| `OPEN show frames encoder encoder …` | Begin a show of that many frames |
-| `CLOSE show` | End the recording without waiting for each encoder's `DONE` |
-| `CUT show range range …` | Leave those frames out |
-| `UNCUT show range range …` | Keep those frames again |
-| `CUTS show` | List the cuts in order, with those that touch joined |
-| `SALVAGE show most` | Cut a repairing show's breaks and publish it, if they total at most `most` frames, and list what it cut |
-| `STATUS show` | Get `recording` and the encoders that aren't done, or `repairing`, or `published` |
-| `SHOWS` | List each show's name, the length that it was opened with, and its status |
-| `BREAKS show` | List the kept ranges that no feed can play |
-| `SPLICES show` | List a published show's ranges, each with the encoder that it's taken from |
-| `PLAY show` | Get `OK frames`, and then the published show's kept frames, encoded as in a piece |
-| `DELETE show` | Remove a show and its pieces |
-
-| An encoder sends | To |
-|-|-|
-| `PIECE size sha256` | Upload the piece that follows, which has that many bytes and that checksum, in hex |
-| `DONE show` | Say that it has uploaded what it recorded |
-| `HOLES show` | List the ranges that its own feed lacks, whether or not they're cut |
-| `BREAKS show` | List the kept ranges that no feed can play |
-
-**A piece** begins with the line `show first-last fresh fresh …`, which lists in rising order any of its frames where playback can begin afresh. Each frame follows, as its size in four bytes, big-endian, and then its contents. The checksum covers all of that. `OK` means that the piece is on disk. Pieces may come in any order, and may repeat or overlap.
-
-**Repairs.** If a recording ends with no complete path, each encoder is sent `NEED show first-last` for the stretches that its feed lacks in and just before the breaks. It should upload what it has of those. `ENOUGH show` says that its asks about the show are over, here because it has been published or deleted. These lines can come before or after any reply, but never inside one. An encoder needn't read them while it sends a piece, but should before it sends the next. One that signs in later is asked then.
-- For each break, a feed is asked for all that it lacks of the break, and for **the last 300 frames that it lacks before it**. If it has more than 300 frames in a row just before the break, it's asked for **as many as it has there**. That *lead-in* may go back past earlier breaks, but no further than the feed's last known fresh point, or the start of the kept stretch. Frames that the feed has don't use it up.
-- Ranges that touch or overlap are joined, and the lines come in order. An encoder may upload more than it's asked for.
-- If an encoder sends a lead-in and the break's first frame, and none of them is a fresh point, it's sent `NEED` lines for its new lead-in, and so on. Each round doubles the frames that it has before the break, so 15 go back a day. These follow-ups add to its earlier asks, and repeat none of their frames.
-
-**Cuts.** A cut is a range of frames that's left out. The other frames are *kept*, and they are the show that's published. Frames keep their numbers everywhere, and cut ones are still uploaded and stored.
-- A request's ranges may be in any order, and may overlap each other or earlier cuts. They take effect together, or not at all. No range, a malformed one, one past the end, or leaving no frame kept gets `ERR bad`. A published show's cuts can't change.
-- Playback can't run through a cut, so **end a cut just before a fresh point.** Each kept stretch has to begin at a fresh point of the feed that plays it, even if that feed played the stretch before. Any frames before the first such point are a break.
-- Resuming on the same feed isn't a switch. No line of `SPLICES` spans a cut, and no ask goes back past one.
-- When its cuts change, a recording show stays recording. A repairing one is published if it now has a path, and otherwise its encoders are sent their `NEED` lines afresh, with no `ENOUGH` between.
-- `SALVAGE` goes by the breaks that are left after its check, counting the lost pieces that it finds and the repairs that arrive meanwhile. If those total more than `most`, or no frame would be kept, it gets `ERR broken` and cuts nothing, though its drops stand. A recording show gets `ERR pending`.
-
-**Lost pieces.** A saved piece is lost if its file is missing from its show's folder, or doesn't match its checksum.
-- Before `CLOSE`, the last `DONE`, a repair, `CUT`, `UNCUT` or `SALVAGE` publishes a show, the server reads back every piece that the splice list would use. It drops those that are lost, and checks its next choice likewise. The reply waits for this.
-- In an unpublished show, an upload drops any lost piece of its feed that it overlaps.
-- A dropped piece is as if it had never been uploaded, and the log names its show, encoder and frames. If the show stays repairing, its encoders are sent their `NEED` lines afresh, with no `ENOUGH` between.
-- A published show drops nothing, and `PLAY` ends the connection at a lost piece. If that feed's encoder uploads a piece that has all of its frames and fresh points, exactly as they were, the file is restored and the reply is `OK`.
-- That encoder hears `NEED` with the whole range of the saved piece that stopped `PLAY`, once on each of its connections, including those that sign in later. This ask alone may have cut frames, or ones that `HOLES` doesn't list. It stands until the file is restored, an upload or a `PLAY` finds it sound, or the show is deleted. `ENOUGH` follows once the show has no such ask left for that encoder. A restart forgets these asks, with no `ENOUGH`, until the next `PLAY`.
-- A file that can't be read for another reason isn't lost. The request gets `ERR down`, and drops, cuts and publishes nothing.
-- If an unpublished show has saved pieces and **its folder in media/ is missing,** they aren't lost. A request that would read or save any of its files gets `ERR down`, changes nothing, and doesn't make the folder. The log names the folder. Put it back, or **make it again, empty, to give the pieces up.** Such a show can still be deleted. A published show's pieces count as lost if its folder is missing, and restoring one makes the folder.
-
-**Names.** A deleted show's name can be used again, but a request names its show only by name. So a late piece or `DONE`, sent after the new `OPEN`, counts for the new show. Give each airing a name of its own, such as `news-2027-01-09`.
-
-**Errors.** src/rejection.stet explains most of the words. The others are `denied` for a wrong token, `busy` for a lack of room or memory, `long` for a line or a piece that's over its limit, and `down` for a fault of the server's, such as a full disk. After `down` or no reply, a write may or may not have happened, and it's safe to send again. The server closes the connection after `unknown`, `denied`, `busy` and `long`.
-
-**Limits.** There may be 100,000 shows. A show has up to 10,000,000 frames, 10,000 cuts (those that touch count as one) and 2 to 16 feeds, a piece has up to 64 MiB, and a line has up to 4,096 bytes. A feed takes 100,000 pieces while its show is recording, and once it's repairing, one for each of the show's frames, which is up to 10,000,000. So a repair never gets `ERR full`. No smaller quota would leave room for every ask, since an encoder that keeps reconnecting may be asked for a frame at a time.
-
-**Speed.** Each piece or change of cuts for a repairing show searches all of that show's pieces again, as `BREAKS` does, and other clients wait meanwhile. That takes about 0.05 s for 200,000 pieces, and 0.5 s for 1,600,000, so send a long repair in large pieces. One that leaves over 300 frames in a row with no fresh point may be searched again, for a follow-up, on each of its encoder's connections.
-
-The check before publishing reads and hashes each piece that would be played, so allow for that in a client's timeout. On a fast disk it took about 0.9 s a gigabyte, plus 40 to 80 µs a piece: 9 s for 200,000 small pieces, and about two minutes for 1,600,000. Each round that finds a lost piece adds a search, a read of the pieces that take its place, and another read of the lost ones. Other clients are served during the reads, but their writes wait for each search, which takes a second or two at 1,600,000 pieces. `SALVAGE` searches twice in each round.
-
-**Memory.** `STET_MEMORY`, as in `STET_MEMORY=2G`, sets the server's limit, which is otherwise the container's or the machine's. A player that the server hasn't the memory to start gets `ERR busy` in place of `OK`, which may be after a wait of up to a minute. **A shortage later on can still cut a player off,** which looks like a lost piece, though no encoder is asked for one. While memory is short, so can a pause of a few seconds in its reading. Add these up, and set the limit to twice the total:
-- **For each player,** the size of the show's largest piece, 16 bytes for each of that piece's frames and for each of its fresh points, and 300 bytes for each piece or splice that the show plays. That's about 70 MB for 64 MiB of video. `PLAY` reads each piece once, so where cuts have it go back and forth between feeds, it may hold a piece of each: 1.7 GB for 16 pieces of 64 MiB with millions of frames.
-- **For the shows' labels,** which stay in memory until their show is deleted, 500 bytes for each saved piece and 16 for each fresh point. A day of one-second pieces on two feeds takes about 90 MB.
-- For each upload that's arriving, three times its size.
+## Where to read more
+- [docs/PROTOCOL.md](docs/PROTOCOL.md) is for whoever writes an encoder or a producer's client. It has every request, error and limit, and the rules for repairs, cuts and lost pieces.
+- [docs/OPERATING.md](docs/OPERATING.md) is for whoever runs the server. It covers the settings, the data folder, backups, speed and memory.
 
 ## What's proved
 **Saved shows.** These are true of a new store, and every change that the server can make keeps them true (`State.rules` in src/state.stet, in the terms of src/state/terms.stet):
@@ -179,8 +118,3 @@ None of the proofs says that a valid request is accepted, that a command never p
 **Also checked at run time.** A change to the store is refused if it would break either of the last two rules about saved shows, or if a show would begin or cease to be repairing without that counter going up.
 
 **Only tested.** Drawn recordings on four feeds, with damaged pieces, lost files, repairs, cuts, salvaging, power losses and reused names, compare the server's replies, asks and playback with a frame-by-frame model. Some have feeds that drop out, and are asked in rounds, and some lose files once they're published, or have their folder taken away. Simulations cover clients that race, and crashes, power losses and disk faults during an upload, a drop, a publication, a salvage and a deletion. Other tests hold a check up at one file, while pieces arrive or are mended, or the show is cut, published or deleted. Signing in, parsing and what each command calls have ordinary tests. test/longest_show.py runs the built server with the largest piece and the longest show, test/repair_after_kill.py through a kill, test/lost_files.py with real files that are lost or can't be read, test/short_memory.py with more players than fit in memory, test/most_cuts.py with 10,000 cuts in the largest pieces, test/long_dropouts.py with a feed that's asked about 31,250 breaks in the longest show, test/distant_fresh_point.py with one that has to go back a day, test/quotas.py until it says `ERR full` of shows and of pieces, and test/many_asks.py with an encoder that has 99,000 broken shows. In slow/, most_pieces.py fills the feeds to their quota, large_salvage.py cuts and salvages such a show, most_asks.py has a full feed answer 110,200 asks, large_asks.py times other clients while an encoder is asked about large shows, large_check.py while a show of 3 GiB is read back, slow_players.py plays to slow readers when memory is short, and slow_link.py uploads slowly while asks are waiting.
-
-## The data folder
-The store keeps the shows and the pieces' labels, and media/ has a file for each piece, named by its SHA-256. A backup of the store doesn't include media/, so copy that too, after the store. **When you restore a backup, put media/ back in place before you start the server.** A show whose folder is missing just waits for it. But if a folder is only partly copied, its other pieces count as lost, and an unpublished show's are dropped for good as they're checked or overlapped.
-
-If `PLAY` meets a lost piece, the log names its file, and its encoder is asked for it. If the encoder no longer has it, copy the file from a backup.

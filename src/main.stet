@@ -1,6 +1,6 @@
 // splicer --listen HOST:PORT [--data DIR]
 //
-// Assembles each show from its encoders' damaged uploads. README.md describes the protocol.
+// Assembles each show from its encoders' damaged uploads. docs/PROTOCOL.md has the protocol.
 // PRODUCER_TOKENS and ENCODER_TOKENS say who may sign in, as `name:token,name:token`.
 
 import cli
