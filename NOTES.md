@@ -19,8 +19,7 @@ None.
 These add to README.md and the two pages that it links to in docs/.
 
 ### Publishing
-- All of a show's encoders number its frames alike. A feed's frames are taken to be one stream, so playback runs on from one of its pieces into the next without a fresh point.
-- A show is assembled once every encoder has said that it's done, or a producer has closed it, and not at the first complete path. A second `DONE` or `CLOSE` does nothing.
+- A second `DONE` or `CLOSE` does nothing.
 - A broken show is published by the first piece that completes a path, though a repair that's still on its way might have given fewer switches. If no encoder can bridge a break, it stays unpublished until a producer cuts the break.
 - Where feeds would carry the show equally far, the one that's listed first in `OPEN` is used.
 - A switch is made at the first fresh point of the unbroken stretch that it enters, which may be well before the hole that it avoids. That stretch carries on across a cut if the feed can resume there, whatever it has of the cut frames.
