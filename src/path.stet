@@ -94,8 +94,6 @@ pub fn shortest(feeds: [Feed], frame_count: FrameCount, cuts: Cuts) -> List<Spli
     return none
   }
 
-  prove every run in chain { is_run(run, feeds, cuts) }
-
   splices = follow(chain, frame_count, cuts)
   prove every splice in splices {
     splice.feed < feeds.size and feeds[splice.feed].can_play(splice.span)

@@ -147,6 +147,8 @@ pub fn needs(feeds: [Feed], number: Size, whole: Span, cuts: Cuts, lead_in: Size
   var ways = List<Span>(), asks = List<Span>()
   for done, break_span in breaks {
     invariant are_ways(ways, breaks[..done], feed, whole, cuts)
+
+    // An ask is the part of its way that the lead-in reaches.
     invariant are_asks(asks, breaks[..done], feed, whole, cuts, lead_in)
 
     first = max(way_start(feed, cuts, runs, break_span.first), whole.first)

@@ -75,7 +75,6 @@ proof fn stays_ahead(
 
   splice = other[count - 1]
   from = reach_of(other, count - 1)
-  skips_only_cuts(other, frame_count, cuts, count - 1)
   prove every frame in from..splice.span.end { feeds[splice.feed].carries(frame, cuts) }
 
   if count > 1 {

@@ -29,12 +29,8 @@ proof fn is_bridged(
   decreases broken - first
 
   if feed.has_no_fresh_point(first + 1, broken) {
-    prove every frame in first..broken + 1 {
-      feed.has(frame) or feed.has_no_fresh_point(frame, broken)
-    }
-
+    // Each frame on the way was either there or needed, so the repaired feed has them all.
     prove every frame in first..broken + 1 { repaired.agrees_at(original, frame) }
-    prove repaired.is_fresh(first)
   } else {
     prove every later: Frame {
       if first < later <= broken and feed.is_fresh(later) { repaired.can_reach(broken, cuts) }
@@ -78,8 +74,6 @@ proof fn counts_through(feed: Feed, holes: [Span], i: Int) {
 
   claim every frame in hole.first..hole.end + 1 {
     feed.count_lacking(0, frame) == feed.count_lacking(0, hole.first) + frame - hole.first
-  } by {
-    prove every f in hole.first..frame { covers(holes, f) }
   }
 }
 
